@@ -1,0 +1,90 @@
+// The number formats that values are compared in, and how far apart two values are.
+
+pub table Kind | width: Size | is_float: Bool {
+  float32      | 4           | true
+  float64      | 8           | true
+  int64        | 8           | false
+  uint64       | 8           | false
+}
+
+// `rank` is the value's place in the order of all that its kind can represent, so neighbors differ
+// by 1, and both zeros have the same rank. For an integer above 2^53, only the rank is exact.
+pub data Number { value: F64, rank: Int }
+
+// `steps` is how many representable values one has to move to get from one number to the other.
+pub data Errors { absolute: F64 = 0.0, relative: F64 = 0.0, steps: u64 = 0 }
+
+const sign_bit: u64 = 1 << 63
+const two_to_63 = 9_223_372_036_854_775_808.0
+
+inline fn from_float64(bits: u64) -> Number {
+  magnitude = Int(bits & 0x7fff_ffff_ffff_ffff)
+  Number {
+    value: F64.from_bits(bits),
+    rank: if Int.wrap(bits) < 0 { -magnitude } else { magnitude },
+  }
+}
+
+inline fn from_float32(bits: u32) -> Number {
+  magnitude = i32(bits & 0x7fff_ffff)
+  rank = if i32.wrap(bits) < 0 { -magnitude } else { magnitude }
+  Number { value: F64(F32.from_bits(bits)), rank }
+}
+
+inline fn from_int64(bits: u64) -> Number {
+  Number { value: F64(Int.wrap(bits)), rank: Int.wrap(bits) }
+}
+
+inline fn from_uint64(bits: u64) -> Number {
+  Number { value: F64(bits), rank: Int.wrap(bits ^ sign_bit) }
+}
+
+// Reads the value with this index from little-endian bytes.
+pub inline fn Kind.load(self, bytes: [u8], index: Size) -> Number {
+  match self {
+    :float32 => from_float32(bytes.load_le32(4 * index))
+    :float64 => from_float64(bytes.load_le64(8 * index))
+    :int64 => from_int64(bytes.load_le64(8 * index))
+    :uint64 => from_uint64(bytes.load_le64(8 * index))
+  }
+}
+
+// Rounds to this kind. What doesn't fit comes out as an infinity or a NaN, even for an integer
+// kind.
+pub inline fn Kind.nearest(self, value: F64) -> Number {
+  unrepresentable = Number { value: F64.nan(), rank: 0 }
+  match self {
+    :float32 => from_float32(F32(value).bits())
+    :float64 => from_float64(value.bits())
+    :int64 =>
+      value.round_half_even().to_int().map(n => from_int64(u64.wrap(n))) else unrepresentable
+    :uint64 => if value < two_to_63 {
+      value.round_half_even().to_int(low: 0).map(n => from_uint64(u64(n))) else unrepresentable
+    } else {
+      (value - two_to_63).to_int(low: 0).map(n => from_uint64(u64(n) | sign_bit))
+        else unrepresentable
+    }
+  }
+}
+
+// The relative error is measured against `was`, so it's infinite for a zero that changed. The
+// errors only mean something if both numbers are finite.
+pub inline fn Kind.errors(self, was: Number, now: Number) -> Errors {
+  // Ranks can be further apart than an Int holds, but never further than a u64 does.
+  steps = u64.wrap(max(was.rank, now.rank) -% min(was.rank, now.rank))
+  absolute = if @is_float { (now.value - was.value).abs() } else { F64(steps) }
+
+  // Two huge doubles of opposite sign have a difference that overflows, and a ratio that doesn't.
+  overflowed = (self == :float64) & (absolute > F64.max_value())
+  ratio = (if overflowed { now.value.abs() } else { absolute }) / was.value.abs()
+  relative = if steps == 0 { 0.0 } else if overflowed { ratio + 1.0 } else { ratio }
+  Errors { absolute, relative, steps }
+}
+
+pub fn Errors.worst(self, other: Errors) -> Errors {
+  Errors {
+    absolute: max(@absolute, other.absolute),
+    relative: max(@relative, other.relative),
+    steps: max(@steps, other.steps),
+  }
+}

@@ -1,0 +1,48 @@
+// The rule for whether a pair of values counts as the same result.
+import ./numbers { Errors, Kind, Number }
+
+pub type Bound = F64 where 0.0 <= it <= F64.max_value(), "must be a finite number, 0 or more"
+
+// A pair passes if it meets any one of the three bounds. `missing` is the value that marks absent
+// data, and is NaN if the array has no such marker.
+pub data Tolerance {
+  absolute: Bound = 0.0,
+  relative: Bound = 0.0,
+  steps: u64 = 0,
+  missing: F64 = F64.nan(),
+}
+
+// Steps allow for rounding, and integers aren't rounded. A float32 file holds its marker rounded.
+pub fn Tolerance.for_kind(self, kind: Kind) -> Tolerance {
+  match kind {
+    :float32 => Tolerance { ..self, missing: F64(F32(@missing)) }
+    :float64 => self
+    :int64 | :uint64 => Tolerance { ..self, steps: 0 }
+  }
+}
+
+// These three run in vector lanes, so they use `&` and `|`, which don't branch.
+pub inline fn Tolerance.is_valid(self, number: Number) -> Bool {
+  (number.value.abs() <= F64.max_value()) & (number.value != @missing)
+}
+
+pub inline fn is_same(was: Number, now: Number) -> Bool {
+  ((was.rank == now.rank) & (was.value == now.value)) | (was.value.is_nan() & now.value.is_nan())
+}
+
+pub inline fn Tolerance.passes(self, was: Number, now: Number, errors: Errors) -> Bool {
+  // A number that became NaN, infinite or missing never passes, whatever the bounds and errors are.
+  claim if is_real(was.value, @missing) and not is_real(now.value, @missing) { not result }
+
+  // Nor does a number that took the place of an invalid value.
+  claim if not is_real(was.value, @missing) and is_real(now.value, @missing) { not result }
+
+  // A value that didn't change always passes.
+  claim if identical(was, now) { result }
+
+  is_near =
+    (errors.absolute <= @absolute) | (errors.relative <= @relative) | (errors.steps <= @steps)
+  is_same(was, now) | (@is_valid(was) & @is_valid(now) & is_near)
+}
+
+spec fn is_real(value: F64, missing: F64) -> Bool { value.is_finite() and value != missing }
