@@ -1,0 +1,106 @@
+// The vector loop, which compares one chunk of an old array with the same chunk of the new one.
+import ./mask { Mask }
+import ./numbers { Errors, Kind, Number }
+import ./tolerance { Tolerance, is_same }
+
+pub data Scan {
+  differing: Int = 0,           // pairs that aren't the same, whether or not they pass
+  largest: Errors = Errors {},  // among pairs of valid numbers
+  mismatches: Mask,
+  became_invalid: Mask,
+}
+
+const lanes = 8
+const block_size = 64  // A block's values fill one word of a mask.
+
+// Compares little-endian values of one kind.
+pub fn scan(kind: Kind, was: [u8], now: [u8], given: Tolerance) -> Scan {
+  require was.size == now.size, was.size % kind.width == 0
+
+  if was == now { return Scan.clean(was.size / kind.width) }
+  scan_vectors(kind, was, now, given.for_kind(kind))
+}
+
+fn Scan.clean(size: Size) -> Scan {
+  Scan { mismatches: Mask.none_of(size), became_invalid: Mask.none_of(size) }
+}
+
+// Each arm passes its kind as a literal, and so gets a loop that's compiled for that kind alone.
+simd fn scan_vectors(kind: Kind, was: [u8], now: [u8], tolerance: Tolerance) -> Scan {
+  match kind {
+    :float32 => scan_as(:float32, was, now, tolerance)
+    :float64 => scan_as(:float64, was, now, tolerance)
+    :int64 => scan_as(:int64, was, now, tolerance)
+    :uint64 => scan_as(:uint64, was, now, tolerance)
+  }
+}
+
+data Pair { differs: Bool, is_mismatch: Bool, became_invalid: Bool, errors: Errors }
+
+inline fn judge(kind: Kind, was: Number, now: Number, tolerance: Tolerance) -> Pair {
+  errors = kind.errors(was, now)
+  Pair {
+    differs: not is_same(was, now),
+    is_mismatch: not tolerance.passes(was, now, errors),
+    became_invalid: tolerance.is_valid(was) & (not tolerance.is_valid(now)),
+    errors: if tolerance.is_valid(was) & tolerance.is_valid(now) { errors } else { Errors {} },
+  }
+}
+
+inline fn scan_as(kind: Kind, was: [u8], now: [u8], tolerance: Tolerance) -> Scan {
+  size = was.size / kind.width
+  block_bytes = block_size * kind.width
+  var found = Scan.clean(size)
+
+  // Each lane keeps totals of its own, which are joined after the loop.
+  var absolute = [0.0; lanes], relative = [0.0; lanes], steps = [u64(0); lanes]
+  var differing = [0; lanes]
+  for block in 0..size / block_size {
+    was_block = was[block * block_bytes..][..block_bytes]
+    now_block = now[block * block_bytes..][..block_bytes]
+    var mismatches: u64 = 0, became_invalid: u64 = 0
+    for row in 0..block_size / lanes {
+      var row_mismatches: u64 = 0, row_invalid: u64 = 0
+      for k in 0..lanes {
+        at = row * lanes + k
+        pair = judge(kind, kind.load(was_block, at), kind.load(now_block, at), tolerance)
+        row_mismatches |= if pair.is_mismatch { u64(1) << k } else { 0 }
+        row_invalid |= if pair.became_invalid { u64(1) << k } else { 0 }
+        absolute[k] = larger(absolute[k], pair.errors.absolute)
+        relative[k] = larger(relative[k], pair.errors.relative)
+        steps[k] = max(steps[k], pair.errors.steps)
+        differing[k] = differing[k] +% Int(pair.differs)  // It can't wrap, as it's at most `size`.
+      }
+
+      mismatches |= row_mismatches <<% (row * lanes)
+      became_invalid |= row_invalid <<% (row * lanes)
+    }
+
+    found.mismatches.words[block] = mismatches
+    found.became_invalid.words[block] = became_invalid
+  }
+
+  for k in 0..lanes {
+    found.differing += differing[k]
+    found.largest =
+      found.largest.worst(Errors { absolute: absolute[k], relative: relative[k], steps: steps[k] })
+  }
+
+  for at in size - size % block_size..size {
+    found.add(at, judge(kind, kind.load(was, at), kind.load(now, at), tolerance))
+  }
+
+  found
+}
+
+// This is one instruction, unlike `max`, which has to look for a NaN.
+inline fn larger(a: F64, b: F64) -> F64 {
+  if b > a { b } else { a }
+}
+
+fn Scan.add(edit self, at: Size, pair: Pair) {
+  @differing += Int(pair.differs)
+  @largest = @largest.worst(pair.errors)
+  if pair.is_mismatch { @mismatches.add(at) }
+  if pair.became_invalid { @became_invalid.add(at) }
+}
