@@ -1,0 +1,20 @@
+test "positions are shown as NumPy indexes, in either storage order" {
+  expect Grid.of([2, 3, 4], false).position_text(17) == "[1, 1, 1]"
+  expect Grid.of([2, 3, 4], true).position_text(17) == "[1, 2, 2]"
+  expect Grid.of([2, 3, 4], true).shape_text() == "(2, 3, 4)"
+  expect Grid.of([], false).position_text(0) == "[0]"
+}
+
+test "regions are shown as NumPy slices" {
+  region = Region { low: [3, 10, 0], high: [4, 20, 5] }
+  expect region.size() == 50
+  expect Grid.of([9, 30, 5], false).region_text(region) == "[3, 10:20, :]"
+  expect Grid.of([5, 30, 9], true).region_text(region) == "[:, 10:20, 3]"
+}
+
+test "rows cover a range once, in order" {
+  grid = Grid.of([2, 3, 4], false)
+  var rows = List<(List<Size>, Size, Size)>()
+  grid.each_row(6, 11, (index, from, to) => rows.push((index, from, to)))
+  expect rows == [([0, 1, 2], 0, 2), ([0, 2, 0], 2, 6), ([1, 0, 0], 6, 10), ([1, 1, 0], 10, 11)]
+}
