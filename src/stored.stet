@@ -1,0 +1,140 @@
+// An array in a file, which is read a piece at a time and converted to the kind it's compared in.
+import io
+import ./grid { Grid }
+import ./npy { Element, Header }
+import ./numbers { Kind }
+
+pub type Stored {
+  pub readonly header: Header,
+  file: io.File,
+  opened_as: io.Stat,
+  data_start: Size,
+  // Set if the values are read in the opposite order to the file's. It holds them all, as stored.
+  transposed: List<u8>? = none,
+}
+
+pub data Unreadable { file: Text, problem: npy.Problem }
+
+Unreadable is Shown {
+  fn text(self) -> Text { "\"{@file}\": {@problem}" }
+}
+
+pub fn open(path: Path) -> Stored {
+  // Opening a named pipe would wait for a writer.
+  if io.stat(path) is some(found) and found.kind is not :file { fail io.error(path, :not_file) }
+  file = io.open(path)
+  opened_as = file.stat()
+  (header, data_start) = read_header(file, opened_as.size) catch npy.Problem(problem) {
+    fail Unreadable { file: file.name, problem }
+  }
+
+  Stored { header, file, opened_as, data_start }
+}
+
+fn read_header(file: io.File, file_size: Int) -> (Header, Size) {
+  prefix = file.read_exact(0, npy.prefix_size) else fail npy.Problem.cut_short
+  (from, to) = npy.locate_header(prefix)
+  if to > file_size { fail npy.Problem.cut_short }
+  header = npy.parse_header(file.read_exact(from, to - from) else fail npy.Problem.cut_short)
+  header.check_size(file_size - to)
+  (header, to)
+}
+
+// The axes in the order that values are read.
+pub fn Stored.grid(self) -> Grid {
+  Grid.of(@header.shape, @header.is_fortran_order != (@transposed is not none))
+}
+
+// From now on, reads the values in the other order, which needs the whole array in memory.
+pub fn Stored.transpose(edit self) { @transposed = @read_file(0, @grid().size()) }
+
+// A simulation may still be writing its output.
+pub fn Stored.check_unchanged(self) {
+  if @file.stat() != @opened_as { fail @file.error(:changed) }
+}
+
+// The kind that holds every value of both types exactly, if there is one.
+pub fn common_kind(a: Element, b: Element) -> Kind? {
+  width = max(a.width, b.width)
+  match (a.class, b.class) {
+    (:float, :float) => if width == 4 { :float32 } else { :float64 }
+    (:float, _) | (_, :float) => none
+    (:unsigned, :unsigned) => :uint64
+    (:signed, :signed) => :int64
+    (:unsigned, :signed) => if a.width < 8 { :int64 } else { none }
+    (:signed, :unsigned) => if b.width < 8 { :int64 } else { none }
+  }
+}
+
+// Returns `count` values from position `start`, in little-endian `kind`. `missing` is the array's
+// marker for absent data.
+pub fn Stored.read(self, start: Size, count: Size, kind: Kind, missing: F64) -> List<u8> {
+  element = @header.element
+  var bytes = if @transposed is some(all) {
+    gather(all, @grid(), element.width, start, count)
+  } else {
+    @read_file(start, count)
+  }
+
+  if element.is_big_endian { swap_each(edit bytes, element.width) }
+  if element.width == kind.width { bytes } else { widen(bytes, element, missing) }
+}
+
+fn Stored.read_file(self, start: Size, count: Size) -> List<u8> {
+  width = @header.element.width
+  @file.read_exact(@data_start + start * width, count * width) else fail @file.error(:changed)
+}
+
+// Picks a range of `grid`'s values out of bytes that store its axes in the reverse order.
+fn gather(all: [u8], grid: Grid, width: Size, start: Size, count: Size) -> List<u8> {
+  var strides: List<Size> = [width]
+  for length in grid.lengths { strides.push(strides[strides.size - 1] * length) }
+  step = strides[grid.last_axis()]
+
+  var bytes = List.filled(count * width, u8(0))
+  grid.each_row(start, count, (index, from, to) => {
+    var source = 0
+    for axis, at in index { source += at * strides[axis] }
+    for at in from..to {
+      bytes[at * width..][..width].copy_from(all[source..][..width])
+      source += step
+    }
+  })
+
+  bytes
+}
+
+simd fn swap_each(edit bytes: [u8], width: Size) {
+  match width {
+    2 => for i in 0..bytes.size / 2 { bytes.store_le16(2 * i, bytes.load_be16(2 * i)) }
+    4 => for i in 0..bytes.size / 4 { bytes.store_le32(4 * i, bytes.load_be32(4 * i)) }
+    8 => for i in 0..bytes.size / 8 { bytes.store_le64(8 * i, bytes.load_be64(8 * i)) }
+    else => {}
+  }
+}
+
+// Converts narrower values to 64 bits.
+simd fn widen(bytes: [u8], element: Element, missing: F64) -> List<u8> {
+  match (element.class, element.width) {
+    (:float, 4) =>
+      words(bytes.size / 4, i => widen_float(F32.from_bits(bytes.load_le32(4 * i)), missing).bits())
+    (:signed, 1) => words(bytes.size, i => u64.wrap(i8.wrap(bytes[i])))
+    (:signed, 2) => words(bytes.size / 2, i => u64.wrap(i16.wrap(bytes.load_le16(2 * i))))
+    (:signed, 4) => words(bytes.size / 4, i => u64.wrap(i32.wrap(bytes.load_le32(4 * i))))
+    (:unsigned, 1) => words(bytes.size, i => u64(bytes[i]))
+    (:unsigned, 2) => words(bytes.size / 2, i => u64(bytes.load_le16(2 * i)))
+    (:unsigned, 4) => words(bytes.size / 4, i => u64(bytes.load_le32(4 * i)))
+    else => panic("the values already have 64 bits")
+  }
+}
+
+// A marker such as 1e20 was rounded when it was stored, and has to be a marker still.
+inline fn widen_float(value: F32, missing: F64) -> F64 {
+  if value.is_finite() & (value == F32(missing)) { missing } else { F64(value) }
+}
+
+inline fn words(count: Size, word: fn(Size) -> u64) -> List<u8> {
+  var bytes = List.filled(8 * count, u8(0))
+  for i in 0..count { bytes.store_le64(8 * i, word(i)) }
+  bytes
+}
