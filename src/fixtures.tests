@@ -1,6 +1,10 @@
 // Builds the files that tests read.
+import io
+import ./compare { Pairing, pair }
 import ./numbers { Kind }
 import ./plain
+import ./stored
+import ./tolerance { Tolerance }
 
 pub fn npy_file(
   descr: Str,
@@ -27,4 +31,11 @@ pub fn encode(kind: Kind, values: [F64]) -> List<u8> {
 
 pub fn array(shape: [Int], values: [F64], kind: Kind = :float64) -> List<u8> {
   npy_file(descr_of(kind), shape, encode(kind, values))
+}
+
+// Saves two files on the test's disk, and opens them.
+pub fn pairing_of(was: [u8], now: [u8], tolerance: Tolerance, chunk_size: Size = 100) -> Pairing {
+  io.save("was.npy", was)
+  io.save("now.npy", now)
+  pair(stored.open("was.npy"), stored.open("now.npy"), tolerance, chunk_size)
 }

@@ -1,0 +1,66 @@
+import sim
+import system { FakeDisk }
+import ./fixtures { array, descr_of, encode, npy_file, pairing_of }
+import ./plain
+
+with Fs, Disk, FileInfo, FileControl = FakeDisk.new()
+
+test "counts and first positions are the plain version's, however the file is cut into chunks" (
+  kind: Kind,
+  _seed: u64,
+) {
+  shape = [1 + Sim.below(5), Sim.below(90)]
+  was = List.filled_by(shape[0] * shape[1], _ => plain.any_value(kind))
+  now = plain.any_change(kind, was, sim.one_of([1, 10, 200]))
+  tolerance = plain.any_tolerance()
+  found = pairing_of(
+    npy_file(descr_of(kind), shape, plain.bytes_of(kind, was)),
+    npy_file(descr_of(kind), shape, plain.bytes_of(kind, now)),
+    tolerance,
+    chunk_size: sim.one_of([13, 64, 150, 1000]),
+  ).compare()
+
+  expected = plain.compare(kind, was, now, tolerance)
+  expect found.differing == expected.differing
+  expect found.largest == expected.largest
+  expect found.mismatch_count() == expected.mismatches.size
+  expect found.mismatches?.first == expected.mismatches.first()
+  expect found.became_invalid == expected.became_invalid.size
+  expect found.first_invalid == expected.became_invalid.first()
+}
+
+test "the first position doesn't depend on which core finishes first" {
+  was = List.filled(40, 1.0)
+  now = List.filled_by(40, at => if at % 10 == 7 { F64.nan() } else { 1.0 })
+  pairing = pairing_of(array([40], was), array([40], now), Tolerance {}, chunk_size: 5)
+  simulate(only: [], () => {
+    found = pairing.compare()
+    expect (found.mismatch_count(), found.mismatches?.first, found.first_invalid) == (4, 7, 7)
+  })
+}
+
+test "the same array in the two storage orders is the same" {
+  by_rows = array([2, 3], [1.0, 2.0, 3.0, 4.0, 5.0, 6.0])
+  by_columns = npy_file(
+    "<f4",
+    [2, 3],
+    encode(:float32, [1.0, 4.0, 2.0, 5.0, 3.0, 6.0]),
+    is_fortran_order: true,
+  )
+  expect pairing_of(by_rows, by_columns, Tolerance {}).compare().differing == 0
+  expect pairing_of(by_columns, by_rows, Tolerance {}).compare().differing == 0
+}
+
+test "arrays of different shapes or sorts of number aren't paired" {
+  values = [1.0, 2.0]
+  expect pairing_of(
+    array([2, 1], values),
+    array([1, 2], values),
+    Tolerance {},
+  ) fails Incomparable.shape
+  expect pairing_of(
+    array([2], values),
+    array([2], values, :int64),
+    Tolerance {},
+  ) fails Incomparable.element
+}
