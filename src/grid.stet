@@ -60,8 +60,6 @@ fn Grid.listed(self, parts: [Text]) -> Text {
   if @is_reversed { parts.reversed().join(", ") } else { parts.join(", ") }
 }
 
-pub fn Grid.shape_text(self) -> Text { "({@listed(@lengths.map(length => "{length}"))})" }
-
 // A position as a NumPy index, such as [3, 7].
 pub fn Grid.position_text(self, position: Size) -> Text {
   "[{@listed(@index_of(position).map(at => "{at}"))}]"

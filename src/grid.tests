@@ -1,7 +1,6 @@
 test "positions are shown as NumPy indexes, in either storage order" {
   expect Grid.of([2, 3, 4], false).position_text(17) == "[1, 1, 1]"
   expect Grid.of([2, 3, 4], true).position_text(17) == "[1, 2, 2]"
-  expect Grid.of([2, 3, 4], true).shape_text() == "(2, 3, 4)"
   expect Grid.of([], false).position_text(0) == "[0]"
 }
 

@@ -1,0 +1,16 @@
+// What became of an array, and what that makes the exit code.
+import ./compare { Findings }
+
+pub table Verdict  | label: Str         | exit_code: u8 {
+  unchanged        | "identical"        | 0
+  within_tolerance | "within tolerance" | 0
+  changed          | "CHANGED"          | 1
+  not_compared     | "NOT COMPARED"     | 2
+}
+
+pub fn verdict_for(found: Findings) -> Verdict {
+  claim (result.exit_code == 0) == (found.mismatches is none)
+
+  if found.mismatches is not none { return :changed }
+  if found.differing > 0 { :within_tolerance } else { :unchanged }
+}
