@@ -16,9 +16,9 @@ fn printed(exit_code: u8, lines: Str) -> CommandResult {
 
 test "rounding passes by default, and not once a bound is given that it exceeds" with scenarios {
   with_pair(array([2], [0.3, 1.0]), array([2], [0.1 + 0.2, 1.0]), () => {
-    expect run_command("a.npy a.npy") == printed(0, "a.npy: identical, float64 (2)")
+    expect run_command("a.npy a.npy") == printed(0, "a: identical, float64 (2)")
     expect run_command("a.npy b.npy") == printed(0, """
-      a.npy: within tolerance, float64 (2)
+      a: within tolerance, float64 (2)
         differ      1 of 2
         largest     abs 5.55e-17, rel 1.85e-16, ulps 1
       """)
@@ -35,7 +35,7 @@ test "the first real divergence comes after harmless ones, and invalid values ar
   now = array([2, 3], [1.0000001, 2.0, 0.7, -9999.0, F64.infinity(), F64.nan()], :float32)
   with_pair(was, now, () => {
     expect run_command("a.npy b.npy --missing -9999") == printed(1, """
-      a.npy: CHANGED, float32 (2, 3)
+      a: CHANGED, float32 (2, 3)
         differ      4 of 6
         mismatches  3 beyond ulps=4
         first       at [0, 2]: 0.1 -> 0.7
@@ -52,7 +52,7 @@ test "integers are compared and shown exactly" with scenarios {
   now = npy_file("<u8", [], (u64.max_value() - 1).le_bytes())
   with_pair(was, now, () => {
     expect run_command("a.npy b.npy") == printed(1, """
-      a.npy: CHANGED, uint64 ()
+      a: CHANGED, uint64 ()
         differ      1 of 1
         mismatches  1 beyond an exact match
         first       at [0]: 18446744073709551615 -> 18446744073709551614
@@ -64,22 +64,21 @@ test "integers are compared and shown exactly" with scenarios {
 
 test "a new shape or sort of number is a change" with scenarios {
   with_pair(array([1, 0], []), array([0], []), () => {
-    expect run_command("a.npy a.npy") == printed(0, "a.npy: identical, float64 (1, 0)")
-    expect run_command("a.npy b.npy")
-      == printed(1, "a.npy: CHANGED, its shape went from (1, 0) to (0)")
+    expect run_command("a.npy a.npy") == printed(0, "a: identical, float64 (1, 0)")
+    expect run_command("a.npy b.npy") == printed(1, "a: CHANGED, its shape went from (1, 0) to (0)")
     scenarios.write_file("b.npy", array([1, 0], [], :int64))
     expect run_command("a.npy b.npy")
-      == printed(1, "a.npy: CHANGED, its type went from float64 to int64")
+      == printed(1, "a: CHANGED, its type went from float64 to int64")
   })
 }
 
 test "a file that can't be read is never the same, even as itself" with scenarios {
   with_pair(npy_file("<f8", [2], encode(:float64, [1.0])), npy_file("<c\n8", [0], []), () => {
     expect run_command("a.npy a.npy")
-      == printed(2, `a.npy: NOT COMPARED, "a.npy": the file is cut short`)
+      == printed(2, `a: NOT COMPARED, "a.npy": the file is cut short`)
     expect run_command("b.npy b.npy") == printed(
       2,
-      `b.npy: NOT COMPARED, "b.npy": its type, <c�8, isn't float32, float64, an integer or bool`,
+      `b: NOT COMPARED, "b.npy": its type, <c�8, isn't float32, float64, an integer or bool`,
     )
   })
 }
@@ -88,5 +87,51 @@ test "a bound that would pass everything or nothing is refused" with scenarios {
   with_pair(array([1], [1.0]), array([1], [1.0]), () => {
     result = run_command("a.npy b.npy {each("--abs -1", "--rel nan", "--abs inf", "--ulps -1")}")
     expect (result.exit_code, result.stdout) == (2, "")
+  })
+}
+
+test "folders are matched by name, and one bad file doesn't hide the rest" with scenarios {
+  (one, other) = (array([1], [1.0]), array([1], [1.0 + F64.epsilon()]))
+  files: List<(Str, [u8])> = [
+    ("old/air/t.npy", one),
+    ("new/air/t.npy", other),
+    ("old/broken.npy", one),
+    ("new/broken.npy", one[..30]),
+    ("old/gone.npy", one),
+    ("new/extra.npy", one),
+    ("old/same.npy", one),
+    ("new/same.npy", one),
+    ("new/job.log", one),
+  ]
+
+  with_files(files, () => {
+    expect run_command("old new") == printed(2, """
+      air/t: within tolerance, float64 (1)
+        differ      1 of 1
+        largest     abs 2.22e-16, rel 2.22e-16, ulps 1
+      broken: NOT COMPARED, "new/broken.npy": the file is cut short
+      extra: CHANGED, it's only in the new run
+      gone: CHANGED, it's only in the old run
+      same: identical, float64 (1)
+
+      5 arrays: 1 identical, 1 within tolerance, 2 CHANGED, 1 NOT COMPARED
+      Skipped 1 file whose name doesn't end in .npy, such as job.log
+      """)
+    scenarios.write_file("new/broken.npy", one)
+    expect run_command("old new").exit_code == 1
+    expect run_command("old/air new/air").exit_code == 0
+    expect run_command("old/air/t.npy new/same.npy") == printed(0, "t: identical, float64 (1)")
+  })
+}
+
+fn refused(message: Str) -> CommandResult {
+  CommandResult { exit_code: 2, stderr: "rundiff: {message}\n" }
+}
+
+test "having nothing to compare isn't success" with scenarios {
+  with_files([("old/out.nc", "CDF"), ("new/out.nc", "CDF")], () => {
+    expect run_command("old new") == refused("neither folder has a .npy file")
+    expect run_command("old new/out.nc") == refused("OLD and NEW must be two folders or two files")
+    expect run_command("old nowhere") == refused(`"nowhere": no such file or folder`)
   })
 }

@@ -16,6 +16,16 @@ pub fn Entry.text(self, name: Str) -> Text {
   lines.map(line => printf.replace_control_chars(line)).join("\n")
 }
 
+pub fn totals(verdicts: [Verdict], skipped: [Text]) -> Text {
+  counts = Verdict.all
+    .filter(verdict => verdicts.has(verdict))
+    .map(verdict => "{verdicts.count(each => each == verdict)} {verdict.label}")
+  line = "{verdicts.size.with_noun("array", "arrays")}: {counts.join(", ")}"
+  example = printf.replace_control_chars(skipped.first() else return line)
+  files = skipped.size.with_noun("file whose name doesn't", "files whose names don't")
+  "{line}\nSkipped {files} end in .npy, such as {example}"
+}
+
 pub fn incomparable(reason: Incomparable, was: Header, now: Header) -> Entry {
   summary = match reason {
     :shape => "its shape went from {shape_text(was)} to {shape_text(now)}"

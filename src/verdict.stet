@@ -14,3 +14,9 @@ pub fn verdict_for(found: Findings) -> Verdict {
   if found.mismatches is not none { return :changed }
   if found.differing > 0 { :within_tolerance } else { :unchanged }
 }
+
+pub fn exit_code_for(verdicts: [Verdict]) -> u8 {
+  claim (result == 0) == every verdict in verdicts { verdict is :unchanged | :within_tolerance }
+
+  if verdicts.has(:not_compared) { 2 } else if verdicts.has(:changed) { 1 } else { 0 }
+}
