@@ -7,32 +7,46 @@ import system
 import ./compare { Incomparable, pair }
 import ./report { Entry }
 import ./runs { Run }
-import ./settings { Settings }
+import ./settings { Policy, Settings, parse_rules }
 import ./stored
 import ./tolerance { Bound, Tolerance }
 import ./verdict { Verdict, exit_code_for }
 
 // Compares two simulation runs value by value.
 data Options {
-  was: cli.File,  // the run to trust: a folder of .npy files, or one such file
-  now: cli.File,  // the run to check
-  abs: Bound?,    // pass an absolute error up to this
-  rel: Bound?,    // pass an error up to this fraction of the old value
-  ulps: u64?,     // pass floats up to N representable values apart (4 if no bound is given)
-  missing: F64?,  // the value that marks missing data
+  was: cli.File,          // the run to trust: a folder of .npy files, or one such file
+  now: cli.File,          // the run to check
+  tolerances: cli.File?,  // a file with a line for each array, such as "wind_* abs=1e-9 rel=1e-6"
+  abs: Bound?,            // pass an absolute error up to this
+  rel: Bound?,            // pass an error up to this fraction of the old value
+  ulps: u64?,             // pass floats up to N representable values apart (4 if no bound is given)
+  missing: F64?,          // the value that marks missing data
 }
 
 Options is cli.Cli {
   was as "OLD",
   now as "NEW",
+  tolerances as "-t --tolerances FILE",
   abs as "--abs X",
   rel as "--rel X",
   ulps as "--ulps N",
   missing as "--missing X"
 }
 
-fn Options.settings(self) -> Settings {
-  Settings { abs: @abs, rel: @rel, ulps: @ulps, missing: @missing }
+fn read_policy(options: Options) -> Policy {
+  Policy {
+    rules: if options.tolerances is some(file) {
+      parse_rules(io.read_text(file.path()))
+    } else {
+      []
+    },
+    options: Settings {
+      abs: options.abs,
+      rel: options.rel,
+      ulps: options.ulps,
+      missing: options.missing,
+    },
+  }
 }
 
 table Refusal     | message: Str {
@@ -68,15 +82,23 @@ fn entry_for(was: Path, now: Path, tolerance: Tolerance) -> Entry {
   compare_files(was, now, tolerance) catch e { Entry { verdict: :not_compared, summary: "{e}" } }
 }
 
-fn compare_runs(was: Run, now: Run, tolerance: Tolerance) -> List<Verdict> {
+fn compare_runs(was: Run, now: Run, policy: Policy) -> List<Verdict> {
+  names = was.names.union(now.names).keys().sorted()
+  if names.is_empty() { fail Refusal.no_arrays }
+  for rule in policy.unused_rules(names) {
+    io.print_error(
+      "rundiff: line {rule.line_number} of the tolerances, {rule.pattern}, applies to no array"
+    )
+  }
+
   var verdicts = List<Verdict>()
-  for name in was.names.union(now.names).keys().sorted() {
+  for name in names {
     entry = if not now.names.has(name) {
       Entry { verdict: :changed, summary: "it's only in the old run" }
     } else if not was.names.has(name) {
       Entry { verdict: :changed, summary: "it's only in the new run" }
     } else {
-      entry_for(was.path_of(name), now.path_of(name), tolerance)
+      entry_for(was.path_of(name), now.path_of(name), policy.tolerance_for(name))
     }
 
     verdicts.push(show(name, entry))
@@ -87,16 +109,16 @@ fn compare_runs(was: Run, now: Run, tolerance: Tolerance) -> List<Verdict> {
 
 fn run(options: Options) -> u8 {
   (was_path, now_path) = (options.was.path(), options.now.path())
-  tolerance = options.settings().tolerance()
+  policy = read_policy(options)
   is_folder = runs.is_folder(was_path)
   if is_folder != runs.is_folder(now_path) { fail Refusal.file_and_folder }
   if not is_folder {
-    return show(runs.name_of_file(was_path), entry_for(was_path, now_path, tolerance)).exit_code
+    name = runs.name_of_file(was_path)
+    return show(name, entry_for(was_path, now_path, policy.tolerance_for(name))).exit_code
   }
 
   (was, now) = (runs.list(was_path), runs.list(now_path))
-  if was.names.is_empty() and now.names.is_empty() { fail Refusal.no_arrays }
-  verdicts = compare_runs(was, now, tolerance)
+  verdicts = compare_runs(was, now, policy)
   Console.print("\n{report.totals(verdicts, was.other_files + now.other_files)}")
   exit_code_for(verdicts)
 }

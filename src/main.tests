@@ -135,3 +135,27 @@ test "having nothing to compare isn't success" with scenarios {
     expect run_command("old nowhere") == refused(`"nowhere": no such file or folder`)
   })
 }
+
+test "each array gets its own tolerance from a file" with scenarios {
+  (was, now) = (array([1], [100.0]), array([1], [101.0]))
+  files: List<(Str, [u8])> = [
+    ("old/p.npy", was),
+    ("new/p.npy", now),
+    ("old/t.npy", was),
+    ("new/t.npy", now),
+    ("loose", "p abs=1\n* rel=0.01\n"),
+    ("typo", "p abs=1\nT abs=1\n"),
+    ("bad", "p abs=1\nt abs=x\n"),
+  ]
+
+  with_files(files, () => {
+    expect run_command("old new -t loose").exit_code == 0
+    expect run_command("old/p.npy new/p.npy -t typo").exit_code == 0
+
+    result = run_command("old new -t typo")
+    expect result.stdout.ends_with("2 arrays: 1 within tolerance, 1 CHANGED\n")
+    expect result.stderr == "rundiff: line 2 of the tolerances, T, applies to no array\n"
+    expect run_command("old new -t bad")
+      == refused(`line 2 of the tolerances: "abs=x" needs a finite number, 0 or more`)
+  })
+}

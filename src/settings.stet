@@ -1,4 +1,5 @@
-// The tolerances that a user gives.
+// The tolerances that a user gives, as options or in a file.
+import glob
 import ./tolerance { Bound, Tolerance }
 
 // Enough for a reordered sum of a few terms, or another library's sine.
@@ -20,4 +21,89 @@ pub fn Settings.tolerance(self) -> Tolerance {
     steps: @ulps else if has_bound { 0 } else { default_steps },
     missing: @missing else F64.nan(),
   }
+}
+
+// One line of a tolerance file, such as "wind_* abs=1e-9 rel=1e-6".
+pub data Rule { line_number: Int, pattern: Text, settings: Settings }
+
+pub data BadLine { line_number: Int, word: Text, problem: Problem }
+
+pub table Problem | message: Str {
+  unknown         | "isn't abs=X, rel=X, ulps=N or missing=X"
+  repeated        | "repeats a setting"
+  bad_bound       | "needs a finite number, 0 or more"
+  bad_count       | "needs a whole number, 0 or more"
+  bad_marker      | "needs a finite number"
+  no_name         | "needs an array's name before it"
+}
+
+BadLine is Shown {
+  fn text(self) -> Text {
+    "line {@line_number} of the tolerances: \"{@word}\" {@problem.message}"
+  }
+}
+
+pub fn parse_rules(text: Str) -> List<Rule> {
+  var rules = List<Rule>()
+  for index, line in text.lines() {
+    line_number = index + 1
+    words = line.cut('#').0.words().list()
+    pattern = words.first() else continue
+    if pattern.cut('=') is ("abs" | "rel" | "ulps" | "missing", some(_)) {
+      fail BadLine { line_number, word: pattern, problem: :no_name }
+    }
+
+    var settings = Settings {}
+    for word in words[1..] {
+      settings.add(word) catch problem { fail BadLine { line_number, word, problem } }
+    }
+
+    rules.push(Rule { line_number, pattern, settings })
+  }
+
+  rules
+}
+
+fn Settings.add(edit self, word: Str) {
+  (key, some(value)) = word.cut('=') else fail Problem.unknown
+  match key {
+    "abs" => set_once(edit @abs, parse_bound(value))
+    "rel" => set_once(edit @rel, parse_bound(value))
+    "ulps" => set_once(edit @ulps, value.to_u64() else fail Problem.bad_count)
+    "missing" => set_once(edit @missing, value.to_float() else fail Problem.bad_marker)
+    else => fail Problem.unknown
+  }
+}
+
+fn parse_bound(text: Str) -> Bound {
+  Bound.of(text.to_float() else fail Problem.bad_bound) else fail Problem.bad_bound
+}
+
+fn set_once<T: Plain>(edit setting: T?, value: T) {
+  if setting is not none { fail Problem.repeated }
+  setting = value
+}
+
+// The user's options apply to an array that no rule matches.
+pub data Policy { rules: List<Rule>, options: Settings }
+
+fn Policy.rule_for(self, name: Str) -> Size? {
+  @rules.find_where(rule => glob.matches_wildcard(rule.pattern, name))
+}
+
+// A rule's bounds stand alone, but the marker from the options holds unless the rule has its own.
+pub fn Policy.tolerance_for(self, name: Str) -> Tolerance {
+  settings = @rules[@rule_for(name) else return @options.tolerance()].settings
+  Settings { ..settings, missing: settings.missing else @options.missing }.tolerance()
+}
+
+// A rule that applies to no array is likely to be misspelled, or to come after a wider one.
+pub fn Policy.unused_rules(self, names: [Text]) -> List<Rule> {
+  used = Set.of(names.filter_map(name => @rule_for(name)))
+  var unused = List<Rule>()
+  for index, rule in @rules {
+    if not used.has(index) { unused.push(rule) }
+  }
+
+  unused
 }

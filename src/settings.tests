@@ -1,0 +1,41 @@
+fn bounds(policy: Policy, name: Str) -> (F64, F64, u64) {
+  tolerance = policy.tolerance_for(name)
+  (tolerance.absolute, tolerance.relative, tolerance.steps)
+}
+
+test "the first line that matches gives an array its tolerance" {
+  rules = parse_rules("""
+    # A comment
+    wind_u  abs=0   # exact
+    wind_*  rel=1e-6 ulps=9
+
+    depth   missing=1e20
+    wind_v  abs=5
+    """)
+  policy = Policy { rules, options: Settings { abs: 0.5, missing: -1.0 } }
+  expect bounds(policy, "wind_u") == (0.0, 0.0, 0)
+  expect bounds(policy, "wind_v") == (0.0, 1e-6, 9)
+  expect bounds(policy, "depth") == (0.0, 0.0, 4)
+  expect bounds(policy, "depth2") == (0.5, 0.0, 0)
+  expect policy.tolerance_for("depth").missing == 1e20
+  expect policy.tolerance_for("wind_u").missing == -1.0
+  expect policy.unused_rules(["wind_u", "wind_v"]).map(rule => rule.line_number) == [5, 6]
+}
+
+fn problem_in(line: Str) -> Problem? {
+  _ = parse_rules(line) catch e { return e.problem }
+  none
+}
+
+test problem_in {
+  "t abs=1 rel=0" => none
+  "t 1e-6"        => :unknown
+  "t atol=1"      => :unknown
+  "t abs=1 abs=2" => :repeated
+  "t abs=-1"      => :bad_bound
+  "t rel=nan"     => :bad_bound
+  "t abs=1e999"   => :bad_bound
+  "t ulps=1.5"    => :bad_count
+  "t missing="    => :bad_marker
+  "abs=1 rel=2"   => :no_name
+}
