@@ -10,6 +10,17 @@ pub data Scan {
   became_invalid: Mask,
 }
 
+// Says that each new value is the old one times `factor`, plus `offset`.
+pub data Rescale { factor: F64 = 1.0, offset: F64 = 0.0 }
+  where factor.is_finite() and offset.is_finite()
+
+pub inline fn Rescale.apply(self, value: F64) -> F64 { value * @factor + @offset }
+
+// The absolute bound shrinks with the values. Otherwise a tiny factor would fit any tiny garbage.
+pub fn Rescale.tightened(self, tolerance: Tolerance) -> Tolerance {
+  Tolerance { ..tolerance, absolute: tolerance.absolute * min(@factor.abs(), 1.0) }
+}
+
 const lanes = 8
 const block_size = 64  // A block's values fill one word of a mask.
 
@@ -18,36 +29,80 @@ pub fn scan(kind: Kind, was: [u8], now: [u8], given: Tolerance) -> Scan {
   require was.size == now.size, was.size % kind.width == 0
 
   if was == now { return Scan.clean(was.size / kind.width) }
-  scan_vectors(kind, was, now, given.for_kind(kind))
+  scan_vectors(kind, was, now, given.for_kind(kind), none)
+}
+
+// Compares the new values with what `rescale` predicts from the old.
+pub fn scan_rescaled(kind: Kind, was: [u8], now: [u8], given: Tolerance, rescale: Rescale) -> Scan {
+  require was.size == now.size, was.size % kind.width == 0
+
+  scan_vectors(kind, was, now, rescale.tightened(given.for_kind(kind)), rescale)
 }
 
 fn Scan.clean(size: Size) -> Scan {
   Scan { mismatches: Mask.none_of(size), became_invalid: Mask.none_of(size) }
 }
 
-// Each arm passes its kind as a literal, and so gets a loop that's compiled for that kind alone.
-simd fn scan_vectors(kind: Kind, was: [u8], now: [u8], tolerance: Tolerance) -> Scan {
-  match kind {
-    :float32 => scan_as(:float32, was, now, tolerance)
-    :float64 => scan_as(:float64, was, now, tolerance)
-    :int64 => scan_as(:int64, was, now, tolerance)
-    :uint64 => scan_as(:uint64, was, now, tolerance)
+// Each arm passes literals, and so gets a loop that's compiled for that case alone.
+simd fn scan_vectors(
+  kind: Kind,
+  was: [u8],
+  now: [u8],
+  tolerance: Tolerance,
+  rescale: Rescale?,
+) -> Scan {
+  match (kind, rescale) {
+    (:float32, none) => scan_as(:float32, was, now, tolerance, none)
+    (:float64, none) => scan_as(:float64, was, now, tolerance, none)
+    (:int64, none) => scan_as(:int64, was, now, tolerance, none)
+    (:uint64, none) => scan_as(:uint64, was, now, tolerance, none)
+    (:float32, some(line)) => scan_as(:float32, was, now, tolerance, some(line))
+    (:float64, some(line)) => scan_as(:float64, was, now, tolerance, some(line))
+    (:int64, some(line)) => scan_as(:int64, was, now, tolerance, some(line))
+    (:uint64, some(line)) => scan_as(:uint64, was, now, tolerance, some(line))
   }
 }
 
-data Pair { differs: Bool, is_mismatch: Bool, became_invalid: Bool, errors: Errors }
+pub data Pair { differs: Bool, is_mismatch: Bool, became_invalid: Bool, errors: Errors }
 
-inline fn judge(kind: Kind, was: Number, now: Number, tolerance: Tolerance) -> Pair {
-  errors = kind.errors(was, now)
+// Judges one pair, in a vector lane or alone. `tolerance` has been through `for_kind`.
+pub inline fn judge(
+  kind: Kind,
+  was: Number,
+  now: Number,
+  tolerance: Tolerance,
+  rescale: Rescale?,
+) -> Pair {
+  // Rescaling can't excuse a number that became invalid, even by predicting an overflow.
+  claim if was.value.is_finite() and was.value != tolerance.missing {
+    if not now.value.is_finite() or now.value == tolerance.missing {
+      result.is_mismatch and result.became_invalid
+    }
+  }
+
+  are_valid = tolerance.is_valid(was) & tolerance.is_valid(now)
+  var expected = was
+  if rescale is some(line) {
+    predicted = kind.nearest(line.apply(was.value))
+    expected = if are_valid { predicted } else { was }
+  }
+
+  errors = kind.errors(expected, now)
   Pair {
-    differs: not is_same(was, now),
-    is_mismatch: not tolerance.passes(was, now, errors),
+    differs: not is_same(expected, now),
+    is_mismatch: not tolerance.passes(expected, now, errors),
     became_invalid: tolerance.is_valid(was) & (not tolerance.is_valid(now)),
-    errors: if tolerance.is_valid(was) & tolerance.is_valid(now) { errors } else { Errors {} },
+    errors: if tolerance.is_valid(expected) & tolerance.is_valid(now) { errors } else { Errors {} },
   }
 }
 
-inline fn scan_as(kind: Kind, was: [u8], now: [u8], tolerance: Tolerance) -> Scan {
+inline fn scan_as(
+  kind: Kind,
+  was: [u8],
+  now: [u8],
+  tolerance: Tolerance,
+  rescale: Rescale?,
+) -> Scan {
   size = was.size / kind.width
   block_bytes = block_size * kind.width
   var found = Scan.clean(size)
@@ -63,7 +118,7 @@ inline fn scan_as(kind: Kind, was: [u8], now: [u8], tolerance: Tolerance) -> Sca
       var row_mismatches: u64 = 0, row_invalid: u64 = 0
       for k in 0..lanes {
         at = row * lanes + k
-        pair = judge(kind, kind.load(was_block, at), kind.load(now_block, at), tolerance)
+        pair = judge(kind, kind.load(was_block, at), kind.load(now_block, at), tolerance, rescale)
         row_mismatches |= if pair.is_mismatch { u64(1) << k } else { 0 }
         row_invalid |= if pair.became_invalid { u64(1) << k } else { 0 }
         absolute[k] = larger(absolute[k], pair.errors.absolute)
@@ -87,7 +142,7 @@ inline fn scan_as(kind: Kind, was: [u8], now: [u8], tolerance: Tolerance) -> Sca
   }
 
   for at in size - size % block_size..size {
-    found.add(at, judge(kind, kind.load(was, at), kind.load(now, at), tolerance))
+    found.add(at, judge(kind, kind.load(was, at), kind.load(now, at), tolerance, rescale))
   }
 
   found

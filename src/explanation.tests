@@ -1,0 +1,80 @@
+import sim
+import system { FakeDisk }
+import ./fixtures { array, descr_of, npy_file, pairing_of }
+import ./numbers { Kind }
+import ./plain
+import ./plain_explanation { left_by, rolled }
+import ./tolerance { Tolerance }
+
+with Fs, Disk, FileInfo, FileControl = FakeDisk.new()
+
+fn any_explanation(shape: [Int]) -> Explanation {
+  match Sim.below(4) {
+    0 => :rescaled(Rescale {
+      factor: sim.one_of([1.0, -1.0, 0.0, 0.25, 1.25, 1e300]),
+      offset: sim.one_of([0.0, 0.0, 1.0, -1e4]),
+    })
+    1 => :shifted(Shift { axis: Sim.below(shape.size), distance: Sim.below(41) - 20 })
+    2 => :boundary(1 + Sim.below(8))
+    else => {
+      low = shape.map(length => Size(Sim.below(length)))
+      :patch(Region {
+        low,
+        high: List.filled_by(
+          low.size,
+          axis => Size(shape[axis] - Sim.below(shape[axis] - low[axis])),
+        ),
+      })
+    }
+  }
+}
+
+test "what an explanation leaves is what the plain version leaves" (kind: Kind, _seed: u64) {
+  shapes: List<List<Int>> = [[1], [150], [3, 70], [12, 13], [50, 3], [5, 4, 9]]
+  shape = sim.one_of(shapes)
+  explanation = any_explanation(shape)
+  was = List.filled_by(Grid.of(shape.map(n => Size(n)), false).size(), _ => plain.any_value(kind))
+  fitting = match explanation {
+    :rescaled(line) => was.map(bits => plain.bits_of(kind, line.apply(plain.value_of(kind, bits))))
+    :shifted(shift) => rolled(was, shape, shift.axis, shift.distance)
+    :boundary(_) | :patch(_) => was
+  }
+
+  now = plain.any_change(kind, fitting, sim.one_of([1, 20, 1000]))
+  tolerance = plain.any_tolerance()
+  pairing = pairing_of(
+    npy_file(descr_of(kind), shape, plain.bytes_of(kind, was)),
+    npy_file(descr_of(kind), shape, plain.bytes_of(kind, now)),
+    tolerance,
+    chunk_size: sim.one_of([13, 70, 1000]),
+  )
+
+  outcome = test_explanation(pairing, explanation)
+  expected = left_by(explanation, kind, shape, was, now, tolerance)
+  expect outcome.is_complete() == expected.is_empty()
+  expect outcome.left.mismatch_count() == expected.size
+  expect outcome.left.mismatches?.first == expected.first()
+}
+
+fn explains(factor: F64, was: [F64], now: [F64], tolerance: Tolerance) -> Bool {
+  pairing = pairing_of(array([was.size], was), array([now.size], now), tolerance)
+  test_explanation(pairing, :rescaled(Rescale { factor })).is_complete()
+}
+
+test "a factor doesn't explain an overflow, even one that it predicts" {
+  expect explains(2.0, [1.0, 1e307], [2.0, 2e307], Tolerance {})
+  expect not explains(2.0, [1.0, 1e308], [2.0, F64.infinity()], Tolerance {})
+  expect not explains(2.0, [1.0, 1e308], [2.0, F64.max_value()], Tolerance { steps: 4 })
+}
+
+test "a factor leaves missing values as they are" {
+  expect explains(2.0, [1.0, -9999.0, F64.nan()], [2.0, -9999.0, F64.nan()], Tolerance {
+    missing: -9999.0,
+  })
+
+  expect not explains(2.0, [1.0, -9999.0], [2.0, -19_998.0], Tolerance { missing: -9999.0 })
+}
+
+test "a tiny factor doesn't explain tiny garbage" {
+  expect not explains(1e-9, [100.0, 200.0], [7e-5, -3e-4], Tolerance { absolute: 0.01 })
+}

@@ -1,0 +1,89 @@
+// Applies an explanation one cell at a time, as the README describes it. Like the plain comparison,
+// it shares types with the program but no code.
+import ./explanation { Explanation }
+import ./numbers { Kind }
+import ./plain { bits_of, value_of }
+import ./tolerance { Tolerance }
+
+pub fn index_of(shape: [Int], position: Int) -> List<Int> {
+  var index = copy shape, rest = position
+  for axis, length in reverse shape { (index[axis], rest) = (rest % length, rest / length) }
+  index
+}
+
+pub fn rolled<T: Copy>(values: [T], shape: [Int], axis: Int, distance: Int) -> List<T> {
+  List.filled_by(values.size, position => {
+    var index = index_of(shape, position), source = 0
+    index[axis] = (index[axis] - distance).floor_mod(shape[axis])
+    for i, at in index { source = source * shape[i] + at }
+    values[source]
+  })
+}
+
+// The positions that are still beyond the tolerance once the explanation has been applied.
+pub fn left_by(
+  explanation: Explanation,
+  kind: Kind,
+  shape: [Int],
+  was: [u64],
+  now: [u64],
+  tolerance: Tolerance,
+) -> List<Int> {
+  mismatches = plain.compare(kind, was, now, tolerance).mismatches
+  match explanation {
+    :rescaled(line) => List
+      .filled_by(was.size, at => at)
+      .filter(at => not fits(kind, was[at], now[at], tolerance, line.factor, line.offset))
+    :shifted(shift) =>
+      plain.compare(kind, rolled(was, shape, shift.axis, shift.distance), now, tolerance).mismatches
+    :boundary(width) =>
+      mismatches.filter(at => not is_in_boundary(shape, index_of(shape, at), width))
+    :patch(region) =>
+      mismatches.filter(at => not is_between(region.low, index_of(shape, at), region.high))
+  }
+}
+
+fn is_in_boundary(shape: [Int], index: [Int], width: Int) -> Bool {
+  for axis, length in shape {
+    thickness = min(width, length / 4)
+    if index[axis] < thickness or index[axis] >= length - thickness { return true }
+  }
+
+  false
+}
+
+fn is_between(low: [Size], index: [Int], high: [Size]) -> Bool {
+  for axis, at in index {
+    if at < low[axis] or at >= high[axis] { return false }
+  }
+
+  true
+}
+
+fn fits(kind: Kind, was: u64, now: u64, given: Tolerance, factor: F64, offset: F64) -> Bool {
+  missing = if kind is :float32 { F64(F32(given.missing)) } else { given.missing }
+  if [was, now].any(
+    bits => not value_of(kind, bits).is_finite() or value_of(kind, bits) == missing
+  ) {
+    return plain.compare(kind, [was], [now], given).mismatches.is_empty()
+  }
+
+  exact = value_of(kind, was) * factor + offset
+  whole = exact.round_half_even()
+  top = (2.0).powi(63)
+  predicted = match kind {
+    :float32 | :float64 => bits_of(kind, exact)
+    :int64 if -top <= whole < top => bits_of(kind, whole)
+    :uint64 if 0.0 <= whole < top => bits_of(kind, whole)
+    :uint64 if top <= whole < 2.0 * top => bits_of(kind, whole - top) + (1 << 63)
+    else => return false
+  }
+
+  tolerance = if factor.abs() < 1.0 {
+    Tolerance { ..given, absolute: given.absolute * factor.abs() }
+  } else {
+    given
+  }
+
+  plain.compare(kind, [predicted], [now], tolerance).mismatches.is_empty()
+}
