@@ -45,7 +45,8 @@ fn scan_applying(pairing: Pairing, explanation: Explanation, start: Size, count:
   }
 }
 
-fn interior(grid: Grid, width: Size) -> Region {
+// What a boundary of this width surrounds.
+pub fn interior(grid: Grid, width: Size) -> Region {
   low: List<Size> = grid.lengths.map(length => min(width, thickest_boundary(length)))
   Region { low, high: List.filled_by(low.size, axis => Size(grid.lengths[axis] - low[axis])) }
 }

@@ -56,6 +56,10 @@ pub fn Region.size(self) -> Size {
   product(List.filled_by(@low.size, axis => Size(@high[axis] - @low[axis])))
 }
 
+pub fn Grid.user_axis(self, axis: Size) -> Size {
+  if @is_reversed { @last_axis() - axis } else { axis }
+}
+
 fn Grid.listed(self, parts: [Text]) -> Text {
   if @is_reversed { parts.reversed().join(", ") } else { parts.join(", ") }
 }

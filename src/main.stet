@@ -5,6 +5,7 @@ import cli
 import io
 import system
 import ./compare { Incomparable, pair }
+import ./explain { explain }
 import ./report { Entry }
 import ./runs { Run }
 import ./settings { Policy, Settings, parse_rules }
@@ -65,7 +66,8 @@ fn compare_files(was_path: Path, now_path: Path, tolerance: Tolerance) -> Entry 
     return report.incomparable(reason, was_header, now_header)
   }
 
-  entry = report.compared(pairing, pairing.compare())
+  found = pairing.compare()
+  entry = report.compared(pairing, found, explain(pairing, found))
   pairing.was.check_unchanged()
   pairing.now.check_unchanged()
   entry

@@ -42,6 +42,7 @@ test "the first real divergence comes after harmless ones, and invalid values ar
         all within  [:, :]
         invalid     2 became NaN, infinite or missing, first at [1, 0]: 4 -> -9999
         largest     abs 0.6, rel 6, ulps 2.35e+07
+        explained   no
       """)
     expect run_command("a.npy b.npy --missing -9999 --abs 1e308").stdout.contains("mismatches  2 ")
   })
@@ -58,6 +59,7 @@ test "integers are compared and shown exactly" with scenarios {
         first       at [0]: 18446744073709551615 -> 18446744073709551614
         all within  [0]
         largest     abs 1, rel 5.42e-20, ulps 1
+        explained   no
       """)
   })
 }
@@ -157,5 +159,31 @@ test "each array gets its own tolerance from a file" with scenarios {
     expect result.stderr == "rundiff: line 2 of the tolerances, T, applies to no array\n"
     expect run_command("old new -t bad")
       == refused(`line 2 of the tolerances: "abs=x" needs a finite number, 0 or more`)
+  })
+}
+
+test "a damaged boundary is explained, and is still a change" with scenarios {
+  was = List.filled(64, 1.0)
+  var now = List.filled_by(64, at => if at % 8 == 7 { F64.nan() } else { 1.0 })
+  with_pair(array([8, 8], was), array([8, 8], now), () => {
+    expect run_command("a.npy b.npy") == printed(1, """
+      a: CHANGED, float64 (8, 8)
+        differ      8 of 64
+        mismatches  8 beyond ulps=4
+        first       at [0, 7]: 1 -> NaN
+        all within  [:, 7]
+        invalid     8 became NaN, infinite or missing, first at [0, 7]: 1 -> NaN
+        explained   completely: a damaged boundary, 1 cell deep
+      """)
+
+    now[28] = 2.0
+    scenarios.write_file("b.npy", array([8, 8], now))
+    expect run_command("a.npy b.npy").stdout.ends_with("""
+        explained   partly: a damaged boundary, 1 cell deep
+        left over   1 beyond tolerance, all within [3, 4]
+        first left  at [3, 4]: 1 -> 2
+        error left  abs 1, rel 1, ulps 4.5e+15
+
+      """)
   })
 }

@@ -1,8 +1,11 @@
 // Words the result for each array.
 import printf
 import ./compare { Findings, Incomparable, Pairing }
+import ./explanation { Explanation, Outcome }
+import ./grid { Grid }
 import ./npy { Header }
 import ./numbers { Errors, Kind, Number }
+import ./scan { Rescale }
 import ./tolerance { Tolerance }
 import ./verdict { Verdict, verdict_for }
 
@@ -35,7 +38,12 @@ pub fn incomparable(reason: Incomparable, was: Header, now: Header) -> Entry {
   Entry { verdict: :changed, summary }
 }
 
-pub fn compared(pairing: Pairing, found: Findings) -> Entry {
+pub fn compared(pairing: Pairing, found: Findings, outcome: Outcome?) -> Entry {
+  // An explanation, however complete, doesn't change the verdict.
+  claim if succeeds {
+    (result.verdict.exit_code == 0) == (found.mismatches is none)
+  }
+
   var entry = Entry { verdict: verdict_for(found), summary: layout_text(pairing) }
   if found.differing == 0 { return entry }
 
@@ -56,7 +64,48 @@ pub fn compared(pairing: Pairing, found: Findings) -> Entry {
   }
 
   if found.largest.steps > 0 { entry.details.push(("largest", errors_text(found.largest))) }
+  if found.mismatches is not none { entry.details.append(explanation_lines(pairing, outcome)) }
   entry
+}
+
+fn explanation_lines(pairing: Pairing, best: Outcome?) -> List<(Text, Text)> {
+  outcome = best else return [("explained", "no")]
+  description = explanation_text(pairing.grid, outcome.explanation)
+  if outcome.is_complete() { return [("explained", "completely: {description}")] }
+
+  left = outcome.left.mismatches else panic("an incomplete explanation leaves a mismatch")
+  count = left.count().with_commas()
+  var lines: List<(Text, Text)> = [
+    ("explained", "partly: {description}"),
+    ("left over", "{count} beyond tolerance, all within {pairing.grid.region_text(left.region)}"),
+    ("first left", change_text(pairing, left.first)),
+  ]
+  if outcome.left.largest.steps > 0 {
+    lines.push(("error left", errors_text(outcome.left.largest)))
+  }
+
+  lines
+}
+
+fn explanation_text(grid: Grid, explanation: Explanation) -> Text {
+  match explanation {
+    :rescaled(rescale) => rescale_text(rescale)
+    :shifted(shift) => {
+      sign = if shift.distance > 0 { "+" } else { "" }
+      "shifted by {sign}{shift.distance} along axis {grid.user_axis(shift.axis)}, wrapping around"
+    }
+    :boundary(width) => "a damaged boundary, {width.with_noun("cell", "cells")} deep"
+    :patch(region) => "local damage in {grid.region_text(region)}"
+  }
+}
+
+fn rescale_text(rescale: Rescale) -> Text {
+  (factor, offset) = (rescale.factor, rescale.offset)
+  plus = if offset < 0.0 { "- {-offset}" } else { "+ {offset}" }
+  if factor == 0.0 { return "overwritten with a constant, new = {offset}" }
+  if offset == 0.0 { return "a constant factor, new = old * {factor}" }
+  if factor == 1.0 { return "a constant offset, new = old {plus}" }
+  "a factor and an offset, new = old * {factor} {plus}"
 }
 
 fn shape_text(header: Header) -> Text { "({header.shape.map(length => "{length}").join(", ")})" }

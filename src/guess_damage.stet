@@ -1,0 +1,37 @@
+// Guesses a damaged boundary or patch from where the mismatches sit.
+import ./explanation { Explanation, interior }
+import ./grid { Grid }
+import ./spread { Spread, max_boundary, thickest_boundary }
+
+// Returns the likelier guess first. Damage that touches an edge may fit both, and is called a
+// boundary if it could cover half of a face.
+pub fn guess_damage(grid: Grid, spread: Spread) -> List<Explanation> {
+  var guesses = List<Explanation>()
+  if is_patch(grid, spread) { guesses.push(:patch(spread.region)) }
+  if boundary_width(grid, spread) is some(width) {
+    longest = grid.lengths.max() else panic("a grid has an axis")
+    is_likelier = 2 * spread.by_depth[0] >= grid.size() / longest
+    guesses.insert(if is_likelier { 0 } else { guesses.size }, :boundary(width))
+  }
+
+  guesses
+}
+
+// Any mismatches fit in some box, so it only explains them if it's small and fairly full.
+fn is_patch(grid: Grid, spread: Spread) -> Bool {
+  cells = spread.region.size()
+  4 * cells <= grid.size() and 10 * spread.count() >= cells
+}
+
+// A boundary starts at the edge and has no clean layer, and what's inside it is mostly clean.
+fn boundary_width(grid: Grid, spread: Spread) -> Size? {
+  layers = spread.by_depth[..max_boundary]
+  if layers[0] == 0 { return none }
+  unbroken = layers.find(0) else max_boundary
+  if layers[..unbroken].sum() == spread.count() { return unbroken }
+
+  // Some mismatches are deeper, and a few such strays shouldn't make the boundary seem thick.
+  width = layers.find_where(count => 4 * count < layers[0]) else max_boundary
+  strays = spread.count() - layers[..width].sum()
+  if 10 * strays <= interior(grid, width).size() { width } else { none }
+}
