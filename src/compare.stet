@@ -1,7 +1,9 @@
 // Compares two whole arrays, a chunk at a time, on all cores.
 import cores
 import io
+import random
 import ./grid { Grid }
+import ./mask { Mask }
 import ./numbers { Errors, Kind, Number }
 import ./scan { Scan, scan }
 import ./spread { Spread, locate }
@@ -10,6 +12,9 @@ import ./tolerance { Tolerance }
 
 // A chunk of each array fits in a core's cache, so it's still there when it's compared.
 const values_per_chunk = 1 << 15
+
+// How many mismatches are enough to guess an explanation from.
+pub const wanted_samples = 128
 
 // The old and new versions of an array, ready to be read side by side.
 pub type Pairing {
@@ -60,6 +65,7 @@ pub data Findings {
   mismatches: Spread? = none,
   became_invalid: Int = 0,
   first_invalid: Size? = none,
+  samples: List<Size> = [],  // the positions of some mismatches from each chunk, in order
 }
 
 pub fn Findings.mismatch_count(self) -> Int { @mismatches?.count() else 0 }
@@ -83,20 +89,43 @@ pub inline fn Pairing.survey(
     Findings {},
     start => {
       count = min(@chunk_size, size - start)
-      findings_in(@grid, start, count, scan_chunk(start, count))
+      findings_in(
+        @grid,
+        start,
+        count,
+        scan_chunk(start, count),
+        wanted_samples.ceil_div(starts.size),
+      )
     },
     (edit total, take later) => total.append(later),
   )
 }
 
-fn findings_in(grid: Grid, start: Size, count: Size, found: Scan) -> Findings {
+fn findings_in(grid: Grid, start: Size, count: Size, found: Scan, max_samples: Size) -> Findings {
   Findings {
     differing: found.differing,
     largest: found.largest,
     mismatches: locate(grid, start, count, found.mismatches),
     became_invalid: found.became_invalid.count(),
     first_invalid: found.became_invalid.first().map(at => Size(start + at)),
+    samples: pick_samples(found.mismatches, start, max_samples),
   }
+}
+
+// Takes one at random from each equal share of the mismatches. Fixed steps could fall in the same
+// column of every row. The seed is fixed, so the same files always give the same report.
+fn pick_samples(mismatches: Mask, start: Size, max_samples: Size) -> List<Size> {
+  total = mismatches.count()
+  shares = min(total, max_samples)
+  var rng = random.new(u64(start)), samples = List<Size>()
+  for share in 0..shares {
+    (low, high) = (share * total / shares, (share + 1) * total / shares)
+    samples.push(
+      start + (mismatches.nth(low + rng.below(high - low)) else panic("it's below the total"))
+    )
+  }
+
+  samples
 }
 
 fn Findings.append(edit self, take later: Findings) {
@@ -108,6 +137,7 @@ fn Findings.append(edit self, take later: Findings) {
   @largest = @largest.worst(later.largest)
   @became_invalid += later.became_invalid
   @first_invalid = @first_invalid else later.first_invalid
+  @samples.extend(later.samples)
   if later.mismatches is some(more) {
     if edit @mismatches is some(earlier) { earlier.join(more) } else { @mismatches = more }
   }

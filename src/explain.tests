@@ -3,6 +3,7 @@ import ./explanation { Explanation }
 import ./fixtures { array, pairing_of }
 import ./grid { Region }
 import ./numbers { Kind }
+import ./scan { Rescale }
 import ./tolerance { Tolerance }
 
 with Fs, Disk, FileInfo, FileControl = FakeDisk.new()
@@ -58,4 +59,57 @@ test "scattered or general damage gets no explanation" {
   expect diagnose(field(), damaged((y, x) => (y, x) is (6, 10) | (12, 30))) is none
   expect diagnose(field(), damaged((y, x) => (y * 40 + x) % 7 == 0)) is none
   expect diagnose(field(), damaged((_, _) => true)) is none
+}
+
+fn rescaled(factor: F64, offset: F64) -> List<F64> { field().map(value => value * factor + offset) }
+
+test "changes of unit and sign are found, with their round numbers" {
+  (factor, offset) = each(
+    (1000.0, 0.0),
+    (-1.0, 0.0),
+    (1e-30, 0.0),
+    (1.000001, 0.0),
+    (1.0, -273.15),
+    (1.8, 32.0),
+    (0.0, 0.0),
+    (0.0, 7.5),
+  )
+  expect diagnose(field(), rescaled(factor, offset)) == (:rescaled(Rescale { factor, offset }), 0)
+}
+
+test "a factor that isn't round is found too" (numerator: u16, kind_is_single: Bool) {
+  kind = if kind_is_single { Kind.float32 } else { Kind.float64 }
+  factor = (F64(numerator) + 1.0) / 7.3
+  expect diagnose(field(), rescaled(factor, 0.0), kind) is some((:rescaled(found), 0))
+    and found.offset == 0.0
+    and (found.factor / factor - 1.0).abs() < 1e-6
+}
+
+test "a float32 factor and an integer offset are found" {
+  expect diagnose(field(), rescaled(0.01, 0.0), :float32)
+    == (:rescaled(Rescale { factor: 0.01 }), 0)
+  whole = field().map(value => value.round())
+  expect diagnose(whole, whole.map(value => value + 1.0), :int64)
+    == (:rescaled(Rescale { offset: 1.0 }), 0)
+}
+
+test "one value that a factor doesn't fit makes it partial, wherever it is" {
+  var now = rescaled(2.0, 0.0)
+  now[each(0, 299, 300, 799)] = each(5.0, F64.nan(), F64.infinity())
+  expect diagnose(field(), now) == (:rescaled(Rescale { factor: 2.0 }), 1)
+}
+
+test "a factor under noise is partial, and complete once the tolerance covers the noise" {
+  exact = rescaled(1000.0, 0.0)
+  now = List.filled_by(800, at => exact[at] * (1.0 + 1e-9 * F64(at * at).sin()))
+  expect diagnose(field(), now) is some((:rescaled(found), 700..=800))
+    and found == Rescale { factor: 1000.0 }
+  expect diagnose(field(), now, tolerance: Tolerance { relative: 1.1e-9 })
+    == (:rescaled(Rescale { factor: 1000.0 }), 0)
+}
+
+test "a factor that only fits the mismatches isn't an explanation" {
+  var now = field()
+  for at in 0..800 by 7 { now[at] *= 2.0 }
+  expect diagnose(field(), now) is none
 }

@@ -42,3 +42,19 @@ pub fn Mask.last_in(self, from: Size, to: Size) -> Size? {
 
   none
 }
+
+// The position of the set bit that has `earlier` set bits before it.
+pub fn Mask.nth(self, earlier: Size) -> Size? {
+  var to_skip = earlier
+  for index, word in @words {
+    if to_skip < word.count_ones() {
+      var rest = word
+      for _ in 0..to_skip { rest &= rest - 1 }
+      return 64 * index + rest.trailing_zeros()
+    }
+
+    to_skip -= word.count_ones()
+  }
+
+  none
+}

@@ -7,4 +7,5 @@ test "a mask agrees with a list of positions" (positions: List<u8>, a: u8, b: u8
   expect mask.count_in(from, to) == inside.size
   expect mask.first_in(from, to) == inside.first()
   expect mask.last_in(from, to) == inside.last()
+  for i, at in inside { expect mask.nth(mask.count_in(0, from) + i) == at }
 }

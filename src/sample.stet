@@ -1,0 +1,60 @@
+// A few of an array's mismatches, on which a guess is cheap to try before it gets a whole pass.
+import ./compare { Findings, Pairing, wanted_samples }
+import ./numbers { Number }
+import ./scan { Pair }
+
+// A guess that makes an error this many times smaller is onto something, even if noise remains.
+pub const telling_ratio = 1000.0
+
+pub data Sample { position: Size, was: Number, now: Number }
+
+pub fn read_samples(pairing: Pairing, found: Findings) -> List<Sample> {
+  evenly(found.samples, wanted_samples).map(position => Sample {
+    position,
+    was: pairing.was_at(position),
+    now: pairing.now_at(position),
+  })
+}
+
+// At most `limit` of the items, from all along the list.
+pub fn evenly<T: Plain>(items: [T], limit: Size) -> List<T> {
+  count = min(items.size, limit)
+  List.filled_by(count, i => items[(2 * i + 1) * items.size / (2 * count)])
+}
+
+// How well a guess fits the samples. `residual` is the median of the errors that it leaves.
+pub data Score { misses: Int, helped: Int, residual: F64 }
+
+// `apply` judges a sample with the guess applied to it.
+pub fn score<E>(samples: [Sample], apply: fn(Sample) -> Pair fails E) -> Score {
+  require not samples.is_empty()
+
+  var misses = 0, helped = 0, residuals = List<F64>()
+  for sample in samples {
+    pair = apply(sample)
+
+    // A mismatch that has no error involves an invalid value.
+    residual = if pair.is_mismatch and pair.errors.steps == 0 {
+      F64.infinity()
+    } else {
+      pair.errors.absolute
+    }
+
+    error = (sample.now.value - sample.was.value).abs()
+    misses += Int(pair.is_mismatch)
+    helped += Int(
+      not pair.is_mismatch or (residual.is_finite() and residual * telling_ratio <= error)
+    )
+    residuals.push(residual)
+  }
+
+  Score { misses, helped, residual: median(residuals) else panic("there are samples") }
+}
+
+pub fn Score.is_promising(self, samples: [Sample]) -> Bool { 2 * @helped >= samples.size }
+
+// Unlike a mean, this isn't pulled away by a few values that are broken in some other way.
+pub fn median(values: [F64]) -> F64? {
+  sorted = values.filter(value => not value.is_nan()).sorted_by(value => value)
+  sorted.get(sorted.size / 2)
+}
