@@ -3,6 +3,7 @@ import ./compare { Findings, Pairing }
 import ./explanation { Explanation, Outcome, test_explanation }
 import ./guess_damage { guess_damage }
 import ./guess_rescale { guess_rescales }
+import ./guess_shift { guess_shifts }
 import ./sample { read_samples, telling_ratio }
 
 // Returns the first complete explanation, or else the best of those that help.
@@ -22,7 +23,9 @@ fn guesses(pairing: Pairing, found: Findings) -> List<Explanation> {
   spread = found.mismatches else return []
   samples = read_samples(pairing, found)
   rescales = guess_rescales(pairing.kind, pairing.tolerance, samples)
-  rescales.map(rescale => Explanation.rescaled(rescale)) + guess_damage(pairing.grid, spread)
+  rescales.map(rescale => Explanation.rescaled(rescale))
+    + guess_shifts(pairing, samples).map(shift => Explanation.shifted(shift))
+    + guess_damage(pairing.grid, spread)
 }
 
 // Simpler guesses come first, so a later one has to win by more than luck.

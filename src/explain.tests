@@ -1,8 +1,9 @@
 import system { FakeDisk }
-import ./explanation { Explanation }
+import ./explanation { Explanation, Shift }
 import ./fixtures { array, pairing_of }
 import ./grid { Region }
 import ./numbers { Kind }
+import ./plain_explanation { rolled }
 import ./scan { Rescale }
 import ./tolerance { Tolerance }
 
@@ -112,4 +113,22 @@ test "a factor that only fits the mismatches isn't an explanation" {
   var now = field()
   for at in 0..800 by 7 { now[at] *= 2.0 }
   expect diagnose(field(), now) is none
+}
+
+test "a shift is found along either axis, and by half of one" {
+  (axis, distance) = each((0, 1), (0, -9), (0, 10), (1, -1), (1, 16), (1, 20))
+  expect diagnose(field(), rolled(field(), shape, axis, distance))
+    == (:shifted(Shift { axis, distance }), 0)
+}
+
+test "a shift carries missing values with it" {
+  var was = field()
+  for at in 0..800 by 9 { was[at] = F64.nan() }
+  expect diagnose(was, rolled(was, shape, 1, 2)) == (:shifted(Shift { axis: 1, distance: 2 }), 0)
+}
+
+test "a shift that doesn't wrap around leaves the cells that came in" {
+  var now = rolled(field(), shape, 1, 1)
+  for at in 0..800 by 40 { now[at] = 0.0 }
+  expect diagnose(field(), now) == (:shifted(Shift { axis: 1, distance: 1 }), 20)
 }

@@ -82,6 +82,8 @@ fn Shift.rotation(self, grid: Grid) -> Rotation {
 }
 
 // Where the value at `position` came from.
+pub fn Shift.source(self, grid: Grid, position: Size) -> Size { @rotation(grid).source(position) }
+
 fn Rotation.source(self, position: Size) -> Size {
   if position % @period >= @turn { position - @turn } else { position + @period - @turn }
 }

@@ -187,3 +187,35 @@ test "a damaged boundary is explained, and is still a change" with scenarios {
       """)
   })
 }
+
+fn explained(was: [F64], now: [F64]) -> Text {
+  scenarios.write_file(
+    "a.npy",
+    npy_file("<f8", [3, 2], encode(:float64, was), is_fortran_order: true),
+  )
+  scenarios.write_file(
+    "b.npy",
+    npy_file("<f8", [3, 2], encode(:float64, now), is_fortran_order: true),
+  )
+  result = run_command("a.npy b.npy")
+  expect result.exit_code == 1
+  result.stdout.cut_text("explained   ").1 else ""
+}
+
+test "each cause is put in words, with the axes of a Fortran array as its user numbers them"
+    with scenarios {
+  was = [1.0, 2.0, 4.0, 8.0, 16.0, 32.0]
+  with_files([], () => {
+    expect explained(was, was.map(x => x * 1000.0))
+      == "completely: a constant factor, new = old * 1000\n"
+    expect explained(was, was.map(x => x - 273.15))
+      == "completely: a constant offset, new = old - 273.15\n"
+    expect explained(was, was.map(x => x * 1.8 + 32.0))
+      == "completely: a factor and an offset, new = old * 1.8 + 32\n"
+    expect explained(was, was.map(_ => 0.0)) == "completely: overwritten with a constant, new = 0\n"
+    expect explained(was, [4.0, 1.0, 2.0, 32.0, 8.0, 16.0])
+      == "completely: shifted by +1 along axis 0, wrapping around\n"
+    expect explained(was, [1.0, 2.0, 5.0, 8.0, 16.0, 32.0])
+      == "completely: local damage in [2, 0]\n"
+  })
+}
