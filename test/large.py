@@ -1,0 +1,51 @@
+#!/usr/bin/env python3
+"""Runs the built program on arrays of 33 million values, with one fault near the very end."""
+import math
+import os
+import random
+import subprocess
+
+import npy
+
+SHAPE = (256, 256, 512)
+rng = random.Random(1)
+plane = [rng.gauss(0, 9) for _ in range(SHAPE[1] * SHAPE[2])]
+
+
+def save(path, values, last_value=None):
+    encoded = npy.encode("<f8", values)
+    with open(path, "wb") as file:
+        file.write(npy.header("<f8", SHAPE))
+        for _ in range(SHAPE[0]):
+            file.write(encoded)
+        if last_value is not None:
+            file.seek(-8, os.SEEK_END)
+            file.write(npy.encode("<f8", [last_value]))
+
+
+def expect(exit_code, *lines):
+    run = subprocess.run([os.environ["PROGRAM"], "was.npy", "now.npy"], capture_output=True, text=True)
+    assert run.returncode == exit_code and all(line in run.stdout for line in lines), run
+
+
+save("was.npy", plane)
+rounded = [math.nextafter(value, 0) for value in plane]
+save("now.npy", rounded)
+expect(0, "within tolerance", "33,554,432 of 33,554,432")
+
+save("now.npy", rounded, last_value=math.nan)
+expect(1, "mismatches  1 beyond", "1 became NaN, infinite or missing, first at [255, 255, 511]")
+
+scaled = [value * 1000 for value in plane]
+save("now.npy", scaled)
+expect(1, "mismatches  33,554,432 beyond", "completely: a constant factor, new = old * 1000\n")
+
+save("now.npy", scaled, last_value=5)
+expect(1, "partly: a constant factor", "left over   1 beyond tolerance, all within [255, 255, 511]")
+
+save("now.npy", plane[512:] + plane[:512])
+expect(1, "completely: shifted by -1 along axis 1")
+
+os.remove("now.npy")
+os.mkfifo("now.npy")
+expect(2, "NOT COMPARED")
