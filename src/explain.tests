@@ -132,3 +132,14 @@ test "a shift that doesn't wrap around leaves the cells that came in" {
   for at in 0..800 by 40 { now[at] = 0.0 }
   expect diagnose(field(), now) == (:shifted(Shift { axis: 1, distance: 1 }), 20)
 }
+
+test "where a loose tolerance lets several causes fit, the closest is named" {
+  small = field().map(value => value / 1000.0)
+  expect diagnose(small, small.map(value => value + 273.15), tolerance: Tolerance {
+    relative: 1e-3,
+  }) == (:rescaled(Rescale { offset: 273.15 }), 0)
+
+  level = small.map(value => value + 1000.0)
+  expect diagnose(level, level.map(value => value + 10.0), tolerance: Tolerance { absolute: 0.1 })
+    == (:rescaled(Rescale { offset: 10.0 }), 0)
+}

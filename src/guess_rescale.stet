@@ -5,12 +5,12 @@ import ./sample { Sample, Score, median, score }
 import ./scan { Rescale, judge }
 import ./tolerance { Tolerance }
 
-// From the simplest. A guess has to fit more values than it has free numbers to mean anything.
-table Form | min_samples: Int {
-  constant | 2
-  factor   | 2
-  offset   | 2
-  both     | 3
+// A guess has to fit more values than it has free numbers to mean anything.
+table Form | free_numbers: Int {
+  constant | 1
+  factor   | 1
+  offset   | 1
+  both     | 2
 }
 
 const max_digits = 17  // These give any F64 exactly.
@@ -23,10 +23,17 @@ pub fn guess_rescales(kind: Kind, given: Tolerance, samples: [Sample]) -> List<R
     samples.filter(sample => tolerance.is_valid(sample.was) and tolerance.is_valid(sample.now))
   fitter = Fitter { kind, tolerance, samples: valid.sorted_by(sample => sample.was.value) }
 
-  var guesses = List<Rescale>()
+  // A loose tolerance can let several forms fit, so of those that are as simple, the closest leads.
+  var fits = List<(Int, F64, List<Rescale>)>()
   for form in Form.all {
-    if valid.size < form.min_samples { continue }
-    for guess in fitter.fit(form) { guesses.push_unique(guess) }
+    if valid.size <= form.free_numbers { continue }
+    (roundest, best) = fitter.fit(form) else continue
+    fits.push((form.free_numbers, fitter.score(best).residual, [roundest, best]))
+  }
+
+  var guesses = List<Rescale>()
+  for (_, _, pair) in fits.sorted_by(((free_numbers, residual, _)) => (free_numbers, residual)) {
+    for guess in pair { guesses.push_unique(guess) }
   }
 
   guesses
@@ -34,10 +41,10 @@ pub fn guess_rescales(kind: Kind, given: Tolerance, samples: [Sample]) -> List<R
 
 // A real cause tends to have a round number, such as 1000 or 273.15, which rounding errors blur. So
 // this gives the roundest guess that fits about as well as any, and then the one that fits best.
-fn Fitter.fit(self, form: Form) -> List<Rescale> {
-  factor = @factor(form) else return []
-  raw = Rescale { factor, offset: @offset(form, factor) else return [] }
-  if not @score(raw).is_promising(@samples) { return [] }
+fn Fitter.fit(self, form: Form) -> (Rescale, Rescale)? {
+  factor = try @factor(form)
+  raw = Rescale { factor, offset: try @offset(form, factor) }
+  if not @score(raw).is_promising(@samples) { return none }
 
   var scored = List<(Rescale, Score)>()
   for rounded_factor in roundings(factor) {
@@ -54,7 +61,7 @@ fn Fitter.fit(self, form: Form) -> List<Rescale> {
   )
   (roundest, _) = close.min_by(((guess, _)) => digits_in(guess.factor) + digits_in(guess.offset))
     else panic("`best` is among them")
-  [roundest, best]
+  (roundest, best)
 }
 
 fn Fitter.factor(self, form: Form) -> F64? {
