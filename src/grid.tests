@@ -17,3 +17,8 @@ test "rows cover a range once, in order" {
   grid.each_row(6, 11, (index, from, to) => rows.push((index, from, to)))
   expect rows == [([0, 1, 2], 0, 2), ([0, 2, 0], 2, 6), ([1, 0, 0], 6, 10), ([1, 1, 0], 10, 11)]
 }
+
+test "a Fortran array's axes are numbered from the other end" {
+  expect Grid.of([2, 3, 4], false).user_axis(0) == 0
+  expect Grid.of([2, 3, 4], true).user_axis(0) == 2
+}

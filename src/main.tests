@@ -85,6 +85,19 @@ test "a file that can't be read is never the same, even as itself" with scenario
   })
 }
 
+test "a file in another format, or with a second array appended, isn't compared" with scenarios {
+  one = array([1], [1.0])
+  with_pair(one, concat([one, one]), () => {
+    expect run_command("a.npy b.npy")
+      == printed(2, `a: NOT COMPARED, "b.npy": the file is longer than its header says`)
+    scenarios.write_file("b.npy", "CDF, and then the rest")
+    expect run_command("a.npy b.npy") == printed(2, `a: NOT COMPARED, "b.npy": not a .npy file`)
+    scenarios.write_file("b.npy", npy_file("<f8", [-1], []))
+    expect run_command("a.npy b.npy")
+      == printed(2, `a: NOT COMPARED, "b.npy": its header is damaged`)
+  })
+}
+
 test "a bound that would pass everything or nothing is refused" with scenarios {
   with_pair(array([1], [1.0]), array([1], [1.0]), () => {
     result = run_command("a.npy b.npy {each("--abs -1", "--rel nan", "--abs inf", "--ulps -1")}")

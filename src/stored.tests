@@ -61,4 +61,6 @@ test "two types are only compared in a kind that holds both" {
   expect common_kind(signed, double) is none
   expect common_kind(signed, Element { class: :unsigned, width: 4 }) == :int64
   expect common_kind(signed, Element { class: :unsigned, width: 8 }) is none
+  expect common_kind(Element { class: :unsigned, width: 4 }, signed) == :int64
+  expect common_kind(Element { class: :unsigned, width: 8 }, signed) is none
 }
