@@ -15,3 +15,23 @@
 4. I'm never told that my results are the same when an array is absent, unreadable or cut short,
    or when a change has merely been explained.
 5. My files are only read.
+
+## Other rules that a user would notice
+- An array that only one run has, or whose shape changed, is a change. So is a change between float
+  and integer, or between uint64 and a signed type. Their values aren't compared.
+- Other pairs of types are compared in one that holds both. For float32 against float64, `ulps`
+  counts float64 values, so such a pair needs `abs` or `rel`.
+- Complex, float16, text and record arrays aren't compared, and nor is a file that's longer or
+  shorter than its header says. The other arrays still are, and the exit code is 2.
+- A `.npy` link that leads out of its run's folder isn't compared. Anything that isn't named `.npy`,
+  including a link to a folder, is skipped and counted in the last line, and doesn't affect the exit
+  code. Two folders with no arrays at all are an error.
+- -0 and +0 are the same. A zero that changed has an infinite relative error.
+- The largest errors leave out pairs with a NaN, an infinity or a missing value.
+- `--missing` also applies to an array whose line has no `missing`. The bounds in options don't.
+- A line of the tolerances that applies to no array of the two folders gets a warning.
+- Damage that holds NaNs can be explained completely, since undoing it restores those cells. They're
+  still reported as invalid, and the array as changed. No factor or offset explains them.
+- A partial explanation is shown only if it halves the mismatches, or makes the largest absolute
+  error a thousand times smaller. Explanations aren't combined.
+- A box is called local damage only if at least a tenth of its cells are mismatches.
