@@ -99,7 +99,8 @@ Only tested:
   and first positions again on the built program, with its real vector instructions and threads.
 - An explanation is complete just when a plain version (src/plain_explanation.tests) finds that it
   leaves nothing.
-- Reading files and tolerances, guessing explanations, and the report's text.
+- The code around the proved rules: reading files and tolerances, rounding a `missing` marker to
+  float32, collecting each array's verdict, guessing explanations, and the report's text.
 
 Checked as it runs: the program can only read, and only what its command line names. A file whose
 size or time changes while it's compared is reported as not compared.
