@@ -1,4 +1,5 @@
 // The vector loop, which compares one chunk of an old array with the same chunk of the new one.
+import ./float_lanes { larger, scan_floats }
 import ./mask { Mask }
 import ./numbers { Errors, Kind, Number }
 import ./tolerance { Tolerance, is_same }
@@ -22,14 +23,24 @@ pub fn Rescale.tightened(self, tolerance: Tolerance) -> Tolerance {
 }
 
 const lanes = 8
-const block_size = 64  // A block's values fill one word of a mask.
+pub const block_size = 64  // A block's values fill one word of a mask.
 
 // Compares little-endian values of one kind.
 pub fn scan(kind: Kind, was: [u8], now: [u8], given: Tolerance) -> Scan {
   require was.size == now.size, was.size % kind.width == 0
 
   if was == now { return Scan.clean(was.size / kind.width) }
-  scan_vectors(kind, was, now, given.for_kind(kind), none)
+  tolerance = given.for_kind(kind)
+  if kind.is_float {
+    var found = scan_floats(kind, was, now, tolerance)
+    if found.largest.absolute.is_finite() {
+      found.add_last(kind, was, now, tolerance, none)
+      return found
+    }
+  }
+
+  // Integers come here, and so do doubles with a difference that overflows.
+  scan_vectors(kind, was, now, tolerance, none)
 }
 
 // Compares the new values with what `rescale` predicts from the old.
@@ -39,7 +50,7 @@ pub fn scan_rescaled(kind: Kind, was: [u8], now: [u8], given: Tolerance, rescale
   scan_vectors(kind, was, now, rescale.tightened(given.for_kind(kind)), rescale)
 }
 
-fn Scan.clean(size: Size) -> Scan {
+pub fn Scan.clean(size: Size) -> Scan {
   Scan { mismatches: Mask.none_of(size), became_invalid: Mask.none_of(size) }
 }
 
@@ -141,16 +152,23 @@ inline fn scan_as(
       found.largest.worst(Errors { absolute: absolute[k], relative: relative[k], steps: steps[k] })
   }
 
-  for at in size - size % block_size..size {
-    found.add(at, judge(kind, kind.load(was, at), kind.load(now, at), tolerance, rescale))
-  }
-
+  found.add_last(kind, was, now, tolerance, rescale)
   found
 }
 
-// This is one instruction, unlike `max`, which has to look for a NaN.
-inline fn larger(a: F64, b: F64) -> F64 {
-  if b > a { b } else { a }
+// Adds the values after the last whole block.
+fn Scan.add_last(
+  edit self,
+  kind: Kind,
+  was: [u8],
+  now: [u8],
+  tolerance: Tolerance,
+  rescale: Rescale?,
+) {
+  size = was.size / kind.width
+  for at in size - size % block_size..size {
+    @add(at, judge(kind, kind.load(was, at), kind.load(now, at), tolerance, rescale))
+  }
 }
 
 fn Scan.add(edit self, at: Size, pair: Pair) {

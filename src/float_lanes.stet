@@ -1,0 +1,252 @@
+// The vector loops for floats, which most of a run's values go through. They find what `scan.judge`
+// does, in fewer instructions: the main loop only measures pairs of valid numbers, and a block that
+// has any other change gets a second look.
+import ./numbers { Errors, Kind, Number }
+import ./scan { Scan, block_size }
+import ./tolerance { Tolerance, is_same }
+
+const magnitude32: u32 = 0x7fff_ffff
+const magnitude64: u64 = 0x7fff_ffff_ffff_ffff
+const infinity32: u32 = 0x7f80_0000
+const infinity64: u64 = 0x7ff0_0000_0000_0000
+
+// This is one instruction, unlike `max`, which has to look for a NaN. It ignores one in `b`.
+pub inline fn larger(a: F64, b: F64) -> F64 {
+  if b > a { b } else { a }
+}
+
+// Whether both are valid numbers, and not the same one.
+inline fn is_measured32(was: u32, now: u32, missing: F32) -> Bool {
+  (a, b) = (F32.from_bits(was), F32.from_bits(now))
+  are_finite = max(was & magnitude32, now & magnitude32) < infinity32
+  are_finite & (a != b) & (a != missing) & (b != missing)
+}
+
+inline fn is_measured64(was: u64, now: u64, missing: F64) -> Bool {
+  (a, b) = (F64.from_bits(was), F64.from_bits(now))
+  are_finite = max(was & magnitude64, now & magnitude64) < infinity64
+  are_finite & (a != b) & (a != missing) & (b != missing)
+}
+
+inline fn steps32(was: u32, now: u32) -> u32 {
+  (a, b) = (was & magnitude32, now & magnitude32)
+  if i32.wrap(was ^ now) < 0 { a + b } else { max(a, b) - min(a, b) }
+}
+
+inline fn steps64(was: u64, now: u64) -> u64 {
+  (a, b) = (was & magnitude64, now & magnitude64)
+  if Int.wrap(was ^ now) < 0 { a + b } else { max(a, b) - min(a, b) }
+}
+
+inline fn has_any_bit(words: [u64; 8]) -> Bool {
+  var lanes: u8 = 0
+  for k in 0..8 {
+    lanes |= if words[k] != 0 { u8(1) << k } else { 0 }
+  }
+
+  lanes != 0
+}
+
+inline fn are_identical(was: [u8], now: [u8]) -> Bool {
+  require was.size == now.size
+
+  var changes = [u64(0); 8]
+  for row in 0..was.size / 64 {
+    for k in 0..8 {
+      changes[k] |= was.load_le64(64 * row + 8 * k) ^ now.load_le64(64 * row + 8 * k)
+    }
+  }
+
+  not has_any_bit(changes)
+}
+
+data Flaw { is_mismatch: Bool, became_invalid: Bool }
+
+// Judges a pair as far as that can be done without measuring it.
+inline fn flaw_in(was: Number, now: Number, tolerance: Tolerance) -> Flaw {
+  (was_valid, is_valid) = (tolerance.is_valid(was), tolerance.is_valid(now))
+  Flaw {
+    is_mismatch: (not (was_valid & is_valid)) & (not is_same(was, now)),
+    became_invalid: was_valid & (not is_valid),
+  }
+}
+
+// Scans the whole blocks. If a difference overflows, the largest absolute error is infinite, and
+// the other findings can't be trusted.
+pub fn scan_floats(kind: Kind, was: [u8], now: [u8], tolerance: Tolerance) -> Scan {
+  require kind.is_float, was.size == now.size
+
+  size = was.size / kind.width
+  var found = Scan.clean(size), has_unmeasured = List.filled(size / block_size, false)
+  if kind is :float32 {
+    measure32(was, now, tolerance, edit found, edit has_unmeasured)
+  } else {
+    measure64(was, now, tolerance, edit found, edit has_unmeasured)
+  }
+
+  add_flaws(kind, was, now, tolerance, edit found, has_unmeasured)
+  found
+}
+
+// Adds the changes to or from an invalid value, in the blocks that may have some.
+simd fn add_flaws(
+  kind: Kind,
+  was: [u8],
+  now: [u8],
+  tolerance: Tolerance,
+  edit found: Scan,
+  has_unmeasured: [Bool],
+) {
+  for block in 0..has_unmeasured.size {
+    if not has_unmeasured[block] { continue }
+    (mismatches, became_invalid) = if kind is :float32 {
+      flaws_in_block(:float32, was, now, tolerance, block)
+    } else {
+      flaws_in_block(:float64, was, now, tolerance, block)
+    }
+
+    found.differing += mismatches.count_ones()
+    found.mismatches.words[block] |= mismatches
+    found.became_invalid.words[block] = became_invalid
+  }
+}
+
+inline fn flaws_in_block(
+  kind: Kind,
+  was: [u8],
+  now: [u8],
+  tolerance: Tolerance,
+  block: Size,
+) -> (u64, u64) {
+  block_bytes = block_size * kind.width
+  was_block = was[block * block_bytes..][..block_bytes]
+  now_block = now[block * block_bytes..][..block_bytes]
+  var mismatches: u64 = 0, became_invalid: u64 = 0
+  for row in 0..block_size / 8 {
+    var row_mismatches: u64 = 0, row_invalid: u64 = 0
+    for k in 0..8 {
+      at = 8 * row + k
+      flaw = flaw_in(kind.load(was_block, at), kind.load(now_block, at), tolerance)
+      row_mismatches |= if flaw.is_mismatch { u64(1) << k } else { 0 }
+      row_invalid |= if flaw.became_invalid { u64(1) << k } else { 0 }
+    }
+
+    mismatches |= row_mismatches <<% (8 * row)
+    became_invalid |= row_invalid <<% (8 * row)
+  }
+
+  (mismatches, became_invalid)
+}
+
+simd fn measure64(
+  was: [u8],
+  now: [u8],
+  tolerance: Tolerance,
+  edit found: Scan,
+  edit has_unmeasured: [Bool],
+) {
+  require was.size == now.size
+
+  block_bytes = 8 * block_size
+
+  // Each lane keeps totals of its own, which are joined after the loop.
+  var absolute = [0.0; 8], relative = [0.0; 8], steps = [u64(0); 8], differing = [0; 8]
+  for block in 0..was.size / block_bytes {
+    was_block = was[block * block_bytes..][..block_bytes]
+    now_block = now[block * block_bytes..][..block_bytes]
+    if are_identical(was_block, now_block) { continue }
+
+    var mismatches: u64 = 0, unmeasured = [u64(0); 8]
+    for row in 0..block_size / 8 {
+      var row_mismatches: u64 = 0
+      for k in 0..8 {
+        (a, b) = (was_block.load_le64(64 * row + 8 * k), now_block.load_le64(64 * row + 8 * k))
+        is_measured = is_measured64(a, b, tolerance.missing)
+        error = if is_measured { (F64.from_bits(b) - F64.from_bits(a)).abs() } else { 0.0 }
+        ratio = error / F64.from_bits(a & magnitude64)
+        distance = steps64(a, b)
+        is_far =
+          (error > tolerance.absolute) & (distance > tolerance.steps) & (ratio > tolerance.relative)
+        row_mismatches |= if is_far { u64(1) << k } else { 0 }
+        unmeasured[k] |= if is_measured { 0 } else { a ^ b }
+        absolute[k] = larger(absolute[k], error)
+        relative[k] = larger(relative[k], ratio)
+        steps[k] = if is_measured { max(steps[k], distance) } else { steps[k] }
+        differing[k] = differing[k] +% Int(is_measured)  // It can't wrap, as it counts values.
+      }
+
+      mismatches |= row_mismatches <<% (8 * row)
+    }
+
+    found.mismatches.words[block] = mismatches
+    has_unmeasured[block] = has_any_bit(unmeasured)
+  }
+
+  for k in 0..8 {
+    found.differing += differing[k]
+    found.largest =
+      found.largest.worst(Errors { absolute: absolute[k], relative: relative[k], steps: steps[k] })
+  }
+}
+
+// Only the absolute and relative errors need 64 bits.
+simd fn measure32(
+  was: [u8],
+  now: [u8],
+  tolerance: Tolerance,
+  edit found: Scan,
+  edit has_unmeasured: [Bool],
+) {
+  require was.size == now.size, was.size <= 1 << 32
+
+  block_bytes = 4 * block_size
+  missing = F32(tolerance.missing)
+  allowed_steps = u32(min(tolerance.steps, u32.max_value()))  // No two floats are further apart.
+  var absolute = [0.0; 16], relative = [0.0; 16], steps = [u32(0); 16], differing = [u32(0); 16]
+  for block in 0..was.size / block_bytes {
+    was_block = was[block * block_bytes..][..block_bytes]
+    now_block = now[block * block_bytes..][..block_bytes]
+    if are_identical(was_block, now_block) { continue }
+
+    var mismatches: u64 = 0, unmeasured = [u32(0); 16]
+    for row in 0..block_size / 16 {
+      var many_steps: u64 = 0, large_errors: u64 = 0, measured = [F32(0); 16]
+      for k in 0..16 {
+        (a, b) = (was_block.load_le32(64 * row + 4 * k), now_block.load_le32(64 * row + 4 * k))
+        is_measured = is_measured32(a, b, missing)
+        measured[k] = F32.from_bits(if is_measured { b } else { a })
+        distance = steps32(a, b)
+        many_steps |= if distance > allowed_steps { u64(1) << k } else { 0 }
+        unmeasured[k] |= if is_measured { 0 } else { a ^ b }
+        steps[k] = if is_measured { max(steps[k], distance) } else { steps[k] }
+        differing[k] = differing[k] +% u32(is_measured)  // It can't wrap, as it counts values.
+      }
+
+      for k in 0..16 {
+        value = F64(F32.from_bits(was_block.load_le32(64 * row + 4 * k)))
+        error = (F64(measured[k]) - value).abs()
+        ratio = error / value.abs()
+        is_large = (error > tolerance.absolute) & (ratio > tolerance.relative)
+        large_errors |= if is_large { u64(1) << k } else { 0 }
+        absolute[k] = larger(absolute[k], error)
+        relative[k] = larger(relative[k], ratio)
+      }
+
+      mismatches |= (many_steps & large_errors) <<% (16 * row)
+    }
+
+    found.mismatches.words[block] = mismatches
+    var odd_lanes: u16 = 0
+    for k in 0..16 {
+      odd_lanes |= if unmeasured[k] != 0 { u16(1) << k } else { 0 }
+    }
+
+    has_unmeasured[block] = odd_lanes != 0
+  }
+
+  for k in 0..16 {
+    found.differing += differing[k]
+    found.largest =
+      found.largest.worst(Errors { absolute: absolute[k], relative: relative[k], steps: steps[k] })
+  }
+}
