@@ -1,6 +1,6 @@
 // The ways that a change can be explained, and the test that each has to pass. An explanation may
 // come from any guess, since it's judged only by applying it to the whole array.
-import ./compare { Findings, Pairing }
+import ./compare { Chunk, Findings, Pairing }
 import ./grid { Grid, Region }
 import ./scan { Rescale, Scan, scan, scan_rescaled }
 import ./spread { thickest_boundary }
@@ -16,32 +16,45 @@ pub type Outcome { pub readonly explanation: Explanation, pub readonly left: Fin
 pub fn Outcome.is_complete(self) -> Bool { @left.mismatches is none }
 
 pub fn test_explanation(pairing: Pairing, explanation: Explanation) -> Outcome {
-  Outcome {
-    explanation,
-    left: pairing.survey((start, count) => scan_applying(pairing, explanation, start, count)),
-  }
+  left = pairing.survey((edit found, chunk, edit scratch) => {
+    scanned = scan_applying(pairing, explanation, chunk, edit scratch) else return
+    found.add(pairing.grid, chunk, scanned)
+  })
+
+  Outcome { explanation, left }
 }
 
 // A rescaling or a shift is applied to the old values. Damage is undone, by putting the old values
-// back in its cells.
-fn scan_applying(pairing: Pairing, explanation: Explanation, start: Size, count: Size) -> Scan {
+// back in its cells. Returns none if that plainly leaves no difference.
+fn scan_applying(
+  pairing: Pairing,
+  explanation: Explanation,
+  chunk: Chunk,
+  edit scratch: List<u8>,
+) -> Scan? {
   (kind, grid, tolerance) = (pairing.kind, pairing.grid, pairing.tolerance)
-  var now = pairing.read_now(start, count)
   match explanation {
-    :rescaled(rescale) =>
-      scan_rescaled(kind, pairing.read_was(start, count), now, tolerance, rescale)
-    :shifted(shift) => scan(kind, read_shifted(pairing, shift, start, count), now, tolerance)
-    :boundary(width) => {
-      was = pairing.read_was(start, count)
+    :rescaled(rescale) => pairing.converted(
+      chunk.was,
+      chunk.now,
+      (was, now) => scan_rescaled(kind, was, now, tolerance, rescale),
+    )
+    :shifted(shift) => {
+      scratch.grow_to(chunk.was.size, 0)
+      read_shifted(pairing, shift, chunk, edit scratch[..chunk.was.size])
+      pairing.scan(scratch[..chunk.was.size], chunk.now)
+    }
+    :boundary(_) | :patch(_) if pairing.are_identical(chunk.was, chunk.now) => none
+    :boundary(width) => pairing.converted(chunk.was, chunk.now, (was, now) => {
       var repaired = copy was
-      copy_region(edit repaired, now, kind.width, grid, interior(grid, width), start)
+      copy_region(edit repaired, now, kind.width, grid, interior(grid, width), chunk.start)
       scan(kind, was, repaired, tolerance)
-    }
-    :patch(region) => {
-      was = pairing.read_was(start, count)
-      copy_region(edit now, was, kind.width, grid, region, start)
-      scan(kind, was, now, tolerance)
-    }
+    })
+    :patch(region) => pairing.converted(chunk.was, chunk.now, (was, now) => {
+      var repaired = copy now
+      copy_region(edit repaired, was, kind.width, grid, region, chunk.start)
+      scan(kind, was, repaired, tolerance)
+    })
   }
 }
 
@@ -88,26 +101,27 @@ fn Rotation.source(self, position: Size) -> Size {
   if position % @period >= @turn { position - @turn } else { position + @period - @turn }
 }
 
-fn read_shifted(pairing: Pairing, shift: Shift, start: Size, count: Size) -> List<u8> {
+// Fills `shifted` with the old values that the shift moves into the chunk. Most of them usually
+// come from the chunk itself, so only the others are read.
+fn read_shifted(pairing: Pairing, shift: Shift, chunk: Chunk, edit shifted: [u8]) {
   rotation = shift.rotation(pairing.grid)
-  (period, width, end) = (rotation.period, pairing.kind.width, start + count)
-
-  // Short blocks are read together. Long ones cut a chunk into at most three runs.
-  base = start - start % period
-  blocks = if period < count { pairing.read_was(base, end.round_up(period) - base) } else { [] }
-
-  var shifted = List<u8>(), at = start
+  (period, width) = (rotation.period, pairing.was.header.element.width)
+  (start, end) = (chunk.start, chunk.start + chunk.count)
+  var at = start
   while at < end {
     source = rotation.source(at)
-    run = min(period - max(at % period, source % period), end - at)
-    if period < count {
-      shifted.extend(blocks[(source - base) * width..][..run * width])
+    var run = min(period - max(at % period, source % period), end - at)
+    if source < end {
+      run = min(run, (if source < start { start } else { end }) - source)
+    }
+
+    edit target = shifted[(at - start) * width..][..run * width]
+    if start <= source < end {
+      target.copy_from(chunk.was[(source - start) * width..][..run * width])
     } else {
-      shifted.extend(pairing.read_was(source, run))
+      pairing.was.read_into(source, edit target)
     }
 
     at += run
   }
-
-  shifted
 }

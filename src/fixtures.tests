@@ -1,6 +1,6 @@
 // Builds the files that tests read.
 import io
-import ./compare { Pairing, pair }
+import ./compare { Pairing, Sizes, pair }
 import ./numbers { Kind }
 import ./plain
 import ./stored
@@ -37,5 +37,11 @@ pub fn array(shape: [Int], values: [F64], kind: Kind = :float64) -> List<u8> {
 pub fn pairing_of(was: [u8], now: [u8], tolerance: Tolerance, chunk_size: Size = 100) -> Pairing {
   io.save("was.npy", was)
   io.save("now.npy", now)
-  pair(stored.open("was.npy"), stored.open("now.npy"), tolerance, chunk_size)
+  sizes = Sizes {
+    values_per_chunk: chunk_size,
+    max_held_bytes: 2 * chunk_size,
+    max_chunks_per_part: 3,
+  }
+
+  pair(stored.open("was.npy"), stored.open("now.npy"), tolerance, sizes)
 }

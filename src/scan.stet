@@ -29,7 +29,6 @@ pub const block_size = 64  // A block's values fill one word of a mask.
 pub fn scan(kind: Kind, was: [u8], now: [u8], given: Tolerance) -> Scan {
   require was.size == now.size, was.size % kind.width == 0
 
-  if was == now { return Scan.clean(was.size / kind.width) }
   tolerance = given.for_kind(kind)
   if kind.is_float {
     var found = scan_floats(kind, was, now, tolerance)

@@ -1,16 +1,18 @@
 // An array in a file, which is read a piece at a time and converted to the kind it's compared in.
 import io
+import system { Disk }
 import ./grid { Grid }
 import ./npy { Element, Header }
-import ./numbers { Kind }
+import ./numbers { Kind, Number }
 
 pub type Stored {
   pub readonly header: Header,
   file: io.File,
   opened_as: io.Stat,
   data_start: Size,
-  // Set if the values are read in the opposite order to the file's. It holds them all, as stored.
-  transposed: List<u8>? = none,
+  held: List<u8>? = none,  // all of the values, as they're stored
+  // Set if the values are read in the opposite order to the file's.
+  is_transposed: Bool = false,
 }
 
 pub data Unreadable { file: Text, problem: npy.Problem }
@@ -42,11 +44,21 @@ fn read_header(file: io.File, file_size: Int) -> (Header, Size) {
 
 // The axes in the order that values are read.
 pub fn Stored.grid(self) -> Grid {
-  Grid.of(@header.shape, @header.is_fortran_order != (@transposed is not none))
+  Grid.of(@header.shape, @header.is_fortran_order != @is_transposed)
 }
 
 // From now on, reads the values in the other order, which needs the whole array in memory.
-pub fn Stored.transpose(edit self) { @transposed = @read_file(0, @grid().size()) }
+pub fn Stored.transpose(edit self) {
+  @hold()
+  @is_transposed = true
+}
+
+// Reads all of the values now, so that no later read needs the file.
+pub fn Stored.hold(edit self) {
+  @held = @file.read_exact(@data_start, @data_size()) else fail @file.error(:changed)
+}
+
+pub fn Stored.data_size(self) -> Size { @opened_as.size - @data_start }
 
 // A simulation may still be writing its output.
 pub fn Stored.check_unchanged(self) {
@@ -66,23 +78,63 @@ pub fn common_kind(a: Element, b: Element) -> Kind? {
   }
 }
 
-// Returns `count` values from position `start`, in little-endian `kind`. `missing` is the array's
-// marker for absent data.
-pub fn Stored.read(self, start: Size, count: Size, kind: Kind, missing: F64) -> List<u8> {
-  element = @header.element
-  var bytes = if @transposed is some(all) {
-    gather(all, @grid(), element.width, start, count)
-  } else {
-    @read_file(start, count)
+// Fills `into` with the values from position `start`, as they're stored.
+pub fn Stored.read_into(self, start: Size, edit into: [u8]) {
+  width = @header.element.width
+  if @held is some(all) {
+    if @is_transposed {
+      into.copy_from(gather(all, @grid(), width, start, into.size / width))
+    } else {
+      into.copy_from(all[start * width..][..into.size])
+    }
+
+    return
   }
 
-  if element.is_big_endian { swap_each(edit bytes, element.width) }
-  if element.width == kind.width { bytes } else { widen(bytes, element, missing) }
+  // Unlike `File.read_at`, this blocks, which is quicker and has no time limit.
+  match Disk.read_at(@file.handle, @data_start + start * width, edit into) {
+    :ok(size) => if size < into.size { fail @file.error(:changed) }
+    :failed(reason) => fail @file.error(reason)
+  }
 }
 
-fn Stored.read_file(self, start: Size, count: Size) -> List<u8> {
+// Puts `count` values from position `start` in `buffer`, unless they're in memory already.
+pub fn Stored.fetch(self, start: Size, count: Size, edit buffer: List<u8>) {
+  if @held is not none and not @is_transposed { return }
+  size = count * @header.element.width
+  buffer.grow_to(size, 0)
+  @read_into(start, edit buffer[..size])
+}
+
+// The values that `fetch` was last asked for with this buffer, as they're stored.
+pub fn Stored.fetched(self, start: Size, count: Size, buffer: [u8]) -> [u8] {
   width = @header.element.width
-  @file.read_exact(@data_start + start * width, count * width) else fail @file.error(:changed)
+  if @held is some(all) and not @is_transposed { return all[start * width..][..count * width] }
+  buffer[..count * width]
+}
+
+pub fn Stored.number_at(self, position: Size, kind: Kind, missing: F64) -> Number {
+  element = @header.element
+  var bytes = [u8(0); 8]
+  @read_into(position, edit bytes[..element.width])
+  if is_native(element, kind) { return kind.load(bytes, 0) }
+  kind.load(convert(bytes[..element.width], element, kind, missing), 0)
+}
+
+// Whether values that are stored like this can be compared as they are.
+pub fn is_native(element: Element, kind: Kind) -> Bool {
+  element.width == kind.width and not element.is_big_endian
+}
+
+// Converts stored values to little-endian `kind`. `missing` is the array's marker for absent data.
+pub fn convert(stored: [u8], element: Element, kind: Kind, missing: F64) -> List<u8> {
+  if not element.is_big_endian and element.width < kind.width {
+    return widen(stored, element, missing)
+  }
+
+  var bytes = copy stored
+  if element.is_big_endian { swap_each(edit bytes, element.width) }
+  if element.width == kind.width { bytes } else { widen(bytes, element, missing) }
 }
 
 // Picks a range of `grid`'s values out of bytes that store its axes in the reverse order.

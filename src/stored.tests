@@ -8,6 +8,12 @@ fn stored(contents: [u8]) -> Stored {
   open("a.npy")
 }
 
+fn Stored.read(self, start: Size, count: Size, kind: Kind, missing: F64) -> List<u8> {
+  var buffer = List<u8>()
+  @fetch(start, count, edit buffer)
+  convert(@fetched(start, count, buffer), @header.element, kind, missing)
+}
+
 fn read_all(contents: [u8], kind: Kind, missing: F64 = F64.nan()) -> List<u8> {
   source = stored(contents)
   source.read(0, source.grid().size(), kind, missing)
