@@ -1,9 +1,10 @@
 // The ways that a change can be explained, and the test that each has to pass. An explanation may
-// come from any guess, since it's judged only by applying it to the whole array.
+// come from any guess, since it's judged only by what it would leave of the whole array's change.
 import ./compare { Chunk, Findings, Pairing }
 import ./grid { Grid, Region }
+import ./sample { telling_ratio }
 import ./scan { Rescale, Scan, scan, scan_rescaled }
-import ./spread { thickest_boundary }
+import ./spread { Spread, max_boundary, thickest_boundary }
 
 pub type Explanation = rescaled(Rescale) | shifted(Shift) | boundary(width: Size) | patch(Region)
 
@@ -11,17 +12,63 @@ pub type Explanation = rescaled(Rescale) | shifted(Shift) | boundary(width: Size
 pub data Shift { axis: Size, distance: Int }
 
 // Only `test_explanation` can make one, so `left` is always what applying the explanation left.
+// If that's no mismatch, it may leave out the harmless differences.
 pub type Outcome { pub readonly explanation: Explanation, pub readonly left: Findings }
 
 pub fn Outcome.is_complete(self) -> Bool { @left.mismatches is none }
 
-pub fn test_explanation(pairing: Pairing, explanation: Explanation) -> Outcome {
+// What the best explanation so far leaves, or the whole change if there's none yet.
+pub data Rival { mismatches: Int, largest_error: F64 }
+
+pub fn Rival.of(left: Findings) -> Rival {
+  Rival { mismatches: left.mismatch_count(), largest_error: left.largest.absolute }
+}
+
+// Simpler guesses come first, so a later one has to win by more than luck.
+fn Rival.is_beaten_by(self, mismatches: Int, largest_error: F64) -> Bool {
+  mismatches <= @mismatches / 2 or largest_error * telling_ratio < @largest_error
+}
+
+type Outdone {}
+
+// Returns none unless the explanation is complete or beats the rival. What it leaves can only grow
+// from chunk to chunk, so the test ends as soon as that's too much. `change` is where the pairing's
+// own mismatches are.
+pub fn test_explanation(
+  pairing: Pairing,
+  change: Spread,
+  explanation: Explanation,
+  rival: Rival,
+) -> Outcome? {
+  if is_all_undone(explanation, change) { return Outcome { explanation, left: Findings {} } }
+  known_left = if explanation is :boundary(width) { count_inside(change, width) } else { 0 }
   left = pairing.survey((edit found, chunk, edit scratch) => {
     scanned = scan_applying(pairing, explanation, chunk, edit scratch) else return
     found.add(pairing.grid, chunk, scanned)
-  })
+    if not rival.is_beaten_by(max(found.mismatch_count(), known_left), found.largest.absolute) {
+      fail Outdone {}
+    }
+  }) catch Outdone(_) {
+    return none
+  }
 
+  if not rival.is_beaten_by(left.mismatch_count(), left.largest.absolute) { return none }
   Outcome { explanation, left }
+}
+
+// Undoing damage removes the mismatches in its cells and changes no others, so where they sit is
+// enough to tell whether any would be left.
+fn is_all_undone(explanation: Explanation, change: Spread) -> Bool {
+  match explanation {
+    :rescaled(_) | :shifted(_) => false
+    :boundary(width) => count_inside(change, width) == 0
+    :patch(region) => region.contains(change.region)
+  }
+}
+
+// The mismatches that a boundary of this width doesn't cover.
+fn count_inside(change: Spread, width: Size) -> Int {
+  change.by_depth[min(width, max_boundary)..].sum()
 }
 
 // A rescaling or a shift is applied to the old values. Damage is undone, by putting the old values
@@ -37,7 +84,7 @@ fn scan_applying(
     :rescaled(rescale) => pairing.converted(
       chunk.was,
       chunk.now,
-      (was, now) => scan_rescaled(kind, was, now, tolerance, rescale),
+      (was, now) => scan_rescaled(kind, was, now, tolerance, rescale, edit scratch),
     )
     :shifted(shift) => {
       scratch.grow_to(chunk.was.size, 0)

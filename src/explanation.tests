@@ -29,6 +29,18 @@ fn any_explanation(shape: [Int]) -> Explanation {
   }
 }
 
+// Against this rival, no test ends early.
+const pushover = Rival { mismatches: Int.max_value(), largest_error: F64.infinity() }
+
+fn outcome_against(rival: Rival, pairing: Pairing, explanation: Explanation) -> Outcome? {
+  nowhere = Spread { first: 0, region: interior(pairing.grid, 0), by_depth: [0; max_boundary + 1] }
+  test_explanation(pairing, pairing.compare().mismatches else nowhere, explanation, rival)
+}
+
+fn full_outcome(pairing: Pairing, explanation: Explanation) -> Outcome {
+  outcome_against(pushover, pairing, explanation) else panic("anything beats a pushover")
+}
+
 test "what an explanation leaves is what the plain version leaves" (kind: Kind, _seed: u64) {
   shapes: List<List<Int>> = [[1], [150], [3, 70], [12, 13], [50, 3], [5, 4, 9]]
   shape = sim.one_of(shapes)
@@ -49,16 +61,26 @@ test "what an explanation leaves is what the plain version leaves" (kind: Kind, 
     chunk_size: sim.one_of([13, 70, 1000]),
   )
 
-  outcome = test_explanation(pairing, explanation)
+  outcome = full_outcome(pairing, explanation)
   expected = left_by(explanation, kind, shape, was, now, tolerance)
   expect outcome.is_complete() == expected.is_empty()
   expect outcome.left.mismatch_count() == expected.size
   expect outcome.left.mismatches?.first == expected.first()
+
+  // Ending the test early drops just the outcomes that are no better than the rival's.
+  rival = Rival {
+    mismatches: max(2 * expected.size + Sim.below(3) - 1, 1),
+    largest_error: outcome.left.largest.absolute * sim.one_of([1.0, 1000.0, 1001.0]),
+  }
+
+  is_better = 2 * expected.size <= rival.mismatches
+    or 1000.0 * outcome.left.largest.absolute < rival.largest_error
+  expect outcome_against(rival, pairing, explanation) == if is_better { outcome } else { none }
 }
 
 fn explains(factor: F64, was: [F64], now: [F64], tolerance: Tolerance) -> Bool {
   pairing = pairing_of(array([was.size], was), array([now.size], now), tolerance)
-  test_explanation(pairing, :rescaled(Rescale { factor })).is_complete()
+  full_outcome(pairing, :rescaled(Rescale { factor })).is_complete()
 }
 
 test "a factor doesn't explain an overflow, even one that it predicts" {

@@ -1,8 +1,9 @@
 // The vector loops for floats, which most of a run's values go through. They find what `scan.judge`
 // does, in fewer instructions: the main loop only measures pairs of valid numbers, and a block that
 // has any other change gets a second look.
+import cpu/simd512
 import ./numbers { Errors, Kind, Number }
-import ./scan { Scan, block_size }
+import ./scan { Rescale, Scan, block_size }
 import ./tolerance { Tolerance, is_same }
 
 const magnitude32: u32 = 0x7fff_ffff
@@ -15,17 +16,23 @@ pub inline fn larger(a: F64, b: F64) -> F64 {
   if b > a { b } else { a }
 }
 
+inline fn are_valid32(was: u32, now: u32, missing: F32) -> Bool {
+  are_finite = max(was & magnitude32, now & magnitude32) < infinity32
+  are_finite & (F32.from_bits(was) != missing) & (F32.from_bits(now) != missing)
+}
+
+inline fn are_valid64(was: u64, now: u64, missing: F64) -> Bool {
+  are_finite = max(was & magnitude64, now & magnitude64) < infinity64
+  are_finite & (F64.from_bits(was) != missing) & (F64.from_bits(now) != missing)
+}
+
 // Whether both are valid numbers, and not the same one.
 inline fn is_measured32(was: u32, now: u32, missing: F32) -> Bool {
-  (a, b) = (F32.from_bits(was), F32.from_bits(now))
-  are_finite = max(was & magnitude32, now & magnitude32) < infinity32
-  are_finite & (a != b) & (a != missing) & (b != missing)
+  are_valid32(was, now, missing) & (F32.from_bits(was) != F32.from_bits(now))
 }
 
 inline fn is_measured64(was: u64, now: u64, missing: F64) -> Bool {
-  (a, b) = (F64.from_bits(was), F64.from_bits(now))
-  are_finite = max(was & magnitude64, now & magnitude64) < infinity64
-  are_finite & (a != b) & (a != missing) & (b != missing)
+  are_valid64(was, now, missing) & (F64.from_bits(was) != F64.from_bits(now))
 }
 
 inline fn steps32(was: u32, now: u32) -> u32 {
@@ -249,4 +256,44 @@ simd fn measure32(
     found.largest =
       found.largest.worst(Errors { absolute: absolute[k], relative: relative[k], steps: steps[k] })
   }
+}
+
+// Rescales each old value, unless either of the pair is invalid.
+pub simd fn predict_floats(
+  kind: Kind,
+  was: [u8],
+  now: [u8],
+  missing: F64,
+  rescale: Rescale,
+  edit predicted: [u8],
+) {
+  require was.size == now.size, predicted.size == was.size
+
+  simd512.enable()
+  if kind is :float32 {
+    marker = F32(missing)
+    for i in 0..was.size / 4 {
+      predicted.store_le32(
+        4 * i,
+        predict32(was.load_le32(4 * i), now.load_le32(4 * i), marker, rescale),
+      )
+    }
+  } else {
+    for i in 0..was.size / 8 {
+      predicted.store_le64(
+        8 * i,
+        predict64(was.load_le64(8 * i), now.load_le64(8 * i), missing, rescale),
+      )
+    }
+  }
+}
+
+inline fn predict32(was: u32, now: u32, missing: F32, rescale: Rescale) -> u32 {
+  rescaled = F32(rescale.apply(F64(F32.from_bits(was)))).bits()
+  if are_valid32(was, now, missing) { rescaled } else { was }
+}
+
+inline fn predict64(was: u64, now: u64, missing: F64, rescale: Rescale) -> u64 {
+  rescaled = rescale.apply(F64.from_bits(was)).bits()
+  if are_valid64(was, now, missing) { rescaled } else { was }
 }

@@ -56,6 +56,14 @@ pub fn Region.size(self) -> Size {
   product(List.filled_by(@low.size, axis => Size(@high[axis] - @low[axis])))
 }
 
+pub fn Region.contains(self, other: Region) -> Bool {
+  for axis in 0..@low.size {
+    if other.low[axis] < @low[axis] or other.high[axis] > @high[axis] { return false }
+  }
+
+  true
+}
+
 pub fn Grid.user_axis(self, axis: Size) -> Size {
   if @is_reversed { @last_axis() - axis } else { axis }
 }

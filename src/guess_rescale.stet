@@ -17,26 +17,28 @@ const max_digits = 17  // These give any F64 exactly.
 
 type Fitter { kind: Kind, tolerance: Tolerance, samples: List<Sample> }
 
-pub fn guess_rescales(kind: Kind, given: Tolerance, samples: [Sample]) -> List<Rescale> {
+pub fn guess_rescales(
+  kind: Kind,
+  given: Tolerance,
+  samples: [Sample],
+  free_numbers: Int,
+) -> List<Rescale> {
   tolerance = given.for_kind(kind)
   valid =
     samples.filter(sample => tolerance.is_valid(sample.was) and tolerance.is_valid(sample.now))
   fitter = Fitter { kind, tolerance, samples: valid.sorted_by(sample => sample.was.value) }
 
-  // A loose tolerance can let several forms fit, so of those that are as simple, the closest leads.
-  var fits = List<(Int, F64, List<Rescale>)>()
+  if valid.size <= free_numbers { return [] }
+
+  // A loose tolerance can let several forms fit, so the closest leads.
+  var fits = List<(F64, List<Rescale>)>()
   for form in Form.all {
-    if valid.size <= form.free_numbers { continue }
+    if form.free_numbers != free_numbers { continue }
     (roundest, best) = fitter.fit(form) else continue
-    fits.push((form.free_numbers, fitter.score(best).residual, [roundest, best]))
+    fits.push((fitter.score(best).residual, [roundest, best]))
   }
 
-  var guesses = List<Rescale>()
-  for (_, _, pair) in fits.sorted_by(((free_numbers, residual, _)) => (free_numbers, residual)) {
-    for guess in pair { guesses.push_unique(guess) }
-  }
-
-  guesses
+  fits.sorted_by(((residual, _)) => residual).flat_map(((_, pair)) => pair)
 }
 
 // A real cause tends to have a round number, such as 1000 or 273.15, which rounding errors blur. So

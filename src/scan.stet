@@ -1,5 +1,5 @@
 // The vector loop, which compares one chunk of an old array with the same chunk of the new one.
-import ./float_lanes { larger, scan_floats }
+import ./float_lanes { larger, predict_floats, scan_floats }
 import ./mask { Mask }
 import ./numbers { Errors, Kind, Number }
 import ./tolerance { Tolerance, is_same }
@@ -43,10 +43,21 @@ pub fn scan(kind: Kind, was: [u8], now: [u8], given: Tolerance) -> Scan {
 }
 
 // Compares the new values with what `rescale` predicts from the old.
-pub fn scan_rescaled(kind: Kind, was: [u8], now: [u8], given: Tolerance, rescale: Rescale) -> Scan {
+pub fn scan_rescaled(
+  kind: Kind,
+  was: [u8],
+  now: [u8],
+  given: Tolerance,
+  rescale: Rescale,
+  edit scratch: List<u8>,
+) -> Scan {
   require was.size == now.size, was.size % kind.width == 0
 
-  scan_vectors(kind, was, now, rescale.tightened(given.for_kind(kind)), rescale)
+  tolerance = rescale.tightened(given.for_kind(kind))
+  if not kind.is_float { return scan_vectors(kind, was, now, tolerance, rescale) }
+  scratch.grow_to(was.size, 0)
+  predict_floats(kind, was, now, tolerance.missing, rescale, edit scratch[..was.size])
+  scan(kind, scratch[..was.size], now, tolerance)
 }
 
 pub fn Scan.clean(size: Size) -> Scan {
@@ -62,14 +73,12 @@ simd fn scan_vectors(
   rescale: Rescale?,
 ) -> Scan {
   match (kind, rescale) {
-    (:float32, none) => scan_as(:float32, was, now, tolerance, none)
     (:float64, none) => scan_as(:float64, was, now, tolerance, none)
     (:int64, none) => scan_as(:int64, was, now, tolerance, none)
     (:uint64, none) => scan_as(:uint64, was, now, tolerance, none)
-    (:float32, some(line)) => scan_as(:float32, was, now, tolerance, some(line))
-    (:float64, some(line)) => scan_as(:float64, was, now, tolerance, some(line))
     (:int64, some(line)) => scan_as(:int64, was, now, tolerance, some(line))
     (:uint64, some(line)) => scan_as(:uint64, was, now, tolerance, some(line))
+    (:float32, _) | (:float64, some(_)) => panic("these have loops of their own")
   }
 }
 
