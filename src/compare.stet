@@ -2,12 +2,13 @@
 import cores
 import io
 import random
-import ./grid { Grid }
+import ./grid { Grid, Region }
 import ./mask { Mask }
 import ./numbers { Errors, Kind, Number }
 import ./scan { Scan, scan }
 import ./spread { Spread, locate }
 import ./stored { Stored, common_kind, convert, is_native }
+import ./tiles { read_tile, reversed_position, runs_of, tiles_of }
 import ./tolerance { Tolerance }
 
 // How the work is cut up. Tests use small sizes, to reach every case with small arrays.
@@ -18,6 +19,8 @@ pub data Sizes {
   max_held_bytes: Size = 1 << 19,
   // A core takes at most this many chunks at a time.
   max_chunks_per_part: Size = 32,
+  // Larger tiles need fewer reads, but fall out of the cache.
+  max_tile_bytes: Size = 1 << 22,
 }
 
 // How many mismatches are enough to guess an explanation from.
@@ -30,6 +33,7 @@ pub type Pairing {
   pub readonly kind: Kind,
   pub readonly grid: Grid,
   pub readonly tolerance: Tolerance,
+  is_transposed: Bool,  // the new file stores its axes in the reverse of the grid's order
   sizes: Sizes,
 }
 
@@ -45,17 +49,14 @@ pub fn pair(
   kind = common_kind(was.header.element, now.header.element) else fail Incomparable.element
 
   // With only one axis longer than 1, the two storage orders are the same.
-  if was.header.is_fortran_order != now.header.is_fortran_order
-      and was.header.shape.count(length => length > 1) > 1 {
-    now.transpose()
-  } else if now.data_size() <= sizes.max_held_bytes {
-    now.hold()
-  }
+  grid = was.grid()
+  is_transposed = was.header.is_fortran_order != now.header.is_fortran_order
+    and was.header.shape.count(length => length > 1) > 1
+    and grid.size() > 0
 
   if was.data_size() <= sizes.max_held_bytes { was.hold() }
-
-  grid = was.grid()
-  Pairing { was, now, kind, grid, tolerance, sizes }
+  if now.data_size() <= sizes.max_held_bytes { now.hold() }
+  Pairing { was, now, kind, grid, tolerance, is_transposed, sizes }
 }
 
 pub fn Pairing.was_at(self, position: Size) -> Number {
@@ -63,7 +64,8 @@ pub fn Pairing.was_at(self, position: Size) -> Number {
 }
 
 pub fn Pairing.now_at(self, position: Size) -> Number {
-  @now.number_at(position, @kind, @tolerance.missing)
+  stored_at = if @is_transposed { reversed_position(@grid, position) } else { position }
+  @now.number_at(stored_at, @kind, @tolerance.missing)
 }
 
 // The same `count` values of both arrays, from position `start`, as they're stored.
@@ -98,19 +100,51 @@ pub data Findings {
   became_invalid: Int = 0,
   first_invalid: Size? = none,
   samples: List<Size> = [],  // the positions of some mismatches from each chunk, in order
+  // Tiles cut across chunks, so their mismatches are kept, by start, and sampled at the end.
+  unsampled: List<(Size, Mask)> = [],
 }
 
 pub fn Findings.mismatch_count(self) -> Int { @mismatches?.count() else 0 }
 
 pub fn Pairing.compare(self) -> Findings {
-  chunks = @grid.size().ceil_div(@sizes.values_per_chunk)
-  @survey((edit found, chunk, edit _) => {
-    scanned = @scan(chunk.was, chunk.now) else return
-    found.add(@grid, chunk, scanned)
-    found.samples.extend(
-      pick_samples(scanned.mismatches, chunk.start, wanted_samples.ceil_div(chunks))
-    )
-  })
+  var found = @survey((edit total, chunk, edit _) => @compare_chunk(edit total, chunk))
+  @sample_tiles(edit found)
+  found
+}
+
+fn Pairing.compare_chunk(self, edit total: Findings, chunk: Chunk) {
+  scanned = @scan(chunk.was, chunk.now) else return
+  total.add(@grid, chunk, scanned)
+  if not @is_transposed {
+    total.samples.extend(@pick_samples(scanned.mismatches, chunk.start, chunk.start))
+  } else if scanned.mismatches.first() is not none {
+    total.unsampled.push((chunk.start, scanned.mismatches))
+  }
+}
+
+// Picks the samples that there would be if both files had the same order.
+fn Pairing.sample_tiles(self, edit found: Findings) {
+  if found.unsampled.is_empty() { return }
+  var all = Mask.none_of(@grid.size())
+  for (start, mismatches) in replace(edit found.unsampled, []) { all.add_all(start, mismatches) }
+  for start in 0..@grid.size() by @sizes.values_per_chunk {
+    found.samples.extend(@pick_samples(all, 0, start))
+  }
+}
+
+// A share of the array for one core.
+type Part = stretch(start: Size, end: Size) | tiles(List<Region>)
+
+fn Pairing.parts(self) -> List<Part> {
+  wanted = 4 * cores.count()
+  if @is_transposed {
+    tiles = tiles_of(@grid, @sizes.max_tile_bytes / @now.header.element.width)
+    return tiles.chunks(tiles.size.ceil_div(wanted)).map(some_tiles => Part.tiles(some_tiles))
+  }
+
+  (size, chunk_size) = (@grid.size(), @sizes.values_per_chunk)
+  step = chunk_size * (size.ceil_div(chunk_size) / wanted).clamp(1, @sizes.max_chunks_per_part)
+  List.filled_by(size.ceil_div(step), i => Part.stretch(i * step, min((i + 1) * step, size)))
 }
 
 // Has `visit` add every chunk to the findings. It also gets a buffer for its own use.
@@ -118,33 +152,48 @@ pub inline fn Pairing.survey<E: Copy>(
   self,
   visit: concurrent fn(edit Findings, Chunk, edit List<u8>) fails E | io.Error,
 ) -> Findings fails E | io.Error {
-  (size, chunk_size) = (@grid.size(), @sizes.values_per_chunk)
-  chunks = size.ceil_div(chunk_size)
-  part_size = chunk_size * (chunks / (4 * cores.count())).clamp(1, @sizes.max_chunks_per_part)
   cores.fold(
-    List.filled_by(size.ceil_div(part_size), part => Size(part * part_size)),
+    @parts(),
     :in_order,
     Findings {},
-    first => {
-      var found = Findings {}, was = List<u8>(), now = List<u8>(), scratch = List<u8>()
-      for start in first..min(first + part_size, size) by chunk_size {
-        count = min(chunk_size, size - start)
-        @was.fetch(start, count, edit was)
-        @now.fetch(start, count, edit now)
-        chunk = Chunk {
-          start,
-          count,
-          was: @was.fetched(start, count, was),
-          now: @now.fetched(start, count, now),
-        }
-
-        visit(edit found, chunk, edit scratch)
-      }
-
+    part => {
+      var found = Findings {}, scratch = List<u8>()
+      @each_chunk(part, chunk => visit(edit found, chunk, edit scratch))
       found
     },
     (edit total, take later) => total.append(later),
   )
+}
+
+fn Pairing.each_chunk<E>(self, part: Part, visit: fn(Chunk) fails E | io.Error) fails E | io.Error {
+  (chunk_size, width) = (@sizes.values_per_chunk, @now.header.element.width)
+  var was = List<u8>(), now = List<u8>()
+  match part {
+    :stretch(first, end) => for start in first..end by chunk_size {
+      count = min(chunk_size, end - start)
+      @was.fetch(start, count, edit was)
+      @now.fetch(start, count, edit now)
+      visit(Chunk {
+        start,
+        count,
+        was: @was.fetched(start, count, was),
+        now: @now.fetched(start, count, now),
+      })
+    }
+    :tiles(tiles) => for tile in tiles {
+      now.grow_to(tile.size() * width, 0)
+      read_tile(@now, @grid, tile, edit now)
+      (run_size, run_starts) = runs_of(@grid, tile)
+      for run, first in run_starts {
+        for offset in 0..run_size by chunk_size {
+          (start, count) = (first + offset, min(chunk_size, run_size - offset))
+          @was.fetch(start, count, edit was)
+          moved = now[(run * run_size + offset) * width..][..count * width]
+          visit(Chunk { start, count, was: @was.fetched(start, count, was), now: moved })
+        }
+      }
+    }
+  }
 }
 
 pub fn Findings.add(edit self, grid: Grid, chunk: Chunk, found: Scan) {
@@ -157,20 +206,20 @@ pub fn Findings.add(edit self, grid: Grid, chunk: Chunk, found: Scan) {
   })
 }
 
-// Takes one at random from each equal share of the mismatches. Fixed steps could fall in the same
-// column of every row. The seed is fixed, so the same files always give the same report.
-fn pick_samples(mismatches: Mask, start: Size, max_samples: Size) -> List<Size> {
-  total = mismatches.count()
-  shares = min(total, max_samples)
-  var rng = random.new(u64(start)), samples = List<Size>()
-  for share in 0..shares {
+// Samples the chunk at `start`, from a mask that begins at position `origin`. Takes one at random
+// from each equal share of the mismatches, since fixed steps could fall in the same column of every
+// row. The seed is fixed, so the same files always give the same report.
+fn Pairing.pick_samples(self, mismatches: Mask, origin: Size, start: Size) -> List<Size> {
+  (size, chunk_size) = (@grid.size(), @sizes.values_per_chunk)
+  total = mismatches.count_in(start - origin, min(start + chunk_size, size) - origin)
+  shares = min(total, wanted_samples.ceil_div(size.ceil_div(chunk_size)))
+  var rng = random.new(u64(start))
+  ranks = List.filled_by(shares, share => {
     (low, high) = (share * total / shares, (share + 1) * total / shares)
-    samples.push(
-      start + (mismatches.nth(low + rng.below(high - low)) else panic("it's below the total"))
-    )
-  }
+    Size(low + rng.below(high - low))
+  })
 
-  samples
+  mismatches.select(start - origin, ranks).map(at => Size(origin + at))
 }
 
 fn Findings.append(edit self, take later: Findings) {
@@ -181,8 +230,9 @@ fn Findings.append(edit self, take later: Findings) {
   @differing += later.differing
   @largest = @largest.worst(later.largest)
   @became_invalid += later.became_invalid
-  @first_invalid = @first_invalid else later.first_invalid
+  if later.first_invalid is some(at) { @first_invalid = min(@first_invalid else at, at) }
   @samples.extend(later.samples)
+  @unsampled.append(take later.unsampled)
   if later.mismatches is some(more) {
     if edit @mismatches is some(earlier) { earlier.join(more) } else { @mismatches = more }
   }

@@ -1,6 +1,6 @@
 import sim
 import system { FakeDisk }
-import ./fixtures { array, descr_of, encode, npy_file, pairing_of }
+import ./fixtures { array, descr_of, encode, in_fortran_order, npy_file, pairing_of }
 import ./plain
 
 with Fs, Disk, FileInfo, FileControl = FakeDisk.new()
@@ -49,6 +49,24 @@ test "the same array in the two storage orders is the same" {
   )
   expect pairing_of(by_rows, by_columns, Tolerance {}).compare().differing == 0
   expect pairing_of(by_columns, by_rows, Tolerance {}).compare().differing == 0
+}
+
+test "the new file's order changes no finding, and no sample" (kind: Kind, _seed: u64) {
+  shape = [Sim.below(7), 1 + Sim.below(6), 1 + Sim.below(20)]
+  was = List.filled_by(shape[0] * shape[1] * shape[2], _ => plain.any_value(kind))
+  now = plain.any_change(kind, was, sim.one_of([1, 10, 200]))
+  (tolerance, chunk_size) = (plain.any_tolerance(), sim.one_of([5, 13, 64, 150]))
+  old_file = npy_file(descr_of(kind), shape, plain.bytes_of(kind, was))
+  by_rows = npy_file(descr_of(kind), shape, plain.bytes_of(kind, now))
+  expected = pairing_of(old_file, by_rows, tolerance, chunk_size).compare()
+
+  moved = plain.bytes_of(kind, in_fortran_order(now, shape))
+  by_columns = npy_file(descr_of(kind), shape, moved, is_fortran_order: true)
+  pairing = pairing_of(old_file, by_columns, tolerance, chunk_size)
+  expect pairing.compare() == expected
+  for at in expected.samples {
+    expect pairing.now_at(at).rank == kind.load(plain.bytes_of(kind, [now[at]]), 0).rank
+  }
 }
 
 test "arrays of different shapes or sorts of number aren't paired" {

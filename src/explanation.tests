@@ -1,6 +1,6 @@
 import sim
 import system { FakeDisk }
-import ./fixtures { array, descr_of, npy_file, pairing_of }
+import ./fixtures { array, descr_of, in_fortran_order, npy_file, pairing_of }
 import ./numbers { Kind }
 import ./plain
 import ./plain_explanation { left_by, rolled }
@@ -54,9 +54,11 @@ test "what an explanation leaves is what the plain version leaves" (kind: Kind, 
 
   now = plain.any_change(kind, fitting, sim.one_of([1, 20, 1000]))
   tolerance = plain.any_tolerance()
+  is_fortran_order = Sim.below(3) == 0
+  in_file = if is_fortran_order { in_fortran_order(now, shape) } else { now }
   pairing = pairing_of(
     npy_file(descr_of(kind), shape, plain.bytes_of(kind, was)),
-    npy_file(descr_of(kind), shape, plain.bytes_of(kind, now)),
+    npy_file(descr_of(kind), shape, plain.bytes_of(kind, in_file), is_fortran_order),
     tolerance,
     chunk_size: sim.one_of([13, 70, 1000]),
   )

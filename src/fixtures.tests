@@ -33,6 +33,18 @@ pub fn array(shape: [Int], values: [F64], kind: Kind = :float64) -> List<u8> {
   npy_file(descr_of(kind), shape, encode(kind, values))
 }
 
+// The values of a C-order array, as a Fortran-order file holds them.
+pub fn in_fortran_order<T: Copy>(values: [T], shape: [Int]) -> List<T> {
+  List.filled_by(values.size, position => {
+    var rest = position, source = 0
+    for length in shape {
+      (source, rest) = (source * length + rest % length, rest / length)
+    }
+
+    values[source]
+  })
+}
+
 // Saves two files on the test's disk, and opens them.
 pub fn pairing_of(was: [u8], now: [u8], tolerance: Tolerance, chunk_size: Size = 100) -> Pairing {
   io.save("was.npy", was)
@@ -41,6 +53,7 @@ pub fn pairing_of(was: [u8], now: [u8], tolerance: Tolerance, chunk_size: Size =
     values_per_chunk: chunk_size,
     max_held_bytes: 2 * chunk_size,
     max_chunks_per_part: 3,
+    max_tile_bytes: 24 * chunk_size,
   }
 
   pair(stored.open("was.npy"), stored.open("now.npy"), tolerance, sizes)

@@ -15,7 +15,7 @@ pub fn Grid.of(shape: [Size], is_fortran_order: Bool) -> Grid {
   }
 }
 
-fn product(lengths: [Size]) -> Size {
+pub fn product(lengths: [Size]) -> Size {
   if lengths.has(0) { return 0 }
   var total: Size = 1
   for length in lengths { total *= length }

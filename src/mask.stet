@@ -43,18 +43,39 @@ pub fn Mask.last_in(self, from: Size, to: Size) -> Size? {
   none
 }
 
-// The position of the set bit that has `earlier` set bits before it.
-pub fn Mask.nth(self, earlier: Size) -> Size? {
-  var to_skip = earlier
-  for index, word in @words {
-    if to_skip < word.count_ones() {
-      var rest = word
-      for _ in 0..to_skip { rest &= rest - 1 }
-      return 64 * index + rest.trailing_zeros()
+// For each rank, the position of the set bit that has that many between `from` and it. The ranks
+// must ascend, and each must have such a bit.
+pub fn Mask.select(self, from: Size, ranks: [Size]) -> List<Size> {
+  var index = from / 64, passed = -@count_in(64 * index, from)
+  ranks.map(rank => {
+    while passed + @words[index].count_ones() <= rank {
+      passed += @words[index].count_ones()
+      index += 1
     }
 
-    to_skip -= word.count_ones()
+    Size(64 * index + nth_set_bit(@words[index], rank - passed))
+  })
+}
+
+// Halves the word until one bit is left, without a branch to mispredict.
+fn nth_set_bit(word: u64, earlier: Int) -> Int {
+  var at = 0, to_skip = earlier
+  for half in [32, 16, 8, 4, 2, 1] {
+    below = ((word >> at) & ((u64(1) << half) - 1)).count_ones()
+    is_above = Int(below <= to_skip)
+    (at, to_skip) = (at + is_above * half, to_skip - is_above * below)
   }
 
-  none
+  at
+}
+
+// Adds another mask's bits, moved up by `start`.
+pub fn Mask.add_all(edit self, start: Size, other: Mask) {
+  (first, shift) = (start / 64, start % 64)
+  for index, word in other.words {
+    if word == 0 { continue }
+    @words[first + index] |= word <<% shift
+    spilled = (word >> 1) >> (63 - shift)
+    if spilled != 0 { @words[first + index + 1] |= spilled }
+  }
 }

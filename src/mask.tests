@@ -7,5 +7,9 @@ test "a mask agrees with a list of positions" (positions: List<u8>, a: u8, b: u8
   expect mask.count_in(from, to) == inside.size
   expect mask.first_in(from, to) == inside.first()
   expect mask.last_in(from, to) == inside.last()
-  for i, at in inside { expect mask.nth(mask.count_in(0, from) + i) == at }
+  expect mask.select(from, List.filled_by(inside.size, i => Size(i))).map(at => Int(at)) == inside
+
+  var moved = Mask.none_of(from + 256)
+  moved.add_all(from, mask)
+  for at in 0..from + 256 { expect moved.has(at) == (at >= from and mask.has(at - from)) }
 }

@@ -11,8 +11,6 @@ pub type Stored {
   opened_as: io.Stat,
   data_start: Size,
   held: List<u8>? = none,  // all of the values, as they're stored
-  // Set if the values are read in the opposite order to the file's.
-  is_transposed: Bool = false,
 }
 
 pub data Unreadable { file: Text, problem: npy.Problem }
@@ -42,16 +40,8 @@ fn read_header(file: io.File, file_size: Int) -> (Header, Size) {
   (header, to)
 }
 
-// The axes in the order that values are read.
-pub fn Stored.grid(self) -> Grid {
-  Grid.of(@header.shape, @header.is_fortran_order != @is_transposed)
-}
-
-// From now on, reads the values in the other order, which needs the whole array in memory.
-pub fn Stored.transpose(edit self) {
-  @hold()
-  @is_transposed = true
-}
+// The axes in the order that values are stored.
+pub fn Stored.grid(self) -> Grid { Grid.of(@header.shape, @header.is_fortran_order) }
 
 // Reads all of the values now, so that no later read needs the file.
 pub fn Stored.hold(edit self) {
@@ -82,12 +72,7 @@ pub fn common_kind(a: Element, b: Element) -> Kind? {
 pub fn Stored.read_into(self, start: Size, edit into: [u8]) {
   width = @header.element.width
   if @held is some(all) {
-    if @is_transposed {
-      into.copy_from(gather(all, @grid(), width, start, into.size / width))
-    } else {
-      into.copy_from(all[start * width..][..into.size])
-    }
-
+    into.copy_from(all[start * width..][..into.size])
     return
   }
 
@@ -100,7 +85,7 @@ pub fn Stored.read_into(self, start: Size, edit into: [u8]) {
 
 // Puts `count` values from position `start` in `buffer`, unless they're in memory already.
 pub fn Stored.fetch(self, start: Size, count: Size, edit buffer: List<u8>) {
-  if @held is not none and not @is_transposed { return }
+  if @held is not none { return }
   size = count * @header.element.width
   buffer.grow_to(size, 0)
   @read_into(start, edit buffer[..size])
@@ -109,7 +94,7 @@ pub fn Stored.fetch(self, start: Size, count: Size, edit buffer: List<u8>) {
 // The values that `fetch` was last asked for with this buffer, as they're stored.
 pub fn Stored.fetched(self, start: Size, count: Size, buffer: [u8]) -> [u8] {
   width = @header.element.width
-  if @held is some(all) and not @is_transposed { return all[start * width..][..count * width] }
+  if @held is some(all) { return all[start * width..][..count * width] }
   buffer[..count * width]
 }
 
@@ -135,25 +120,6 @@ pub fn convert(stored: [u8], element: Element, kind: Kind, missing: F64) -> List
   var bytes = copy stored
   if element.is_big_endian { swap_each(edit bytes, element.width) }
   if element.width == kind.width { bytes } else { widen(bytes, element, missing) }
-}
-
-// Picks a range of `grid`'s values out of bytes that store its axes in the reverse order.
-fn gather(all: [u8], grid: Grid, width: Size, start: Size, count: Size) -> List<u8> {
-  var strides: List<Size> = [width]
-  for length in grid.lengths { strides.push(strides[strides.size - 1] * length) }
-  step = strides[grid.last_axis()]
-
-  var bytes = List.filled(count * width, u8(0))
-  grid.each_row(start, count, (index, from, to) => {
-    var source = 0
-    for axis, at in index { source += at * strides[axis] }
-    for at in from..to {
-      bytes[at * width..][..width].copy_from(all[source..][..width])
-      source += step
-    }
-  })
-
-  bytes
 }
 
 simd fn swap_each(edit bytes: [u8], width: Size) {

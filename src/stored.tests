@@ -35,15 +35,6 @@ test "a float32 marker is still a marker as a float64, and an infinity isn't one
     == encode(:float64, [1.5, F64(F32(1e20)), F64.infinity()])
 }
 
-test "any range of a Fortran array can be read in C order" {
-  values = List.filled_by(24, i => F64(i % 2 * 12 + i / 2 % 3 * 4 + i / 6))
-  var source = stored(npy_file("<f8", [2, 3, 4], encode(:float64, values), is_fortran_order: true))
-  source.transpose()
-  start = each(0, 5, 23)
-  expect source.read(start, 24 - start, :float64, F64.nan())
-    == encode(:float64, List.filled_by(24 - start, i => F64(start + i)))
-}
-
 test "a file that's cut short anywhere is refused" {
   whole = array([2], [1.0, 2.0])
   for size in 0..whole.size {
