@@ -13,6 +13,7 @@ import ./tolerance { Tolerance }
 
 // How the work is cut up. Tests use small sizes, to reach every case with small arrays.
 pub data Sizes {
+  cores: Size,  // how many share the array
   // A chunk of each array fits in a core's cache, so it's still there when it's compared.
   values_per_chunk: Size = 1 << 15,
   // An array up to this size is read once, and stays in memory while it's explained.
@@ -39,12 +40,7 @@ pub type Pairing {
 
 pub type Incomparable = shape | element
 
-pub fn pair(
-  take was: Stored,
-  take now: Stored,
-  tolerance: Tolerance,
-  sizes: Sizes = Sizes {},
-) -> Pairing {
+pub fn pair(take was: Stored, take now: Stored, tolerance: Tolerance, sizes: Sizes) -> Pairing {
   if was.header.shape != now.header.shape { fail Incomparable.shape }
   kind = common_kind(was.header.element, now.header.element) else fail Incomparable.element
 
@@ -136,13 +132,14 @@ fn Pairing.sample_tiles(self, edit found: Findings) {
 type Part = stretch(start: Size, end: Size) | tiles(List<Region>)
 
 fn Pairing.parts(self) -> List<Part> {
-  wanted = 4 * cores.count()
+  wanted = if @sizes.cores > 1 { 4 * @sizes.cores } else { 1 }
   if @is_transposed {
     tiles = tiles_of(@grid, @sizes.max_tile_bytes / @now.header.element.width)
     return tiles.chunks(tiles.size.ceil_div(wanted)).map(some_tiles => Part.tiles(some_tiles))
   }
 
   (size, chunk_size) = (@grid.size(), @sizes.values_per_chunk)
+  if wanted == 1 { return [:stretch(0, size)] }
   step = chunk_size * (size.ceil_div(chunk_size) / wanted).clamp(1, @sizes.max_chunks_per_part)
   List.filled_by(size.ceil_div(step), i => Part.stretch(i * step, min((i + 1) * step, size)))
 }
@@ -152,17 +149,25 @@ pub inline fn Pairing.survey<E: Copy>(
   self,
   visit: concurrent fn(edit Findings, Chunk, edit List<u8>) fails E | io.Error,
 ) -> Findings fails E | io.Error {
+  parts = @parts()
+  if parts is [only] { return @survey_part(only, visit) }
   cores.fold(
-    @parts(),
+    parts,
     :in_order,
     Findings {},
-    part => {
-      var found = Findings {}, scratch = List<u8>()
-      @each_chunk(part, chunk => visit(edit found, chunk, edit scratch))
-      found
-    },
+    part => @survey_part(part, visit),
     (edit total, take later) => total.append(later),
   )
+}
+
+fn Pairing.survey_part<E>(
+  self,
+  part: Part,
+  visit: fn(edit Findings, Chunk, edit List<u8>) fails E | io.Error,
+) -> Findings fails E | io.Error {
+  var found = Findings {}, scratch = List<u8>()
+  @each_chunk(part, chunk => visit(edit found, chunk, edit scratch))
+  found
 }
 
 fn Pairing.each_chunk<E>(self, part: Part, visit: fn(Chunk) fails E | io.Error) fails E | io.Error {

@@ -18,6 +18,7 @@ test "counts and first positions are the plain version's, however the file is cu
     npy_file(descr_of(kind), shape, plain.bytes_of(kind, now)),
     tolerance,
     chunk_size: sim.one_of([13, 64, 150, 1000]),
+    cores: sim.one_of([1, 4]),
   ).compare()
 
   expected = plain.compare(kind, was, now, tolerance)
@@ -62,7 +63,7 @@ test "the new file's order changes no finding, and no sample" (kind: Kind, _seed
 
   moved = plain.bytes_of(kind, in_fortran_order(now, shape))
   by_columns = npy_file(descr_of(kind), shape, moved, is_fortran_order: true)
-  pairing = pairing_of(old_file, by_columns, tolerance, chunk_size)
+  pairing = pairing_of(old_file, by_columns, tolerance, chunk_size, sim.one_of([1, 4]))
   expect pairing.compare() == expected
   for at in expected.samples {
     expect pairing.now_at(at).rank == kind.load(plain.bytes_of(kind, [now[at]]), 0).rank

@@ -61,6 +61,7 @@ test "what an explanation leaves is what the plain version leaves" (kind: Kind, 
     npy_file(descr_of(kind), shape, plain.bytes_of(kind, in_file), is_fortran_order),
     tolerance,
     chunk_size: sim.one_of([13, 70, 1000]),
+    cores: sim.one_of([1, 4]),
   )
 
   outcome = full_outcome(pairing, explanation)

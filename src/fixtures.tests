@@ -46,10 +46,17 @@ pub fn in_fortran_order<T: Copy>(values: [T], shape: [Int]) -> List<T> {
 }
 
 // Saves two files on the test's disk, and opens them.
-pub fn pairing_of(was: [u8], now: [u8], tolerance: Tolerance, chunk_size: Size = 100) -> Pairing {
+pub fn pairing_of(
+  was: [u8],
+  now: [u8],
+  tolerance: Tolerance,
+  chunk_size: Size = 100,
+  cores: Size = 2,
+) -> Pairing {
   io.save("was.npy", was)
   io.save("now.npy", now)
   sizes = Sizes {
+    cores,
     values_per_chunk: chunk_size,
     max_held_bytes: 2 * chunk_size,
     max_chunks_per_part: 3,

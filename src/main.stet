@@ -2,14 +2,16 @@
 //
 // Exits with 0 if the results are within tolerance, 1 if they changed, and 2 if it can't tell.
 import cli
+import cores
 import io
 import system
-import ./compare { Incomparable, pair }
+import ./compare { Incomparable, Sizes, pair }
 import ./explain { explain }
 import ./report { Entry }
 import ./runs { Run }
+import ./schedule { plan }
 import ./settings { Policy, Settings, parse_rules }
-import ./stored
+import ./stored { Stored }
 import ./tolerance { Bound, Tolerance }
 import ./verdict { Verdict, exit_code_for }
 
@@ -59,10 +61,14 @@ Refusal is Shown {
   fn text(self) -> Text { @message }
 }
 
-fn compare_files(was_path: Path, now_path: Path, tolerance: Tolerance) -> Entry {
-  (was, now) = (stored.open(was_path), stored.open(now_path))
+fn compare_arrays(
+  take was: Stored,
+  take now: Stored,
+  tolerance: Tolerance,
+  core_count: Size,
+) -> Entry {
   (was_header, now_header) = (was.header, now.header)
-  pairing = pair(was, now, tolerance) catch Incomparable(reason) {
+  pairing = pair(was, now, tolerance, Sizes { cores: core_count }) catch Incomparable(reason) {
     return report.incomparable(reason, was_header, now_header)
   }
 
@@ -73,19 +79,43 @@ fn compare_files(was_path: Path, now_path: Path, tolerance: Tolerance) -> Entry 
   entry
 }
 
-// Prints each array's result as soon as it's known, since a large run takes a while.
-fn show(name: Str, entry: Entry) -> Verdict {
-  Console.print(entry.text(name))
-  entry.verdict
+// A file that can't be read doesn't stop the others from being compared.
+fn not_compared(reason: Str) -> Entry { Entry { verdict: :not_compared, summary: reason } }
+
+fn compare_files(was: Path, now: Path, tolerance: Tolerance) -> Entry {
+  compare_arrays(stored.open(was), stored.open(now), tolerance, cores.count()) catch e {
+    not_compared("{e}")
+  }
 }
 
-// A file that can't be read doesn't stop the others from being compared.
-fn entry_for(was: Path, now: Path, tolerance: Tolerance) -> Entry {
-  compare_files(was, now, tolerance) catch e { Entry { verdict: :not_compared, summary: "{e}" } }
+fn compare_named(was: Run, now: Run, name: Str, policy: Policy, core_count: Size) -> Entry {
+  if not now.arrays.has(name) {
+    return Entry { verdict: :changed, summary: "it's only in the old run" }
+  }
+
+  if not was.arrays.has(name) {
+    return Entry { verdict: :changed, summary: "it's only in the new run" }
+  }
+
+  compare_arrays(was.open(name), now.open(name), policy.tolerance_for(name), core_count) catch e {
+    not_compared("{e}")
+  }
+}
+
+// What's printed for the array with this number in the order of names.
+data Result { number: Size, verdict: Verdict, text: Text }
+
+fn Result.of(number: Size, name: Str, entry: Entry) -> Result {
+  Result { number, verdict: entry.verdict, text: entry.text(name) }
 }
 
 fn compare_runs(was: Run, now: Run, policy: Policy) -> List<Verdict> {
-  names = was.names.union(now.names).keys().sorted()
+  var names = was.arrays.keys()
+  for name, _ in now.arrays {
+    if not was.arrays.has(name) { names.push(name) }
+  }
+
+  names.sort()
   if names.is_empty() { fail Refusal.no_arrays }
   for rule in policy.unused_rules(names) {
     io.print_error(
@@ -93,19 +123,29 @@ fn compare_runs(was: Run, now: Run, policy: Policy) -> List<Verdict> {
     )
   }
 
+  // Results are printed a batch at a time, since a large run takes a while.
+  sizes: List<Size> = names.map(name => min(was.size_of(name), now.size_of(name)))
   var verdicts = List<Verdict>()
-  for name in names {
-    entry = if not now.names.has(name) {
-      Entry { verdict: :changed, summary: "it's only in the old run" }
-    } else if not was.names.has(name) {
-      Entry { verdict: :changed, summary: "it's only in the new run" }
-    } else {
-      entry_for(was.path_of(name), now.path_of(name), policy.tolerance_for(name))
-    }
+  for batch in plan(sizes, cores.count()) {
+    var results = batch.shared.map(
+      at => Result.of(at, names[at], compare_named(was, now, names[at], policy, cores.count()))
+    )
+    results.append(
+      cores.map(
+        batch.alone,
+        at => Result.of(at, names[at], compare_named(was, now, names[at], policy, 1)),
+      )
+    )
 
-    verdicts.push(show(name, entry))
+    results.sort_by_int(result => result.number)
+    for result in results {
+      Console.print(result.text)
+      verdicts.push(result.verdict)
+    }
   }
 
+  // An array that was left out mustn't count as one that passed.
+  if verdicts.size != names.size { panic("the plan has every array") }
   verdicts
 }
 
@@ -116,10 +156,12 @@ fn run(options: Options) -> u8 {
   if is_folder != runs.is_folder(now_path) { fail Refusal.file_and_folder }
   if not is_folder {
     name = runs.name_of_file(was_path)
-    return show(name, entry_for(was_path, now_path, policy.tolerance_for(name))).exit_code
+    entry = compare_files(was_path, now_path, policy.tolerance_for(name))
+    Console.print(entry.text(name))
+    return entry.verdict.exit_code
   }
 
-  (was, now) = (runs.list(was_path), runs.list(now_path))
+  (was, now) = runs.list_both(was_path, now_path)
   verdicts = compare_runs(was, now, policy)
   Console.print("\n{report.totals(verdicts, was.other_files + now.other_files)}")
   exit_code_for(verdicts)

@@ -1,15 +1,33 @@
 // Finds the arrays of a run.
+import cores
 import io
+import ./stored { Stored }
 
 // An array's name is its path in the run's folder, without the ".npy".
-pub type Run { folder: Path, pub readonly names: Set<Text>, pub readonly other_files: List<Text> }
+pub type Run {
+  folder: Path,
+  pub readonly arrays: Map<Text, Listed>,
+  pub readonly other_files: List<Text>,
+}
+
+// What the listing showed of an array's file. The size is only used to plan the work.
+pub data Listed { is_plain_file: Bool, size: Size }
 
 pub fn list(folder: Path) -> Run {
-  var run = Run { folder, names: Set(), other_files: [] }
+  var run = Run { folder, arrays: Map(), other_files: [] }
   for entry in io.walk(folder, enter: _ => true) {
     if entry.stat.kind is :folder { continue }
     if entry.name.strip_suffix(".npy") is some(name) {
-      run.names.add(name)
+      is_plain_file = entry.stat.kind is :file
+
+      // A link that can't be followed is reported when its array is compared.
+      target = if is_plain_file {
+        entry.stat
+      } else {
+        io.stat(run.path_of(name)) catch _ { none }
+      }
+
+      run.arrays[name] = Listed { is_plain_file, size: target?.size else 0 }
     } else {
       run.other_files.push(entry.name)
     }
@@ -18,7 +36,29 @@ pub fn list(folder: Path) -> Run {
   run
 }
 
-pub fn Run.path_of(self, name: Str) -> Path {
+type Listing = listed(Run) | failed(io.Error)
+
+// Lists two runs at once. If both fail, the failure is always the first one's.
+pub fn list_both(was: Path, now: Path) -> (Run, Run) {
+  var listings =
+    cores.map([was, now], folder => Listing.listed(list(folder)) catch e { :failed(e) })
+  second = listings.swap_remove(1)
+  (listings.swap_remove(0).into_run(), second.into_run())
+}
+
+fn Listing.into_run(take self) -> Run {
+  match take self {
+    :listed(run) => run
+    :failed(e) => fail e
+  }
+}
+
+pub fn Run.open(self, name: Str) -> Stored {
+  path = @path_of(name)
+  if @arrays.get(name)?.is_plain_file == true { stored.open_file(path) } else { stored.open(path) }
+}
+
+fn Run.path_of(self, name: Str) -> Path {
   @folder.inside("{name}.npy") else panic("the name came from a listing")
 }
 
@@ -32,3 +72,5 @@ pub fn name_of_file(path: Path) -> Text {
   file_name = path.name() else return path.display()
   "{file_name}".trim_suffix(".npy")
 }
+
+pub fn Run.size_of(self, name: Str) -> Size { @arrays.get(name)?.size else 0 }

@@ -22,8 +22,14 @@ Unreadable is Shown {
 pub fn open(path: Path) -> Stored {
   // Opening a named pipe would wait for a writer.
   if io.stat(path) is some(found) and found.kind is not :file { fail io.error(path, :not_file) }
+  open_file(path)
+}
+
+// Opens what has just been seen to be a plain file.
+pub fn open_file(path: Path) -> Stored {
   file = io.open(path)
   opened_as = file.stat()
+  if opened_as.kind is not :file { fail io.error(path, :not_file) }
   (header, data_start) = read_header(file, opened_as.size) catch npy.Problem(problem) {
     fail Unreadable { file: file.name, problem }
   }
