@@ -67,6 +67,9 @@ pub fn Pairing.now_at(self, position: Size) -> Number {
 // The same `count` values of both arrays, from position `start`, as they're stored.
 pub data Chunk { start: Size, count: Size, was: [u8], now: [u8] }
 
+// Whether it's too large to stay in a core's cache between one pass and the next.
+pub fn Pairing.is_large(self) -> Bool { @was.data_size() > 8 * @sizes.max_held_bytes }
+
 // Whether it's plain from the bytes that no value differs.
 pub fn Pairing.are_identical(self, was: [u8], now: [u8]) -> Bool {
   @was.header.element == @now.header.element and was == now
@@ -103,12 +106,16 @@ pub data Findings {
 pub fn Findings.mismatch_count(self) -> Int { @mismatches?.count() else 0 }
 
 pub fn Pairing.compare(self) -> Findings {
-  var found = @survey((edit total, chunk, edit _) => @compare_chunk(edit total, chunk))
+  var found = @survey(
+    Findings {},
+    (edit total, chunk, edit _) => @compare_chunk(edit total, chunk),
+    Findings.append,
+  )
   @sample_tiles(edit found)
   found
 }
 
-fn Pairing.compare_chunk(self, edit total: Findings, chunk: Chunk) {
+pub fn Pairing.compare_chunk(self, edit total: Findings, chunk: Chunk) {
   scanned = @scan(chunk.was, chunk.now) else return
   total.add(@grid, chunk, scanned)
   if not @is_transposed {
@@ -119,7 +126,7 @@ fn Pairing.compare_chunk(self, edit total: Findings, chunk: Chunk) {
 }
 
 // Picks the samples that there would be if both files had the same order.
-fn Pairing.sample_tiles(self, edit found: Findings) {
+pub fn Pairing.sample_tiles(self, edit found: Findings) {
   if found.unsampled.is_empty() { return }
   var all = Mask.none_of(@grid.size())
   for (start, mismatches) in replace(edit found.unsampled, []) { all.add_all(start, mismatches) }
@@ -144,30 +151,34 @@ fn Pairing.parts(self) -> List<Part> {
   List.filled_by(size.ceil_div(step), i => Part.stretch(i * step, min((i + 1) * step, size)))
 }
 
-// Has `visit` add every chunk to the findings. It also gets a buffer for its own use.
-pub inline fn Pairing.survey<E: Copy>(
+// Has `visit` add every chunk to a total, with a buffer for its own use. Each part has a total of
+// its own, which starts as `empty`, and these are joined in order.
+pub inline fn Pairing.survey<T: Copy + Owned, E: Copy>(
   self,
-  visit: concurrent fn(edit Findings, Chunk, edit List<u8>) fails E | io.Error,
-) -> Findings fails E | io.Error {
+  empty: T,
+  visit: concurrent fn(edit T, Chunk, edit List<u8>) fails E | io.Error,
+  join: concurrent fn(edit T, take T),
+) -> T fails E | io.Error {
   parts = @parts()
-  if parts is [only] { return @survey_part(only, visit) }
+  if parts is [only] { return @survey_part(only, empty, visit) }
   cores.fold(
     parts,
     :in_order,
-    Findings {},
-    part => @survey_part(part, visit),
-    (edit total, take later) => total.append(later),
+    empty,
+    part => @survey_part(part, empty, visit),
+    (edit total, take later) => join(edit total, later),
   )
 }
 
-fn Pairing.survey_part<E>(
+fn Pairing.survey_part<T: Copy + Owned, E>(
   self,
   part: Part,
-  visit: fn(edit Findings, Chunk, edit List<u8>) fails E | io.Error,
-) -> Findings fails E | io.Error {
-  var found = Findings {}, scratch = List<u8>()
-  @each_chunk(part, chunk => visit(edit found, chunk, edit scratch))
-  found
+  take total: T,
+  visit: fn(edit T, Chunk, edit List<u8>) fails E | io.Error,
+) -> T fails E | io.Error {
+  var scratch = List<u8>()
+  @each_chunk(part, chunk => visit(edit total, chunk, edit scratch))
+  total
 }
 
 fn Pairing.each_chunk<E>(self, part: Part, visit: fn(Chunk) fails E | io.Error) fails E | io.Error {
@@ -227,7 +238,7 @@ fn Pairing.pick_samples(self, mismatches: Mask, origin: Size, start: Size) -> Li
   mismatches.select(start - origin, ranks).map(at => Size(origin + at))
 }
 
-fn Findings.append(edit self, take later: Findings) {
+pub fn Findings.append(edit self, take later: Findings) {
   // Nothing that either part found is lost.
   claim @mismatch_count() == (old self).mismatch_count() + (old later).mismatch_count()
   claim @became_invalid == old @became_invalid + (old later).became_invalid

@@ -1,17 +1,40 @@
 // Looks for the explanation of a changed array.
 import ./compare { Findings, Pairing }
-import ./explanation { Explanation, Outcome, Rival, test_explanation }
+import ./explanation { Explanation, Outcome, Rival, compare_testing, test_explanation }
 import ./guess_damage { guess_damage }
 import ./guess_rescale { guess_rescales }
 import ./guess_shift { guess_shifts }
-import ./sample { Sample, read_samples }
+import ./sample { Sample, probe, read_samples }
 import ./spread { Spread }
 
 // A cause for the whole array comes before damage, which only says where the mismatches are.
 type Family = one_number | two_numbers | shift | damage
 
+// Compares the arrays and explains the change. A large array's likely cause is tested in the same
+// pass, to save reading it twice. That hunch only counts if `explain` comes to the same guess.
+pub fn compare_and_explain(pairing: Pairing) -> (Findings, Outcome?) {
+  (found, tested) = if hunch_for(pairing) is some(hunch) {
+    compare_testing(pairing, hunch)
+  } else {
+    (pairing.compare(), none)
+  }
+
+  outcome = explain(pairing, found, tested)
+  (found, outcome)
+}
+
+fn hunch_for(pairing: Pairing) -> Explanation? {
+  if not pairing.is_large() { return none }
+  samples = try probe(pairing)
+  for family in Family.all {
+    if guesses(family, pairing, none, samples).first() is some(guess) { return guess }
+  }
+
+  none
+}
+
 // Returns the first complete explanation, or else the best of those that help.
-pub fn explain(pairing: Pairing, found: Findings) -> Outcome? {
+fn explain(pairing: Pairing, found: Findings, tested: Outcome? = none) -> Outcome? {
   change = try found.mismatches
   samples = read_samples(pairing, found)
   var best: Outcome? = none, tried = List<Explanation>()
@@ -20,7 +43,13 @@ pub fn explain(pairing: Pairing, found: Findings) -> Outcome? {
       if tried.has(guess) { continue }
       tried.push(guess)
       rival = Rival.of(best?.left else found)
-      outcome = test_explanation(pairing, change, guess, rival) else continue
+      better = if tested is some(earlier) and identical_guess(earlier.explanation, guess) {
+        earlier.against(rival)
+      } else {
+        test_explanation(pairing, change, guess, rival)
+      }
+
+      outcome = better else continue
       if outcome.is_complete() { return outcome }
       best = outcome
     }
@@ -32,7 +61,7 @@ pub fn explain(pairing: Pairing, found: Findings) -> Outcome? {
 fn guesses(
   family: Family,
   pairing: Pairing,
-  change: Spread,
+  change: Spread?,
   samples: [Sample],
 ) -> List<Explanation> {
   match family {
@@ -42,6 +71,12 @@ fn guesses(
         .map(rescale => Explanation.rescaled(rescale))
     }
     :shift => guess_shifts(pairing, samples).map(shift => Explanation.shifted(shift))
-    :damage => guess_damage(pairing.grid, change)
+    :damage => guess_damage(pairing.grid, change else return [])
   }
+}
+
+// `==` takes an offset of -0 for one of 0, but a report shows the difference.
+fn identical_guess(a: Explanation, b: Explanation) -> Bool {
+  if (a, b) is (:rescaled(x), :rescaled(y)) and x.offset.bits() != y.offset.bits() { return false }
+  a == b
 }

@@ -24,7 +24,11 @@ fn diagnose(
   tolerance: Tolerance = Tolerance { steps: 4 },
 ) -> (Explanation, Int)? {
   pairing = pairing_of(array(shape, was, kind), array(shape, now, kind), tolerance, chunk_size: 300)
-  outcome = try explain(pairing, pairing.compare())
+  (found, best) = compare_and_explain(pairing)
+
+  // A hunch changes nothing.
+  expect found == pairing.compare() and best == explain(pairing, found)
+  outcome = try best
   (outcome.explanation, outcome.left.mismatch_count())
 }
 
@@ -142,4 +146,15 @@ test "where a loose tolerance lets several causes fit, the closest is named" {
   level = small.map(value => value + 1000.0)
   expect diagnose(level, level.map(value => value + 10.0), tolerance: Tolerance { absolute: 0.1 })
     == (:rescaled(Rescale { offset: 10.0 }), 0)
+}
+
+test "a large array's factor or shift is tested as it's compared, and a wrong hunch is dropped" {
+  (now, cause) = each(
+    (rescaled(1000.0, 0.0), Explanation.rescaled(Rescale { factor: 1000.0 })),
+    (rolled(field(), shape, 0, 3), Explanation.shifted(Shift { axis: 0, distance: 3 })),
+  )
+  pairing = pairing_of(array(shape, field()), array(shape, now), Tolerance {}, cores: each(1, 4))
+  expect hunch_for(pairing) == cause
+  expect compare_testing(pairing, cause).1?.is_complete() == true
+  expect compare_testing(pairing, :rescaled(Rescale { offset: 1.0 })) == (pairing.compare(), none)
 }

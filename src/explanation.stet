@@ -11,7 +11,7 @@ pub type Explanation = rescaled(Rescale) | shifted(Shift) | boundary(width: Size
 // Each value moved `distance` cells up an axis, and those that left one end came in at the other.
 pub data Shift { axis: Size, distance: Int }
 
-// Only `test_explanation` can make one, so `left` is always what applying the explanation left.
+// Only this module can make one, so `left` is always what applying the explanation left.
 // If that's no mismatch, it may leave out the harmless differences.
 pub type Outcome { pub readonly explanation: Explanation, pub readonly left: Findings }
 
@@ -42,18 +42,63 @@ pub fn test_explanation(
 ) -> Outcome? {
   if is_all_undone(explanation, change) { return Outcome { explanation, left: Findings {} } }
   known_left = if explanation is :boundary(width) { count_inside(change, width) } else { 0 }
-  left = pairing.survey((edit found, chunk, edit scratch) => {
-    scanned = scan_applying(pairing, explanation, chunk, edit scratch) else return
-    found.add(pairing.grid, chunk, scanned)
+  left = pairing.survey(Findings {}, (edit found, chunk, edit scratch) => {
+    add_applying(edit found, pairing, explanation, chunk, edit scratch)
     if not rival.is_beaten_by(max(found.mismatch_count(), known_left), found.largest.absolute) {
       fail Outdone {}
     }
-  }) catch Outdone(_) {
+  }, Findings.append) catch Outdone(_) {
     return none
   }
 
-  if not rival.is_beaten_by(left.mismatch_count(), left.largest.absolute) { return none }
-  Outcome { explanation, left }
+  Outcome { explanation, left }.against(rival)
+}
+
+// Returns none unless it's complete or beats the rival.
+pub fn Outcome.against(self, rival: Rival) -> Outcome? {
+  if rival.is_beaten_by(@left.mismatch_count(), @left.largest.absolute) { self } else { none }
+}
+
+// `left` is what the hunch leaves, or none once that has been given up.
+data Trial { found: Findings = Findings {}, left: Findings? = Findings {} }
+
+fn Trial.append(edit self, take later: Trial) {
+  Trial { found, left } = take later
+  @found.append(found)
+  more = left else {
+    @left = none
+    return
+  }
+
+  if edit @left is some(earlier) { earlier.append(more) }
+}
+
+// Compares the arrays, and tests a hunch on each chunk while that's in the cache. The outcome is
+// none if the hunch did too badly to go on with.
+pub fn compare_testing(pairing: Pairing, hunch: Explanation) -> (Findings, Outcome?) {
+  var trial = pairing.survey(Trial {}, (edit so_far, chunk, edit scratch) => {
+    pairing.compare_chunk(edit so_far.found, chunk)
+    edit left = so_far.left else return
+    add_applying(edit left, pairing, hunch, chunk, edit scratch)
+    if left.mismatch_count() > so_far.found.mismatch_count() / 2 { so_far.left = none }
+  }, Trial.append)
+
+  pairing.sample_tiles(edit trial.found)
+  (trial.found, trial.left.map(left => Outcome { explanation: hunch, left }))
+}
+
+fn add_applying(
+  edit left: Findings,
+  pairing: Pairing,
+  explanation: Explanation,
+  chunk: Chunk,
+  edit scratch: List<u8>,
+) {
+  left.add(
+    pairing.grid,
+    chunk,
+    scan_applying(pairing, explanation, chunk, edit scratch) else return,
+  )
 }
 
 // Undoing damage removes the mismatches in its cells and changes no others, so where they sit is

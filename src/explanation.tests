@@ -70,6 +70,16 @@ test "what an explanation leaves is what the plain version leaves" (kind: Kind, 
   expect outcome.left.mismatch_count() == expected.size
   expect outcome.left.mismatches?.first == expected.first()
 
+  // Testing it during the comparison finds the same, unless it's given up.
+  (found, during) = compare_testing(pairing, explanation)
+  expect found == pairing.compare()
+  if during is some(tested) {
+    expect tested.left.mismatches == outcome.left.mismatches
+    expect expected.is_empty() or tested.left == outcome.left
+  } else {
+    expect not expected.is_empty()
+  }
+
   // Ending the test early drops just the outcomes that are no better than the rival's.
   rival = Rival {
     mismatches: max(2 * expected.size + Sim.below(3) - 1, 1),

@@ -6,7 +6,7 @@ import cores
 import io
 import system
 import ./compare { Incomparable, Sizes, pair }
-import ./explain { explain }
+import ./explain { compare_and_explain }
 import ./report { Entry }
 import ./runs { Run }
 import ./schedule { plan }
@@ -72,8 +72,8 @@ fn compare_arrays(
     return report.incomparable(reason, was_header, now_header)
   }
 
-  found = pairing.compare()
-  entry = report.compared(pairing, found, explain(pairing, found))
+  (found, outcome) = compare_and_explain(pairing)
+  entry = report.compared(pairing, found, outcome)
   pairing.was.check_unchanged()
   pairing.now.check_unchanged()
   entry

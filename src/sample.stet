@@ -1,19 +1,36 @@
 // A few of an array's mismatches, on which a guess is cheap to try before it gets a whole pass.
+import random
 import ./compare { Findings, Pairing, wanted_samples }
 import ./numbers { Number }
-import ./scan { Pair }
+import ./scan { Pair, judge }
 
 // A guess that makes an error this many times smaller is onto something, even if noise remains.
 pub const telling_ratio = 1000.0
 
 pub data Sample { position: Size, was: Number, now: Number }
 
+fn read_sample(pairing: Pairing, position: Size) -> Sample {
+  Sample { position, was: pairing.was_at(position), now: pairing.now_at(position) }
+}
+
 pub fn read_samples(pairing: Pairing, found: Findings) -> List<Sample> {
-  evenly(found.samples, wanted_samples).map(position => Sample {
-    position,
-    was: pairing.was_at(position),
-    now: pairing.now_at(position),
-  })
+  evenly(found.samples, wanted_samples).map(position => read_sample(pairing, position))
+}
+
+const probes = 32
+
+// Probes stay in the part of a file that's about to be read, so they cost little on a slow disk.
+const probed_values = 1 << 20
+
+// The mismatches among a few values of an array that isn't empty, or none unless they're common.
+pub fn probe(pairing: Pairing) -> List<Sample>? {
+  (kind, size) = (pairing.kind, min(pairing.grid.size(), probed_values))
+  tolerance = pairing.tolerance.for_kind(kind)
+  var rng = random.new(0)
+  samples = List
+    .filled_by(probes, i => read_sample(pairing, (i * size + rng.below(size)) / probes))
+    .filter(sample => judge(kind, sample.was, sample.now, tolerance, none).is_mismatch)
+  if 4 * samples.size >= probes { samples } else { none }
 }
 
 // At most `limit` of the items, from all along the list.
