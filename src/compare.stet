@@ -118,9 +118,10 @@ pub fn Pairing.compare(self) -> Findings {
 pub fn Pairing.compare_chunk(self, edit total: Findings, chunk: Chunk) {
   scanned = @scan(chunk.was, chunk.now) else return
   total.add(@grid, chunk, scanned)
+  if scanned.mismatches.first() is none { return }
   if not @is_transposed {
     total.samples.extend(@pick_samples(scanned.mismatches, chunk.start, chunk.start))
-  } else if scanned.mismatches.first() is not none {
+  } else {
     total.unsampled.push((chunk.start, scanned.mismatches))
   }
 }
@@ -213,12 +214,13 @@ fn Pairing.each_chunk<E>(self, part: Part, visit: fn(Chunk) fails E | io.Error) 
 }
 
 pub fn Findings.add(edit self, grid: Grid, chunk: Chunk, found: Scan) {
+  first_invalid = found.became_invalid.first()
   @append(Findings {
     differing: found.differing,
     largest: found.largest,
     mismatches: locate(grid, chunk.start, chunk.count, found.mismatches),
-    became_invalid: found.became_invalid.count(),
-    first_invalid: found.became_invalid.first().map(at => Size(chunk.start + at)),
+    became_invalid: if first_invalid is none { 0 } else { found.became_invalid.count() },
+    first_invalid: first_invalid.map(at => Size(chunk.start + at)),
   })
 }
 

@@ -8,9 +8,18 @@ pub fn Mask.has(self, at: Size) -> Bool { (@words[at / 64] >> (at % 64)) & 1 == 
 
 pub fn Mask.add(edit self, at: Size) { @words[at / 64] |= u64(1) << (at % 64) }
 
-pub fn Mask.count(self) -> Size { @count_in(0, 64 * @words.size) }
+pub fn Mask.count(self) -> Size { ones_in(@words) }
 
-pub fn Mask.first(self) -> Size? { @first_in(0, 64 * @words.size) }
+inline fn ones_in(words: [u64]) -> Size {
+  var count = 0
+  for word in words { count = count +% word.count_ones() }  // It can't wrap, as it counts values.
+  count
+}
+
+pub fn Mask.first(self) -> Size? {
+  index = try @words.find_where(word => word != 0)
+  64 * index + @words[index].trailing_zeros()
+}
 
 // The bits of one word that are in `from..to`. The word must overlap that range.
 inline fn Mask.word_in(self, index: Int, from: Size, to: Size) -> u64 {
@@ -19,10 +28,21 @@ inline fn Mask.word_in(self, index: Int, from: Size, to: Size) -> u64 {
   @words[index] & (u64.max_value() <<% below) & (u64.max_value() >> above)
 }
 
-pub fn Mask.count_in(self, from: Size, to: Size) -> Size {
-  var count = 0
-  for index in from / 64..to.ceil_div(64) { count += @word_in(index, from, to).count_ones() }
-  count
+pub inline fn Mask.count_in(self, from: Size, to: Size) -> Size {
+  if from >= to { return 0 }
+  (first, last) = (from / 64, (to - 1) / 64)
+  below = @words[first] & ((u64(1) << (from % 64)) - 1)
+  above = (@words[last] >> ((to - 1) % 64)) >> 1
+  ones_in(@words[first..last + 1]) - below.count_ones() - above.count_ones()
+}
+
+// The bits for `at..at + 8`, with zeros for any that are outside `from..to`.
+pub inline fn Mask.eight_in(self, at: Int, from: Size, to: Size) -> u8 {
+  (low, high) = (max(at, from), min(at + 8, to))
+  if low >= high { return 0 }
+  shift = low % 64
+  bits = (@words[low / 64] >> shift) | ((@words[(high - 1) / 64] <<% 1) <<% (63 - shift))
+  u8((bits & ((u64(1) << (high - low)) - 1)) << (low - at))
 }
 
 pub fn Mask.first_in(self, from: Size, to: Size) -> Size? {

@@ -5,6 +5,10 @@ test "a mask agrees with a list of positions" (positions: List<u8>, a: u8, b: u8
   inside = List.filled_by(to - from, i => from + i).filter(at => positions.has(u8(at)))
   expect mask.has(a) == positions.has(a)
   expect mask.count_in(from, to) == inside.size
+  for k in 0..8 {
+    expect ((mask.eight_in(Int(a) - 3, from, to) >> k) & 1 == 1) == inside.has(Int(a) - 3 + k)
+  }
+
   expect mask.first_in(from, to) == inside.first()
   expect mask.last_in(from, to) == inside.last()
   expect mask.select(from, List.filled_by(inside.size, i => Size(i))).map(at => Int(at)) == inside

@@ -29,11 +29,20 @@ pub fn locate(grid: Grid, start: Size, count: Size, mismatches: Mask) -> Spread?
   var low = grid.index_of(first), high = low.map(at => Size(at + 1))
   var by_depth = [0; max_boundary + 1]
   grid.each_row(start, count, (index, from, to) => {
-    leftmost = mismatches.first_in(from, to) else return
-    rightmost = mismatches.last_in(from, to) else panic("the row has a mismatch")
+    in_row = mismatches.count_in(from, to)
+    if in_row == 0 { return }
+
+    // Only a mismatch outside the columns that have one already can widen the region.
     origin = from - index[last]  // Where the row's first column is, or would be.
-    low[last] = min(low[last], leftmost - origin)
-    high[last] = max(high[last], rightmost - origin + 1)
+    if from < origin + low[last]
+        and mismatches.first_in(from, min(origin + low[last], to)) is some(at) {
+      low[last] = at - origin
+    }
+
+    if origin + high[last] < to
+        and mismatches.last_in(max(origin + high[last], from), to) is some(at) {
+      high[last] = at - origin + 1
+    }
 
     var row_depth = max_boundary
     for axis in 0..last {
@@ -42,15 +51,19 @@ pub fn locate(grid: Grid, start: Size, count: Size, mismatches: Mask) -> Spread?
       row_depth = min(row_depth, depth_along(index[axis], grid.lengths[axis]))
     }
 
-    by_depth[row_depth] += mismatches.count_in(from, to)
-    for depth in 0..min(row_depth, thickest_boundary(length)) {
-      for at in [origin + depth, origin + length - 1 - depth] {
-        if from <= at < to and mismatches.has(at) {
-          by_depth[row_depth] -= 1
-          by_depth[depth] += 1
-        }
+    // These cells are nearer to an end of the row than the row is to any other edge.
+    layers = min(row_depth, thickest_boundary(length))
+    var at_ends = 0
+    if layers > 0 {
+      left = mismatches.eight_in(origin, from, to) & u8((1 << layers) - 1)
+      right = mismatches.eight_in(origin + length - 8, from, to) & ~u8(255 >> layers)
+      at_ends = left.count_ones() + right.count_ones()
+      for depth in 0..max_boundary {
+        by_depth[depth] += Int((left >> depth) & 1) + Int((right >> (7 - depth)) & 1)
       }
     }
+
+    by_depth[row_depth] += in_row - at_ends
   })
 
   Spread { first, region: Region { low, high }, by_depth }
