@@ -179,17 +179,15 @@ fn copy_region(
 }
 
 // In the file, a shift rotates each block of `period` values by `turn` places.
-data Rotation { period: Size, turn: Size }
+pub data Rotation { period: Size, turn: Size }
 
-fn Shift.rotation(self, grid: Grid) -> Rotation {
+pub fn Shift.rotation(self, grid: Grid) -> Rotation {
   (length, stride) = (grid.lengths[@axis], grid.stride(@axis))
   Rotation { period: length * stride, turn: @distance.floor_mod(length) * stride }
 }
 
 // Where the value at `position` came from.
-pub fn Shift.source(self, grid: Grid, position: Size) -> Size { @rotation(grid).source(position) }
-
-fn Rotation.source(self, position: Size) -> Size {
+pub fn Rotation.source(self, position: Size) -> Size {
   if position % @period >= @turn { position - @turn } else { position + @period - @turn }
 }
 

@@ -1,8 +1,9 @@
 // Guesses a shift along one axis from sampled mismatches.
 import ./compare { Pairing }
-import ./explanation { Shift }
+import ./explanation { Rotation, Shift }
 import ./sample { Sample, Score, evenly, score }
-import ./scan { judge }
+import ./scan { Pair, judge }
+import ./tolerance { Tolerance }
 
 const max_distance = 16
 const max_guesses = 3
@@ -16,12 +17,19 @@ pub fn guess_shifts(pairing: Pairing, samples: [Sample]) -> List<Shift> {
   if samples.size < 2 { return [] }
 
   few = evenly(samples, screening_samples)
+  tolerance = pairing.tolerance.for_kind(pairing.kind)
   var scored = List<(Shift, Score)>()
   for axis, length in pairing.grid.lengths {
     for distance in distances(length) {
       shift = Shift { axis, distance }
-      if score_shift(pairing, shift, few).helped == 0 { continue }
-      fit = score_shift(pairing, shift, samples)
+      rotation = shift.rotation(pairing.grid)
+      if not few.any(
+        sample => sample.is_helped(judge_moved(pairing, tolerance, rotation, sample))
+      ) {
+        continue
+      }
+
+      fit = score(samples, sample => judge_moved(pairing, tolerance, rotation, sample))
       if fit.is_promising(samples) { scored.push((shift, fit)) }
     }
   }
@@ -43,10 +51,7 @@ fn distances(length: Size) -> List<Int> {
   all
 }
 
-fn score_shift(pairing: Pairing, shift: Shift, samples: [Sample]) -> Score {
-  tolerance = pairing.tolerance.for_kind(pairing.kind)
-  score(samples, sample => {
-    moved = pairing.was_at(shift.source(pairing.grid, sample.position))
-    judge(pairing.kind, moved, sample.now, tolerance, none)
-  })
+fn judge_moved(pairing: Pairing, tolerance: Tolerance, rotation: Rotation, sample: Sample) -> Pair {
+  moved = pairing.was_at(rotation.source(sample.position))
+  judge(pairing.kind, moved, sample.now, tolerance, none)
 }

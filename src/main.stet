@@ -37,19 +37,9 @@ Options is cli.Cli {
 }
 
 fn read_policy(options: Options) -> Policy {
-  Policy {
-    rules: if options.tolerances is some(file) {
-      parse_rules(io.read_text(file.path()))
-    } else {
-      []
-    },
-    options: Settings {
-      abs: options.abs,
-      rel: options.rel,
-      ulps: options.ulps,
-      missing: options.missing,
-    },
-  }
+  rules = if options.tolerances is some(file) { parse_rules(io.read_text(file.path())) } else { [] }
+  Options { abs, rel, ulps, missing, .. } = options
+  Policy(rules, Settings { abs, rel, ulps, missing })
 }
 
 table Refusal     | message: Str {

@@ -46,32 +46,53 @@ pub data Score { misses: Int, helped: Int, residual: F64 }
 pub fn score<E>(samples: [Sample], apply: fn(Sample) -> Pair fails E) -> Score {
   require not samples.is_empty()
 
-  var misses = 0, helped = 0, residuals = List<F64>()
-  for sample in samples {
+  var misses = 0, helped = 0, residuals = List.filled(samples.size, 0.0)
+  for i, sample in samples {
     pair = apply(sample)
-
-    // A mismatch that has no error involves an invalid value.
-    residual = if pair.is_mismatch and pair.errors.steps == 0 {
-      F64.infinity()
-    } else {
-      pair.errors.absolute
-    }
-
-    error = (sample.now.value - sample.was.value).abs()
     misses += Int(pair.is_mismatch)
-    helped += Int(
-      not pair.is_mismatch or (residual.is_finite() and residual * telling_ratio <= error)
-    )
-    residuals.push(residual)
+    helped += Int(sample.is_helped(pair))
+    residuals[i] = residual_of(pair)
   }
 
   Score { misses, helped, residual: median(residuals) else panic("there are samples") }
 }
 
+// A mismatch that has no error involves an invalid value.
+inline fn residual_of(pair: Pair) -> F64 {
+  if pair.is_mismatch & (pair.errors.steps == 0) { F64.infinity() } else { pair.errors.absolute }
+}
+
+// `pair` is the sample with a guess applied to it.
+pub inline fn Sample.is_helped(self, pair: Pair) -> Bool {
+  (residual, error) = (residual_of(pair), (@now.value - @was.value).abs())
+  (not pair.is_mismatch) | (residual.is_finite() & (residual * telling_ratio <= error))
+}
+
 pub fn Score.is_promising(self, samples: [Sample]) -> Bool { 2 * @helped >= samples.size }
 
 // Unlike a mean, this isn't pulled away by a few values that are broken in some other way.
-pub fn median(values: [F64]) -> F64? {
-  sorted = values.filter(value => not value.is_nan()).sorted_by(value => value)
-  sorted.get(sorted.size / 2)
+// NaNs are left out. It ranks a few candidates in vector lanes, which is quicker than a sort.
+pub simd fn median(values: [F64]) -> F64? {
+  middle = values.count(value => not value.is_nan()) / 2
+  var low = -F64.infinity(), high = F64.infinity()
+  for candidate in values {
+    if not (low <= candidate <= high) { continue }
+    var below = 0, up_to = 0
+    for value in values {
+      below = below +% Int(value < candidate)  // These can't wrap, as they count values.
+      up_to = up_to +% Int(value <= candidate)
+    }
+
+    if middle < below {
+      high = candidate.nextafter(low)
+    } else if middle >= up_to {
+      low = candidate.nextafter(high)
+    } else if candidate == 0.0 {
+      return values.filter(value => value == 0.0)[middle - below]  // It may be -0.
+    } else {
+      return candidate
+    }
+  }
+
+  none
 }

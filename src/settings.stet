@@ -85,10 +85,38 @@ fn set_once<T: Plain>(edit setting: T?, value: T) {
 }
 
 // The user's options apply to an array that no rule matches.
-pub data Policy { rules: List<Rule>, options: Settings }
+pub type Policy {
+  rules: List<Rule>,
+  options: Settings,
+  // A file may have a line for each of thousands of arrays, so plain names are looked up.
+  first_by_name: Map<Text, Size>,
+  with_wildcards: List<Size>,
+}
 
+const wildcard_syntax = ascii_set(`*?\`)
+
+pub fn Policy.new(take rules: List<Rule>, options: Settings) -> Policy {
+  var first_by_name = Map<Text, Size>(), with_wildcards = List<Size>()
+  for index, rule in rules {
+    if rule.pattern.find_in(wildcard_syntax) is not none {
+      with_wildcards.push(index)
+    } else if not first_by_name.has(rule.pattern) {
+      first_by_name[rule.pattern] = index
+    }
+  }
+
+  Policy { rules, options, first_by_name, with_wildcards }
+}
+
+// The first rule that matches.
 fn Policy.rule_for(self, name: Str) -> Size? {
-  @rules.find_where(rule => glob.matches_wildcard(rule.pattern, name))
+  named = @first_by_name.get(name)
+  for index in @with_wildcards {
+    if named is some(earlier) and earlier < index { break }
+    if glob.matches_wildcard(@rules[index].pattern, name) { return index }
+  }
+
+  named
 }
 
 // A rule's bounds stand alone, but the marker from the options holds unless the rule has its own.

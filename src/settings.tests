@@ -1,3 +1,5 @@
+import sim
+
 fn bounds(policy: Policy, name: Str) -> (F64, F64, u64) {
   tolerance = policy.tolerance_for(name)
   (tolerance.absolute, tolerance.relative, tolerance.steps)
@@ -12,7 +14,7 @@ test "the first line that matches gives an array its tolerance" {
     depth   missing=1e20
     wind_v  abs=5
     """)
-  policy = Policy { rules, options: Settings { abs: 0.5, missing: -1.0 } }
+  policy = Policy(rules, Settings { abs: 0.5, missing: -1.0 })
   expect bounds(policy, "wind_u") == (0.0, 0.0, 0)
   expect bounds(policy, "wind_v") == (0.0, 1e-6, 9)
   expect bounds(policy, "depth") == (0.0, 0.0, 4)
@@ -20,6 +22,15 @@ test "the first line that matches gives an array its tolerance" {
   expect policy.tolerance_for("depth").missing == 1e20
   expect policy.tolerance_for("wind_u").missing == -1.0
   expect policy.unused_rules(["wind_u", "wind_v"]).map(rule => rule.line_number) == [5, 6]
+}
+
+test "looking a name up finds the line that trying each in turn would" (lines: u8) {
+  words: List<Text> = ["a", "b", "ab", "a*", "?", "*b", `\a`, `a\*`, `a\`]
+  rules = parse_rules(List.filled_by(lines % 8, _ => sim.one_of(words)).join("\n"))
+  for name in words {
+    expect Policy(rules, Settings {}).rule_for(name)
+      == rules.find_where(rule => glob.matches_wildcard(rule.pattern, name))
+  }
 }
 
 fn problem_in(line: Str) -> Problem? {
