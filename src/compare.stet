@@ -2,6 +2,7 @@
 import cores
 import io
 import random
+import ./float_lanes { are_same_bytes }
 import ./grid { Grid, Region }
 import ./mask { Mask }
 import ./numbers { Errors, Kind, Number }
@@ -21,7 +22,7 @@ pub data Sizes {
   // A core takes at most this many chunks at a time.
   max_chunks_per_part: Size = 32,
   // Larger tiles need fewer reads, but fall out of the cache.
-  max_tile_bytes: Size = 1 << 22,
+  max_tile_bytes: Size = 1 << 23,
 }
 
 // How many mismatches are enough to guess an explanation from.
@@ -72,7 +73,7 @@ pub fn Pairing.is_large(self) -> Bool { @was.data_size() > 8 * @sizes.max_held_b
 
 // Whether it's plain from the bytes that no value differs.
 pub fn Pairing.are_identical(self, was: [u8], now: [u8]) -> Bool {
-  @was.header.element == @now.header.element and was == now
+  @was.header.element == @now.header.element and are_same_bytes(was, now)
 }
 
 // Calls `f` with stored values of the two arrays, converted to the kind that they're compared in.

@@ -1,6 +1,7 @@
 // The vector loops for floats, which most of a run's values go through. They find what `scan.judge`
 // does, in fewer instructions: the main loop only measures pairs of valid numbers, and a block that
 // has any other change gets a second look.
+import masks
 import cpu/simd512
 import ./numbers { Errors, Kind, Number }
 import ./scan { Rescale, Scan, block_size }
@@ -65,6 +66,18 @@ inline fn are_identical(was: [u8], now: [u8]) -> Bool {
   }
 
   not has_any_bit(changes)
+}
+
+// Like `==`, in the widest vectors.
+pub simd fn are_same_bytes(was: [u8], now: [u8]) -> Bool {
+  require was.size == now.size
+
+  for block in 0..was.size / 512 {
+    if not are_identical(was[512 * block..][..512], now[512 * block..][..512]) { return false }
+  }
+
+  rest = was.size - was.size % 512
+  was[rest..] == now[rest..]
 }
 
 data Flaw { is_mismatch: Bool, became_invalid: Bool }
@@ -145,6 +158,46 @@ inline fn flaws_in_block(
   (mismatches, became_invalid)
 }
 
+// The largest absolute and relative errors that each lane has seen.
+data Largest { absolute: [F64; 8] = [0.0; 8], relative: [F64; 8] = [0.0; 8] }
+
+// Takes in a block's absolute errors, and marks those that are beyond both `abs` and `rel`. A NaN
+// counts as no error. It's a step of its own since the processor can't look far enough ahead to
+// overlap the divisions with all that leads up to them.
+inline fn Largest.add_block(
+  edit self,
+  tolerance: Tolerance,
+  old_value: fn(Int) -> F64,
+  error_at: fn(Int) -> F64,
+) -> u64 {
+  var large: u64 = 0
+  for row in 0..block_size / 8 {
+    var in_row: u64 = 0
+    for k in 0..8 {
+      error = error_at(8 * row + k)
+      ratio = error / old_value(8 * row + k).abs()
+      is_large = (error > tolerance.absolute) & (ratio > tolerance.relative)
+      in_row |= if is_large { u64(1) << k } else { 0 }
+      @absolute[k] = larger(@absolute[k], error)
+      @relative[k] = larger(@relative[k], ratio)
+    }
+
+    large |= in_row <<% (8 * row)
+  }
+
+  large
+}
+
+inline fn Largest.with_steps(self, steps: u64) -> Errors {
+  var errors = Errors { steps }
+  for k in 0..8 {
+    errors.absolute = larger(errors.absolute, @absolute[k])
+    errors.relative = larger(errors.relative, @relative[k])
+  }
+
+  errors
+}
+
 simd fn measure64(
   was: [u8],
   now: [u8],
@@ -154,49 +207,51 @@ simd fn measure64(
 ) {
   require was.size == now.size
 
-  block_bytes = 8 * block_size
-
   // Each lane keeps totals of its own, which are joined after the loop.
-  var absolute = [0.0; 8], relative = [0.0; 8], steps = [u64(0); 8], differing = [0; 8]
-  for block in 0..was.size / block_bytes {
-    was_block = was[block * block_bytes..][..block_bytes]
-    now_block = now[block * block_bytes..][..block_bytes]
+  var largest = Largest {}, steps = [u64(0); 8], differing = [0; 8]
+  for block in 0..was.size / 512 {
+    (was_block, now_block) = (was[512 * block..][..512], now[512 * block..][..512])
     if are_identical(was_block, now_block) { continue }
 
-    var mismatches: u64 = 0, unmeasured = [u64(0); 8]
+    var many_steps: u64 = 0, unmeasured = [u64(0); 8], errors = [0.0; block_size]
     for row in 0..block_size / 8 {
-      var row_mismatches: u64 = 0
+      var in_row: u64 = 0
       for k in 0..8 {
-        (a, b) = (was_block.load_le64(64 * row + 8 * k), now_block.load_le64(64 * row + 8 * k))
+        at = 8 * row + k
+        (a, b) = (was_block.load_le64(8 * at), now_block.load_le64(8 * at))
         is_measured = is_measured64(a, b, tolerance.missing)
-        error = if is_measured { (F64.from_bits(b) - F64.from_bits(a)).abs() } else { 0.0 }
-        ratio = error / F64.from_bits(a & magnitude64)
+        errors[at] = if is_measured { (F64.from_bits(b) - F64.from_bits(a)).abs() } else { 0.0 }
         distance = steps64(a, b)
-        is_far =
-          (error > tolerance.absolute) & (distance > tolerance.steps) & (ratio > tolerance.relative)
-        row_mismatches |= if is_far { u64(1) << k } else { 0 }
+        in_row |= if distance > tolerance.steps { u64(1) << k } else { 0 }
         unmeasured[k] |= if is_measured { 0 } else { a ^ b }
-        absolute[k] = larger(absolute[k], error)
-        relative[k] = larger(relative[k], ratio)
         steps[k] = if is_measured { max(steps[k], distance) } else { steps[k] }
         differing[k] = differing[k] +% Int(is_measured)  // It can't wrap, as it counts values.
       }
 
-      mismatches |= row_mismatches <<% (8 * row)
+      many_steps |= in_row <<% (8 * row)
     }
 
-    found.mismatches.words[block] = mismatches
     has_unmeasured[block] = has_any_bit(unmeasured)
+    found.mismatches.words[block] = many_steps & largest.add_block(
+      tolerance,
+      at => F64.from_bits(was_block.load_le64(8 * at)),
+      at => errors[at],
+    )
   }
 
+  var most_steps: u64 = 0
   for k in 0..8 {
     found.differing += differing[k]
-    found.largest =
-      found.largest.worst(Errors { absolute: absolute[k], relative: relative[k], steps: steps[k] })
+    most_steps = max(most_steps, steps[k])
   }
+
+  found.largest = largest.with_steps(most_steps)
 }
 
-// Only the absolute and relative errors need 64 bits.
+const blocks_per_group = 16
+
+// Only the absolute and relative errors need 64 bits. The values go to that step through memory, a
+// group of blocks at a time, which is quicker than widening them from a register.
 simd fn measure32(
   was: [u8],
   now: [u8],
@@ -206,57 +261,66 @@ simd fn measure32(
 ) {
   require was.size == now.size, was.size <= 1 << 32
 
-  block_bytes = 4 * block_size
+  blocks = was.size / 256
   missing = F32(tolerance.missing)
   allowed_steps = u32(min(tolerance.steps, u32.max_value()))  // No two floats are further apart.
-  var absolute = [0.0; 16], relative = [0.0; 16], steps = [u32(0); 16], differing = [u32(0); 16]
-  for block in 0..was.size / block_bytes {
-    was_block = was[block * block_bytes..][..block_bytes]
-    now_block = now[block * block_bytes..][..block_bytes]
-    if are_identical(was_block, now_block) { continue }
+  var largest = Largest {}, steps = [u32(0); 16], differing = [u32(0); 16]
 
-    var mismatches: u64 = 0, unmeasured = [u32(0); 16]
-    for row in 0..block_size / 16 {
-      var many_steps: u64 = 0, large_errors: u64 = 0, measured = [F32(0); 16]
-      for k in 0..16 {
-        (a, b) = (was_block.load_le32(64 * row + 4 * k), now_block.load_le32(64 * row + 4 * k))
-        is_measured = is_measured32(a, b, missing)
-        measured[k] = F32.from_bits(if is_measured { b } else { a })
-        distance = steps32(a, b)
-        many_steps |= if distance > allowed_steps { u64(1) << k } else { 0 }
-        unmeasured[k] |= if is_measured { 0 } else { a ^ b }
-        steps[k] = if is_measured { max(steps[k], distance) } else { steps[k] }
-        differing[k] = differing[k] +% u32(is_measured)  // It can't wrap, as it counts values.
+  // The new values, except that a pair that isn't measured has its old one.
+  var measured = [F32(0); blocks_per_group * block_size]
+  for first in 0..blocks by blocks_per_group {
+    var changed_blocks: u64 = 0
+    for slot in 0..min(blocks - first, blocks_per_group) {
+      block = first + slot
+      (was_block, now_block) = (was[256 * block..][..256], now[256 * block..][..256])
+      if are_identical(was_block, now_block) { continue }
+
+      var many_steps: u64 = 0, unmeasured = [u32(0); 16]
+      for row in 0..block_size / 16 {
+        var in_row: u64 = 0
+        for k in 0..16 {
+          at = 16 * row + k
+          (a, b) = (was_block.load_le32(4 * at), now_block.load_le32(4 * at))
+          is_measured = is_measured32(a, b, missing)
+          measured[slot * block_size + at] = F32.from_bits(if is_measured { b } else { a })
+          distance = steps32(a, b)
+          in_row |= if distance > allowed_steps { u64(1) << k } else { 0 }
+          unmeasured[k] |= if is_measured { 0 } else { a ^ b }
+          steps[k] = if is_measured { max(steps[k], distance) } else { steps[k] }
+          differing[k] = differing[k] +% u32(is_measured)  // It can't wrap, as it counts values.
+        }
+
+        many_steps |= in_row <<% (16 * row)
       }
 
-      for k in 0..16 {
-        value = F64(F32.from_bits(was_block.load_le32(64 * row + 4 * k)))
-        error = (F64(measured[k]) - value).abs()
-        ratio = error / value.abs()
-        is_large = (error > tolerance.absolute) & (ratio > tolerance.relative)
-        large_errors |= if is_large { u64(1) << k } else { 0 }
-        absolute[k] = larger(absolute[k], error)
-        relative[k] = larger(relative[k], ratio)
-      }
-
-      mismatches |= (many_steps & large_errors) <<% (16 * row)
+      has_unmeasured[block] = masks.bitmask_x16(k => unmeasured[k] != 0) != 0
+      found.mismatches.words[block] = many_steps
+      changed_blocks |= u64(1) << slot
     }
 
-    found.mismatches.words[block] = mismatches
-    var odd_lanes: u16 = 0
-    for k in 0..16 {
-      odd_lanes |= if unmeasured[k] != 0 { u16(1) << k } else { 0 }
+    while changed_blocks != 0 {
+      slot = masks.first_set_bit(changed_blocks)
+      changed_blocks = masks.clear_first_set_bit(changed_blocks)
+      was_block = was[256 * (first + slot)..][..256]
+      values = measured[slot * block_size..][..block_size]
+      found.mismatches.words[first + slot] &= largest.add_block(
+        tolerance,
+        at => widened(was_block, at),
+        at => (F64(values[at]) - widened(was_block, at)).abs(),
+      )
     }
-
-    has_unmeasured[block] = odd_lanes != 0
   }
 
+  var most_steps: u32 = 0
   for k in 0..16 {
     found.differing += differing[k]
-    found.largest =
-      found.largest.worst(Errors { absolute: absolute[k], relative: relative[k], steps: steps[k] })
+    most_steps = max(most_steps, steps[k])
   }
+
+  found.largest = largest.with_steps(most_steps)
 }
+
+inline fn widened(bytes: [u8], at: Int) -> F64 { F64(F32.from_bits(bytes.load_le32(4 * at))) }
 
 // Rescales each old value, unless either of the pair is invalid.
 pub simd fn predict_floats(
