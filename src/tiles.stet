@@ -7,14 +7,24 @@ import ./stored { Stored }
 // Runs are read this many at a time, which is the side of the squares that vectors transpose.
 const runs_per_strip = 16
 
-// A strip of runs this long is worth a read of its own.
+// Shorter runs are read in wider strips.
 const long_run = 64
+const short_runs_per_strip = 1024
+
+// Once a tile's reads are this many cells long, a larger one would only take more memory.
+const long_read = 8192.0
 
 // Tiles of at most `max_cells` cells that cover the grid, which mustn't be empty.
 pub fn tiles_of(grid: Grid, max_cells: Size) -> List<Region> {
   require max_cells > 0
 
-  shape = tile_shape(grid.lengths, max_cells)
+  var cells = min(max_cells, grid.size())
+  while cells > 1
+      and reads_per_cell(tile_shape(grid.lengths, cells / 2), grid.lengths) * long_read <= 1.0 {
+    cells /= 2
+  }
+
+  shape = tile_shape(grid.lengths, cells)
   counts = Grid {
     lengths: List.filled_by(shape.size, i => Size(grid.lengths[i].ceil_div(shape[i]))),
   }
@@ -44,9 +54,11 @@ fn tile_shape(lengths: [Size], max_cells: Size) -> List<Size> {
     shape
   })
 
-  shapes.min_by(shape => {
-    1.0 / F64(run_size(shape, lengths)) + 1.0 / F64(run_size(shape.reversed(), lengths.reversed()))
-  }) else panic("there's a split for each bit")
+  shapes.min_by(shape => reads_per_cell(shape, lengths)) else panic("there's a split for each bit")
+}
+
+fn reads_per_cell(shape: [Size], lengths: [Size]) -> F64 {
+  1.0 / F64(run_size(shape, lengths)) + 1.0 / F64(run_size(shape.reversed(), lengths.reversed()))
 }
 
 // Lengthens one side as far as the cells allow, and returns whether it then spans its axis.
@@ -122,9 +134,10 @@ pub fn read_tile(source: Stored, grid: Grid, tile: Region, edit into: [u8]) {
   }
 
   run_bytes = rows.size * width
-  var strip = List.filled(min(columns.size, runs_per_strip) * run_bytes, u8(0))
-  for first in 0..columns.size by runs_per_strip {
-    starts = columns[first..min(first + runs_per_strip, columns.size)]
+  step = if rows.size < long_run { short_runs_per_strip } else { runs_per_strip }
+  var strip = List.filled(min(columns.size, step) * run_bytes, u8(0))
+  for first in 0..columns.size by step {
+    starts = columns[first..min(first + step, columns.size)]
     edit runs = strip[..starts.size * run_bytes]
     read_runs(source, starts, rows.size, edit runs)
     transpose(runs, width, rows, edit into[first * width..])
@@ -132,15 +145,13 @@ pub fn read_tile(source: Stored, grid: Grid, tile: Region, edit into: [u8]) {
 }
 
 // How many axes a run covers. It can't go past one that the tile doesn't span, and leaves the last
-// for the columns if it's long enough without.
+// for the columns.
 fn leading_axes(shape: [Size], lengths: [Size]) -> Size {
-  var size: Size = 1
   for axis in 0..shape.size - 1 {
-    size *= shape[axis]
     if shape[axis] < lengths[axis] { return axis + 1 }
   }
 
-  if size >= long_run { shape.size - 1 } else { shape.size }
+  shape.size - 1
 }
 
 // Runs that follow each other in the file are read together.
@@ -176,9 +187,11 @@ fn transpose(runs: [u8], width: Size, rows: [Size], edit tile: [u8]) {
 inline fn transpose_singly(runs: [u8], width: Size, rows: [Size], edit tile: [u8]) {
   columns = runs.size / (rows.size * width)
   for row, offset in rows {
+    edit values = tile[offset..][..columns * width]
     for column in 0..columns {
-      value = runs[(column * rows.size + row) * width..][..width]
-      tile[offset + column * width..][..width].copy_from(value)
+      values[column * width..][..width].copy_from(
+        runs[(column * rows.size + row) * width..][..width]
+      )
     }
   }
 }

@@ -12,6 +12,9 @@ test "tiles give every value of a Fortran array once, at its position in C order
     [3, 70],
     [70, 19],
     [19, 35],
+    [19, 16],
+    [2, 1100],
+    [7, 10, 17],
     [5, 9, 33],
     [20, 17, 2],
     [1, 18, 1, 17],
@@ -26,7 +29,7 @@ test "tiles give every value of a Fortran array once, at its position in C order
   io.save("a.npy", npy_file("<u{width}", shape, in_file.flatten(), is_fortran_order: true))
   source = stored.open("a.npy")
 
-  max_cells = sim.one_of([1, 7, 100, 400, 700, 5000])
+  max_cells = sim.one_of([1, 7, 100, 400, 700, 1200, 5000])
   var seen = List.filled(grid.size(), List<u8>())
   for tile in tiles_of(grid, max_cells) {
     expect tile.size() <= max_cells
@@ -45,4 +48,8 @@ test "tiles give every value of a Fortran array once, at its position in C order
 test "a tile makes long runs in both files" {
   expect tile_shape([37, 721, 1440], 1 << 20) == [37, 19, 1440]
   expect tile_shape([5000, 5000], 1 << 20) == [1024, 1024]
+}
+
+test "a tile is no larger than long reads need" {
+  expect tiles_of(Grid { lengths: [3, 1 << 20] }, 1 << 23)[0].size() < 1 << 16
 }
