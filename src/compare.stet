@@ -2,11 +2,11 @@
 import cores
 import io
 import random
-import ./float_lanes { are_same_bytes }
 import ./grid { Grid, Region }
 import ./mask { Mask }
 import ./numbers { Errors, Kind, Number }
-import ./scan { Scan, scan }
+import ./same_bytes { are_same_bytes, changed_blocks }
+import ./scan { Scan, block_size, scan }
 import ./spread { Spread, locate }
 import ./stored { Stored, common_kind, convert, is_native }
 import ./tiles { read_tile, reversed_position, runs_of, tiles_of }
@@ -90,7 +90,44 @@ pub fn Pairing.converted(self, was: [u8], now: [u8], f: fn([u8], [u8]) -> Scan) 
 // Compares stored values. Returns none if their bytes are the same.
 pub fn Pairing.scan(self, was: [u8], now: [u8]) -> Scan? {
   if @are_identical(was, now) { return none }
+
+  // The loops for floats skip unchanged blocks themselves.
+  element = @was.header.element
+  if element == @now.header.element and not (@kind.is_float and is_native(element, @kind)) {
+    block_bytes = block_size * element.width
+    blocks = changed_blocks(was, now, block_bytes)
+    if 2 * blocks.size * block_bytes <= was.size { return @scan_blocks(was, now, blocks) }
+  }
+
+  @scan_all(was, now)
+}
+
+fn Pairing.scan_all(self, was: [u8], now: [u8]) -> Scan {
   @converted(was, now, (a, b) => scan(@kind, a, b, @tolerance))
+}
+
+// Converts and compares just these blocks, of values that are stored alike.
+fn Pairing.scan_blocks(self, was: [u8], now: [u8], blocks: [Size]) -> Scan {
+  width = @was.header.element.width
+  var from = List<u8>(), to = List<u8>()
+  for block in blocks {
+    from.extend(was.chunk_up_to(block, block_size * width))
+    to.extend(now.chunk_up_to(block, block_size * width))
+  }
+
+  packed = @scan_all(from, to)
+  var found = Scan {
+    ..Scan.clean(was.size / width),
+    differing: packed.differing,
+    largest: packed.largest,
+  }
+
+  for i, block in blocks {
+    found.mismatches.words[block] = packed.mismatches.words[i]
+    found.became_invalid.words[block] = packed.became_invalid.words[i]
+  }
+
+  found
 }
 
 pub data Findings {

@@ -30,6 +30,27 @@ test "counts and first positions are the plain version's, however the file is cu
   expect found.first_invalid == expected.became_invalid.first()
 }
 
+test "a few changes among narrow integers are the plain version's" (_seed: u64) {
+  width = sim.one_of([1, 2, 4])
+  was = List.filled_by(300 + Sim.below(300), _ => u64(Sim.below(4)))
+  now = was.map(value => if Sim.below(200) == 0 { u64(Sim.below(256)) } else { value })
+  tolerance = plain.any_tolerance()
+  files = [was, now].map(
+    values => npy_file(
+      "<u{width}",
+      [values.size],
+      values.flat_map(value => value.le_bytes()[..width].list()),
+    )
+  )
+  found = pairing_of(files[0], files[1], tolerance, chunk_size: 500).compare()
+
+  expected = plain.compare(:uint64, was, now, tolerance)
+  expect (found.differing, found.largest) == (expected.differing, expected.largest)
+  expect found.samples.map(at => Int(at)) == expected.mismatches
+  expect found.became_invalid == expected.became_invalid.size
+  expect found.first_invalid == expected.became_invalid.first()
+}
+
 test "the first position doesn't depend on which core finishes first" {
   was = List.filled(40, 1.0)
   now = List.filled_by(40, at => if at % 10 == 7 { F64.nan() } else { 1.0 })

@@ -4,6 +4,7 @@
 import masks
 import cpu/simd512
 import ./numbers { Errors, Kind, Number }
+import ./same_bytes { are_same_rows, has_any_bit }
 import ./scan { Rescale, Scan, block_size }
 import ./tolerance { Tolerance, is_same }
 
@@ -44,40 +45,6 @@ inline fn steps32(was: u32, now: u32) -> u32 {
 inline fn steps64(was: u64, now: u64) -> u64 {
   (a, b) = (was & magnitude64, now & magnitude64)
   if Int.wrap(was ^ now) < 0 { a + b } else { max(a, b) - min(a, b) }
-}
-
-inline fn has_any_bit(words: [u64; 8]) -> Bool {
-  var lanes: u8 = 0
-  for k in 0..8 {
-    lanes |= if words[k] != 0 { u8(1) << k } else { 0 }
-  }
-
-  lanes != 0
-}
-
-inline fn are_identical(was: [u8], now: [u8]) -> Bool {
-  require was.size == now.size
-
-  var changes = [u64(0); 8]
-  for row in 0..was.size / 64 {
-    for k in 0..8 {
-      changes[k] |= was.load_le64(64 * row + 8 * k) ^ now.load_le64(64 * row + 8 * k)
-    }
-  }
-
-  not has_any_bit(changes)
-}
-
-// Like `==`, in the widest vectors.
-pub simd fn are_same_bytes(was: [u8], now: [u8]) -> Bool {
-  require was.size == now.size
-
-  for block in 0..was.size / 512 {
-    if not are_identical(was[512 * block..][..512], now[512 * block..][..512]) { return false }
-  }
-
-  rest = was.size - was.size % 512
-  was[rest..] == now[rest..]
 }
 
 data Flaw { is_mismatch: Bool, became_invalid: Bool }
@@ -211,7 +178,7 @@ simd fn measure64(
   var largest = Largest {}, steps = [u64(0); 8], differing = [0; 8]
   for block in 0..was.size / 512 {
     (was_block, now_block) = (was[512 * block..][..512], now[512 * block..][..512])
-    if are_identical(was_block, now_block) { continue }
+    if are_same_rows(was_block, now_block) { continue }
 
     var many_steps: u64 = 0, unmeasured = [u64(0); 8], errors = [0.0; block_size]
     for row in 0..block_size / 8 {
@@ -273,7 +240,7 @@ simd fn measure32(
     for slot in 0..min(blocks - first, blocks_per_group) {
       block = first + slot
       (was_block, now_block) = (was[256 * block..][..256], now[256 * block..][..256])
-      if are_identical(was_block, now_block) { continue }
+      if are_same_rows(was_block, now_block) { continue }
 
       var many_steps: u64 = 0, unmeasured = [u32(0); 16]
       for row in 0..block_size / 16 {
