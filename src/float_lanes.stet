@@ -18,22 +18,39 @@ pub inline fn larger(a: F64, b: F64) -> F64 {
   if b > a { b } else { a }
 }
 
+spec fn is_real32(bits: u32, missing: F32) -> Bool {
+  F32.from_bits(bits).is_finite() and F32.from_bits(bits) != missing
+}
+
+spec fn is_real64(bits: u64, missing: F64) -> Bool {
+  F64.from_bits(bits).is_finite() and F64.from_bits(bits) != missing
+}
+
 inline fn are_valid32(was: u32, now: u32, missing: F32) -> Bool {
+  claim result == (is_real32(was, missing) and is_real32(now, missing))
+
   are_finite = max(was & magnitude32, now & magnitude32) < infinity32
   are_finite & (F32.from_bits(was) != missing) & (F32.from_bits(now) != missing)
 }
 
 inline fn are_valid64(was: u64, now: u64, missing: F64) -> Bool {
+  claim result == (is_real64(was, missing) and is_real64(now, missing))
+
   are_finite = max(was & magnitude64, now & magnitude64) < infinity64
   are_finite & (F64.from_bits(was) != missing) & (F64.from_bits(now) != missing)
 }
 
 // Whether both are valid numbers, and not the same one.
 inline fn is_measured32(was: u32, now: u32, missing: F32) -> Bool {
+  // A number that became invalid never meets the bounds. It's left to `flaw_in`.
+  claim if not is_real32(now, missing) { not result }
+
   are_valid32(was, now, missing) & (F32.from_bits(was) != F32.from_bits(now))
 }
 
 inline fn is_measured64(was: u64, now: u64, missing: F64) -> Bool {
+  claim if not is_real64(now, missing) { not result }
+
   are_valid64(was, now, missing) & (F64.from_bits(was) != F64.from_bits(now))
 }
 
@@ -51,6 +68,20 @@ data Flaw { is_mismatch: Bool, became_invalid: Bool }
 
 // Judges a pair as far as that can be done without measuring it.
 inline fn flaw_in(was: Number, now: Number, tolerance: Tolerance) -> Flaw {
+  // A number that became NaN, infinite or missing is a mismatch, whatever the bounds are.
+  claim if was.value.is_finite() and was.value != tolerance.missing {
+    if not now.value.is_finite() or now.value == tolerance.missing {
+      result.is_mismatch and result.became_invalid
+    }
+  }
+
+  // So is a number that took the place of an invalid value.
+  claim if not was.value.is_finite() or was.value == tolerance.missing {
+    if now.value.is_finite() and now.value != tolerance.missing { result.is_mismatch }
+  }
+
+  claim if identical(was, now) { not result.is_mismatch }
+
   (was_valid, is_valid) = (tolerance.is_valid(was), tolerance.is_valid(now))
   Flaw {
     is_mismatch: (not (was_valid & is_valid)) & (not is_same(was, now)),
@@ -320,11 +351,16 @@ pub simd fn predict_floats(
 }
 
 inline fn predict32(was: u32, now: u32, missing: F32, rescale: Rescale) -> u32 {
+  // Rescaling can't excuse a number that became invalid, even by predicting an overflow.
+  claim if not is_real32(now, missing) { result == was }
+
   rescaled = F32(rescale.apply(F64(F32.from_bits(was)))).bits()
   if are_valid32(was, now, missing) { rescaled } else { was }
 }
 
 inline fn predict64(was: u64, now: u64, missing: F64, rescale: Rescale) -> u64 {
+  claim if not is_real64(now, missing) { result == was }
+
   rescaled = rescale.apply(F64.from_bits(was)).bits()
   if are_valid64(was, now, missing) { rescaled } else { was }
 }
