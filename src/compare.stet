@@ -15,7 +15,8 @@ import ./tolerance { Tolerance }
 // How the work is cut up. Tests use small sizes, to reach every case with small arrays.
 pub data Sizes {
   cores: Size,  // how many share the array
-  // A chunk of each array fits in a core's cache, so it's still there when it's compared.
+  // A chunk of each array fits in a core's cache, so it's still there when it's compared. Samples
+  // are picked by chunk, so another size could change which explanation is found.
   values_per_chunk: Size = 1 << 15,
   // An array up to this size is read once, and stays in memory while it's explained.
   max_held_bytes: Size = 1 << 19,

@@ -1,6 +1,7 @@
 // Builds the files that tests read.
 import io
 import ./compare { Pairing, Sizes, pair }
+import ./mask { Mask }
 import ./numbers { Kind }
 import ./plain
 import ./stored
@@ -65,3 +66,5 @@ pub fn pairing_of(
 
   pair(stored.open("was.npy"), stored.open("now.npy"), tolerance, sizes)
 }
+
+pub fn has_bit(mask: Mask, at: Size) -> Bool { (mask.words[at / 64] >> (at % 64)) & 1 == 1 }

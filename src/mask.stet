@@ -4,8 +4,6 @@ pub data Mask { words: List<u64> }
 
 pub fn Mask.none_of(size: Size) -> Mask { Mask { words: List.filled(size.ceil_div(64), u64(0)) } }
 
-pub fn Mask.has(self, at: Size) -> Bool { (@words[at / 64] >> (at % 64)) & 1 == 1 }
-
 pub fn Mask.add(edit self, at: Size) { @words[at / 64] |= u64(1) << (at % 64) }
 
 pub fn Mask.count(self) -> Size { ones_in(@words) }

@@ -1,9 +1,11 @@
+import ./fixtures { has_bit }
+
 test "a mask agrees with a list of positions" (positions: List<u8>, a: u8, b: u8) {
   var mask = Mask.none_of(256)
   for at in positions { mask.add(at) }
   (from, to) = (Int(min(a, b)), Int(max(a, b)))
   inside = List.filled_by(to - from, i => from + i).filter(at => positions.has(u8(at)))
-  expect mask.has(a) == positions.has(a)
+  expect has_bit(mask, a) == positions.has(a)
   expect mask.count_in(from, to) == inside.size
   for k in 0..8 {
     expect ((mask.eight_in(Int(a) - 3, from, to) >> k) & 1 == 1) == inside.has(Int(a) - 3 + k)
@@ -15,5 +17,7 @@ test "a mask agrees with a list of positions" (positions: List<u8>, a: u8, b: u8
 
   var moved = Mask.none_of(from + 256)
   moved.add_all(from, mask)
-  for at in 0..from + 256 { expect moved.has(at) == (at >= from and mask.has(at - from)) }
+  for at in 0..from + 256 {
+    expect has_bit(moved, at) == (at >= from and has_bit(mask, at - from))
+  }
 }

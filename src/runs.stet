@@ -27,7 +27,7 @@ pub fn list(folder: Path) -> Run {
         io.stat(run.path_of(name)) catch _ { none }
       }
 
-      run.arrays[name] = Listed { is_plain_file, size: target?.size else 0 }
+      run.arrays[name] = Listed { is_plain_file, size: Size.of(target?.size else 0) else 0 }
     } else {
       run.other_files.push(entry.name)
     }

@@ -1,8 +1,9 @@
 import sim
+import ./fixtures { has_bit }
 import ./plain
 
 fn positions(mask: Mask) -> List<Int> {
-  List.filled_by(64 * mask.words.size, at => at).filter(at => mask.has(at))
+  List.filled_by(64 * mask.words.size, at => at).filter(at => has_bit(mask, at))
 }
 
 fn Scan.listed(self) -> plain.Comparison {

@@ -10,9 +10,9 @@ const bytes_to_open = 1 << 17
 // An array below this size takes too little time to be worth sharing.
 const min_shared_bytes = 1 << 22
 
-// Arrays are given by their numbers, and a batch has all of those in `start..end`. Each one in
+// Arrays are given by their numbers, and a batch has the next few of them. Each one in
 // `shared` gets all the cores in turn. Then each core takes the next of `alone` whenever it's free.
-pub data Batch { start: Size, end: Size, shared: List<Size>, alone: List<Size> }
+pub data Batch { shared: List<Size>, alone: List<Size> }
 
 pub fn plan(file_sizes: [Size], cores: Int) -> List<Batch> {
   var batches = List<Batch>(), start: Size = 0, bytes = 0
@@ -40,5 +40,5 @@ fn plan_batch(file_sizes: [Size], start: Size, end: Size, cores: Int) -> Batch {
     shared -= 1
   }
 
-  Batch { start, end, shared: numbers[..shared], alone: numbers[shared..] }
+  Batch { shared: numbers[..shared], alone: numbers[shared..] }
 }

@@ -57,16 +57,26 @@ def make_values(descr, rng, share):
     return was, [changed(x) if rng.random() < share else x for x in was]
 
 
+def in_fortran_order(values):
+    return [values[(i * SHAPE[1] + j) * SHAPE[2] + k] for k in range(SHAPE[2]) for j in range(SHAPE[1]) for i in range(SHAPE[0])]
+
+
+def compare(now_file, options):
+    return subprocess.run([os.environ["PROGRAM"], "was.npy", now_file, *options], capture_output=True, text=True)
+
+
 rng = random.Random(1)
 for descr in ["<f8", "<f4", ">f8", "<i8", "<i4"]:
     for share in [1, 0.001]:
         was, now = make_values(descr, rng, share)
         npy.save("was.npy", descr, SHAPE, was)
         npy.save("now.npy", descr, SHAPE, now)
+        npy.save("fortran.npy", descr, SHAPE, in_fortran_order(now), fortran_order=True)
         for bounds in [(0, 0, 4), (1, 0, 0), (0, 1e-4, 1), (1e308, 1e308, 2**64 - 1)]:
             options = "--abs {} --rel {} --ulps {} --missing -9999".format(*bounds).split()
-            run = subprocess.run([os.environ["PROGRAM"], "was.npy", "now.npy", *options], capture_output=True, text=True)
+            run = compare("now.npy", options)
             context = (descr, share, bounds, run)
+            assert compare("fortran.npy", options).stdout == run.stdout, context
             bad = [at for at in range(len(was)) if not passes(descr, was[at], now[at], *bounds)]
             invalid = [at for at in bad if is_valid(was[at]) and not is_valid(now[at])]
             assert run.returncode == (1 if bad else 0), context
