@@ -35,3 +35,4 @@
 - A partial explanation is shown only if it halves the mismatches, or makes the largest absolute
   error a thousand times smaller. Explanations aren't combined.
 - A box is called local damage only if at least a tenth of its cells are mismatches.
+- A folder's results are printed in the order of their names, in batches of about 8 GB of one run.

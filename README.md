@@ -67,7 +67,8 @@ an infinity or a missing value only matches itself, and all NaNs count as the sa
 
 ## Explanations
 A guess is applied to the whole array, which is then compared again. It explains the change
-`completely` only if no mismatch is left. Otherwise the report says what's left, and where.
+`completely` only if no mismatch is left. Otherwise the report says what's left, and where. Damage
+that covers every mismatch needs no second comparison, since undoing it would leave none.
 
 | Explanation | How it's applied |
 |-|-|
@@ -79,26 +80,42 @@ A guess is applied to the whole array, which is then compared again. It explains
 Guesses come from samples, so `explained no` doesn't show that there's no simple cause.
 
 ## Speed
-On four cores of a recent x86-64 server, with the files in the page cache, two arrays of 134 million
-float64 values (1 GiB each) take 0.07 s to compare, and 0.14 s with a factor found and tested. Files
-are read in small chunks, so a pair of 5 billion values needed under 20 MB. But if one run is in C
-order and the other in Fortran order, the new array is held in memory.
+On four cores of a recent x86-64 server, with the files in the page cache:
+
+| Input | Time | Memory |
+|-|-|-|
+| Two runs of 4 GB, with 19 large arrays, 2,000 small ones and a mix of changes | 0.26 s | 16 to 23 MB |
+| Two identical arrays of 38 million float64 values (307 MB each) | 0.014 s | 5 MB |
+| The same size, with a factor found and tested | 0.03 s | 6 MB |
+| The same size, with one in C order and the other in Fortran order | 0.04 s | 37 MB |
+
+About two thirds of the first row's time is the kernel's, copying from the page cache. To repeat it:
+
+    stet build bench/make_load.stet -o tmp/make_load && tmp/make_load tmp/load
+    time tmp/rundiff tmp/load/old tmp/load/new -t tmp/load/tolerances.txt
+
+Files are read in small chunks. Two files in different orders take up to 8 MB more on each core, and
+up to two bits for each value if they have mismatches.
 
 ## What's proved, and what's tested
 Proved:
-- The rule that each vector lane applies to a pair marks a number that became NaN, infinite or
-  missing as a mismatch, for every tolerance, factor and offset. The tolerance rule also passes no
-  number that replaced an invalid value, and passes every unchanged value.
+- The rules for a single pair mark a number that became NaN, infinite or missing as a mismatch, for
+  every tolerance, factor and offset, and pass no number that replaced an invalid value. The float
+  loops never hold such a new NaN, infinity or marker against a bound, and leave it to a rule that
+  ignores the bounds. That they bring each such pair to that rule is only tested.
 - Joining the findings of two chunks adds up their counts of mismatches and invalid values.
 - An array with a mismatch never gets a passing verdict, whatever explains it, and the exit code
   for two folders is 0 just when every array's verdict passes.
 
 Only tested:
 - Counts, first positions and largest errors equal those of a plain version (src/plain.tests), on
-  generated arrays that are cut into chunks of several sizes. test/against_plain.py checks counts
-  and first positions again on the built program, with its real vector instructions and threads.
+  generated arrays that are cut into chunks of several sizes, and don't depend on the new file's
+  storage order. test/against_plain.py checks counts and first positions again on the built program,
+  with its real vector instructions and threads.
 - An explanation is complete just when a plain version (src/plain_explanation.tests) finds that it
-  leaves nothing.
+  leaves nothing. Testing it during the comparison, or ending a hopeless test early, changes no
+  result.
+- A folder's report doesn't depend on how the cores share its arrays (test/folder.py).
 - The code around the proved rules: reading files and tolerances, rounding a `missing` marker to
   float32, collecting each array's verdict, guessing explanations, and the report's text.
 
