@@ -1,6 +1,8 @@
 // Finds where two buffers of the same size hold the same bytes, which needs no look at the values.
 
 pub inline fn has_any_bit(words: [u64; 8]) -> Bool {
+  claim result == any k in 0..8 { words[k] != 0 }
+
   var lanes: u8 = 0
   for k in 0..8 {
     lanes |= if words[k] != 0 { u8(1) << k } else { 0 }
@@ -13,9 +15,20 @@ pub inline fn has_any_bit(words: [u64; 8]) -> Bool {
 pub inline fn are_same_rows(was: [u8], now: [u8]) -> Bool {
   require was.size == now.size, was.size % 64 == 0
 
+  claim result == (was == now)
+
   var changes = [u64(0); 8]
   for row in 0..was.size / 64 {
+    invariant (every k in 0..8 { changes[k] == 0 }) == (was[..64 * row] == now[..64 * row])
+
+    spec before = changes
     for k in 0..8 {
+      invariant every j in k..8 { changes[j] == before[j] }
+      invariant (every j in 0..k { changes[j] == 0 })
+        == ((every j in 0..k { before[j] == 0 })
+          and was[64 * row..64 * row + 8 * k] == now[64 * row..64 * row + 8 * k])
+
+      proof loads_same(was, 64 * row + 8 * k, now, 64 * row + 8 * k)
       changes[k] |= was.load_le64(64 * row + 8 * k) ^ now.load_le64(64 * row + 8 * k)
     }
   }
@@ -27,7 +40,11 @@ pub inline fn are_same_rows(was: [u8], now: [u8]) -> Bool {
 pub simd fn are_same_bytes(was: [u8], now: [u8]) -> Bool {
   require was.size == now.size
 
+  claim result == (was == now)
+
   for block in 0..was.size / 512 {
+    invariant was[..512 * block] == now[..512 * block]
+
     if not are_same_rows(was[512 * block..][..512], now[512 * block..][..512]) { return false }
   }
 
@@ -39,9 +56,22 @@ pub simd fn are_same_bytes(was: [u8], now: [u8]) -> Bool {
 pub simd fn changed_blocks(was: [u8], now: [u8], block_bytes: Size) -> List<Size> {
   require was.size == now.size, block_bytes > 0, block_bytes % 64 == 0
 
+  // No byte outside them has changed, and each is listed once.
+  claim every at in 0..was.size { result.has(at / block_bytes) or was[at] == now[at] }
+  claim every block in result { block * block_bytes < was.size }
+  claim every j in 0..result.size {
+    every i in 0..j { result[i] < result[j] }
+  }
+
   whole = was.size / block_bytes
   var changed = List<Size>()
   for block in 0..whole {
+    invariant every at in 0..block * block_bytes {
+      changed.has(at / block_bytes) or was[at] == now[at]
+    }
+
+    invariant every earlier in changed { earlier < block }
+
     if not are_same_rows(was.chunk(block, block_bytes), now.chunk(block, block_bytes)) {
       changed.push(block)
     }
