@@ -1,11 +1,14 @@
 // The vector loops for floats, which most of a run's values go through. They find what `scan.judge`
 // does, in fewer instructions: the main loop only measures pairs of valid numbers, and a block that
 // has any other change gets a second look.
+part proofs/float_lanes
+
 import masks
 import cpu/simd512
+import ./model { Pairs }
 import ./numbers { Errors, Kind, Number }
 import ./same_bytes { are_same_rows, has_any_bit }
-import ./scan { Rescale, Scan, block_size }
+import ./scan { Rescale, Scan, adds_row, are_ready, block_size, has_invalid, in_blocks }
 import ./tolerance { Tolerance, is_same }
 
 const magnitude32: u32 = 0x7fff_ffff
@@ -55,11 +58,15 @@ inline fn is_measured64(was: u64, now: u64, missing: F64) -> Bool {
 }
 
 inline fn steps32(was: u32, now: u32) -> u32 {
+  claim result == model.steps_between(:float32, was, now)
+
   (a, b) = (was & magnitude32, now & magnitude32)
   if i32.wrap(was ^ now) < 0 { a + b } else { max(a, b) - min(a, b) }
 }
 
 inline fn steps64(was: u64, now: u64) -> u64 {
+  claim result == model.steps_between(:float64, was, now)
+
   (a, b) = (was & magnitude64, now & magnitude64)
   if Int.wrap(was ^ now) < 0 { a + b } else { max(a, b) - min(a, b) }
 }
@@ -94,6 +101,10 @@ inline fn flaw_in(was: Number, now: Number, tolerance: Tolerance) -> Flaw {
 pub fn scan_floats(kind: Kind, was: [u8], now: [u8], tolerance: Tolerance) -> Scan {
   require kind.is_float, was.size == now.size
 
+  spec pairs = Pairs { kind, was, now, tolerance }
+  proved require are_ready(pairs)
+  claim if result.largest.absolute.is_finite() { result.is_plain_up_to(in_blocks(pairs), pairs) }
+
   size = was.size / kind.width
   var found = Scan.clean(size), has_unmeasured = List.filled(size / block_size, false)
   if kind is :float32 {
@@ -115,7 +126,19 @@ simd fn add_flaws(
   edit found: Scan,
   has_unmeasured: [Bool],
 ) {
+  spec pairs = Pairs { kind, was, now, tolerance }
+  proved require kind.is_float, are_ready(pairs), found.has_room_for(pairs.size())
+  proved require every word in found.became_invalid.words { word == 0 }
+  proved require has_unmeasured.size == pairs.size() / block_size,
+    flags_flaws(has_unmeasured, pairs)
+  claim identical(found.largest, old found.largest)
+  claim if marks_far_up_to(has_unmeasured.size, old found.mismatches.words, pairs) {
+    found.is_plain_up_to(in_blocks(pairs), pairs)
+  }
+
   for block in 0..has_unmeasured.size {
+    invariant has_added_flaws(found, old found, pairs, block_size * block)
+
     if not has_unmeasured[block] { continue }
     (mismatches, became_invalid) = if kind is :float32 {
       flaws_in_block(:float32, was, now, tolerance, block)
@@ -123,6 +146,7 @@ simd fn add_flaws(
       flaws_in_block(:float64, was, now, tolerance, block)
     }
 
+    proof adds_row(found.mismatches.words[block], mismatches, 0)
     found.differing += mismatches.count_ones()
     found.mismatches.words[block] |= mismatches
     found.became_invalid.words[block] = became_invalid
@@ -136,19 +160,37 @@ inline fn flaws_in_block(
   tolerance: Tolerance,
   block: Size,
 ) -> (u64, u64) {
+  spec pairs = Pairs { kind, was, now, tolerance }
+  proved require kind.is_float, are_ready(pairs)
+  claim has_flaws(result.0, pairs, block_size * block, block_size)
+  claim has_invalid(result.1, pairs, block_size * block, block_size)
+
   block_bytes = block_size * kind.width
   was_block = was[block * block_bytes..][..block_bytes]
   now_block = now[block * block_bytes..][..block_bytes]
   var mismatches: u64 = 0, became_invalid: u64 = 0
   for row in 0..block_size / 8 {
+    invariant has_flaws(mismatches, pairs, block_size * block, 8 * row)
+    invariant has_invalid(became_invalid, pairs, block_size * block, 8 * row)
+
+    spec start = block_size * block + 8 * row
     var row_mismatches: u64 = 0, row_invalid: u64 = 0
     for k in 0..8 {
+      invariant has_flaws(row_mismatches, pairs, start, k),
+        has_invalid(row_invalid, pairs, start, k)
+
       at = 8 * row + k
       flaw = flaw_in(kind.load(was_block, at), kind.load(now_block, at), tolerance)
+      proof scan.loads_from_block(pairs, block, at)
+      proof finds_flaw(pairs, start + k)
+      proof set_bit_if(row_mismatches, k, flaw.is_mismatch)
+      proof set_bit_if(row_invalid, k, flaw.became_invalid)
       row_mismatches |= if flaw.is_mismatch { u64(1) << k } else { 0 }
       row_invalid |= if flaw.became_invalid { u64(1) << k } else { 0 }
     }
 
+    proof adds_row(mismatches, row_mismatches, 8 * row)
+    proof adds_row(became_invalid, row_invalid, 8 * row)
     mismatches |= row_mismatches <<% (8 * row)
     became_invalid |= row_invalid <<% (8 * row)
   }
@@ -157,7 +199,12 @@ inline fn flaws_in_block(
 }
 
 // The largest absolute and relative errors that each lane has seen.
-data Largest { absolute: [F64; 8] = [0.0; 8], relative: [F64; 8] = [0.0; 8] }
+type Largest { absolute: [F64; 8] = [0.0; 8], relative: [F64; 8] = [0.0; 8] }
+  claim every k in 0..8 { @absolute[k] >= 0.0 }
+
+spec fn Largest.has_overflowed(self) -> Bool {
+  any k in 0..8 { @absolute[k] > F64.max_value() }
+}
 
 // Takes in a block's absolute errors, and marks those that are beyond both `abs` and `rel`. A NaN
 // counts as no error. It's a step of its own since the processor can't look far enough ahead to
@@ -168,18 +215,42 @@ inline fn Largest.add_block(
   old_value: fn(Int) -> F64,
   error_at: fn(Int) -> F64,
 ) -> u64 {
+  claim every j in 0..64 {
+    has_bit(result, j) == exceeds(error_at(j), old_value(j), tolerance)
+  }
+
+  claim @has_overflowed() or not (old self).has_overflowed()
+  claim every j in 0..64 { @has_overflowed() or not (error_at(j) > F64.max_value()) }
+
   var large: u64 = 0
   for row in 0..block_size / 8 {
+    invariant every j in 0..64 {
+      has_bit(large, j) == (j < 8 * row and exceeds(error_at(j), old_value(j), tolerance))
+    }
+
+    invariant every j in 0..8 { @absolute[j] >= (old self).absolute[j] }
+    invariant every j in 0..8 * row { not (error_at(j) > @absolute[j % 8]) }
+
     var in_row: u64 = 0
     for k in 0..8 {
+      invariant every j in 0..64 {
+        has_bit(in_row, j)
+          == (j < k and exceeds(error_at(8 * row + j), old_value(8 * row + j), tolerance))
+      }
+
+      invariant every j in 0..8 { @absolute[j] >= (old self).absolute[j] }
+      invariant every j in 0..8 * row + k { not (error_at(j) > @absolute[j % 8]) }
+
       error = error_at(8 * row + k)
       ratio = error / old_value(8 * row + k).abs()
       is_large = (error > tolerance.absolute) & (ratio > tolerance.relative)
+      proof set_bit_if(in_row, k, is_large)
       in_row |= if is_large { u64(1) << k } else { 0 }
       @absolute[k] = larger(@absolute[k], error)
       @relative[k] = larger(@relative[k], ratio)
     }
 
+    proof adds_row(large, in_row, 8 * row)
     large |= in_row <<% (8 * row)
   }
 
@@ -187,8 +258,12 @@ inline fn Largest.add_block(
 }
 
 inline fn Largest.with_steps(self, steps: u64) -> Errors {
+  claim if @has_overflowed() { result.absolute > F64.max_value() }
+
   var errors = Errors { steps }
   for k in 0..8 {
+    invariant errors.absolute >= 0.0, every j in 0..k { errors.absolute >= @absolute[j] }
+
     errors.absolute = larger(errors.absolute, @absolute[k])
     errors.relative = larger(errors.relative, @relative[k])
   }
@@ -205,27 +280,52 @@ simd fn measure64(
 ) {
   require was.size == now.size
 
+  spec pairs = Pairs { kind: :float64, was, now, tolerance }
+  proved require is_blank(found, has_unmeasured, pairs)
+  claim found.has_room_for(pairs.size()), identical(found.became_invalid, old found.became_invalid)
+  claim flags_flaws(has_unmeasured, pairs)
+  claim if found.largest.absolute.is_finite() {
+    marks_far_up_to(has_unmeasured.size, found.mismatches.words, pairs)
+  }
+
   // Each lane keeps totals of its own, which are joined after the loop.
   var largest = Largest {}, steps = [u64(0); 8], differing = [0; 8]
   for block in 0..was.size / 512 {
+    invariant found.has_room_for(pairs.size()), flags_flaws(has_unmeasured[..block], pairs)
+    invariant largest.has_overflowed() or marks_far_up_to(block, found.mismatches.words, pairs)
+
     (was_block, now_block) = (was[512 * block..][..512], now[512 * block..][..512])
+    proof unchanged_block_passes(pairs, block)
     if are_same_rows(was_block, now_block) { continue }
 
+    spec start = block_size * block
     var many_steps: u64 = 0, unmeasured = [u64(0); 8], errors = [0.0; block_size]
     for row in 0..block_size / 8 {
+      invariant has_many_steps(many_steps, pairs, start, 8 * row)
+      invariant has_errors(errors, pairs, start, 8 * row),
+        shows_flaws64(unmeasured, pairs, start, 8 * row)
+
       var in_row: u64 = 0
       for k in 0..8 {
+        invariant has_many_steps(in_row, pairs, start + 8 * row, k)
+        invariant has_errors(errors, pairs, start, 8 * row + k)
+        invariant shows_flaws64(unmeasured, pairs, start, 8 * row + k)
+
         at = 8 * row + k
         (a, b) = (was_block.load_le64(8 * at), now_block.load_le64(8 * at))
         is_measured = is_measured64(a, b, tolerance.missing)
         errors[at] = if is_measured { (F64.from_bits(b) - F64.from_bits(a)).abs() } else { 0.0 }
         distance = steps64(a, b)
+        proof scan.loads_from_block(pairs, block, at)
+        proof shows_next_flaw64(unmeasured, pairs, start, at)
+        proof set_bit_if(in_row, k, distance > tolerance.steps)
         in_row |= if distance > tolerance.steps { u64(1) << k } else { 0 }
         unmeasured[k] |= if is_measured { 0 } else { a ^ b }
         steps[k] = if is_measured { max(steps[k], distance) } else { steps[k] }
         differing[k] = differing[k] +% Int(is_measured)  // It can't wrap, as it counts values.
       }
 
+      proof adds_row(many_steps, in_row, 8 * row)
       many_steps |= in_row <<% (8 * row)
     }
 
@@ -235,6 +335,14 @@ simd fn measure64(
       at => F64.from_bits(was_block.load_le64(8 * at)),
       at => errors[at],
     )
+
+    prove every j in 0..64 {
+      largest.has_overflowed()
+        or has_bit(found.mismatches.words[block], j) == is_far(pairs, start + j)
+    } by {
+      scan.loads_from_block(pairs, block, j)
+      measures64(pairs, start + j)
+    }
   }
 
   var most_steps: u64 = 0
@@ -259,6 +367,12 @@ simd fn measure32(
 ) {
   require was.size == now.size, was.size <= 1 << 32
 
+  spec pairs = Pairs { kind: :float32, was, now, tolerance }
+  proved require is_blank(found, has_unmeasured, pairs)
+  claim found.has_room_for(pairs.size()), identical(found.became_invalid, old found.became_invalid)
+  claim flags_flaws(has_unmeasured, pairs)
+  claim marks_far_up_to(has_unmeasured.size, found.mismatches.words, pairs)
+
   blocks = was.size / 256
   missing = F32(tolerance.missing)
   allowed_steps = u32(min(tolerance.steps, u32.max_value()))  // No two floats are further apart.
@@ -267,45 +381,83 @@ simd fn measure32(
   // The new values, except that a pair that isn't measured has its old one.
   var measured = [F32(0); blocks_per_group * block_size]
   for first in 0..blocks by blocks_per_group {
+    invariant found.has_room_for(pairs.size()),
+      flags_flaws(has_unmeasured[..min(first, blocks)], pairs)
+    invariant marks_far_up_to(min(first, blocks), found.mismatches.words, pairs)
+
+    spec end = min(first + blocks_per_group, blocks)
     var changed_blocks: u64 = 0
     for slot in 0..min(blocks - first, blocks_per_group) {
+      invariant found.has_room_for(pairs.size()), flags_flaws(has_unmeasured[..first + slot], pairs)
+      invariant is_under_way(first, first + slot, changed_blocks, found.mismatches.words, pairs)
+      invariant has_values(measured, pairs, first, changed_blocks)
+
       block = first + slot
       (was_block, now_block) = (was[256 * block..][..256], now[256 * block..][..256])
+      proof unchanged_block_passes(pairs, block)
       if are_same_rows(was_block, now_block) { continue }
 
+      spec (start, before) = (block_size * block, measured)
       var many_steps: u64 = 0, unmeasured = [u32(0); 16]
       for row in 0..block_size / 16 {
+        invariant has_many_steps(many_steps, pairs, start, 16 * row)
+        invariant has_filled(measured, before, pairs, first, slot, 16 * row)
+        invariant shows_flaws32(unmeasured, pairs, start, 16 * row)
+
         var in_row: u64 = 0
         for k in 0..16 {
+          invariant has_many_steps(in_row, pairs, start + 16 * row, k)
+          invariant has_filled(measured, before, pairs, first, slot, 16 * row + k)
+          invariant shows_flaws32(unmeasured, pairs, start, 16 * row + k)
+
           at = 16 * row + k
           (a, b) = (was_block.load_le32(4 * at), now_block.load_le32(4 * at))
           is_measured = is_measured32(a, b, missing)
           measured[slot * block_size + at] = F32.from_bits(if is_measured { b } else { a })
           distance = steps32(a, b)
+          proof scan.loads_from_block(pairs, block, at)
+          proof shows_next_flaw32(unmeasured, pairs, start, at)
+          proof set_bit_if(in_row, k, distance > allowed_steps)
           in_row |= if distance > allowed_steps { u64(1) << k } else { 0 }
           unmeasured[k] |= if is_measured { 0 } else { a ^ b }
           steps[k] = if is_measured { max(steps[k], distance) } else { steps[k] }
           differing[k] = differing[k] +% u32(is_measured)  // It can't wrap, as it counts values.
         }
 
+        proof adds_row(many_steps, in_row, 16 * row)
         many_steps |= in_row <<% (16 * row)
       }
 
       has_unmeasured[block] = masks.bitmask_x16(k => unmeasured[k] != 0) != 0
       found.mismatches.words[block] = many_steps
+      proof set_bit_if(changed_blocks, slot, true)
       changed_blocks |= u64(1) << slot
     }
 
     while changed_blocks != 0 {
+      invariant found.has_room_for(pairs.size()), has_values(measured, pairs, first, changed_blocks)
+      invariant is_under_way(first, end, changed_blocks, found.mismatches.words, pairs)
+
       slot = masks.first_set_bit(changed_blocks)
       changed_blocks = masks.clear_first_set_bit(changed_blocks)
       was_block = was[256 * (first + slot)..][..256]
       values = measured[slot * block_size..][..block_size]
+      spec (start, many_steps) = (block_size * (first + slot), found.mismatches.words[first + slot])
+      prove has_many_steps(many_steps, pairs, start, block_size)
+      prove every j in 0..64 { identical(values[j], value32(pairs, start + j)) }
       found.mismatches.words[first + slot] &= largest.add_block(
         tolerance,
         at => widened(was_block, at),
         at => (F64(values[at]) - widened(was_block, at)).abs(),
       )
+
+      prove every j in 0..64 {
+        has_bit(found.mismatches.words[first + slot], j) == is_far(pairs, start + j)
+      } by {
+        scan.loads_from_block(pairs, first + slot, j)
+        prove identical(widened(was_block, j), model.value_of(:float32, pairs.was_at(start + j)))
+        measures32(pairs, start + j)
+      }
     }
   }
 

@@ -1,4 +1,5 @@
 // The number formats that values are compared in, and how far apart two values are.
+import ./model
 
 pub table Kind | width: Size | is_float: Bool {
   float32      | 4           | true
@@ -39,8 +40,20 @@ inline fn from_uint64(bits: u64) -> Number {
   Number { value: F64(bits), rank: Int.wrap(bits ^ sign_bit) }
 }
 
+// What `load` makes of a value's bits.
+pub spec fn Kind.number(self, bits: u64) -> Number {
+  match self {
+    :float32 => from_float32(u32.wrap(bits))
+    :float64 => from_float64(bits)
+    :int64 => from_int64(bits)
+    :uint64 => from_uint64(bits)
+  }
+}
+
 // Reads the value with this index from little-endian bytes.
 pub inline fn Kind.load(self, bytes: [u8], index: Size) -> Number {
+  claim identical(result, @number(model.bits_at(self, bytes, index)))
+
   match self {
     :float32 => from_float32(bytes.load_le32(4 * index))
     :float64 => from_float64(bytes.load_le64(8 * index))

@@ -1,6 +1,9 @@
 // The vector loop, which compares one chunk of an old array with the same chunk of the new one.
+part proofs/scan
+
 import ./float_lanes { larger, predict_floats, scan_floats }
 import ./mask { Mask }
+import ./model { Pairs }
 import ./numbers { Errors, Kind, Number }
 import ./tolerance { Tolerance, is_same }
 
@@ -10,6 +13,24 @@ pub data Scan {
   mismatches: Mask,
   became_invalid: Mask,
 }
+
+// Whether each mask has a word for each block of `size` values.
+pub spec fn Scan.has_room_for(self, size: Int) -> Bool {
+  @mismatches.words.size == size.ceil_div(block_size)
+    and @became_invalid.words.size == size.ceil_div(block_size)
+}
+
+// Whether its masks have just the plain version's findings among the first `done` values.
+pub spec fn Scan.is_plain_up_to(self, done: Int, pairs: Pairs) -> Bool {
+  end = block_size * @mismatches.words.size
+  @has_room_for(pairs.size())
+    and (every at in 0..end { @mismatches.has(at) == (at < done and pairs.is_mismatch(at)) })
+    and (every at in 0..end {
+      @became_invalid.has(at) == (at < done and pairs.became_invalid(at))
+    })
+}
+
+pub spec fn Scan.is_plain(self, pairs: Pairs) -> Bool { @is_plain_up_to(pairs.size(), pairs) }
 
 // Says that each new value is the old one times `factor`, plus `offset`.
 pub data Rescale { factor: F64 = 1.0, offset: F64 = 0.0 }
@@ -29,7 +50,11 @@ pub const block_size = 64  // A block's values fill one word of a mask.
 pub fn scan(kind: Kind, was: [u8], now: [u8], given: Tolerance) -> Scan {
   require was.size == now.size, was.size % kind.width == 0
 
+  // It marks just the pairs that the plain version does, whichever loop they go through.
+  claim result.is_plain(Pairs { kind, was, now, tolerance: given })
+
   tolerance = given.for_kind(kind)
+  proof for_kind_changes_no_rule(kind, given)
   if kind.is_float {
     var found = scan_floats(kind, was, now, tolerance)
     if found.largest.absolute.is_finite() {
@@ -61,6 +86,10 @@ pub fn scan_rescaled(
 }
 
 pub fn Scan.clean(size: Size) -> Scan {
+  claim result.has_room_for(size)
+  claim every word in result.mismatches.words { word == 0 }
+  claim every word in result.became_invalid.words { word == 0 }
+
   Scan { mismatches: Mask.none_of(size), became_invalid: Mask.none_of(size) }
 }
 
@@ -72,6 +101,10 @@ simd fn scan_vectors(
   tolerance: Tolerance,
   rescale: Rescale?,
 ) -> Scan {
+  spec pairs = Pairs { kind, was, now, tolerance, rescale }
+  proved require are_ready(pairs)
+  claim result.is_plain(pairs)
+
   match (kind, rescale) {
     (:float64, none) => scan_as(:float64, was, now, tolerance, none)
     (:int64, none) => scan_as(:int64, was, now, tolerance, none)
@@ -122,6 +155,10 @@ inline fn scan_as(
   tolerance: Tolerance,
   rescale: Rescale?,
 ) -> Scan {
+  spec pairs = Pairs { kind, was, now, tolerance, rescale }
+  proved require are_ready(pairs)
+  claim result.is_plain(pairs)
+
   size = was.size / kind.width
   block_bytes = block_size * kind.width
   var found = Scan.clean(size)
@@ -130,14 +167,33 @@ inline fn scan_as(
   var absolute = [0.0; lanes], relative = [0.0; lanes], steps = [u64(0); lanes]
   var differing = [0; lanes]
   for block in 0..size / block_size {
+    invariant found.is_plain_up_to(block_size * block, pairs)
+
     was_block = was[block * block_bytes..][..block_bytes]
     now_block = now[block * block_bytes..][..block_bytes]
     var mismatches: u64 = 0, became_invalid: u64 = 0
     for row in 0..block_size / lanes {
+      invariant has_mismatches(mismatches, pairs, block_size * block, row * lanes)
+      invariant has_invalid(became_invalid, pairs, block_size * block, row * lanes)
+
+      spec start = block_size * block + row * lanes
       var row_mismatches: u64 = 0, row_invalid: u64 = 0
       for k in 0..lanes {
+        invariant has_mismatches(row_mismatches, pairs, start, k)
+        invariant has_invalid(row_invalid, pairs, start, k)
+
         at = row * lanes + k
         pair = judge(kind, kind.load(was_block, at), kind.load(now_block, at), tolerance, rescale)
+        proof loads_from_block(pairs, block, at)
+        proof judges_rescaled(
+          kind,
+          pairs.was_at(start + k),
+          pairs.now_at(start + k),
+          tolerance,
+          rescale,
+        )
+        proof set_bit_if(row_mismatches, k, pair.is_mismatch)
+        proof set_bit_if(row_invalid, k, pair.became_invalid)
         row_mismatches |= if pair.is_mismatch { u64(1) << k } else { 0 }
         row_invalid |= if pair.became_invalid { u64(1) << k } else { 0 }
         absolute[k] = larger(absolute[k], pair.errors.absolute)
@@ -146,6 +202,8 @@ inline fn scan_as(
         differing[k] = differing[k] +% Int(pair.differs)  // It can't wrap, as it's at most `size`.
       }
 
+      proof adds_row(mismatches, row_mismatches, row * lanes)
+      proof adds_row(became_invalid, row_invalid, row * lanes)
       mismatches |= row_mismatches <<% (row * lanes)
       became_invalid |= row_invalid <<% (row * lanes)
     }
@@ -173,8 +231,15 @@ fn Scan.add_last(
   tolerance: Tolerance,
   rescale: Rescale?,
 ) {
+  spec pairs = Pairs { kind, was, now, tolerance, rescale }
+  proved require are_ready(pairs), @is_plain_up_to(in_blocks(pairs), pairs)
+  claim @is_plain(pairs)
+
   size = was.size / kind.width
   for at in size - size % block_size..size {
+    invariant @is_plain_up_to(at, pairs)
+
+    proof judges_rescaled(kind, pairs.was_at(at), pairs.now_at(at), tolerance, rescale)
     @add(at, judge(kind, kind.load(was, at), kind.load(now, at), tolerance, rescale))
   }
 }
