@@ -483,10 +483,26 @@ pub simd fn predict_floats(
 ) {
   require was.size == now.size, predicted.size == was.size
 
+  proved require kind.is_float
+  claim every at in 0..was.size / kind.width {
+    model.bits_at(kind, predicted, at) == prediction(
+      kind,
+      model.bits_at(kind, was, at),
+      model.bits_at(kind, now, at),
+      missing,
+      rescale,
+    )
+  }
+
   simd512.enable()
   if kind is :float32 {
     marker = F32(missing)
     for i in 0..was.size / 4 {
+      invariant every j in 0..i {
+        predicted.load_le32(4 * j)
+          == predict32(was.load_le32(4 * j), now.load_le32(4 * j), marker, rescale)
+      }
+
       predicted.store_le32(
         4 * i,
         predict32(was.load_le32(4 * i), now.load_le32(4 * i), marker, rescale),
@@ -494,6 +510,11 @@ pub simd fn predict_floats(
     }
   } else {
     for i in 0..was.size / 8 {
+      invariant every j in 0..i {
+        predicted.load_le64(8 * j)
+          == predict64(was.load_le64(8 * j), now.load_le64(8 * j), missing, rescale)
+      }
+
       predicted.store_le64(
         8 * i,
         predict64(was.load_le64(8 * i), now.load_le64(8 * i), missing, rescale),

@@ -1,5 +1,6 @@
 // The plain version of the comparison, for claims. It's written from the README, takes one pair at
 // a time, and shares types with the program but no code. Values are given by their bits.
+import ./npy { Element }
 import ./numbers { Kind }
 import ./scan { Rescale }
 import ./tolerance { Tolerance }
@@ -8,6 +9,41 @@ import ./tolerance { Tolerance }
 pub spec fn bits_at(kind: Kind, bytes: [u8], at: Int) -> u64 {
   if at < 0 or at >= bytes.size / kind.width { return 0 }
   if kind is :float32 { u64(bytes.load_le32(4 * at)) } else { bytes.load_le64(8 * at) }
+}
+
+// The bytes of the value with this index.
+pub spec fn bytes_at(bytes: [u8], width: Int, at: Int) -> [u8] {
+  if width < 0 or at < 0 or (at + 1) * width > bytes.size { return [] }
+  bytes[at * width..(at + 1) * width]
+}
+
+// The value with this index in a file's bytes, as `kind` holds it.
+pub spec fn stored_at(element: Element, kind: Kind, missing: F64, bytes: [u8], at: Int) -> u64 {
+  held_as(kind, element, missing, unsigned(element, bytes_at(bytes, element.width, at)))
+}
+
+pub spec fn unsigned(element: Element, bytes: [u8]) -> Int {
+  if element.is_big_endian { big_endian(bytes) } else { little_endian(bytes) }
+}
+
+// A wider kind keeps a value as it is, except that a rounded marker becomes the marker again.
+pub spec fn held_as(kind: Kind, element: Element, missing: F64, stored: Int) -> u64 {
+  if not (0 <= stored < 1 << 64) { return 0 }
+  if element.width == kind.width { return u64(stored) }
+  match (element.class, element.width) {
+    (:float, _) => {
+      single = F32.from_bits(u32.wrap(u64(stored)))
+      if single.is_finite() and single == F32(missing) {
+        missing.bits()
+      } else {
+        F64(single).bits()
+      }
+    }
+    (:signed, 1) => u64.wrap(i8.wrap(u64(stored)))
+    (:signed, 2) => u64.wrap(i16.wrap(u64(stored)))
+    (:signed, _) => u64.wrap(i32.wrap(u64(stored)))
+    (:unsigned, _) => u64(stored)
+  }
 }
 
 pub spec fn value_of(kind: Kind, bits: u64) -> F64 {
@@ -107,14 +143,29 @@ pub spec fn is_mismatch_after(
   is_mismatch(kind, was, now, tolerance)
 }
 
-// Old and new values side by side, in little-endian bytes, with the rescaling to apply, if any.
-pub data Pairs { kind: Kind, was: [u8], now: [u8], tolerance: Tolerance, rescale: Rescale? = none }
+// Old and new values side by side.
+pub data Pairs {
+  kind: Kind,
+  was: [u8],
+  now: [u8],
+  tolerance: Tolerance,
+  rescale: Rescale? = none,
+  stored_as: (Element, Element)? = none,  // none if both are in little-endian `kind` already
+}
 
-pub spec fn Pairs.size(self) -> Int { @was.size / @kind.width }
+pub spec fn Pairs.size(self) -> Int {
+  if @stored_as is some((from, _)) { @was.size / from.width } else { @was.size / @kind.width }
+}
 
-pub spec fn Pairs.was_at(self, at: Int) -> u64 { bits_at(@kind, @was, at) }
+pub spec fn Pairs.was_at(self, at: Int) -> u64 {
+  (from, _) = @stored_as else return bits_at(@kind, @was, at)
+  stored_at(from, @kind, @tolerance.missing, @was, at)
+}
 
-pub spec fn Pairs.now_at(self, at: Int) -> u64 { bits_at(@kind, @now, at) }
+pub spec fn Pairs.now_at(self, at: Int) -> u64 {
+  (_, to) = @stored_as else return bits_at(@kind, @now, at)
+  stored_at(to, @kind, @tolerance.missing, @now, at)
+}
 
 pub spec fn Pairs.is_mismatch(self, at: Int) -> Bool {
   0 <= at < @size() and is_mismatch_after(@kind, @was_at(at), @now_at(at), @tolerance, @rescale)
@@ -132,6 +183,12 @@ pub proof fn invalid_is_never_passed(kind: Kind, was: u64, now: u64, tolerance: 
 
   unfold is_mismatch(kind, was, now, tolerance)
   cases kind
+}
+
+// Comparing a float32 with a float64 doesn't turn its NaN, infinity or marker into a number.
+pub proof fn widening_keeps_invalid(bits: u32, missing: F64) {
+  spec widened = held_as(:float64, Element { class: :float, width: 4 }, missing, bits)
+  claim if not is_number(:float32, bits, missing) { not is_number(:float64, widened, missing) }
 }
 
 // A value that kept its bits is neither.

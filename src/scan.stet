@@ -32,6 +32,12 @@ pub spec fn Scan.is_plain_up_to(self, done: Int, pairs: Pairs) -> Bool {
 
 pub spec fn Scan.is_plain(self, pairs: Pairs) -> Bool { @is_plain_up_to(pairs.size(), pairs) }
 
+pub spec fn Scan.has_mismatches_of(self, pairs: Pairs) -> Bool {
+  @has_room_for(pairs.size()) and every at in 0..block_size * @mismatches.words.size {
+    @mismatches.has(at) == pairs.is_mismatch(at)
+  }
+}
+
 // Says that each new value is the old one times `factor`, plus `offset`.
 pub data Rescale { factor: F64 = 1.0, offset: F64 = 0.0 }
   where factor.is_finite() and offset.is_finite()
@@ -40,7 +46,9 @@ pub inline fn Rescale.apply(self, value: F64) -> F64 { value * @factor + @offset
 
 // The absolute bound shrinks with the values. Otherwise a tiny factor would fit any tiny garbage.
 pub fn Rescale.tightened(self, tolerance: Tolerance) -> Tolerance {
-  Tolerance { ..tolerance, absolute: tolerance.absolute * min(@factor.abs(), 1.0) }
+  claim result.absolute <= tolerance.absolute
+
+  Tolerance { ..tolerance, absolute: min(tolerance.absolute * @factor.abs(), tolerance.absolute) }
 }
 
 const lanes = 8
@@ -78,6 +86,15 @@ pub fn scan_rescaled(
 ) -> Scan {
   require was.size == now.size, was.size % kind.width == 0
 
+  claim result.has_mismatches_of(Pairs {
+    kind,
+    was,
+    now,
+    tolerance: rescale.tightened(given),
+    rescale,
+  })
+
+  proof for_kind_changes_no_rule(kind, rescale.tightened(given))
   tolerance = rescale.tightened(given.for_kind(kind))
   if not kind.is_float { return scan_vectors(kind, was, now, tolerance, rescale) }
   scratch.grow_to(was.size, 0)

@@ -1,7 +1,10 @@
 // An array in a file, which is read a piece at a time and converted to the kind it's compared in.
+part proofs/stored
+
 import io
 import system { Disk }
 import ./grid { Grid }
+import ./model
 import ./npy { Element, Header }
 import ./numbers { Kind, Number }
 
@@ -63,6 +66,8 @@ pub fn Stored.check_unchanged(self) {
 
 // The kind that holds every value of both types exactly, if there is one.
 pub fn common_kind(a: Element, b: Element) -> Kind? {
+  claim if result is some(kind) { fits_in(a, kind) and fits_in(b, kind) }
+
   width = max(a.width, b.width)
   match (a.class, b.class) {
     (:float, :float) => if width == 4 { :float32 } else { :float64 }
@@ -117,8 +122,30 @@ pub fn is_native(element: Element, kind: Kind) -> Bool {
   element.width == kind.width and not element.is_big_endian
 }
 
+pub spec fn fits_in(element: Element, kind: Kind) -> Bool {
+  element.width == kind.width or (element.width < kind.width and kind.width == 8)
+}
+
+pub spec fn is_converted(
+  bytes: [u8],
+  stored: [u8],
+  element: Element,
+  kind: Kind,
+  missing: F64,
+) -> Bool {
+  count = stored.size / element.width
+  bytes.size == count * kind.width and every at in 0..count {
+    model.bits_at(kind, bytes, at) == model.stored_at(element, kind, missing, stored, at)
+  }
+}
+
 // Converts stored values to little-endian `kind`. `missing` is the array's marker for absent data.
 pub fn convert(stored: [u8], element: Element, kind: Kind, missing: F64) -> List<u8> {
+  claim if fits_in(element, kind) and stored.size % element.width == 0 {
+    is_converted(result, stored, element, kind, missing)
+  }
+
+  proof reads_as_stored(stored, element)
   if not element.is_big_endian and element.width < kind.width {
     return widen(stored, element, missing)
   }
@@ -129,16 +156,39 @@ pub fn convert(stored: [u8], element: Element, kind: Kind, missing: F64) -> List
 }
 
 simd fn swap_each(edit bytes: [u8], width: Size) {
+  proved require width is 1 | 2 | 4 | 8
+  claim every i in 0..bytes.size / width {
+    little_at(bytes, width, i) == big_at(old bytes, width, i)
+  }
+
   match width {
-    2 => for i in 0..bytes.size / 2 { bytes.store_le16(2 * i, bytes.load_be16(2 * i)) }
-    4 => for i in 0..bytes.size / 4 { bytes.store_le32(4 * i, bytes.load_be32(4 * i)) }
-    8 => for i in 0..bytes.size / 8 { bytes.store_le64(8 * i, bytes.load_be64(8 * i)) }
+    2 => for i in 0..bytes.size / 2 {
+      invariant is_swapped_up_to(i, bytes, old bytes, 2)
+
+      bytes.store_le16(2 * i, bytes.load_be16(2 * i))
+    }
+    4 => for i in 0..bytes.size / 4 {
+      invariant is_swapped_up_to(i, bytes, old bytes, 4)
+
+      bytes.store_le32(4 * i, bytes.load_be32(4 * i))
+    }
+    8 => for i in 0..bytes.size / 8 {
+      invariant is_swapped_up_to(i, bytes, old bytes, 8)
+
+      bytes.store_le64(8 * i, bytes.load_be64(8 * i))
+    }
     else => {}
   }
 }
 
 // Converts narrower values to 64 bits.
 simd fn widen(bytes: [u8], element: Element, missing: F64) -> List<u8> {
+  claim result.size == 8 * (bytes.size / element.width)
+  claim every i in 0..bytes.size / element.width {
+    result.load_le64(8 * i)
+      == model.held_as(:float64, element, missing, little_at(bytes, element.width, i))
+  }
+
   match (element.class, element.width) {
     (:float, 4) =>
       words(bytes.size / 4, i => widen_float(F32.from_bits(bytes.load_le32(4 * i)), missing).bits())
@@ -158,6 +208,8 @@ inline fn widen_float(value: F32, missing: F64) -> F64 {
 }
 
 inline fn words(count: Size, word: fn(Size) -> u64) -> List<u8> {
+  claim result.size == 8 * count, every i in 0..count { result.load_le64(8 * i) == word(i) }
+
   var bytes = List.filled(8 * count, u8(0))
   for i in 0..count { bytes.store_le64(8 * i, word(i)) }
   bytes

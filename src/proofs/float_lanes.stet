@@ -8,6 +8,8 @@ spec fn is_flaw(pairs: Pairs, at: Int) -> Bool {
   pairs.is_mismatch(at) and not are_numbers(pairs, at)
 }
 
+spec fn is_direct(pairs: Pairs) -> Bool { pairs.rescale is none and pairs.stored_as is none }
+
 spec fn are_numbers(pairs: Pairs, at: Int) -> Bool {
   model.are_numbers(pairs.kind, pairs.was_at(at), pairs.now_at(at), pairs.tolerance.missing)
 }
@@ -152,27 +154,31 @@ spec fn shows_flaws32(lanes: [u32; 16], pairs: Pairs, start: Int, count: Int) ->
 proof fn shows_next_flaw64(lanes: [u64; 8], pairs: Pairs, start: Int, at: Int) {
   spec lane = lanes[at % 8] | unmeasured64(pairs, start + at)
 
-  require pairs.kind is :float64, pairs.rescale is none, at >= 0
+  require pairs.kind is :float64, is_direct(pairs), at >= 0
 
   claim if lanes[at % 8] != 0 or is_flaw(pairs, start + at) { lane != 0 }
 
-  model.same_bits_pass(:float64, pairs.was_at(start + at), pairs.tolerance)
+  prove if is_flaw(pairs, start + at) { unmeasured64(pairs, start + at) != 0 } by {
+    model.same_bits_pass(:float64, pairs.was_at(start + at), pairs.tolerance)
+  }
 }
 
 proof fn shows_next_flaw32(lanes: [u32; 16], pairs: Pairs, start: Int, at: Int) {
   spec lane = lanes[at % 16] | unmeasured32(pairs, start + at)
 
-  require pairs.kind is :float32, pairs.rescale is none, at >= 0
+  require pairs.kind is :float32, is_direct(pairs), at >= 0
 
   claim if lanes[at % 16] != 0 or is_flaw(pairs, start + at) { lane != 0 }
 
-  model.same_bits_pass(:float32, pairs.was_at(start + at), pairs.tolerance)
+  prove if is_flaw(pairs, start + at) { unmeasured32(pairs, start + at) != 0 } by {
+    model.same_bits_pass(:float32, pairs.was_at(start + at), pairs.tolerance)
+  }
 }
 
 proof fn measures64(pairs: Pairs, at: Int) {
   spec error = error64(pairs, at)
 
-  require pairs.kind is :float64, pairs.rescale is none, 0 <= at < pairs.size()
+  require pairs.kind is :float64, is_direct(pairs), 0 <= at < pairs.size()
 
   claim error > F64.max_value()
     or is_far(pairs, at)
@@ -186,7 +192,7 @@ proof fn measures32(pairs: Pairs, at: Int) {
   spec old_value = model.value_of(:float32, pairs.was_at(at))
   spec error = (F64(value32(pairs, at)) - old_value).abs()
 
-  require pairs.kind is :float32, pairs.rescale is none, 0 <= at < pairs.size()
+  require pairs.kind is :float32, is_direct(pairs), 0 <= at < pairs.size()
 
   claim is_far(pairs, at)
     == (is_many_steps(pairs, at) and exceeds(error, old_value, pairs.tolerance))
@@ -198,7 +204,7 @@ proof fn finds_flaw(pairs: Pairs, at: Int) {
   spec (kind, was, now) = (pairs.kind, pairs.was_at(at), pairs.now_at(at))
   spec flaw = flaw_in(kind.number(was), kind.number(now), pairs.tolerance)
 
-  require are_ready(pairs), pairs.rescale is none, 0 <= at < pairs.size()
+  require are_ready(pairs), is_direct(pairs), 0 <= at < pairs.size()
 
   claim flaw.is_mismatch == is_flaw(pairs, at), flaw.became_invalid == pairs.became_invalid(at)
 
@@ -213,7 +219,7 @@ proof fn unchanged_block_passes(pairs: Pairs, block: Int) {
   spec is_skipped = pairs.was[block * bytes..][..bytes] == pairs.now[block * bytes..][..bytes]
 
   require pairs.was.size == pairs.now.size, 0 <= block, (block + 1) * bytes <= pairs.was.size
-  require pairs.rescale is none
+  require is_direct(pairs)
 
   claim if is_skipped { has_no_flaw(pairs, block) and marks_far(0, pairs, block) }
 
@@ -222,5 +228,13 @@ proof fn unchanged_block_passes(pairs: Pairs, block: Int) {
   } by {
     scan.loads_from_block(pairs, block, at - block_size * block)
     model.same_bits_pass(pairs.kind, pairs.was_at(at), pairs.tolerance)
+  }
+}
+
+pub spec fn prediction(kind: Kind, was: u64, now: u64, missing: F64, rescale: Rescale) -> u64 {
+  if model.are_numbers(kind, was, now, missing) {
+    model.rescaled(kind, was, rescale) else was
+  } else {
+    was
   }
 }

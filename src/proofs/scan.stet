@@ -99,6 +99,7 @@ proof fn judges_rescaled(kind: Kind, was: u64, now: u64, tolerance: Tolerance, r
 // Whether the loops can take them.
 pub spec fn are_ready(pairs: Pairs) -> Bool {
   pairs.was.size == pairs.now.size
+    and pairs.stored_as is none
     and is_for_kind(pairs.tolerance, pairs.kind)
     and (pairs.rescale is none or not pairs.kind.is_float)
 }
@@ -124,7 +125,7 @@ pub proof fn loads_from_block(pairs: Pairs, block: Int, at: Int) {
   spec bytes = block_size * pairs.kind.width
 
   require pairs.was.size == pairs.now.size, 0 <= block, (block + 1) * bytes <= pairs.was.size
-  require 0 <= at < block_size
+  require 0 <= at < block_size, pairs.stored_as is none
 
   claim model.bits_at(pairs.kind, pairs.was[block * bytes..][..bytes], at)
     == pairs.was_at(block_size * block + at)

@@ -1,0 +1,57 @@
+part of stored
+
+spec fn little_at(bytes: [u8], width: Int, at: Int) -> Int {
+  if at < 0 or (at + 1) * width > bytes.size { return 0 }
+  match width {
+    1 => Int(bytes[at])
+    2 => Int(bytes.load_le16(2 * at))
+    4 => Int(bytes.load_le32(4 * at))
+    8 => Int(bytes.load_le64(8 * at))
+    else => 0
+  }
+}
+
+spec fn big_at(bytes: [u8], width: Int, at: Int) -> Int {
+  if at < 0 or (at + 1) * width > bytes.size { return 0 }
+  match width {
+    1 => Int(bytes[at])
+    2 => Int(bytes.load_be16(2 * at))
+    4 => Int(bytes.load_be32(4 * at))
+    8 => Int(bytes.load_be64(8 * at))
+    else => 0
+  }
+}
+
+spec fn is_swapped_up_to(done: Int, bytes: [u8], before: [u8], width: Int) -> Bool {
+  bytes.size == before.size
+    and (every i in 0..done { little_at(bytes, width, i) == big_at(before, width, i) })
+    and every at in max(done * width, 0)..bytes.size { bytes[at] == before[at] }
+}
+
+proof fn loads_value(bytes: [u8], width: Int, at: Int) {
+  require width is 1 | 2 | 4 | 8, 0 <= at < bytes.size / width
+  claim little_at(bytes, width, at) == little_endian(model.bytes_at(bytes, width, at))
+  claim big_at(bytes, width, at) == big_endian(model.bytes_at(bytes, width, at))
+
+  if width == 2 { loads_16(bytes, 2 * at) }
+  if width == 4 { loads_32(bytes, 4 * at) }
+  if width == 8 { loads_64(bytes, 8 * at) }
+}
+
+proof fn reads_as_stored(bytes: [u8], element: Element) {
+  spec width = element.width
+  claim every at in 0..bytes.size / width {
+    model.unsigned(element, model.bytes_at(bytes, width, at))
+      == if element.is_big_endian { big_at(bytes, width, at) } else { little_at(bytes, width, at) }
+  } by {
+    loads_value(bytes, width, at)
+  }
+}
+
+pub proof fn native_is_converted(bytes: [u8], element: Element, kind: Kind, missing: F64) {
+  claim if is_native(element, kind) and bytes.size % element.width == 0 {
+    is_converted(bytes, bytes, element, kind, missing)
+  }
+
+  reads_as_stored(bytes, element)
+}
