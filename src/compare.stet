@@ -1,11 +1,14 @@
 // Compares two whole arrays, a chunk at a time, on all cores.
+part proofs/compare
+
 import cores
 import io
 import random
 import ./grid { Grid, Region }
 import ./mask { Mask }
+import ./model { Pairs }
 import ./numbers { Errors, Kind, Number }
-import ./same_bytes { are_same_bytes, changed_blocks }
+import ./same_bytes { are_same_bytes, changed_blocks, lists_changes }
 import ./scan { Scan, block_size, scan }
 import ./spread { Spread, locate }
 import ./stored { Stored, common_kind, convert, is_native }
@@ -39,6 +42,7 @@ pub type Pairing {
   is_transposed: Bool,  // the new file stores its axes in the reverse of the grid's order
   sizes: Sizes,
 }
+  claim stored.fits_in(@was.header.element, @kind), stored.fits_in(@now.header.element, @kind)
 
 pub type Incomparable = shape | element
 
@@ -69,6 +73,22 @@ pub fn Pairing.now_at(self, position: Size) -> Number {
 // The same `count` values of both arrays, from position `start`, as they're stored.
 pub data Chunk { start: Size, count: Size, was: [u8], now: [u8] }
 
+// Stored values of the two arrays, as the plain version takes them.
+pub spec fn Pairing.pairs(self, was: [u8], now: [u8]) -> Pairs {
+  Pairs {
+    kind: @kind,
+    was,
+    now,
+    tolerance: @tolerance,
+    stored_as: (@was.header.element, @now.header.element),
+  }
+}
+
+// Whether each has `count` whole values.
+pub fn Pairing.have_values(self, was: [u8], now: [u8], count: Int) -> Bool {
+  was.size == count * @was.header.element.width and now.size == count * @now.header.element.width
+}
+
 // Whether it's too large to stay in a core's cache between one pass and the next.
 pub fn Pairing.is_large(self) -> Bool { @was.data_size() > 8 * @sizes.max_held_bytes }
 
@@ -80,6 +100,8 @@ pub fn Pairing.are_identical(self, was: [u8], now: [u8]) -> Bool {
 // Calls `f` with stored values of the two arrays, converted to the kind that they're compared in.
 pub fn Pairing.converted(self, was: [u8], now: [u8], f: fn([u8], [u8]) -> Scan) -> Scan {
   (from, to, missing) = (@was.header.element, @now.header.element, @tolerance.missing)
+  proof stored.native_is_converted(was, from, @kind, missing)
+  proof stored.native_is_converted(now, to, @kind, missing)
   match (is_native(from, @kind), is_native(to, @kind)) {
     (true, true) => f(was, now)
     (true, false) => f(was, convert(now, to, @kind, missing))
@@ -90,6 +112,21 @@ pub fn Pairing.converted(self, was: [u8], now: [u8], f: fn([u8], [u8]) -> Scan) 
 
 // Compares stored values. Returns none if their bytes are the same.
 pub fn Pairing.scan(self, was: [u8], now: [u8]) -> Scan? {
+  spec pairs = @pairs(was, now)
+  proved require @have_values(was, now, pairs.size())
+
+  // Whatever it skips or converts, it marks just the pairs that the plain version does.
+  claim if result is some(found) { found.is_plain(pairs) }
+  claim if result is none {
+    every at in 0..pairs.size() { not pairs.is_mismatch(at) }
+  }
+
+  prove every at in 0..pairs.size() {
+    not @are_identical(was, now) or not pairs.is_mismatch(at)
+  } by {
+    same_bytes_pass(pairs, at)
+  }
+
   if @are_identical(was, now) { return none }
 
   // The loops for floats skip unchanged blocks themselves.
@@ -104,18 +141,32 @@ pub fn Pairing.scan(self, was: [u8], now: [u8]) -> Scan? {
 }
 
 fn Pairing.scan_all(self, was: [u8], now: [u8]) -> Scan {
+  spec pairs = @pairs(was, now)
+  proved require @have_values(was, now, pairs.size())
+  claim result.is_plain(pairs)
+
   @converted(was, now, (a, b) => scan(@kind, a, b, @tolerance))
 }
 
 // Converts and compares just these blocks, of values that are stored alike.
 fn Pairing.scan_blocks(self, was: [u8], now: [u8], blocks: [Size]) -> Scan {
+  spec pairs = @pairs(was, now)
+  proved require @was.header.element == @now.header.element, @have_values(was, now, pairs.size())
+  proved require lists_changes(blocks, was, now, block_size * @was.header.element.width)
+  claim result.is_plain(pairs)
+
   width = @was.header.element.width
   var from = List<u8>(), to = List<u8>()
-  for block in blocks {
+  for done, block in blocks {
+    invariant is_packed(from, was, blocks[..done], width), is_packed(to, now, blocks[..done], width)
+
+    proof packs_next(from, was, blocks, done, width)
+    proof packs_next(to, now, blocks, done, width)
     from.extend(was.chunk_up_to(block, block_size * width))
     to.extend(now.chunk_up_to(block, block_size * width))
   }
 
+  proof packing_keeps_findings(pairs, @pairs(from, to), blocks)
   packed = @scan_all(from, to)
   var found = Scan {
     ..Scan.clean(was.size / width),
@@ -124,10 +175,15 @@ fn Pairing.scan_blocks(self, was: [u8], now: [u8], blocks: [Size]) -> Scan {
   }
 
   for i, block in blocks {
+    invariant found.has_room_for(pairs.size())
+    invariant is_unpacked(found.mismatches, packed.mismatches, blocks[..i])
+    invariant is_unpacked(found.became_invalid, packed.became_invalid, blocks[..i])
+
     found.mismatches.words[block] = packed.mismatches.words[i]
     found.became_invalid.words[block] = packed.became_invalid.words[i]
   }
 
+  proof unpacking_is_plain(found, packed, pairs, @pairs(from, to), blocks)
   found
 }
 
@@ -155,6 +211,8 @@ pub fn Pairing.compare(self) -> Findings {
 }
 
 pub fn Pairing.compare_chunk(self, edit total: Findings, chunk: Chunk) {
+  require @have_values(chunk.was, chunk.now, chunk.count)
+
   scanned = @scan(chunk.was, chunk.now) else return
   total.add(@grid, chunk, scanned)
   if scanned.mismatches.first() is none { return }

@@ -124,6 +124,8 @@ fn scan_applying(
   chunk: Chunk,
   edit scratch: List<u8>,
 ) -> Scan? {
+  require pairing.have_values(chunk.was, chunk.now, chunk.count)
+
   (kind, grid, tolerance) = (pairing.kind, pairing.grid, pairing.tolerance)
   match explanation {
     :rescaled(rescale) => pairing.converted(

@@ -52,16 +52,22 @@ pub simd fn are_same_bytes(was: [u8], now: [u8]) -> Bool {
   was[rest..] == now[rest..]
 }
 
+// Whether no byte has changed outside these blocks, which are in order and listed once.
+pub spec fn lists_changes(blocks: [Size], was: [u8], now: [u8], block_bytes: Int) -> Bool {
+  was.size == now.size
+    and block_bytes > 0
+    and (every at in 0..was.size { blocks.has(at / block_bytes) or was[at] == now[at] })
+    and (every block in blocks { block * block_bytes < was.size })
+    and every j in 0..blocks.size {
+      every i in 0..j { blocks[i] < blocks[j] }
+    }
+}
+
 // The numbers of the blocks that differ. The last block may be short.
 pub simd fn changed_blocks(was: [u8], now: [u8], block_bytes: Size) -> List<Size> {
   require was.size == now.size, block_bytes > 0, block_bytes % 64 == 0
 
-  // No byte outside them has changed, and each is listed once.
-  claim every at in 0..was.size { result.has(at / block_bytes) or was[at] == now[at] }
-  claim every block in result { block * block_bytes < was.size }
-  claim every j in 0..result.size {
-    every i in 0..j { result[i] < result[j] }
-  }
+  claim lists_changes(result, was, now, block_bytes)
 
   whole = was.size / block_bytes
   var changed = List<Size>()
