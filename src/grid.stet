@@ -1,10 +1,37 @@
 // Where a value sits in an array. Inside the program, axes are in the order that the file stores
 // them, with the fastest last. A Fortran-order array's are reversed again for the user.
+part proofs/grid
 
 pub data Grid { lengths: List<Size>, is_reversed: Bool = false } where lengths.size > 0
 
 // The cells from `low` up to, but not including, `high` on each axis.
 pub data Region { low: List<Size>, high: List<Size> } where low.size == high.size
+
+// The number of steps along this axis, and round it, that lead to a position.
+pub spec fn Grid.steps_to(self, position: Int, axis: Int) -> Int {
+  claim result >= 0
+  decreases @lengths.size - axis
+
+  if axis < -1 or axis + 1 >= @lengths.size { return max(position, 0) }
+  @steps_to(position, axis + 1) / max(@lengths[axis + 1], 1)
+}
+
+// A position's index on one axis.
+pub spec fn Grid.coordinate(self, position: Int, axis: Int) -> Int {
+  if 0 <= axis < @lengths.size { @steps_to(position, axis) % max(@lengths[axis], 1) } else { 0 }
+}
+
+pub spec fn Grid.is_index_of(self, index: [Size], position: Int) -> Bool {
+  index.size == @lengths.size and every axis in 0..index.size {
+    index[axis] == @coordinate(position, axis) and index[axis] < @lengths[axis]
+  }
+}
+
+// Whether the cell at this position is in the box from `low` to `high`.
+pub spec fn Grid.is_in_box(self, position: Int, low: [Size], high: [Size]) -> Bool {
+  low.size == high.size == @lengths.size
+    and every axis in 0..low.size { low[axis] <= @coordinate(position, axis) < high[axis] }
+}
 
 // A single number, whose shape is (), is treated as a list of one.
 pub fn Grid.of(shape: [Size], is_fortran_order: Bool) -> Grid {
@@ -30,25 +57,56 @@ pub fn Grid.last_axis(self) -> Size { @lengths.size - 1 }
 pub fn Grid.stride(self, axis: Size) -> Size { product(@lengths[axis + 1..]) }
 
 pub fn Grid.index_of(self, position: Size) -> List<Size> {
-  List.filled_by(@lengths.size, axis => position / @stride(axis) % @lengths[axis])
+  claim @is_index_of(result, position)
+
+  var index = copy @lengths, rest = position
+  for axis in reverse 0..@lengths.size {
+    invariant index.size == @lengths.size, rest == @steps_to(position, axis - 1)
+    invariant every later in axis..index.size {
+      index[later] == @coordinate(position, later) and index[later] < @lengths[later]
+    }
+
+    (index[axis], rest) = (rest % @lengths[axis], rest / @lengths[axis])
+  }
+
+  index
 }
 
 // Cuts `count` values from position `start` into rows along the last axis, of which the first and
 // last may be partial. Passes on each row's first cell, and its range counted from `start`.
-pub inline fn Grid.each_row(self, start: Size, count: Size, visit: fn([Size], Size, Size)) {
+pub inline fn Grid.each_row(self, start: Size, count: Size, visit: fn([Size], Int, Int)) {
   last = @last_axis()
   var index = @index_of(start), from: Size = 0
   while from < count {
+    invariant from <= count, from == count or @is_index_of(index, start + from)
+
     to = min(from + @lengths[last] - index[last], count)
     visit(index, from, to)
+    @next_row(edit index, proof_only(start + from))
     from = to
+  }
+}
 
-    index[last] = 0
-    for axis in reverse 0..last {
-      index[axis] += 1
-      if index[axis] < @lengths[axis] { break }
-      index[axis] = 0
+// Moves the index of the cell at `position` to the first cell of the next row.
+inline fn Grid.next_row(self, edit index: [Size], position: ProofOnly<Int>) {
+  spec next = position + @lengths[@lengths.size - 1] - @coordinate(position, @lengths.size - 1)
+  proved require position >= 0, @is_index_of(index, position)
+  claim @is_index_of(index, next)
+
+  last = @last_axis()
+  index[last] = 0
+  proof starts_next_row(self, position)
+  for axis in reverse 0..last {
+    invariant @steps_to(next, axis - 1) == @steps_to(position, axis - 1) + 1
+    invariant every earlier in 0..axis { index[earlier] == (old index)[earlier] }
+    invariant every later in axis..index.size {
+      index[later] == 0 and @coordinate(next, later) == 0
     }
+
+    proof carries(self, position, next, axis)
+    index[axis] += 1
+    if index[axis] < @lengths[axis] { break }
+    index[axis] = 0
   }
 }
 
@@ -57,6 +115,12 @@ pub fn Region.size(self) -> Size {
 }
 
 pub fn Region.contains(self, other: Region) -> Bool {
+  claim if result {
+    every axis in 0..@low.size {
+      axis < other.low.size and @low[axis] <= other.low[axis] and other.high[axis] <= @high[axis]
+    }
+  }
+
   for axis in 0..@low.size {
     if other.low[axis] < @low[axis] or other.high[axis] > @high[axis] { return false }
   }

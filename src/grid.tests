@@ -13,7 +13,7 @@ test "regions are shown as NumPy slices" {
 
 test "rows cover a range once, in order" {
   grid = Grid.of([2, 3, 4], false)
-  var rows = List<(List<Size>, Size, Size)>()
+  var rows = List<(List<Size>, Int, Int)>()
   grid.each_row(6, 11, (index, from, to) => rows.push((index, from, to)))
   expect rows == [([0, 1, 2], 0, 2), ([0, 2, 0], 2, 6), ([1, 0, 0], 6, 10), ([1, 1, 0], 10, 11)]
 }

@@ -2,7 +2,7 @@ import sim
 
 fn plain_spread(grid: Grid, positions: [Size]) -> Spread? {
   first = try positions.first()
-  var low = copy grid.lengths, high = grid.lengths.map(_ => Size(0)), by_depth = [0; 9]
+  var low = copy grid.lengths, high = grid.lengths.map(_ => Size(0)), by_depth = [Size(0); 9]
   for position in positions {
     var rest = position, depth = 8
     for axis, length in reverse grid.lengths {

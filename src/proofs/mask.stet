@@ -67,3 +67,8 @@ proof fn counts_range(mask: Mask, from: Int, to: Int) {
     counts_add_up(mask, 64 * last, to, 64 * last + 64)
   }
 }
+
+pub proof fn none_among(mask: Mask, from: Int, to: Int) {
+  claim mask.among(from, to) >= 0
+  claim (mask.among(from, to) == 0) == every at in from..to { not mask.has(at) }
+}
