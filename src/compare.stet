@@ -117,9 +117,7 @@ pub fn Pairing.scan(self, was: [u8], now: [u8]) -> Scan? {
 
   // Whatever it skips or converts, it marks just the pairs that the plain version does.
   claim if result is some(found) { found.is_plain(pairs) }
-  claim if result is none {
-    every at in 0..pairs.size() { not pairs.is_mismatch(at) }
-  }
+  claim if result is none { pairs.are_all_within() }
 
   prove every at in 0..pairs.size() {
     not @are_identical(was, now) or not pairs.is_mismatch(at)
@@ -200,6 +198,54 @@ pub data Findings {
 
 pub fn Findings.mismatch_count(self) -> Int { @mismatches?.count() else 0 }
 
+// Whether its box and its counts by depth take account of a mismatch at this position.
+pub spec fn Findings.covers(self, grid: Grid, position: Int) -> Bool {
+  @mismatches is some(spread) and spread.covers(grid, position)
+}
+
+// Whether it's `before`, with the plain version's mismatches among the pairs from position `start`.
+pub spec fn Findings.adds_mismatches(self, before: Findings, pairs: Pairs, start: Int) -> Bool {
+  @mismatch_count() == before.mismatch_count() + pairs.mismatches()
+    and is_first(
+      @mismatches?.first,
+      before.mismatches?.first,
+      start,
+      pairs.size(),
+      at => pairs.is_mismatch(at),
+    )
+}
+
+spec fn Findings.adds_invalid(self, before: Findings, pairs: Pairs, start: Int) -> Bool {
+  @became_invalid == before.became_invalid + pairs.invalid()
+    and is_first(
+      @first_invalid,
+      before.first_invalid,
+      start,
+      pairs.size(),
+      at => pairs.became_invalid(at),
+    )
+}
+
+// Whether `first` is the least of `known` and the marked ones of `count` positions from `start`.
+spec fn is_first(
+  first: Size?,
+  known: Size?,
+  start: Int,
+  count: Int,
+  is_marked: fn(Int) -> Bool,
+) -> Bool {
+  least = first else return known is none and every at in 0..count { not is_marked(at) }
+  (first == known or is_marked(least - start))
+    and least <= (known else least)
+    and every at in 0..count { not is_marked(at) or least <= start + at }
+}
+
+spec fn earliest(a: Int?, b: Int?) -> Int? {
+  if a is some(x) and b is some(y) { min(x, y) } else { a else b }
+}
+
+spec fn moved(at: Int?, start: Int) -> Int? { start + (try at) }
+
 pub fn Pairing.compare(self) -> Findings {
   var found = @survey(
     Findings {},
@@ -213,7 +259,27 @@ pub fn Pairing.compare(self) -> Findings {
 pub fn Pairing.compare_chunk(self, edit total: Findings, chunk: Chunk) {
   require @have_values(chunk.was, chunk.now, chunk.count)
 
+  // The counts and the first positions are the plain version's, whatever order chunks come in.
+  spec pairs = @pairs(chunk.was, chunk.now)
+  claim total.adds_mismatches(old total, pairs, chunk.start)
+  claim total.adds_invalid(old total, pairs, chunk.start)
+
+  // No number that became invalid goes unreported.
+  claim every at in 0..chunk.count {
+    if pairs.became_invalid(at) { total.mismatches is not none }
+  }
+
+  // Damage that covers what it reports covers every mismatch.
+  claim every position: Int {
+    if (old total).covers(@grid, position) or pairs.is_mismatch(position - chunk.start) {
+      total.covers(@grid, position)
+    }
+  }
+
+  prove pairs.size() == chunk.count
+  proof invalid_is_mismatch(pairs)
   scanned = @scan(chunk.was, chunk.now) else return
+  proof counts_agree(scanned, pairs)
   total.add(@grid, chunk, scanned)
   if scanned.mismatches.first() is none { return }
   if not @is_transposed {
@@ -311,6 +377,22 @@ fn Pairing.each_chunk<E>(self, part: Part, visit: fn(Chunk) fails E | io.Error) 
 }
 
 pub fn Findings.add(edit self, grid: Grid, chunk: Chunk, found: Scan) {
+  spec marked = found.mismatches
+  spec invalid = found.became_invalid
+  claim @mismatch_count() == (old self).mismatch_count() + marked.among(0, chunk.count)
+  claim @became_invalid == old @became_invalid + invalid.among(0, 64 * invalid.words.size)
+  claim @mismatches?.first
+    == earliest((old self).mismatches?.first, moved(marked.first(), chunk.start))
+  claim @first_invalid == earliest(old @first_invalid, moved(invalid.first(), chunk.start))
+  claim every position: Int {
+    at = position - chunk.start
+    if (old self).covers(grid, position) or (at < chunk.count and marked.has(at)) {
+      @covers(grid, position)
+    }
+  }
+
+  proof mask.none_among(marked, 0, chunk.count)
+  proof mask.none_among(invalid, 0, 64 * invalid.words.size)
   first_invalid = found.became_invalid.first()
   @append(Findings {
     differing: found.differing,
@@ -341,6 +423,17 @@ pub fn Findings.append(edit self, take later: Findings) {
   // Nothing that either part found is lost.
   claim @mismatch_count() == (old self).mismatch_count() + (old later).mismatch_count()
   claim @became_invalid == old @became_invalid + (old later).became_invalid
+  claim every grid: Grid {
+    every position: Int {
+      if (old self).covers(grid, position) or (old later).covers(grid, position) {
+        @covers(grid, position)
+      }
+    }
+  }
+
+  // The first is the first by position, whichever part was compared first.
+  claim @mismatches?.first == earliest((old self).mismatches?.first, (old later).mismatches?.first)
+  claim @first_invalid == earliest(old @first_invalid, (old later).first_invalid)
 
   @differing += later.differing
   @largest = @largest.worst(later.largest)

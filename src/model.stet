@@ -175,6 +175,14 @@ pub spec fn Pairs.became_invalid(self, at: Int) -> Bool {
   0 <= at < @size() and became_invalid(@kind, @was_at(at), @now_at(at), @tolerance.missing)
 }
 
+pub spec fn Pairs.are_all_within(self) -> Bool {
+  every at in 0..@size() { not @is_mismatch(at) }
+}
+
+pub spec fn Pairs.mismatches(self) -> Int { range_list(0, @size()).count(at => @is_mismatch(at)) }
+
+pub spec fn Pairs.invalid(self) -> Int { range_list(0, @size()).count(at => @became_invalid(at)) }
+
 // A number that became NaN, infinite or missing is a mismatch, whatever the bounds are.
 pub proof fn invalid_is_never_passed(kind: Kind, was: u64, now: u64, tolerance: Tolerance) {
   claim if became_invalid(kind, was, now, tolerance.missing) {

@@ -51,7 +51,6 @@ pub fn locate(grid: Grid, start: Size, count: Size, mismatches: Mask) -> Spread?
   claim if result is some(spread) {
     spread.first - start == mismatches.first()
       and spread.count() == mismatches.among(0, count)
-      and spread.region.low.size == grid.lengths.size
       and every at in 0..count { not mismatches.has(at) or spread.covers(grid, start + at) }
   }
 
@@ -179,11 +178,11 @@ inline fn add_ends(edit by_depth: [Int; max_boundary + 1], left: u8, right: u8) 
 }
 
 pub fn Spread.join(edit self, other: Spread) {
+  require other.region.low.size == @region.low.size
+
   claim @first == min(old @first, other.first), @count() == (old self).count() + other.count()
   claim is_wider(@region.low, @region.high, old @region.low, old @region.high)
-  claim if other.region.low.size == @region.low.size {
-    is_wider(@region.low, @region.high, other.region.low, other.region.high)
-  }
+  claim is_wider(@region.low, @region.high, other.region.low, other.region.high)
 
   claim every depth in 0..max_boundary + 1 {
     @by_depth[depth] == (old @by_depth)[depth] + other.by_depth[depth]

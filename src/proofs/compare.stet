@@ -176,3 +176,24 @@ proof fn unpacking_is_plain(
     }
   }
 }
+
+proof fn invalid_is_mismatch(pairs: Pairs) {
+  require pairs.rescale is none
+  claim every at in 0..pairs.size() { not pairs.became_invalid(at) or pairs.is_mismatch(at) } by {
+    model.invalid_is_never_passed(pairs.kind, pairs.was_at(at), pairs.now_at(at), pairs.tolerance)
+  }
+}
+
+pub proof fn counts_agree(found: Scan, pairs: Pairs) {
+  spec end = 64 * found.became_invalid.words.size
+  claim if found.has_mismatches_of(pairs) {
+    found.mismatches.among(0, pairs.size()) == pairs.mismatches()
+  }
+
+  claim if found.is_plain(pairs) { found.became_invalid.among(0, end) == pairs.invalid() }
+
+  if found.is_plain(pairs) {
+    mask.counts_add_up(found.became_invalid, 0, pairs.size(), end)
+    mask.none_among(found.became_invalid, pairs.size(), end)
+  }
+}
