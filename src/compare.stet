@@ -94,6 +94,15 @@ pub fn Pairing.is_large(self) -> Bool { @was.data_size() > 8 * @sizes.max_held_b
 
 // Whether it's plain from the bytes that no value differs.
 pub fn Pairing.are_identical(self, was: [u8], now: [u8]) -> Bool {
+  claim if result { @pairs(was, now).are_all_within() }
+
+  spec pairs = @pairs(was, now)
+  prove every at in 0..pairs.size() {
+    not are_stored_alike(pairs) or was != now or not pairs.is_mismatch(at)
+  } by {
+    same_bytes_pass(pairs, at)
+  }
+
   @was.header.element == @now.header.element and are_same_bytes(was, now)
 }
 
@@ -118,12 +127,6 @@ pub fn Pairing.scan(self, was: [u8], now: [u8]) -> Scan? {
   // Whatever it skips or converts, it marks just the pairs that the plain version does.
   claim if result is some(found) { found.is_plain(pairs) }
   claim if result is none { pairs.are_all_within() }
-
-  prove every at in 0..pairs.size() {
-    not @are_identical(was, now) or not pairs.is_mismatch(at)
-  } by {
-    same_bytes_pass(pairs, at)
-  }
 
   if @are_identical(was, now) { return none }
 

@@ -1,15 +1,78 @@
 // The ways that a change can be explained, and the test that each has to pass. An explanation may
 // come from any guess, since it's judged only by what it would leave of the whole array's change.
+part proofs/explanation
+
 import ./compare { Chunk, Findings, Pairing }
-import ./grid { Grid, Region }
+import ./grid { Grid, Region, stays_in_row }
+import ./model { Pairs }
 import ./sample { telling_ratio }
 import ./scan { Rescale, Scan, scan, scan_rescaled }
+import ./numbers { Kind }
+import ./tolerance { Tolerance }
 import ./spread { Spread, max_boundary, thickest_boundary }
 
 pub type Explanation = rescaled(Rescale) | shifted(Shift) | boundary(width: Size) | patch(Region)
 
 // Each value moved `distance` cells up an axis, and those that left one end came in at the other.
 pub data Shift { axis: Size, distance: Int }
+
+// Whether the explanation puts the old value back at this position.
+pub spec fn undoes(explanation: Explanation, grid: Grid, position: Int) -> Bool {
+  match explanation {
+    :rescaled(_) | :shifted(_) => false
+    :boundary(width) =>
+      spread.depth_of(grid, position, grid.lengths.size) < min(width, max_boundary)
+    :patch(region) => grid.is_in_box(position, region.low, region.high)
+  }
+}
+
+// Whether a chunk's value is beyond the tolerance once the explanation has been applied. `moved`
+// has the old values that a shift brings to the chunk.
+spec fn leaves(
+  explanation: Explanation,
+  pairing: Pairing,
+  chunk: Chunk,
+  moved: [u8],
+  at: Int,
+) -> Bool {
+  pairs = pairing.pairs(chunk.was, chunk.now)
+  match explanation {
+    :rescaled(rescale) =>
+      Pairs { ..pairs, tolerance: rescale.tightened(pairs.tolerance), rescale }.is_mismatch(at)
+    :shifted(_) =>
+      pairing.pairs(moved[..min(chunk.was.size, moved.size)], chunk.now).is_mismatch(at)
+    :boundary(_) | :patch(_) =>
+      pairs.is_mismatch(at) and not undoes(explanation, pairing.grid, chunk.start + at)
+  }
+}
+
+// What passes once a factor has shrunk `abs` is within the tolerance that was given.
+pub proof fn tightening_passes_no_more(
+  kind: Kind,
+  was: u64,
+  now: u64,
+  given: Tolerance,
+  rescale: Rescale,
+) {
+  claim if model.is_mismatch_after(kind, was, now, given, rescale) {
+    model.is_mismatch_after(kind, was, now, rescale.tightened(given), rescale)
+  }
+}
+
+// No factor or offset explains a number that became invalid, even by predicting an overflow.
+pub proof fn no_rescale_excuses_invalid(
+  kind: Kind,
+  was: u64,
+  now: u64,
+  tolerance: Tolerance,
+  rescale: Rescale,
+) {
+  claim if model.became_invalid(kind, was, now, tolerance.missing) {
+    model.is_mismatch_after(kind, was, now, tolerance, rescale)
+  }
+
+  model.invalid_is_never_passed(kind, was, now, tolerance)
+}
 
 // Only this module can make one, so `left` is always what applying the explanation left.
 // If that's no mismatch, it may leave out the harmless differences.
@@ -94,16 +157,30 @@ fn add_applying(
   chunk: Chunk,
   edit scratch: List<u8>,
 ) {
-  left.add(
-    pairing.grid,
-    chunk,
-    scan_applying(pairing, explanation, chunk, edit scratch) else return,
-  )
+  // No mismatch is left just when there was none before, and the explanation leaves none here.
+  claim if succeeds {
+    (left.mismatches is none)
+      == ((old left).mismatches is none
+        and every at in 0..chunk.count { not leaves(explanation, pairing, chunk, scratch, at) })
+  }
+
+  scanned = scan_applying(pairing, explanation, chunk, edit scratch) else return
+  left.add(pairing.grid, chunk, scanned)
+}
+
+spec fn undoes_all(explanation: Explanation, grid: Grid, change: Spread) -> Bool {
+  every position: Int {
+    not change.covers(grid, position) or undoes(explanation, grid, position)
+  }
 }
 
 // Undoing damage removes the mismatches in its cells and changes no others, so where they sit is
 // enough to tell whether any would be left.
 fn is_all_undone(explanation: Explanation, change: Spread) -> Bool {
+  claim if result {
+    every grid: Grid { undoes_all(explanation, grid, change) }
+  }
+
   match explanation {
     :rescaled(_) | :shifted(_) => false
     :boundary(width) => count_inside(change, width) == 0
@@ -113,7 +190,11 @@ fn is_all_undone(explanation: Explanation, change: Spread) -> Bool {
 
 // The mismatches that a boundary of this width doesn't cover.
 fn count_inside(change: Spread, width: Size) -> Int {
-  change.by_depth[min(width, max_boundary)..].sum()
+  claim every depth in min(width, max_boundary)..max_boundary + 1 {
+    change.by_depth[depth] <= result
+  }
+
+  change.by_depth[min(width, max_boundary)..].sum(count => Int(count))
 }
 
 // A rescaling or a shift is applied to the old values. Damage is undone, by putting the old values
@@ -126,7 +207,16 @@ fn scan_applying(
 ) -> Scan? {
   require pairing.have_values(chunk.was, chunk.now, chunk.count)
 
-  (kind, grid, tolerance) = (pairing.kind, pairing.grid, pairing.tolerance)
+  claim if succeeds and result is some(found) {
+    marks_what_is_left(found, explanation, pairing, chunk, scratch)
+  }
+
+  claim if succeeds and result is none {
+    every at in 0..chunk.count { not leaves(explanation, pairing, chunk, scratch, at) }
+  }
+
+  (kind, tolerance) = (pairing.kind, pairing.tolerance)
+  prove pairing.pairs(chunk.was, chunk.now).size() == chunk.count
   match explanation {
     :rescaled(rescale) => pairing.converted(
       chunk.was,
@@ -139,21 +229,61 @@ fn scan_applying(
       pairing.scan(scratch[..chunk.was.size], chunk.now)
     }
     :boundary(_) | :patch(_) if pairing.are_identical(chunk.was, chunk.now) => none
-    :boundary(width) => pairing.converted(chunk.was, chunk.now, (was, now) => {
-      var repaired = copy was
-      copy_region(edit repaired, now, kind.width, grid, interior(grid, width), chunk.start)
-      scan(kind, was, repaired, tolerance)
-    })
-    :patch(region) => pairing.converted(chunk.was, chunk.now, (was, now) => {
-      var repaired = copy now
-      copy_region(edit repaired, was, kind.width, grid, region, chunk.start)
-      scan(kind, was, repaired, tolerance)
-    })
+    :boundary(width) => scan_inside_boundary(pairing, width, chunk)
+    :patch(region) => scan_outside_patch(pairing, region, chunk)
   }
+}
+
+fn scan_inside_boundary(pairing: Pairing, width: Size, chunk: Chunk) -> Scan {
+  proved require pairing.have_values(chunk.was, chunk.now, chunk.count)
+  claim marks_what_is_left(result, :boundary(width), pairing, chunk, [])
+
+  (kind, grid) = (pairing.kind, pairing.grid)
+  pairing.converted(chunk.was, chunk.now, (was, now) => {
+    var repaired = copy was
+    inside = interior(grid, width)
+    copy_region(edit repaired, now, kind.width, grid, inside, chunk.start)
+    prove every at in 0..chunk.count {
+      Pairs { kind, was, now: repaired, tolerance: pairing.tolerance }.is_mismatch(at)
+        == leaves(:boundary(width), pairing, chunk, [], at)
+    } by {
+      copies_value(kind, repaired, was, now, grid, inside, chunk.start, at)
+      interior_is_deeper(grid, width, chunk.start + at, grid.lengths.size)
+      model.same_bits_pass(kind, model.bits_at(kind, was, at), pairing.tolerance)
+    }
+
+    scan(kind, was, repaired, pairing.tolerance)
+  })
+}
+
+fn scan_outside_patch(pairing: Pairing, region: Region, chunk: Chunk) -> Scan {
+  proved require pairing.have_values(chunk.was, chunk.now, chunk.count)
+  claim marks_what_is_left(result, :patch(region), pairing, chunk, [])
+
+  (kind, grid) = (pairing.kind, pairing.grid)
+  pairing.converted(chunk.was, chunk.now, (was, now) => {
+    var repaired = copy now
+    copy_region(edit repaired, was, kind.width, grid, region, chunk.start)
+    prove every at in 0..chunk.count {
+      Pairs { kind, was, now: repaired, tolerance: pairing.tolerance }.is_mismatch(at)
+        == leaves(:patch(region), pairing, chunk, [], at)
+    } by {
+      copies_value(kind, repaired, now, was, grid, region, chunk.start, at)
+      model.same_bits_pass(kind, model.bits_at(kind, was, at), pairing.tolerance)
+    }
+
+    scan(kind, was, repaired, pairing.tolerance)
+  })
 }
 
 // What a boundary of this width surrounds.
 pub fn interior(grid: Grid, width: Size) -> Region {
+  claim result.low.size == grid.lengths.size
+  claim every axis, length in grid.lengths {
+    result.low[axis] == min(width, thickest_boundary(length))
+      and result.high[axis] == length - result.low[axis]
+  }
+
   low: List<Size> = grid.lengths.map(length => min(width, thickest_boundary(length)))
   Region { low, high: List.filled_by(low.size, axis => Size(grid.lengths[axis] - low[axis])) }
 }
@@ -167,16 +297,33 @@ fn copy_region(
   region: Region,
   start: Size,
 ) {
+  require target.size == source.size, region.low.size == grid.lengths.size, width is 4 | 8
+
+  claim is_copied_up_to(source.size / width, target, old target, source, width, grid, region, start)
+  claim every length in grid.lengths { length > 0 }
+
   last = grid.last_axis()
   grid.each_row(start, source.size / width, (index, from, to) => {
-    for axis in 0..last {
-      if not (region.low[axis] <= index[axis] < region.high[axis]) { return }
+    invariant is_copied_up_to(from, target, old target, source, width, grid, region, start)
+
+    spec before = target
+    origin = from - index[last]
+    low = max(from, origin + region.low[last])
+    high = min(to, origin + region.high[last])
+    is_crossed = every axis in 0..last { region.low[axis] <= index[axis] < region.high[axis] }
+    prove every at in from..to {
+      grid.is_in_box(start + at, region.low, region.high) == (is_crossed and low <= at < high)
+    } by {
+      stays_in_row(grid, index, start + from, start + at)
     }
 
-    origin = from - index[last]
-    low = max(from, origin + region.low[last]) * width
-    high = min(to, origin + region.high[last]) * width
-    if low < high { target[low..high].copy_from(source[low..high]) }
+    if is_crossed and low < high {
+      target[low * width..high * width].copy_from(source[low * width..high * width])
+    }
+
+    prove is_copied_up_to(to, target, old target, source, width, grid, region, start) by {
+      cases width
+    }
   })
 }
 

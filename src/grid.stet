@@ -115,10 +115,10 @@ pub fn Region.size(self) -> Size {
 }
 
 pub fn Region.contains(self, other: Region) -> Bool {
-  claim if result {
-    every axis in 0..@low.size {
-      axis < other.low.size and @low[axis] <= other.low[axis] and other.high[axis] <= @high[axis]
-    }
+  require other.low.size == @low.size
+
+  claim result == every axis in 0..@low.size {
+    @low[axis] <= other.low[axis] and other.high[axis] <= @high[axis]
   }
 
   for axis in 0..@low.size {

@@ -1,0 +1,71 @@
+part of explanation
+
+spec fn marks_what_is_left(
+  found: Scan,
+  explanation: Explanation,
+  pairing: Pairing,
+  chunk: Chunk,
+  moved: [u8],
+) -> Bool {
+  found.has_room_for(chunk.count) and every at in 0..64 * found.mismatches.words.size {
+    found.mismatches.has(at) == leaves(explanation, pairing, chunk, moved, at)
+  }
+}
+
+// Whether those of the first `done` values that are in the region are the source's, and the rest
+// are as they were.
+spec fn is_copied_up_to(
+  done: Int,
+  target: [u8],
+  before: [u8],
+  source: [u8],
+  width: Int,
+  grid: Grid,
+  region: Region,
+  start: Int,
+) -> Bool {
+  width is 4 | 8 and target.size == before.size == source.size and every k in 0..target.size {
+    is_copied = k / width < done and grid.is_in_box(start + k / width, region.low, region.high)
+    target[k] == if is_copied { source[k] } else { before[k] }
+  }
+}
+
+proof fn copies_value(
+  kind: Kind,
+  target: [u8],
+  before: [u8],
+  source: [u8],
+  grid: Grid,
+  region: Region,
+  start: Int,
+  at: Int,
+) {
+  spec width = kind.width
+  spec origin = if grid.is_in_box(start + at, region.low, region.high) { source } else { before }
+
+  require is_copied_up_to(source.size / width, target, before, source, width, grid, region, start)
+  require 0 <= at < source.size / width
+
+  claim model.bits_at(kind, target, at) == model.bits_at(kind, origin, at)
+
+  if kind is :float32 {
+    prove target[4 * at..4 * at + 4] == origin[4 * at..4 * at + 4]
+    loads_32(target, 4 * at)
+    loads_32(origin, 4 * at)
+  } else {
+    prove target[8 * at..8 * at + 8] == origin[8 * at..8 * at + 8]
+    loads_same(target, 8 * at, origin, 8 * at)
+  }
+}
+
+// The cells that a boundary surrounds are those that are at least as deep as it is.
+proof fn interior_is_deeper(grid: Grid, width: Int, position: Int, axes: Int) {
+  require 0 <= axes <= grid.lengths.size, width >= 0, every length in grid.lengths { length > 0 }
+  claim (spread.depth_of(grid, position, axes) >= min(width, max_boundary))
+    == every axis in 0..axes {
+      thickness = min(width, thickest_boundary(grid.lengths[axis]))
+      thickness <= grid.coordinate(position, axis) < grid.lengths[axis] - thickness
+    }
+
+  if axes > 0 { interior_is_deeper(grid, width, position, axes - 1) }
+}
