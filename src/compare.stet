@@ -305,17 +305,47 @@ pub fn Pairing.sample_tiles(self, edit found: Findings) {
 // A share of the array for one core.
 type Part = stretch(start: Size, end: Size) | tiles(List<Region>)
 
+spec fn Part.has(self, grid: Grid, position: Int) -> Bool {
+  match self {
+    :stretch(start, end) => start <= position < end
+    :tiles(some_tiles) => tiles.is_in_some(some_tiles, grid, position)
+  }
+}
+
 fn Pairing.parts(self) -> List<Part> {
+  claim every position in 0..@grid.cells() {
+    any part in result { part.has(@grid, position) }
+  }
+
   wanted = if @sizes.cores > 1 { 4 * @sizes.cores } else { 1 }
   if @is_transposed {
-    tiles = tiles_of(@grid, @sizes.max_tile_bytes / @now.header.element.width)
-    return tiles.chunks(tiles.size.ceil_div(wanted)).map(some_tiles => Part.tiles(some_tiles))
+    all = tiles_of(@grid, @sizes.max_tile_bytes / @now.header.element.width)
+    share = all.size.ceil_div(wanted)
+    parts = List.filled_by(all.size.ceil_div(share), i => Part.tiles(all.chunk_up_to(i, share)))
+    prove every position in 0..@grid.cells() {
+      any part in parts { part.has(@grid, position) }
+    } by {
+      if all.find_where(tile => @grid.is_in_box(position, tile.low, tile.high)) is some(number) {
+        is_in_share(number, all.size, share)
+        prove parts[number / share] is :tiles(some_tiles)
+          and some_tiles[number % share] == all[number]
+        prove parts[number / share].has(@grid, position)
+      }
+    }
+
+    return parts
   }
 
   (size, chunk_size) = (@grid.size(), @sizes.values_per_chunk)
   if wanted == 1 { return [:stretch(0, size)] }
   step = chunk_size * (size.ceil_div(chunk_size) / wanted).clamp(1, @sizes.max_chunks_per_part)
-  List.filled_by(size.ceil_div(step), i => Part.stretch(i * step, min((i + 1) * step, size)))
+  parts =
+    List.filled_by(size.ceil_div(step), i => Part.stretch(i * step, min((i + 1) * step, size)))
+  prove every position in 0..size { parts[position / step].has(@grid, position) } by {
+    is_in_share(position, size, step)
+  }
+
+  parts
 }
 
 // Has `visit` add every chunk to a total, with a buffer for its own use. Each part has a total of
@@ -349,34 +379,62 @@ fn Pairing.survey_part<T: Copy + Owned, E>(
 }
 
 fn Pairing.each_chunk<E>(self, part: Part, visit: fn(Chunk) fails E | io.Error) fails E | io.Error {
+  claim if succeeds {
+    every at in 0..@grid.cells() { not part.has(@grid, at) or was_handed_over(at) }
+  }
+
   (chunk_size, width) = (@sizes.values_per_chunk, @now.header.element.width)
   var was = List<u8>(), now = List<u8>()
   match part {
     :stretch(first, end) => for start in first..end by chunk_size {
+      invariant every at in first..min(start, end) { was_handed_over(at) }
+
       count = min(chunk_size, end - start)
       @was.fetch(start, count, edit was)
       @now.fetch(start, count, edit now)
-      visit(Chunk {
-        start,
-        count,
-        was: @was.fetched(start, count, was),
-        now: @now.fetched(start, count, now),
-      })
+      hand_over(
+        Chunk {
+          start,
+          count,
+          was: @was.fetched(start, count, was),
+          now: @now.fetched(start, count, now),
+        },
+        visit,
+      )
     }
-    :tiles(tiles) => for tile in tiles {
+    :tiles(some_tiles) => for done, tile in some_tiles {
+      invariant every at in 0..@grid.cells() {
+        not tiles.is_in_some(some_tiles[..done], @grid, at) or was_handed_over(at)
+      }
+
       now.grow_to(tile.size() * width, 0)
       read_tile(@now, @grid, tile, edit now)
       (run_size, run_starts) = runs_of(@grid, tile)
       for run, first in run_starts {
+        invariant every at in 0..@grid.cells() {
+          not tiles.is_in_runs(at, run_size, run_starts[..run]) or was_handed_over(at)
+        }
+
         for offset in 0..run_size by chunk_size {
+          invariant every at in first..first + min(offset, run_size) { was_handed_over(at) }
+
           (start, count) = (first + offset, min(chunk_size, run_size - offset))
           @was.fetch(start, count, edit was)
           moved = now[(run * run_size + offset) * width..][..count * width]
-          visit(Chunk { start, count, was: @was.fetched(start, count, was), now: moved })
+          hand_over(Chunk { start, count, was: @was.fetched(start, count, was), now: moved }, visit)
         }
       }
     }
   }
+}
+
+// A claim can't name the calls of a closure, so they go through here.
+fn hand_over<E>(chunk: Chunk, visit: fn(Chunk) fails E | io.Error) fails E | io.Error {
+  visit(chunk)
+}
+
+spec fn was_handed_over(position: Int) -> Bool {
+  any hand_over(chunk, _) returned _ { chunk.start <= position < chunk.start + chunk.count }
 }
 
 pub fn Findings.add(edit self, grid: Grid, chunk: Chunk, found: Scan) {

@@ -42,19 +42,52 @@ pub fn Grid.of(shape: [Size], is_fortran_order: Bool) -> Grid {
   }
 }
 
+// The product of the lengths on the axes `from..to`.
+pub spec fn volume(lengths: [Size], from: Int, to: Int) -> Int {
+  claim result >= 0
+  decreases to
+
+  if from < 0 or to <= from or to > lengths.size {
+    1
+  } else {
+    volume(lengths, from, to - 1) * lengths[to - 1]
+  }
+}
+
 pub fn product(lengths: [Size]) -> Size {
+  claim result == volume(lengths, 0, lengths.size)
+
+  proof volume_is_zero(lengths, 0, lengths.size)
   if lengths.has(0) { return 0 }
   var total: Size = 1
-  for length in lengths { total *= length }
+  for done, length in lengths {
+    invariant total == volume(lengths, 0, done)
+
+    total *= length
+  }
+
   total
 }
 
-pub fn Grid.size(self) -> Size { product(@lengths) }
+pub spec fn Grid.cells(self) -> Int { volume(@lengths, 0, @lengths.size) }
+
+pub fn Grid.size(self) -> Size {
+  claim result == @cells()
+
+  product(@lengths)
+}
 
 pub fn Grid.last_axis(self) -> Size { @lengths.size - 1 }
 
 // How far apart in the file two neighbors along this axis are.
-pub fn Grid.stride(self, axis: Size) -> Size { product(@lengths[axis + 1..]) }
+pub fn Grid.stride(self, axis: Size) -> Size {
+  require axis < @lengths.size
+
+  claim result == volume(@lengths, axis + 1, @lengths.size)
+
+  proof volume_of_rest(@lengths, axis + 1, @lengths.size)
+  product(@lengths[axis + 1..])
+}
 
 pub fn Grid.index_of(self, position: Size) -> List<Size> {
   claim @is_index_of(result, position)

@@ -1,7 +1,11 @@
 // Reads an array whose file stores its axes in the reverse of a grid's order. Neighbors in one
 // order are far apart in the other, so it's read a tile at a time: a box of cells that makes long
 // runs in both orders.
-import ./grid { Grid, Region, product }
+part proofs/tiles
+
+import ./grid {
+  Grid, Region, has_cell, position_of, product, steps_are_strides, volume, volume_is_zero,
+}
 import ./stored { Stored }
 
 // Runs are read this many at a time, which is the side of the squares that vectors transpose.
@@ -14,9 +18,19 @@ const short_runs_per_strip = 1024
 // Once a tile's reads are this many cells long, a larger one would only take more memory.
 const long_read = 8192.0
 
+pub spec fn is_in_some(tiles: [Region], grid: Grid, position: Int) -> Bool {
+  any tile in tiles { grid.is_in_box(position, tile.low, tile.high) }
+}
+
+pub spec fn are_covering(tiles: [Region], grid: Grid) -> Bool {
+  every position in 0..grid.cells() { is_in_some(tiles, grid, position) }
+}
+
 // Tiles of at most `max_cells` cells that cover the grid, which mustn't be empty.
 pub fn tiles_of(grid: Grid, max_cells: Size) -> List<Region> {
   require max_cells > 0
+
+  claim are_covering(result, grid)
 
   var cells = min(max_cells, grid.size())
   while cells > 1
@@ -24,19 +38,40 @@ pub fn tiles_of(grid: Grid, max_cells: Size) -> List<Region> {
     cells /= 2
   }
 
-  shape = tile_shape(grid.lengths, cells)
+  cut_into(grid, tile_shape(grid.lengths, cells))
+}
+
+// Tiles of this shape, or smaller where the grid ends.
+fn cut_into(grid: Grid, shape: [Size]) -> List<Region> {
+  require shape.size == grid.lengths.size, every side in shape { side > 0 }
+
+  claim are_covering(result, grid)
+
   counts = Grid {
     lengths: List.filled_by(shape.size, i => Size(grid.lengths[i].ceil_div(shape[i]))),
   }
 
-  List.filled_by(counts.size(), number => {
-    index = counts.index_of(number)
-    low = List.filled_by(shape.size, i => Size(index[i] * shape[i]))
-    Region {
-      low,
-      high: List.filled_by(shape.size, i => Size(min(low[i] + shape[i], grid.lengths[i]))),
-    }
-  })
+  tiles = List.filled_by(counts.size(), number => tile_at(grid, shape, counts.index_of(number)))
+  prove every number, tile in tiles { is_tile(tile, grid, shape, counts, number) }
+  prove every position in 0..grid.cells() { is_in_some(tiles, grid, position) } by {
+    is_in_its_tile(tiles, grid, shape, counts, position)
+  }
+
+  tiles
+}
+
+fn tile_at(grid: Grid, shape: [Size], index: [Size]) -> Region {
+  claim result.low.size == shape.size
+  claim every i in 0..shape.size {
+    result.low[i] == index[i] * shape[i]
+      and result.high[i] == min(result.low[i] + shape[i], grid.lengths[i])
+  }
+
+  low = List.filled_by(shape.size, i => Size(index[i] * shape[i]))
+  Region {
+    low,
+    high: List.filled_by(shape.size, i => Size(min(low[i] + shape[i], grid.lengths[i]))),
+  }
 }
 
 // Tries each split of the cells between the leading and the trailing axes, for the fewest reads.
@@ -83,18 +118,62 @@ fn shape_of(tile: Region) -> List<Size> {
   List.filled_by(tile.low.size, axis => Size(tile.high[axis] - tile.low[axis]))
 }
 
+pub spec fn is_in_runs(position: Int, size: Int, starts: [Size]) -> Bool {
+  any start in starts { start <= position < start + size }
+}
+
 // The runs that a tile makes in the grid's order: how long they are, and where each starts.
 pub fn runs_of(grid: Grid, tile: Region) -> (Size, List<Size>) {
-  shape = shape_of(tile)
-  size = run_size(shape, grid.lengths)
-  var starts: List<Size> = [0], cells = tile.size()
-  for axis, side in shape {
-    count = if cells > size { side } else { 1 }
-    starts = spread_out(starts, tile.low[axis], count, grid.stride(axis))
-    cells /= side
+  // No cell of the tile is left out.
+  claim every position in 0..grid.cells() {
+    if grid.is_in_box(position, tile.low, tile.high) { is_in_runs(position, result.0, result.1) }
+  }
+
+  // A run crosses the tile on this axis, and spans the grid on all after it.
+  var edge = grid.last_axis()
+  while edge > 0 and tile.high[edge] - tile.low[edge] == grid.lengths[edge] { edge -= 1 }
+
+  var rows: List<Size> = [0]
+  for axis in 0..edge {
+    invariant has_rows(rows, grid, tile, axis)
+
+    spec before = rows
+    rows = rows_within(rows, grid.lengths[axis], tile.low[axis], tile.high[axis])
+    proof adds_axis(before, rows, grid, tile, axis)
+  }
+
+  (length, low, stride) = (grid.lengths[edge], tile.low[edge], grid.stride(edge))
+  size: Size = (tile.high[edge] - low) * stride
+  starts = rows.map(row => Size((row * length + low) * stride))
+  prove every position in 0..grid.cells() {
+    if grid.is_in_box(position, tile.low, tile.high) { is_in_runs(position, size, starts) }
+  } by {
+    is_in_its_run(rows, starts, grid, tile, edge, position)
   }
 
   (size, starts)
+}
+
+// Cuts each row into `length` smaller ones, and gives the numbers of those at `low..high` in it.
+fn rows_within(rows: [Size], length: Size, low: Size, high: Size) -> List<Size> {
+  claim every row in rows { has_range(result, row * length + low, row * length + high) }
+
+  var all = List<Size>()
+  all.reserve(rows.size * (high - low))
+  for done, row in rows {
+    invariant every earlier in rows[..done] {
+      has_range(all, earlier * length + low, earlier * length + high)
+    }
+
+    spec before = all
+    for at in low..high {
+      invariant before.is_prefix_of(all), has_range(all, row * length + low, row * length + at)
+
+      all.push(row * length + at)
+    }
+  }
+
+  all
 }
 
 // Gives each offset one more axis, the fastest so far, on which it takes `count` places from `low`.

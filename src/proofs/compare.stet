@@ -197,3 +197,10 @@ pub proof fn counts_agree(found: Scan, pairs: Pairs) {
     mask.none_among(found.became_invalid, pairs.size(), end)
   }
 }
+
+proof fn is_in_share(at: Int, size: Int, share: Int) {
+  require 0 <= at < size, share > 0
+  claim 0 <= at / share < size.ceil_div(share), at / share * share + at % share == at
+
+  quotient_bound(at, share, size.ceil_div(share))
+}

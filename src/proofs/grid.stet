@@ -66,3 +66,102 @@ pub proof fn stays_in_row(grid: Grid, index: [Size], position: Int, other: Int) 
     agree_up_to(grid, position, other, last - 1)
   }
 }
+
+pub proof fn volume_is_zero(lengths: [Size], from: Int, to: Int) {
+  require 0 <= from <= to <= lengths.size
+  claim (volume(lengths, from, to) == 0) == any axis in from..to { lengths[axis] == 0 }
+
+  if from < to { volume_is_zero(lengths, from, to - 1) }
+}
+
+proof fn volume_of_rest(lengths: [Size], from: Int, to: Int) {
+  require 0 <= from <= to <= lengths.size
+  claim volume(lengths[from..], 0, to - from) == volume(lengths, from, to)
+
+  if from < to { volume_of_rest(lengths, from, to - 1) }
+}
+
+proof fn volume_from_front(lengths: [Size], from: Int, to: Int) {
+  require 0 <= from < to <= lengths.size
+  claim volume(lengths, from, to) == lengths[from] * volume(lengths, from + 1, to)
+
+  if from + 1 < to { volume_from_front(lengths, from, to - 1) }
+}
+
+// A step along an axis is as long as its stride.
+pub proof fn steps_are_strides(grid: Grid, position: Int, axis: Int) {
+  spec axes = grid.lengths.size
+  spec stride = volume(grid.lengths, axis + 1, axes)
+
+  require position >= 0, -1 <= axis < axes, grid.cells() > 0
+  decreases axes - axis
+
+  claim stride > 0 and grid.steps_to(position, axis) == position / stride
+
+  volume_is_zero(grid.lengths, 0, axes)
+  if axis + 1 < axes {
+    steps_are_strides(grid, position, axis + 1)
+    volume_from_front(grid.lengths, axis + 1, axes)
+    divides_twice(position, volume(grid.lengths, axis + 2, axes), grid.lengths[axis + 1])
+  }
+}
+
+proof fn divides_twice(n: Int, a: Int, b: Int) {
+  require n >= 0, a > 0, b > 0
+  claim n / a / b == n / (b * a)
+
+  mul_monotonic(n / a % b, b - 1, a)
+  division_is_unique(n, b * a, n / a / b, n / a % b * a + n % a)
+}
+
+// The position of a cell, in a grid of its first `axes` axes.
+pub spec fn position_of(lengths: [Size], index: [Int], axes: Int) -> Int {
+  if axes <= 0 or axes > min(lengths.size, index.size) { return 0 }
+  position_of(lengths, index, axes - 1) * lengths[axes - 1] + index[axes - 1]
+}
+
+// Every cell has a position.
+pub proof fn has_cell(grid: Grid, index: [Int]) {
+  spec axes = grid.lengths.size
+  spec position = position_of(grid.lengths, index, axes)
+
+  require index.size == axes, every axis in 0..axes { 0 <= index[axis] < grid.lengths[axis] }
+
+  claim 0 <= position < grid.cells(),
+    every axis in 0..axes { grid.coordinate(position, axis) == index[axis] }
+
+  position_is_inside(grid.lengths, index, axes)
+  has_coordinates(grid, index, position, axes)
+}
+
+proof fn position_is_inside(lengths: [Size], index: [Int], axes: Int) {
+  require index.size == lengths.size, 0 <= axes <= index.size
+  require every axis in 0..index.size { 0 <= index[axis] < lengths[axis] }
+  claim 0 <= position_of(lengths, index, axes) < volume(lengths, 0, axes)
+
+  if axes > 0 {
+    position_is_inside(lengths, index, axes - 1)
+    mul_monotonic(
+      position_of(lengths, index, axes - 1),
+      volume(lengths, 0, axes - 1) - 1,
+      lengths[axes - 1],
+    )
+  }
+}
+
+proof fn has_coordinates(grid: Grid, index: [Int], position: Int, axes: Int) {
+  require index.size == grid.lengths.size, 0 <= axes <= index.size
+  require every axis in 0..index.size { 0 <= index[axis] < grid.lengths[axis] }
+  require grid.steps_to(position, axes - 1) == position_of(grid.lengths, index, axes)
+  claim every axis in 0..axes { grid.coordinate(position, axis) == index[axis] }
+
+  if axes > 0 {
+    position_is_inside(grid.lengths, index, axes - 1)
+    index_splits(
+      position_of(grid.lengths, index, axes - 1),
+      index[axes - 1],
+      grid.lengths[axes - 1],
+    )
+    has_coordinates(grid, index, position, axes - 1)
+  }
+}
