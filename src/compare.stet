@@ -189,6 +189,7 @@ fn Pairing.scan_blocks(self, was: [u8], now: [u8], blocks: [Size]) -> Scan {
 }
 
 pub data Findings {
+  compared: Int = 0,  // how many values these findings are about
   differing: Int = 0,
   largest: Errors = Errors {},
   mismatches: Spread? = none,
@@ -250,13 +251,23 @@ spec fn earliest(a: Int?, b: Int?) -> Int? {
 spec fn moved(at: Int?, start: Int) -> Int? { start + (try at) }
 
 pub fn Pairing.compare(self) -> Findings {
+  claim if succeeds { result.compared == @grid.cells() }
+
   var found = @survey(
     Findings {},
     (edit total, chunk, edit _) => @compare_chunk(edit total, chunk),
     Findings.append,
   )
+  @check_whole(found)
   @sample_tiles(edit found)
   found
+}
+
+// It's proved that the chunks leave out no value, so this count also shows that none came twice.
+pub fn Pairing.check_whole(self, found: Findings) {
+  claim found.compared == @grid.cells()
+
+  if found.compared != @grid.size() { panic("each value is compared once") }
 }
 
 pub fn Pairing.compare_chunk(self, edit total: Findings, chunk: Chunk) {
@@ -266,6 +277,7 @@ pub fn Pairing.compare_chunk(self, edit total: Findings, chunk: Chunk) {
   spec pairs = @pairs(chunk.was, chunk.now)
   claim total.adds_mismatches(old total, pairs, chunk.start)
   claim total.adds_invalid(old total, pairs, chunk.start)
+  claim total.compared == old total.compared + chunk.count
 
   // No number that became invalid goes unreported.
   claim every at in 0..chunk.count {
@@ -281,6 +293,7 @@ pub fn Pairing.compare_chunk(self, edit total: Findings, chunk: Chunk) {
 
   prove pairs.size() == chunk.count
   proof invalid_is_mismatch(pairs)
+  total.compared += chunk.count
   scanned = @scan(chunk.was, chunk.now) else return
   proof counts_agree(scanned, pairs)
   total.add(@grid, chunk, scanned)
@@ -294,6 +307,12 @@ pub fn Pairing.compare_chunk(self, edit total: Findings, chunk: Chunk) {
 
 // Picks the samples that there would be if both files had the same order.
 pub fn Pairing.sample_tiles(self, edit found: Findings) {
+  claim identical(found, Findings {
+    ..old found,
+    samples: found.samples,
+    unsampled: found.unsampled,
+  })
+
   if found.unsampled.is_empty() { return }
   var all = Mask.none_of(@grid.size())
   for (start, mismatches) in replace(edit found.unsampled, []) { all.add_all(start, mismatches) }
@@ -440,6 +459,7 @@ spec fn was_handed_over(position: Int) -> Bool {
 pub fn Findings.add(edit self, grid: Grid, chunk: Chunk, found: Scan) {
   spec marked = found.mismatches
   spec invalid = found.became_invalid
+  claim @compared == old @compared
   claim @mismatch_count() == (old self).mismatch_count() + marked.among(0, chunk.count)
   claim @became_invalid == old @became_invalid + invalid.among(0, 64 * invalid.words.size)
   claim @mismatches?.first
@@ -484,6 +504,7 @@ pub fn Findings.append(edit self, take later: Findings) {
   // Nothing that either part found is lost.
   claim @mismatch_count() == (old self).mismatch_count() + (old later).mismatch_count()
   claim @became_invalid == old @became_invalid + (old later).became_invalid
+  claim @compared == old @compared + (old later).compared
   claim every grid: Grid {
     every position: Int {
       if (old self).covers(grid, position) or (old later).covers(grid, position) {
@@ -496,6 +517,7 @@ pub fn Findings.append(edit self, take later: Findings) {
   claim @mismatches?.first == earliest((old self).mismatches?.first, (old later).mismatches?.first)
   claim @first_invalid == earliest(old @first_invalid, (old later).first_invalid)
 
+  @compared += later.compared
   @differing += later.differing
   @largest = @largest.worst(later.largest)
   @became_invalid += later.became_invalid

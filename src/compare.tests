@@ -104,3 +104,8 @@ test "arrays of different shapes or sorts of number aren't paired" {
     Tolerance {},
   ) fails Incomparable.element
 }
+
+test "findings count every value, even where nothing changed" {
+  values = array([7, 9], List.filled(63, 1.0))
+  expect pairing_of(values, values, Tolerance {}, chunk_size: each(5, 100)).compare().compared == 63
+}

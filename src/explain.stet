@@ -13,6 +13,13 @@ type Family = one_number | two_numbers | shift | damage
 // Compares the arrays and explains the change. A large array's likely cause is tested in the same
 // pass, to save reading it twice. That hunch only counts if `explain` comes to the same guess.
 pub fn compare_and_explain(pairing: Pairing) -> (Findings, Outcome?) {
+  claim if succeeds { result.0.compared == pairing.grid.cells() }
+
+  // However an outcome was come by, it's about the whole of the change.
+  claim if succeeds and result.1 is some(outcome) {
+    result.0.mismatches is some(change) and outcome.is_founded(pairing.grid, change)
+  }
+
   (found, tested) = if hunch_for(pairing) is some(hunch) {
     compare_testing(pairing, hunch)
   } else {
@@ -35,11 +42,20 @@ fn hunch_for(pairing: Pairing) -> Explanation? {
 
 // Returns the first complete explanation, or else the best of those that help.
 fn explain(pairing: Pairing, found: Findings, tested: Outcome? = none) -> Outcome? {
+  proved require if tested is some(earlier) { earlier.left.compared == pairing.grid.cells() }
+  claim if succeeds and result is some(outcome) {
+    found.mismatches is some(change) and outcome.is_founded(pairing.grid, change)
+  }
+
   change = try found.mismatches
   samples = read_samples(pairing, found)
   var best: Outcome? = none, tried = List<Explanation>()
   for family in Family.all {
+    invariant if best is some(outcome) { outcome.is_founded(pairing.grid, change) }
+
     for guess in guesses(family, pairing, change, samples) {
+      invariant if best is some(outcome) { outcome.is_founded(pairing.grid, change) }
+
       if tried.has(guess) { continue }
       tried.push(guess)
       rival = Rival.of(best?.left else found)

@@ -80,6 +80,11 @@ pub type Outcome { pub readonly explanation: Explanation, pub readonly left: Fin
 
 pub fn Outcome.is_complete(self) -> Bool { @left.mismatches is none }
 
+// Whether it was applied to every value, or else is damage that has all of the change inside it.
+pub spec fn Outcome.is_founded(self, grid: Grid, change: Spread) -> Bool {
+  @left.compared == grid.cells() or undoes_all(@explanation, grid, change)
+}
+
 // What the best explanation so far leaves, or the whole change if there's none yet.
 pub data Rival { mismatches: Int, largest_error: F64 }
 
@@ -103,6 +108,11 @@ pub fn test_explanation(
   explanation: Explanation,
   rival: Rival,
 ) -> Outcome? {
+  claim before add_applying(_, _, applied, _, _) { identical(applied, explanation) }
+  claim if succeeds and result is some(outcome) {
+    identical(outcome.explanation, explanation) and outcome.is_founded(pairing.grid, change)
+  }
+
   if is_all_undone(explanation, change) { return Outcome { explanation, left: Findings {} } }
   known_left = if explanation is :boundary(width) { count_inside(change, width) } else { 0 }
   left = pairing.survey(Findings {}, (edit found, chunk, edit scratch) => {
@@ -114,6 +124,7 @@ pub fn test_explanation(
     return none
   }
 
+  pairing.check_whole(left)
   Outcome { explanation, left }.against(rival)
 }
 
@@ -123,9 +134,21 @@ pub fn Outcome.against(self, rival: Rival) -> Outcome? {
 }
 
 // `left` is what the hunch leaves, or none once that has been given up.
-data Trial { found: Findings = Findings {}, left: Findings? = Findings {} }
+type Trial { found: Findings = Findings {}, left: Findings? = Findings {} }
+  // A hunch that's still standing has been applied to all that has been compared.
+  claim if @left is some(left) { left.compared == @found.compared }
 
 fn Trial.append(edit self, take later: Trial) {
+  // If either part gave the hunch up, it stays given up. Otherwise nothing that it left is lost.
+  claim (@left is none) == (old @left is none or (old later).left is none)
+  claim if @left is some(all) and old @left is some(first) and (old later).left is some(second) {
+    all.mismatch_count() == first.mismatch_count() + second.mismatch_count()
+      and (all.mismatches is none) == (first.mismatches is none and second.mismatches is none)
+  }
+
+  claim @found.mismatch_count()
+    == (old @found).mismatch_count() + (old later).found.mismatch_count()
+
   Trial { found, left } = take later
   @found.append(found)
   more = left else {
@@ -139,15 +162,24 @@ fn Trial.append(edit self, take later: Trial) {
 // Compares the arrays, and tests a hunch on each chunk while that's in the cache. The outcome is
 // none if the hunch did too badly to go on with.
 pub fn compare_testing(pairing: Pairing, hunch: Explanation) -> (Findings, Outcome?) {
-  var trial = pairing.survey(Trial {}, (edit so_far, chunk, edit scratch) => {
+  claim before add_applying(_, _, applied, _, _) { identical(applied, hunch) }
+  claim if succeeds { result.0.compared == pairing.grid.cells() }
+  claim if succeeds and result.1 is some(outcome) {
+    identical(outcome.explanation, hunch) and outcome.left.compared == pairing.grid.cells()
+  }
+
+  trial = pairing.survey(Trial {}, (edit so_far, chunk, edit scratch) => {
     pairing.compare_chunk(edit so_far.found, chunk)
     edit left = so_far.left else return
     add_applying(edit left, pairing, hunch, chunk, edit scratch)
     if left.mismatch_count() > so_far.found.mismatch_count() / 2 { so_far.left = none }
   }, Trial.append)
 
-  pairing.sample_tiles(edit trial.found)
-  (trial.found, trial.left.map(left => Outcome { explanation: hunch, left }))
+  Trial { found: compared, left: tested } = take trial
+  var found = compared
+  pairing.check_whole(found)
+  pairing.sample_tiles(edit found)
+  (found, tested.map(left => Outcome { explanation: hunch, left }))
 }
 
 fn add_applying(
@@ -157,6 +189,8 @@ fn add_applying(
   chunk: Chunk,
   edit scratch: List<u8>,
 ) {
+  claim left.compared == old left.compared + chunk.count
+
   // No mismatch is left just when there was none before, and the explanation leaves none here.
   claim if succeeds {
     (left.mismatches is none)
@@ -164,6 +198,7 @@ fn add_applying(
         and every at in 0..chunk.count { not leaves(explanation, pairing, chunk, scratch, at) })
   }
 
+  left.compared += chunk.count
   scanned = scan_applying(pairing, explanation, chunk, edit scratch) else return
   left.add(pairing.grid, chunk, scanned)
 }

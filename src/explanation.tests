@@ -110,6 +110,30 @@ test "a factor leaves missing values as they are" {
   expect not explains(2.0, [1.0, -9999.0], [2.0, -19_998.0], Tolerance { missing: -9999.0 })
 }
 
+test "a hunch isn't complete if one value resists it, in whichever part or tile that is" {
+  was = List.filled_by(48, at => F64(at + 1))
+  (is_fortran_order, cores) = (each(false, true), each(1, 4))
+  for odd_one in 0..was.size {
+    // A chunk that didn't change makes its part give the hunch up, if it comes early in the part.
+    for is_chunk_unchanged in [false, true] {
+      var now = was.map(value => 2.0 * value)
+      now[odd_one] = F64.nan()
+      if is_chunk_unchanged {
+        for at in odd_one / 4 * 4..odd_one / 4 * 4 + 4 { now[at] = was[at] }
+      }
+
+      in_file = if is_fortran_order { in_fortran_order(now, [6, 8]) } else { now }
+      now_file = npy_file("<f8", [6, 8], fixtures.encode(:float64, in_file), is_fortran_order)
+      pairing = pairing_of(array([6, 8], was), now_file, Tolerance {}, chunk_size: 4, cores: cores)
+      (found, tested) = compare_testing(pairing, :rescaled(Rescale { factor: 2.0 }))
+      expect found == pairing.compare()
+      if tested is some(outcome) {
+        expect outcome.left.mismatch_count() == if is_chunk_unchanged { 4 } else { 1 }
+      }
+    }
+  }
+}
+
 test "a tiny factor doesn't explain tiny garbage" {
   expect not explains(1e-9, [100.0, 200.0], [7e-5, -3e-4], Tolerance { absolute: 0.01 })
 }

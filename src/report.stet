@@ -69,6 +69,12 @@ pub fn compared(pairing: Pairing, found: Findings, outcome: Outcome?) -> Entry {
 }
 
 fn explanation_lines(pairing: Pairing, best: Outcome?) -> List<(Text, Text)> {
+  // It's called complete just when it leaves no mismatch.
+  claim if succeeds {
+    result[0].1.starts_with("completely")
+      == (best is some(outcome) and outcome.left.mismatches is none)
+  }
+
   outcome = best else return [("explained", "no")]
   description = explanation_text(pairing.grid, outcome.explanation)
   if outcome.is_complete() { return [("explained", "completely: {description}")] }
