@@ -3,7 +3,9 @@
 part proofs/explanation
 
 import ./compare { Chunk, Findings, Pairing }
-import ./grid { Grid, Region, stays_in_row }
+import ./grid {
+  Grid, Region, moves_along, orders_by_coordinate, stays_in_row, volume, volume_is_zero,
+}
 import ./model { Pairs }
 import ./sample { telling_ratio }
 import ./scan { Rescale, Scan, scan, scan_rescaled }
@@ -365,30 +367,65 @@ fn copy_region(
 // In the file, a shift rotates each block of `period` values by `turn` places.
 pub data Rotation { period: Size, turn: Size }
 
+// As in `numpy.roll`, a value comes from `distance` cells down one axis, and moves on no other.
+spec fn Shift.moves(self, grid: Grid, source: Int, position: Int) -> Bool {
+  every axis, length in grid.lengths {
+    at = grid.coordinate(position, axis)
+    grid.coordinate(source, axis)
+      == if axis == @axis { (at - @distance).floor_mod(max(length, 1)) } else { at }
+  }
+}
+
 pub fn Shift.rotation(self, grid: Grid) -> Rotation {
+  claim every position in 0..grid.cells() { @moves(grid, result.origin(position), position) }
+
   (length, stride) = (grid.lengths[@axis], grid.stride(@axis))
-  Rotation { period: length * stride, turn: @distance.floor_mod(length) * stride }
+  rotation = Rotation { period: length * stride, turn: @distance.floor_mod(length) * stride }
+  prove every position in 0..grid.cells() { @moves(grid, rotation.origin(position), position) } by {
+    rotation_is_a_roll(grid, self, rotation, position)
+  }
+
+  rotation
+}
+
+spec fn Rotation.origin(self, position: Int) -> Int {
+  position - @turn + if position % max(@period, 1) < @turn { @period } else { 0 }
 }
 
 // Where the value at `position` came from.
 pub fn Rotation.source(self, position: Size) -> Size {
+  claim result == @origin(position)
+
   if position % @period >= @turn { position - @turn } else { position + @period - @turn }
+}
+
+// Where the value at `at` came from, and how many came with it. They're all inside `start..end` or
+// all outside it, and go no further than `end`.
+fn Rotation.next_run(self, at: Size, start: Size, end: Size) -> (Size, Size) {
+  require start <= at < end, @turn < @period
+
+  claim 0 < result.1 <= end - at
+  claim every j in 0..result.1 { @origin(at + j) == result.0 + j }
+
+  source = @source(at)
+  var run = min(@period - max(at % @period, source % @period), end - at)
+  if source < end {
+    run = min(run, (if source < start { start } else { end }) - source)
+  }
+
+  prove every j in 0..run { @origin(at + j) == source + j } by { stays_in_run(self, at, j) }
+  (source, run)
 }
 
 // Fills `shifted` with the old values that the shift moves into the chunk. Most of them usually
 // come from the chunk itself, so only the others are read.
 fn read_shifted(pairing: Pairing, shift: Shift, chunk: Chunk, edit shifted: [u8]) {
   rotation = shift.rotation(pairing.grid)
-  (period, width) = (rotation.period, pairing.was.header.element.width)
+  width = pairing.was.header.element.width
   (start, end) = (chunk.start, chunk.start + chunk.count)
   var at = start
   while at < end {
-    source = rotation.source(at)
-    var run = min(period - max(at % period, source % period), end - at)
-    if source < end {
-      run = min(run, (if source < start { start } else { end }) - source)
-    }
-
+    (source, run) = rotation.next_run(at, start, end)
     edit target = shifted[(at - start) * width..][..run * width]
     if start <= source < end {
       target.copy_from(chunk.was[(source - start) * width..][..run * width])

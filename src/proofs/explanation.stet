@@ -69,3 +69,45 @@ proof fn interior_is_deeper(grid: Grid, width: Int, position: Int, axes: Int) {
 
   if axes > 0 { interior_is_deeper(grid, width, position, axes - 1) }
 }
+
+proof fn wraps_once(at: Int, distance: Int, length: Int) {
+  require 0 <= at < length
+
+  spec turn = distance.floor_mod(length)
+  claim (at - distance).floor_mod(length) == if at >= turn { at - turn } else { at - turn + length }
+}
+
+proof fn stays_in_run(rotation: Rotation, at: Size, ahead: Int) {
+  spec (period, turn) = (rotation.period, rotation.turn)
+
+  require turn < period, ahead >= 0
+
+  spec source = if at % period >= turn { at - turn } else { at + period - turn }
+  claim if max(at % period, source % period) + ahead < period {
+    ((at + ahead) % period >= turn) == (at % period >= turn)
+  }
+
+  division_is_unique(source, period, at / period, source - at / period * period)
+  if at % period + ahead < period {
+    division_is_unique(at + ahead, period, at / period, at % period + ahead)
+  }
+}
+
+proof fn rotation_is_a_roll(grid: Grid, shift: Shift, rotation: Rotation, position: Int) {
+  require shift.axis < grid.lengths.size, 0 <= position < grid.cells(), grid.lengths[shift.axis] > 0
+
+  spec (length, stride) =
+    (grid.lengths[shift.axis], volume(grid.lengths, shift.axis + 1, grid.lengths.size))
+  spec turn = shift.distance.floor_mod(length)
+
+  require rotation.period == length * stride, rotation.turn == turn * stride
+
+  claim shift.moves(grid, rotation.origin(position), position)
+
+  spec at = grid.coordinate(position, shift.axis)
+  spec distance = if at >= turn { -turn } else { length - turn }
+  orders_by_coordinate(grid, position, shift.axis, turn)
+  prove rotation.origin(position) == position + distance * stride
+  moves_along(grid, position, shift.axis, distance)
+  wraps_once(at, shift.distance, length)
+}

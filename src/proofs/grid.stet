@@ -165,3 +165,77 @@ proof fn has_coordinates(grid: Grid, index: [Int], position: Int, axes: Int) {
     has_coordinates(grid, index, position, axes - 1)
   }
 }
+
+// Moving by whole strides of an axis changes no coordinate after it.
+proof fn moves_by_strides(grid: Grid, position: Int, moved: Int, axis: Int, strides: Int) {
+  spec axes = grid.lengths.size
+
+  require 0 <= axis < axes, grid.cells() > 0, position >= 0, moved >= 0
+  require moved == position + strides * volume(grid.lengths, axis + 1, axes)
+  decreases axes - axis
+
+  claim grid.steps_to(moved, axis) == grid.steps_to(position, axis) + strides
+  claim every later in axis + 1..axes {
+    grid.coordinate(moved, later) == grid.coordinate(position, later)
+  }
+
+  volume_is_zero(grid.lengths, 0, axes)
+  if axis + 1 < axes {
+    spec (length, steps) = (grid.lengths[axis + 1], grid.steps_to(position, axis + 1))
+    volume_from_front(grid.lengths, axis + 1, axes)
+    moves_by_strides(grid, position, moved, axis + 1, strides * length)
+    division_is_unique(
+      grid.steps_to(moved, axis + 1),
+      length,
+      steps / length + strides,
+      steps % length,
+    )
+  }
+}
+
+// A move that stays on its axis changes no other coordinate.
+pub proof fn moves_along(grid: Grid, position: Int, axis: Int, distance: Int) {
+  spec axes = grid.lengths.size
+  spec stride = volume(grid.lengths, axis + 1, axes)
+  spec moved = position + distance * stride
+
+  require 0 <= axis < axes, 0 <= position < grid.cells()
+  require 0 <= grid.coordinate(position, axis) + distance < grid.lengths[axis]
+
+  claim every each in 0..axes {
+    grid.coordinate(moved, each)
+      == grid.coordinate(position, each) + if each == axis { distance } else { 0 }
+  }
+
+  spec (length, steps) = (grid.lengths[axis], grid.steps_to(position, axis))
+  steps_are_strides(grid, position, axis)
+  mul_nonnegative(steps / length, length)
+  mul_nonnegative(steps + distance, stride)
+  moves_by_strides(grid, position, moved, axis, distance)
+  division_is_unique(steps + distance, length, steps / length, steps % length + distance)
+  agree_up_to(grid, position, moved, axis - 1)
+}
+
+// Within one turn of an axis, positions are in the order of their coordinates on it.
+pub proof fn orders_by_coordinate(grid: Grid, position: Int, axis: Int, limit: Int) {
+  spec stride = volume(grid.lengths, axis + 1, grid.lengths.size)
+
+  require 0 <= axis < grid.lengths.size, 0 <= position < grid.cells()
+
+  claim grid.lengths[axis] * stride > 0
+  claim (position % (grid.lengths[axis] * stride) < limit * stride)
+    == (grid.coordinate(position, axis) < limit)
+
+  spec (length, at) = (grid.lengths[axis], grid.coordinate(position, axis))
+  volume_is_zero(grid.lengths, 0, grid.lengths.size)
+  steps_are_strides(grid, position, axis)
+  mul_monotonic(at, length - 1, stride)
+  division_is_unique(
+    position,
+    length * stride,
+    position / stride / length,
+    at * stride + position % stride,
+  )
+  index_splits(at, position % stride, stride)
+  quotient_bound(at * stride + position % stride, stride, limit)
+}
