@@ -5,15 +5,18 @@ import cli
 import cores
 import io
 import system
-import ./compare { Incomparable, Sizes, pair }
+import ./compare { Incomparable, Pairing, Sizes, pair }
 import ./explain { compare_and_explain }
 import ./report { Entry }
 import ./runs { Run }
-import ./schedule { plan }
+import ./schedule { Batch, plan }
 import ./settings { Policy, Settings, parse_rules }
 import ./stored { Stored }
 import ./tolerance { Bound, Tolerance }
 import ./verdict { Verdict, exit_code_for }
+
+// The user's files are only read.
+claim never uses files except [files.read]
 
 // Compares two simulation runs value by value.
 data Options {
@@ -57,9 +60,30 @@ fn compare_arrays(
   tolerance: Tolerance,
   core_count: Size,
 ) -> Entry {
+  claim if succeeds and result.verdict.passes() {
+    any compare_paired returned entry { entry.verdict.passes() }
+  }
+
   (was_header, now_header) = (was.header, now.header)
   pairing = pair(was, now, tolerance, Sizes { cores: core_count }) catch Incomparable(reason) {
     return report.incomparable(reason, was_header, now_header)
+  }
+
+  compare_paired(pairing)
+}
+
+fn compare_paired(pairing: Pairing) -> Entry {
+  // An array only passes if all of it was compared, and no mismatch was found.
+  claim if succeeds and result.verdict.passes() {
+    any compare_and_explain returned both {
+      both.0.mismatches is none and both.0.compared == pairing.grid.cells()
+    }
+  }
+
+  // And only if neither file had changed by the time that its last value was read.
+  claim if succeeds { was_checked(pairing.was) and was_checked(pairing.now) }
+  claim before Stored.check_unchanged(_) {
+    compare_and_explain returned _ and report.compared returned _
   }
 
   (found, outcome) = compare_and_explain(pairing)
@@ -69,16 +93,31 @@ fn compare_arrays(
   entry
 }
 
+spec fn was_checked(array: Stored) -> Bool {
+  any Stored.check_unchanged(checked) returned _ { identical(checked, array) }
+}
+
 // A file that can't be read doesn't stop the others from being compared.
 fn not_compared(reason: Str) -> Entry { Entry { verdict: :not_compared, summary: reason } }
 
+spec fn arrays_passed() -> Bool {
+  any compare_arrays returned entry { entry.verdict.passes() }
+}
+
 fn compare_files(was: Path, now: Path, tolerance: Tolerance) -> Entry {
+  claim if result.verdict.passes() { arrays_passed() }
+
   compare_arrays(stored.open(was), stored.open(now), tolerance, cores.count()) catch e {
     not_compared("{e}")
   }
 }
 
 fn compare_named(was: Run, now: Run, name: Str, policy: Policy, core_count: Size) -> Entry {
+  // An array that's absent or can't be read never passes.
+  claim if result.verdict.passes() {
+    was.arrays.has(name) and now.arrays.has(name) and arrays_passed()
+  }
+
   if not now.arrays.has(name) {
     return Entry { verdict: :changed, summary: "it's only in the old run" }
   }
@@ -99,13 +138,33 @@ fn Result.of(number: Size, name: Str, entry: Entry) -> Result {
   Result { number, verdict: entry.verdict, text: entry.text(name) }
 }
 
-fn compare_runs(was: Run, now: Run, policy: Policy) -> List<Verdict> {
+// The names of the arrays that are in either run, in order.
+fn names_in(was: Run, now: Run) -> List<Text> {
+  claim every name, _ in was.arrays { result.has(name) }
+  claim every name, _ in now.arrays { result.has(name) }
+
   var names = was.arrays.keys()
   for name, _ in now.arrays {
     if not was.arrays.has(name) { names.push(name) }
   }
 
   names.sort()
+  names
+}
+
+spec fn has_passed(name: Str) -> Bool {
+  any compare_named(_, _, named, _, _) returned entry { named == name and entry.verdict.passes() }
+}
+
+fn compare_runs(was: Run, now: Run, policy: Policy) -> List<Verdict> {
+  // All of the verdicts pass only if there are arrays, and each name in either run has passed.
+  claim if succeeds and every verdict in result { verdict.passes() } {
+    result.size > 0
+      and (every name, _ in was.arrays { has_passed(name) })
+      and every name, _ in now.arrays { has_passed(name) }
+  }
+
+  names = names_in(was, now)
   if names.is_empty() { fail Refusal.no_arrays }
   for rule in policy.unused_rules(names) {
     io.print_error(
@@ -115,31 +174,58 @@ fn compare_runs(was: Run, now: Run, policy: Policy) -> List<Verdict> {
 
   // Results are printed a batch at a time, since a large run takes a while.
   sizes: List<Size> = names.map(name => min(was.size_of(name), now.size_of(name)))
-  var verdicts = List<Verdict>()
+  var verdicts = List.filled(names.size, Verdict.not_compared), printed = 0
   for batch in plan(sizes, cores.count()) {
-    var results = batch.shared.map(
-      at => Result.of(at, names[at], compare_named(was, now, names[at], policy, cores.count()))
-    )
-    results.append(
-      cores.map(
-        batch.alone,
-        at => Result.of(at, names[at], compare_named(was, now, names[at], policy, 1)),
-      )
-    )
+    invariant verdicts.size == names.size
+    invariant every at, verdict in verdicts { not verdict.passes() or has_passed(names[at]) }
 
-    results.sort_by_int(result => result.number)
+    results = compare_batch(was, now, names, policy, batch)
     for result in results {
+      invariant verdicts.size == names.size
+      invariant every at, verdict in verdicts { not verdict.passes() or has_passed(names[at]) }
+
       Console.print(result.text)
-      verdicts.push(result.verdict)
+      verdicts[result.number] = result.verdict
     }
+
+    printed += results.size
   }
 
-  // An array that was left out mustn't count as one that passed.
-  if verdicts.size != names.size { panic("the plan has every array") }
+  if printed != names.size { panic("the plan has every array once") }
   verdicts
 }
 
+// The results are in the order of their names.
+fn compare_batch(was: Run, now: Run, names: [Text], policy: Policy, batch: Batch) -> List<Result> {
+  claim every each in result {
+    each.number < names.size and (not each.verdict.passes() or has_passed(names[each.number]))
+  }
+
+  var results = batch.shared.map(
+    at => Result.of(at, names[at], compare_named(was, now, names[at], policy, cores.count()))
+  )
+  results.append(
+    cores.map(
+      batch.alone,
+      at => Result.of(at, names[at], compare_named(was, now, names[at], policy, 1)),
+    )
+  )
+
+  results.sort_by_int(result => result.number)
+  results
+}
+
+// Whether the two files passed, or all the arrays of the two folders did.
+spec fn all_passed() -> Bool {
+  (any compare_files returned entry { entry.verdict.passes() })
+    or any compare_runs returned verdicts {
+      every verdict in verdicts { verdict.passes() }
+    }
+}
+
 fn run(options: Options) -> u8 {
+  claim if succeeds and result == 0 { all_passed() }
+
   (was_path, now_path) = (options.was.path(), options.now.path())
   policy = read_policy(options)
   is_folder = runs.is_folder(was_path)
@@ -158,6 +244,8 @@ fn run(options: Options) -> u8 {
 }
 
 fn main() -> u8 {
+  claim if result == 0 { run returned 0 or cli.report called }
+
   options = cli.read<Options>("rundiff") catch e { return cli.report(e) }
   run(options) catch e { io.report(2, "rundiff: {system.unquoted_line("{e}")}") }
 }

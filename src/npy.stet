@@ -1,5 +1,6 @@
 // The header of a NumPy .npy file, in versions 1 to 3 of the format.
 import scan { Scanner }
+import ./grid { volume, volume_is_zero }
 
 pub type Class = float | signed | unsigned
 
@@ -74,11 +75,18 @@ pub fn parse_header(bytes: [u8]) -> Header {
   }
 }
 
+pub spec fn Header.value_bytes(self) -> Int { @element.width * volume(@shape, 0, @shape.size) }
+
 // Fails unless the bytes after the header are exactly its values. So a shape that has passed can't
 // overflow a count, and a second array that was appended to the file can't go unnoticed.
 pub fn Header.check_size(self, data_bytes: Int) {
+  claim if succeeds { data_bytes == @value_bytes() }
+
+  proof volume_is_zero(@shape, 0, @shape.size)
   var needed = if @shape.has(0) { 0 } else { Int(@element.width) }
-  for length in @shape {
+  for done, length in @shape {
+    invariant needed == if @shape.has(0) { 0 } else { @element.width * volume(@shape, 0, done) }
+
     needed = needed.checked_mul(length) else fail Problem.cut_short
   }
 

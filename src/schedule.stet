@@ -14,9 +14,23 @@ const min_shared_bytes = 1 << 22
 // `shared` gets all the cores in turn. Then each core takes the next of `alone` whenever it's free.
 pub data Batch { shared: List<Size>, alone: List<Size> }
 
+pub spec fn Batch.has(self, number: Int) -> Bool {
+  any each in @shared + @alone { each == number }
+}
+
 pub fn plan(file_sizes: [Size], cores: Int) -> List<Batch> {
+  // No array is left out.
+  claim every number in 0..file_sizes.size {
+    any batch in result { batch.has(number) }
+  }
+
   var batches = List<Batch>(), start: Size = 0, bytes = 0
   for number, size in file_sizes {
+    invariant start <= number, start == number or number < file_sizes.size
+    invariant every earlier in 0..start {
+      any batch in batches { batch.has(earlier) }
+    }
+
     bytes += size + bytes_to_open
     if bytes >= bytes_per_batch or number + 1 == file_sizes.size {
       batches.push(plan_batch(file_sizes, start, number + 1, cores))
@@ -30,8 +44,12 @@ pub fn plan(file_sizes: [Size], cores: Int) -> List<Batch> {
 // The largest arrays go first. One is left to a single core if the smaller ones can keep the other
 // cores busy meanwhile.
 fn plan_batch(file_sizes: [Size], start: Size, end: Size, cores: Int) -> Batch {
+  claim every number in start..end { result.has(number) }
+
   var numbers = List.filled_by(end - start, i => Size(start + i))
+  prove every number in start..end { numbers[number - start] == number }
   numbers.sort_by_int(number => -file_sizes[number])
+  prove every number in start..end { numbers.has(Size(number)) }
   var shared = numbers.size, smaller_bytes = 0
   for number in reverse numbers {
     size = file_sizes[number]

@@ -15,6 +15,8 @@ pub type Stored {
   data_start: Size,
   held: List<u8>? = none,  // all of the values, as they're stored
 }
+  // A file that's cut short, or has more after its values, is never taken for an array.
+  claim @opened_as.size == @data_start + @header.value_bytes()
 
 pub data Unreadable { file: Text, problem: npy.Problem }
 
@@ -61,6 +63,10 @@ pub fn Stored.data_size(self) -> Size { @opened_as.size - @data_start }
 
 // A simulation may still be writing its output.
 pub fn Stored.check_unchanged(self) {
+  claim if succeeds {
+    any io.File.stat(file) returned stat { identical(file, @file) and stat == @opened_as }
+  }
+
   if @file.stat() != @opened_as { fail @file.error(:changed) }
 }
 
@@ -81,6 +87,11 @@ pub fn common_kind(a: Element, b: Element) -> Kind? {
 
 // Fills `into` with the values from position `start`, as they're stored.
 pub fn Stored.read_into(self, start: Size, edit into: [u8]) {
+  // A short read is never taken for a whole one.
+  claim if succeeds {
+    every Disk.read_at returned read { read is :ok(size) and size >= into.size }
+  }
+
   width = @header.element.width
   if @held is some(all) {
     into.copy_from(all[start * width..][..into.size])

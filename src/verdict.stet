@@ -8,6 +8,8 @@ pub table Verdict  | label: Str         | exit_code: u8 {
   not_compared     | "NOT COMPARED"     | 2
 }
 
+pub spec fn Verdict.passes(self) -> Bool { self is :unchanged | :within_tolerance }
+
 pub fn verdict_for(found: Findings) -> Verdict {
   claim (result.exit_code == 0) == (found.mismatches is none)
 
@@ -16,7 +18,7 @@ pub fn verdict_for(found: Findings) -> Verdict {
 }
 
 pub fn exit_code_for(verdicts: [Verdict]) -> u8 {
-  claim (result == 0) == every verdict in verdicts { verdict is :unchanged | :within_tolerance }
+  claim (result == 0) == every verdict in verdicts { verdict.passes() }
 
   if verdicts.has(:not_compared) { 2 } else if verdicts.has(:changed) { 1 } else { 0 }
 }
