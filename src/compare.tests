@@ -1,3 +1,4 @@
+import io
 import sim
 import system { FakeDisk }
 import ./fixtures { array, descr_of, encode, in_fortran_order, npy_file, pairing_of }
@@ -49,6 +50,91 @@ test "a few changes among narrow integers are the plain version's" (_seed: u64) 
   expect found.samples.map(at => Int(at)) == expected.mismatches
   expect found.became_invalid == expected.became_invalid.size
   expect found.first_invalid == expected.became_invalid.first()
+}
+
+fn file_of(
+  kind: Kind,
+  shape: [Int],
+  values: [u64],
+  is_big_endian: Bool,
+  is_fortran_order: Bool,
+) -> List<u8> {
+  in_file = if is_fortran_order { in_fortran_order(values, shape) } else { values }
+  var bytes = plain.bytes_of(kind, in_file)
+  if is_big_endian {
+    bytes = bytes.chunks(kind.width).list().flat_map(value => value.reversed())
+  }
+
+  npy_file("{if is_big_endian { ">" } else { "<" }}f{kind.width}", shape, bytes, is_fortran_order)
+}
+
+// A float32's bits as a float64's. A rounded marker is still the marker.
+fn widened(bits: u64, missing: F64) -> u64 {
+  value = plain.value_of(:float32, bits)
+  if value.is_finite() and value == F64(F32(missing)) { missing.bits() } else { value.bits() }
+}
+
+test "floats of any two widths, byte orders and storage orders give the plain version's findings" (
+  _seed: u64,
+) {
+  shape = [1 + Sim.below(4), 1 + Sim.below(5), 1 + Sim.below(20)]
+  tolerance = plain.any_tolerance()
+  before = List.filled_by(shape[0] * shape[1] * shape[2], _ => plain.any_value(:float32))
+  after = plain.any_change(:float32, before, sim.one_of([1, 10, 200]))
+  (was, now) = (
+    before.map(bits => widened(bits, tolerance.missing)),
+    after.map(bits => widened(bits, tolerance.missing)),
+  )
+  (is_old_single, is_new_single) = sim.one_of([(true, false), (false, true), (false, false)])
+  is_old_fortran = Sim.below(2) == 0
+  found = pairing_of(
+    if is_old_single {
+      file_of(:float32, shape, before, Sim.below(2) == 0, is_old_fortran)
+    } else {
+      file_of(:float64, shape, was, Sim.below(2) == 0, is_old_fortran)
+    },
+    if is_new_single {
+      file_of(:float32, shape, after, Sim.below(2) == 0, Sim.below(2) == 0)
+    } else {
+      file_of(:float64, shape, now, Sim.below(2) == 0, Sim.below(2) == 0)
+    },
+    tolerance,
+    chunk_size: sim.one_of([13, 64, 150]),
+    cores: sim.one_of([1, 4]),
+  ).compare()
+
+  // "First" is in the order of the old file.
+  expected = if is_old_fortran {
+    plain.compare(:float64, in_fortran_order(was, shape), in_fortran_order(now, shape), tolerance)
+  } else {
+    plain.compare(:float64, was, now, tolerance)
+  }
+
+  expect (found.differing, found.largest) == (expected.differing, expected.largest)
+  expect found.mismatch_count() == expected.mismatches.size
+  expect found.mismatches?.first == expected.mismatches.first()
+  expect found.became_invalid == expected.became_invalid.size
+  expect found.first_invalid == expected.became_invalid.first()
+}
+
+test "the first position is found when a later tile has it" {
+  // A tile has parts of several rows, so the first tile has the later of these two.
+  now = List.filled_by(144, at => if at is 11 | 12 { F64.nan() } else { 1.0 })
+  by_columns = npy_file("<f8", [12, 12], encode(:float64, in_fortran_order(now, [12, 12])), true)
+  pairing =
+    pairing_of(array([12, 12], List.filled(144, 1.0)), by_columns, Tolerance {}, 6, each(1, 4))
+  simulate(only: [], () => {
+    found = pairing.compare()
+    expect (found.mismatch_count(), found.mismatches?.first, found.first_invalid) == (2, 11, 11)
+  })
+}
+
+test "a read that falls short anywhere fails the comparison" {
+  values = array([40], List.filled(40, 1.0))
+  pairing = pairing_of(values, values, Tolerance {}, chunk_size: 10, cores: each(1, 4))
+  path: Path = if each(true, false) { "was.npy" } else { "now.npy" }
+  io.open_to_write(path).resize(values.size - 8 * each(1, 15, 40))
+  expect pairing.compare() fails io.Error { reason: :changed, .. }
 }
 
 test "the first position doesn't depend on which core finishes first" {

@@ -1,4 +1,5 @@
 // These tests run the real main on a simulated machine.
+import sim
 import server/scenarios { CommandResult, run_command }
 import ./fixtures { array, encode, npy_file }
 
@@ -136,6 +137,69 @@ test "folders are matched by name, and one bad file doesn't hide the rest" with 
     expect run_command("old new").exit_code == 1
     expect run_command("old/air new/air").exit_code == 0
     expect run_command("old/air/t.npy new/same.npy") == printed(0, "t: identical, float64 (1)")
+  })
+}
+
+// What may be wrong with one run's file for an array.
+type FileState = whole | absent | cut_short | denied | with_nan
+
+fn put_array(path: Str, state: FileState) {
+  contents = array([2], [1.0, if state is :with_nan { F64.nan() } else { 2.0 }])
+  match state {
+    :absent => {}
+    :cut_short => scenarios.write_file(path, contents[..contents.size - 8])
+    :whole | :denied | :with_nan => scenarios.write_file(path, contents)
+  }
+
+  if state is :denied {
+    scenarios.main_host().edit_disk(disk => disk.denied.push(path))
+  }
+}
+
+test "a folder passes just when an array is whole and the same in both runs, wherever it comes"
+    with scenarios {
+  (was, now, name) = (each(FileState.all), each(FileState.all), each("a", "m/deep", "z"))
+  one = array([1], [1.0])
+  with_files(
+    [("old/k.npy", one), ("new/k.npy", one), ("old/n.npy", one), ("new/n.npy", one)],
+    () => {
+      put_array("old/{name}.npy", was)
+      put_array("new/{name}.npy", now)
+      expected = match (was, now) {
+        (:whole, :whole) | (:with_nan, :with_nan) | (:absent, :absent) => 0
+        (:denied, _) | (_, :denied) => 2  // This disk won't even list the file.
+        (:absent, _) | (_, :absent) => 1
+        (:cut_short, _) | (_, :cut_short) => 2
+        (:whole, :with_nan) | (:with_nan, :whole) => 1
+      }
+
+      expect run_command("old new --abs 1e308").exit_code == expected
+    },
+  )
+}
+
+test "a file that's written while it's compared isn't compared" with scenarios {
+  (one, other) = (array([2], [1.0, 2.0]), array([2], [1.0, F64.nan()]))
+  (path, command) = (each("old/a.npy", "new/a.npy"), each("old new", "old/a.npy new/a.npy"))
+  with_files([("old/a.npy", one), ("new/a.npy", one)], () => {
+    var codes = List<Int>(), operation = 1
+    loop {
+      scenarios.write_file(path, one)
+      (result, written) = sim.pause_at_file_operation(
+        operation,
+        1m,
+        () => run_command(command),
+        _ => scenarios.write_file(path, other),
+      )
+
+      codes.push(result.exit_code)
+      if written is none { break }
+      operation += 1
+    }
+
+    // The write came before the file was opened, while it was open, or after its last check.
+    codes.dedup()
+    expect codes == [1, 2, 0]
   })
 }
 
