@@ -158,3 +158,13 @@ test "a large array's factor or shift is tested as it's compared, and a wrong hu
   expect compare_testing(pairing, cause).1?.is_complete() == true
   expect compare_testing(pairing, :rescaled(Rescale { offset: 1.0 })) == (pairing.compare(), none)
 }
+
+test "a hunch's outcome doesn't stand in for another guess's" {
+  now = array(shape, rescaled(1000.0, 0.0))
+  pairing = pairing_of(array(shape, field()), now, Tolerance { relative: 0.01 })
+
+  // This hunch is complete too, but it isn't the closest fit.
+  (found, tested) = compare_testing(pairing, :rescaled(Rescale { factor: 1001.0 }))
+  expect tested?.is_complete() == true
+  expect explain(pairing, found, tested)?.explanation == :rescaled(Rescale { factor: 1000.0 })
+}
