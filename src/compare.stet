@@ -4,7 +4,7 @@ part proofs/compare
 import cores
 import io
 import random
-import ./grid { Grid, Region }
+import ./grid { Grid, Region, volume }
 import ./mask { Mask }
 import ./model { Pairs }
 import ./numbers { Errors, Kind, Number }
@@ -43,6 +43,9 @@ pub type Pairing {
   sizes: Sizes,
 }
   claim stored.fits_in(@was.header.element, @kind), stored.fits_in(@now.header.element, @kind)
+  // The two have one shape, and the grid has a cell for each of their values.
+  claim @was.header.shape == @now.header.shape
+  claim @grid.cells() == volume(@was.header.shape, 0, @was.header.shape.size)
 
 pub type Incomparable = shape | element
 

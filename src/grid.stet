@@ -35,6 +35,9 @@ pub spec fn Grid.is_in_box(self, position: Int, low: [Size], high: [Size]) -> Bo
 
 // A single number, whose shape is (), is treated as a list of one.
 pub fn Grid.of(shape: [Size], is_fortran_order: Bool) -> Grid {
+  claim result.cells() == volume(shape, 0, shape.size)
+
+  proof volume_of_reversed(shape, shape.size)
   if shape.is_empty() { return Grid { lengths: [1] } }
   Grid {
     lengths: if is_fortran_order { shape.reversed() } else { shape },

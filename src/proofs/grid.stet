@@ -239,3 +239,13 @@ pub proof fn orders_by_coordinate(grid: Grid, position: Int, axis: Int, limit: I
   index_splits(at, position % stride, stride)
   quotient_bound(at * stride + position % stride, stride, limit)
 }
+
+proof fn volume_of_reversed(lengths: [Size], axes: Int) {
+  require 0 <= axes <= lengths.size
+  claim volume(lengths.reversed(), 0, axes) == volume(lengths, lengths.size - axes, lengths.size)
+
+  if axes > 0 {
+    volume_of_reversed(lengths, axes - 1)
+    volume_from_front(lengths, lengths.size - axes, lengths.size)
+  }
+}
