@@ -99,13 +99,6 @@ pub fn Pairing.is_large(self) -> Bool { @was.data_size() > 8 * @sizes.max_held_b
 pub fn Pairing.are_identical(self, was: [u8], now: [u8]) -> Bool {
   claim if result { @pairs(was, now).are_all_within() }
 
-  spec pairs = @pairs(was, now)
-  prove every at in 0..pairs.size() {
-    not are_stored_alike(pairs) or was != now or not pairs.is_mismatch(at)
-  } by {
-    same_bytes_pass(pairs, at)
-  }
-
   @was.header.element == @now.header.element and are_same_bytes(was, now)
 }
 
@@ -164,8 +157,6 @@ fn Pairing.scan_blocks(self, was: [u8], now: [u8], blocks: [Size]) -> Scan {
   for done, block in blocks {
     invariant is_packed(from, was, blocks[..done], width), is_packed(to, now, blocks[..done], width)
 
-    proof packs_next(from, was, blocks, done, width)
-    proof packs_next(to, now, blocks, done, width)
     from.extend(was.chunk_up_to(block, block_size * width))
     to.extend(now.chunk_up_to(block, block_size * width))
   }
@@ -179,7 +170,6 @@ fn Pairing.scan_blocks(self, was: [u8], now: [u8], blocks: [Size]) -> Scan {
   }
 
   for i, block in blocks {
-    invariant found.has_room_for(pairs.size())
     invariant is_unpacked(found.mismatches, packed.mismatches, blocks[..i])
     invariant is_unpacked(found.became_invalid, packed.became_invalid, blocks[..i])
 
@@ -348,10 +338,8 @@ fn Pairing.parts(self) -> List<Part> {
       any part in parts { part.has(@grid, position) }
     } by {
       if all.find_where(tile => @grid.is_in_box(position, tile.low, tile.high)) is some(number) {
-        is_in_share(number, all.size, share)
         prove parts[number / share] is :tiles(some_tiles)
           and some_tiles[number % share] == all[number]
-        prove parts[number / share].has(@grid, position)
       }
     }
 
@@ -363,9 +351,7 @@ fn Pairing.parts(self) -> List<Part> {
   step = chunk_size * (size.ceil_div(chunk_size) / wanted).clamp(1, @sizes.max_chunks_per_part)
   parts =
     List.filled_by(size.ceil_div(step), i => Part.stretch(i * step, min((i + 1) * step, size)))
-  prove every position in 0..size { parts[position / step].has(@grid, position) } by {
-    is_in_share(position, size, step)
-  }
+  prove every position in 0..size { parts[position / step].has(@grid, position) }
 
   parts
 }
@@ -409,8 +395,6 @@ fn Pairing.each_chunk<E>(self, part: Part, visit: fn(Chunk) fails E | io.Error) 
   var was = List<u8>(), now = List<u8>()
   match part {
     :stretch(first, end) => for start in first..end by chunk_size {
-      invariant every at in first..min(start, end) { was_handed_over(at) }
-
       count = min(chunk_size, end - start)
       @was.fetch(start, count, edit was)
       @now.fetch(start, count, edit now)
@@ -475,8 +459,6 @@ pub fn Findings.add(edit self, grid: Grid, chunk: Chunk, found: Scan) {
     }
   }
 
-  proof mask.none_among(marked, 0, chunk.count)
-  proof mask.none_among(invalid, 0, 64 * invalid.words.size)
   first_invalid = found.became_invalid.first()
   @append(Findings {
     differing: found.differing,

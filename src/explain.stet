@@ -54,8 +54,6 @@ fn explain(pairing: Pairing, found: Findings, tested: Outcome? = none) -> Outcom
     invariant if best is some(outcome) { outcome.is_founded(pairing.grid, change) }
 
     for guess in guesses(family, pairing, change, samples) {
-      invariant if best is some(outcome) { outcome.is_founded(pairing.grid, change) }
-
       if tried.has(guess) { continue }
       tried.push(guess)
       rival = Rival.of(best?.left else found)

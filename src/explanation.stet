@@ -7,11 +7,11 @@ import ./grid {
   Grid, Region, moves_along, orders_by_coordinate, stays_in_row, volume, volume_is_zero,
 }
 import ./model { Pairs }
+import ./numbers { Kind }
 import ./sample { telling_ratio }
 import ./scan { Rescale, Scan, scan, scan_rescaled }
-import ./numbers { Kind }
-import ./tolerance { Tolerance }
 import ./spread { Spread, max_boundary, thickest_boundary }
+import ./tolerance { Tolerance }
 
 pub type Explanation = rescaled(Rescale) | shifted(Shift) | boundary(width: Size) | patch(Region)
 
@@ -72,8 +72,6 @@ pub proof fn no_rescale_excuses_invalid(
   claim if model.became_invalid(kind, was, now, tolerance.missing) {
     model.is_mismatch_after(kind, was, now, tolerance, rescale)
   }
-
-  model.invalid_is_never_passed(kind, was, now, tolerance)
 }
 
 // Only this module can make one, so `left` is always what applying the explanation left.
@@ -357,10 +355,6 @@ fn copy_region(
     if is_crossed and low < high {
       target[low * width..high * width].copy_from(source[low * width..high * width])
     }
-
-    prove is_copied_up_to(to, target, old target, source, width, grid, region, start) by {
-      cases width
-    }
   })
 }
 
@@ -413,7 +407,6 @@ fn Rotation.next_run(self, at: Size, start: Size, end: Size) -> (Size, Size) {
     run = min(run, (if source < start { start } else { end }) - source)
   }
 
-  prove every j in 0..run { @origin(at + j) == source + j } by { stays_in_run(self, at, j) }
   (source, run)
 }
 

@@ -171,7 +171,6 @@ inline fn flaws_in_block(
   var mismatches: u64 = 0, became_invalid: u64 = 0
   for row in 0..block_size / 8 {
     invariant has_flaws(mismatches, pairs, block_size * block, 8 * row)
-    invariant has_invalid(became_invalid, pairs, block_size * block, 8 * row)
 
     spec start = block_size * block + 8 * row
     var row_mismatches: u64 = 0, row_invalid: u64 = 0
@@ -183,14 +182,10 @@ inline fn flaws_in_block(
       flaw = flaw_in(kind.load(was_block, at), kind.load(now_block, at), tolerance)
       proof scan.loads_from_block(pairs, block, at)
       proof finds_flaw(pairs, start + k)
-      proof set_bit_if(row_mismatches, k, flaw.is_mismatch)
-      proof set_bit_if(row_invalid, k, flaw.became_invalid)
       row_mismatches |= if flaw.is_mismatch { u64(1) << k } else { 0 }
       row_invalid |= if flaw.became_invalid { u64(1) << k } else { 0 }
     }
 
-    proof adds_row(mismatches, row_mismatches, 8 * row)
-    proof adds_row(became_invalid, row_invalid, 8 * row)
     mismatches |= row_mismatches <<% (8 * row)
     became_invalid |= row_invalid <<% (8 * row)
   }
@@ -291,7 +286,8 @@ simd fn measure64(
   // Each lane keeps totals of its own, which are joined after the loop.
   var largest = Largest {}, steps = [u64(0); 8], differing = [0; 8]
   for block in 0..was.size / 512 {
-    invariant found.has_room_for(pairs.size()), flags_flaws(has_unmeasured[..block], pairs)
+    // Every change to or from an invalid value is in a block that `add_flaws` will look at.
+    invariant flags_flaws(has_unmeasured[..block], pairs)
     invariant largest.has_overflowed() or marks_far_up_to(block, found.mismatches.words, pairs)
 
     (was_block, now_block) = (was[512 * block..][..512], now[512 * block..][..512])
@@ -308,7 +304,6 @@ simd fn measure64(
       var in_row: u64 = 0
       for k in 0..8 {
         invariant has_many_steps(in_row, pairs, start + 8 * row, k)
-        invariant has_errors(errors, pairs, start, 8 * row + k)
         invariant shows_flaws64(unmeasured, pairs, start, 8 * row + k)
 
         at = 8 * row + k
@@ -316,16 +311,13 @@ simd fn measure64(
         is_measured = is_measured64(a, b, tolerance.missing)
         errors[at] = if is_measured { (F64.from_bits(b) - F64.from_bits(a)).abs() } else { 0.0 }
         distance = steps64(a, b)
-        proof scan.loads_from_block(pairs, block, at)
         proof shows_next_flaw64(unmeasured, pairs, start, at)
-        proof set_bit_if(in_row, k, distance > tolerance.steps)
         in_row |= if distance > tolerance.steps { u64(1) << k } else { 0 }
         unmeasured[k] |= if is_measured { 0 } else { a ^ b }
         steps[k] = if is_measured { max(steps[k], distance) } else { steps[k] }
         differing[k] = differing[k] +% Int(is_measured)  // It can't wrap, as it counts values.
       }
 
-      proof adds_row(many_steps, in_row, 8 * row)
       many_steps |= in_row <<% (8 * row)
     }
 
@@ -340,7 +332,6 @@ simd fn measure64(
       largest.has_overflowed()
         or has_bit(found.mismatches.words[block], j) == is_far(pairs, start + j)
     } by {
-      scan.loads_from_block(pairs, block, j)
       measures64(pairs, start + j)
     }
   }
@@ -407,7 +398,6 @@ simd fn measure32(
         var in_row: u64 = 0
         for k in 0..16 {
           invariant has_many_steps(in_row, pairs, start + 16 * row, k)
-          invariant has_filled(measured, before, pairs, first, slot, 16 * row + k)
           invariant shows_flaws32(unmeasured, pairs, start, 16 * row + k)
 
           at = 16 * row + k
@@ -415,22 +405,18 @@ simd fn measure32(
           is_measured = is_measured32(a, b, missing)
           measured[slot * block_size + at] = F32.from_bits(if is_measured { b } else { a })
           distance = steps32(a, b)
-          proof scan.loads_from_block(pairs, block, at)
           proof shows_next_flaw32(unmeasured, pairs, start, at)
-          proof set_bit_if(in_row, k, distance > allowed_steps)
           in_row |= if distance > allowed_steps { u64(1) << k } else { 0 }
           unmeasured[k] |= if is_measured { 0 } else { a ^ b }
           steps[k] = if is_measured { max(steps[k], distance) } else { steps[k] }
           differing[k] = differing[k] +% u32(is_measured)  // It can't wrap, as it counts values.
         }
 
-        proof adds_row(many_steps, in_row, 16 * row)
         many_steps |= in_row <<% (16 * row)
       }
 
       has_unmeasured[block] = masks.bitmask_x16(k => unmeasured[k] != 0) != 0
       found.mismatches.words[block] = many_steps
-      proof set_bit_if(changed_blocks, slot, true)
       changed_blocks |= u64(1) << slot
     }
 

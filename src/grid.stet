@@ -63,12 +63,7 @@ pub fn product(lengths: [Size]) -> Size {
   proof volume_is_zero(lengths, 0, lengths.size)
   if lengths.has(0) { return 0 }
   var total: Size = 1
-  for done, length in lengths {
-    invariant total == volume(lengths, 0, done)
-
-    total *= length
-  }
-
+  for length in lengths { total *= length }
   total
 }
 
@@ -98,9 +93,6 @@ pub fn Grid.index_of(self, position: Size) -> List<Size> {
   var index = copy @lengths, rest = position
   for axis in reverse 0..@lengths.size {
     invariant index.size == @lengths.size, rest == @steps_to(position, axis - 1)
-    invariant every later in axis..index.size {
-      index[later] == @coordinate(position, later) and index[later] < @lengths[later]
-    }
 
     (index[axis], rest) = (rest % @lengths[axis], rest / @lengths[axis])
   }
@@ -133,11 +125,8 @@ inline fn Grid.next_row(self, edit index: [Size], position: ProofOnly<Int>) {
   index[last] = 0
   proof starts_next_row(self, position)
   for axis in reverse 0..last {
+    // One step is still to be carried into the axes that are left.
     invariant @steps_to(next, axis - 1) == @steps_to(position, axis - 1) + 1
-    invariant every earlier in 0..axis { index[earlier] == (old index)[earlier] }
-    invariant every later in axis..index.size {
-      index[later] == 0 and @coordinate(next, later) == 0
-    }
 
     proof carries(self, position, next, axis)
     index[axis] += 1

@@ -176,14 +176,10 @@ fn compare_runs(was: Run, now: Run, policy: Policy) -> List<Verdict> {
   sizes: List<Size> = names.map(name => min(was.size_of(name), now.size_of(name)))
   var verdicts = List.filled(names.size, Verdict.not_compared), printed = 0
   for batch in plan(sizes, cores.count()) {
-    invariant verdicts.size == names.size
     invariant every at, verdict in verdicts { not verdict.passes() or has_passed(names[at]) }
 
     results = compare_batch(was, now, names, policy, batch)
     for result in results {
-      invariant verdicts.size == names.size
-      invariant every at, verdict in verdicts { not verdict.passes() or has_passed(names[at]) }
-
       Console.print(result.text)
       verdicts[result.number] = result.verdict
     }

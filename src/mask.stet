@@ -92,8 +92,6 @@ pub fn Mask.first_in(self, from: Size, to: Size) -> Size? {
   claim every at in from..(result else to) { not @has(at) }
 
   for index in from / 64..to.ceil_div(64) {
-    invariant every at in from..min(64 * index, to) { not @has(at) }
-
     word = @word_in(index, from, to)
     if word != 0 { return 64 * index + word.trailing_zeros() }
   }

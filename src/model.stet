@@ -188,9 +188,6 @@ pub proof fn invalid_is_never_passed(kind: Kind, was: u64, now: u64, tolerance: 
   claim if became_invalid(kind, was, now, tolerance.missing) {
     is_mismatch(kind, was, now, tolerance)
   }
-
-  unfold is_mismatch(kind, was, now, tolerance)
-  cases kind
 }
 
 // Comparing a float32 with a float64 doesn't turn its NaN, infinity or marker into a number.

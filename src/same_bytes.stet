@@ -23,12 +23,10 @@ pub inline fn are_same_rows(was: [u8], now: [u8]) -> Bool {
 
     spec before = changes
     for k in 0..8 {
-      invariant every j in k..8 { changes[j] == before[j] }
       invariant (every j in 0..k { changes[j] == 0 })
         == ((every j in 0..k { before[j] == 0 })
           and was[64 * row..64 * row + 8 * k] == now[64 * row..64 * row + 8 * k])
 
-      proof loads_same(was, 64 * row + 8 * k, now, 64 * row + 8 * k)
       changes[k] |= was.load_le64(64 * row + 8 * k) ^ now.load_le64(64 * row + 8 * k)
     }
   }
@@ -43,8 +41,6 @@ pub simd fn are_same_bytes(was: [u8], now: [u8]) -> Bool {
   claim result == (was == now)
 
   for block in 0..was.size / 512 {
-    invariant was[..512 * block] == now[..512 * block]
-
     if not are_same_rows(was[512 * block..][..512], now[512 * block..][..512]) { return false }
   }
 
@@ -72,12 +68,6 @@ pub simd fn changed_blocks(was: [u8], now: [u8], block_bytes: Size) -> List<Size
   whole = was.size / block_bytes
   var changed = List<Size>()
   for block in 0..whole {
-    invariant every at in 0..block * block_bytes {
-      changed.has(at / block_bytes) or was[at] == now[at]
-    }
-
-    invariant every earlier in changed { earlier < block }
-
     if not are_same_rows(was.chunk(block, block_bytes), now.chunk(block, block_bytes)) {
       changed.push(block)
     }

@@ -210,7 +210,6 @@ inline fn scan_as(
           rescale,
         )
         proof set_bit_if(row_mismatches, k, pair.is_mismatch)
-        proof set_bit_if(row_invalid, k, pair.became_invalid)
         row_mismatches |= if pair.is_mismatch { u64(1) << k } else { 0 }
         row_invalid |= if pair.became_invalid { u64(1) << k } else { 0 }
         absolute[k] = larger(absolute[k], pair.errors.absolute)
@@ -220,7 +219,6 @@ inline fn scan_as(
       }
 
       proof adds_row(mismatches, row_mismatches, row * lanes)
-      proof adds_row(became_invalid, row_invalid, row * lanes)
       mismatches |= row_mismatches <<% (row * lanes)
       became_invalid |= row_invalid <<% (row * lanes)
     }

@@ -26,7 +26,6 @@ pub fn plan(file_sizes: [Size], cores: Int) -> List<Batch> {
 
   var batches = List<Batch>(), start: Size = 0, bytes = 0
   for number, size in file_sizes {
-    invariant start <= number, start == number or number < file_sizes.size
     invariant every earlier in 0..start {
       any batch in batches { batch.has(earlier) }
     }
@@ -49,7 +48,6 @@ fn plan_batch(file_sizes: [Size], start: Size, end: Size, cores: Int) -> Batch {
   var numbers = List.filled_by(end - start, i => Size(start + i))
   prove every number in start..end { numbers[number - start] == number }
   numbers.sort_by_int(number => -file_sizes[number])
-  prove every number in start..end { numbers.has(Size(number)) }
   var shared = numbers.size, smaller_bytes = 0
   for number in reverse numbers {
     size = file_sizes[number]

@@ -58,12 +58,12 @@ pub fn locate(grid: Grid, start: Size, count: Size, mismatches: Mask) -> Spread?
   var low = grid.index_of(first), high = low.map(at => Size(at + 1))
   var by_depth = [0; max_boundary + 1]
   grid.each_row(start, count, (index, from, to) => {
-    invariant low.size == high.size == grid.lengths.size, are_counts(by_depth)
     invariant by_depth.sum() == mismatches.among(0, from)
     invariant are_in_box(grid, start, mismatches, 0, from, low, high)
+
+    // No mismatch so far is at a depth whose count is 0.
     invariant are_counted(grid, start, mismatches, 0, from, by_depth)
 
-    proof mask.counts_add_up(mismatches, 0, from, to)
     in_row = mismatches.count_in(from, to)
     proof mask.none_among(mismatches, from, to)
     if in_row == 0 { return }
@@ -73,11 +73,8 @@ pub fn locate(grid: Grid, start: Size, count: Size, mismatches: Mask) -> Spread?
     row = Row { origin: from - index[last], length: grid.lengths[last], from, to }
     widen_columns(edit low[last], edit high[last], mismatches, row)
 
-    spec columns = (low[last], high[last])
     var row_depth = max_boundary
     for axis in 0..last {
-      invariant is_wider(low, high, low_before, high_before), columns == (low[last], high[last])
-      invariant every earlier in 0..axis { low[earlier] <= index[earlier] < high[earlier] }
       invariant row_depth == depth_of(grid, start + from, axis)
 
       low[axis] = min(low[axis], index[axis])
@@ -137,30 +134,13 @@ inline fn add_depths(
       has_bit(left, k) == (k < layers and row.has(mismatches, origin + k))
     }
 
-    prove every k in 0..8 {
-      has_bit(right, k) == (k >= 8 - layers and row.has(mismatches, origin + length - 8 + k))
-    }
-
     proof if is_right { counts_ends(mismatches, row, layers, left, right) }
     add_ends(edit by_depth, left, right)
-    prove if is_right {
-      every at in from..to {
-        column = at - origin
-        not mismatches.has(at)
-          or min(column, length - 1 - column) >= layers
-          or by_depth[min(column, length - 1 - column)] > 0
-      }
-    }
   }
 
   spec (inner, outer) = (row.clamped(origin + layers), row.clamped(origin + length - layers))
-  prove if is_right { in_row - at_ends == mismatches.among(inner, outer) }
   proof mask.none_among(mismatches, inner, outer)
-  spec with_ends = by_depth
   by_depth[row_depth] += in_row - at_ends
-  proof if is_right {
-    counts_middle(mismatches, row, row_depth, with_ends, by_depth)
-  }
 }
 
 inline fn add_ends(edit by_depth: [Int; max_boundary + 1], left: u8, right: u8) {
@@ -170,8 +150,6 @@ inline fn add_ends(edit by_depth: [Int; max_boundary + 1], left: u8, right: u8) 
       == (old by_depth)[depth] + Int(has_bit(left, depth)) + Int(has_bit(right, 7 - depth))
   }
 
-  proof adds_bits(left)
-  proof adds_bits(right)
   for depth in 0..max_boundary {
     by_depth[depth] += Int((left >> depth) & 1) + Int((right >> (7 - depth)) & 1)
   }

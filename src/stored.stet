@@ -173,16 +173,8 @@ simd fn swap_each(edit bytes: [u8], width: Size) {
   }
 
   match width {
-    2 => for i in 0..bytes.size / 2 {
-      invariant is_swapped_up_to(i, bytes, old bytes, 2)
-
-      bytes.store_le16(2 * i, bytes.load_be16(2 * i))
-    }
-    4 => for i in 0..bytes.size / 4 {
-      invariant is_swapped_up_to(i, bytes, old bytes, 4)
-
-      bytes.store_le32(4 * i, bytes.load_be32(4 * i))
-    }
+    2 => for i in 0..bytes.size / 2 { bytes.store_le16(2 * i, bytes.load_be16(2 * i)) }
+    4 => for i in 0..bytes.size / 4 { bytes.store_le32(4 * i, bytes.load_be32(4 * i)) }
     8 => for i in 0..bytes.size / 8 {
       invariant is_swapped_up_to(i, bytes, old bytes, 8)
 

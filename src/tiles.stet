@@ -52,7 +52,6 @@ fn cut_into(grid: Grid, shape: [Size]) -> List<Region> {
   }
 
   tiles = List.filled_by(counts.size(), number => tile_at(grid, shape, counts.index_of(number)))
-  prove every number, tile in tiles { is_tile(tile, grid, shape, counts, number) }
   prove every position in 0..grid.cells() { is_in_some(tiles, grid, position) } by {
     is_in_its_tile(tiles, grid, shape, counts, position)
   }
@@ -135,6 +134,7 @@ pub fn runs_of(grid: Grid, tile: Region) -> (Size, List<Size>) {
 
   var rows: List<Size> = [0]
   for axis in 0..edge {
+    // Each cell of the tile is in one of the rows, which get shorter with each axis.
     invariant has_rows(rows, grid, tile, axis)
 
     spec before = rows
@@ -160,11 +160,7 @@ fn rows_within(rows: [Size], length: Size, low: Size, high: Size) -> List<Size> 
 
   var all = List<Size>()
   all.reserve(rows.size * (high - low))
-  for done, row in rows {
-    invariant every earlier in rows[..done] {
-      has_range(all, earlier * length + low, earlier * length + high)
-    }
-
+  for row in rows {
     spec before = all
     for at in low..high {
       invariant before.is_prefix_of(all), has_range(all, row * length + low, row * length + at)

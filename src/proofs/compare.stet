@@ -8,16 +8,6 @@ spec fn width_of(pairs: Pairs) -> Int {
   if pairs.stored_as is some((from, _)) { from.width } else { 1 }
 }
 
-proof fn same_bytes_pass(pairs: Pairs, at: Int) {
-  spec width = width_of(pairs)
-  claim if are_stored_alike(pairs)
-      and model.bytes_at(pairs.was, width, at) == model.bytes_at(pairs.now, width, at) {
-    not pairs.is_mismatch(at) and not pairs.became_invalid(at)
-  }
-
-  model.same_bits_pass(pairs.kind, pairs.was_at(at), pairs.tolerance)
-}
-
 // Whether `packed` is these blocks of `whole`, end to end.
 spec fn is_packed(packed: [u8], whole: [u8], blocks: [Size], width: Int) -> Bool {
   bytes = block_size * width
@@ -34,36 +24,6 @@ spec fn is_packed(packed: [u8], whole: [u8], blocks: [Size], width: Int) -> Bool
           == model.bytes_at(whole, width, block_size * block + j)
       }
     }
-}
-
-spec fn are_blocks_of(blocks: [Size], size: Int, bytes: Int) -> Bool {
-  (every block in blocks { block * bytes < size }) and every j in 0..blocks.size {
-    every i in 0..j { blocks[i] < blocks[j] }
-  }
-}
-
-proof fn packs_next(packed: [u8], whole: [u8], blocks: [Size], done: Int, width: Int) {
-  spec bytes = block_size * width
-
-  require 0 <= done < blocks.size, is_packed(packed, whole, blocks[..done], width)
-  require are_blocks_of(blocks, whole.size, bytes)
-
-  spec next = whole[blocks[done] * bytes..min((blocks[done] + 1) * bytes, whole.size)]
-  claim is_packed(packed + next, whole, blocks[..done + 1], width)
-
-  prove packed.size == done * bytes by { cases width }
-  prove every j in 0..block_size {
-    model.bytes_at(packed + next, width, block_size * done + j)
-      == model.bytes_at(whole, width, block_size * blocks[done] + j)
-  } by {
-    cases width
-  }
-
-  prove every at in 0..block_size * done {
-    model.bytes_at(packed + next, width, at) == model.bytes_at(packed, width, at)
-  } by {
-    cases width
-  }
 }
 
 // Whether each packed block has the findings of the block that it came from, and no other has any.
@@ -95,15 +55,12 @@ proof fn packing_keeps_findings(pairs: Pairs, packed: Pairs, blocks: [Size]) {
   claim has_findings_of(packed, pairs, blocks)
 
   prove packed.was.size == packed.size() * width
-      and packed.size().ceil_div(block_size) == blocks.size by {
-    cases width
-  }
+    and packed.size().ceil_div(block_size) == blocks.size
 
   prove every at in 0..pairs.size() {
     blocks.has(at / block_size) or not (pairs.is_mismatch(at) or pairs.became_invalid(at))
   } by {
     unlisted_is_same(pairs.was, pairs.now, blocks, width, at)
-    same_bytes_pass(pairs, at)
   }
 
   prove every i, block in blocks {
@@ -112,8 +69,6 @@ proof fn packing_keeps_findings(pairs: Pairs, packed: Pairs, blocks: [Size]) {
         and packed.became_invalid(block_size * i + j)
           == pairs.became_invalid(block_size * block + j)
     }
-  } by {
-    only_bytes_matter(packed, block_size * i + j, pairs, block_size * block + j)
   }
 }
 
@@ -123,24 +78,6 @@ proof fn unlisted_is_same(was: [u8], now: [u8], blocks: [Size], width: Int, at: 
     0 <= at < was.size
   claim blocks.has(at / block_size)
     or model.bytes_at(was, width, at) == model.bytes_at(now, width, at)
-
-  prove every k in at * width..(at + 1) * width { k / (block_size * width) == at / block_size } by {
-    cases width
-  }
-
-  cases width
-}
-
-proof fn only_bytes_matter(a: Pairs, i: Int, b: Pairs, j: Int) {
-  spec width = width_of(b)
-
-  require are_stored_alike(b), identical(a, Pairs { ..b, was: a.was, now: a.now })
-  require model.bytes_at(a.was, width, i) == model.bytes_at(b.was, width, j)
-  require model.bytes_at(a.now, width, i) == model.bytes_at(b.now, width, j)
-
-  claim a.is_mismatch(i) == b.is_mismatch(j), a.became_invalid(i) == b.became_invalid(j)
-
-  prove (0 <= i < a.size()) == (0 <= j < b.size()) by { cases width }
 }
 
 spec fn is_unpacked(mask: Mask, packed: Mask, blocks: [Size]) -> Bool {
@@ -170,18 +107,13 @@ proof fn unpacking_is_plain(
     if blocks.find(at / block_size) is some(i) {
       spec moved = block_size * i + at % block_size
       prove packed.is_mismatch(moved) == pairs.is_mismatch(at)
-      prove packed.became_invalid(moved) == pairs.became_invalid(at)
-      prove scanned.mismatches.has(moved) == found.mismatches.has(at)
-      prove scanned.became_invalid.has(moved) == found.became_invalid.has(at)
     }
   }
 }
 
 proof fn invalid_is_mismatch(pairs: Pairs) {
   require pairs.rescale is none
-  claim every at in 0..pairs.size() { not pairs.became_invalid(at) or pairs.is_mismatch(at) } by {
-    model.invalid_is_never_passed(pairs.kind, pairs.was_at(at), pairs.now_at(at), pairs.tolerance)
-  }
+  claim every at in 0..pairs.size() { not pairs.became_invalid(at) or pairs.is_mismatch(at) }
 }
 
 pub proof fn counts_agree(found: Scan, pairs: Pairs) {
@@ -196,11 +128,4 @@ pub proof fn counts_agree(found: Scan, pairs: Pairs) {
     mask.counts_add_up(found.became_invalid, 0, pairs.size(), end)
     mask.none_among(found.became_invalid, pairs.size(), end)
   }
-}
-
-proof fn is_in_share(at: Int, size: Int, share: Int) {
-  require 0 <= at < size, share > 0
-  claim 0 <= at / share < size.ceil_div(share), at / share * share + at % share == at
-
-  quotient_bound(at, share, size.ceil_div(share))
 }

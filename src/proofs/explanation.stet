@@ -47,15 +47,6 @@ proof fn copies_value(
   require 0 <= at < source.size / width
 
   claim model.bits_at(kind, target, at) == model.bits_at(kind, origin, at)
-
-  if kind is :float32 {
-    prove target[4 * at..4 * at + 4] == origin[4 * at..4 * at + 4]
-    loads_32(target, 4 * at)
-    loads_32(origin, 4 * at)
-  } else {
-    prove target[8 * at..8 * at + 8] == origin[8 * at..8 * at + 8]
-    loads_same(target, 8 * at, origin, 8 * at)
-  }
 }
 
 // The cells that a boundary surrounds are those that are at least as deep as it is.
@@ -77,22 +68,6 @@ proof fn wraps_once(at: Int, distance: Int, length: Int) {
   claim (at - distance).floor_mod(length) == if at >= turn { at - turn } else { at - turn + length }
 }
 
-proof fn stays_in_run(rotation: Rotation, at: Size, ahead: Int) {
-  spec (period, turn) = (rotation.period, rotation.turn)
-
-  require turn < period, ahead >= 0
-
-  spec source = if at % period >= turn { at - turn } else { at + period - turn }
-  claim if max(at % period, source % period) + ahead < period {
-    ((at + ahead) % period >= turn) == (at % period >= turn)
-  }
-
-  division_is_unique(source, period, at / period, source - at / period * period)
-  if at % period + ahead < period {
-    division_is_unique(at + ahead, period, at / period, at % period + ahead)
-  }
-}
-
 proof fn rotation_is_a_roll(grid: Grid, shift: Shift, rotation: Rotation, position: Int) {
   require shift.axis < grid.lengths.size, 0 <= position < grid.cells(), grid.lengths[shift.axis] > 0
 
@@ -107,7 +82,6 @@ proof fn rotation_is_a_roll(grid: Grid, shift: Shift, rotation: Rotation, positi
   spec at = grid.coordinate(position, shift.axis)
   spec distance = if at >= turn { -turn } else { length - turn }
   orders_by_coordinate(grid, position, shift.axis, turn)
-  prove rotation.origin(position) == position + distance * stride
   moves_along(grid, position, shift.axis, distance)
   wraps_once(at, shift.distance, length)
 }

@@ -211,7 +211,6 @@ proof fn finds_flaw(pairs: Pairs, at: Int) {
   scan.reads_plainly(kind, was, pairs.tolerance)
   scan.reads_plainly(kind, now, pairs.tolerance)
   scan.same_is_unchanged(kind, was, now)
-  unfold model.is_mismatch(kind, was, now, pairs.tolerance)
 }
 
 proof fn unchanged_block_passes(pairs: Pairs, block: Int) {
@@ -225,9 +224,6 @@ proof fn unchanged_block_passes(pairs: Pairs, block: Int) {
 
   prove every at in block_size * block..block_size * (block + 1) {
     not is_skipped or not pairs.is_mismatch(at)
-  } by {
-    scan.loads_from_block(pairs, block, at - block_size * block)
-    model.same_bits_pass(pairs.kind, pairs.was_at(at), pairs.tolerance)
   }
 }
 

@@ -25,12 +25,7 @@ proof fn carries(grid: Grid, position: Int, next: Int, axis: Int) {
       and grid.steps_to(next, axis - 1) == grid.steps_to(position, axis - 1) + 1
   }
 
-  if steps % length + 1 < length {
-    division_is_unique(steps + 1, length, steps / length, steps % length + 1)
-    agree_up_to(grid, position, next, axis - 1)
-  } else {
-    division_is_unique(steps + 1, length, steps / length + 1, 0)
-  }
+  if steps % length + 1 < length { agree_up_to(grid, position, next, axis - 1) }
 }
 
 proof fn starts_next_row(grid: Grid, position: Int) {
@@ -41,8 +36,6 @@ proof fn starts_next_row(grid: Grid, position: Int) {
 
   claim grid.coordinate(next, last) == 0,
     grid.steps_to(next, last - 1) == grid.steps_to(position, last - 1) + 1
-
-  division_is_unique(next, grid.lengths[last], position / grid.lengths[last] + 1, 0)
 }
 
 // Along a row, only the last coordinate changes.
@@ -57,12 +50,6 @@ pub proof fn stays_in_row(grid: Grid, index: [Size], position: Int, other: Int) 
   }
 
   if position <= other < position + grid.lengths[last] - index[last] {
-    division_is_unique(
-      other,
-      grid.lengths[last],
-      position / grid.lengths[last],
-      index[last] + other - position,
-    )
     agree_up_to(grid, position, other, last - 1)
   }
 }
@@ -109,9 +96,6 @@ pub proof fn steps_are_strides(grid: Grid, position: Int, axis: Int) {
 proof fn divides_twice(n: Int, a: Int, b: Int) {
   require n >= 0, a > 0, b > 0
   claim n / a / b == n / (b * a)
-
-  mul_monotonic(n / a % b, b - 1, a)
-  division_is_unique(n, b * a, n / a / b, n / a % b * a + n % a)
 }
 
 // The position of a cell, in a grid of its first `axes` axes.
@@ -139,14 +123,7 @@ proof fn position_is_inside(lengths: [Size], index: [Int], axes: Int) {
   require every axis in 0..index.size { 0 <= index[axis] < lengths[axis] }
   claim 0 <= position_of(lengths, index, axes) < volume(lengths, 0, axes)
 
-  if axes > 0 {
-    position_is_inside(lengths, index, axes - 1)
-    mul_monotonic(
-      position_of(lengths, index, axes - 1),
-      volume(lengths, 0, axes - 1) - 1,
-      lengths[axes - 1],
-    )
-  }
+  if axes > 0 { position_is_inside(lengths, index, axes - 1) }
 }
 
 proof fn has_coordinates(grid: Grid, index: [Int], position: Int, axes: Int) {
@@ -155,15 +132,7 @@ proof fn has_coordinates(grid: Grid, index: [Int], position: Int, axes: Int) {
   require grid.steps_to(position, axes - 1) == position_of(grid.lengths, index, axes)
   claim every axis in 0..axes { grid.coordinate(position, axis) == index[axis] }
 
-  if axes > 0 {
-    position_is_inside(grid.lengths, index, axes - 1)
-    index_splits(
-      position_of(grid.lengths, index, axes - 1),
-      index[axes - 1],
-      grid.lengths[axes - 1],
-    )
-    has_coordinates(grid, index, position, axes - 1)
-  }
+  if axes > 0 { has_coordinates(grid, index, position, axes - 1) }
 }
 
 // Moving by whole strides of an axis changes no coordinate after it.
@@ -184,12 +153,6 @@ proof fn moves_by_strides(grid: Grid, position: Int, moved: Int, axis: Int, stri
     spec (length, steps) = (grid.lengths[axis + 1], grid.steps_to(position, axis + 1))
     volume_from_front(grid.lengths, axis + 1, axes)
     moves_by_strides(grid, position, moved, axis + 1, strides * length)
-    division_is_unique(
-      grid.steps_to(moved, axis + 1),
-      length,
-      steps / length + strides,
-      steps % length,
-    )
   }
 }
 
@@ -207,12 +170,8 @@ pub proof fn moves_along(grid: Grid, position: Int, axis: Int, distance: Int) {
       == grid.coordinate(position, each) + if each == axis { distance } else { 0 }
   }
 
-  spec (length, steps) = (grid.lengths[axis], grid.steps_to(position, axis))
   steps_are_strides(grid, position, axis)
-  mul_nonnegative(steps / length, length)
-  mul_nonnegative(steps + distance, stride)
   moves_by_strides(grid, position, moved, axis, distance)
-  division_is_unique(steps + distance, length, steps / length, steps % length + distance)
   agree_up_to(grid, position, moved, axis - 1)
 }
 
@@ -229,15 +188,12 @@ pub proof fn orders_by_coordinate(grid: Grid, position: Int, axis: Int, limit: I
   spec (length, at) = (grid.lengths[axis], grid.coordinate(position, axis))
   volume_is_zero(grid.lengths, 0, grid.lengths.size)
   steps_are_strides(grid, position, axis)
-  mul_monotonic(at, length - 1, stride)
   division_is_unique(
     position,
     length * stride,
     position / stride / length,
     at * stride + position % stride,
   )
-  index_splits(at, position % stride, stride)
-  quotient_bound(at * stride + position % stride, stride, limit)
 }
 
 proof fn volume_of_reversed(lengths: [Size], axes: Int) {

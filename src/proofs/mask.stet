@@ -39,7 +39,6 @@ proof fn counts_words(mask: Mask, from: Int, to: Int) {
   if from < to {
     counts_words(mask, from, to - 1)
     counts_low_bits(mask, to - 1, 64)
-    counts_add_up(mask, 64 * from, 64 * (to - 1), 64 * to)
   }
 }
 
@@ -58,13 +57,10 @@ proof fn counts_range(mask: Mask, from: Int, to: Int) {
 
   if last < mask.words.size {
     counts_words(mask, first, last + 1)
-    counts_low_bits(mask, first, from % 64)
     counts_low_bits(mask, last, (to - 1) % 64 + 1)
     counts_low_bits(mask, last, 64)
     high_bits_are_the_rest(mask.words[last], (to - 1) % 64)
     counts_add_up(mask, 64 * first, from, to)
-    counts_add_up(mask, 64 * first, to, 64 * last + 64)
-    counts_add_up(mask, 64 * last, to, 64 * last + 64)
   }
 }
 

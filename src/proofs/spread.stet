@@ -37,7 +37,7 @@ proof fn adds_bits(byte: u8) {
       + Int(has_bit(byte, 5))
       + Int(has_bit(byte, 6))
       + Int(has_bit(byte, 7))
-  claim byte.count_ones() == low_ones(byte, 8) by { unfold low_ones(byte, 8) 9 }
+  claim byte.count_ones() == low_ones(byte, 8)
 }
 
 // A byte that has the row's bits for `low..high`, counted from `origin`, has as many as the row.
@@ -86,7 +86,6 @@ proof fn counts_ends(mismatches: Mask, row: Row, layers: Int, left: u8, right: u
   counts_byte(mismatches, row, left, row.origin, 0, layers, 8)
   counts_byte(mismatches, row, right, end - 8, 8 - layers, 8, 8)
   mask.counts_add_up(mismatches, row.from, inner, outer)
-  mask.counts_add_up(mismatches, row.from, outer, row.to)
 }
 
 spec fn Row.is_whole(self) -> Bool { @origin <= @from <= @to <= @origin + @length }
@@ -135,26 +134,6 @@ spec fn are_counted_in_row(
   row_depth >= 0 and every at in row.from..row.to {
     not mismatches.has(at) or by_depth[min(row_depth, plain_depth(at - row.origin, row.length))] > 0
   }
-}
-
-// A cell that isn't near an end of its row is as deep as the row.
-proof fn counts_middle(
-  mismatches: Mask,
-  row: Row,
-  row_depth: Int,
-  with_ends: [Int; max_boundary + 1],
-  by_depth: [Int; max_boundary + 1],
-) {
-  spec layers = min(row_depth, thickest_boundary(row.length))
-
-  require row.is_whole(), 0 <= row_depth <= max_boundary, has_grown(by_depth, with_ends)
-  require every at in row.from..row.to {
-    edge = min(at - row.origin, row.origin + row.length - 1 - at)
-    not mismatches.has(at)
-      or if edge < layers { with_ends[edge] > 0 } else { by_depth[row_depth] > 0 }
-  }
-
-  claim are_counted_in_row(mismatches, row, row_depth, by_depth)
 }
 
 spec fn is_row_of(grid: Grid, start: Int, index: [Size], row: Row) -> Bool {

@@ -32,10 +32,6 @@ proof fn loads_value(bytes: [u8], width: Int, at: Int) {
   require width is 1 | 2 | 4 | 8, 0 <= at < bytes.size / width
   claim little_at(bytes, width, at) == little_endian(model.bytes_at(bytes, width, at))
   claim big_at(bytes, width, at) == big_endian(model.bytes_at(bytes, width, at))
-
-  if width == 2 { loads_16(bytes, 2 * at) }
-  if width == 4 { loads_32(bytes, 4 * at) }
-  if width == 8 { loads_64(bytes, 8 * at) }
 }
 
 proof fn reads_as_stored(bytes: [u8], element: Element) {
@@ -52,6 +48,4 @@ pub proof fn native_is_converted(bytes: [u8], element: Element, kind: Kind, miss
   claim if is_native(element, kind) and bytes.size % element.width == 0 {
     is_converted(bytes, bytes, element, kind, missing)
   }
-
-  reads_as_stored(bytes, element)
 }

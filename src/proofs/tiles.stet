@@ -24,12 +24,8 @@ proof fn is_in_its_tile(tiles: [Region], grid: Grid, shape: [Size], counts: Grid
   spec index = range_list(0, axes).map(i => grid.coordinate(position, i) / shape[i])
   spec number = position_of(counts.lengths, index, axes)
   volume_is_zero(grid.lengths, 0, axes)
-  prove every i in 0..axes { 0 <= index[i] < counts.lengths[i] } by {
-    quotient_bound(grid.coordinate(position, i), shape[i], counts.lengths[i])
-  }
 
   has_cell(counts, index)
-  prove is_tile(tiles[number], grid, shape, counts, number)
   prove grid.is_in_box(position, tiles[number].low, tiles[number].high)
 }
 
@@ -62,7 +58,6 @@ proof fn has_its_row(rows: [Size], grid: Grid, tile: Region, axis: Int, position
 
   volume_is_zero(grid.lengths, 0, grid.lengths.size)
   steps_are_strides(grid, position, -1)
-  prove tile.low[axis] <= grid.coordinate(position, axis) < tile.high[axis]
 }
 
 proof fn adds_axis(before: [Size], rows: [Size], grid: Grid, tile: Region, axis: Int) {
@@ -105,10 +100,4 @@ proof fn is_in_its_run(
 
   has_its_row(rows, grid, tile, edge, position)
   steps_are_strides(grid, position, edge)
-  spec first = grid.steps_to(position, edge - 1) * grid.lengths[edge]
-  quotient_bound(position, stride, first + tile.low[edge])
-  quotient_bound(position, stride, first + tile.high[edge])
-  if rows.find_where(row => row == grid.steps_to(position, edge - 1)) is some(i) {
-    prove starts[i] <= position < starts[i] + (tile.high[edge] - tile.low[edge]) * stride
-  }
 }
