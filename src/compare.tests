@@ -87,7 +87,7 @@ test "floats of any two widths, byte orders and storage orders give the plain ve
   )
   (is_old_single, is_new_single) = sim.one_of([(true, false), (false, true), (false, false)])
   is_old_fortran = Sim.below(2) == 0
-  found = pairing_of(
+  pairing = pairing_of(
     if is_old_single {
       file_of(:float32, shape, before, Sim.below(2) == 0, is_old_fortran)
     } else {
@@ -101,20 +101,23 @@ test "floats of any two widths, byte orders and storage orders give the plain ve
     tolerance,
     chunk_size: sim.one_of([13, 64, 150]),
     cores: sim.one_of([1, 4]),
-  ).compare()
+  )
 
   // "First" is in the order of the old file.
-  expected = if is_old_fortran {
-    plain.compare(:float64, in_fortran_order(was, shape), in_fortran_order(now, shape), tolerance)
-  } else {
-    plain.compare(:float64, was, now, tolerance)
-  }
-
+  from = if is_old_fortran { in_fortran_order(was, shape) } else { was }
+  to = if is_old_fortran { in_fortran_order(now, shape) } else { now }
+  (found, expected) = (pairing.compare(), plain.compare(:float64, from, to, tolerance))
   expect (found.differing, found.largest) == (expected.differing, expected.largest)
   expect found.mismatch_count() == expected.mismatches.size
   expect found.mismatches?.first == expected.mismatches.first()
   expect found.became_invalid == expected.became_invalid.size
   expect found.first_invalid == expected.became_invalid.first()
+
+  // The report shows the values that are at that position.
+  if expected.mismatches.first() is some(at) {
+    expect pairing.was_at(at).value.bits() == F64.from_bits(from[at]).bits()
+    expect pairing.now_at(at).value.bits() == F64.from_bits(to[at]).bits()
+  }
 }
 
 test "the first position is found when a later tile has it" {
