@@ -237,7 +237,7 @@ spec fn is_first(
     and every at in 0..count { not is_marked(at) or least <= start + at }
 }
 
-spec fn earliest(a: Int?, b: Int?) -> Int? {
+pub spec fn earliest(a: Int?, b: Int?) -> Int? {
   if a is some(x) and b is some(y) { min(x, y) } else { a else b }
 }
 

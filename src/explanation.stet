@@ -2,7 +2,7 @@
 // come from any guess, since it's judged only by what it would leave of the whole array's change.
 part proofs/explanation
 
-import ./compare { Chunk, Findings, Pairing }
+import ./compare { Chunk, Findings, Pairing, earliest }
 import ./grid {
   Grid, Region, moves_along, orders_by_coordinate, stays_in_row, volume, volume_is_zero,
 }
@@ -148,6 +148,11 @@ fn Trial.append(edit self, take later: Trial) {
 
   claim @found.mismatch_count()
     == (old @found).mismatch_count() + (old later).found.mismatch_count()
+  claim @found.mismatches?.first
+    == earliest((old @found).mismatches?.first, (old later).found.mismatches?.first)
+  claim @found.became_invalid == (old @found).became_invalid + (old later).found.became_invalid
+  claim @found.first_invalid
+    == earliest((old @found).first_invalid, (old later).found.first_invalid)
 
   Trial { found, left } = take later
   @found.append(found)
