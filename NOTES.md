@@ -21,6 +21,8 @@
   and integer, or between uint64 and a signed type. Their values aren't compared.
 - Other pairs of types are compared in one that holds both. For float32 against float64, `ulps`
   counts float64 values, so such a pair needs `abs` or `rel`.
+- A float32 file holds the `missing` marker rounded, and a float64 file has to hold it exactly. So a
+  marker that was rounded to float32 and then saved as float64 counts as a number.
 - Complex, float16, text and record arrays aren't compared, and nor is a file that's longer or
   shorter than its header says. The other arrays still are, and the exit code is 2.
 - A `.npy` link that leads out of its run's folder isn't compared. Anything that isn't named `.npy`,

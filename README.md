@@ -98,26 +98,53 @@ Files are read in small chunks. Two files in different orders take up to 8 MB mo
 up to two bits for each value if they have mismatches.
 
 ## What's proved, and what's tested
+Arrays are compared a chunk at a time. The proofs start from a chunk's bytes, and compare the
+program with a plain version that takes one pair at a time (src/model.stet). They're about calls
+that return, so they don't rule out a crash.
+
 Proved:
-- The rules for a single pair mark a number that became NaN, infinite or missing as a mismatch, for
-  every tolerance, factor and offset, and pass no number that replaced an invalid value. The float
-  loops never hold such a new NaN, infinity or marker against a bound, and leave it to a rule that
-  ignores the bounds. That they bring each such pair to that rule is only tested.
-- Joining the findings of two chunks adds up their counts of mismatches and invalid values.
-- An array with a mismatch never gets a passing verdict, whatever explains it, and the exit code
-  for two folders is 0 just when every array's verdict passes.
+- **Counts and first positions.** For each chunk, the count and the first position of the
+  mismatches, and of the numbers that became invalid, are the plain version's. That holds for every
+  tolerance, type and byte order, and takes in the vector loops and the shortcuts for unchanged
+  bytes. Joining two parts' findings adds the counts and keeps the earlier first positions,
+  whichever part came first. The parts, tiles and chunks leave out no position of the array.
+- **Invalid numbers.** A number that became NaN, infinite or missing leaves its chunk's findings
+  with a mismatch, whatever the bounds are. That includes a float32 file's rounded marker. No factor
+  or offset excuses such a number.
+- **Complete explanations.** Applying an explanation to a chunk leaves no mismatch just when the
+  plain version leaves none, and shrinking `abs` for a factor passes nothing more. A shift's source
+  for each cell has the index that `numpy.roll` gives it. Damage skips its second comparison only if
+  every mismatch that was found is inside it. Any other explanation that's shown was applied to as
+  many values as the array has, and a hunch that one part gave up stays given up. The report says
+  `completely` just when no mismatch was left.
+- **Never the same by default.** Apart from the replies of the option parser, such as `--help`, the
+  exit code is 0 only if the two files passed, or every name that was listed in either folder did. A
+  name passes only if both runs have it, its comparison ended with no mismatch, and both files were
+  then found unchanged. An explanation doesn't alter that. A file is only taken for an array if its
+  size is just what its header says, and a short read is an error.
 
-Only tested:
-- Counts, first positions and largest errors equal those of a plain version (src/plain.tests), on
-  generated arrays that are cut into chunks of several sizes, and don't depend on the new file's
-  storage order. test/against_plain.py checks counts and first positions again on the built program,
-  with its real vector instructions and threads.
-- An explanation is complete just when a plain version (src/plain_explanation.tests) finds that it
-  leaves nothing. Testing it during the comparison, or ending a hopeless test early, changes no
-  result.
-- A folder's report doesn't depend on how the cores share its arrays (test/folder.py).
-- The code around the proved rules: reading files and tolerances, rounding a `missing` marker to
-  float32, collecting each array's verdict, guessing explanations, and the report's text.
+Where the proofs stop, and only tests go on:
+- That a chunk's bytes are the file's at that position. That covers opening the right two files,
+  reading them, transposing a tile, and fetching the old values for a shift.
+- The loop that hands parts to the cores and joins their findings. Each step is proved, but no one
+  claim is about a whole array's count. So whole arrays are tested against a second plain version
+  (src/plain.tests), in chunks of several sizes, and with mixed widths, byte orders and storage
+  orders. So is what an explanation leaves (src/plain_explanation.tests). test/against_plain.py
+  checks counts and first positions again on the built program, with its real vector instructions
+  and threads.
+- The count of values that differ, and so "identical" as against "within tolerance". The largest
+  errors, how many mismatches a partial explanation leaves, and that a box is no larger than it
+  needs to be.
+- That a hunch, or ending a hopeless test early, changes no result.
+- That good runs do pass, and that a folder's report doesn't depend on how the cores share its
+  arrays (test/folder.py).
+- Listing folders, parsing headers and tolerances, choosing the type to compare in, guessing
+  explanations, and the rest of the report's text.
 
-Checked as it runs: the program can only read, and only what its command line names. A file whose
-size or time changes while it's compared is reported as not compared.
+Checked as it runs:
+- The number of values compared has to equal the array's size, and the number of results the number
+  of names, or the program stops with code 101. So nothing is counted twice.
+- A file whose size or time changes while it's compared is reported as not compared. A write that
+  changes neither isn't noticed.
+- The program can only read, and only what its command line names. The compiler also checks that it
+  has no code that writes a file.
