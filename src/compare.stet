@@ -290,6 +290,13 @@ pub fn Pairing.compare_chunk(self, edit total: Findings, chunk: Chunk) {
   scanned = @scan(chunk.was, chunk.now) else return
   proof counts_agree(scanned, pairs)
   total.add(@grid, chunk, scanned)
+
+  // These two make the proof of the first invalid position quicker and steadier.
+  prove if scanned.became_invalid.first() is some(first) { pairs.became_invalid(first) }
+  prove every at in 0..(scanned.became_invalid.first() else chunk.count) {
+    not pairs.became_invalid(at)
+  }
+
   if scanned.mismatches.first() is none { return }
   if not @is_transposed {
     total.samples.extend(@pick_samples(scanned.mismatches, chunk.start, chunk.start))

@@ -1,7 +1,6 @@
 // How many mismatches there are, and where they sit.
 part proofs/spread
 
-import arrays
 import ./grid { Grid, Region, stays_in_row }
 import ./mask { Mask }
 
@@ -87,7 +86,9 @@ pub fn locate(grid: Grid, start: Size, count: Size, mismatches: Mask) -> Spread?
     proof counts_row(grid, start, mismatches, index, row, counts_before, by_depth)
   })
 
-  Spread { first, region: Region { low, high }, by_depth: arrays.map(by_depth, n => Size(n)) }
+  var counts = [Size(0); max_boundary + 1]
+  for depth in 0..=max_boundary { counts[depth] = by_depth[depth] }
+  Spread { first, region: Region { low, high }, by_depth: counts }
 }
 
 // The part `from..to` of a row. `origin` is where its first column is, or would be.
