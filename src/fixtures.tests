@@ -34,6 +34,10 @@ pub fn array(shape: [Int], values: [F64], kind: Kind = :float64) -> List<u8> {
   npy_file(descr_of(kind), shape, encode(kind, values))
 }
 
+pub fn int64_array(values: [Int]) -> List<u8> {
+  npy_file("<i8", [values.size], plain.bytes_of(:int64, values.map(value => u64.wrap(value))))
+}
+
 // The values of a C-order array, as a Fortran-order file holds them.
 pub fn in_fortran_order<T: Copy>(values: [T], shape: [Int]) -> List<T> {
   List.filled_by(values.size, position => {

@@ -1,7 +1,7 @@
 // These tests run the real main on a simulated machine.
 import sim
 import server/scenarios { CommandResult, run_command }
-import ./fixtures { array, encode, npy_file }
+import ./fixtures { array, encode, int64_array, npy_file }
 
 fn with_files(files: [(Str, [u8])], scene: fn()) {
   scenarios.run(main, autostart: false, files: files, scene)
@@ -294,5 +294,23 @@ test "each cause is put in words, with the axes of a Fortran array as its user n
       == "completely: shifted by +1 along axis 0, wrapping around\n"
     expect explained(was, [1.0, 2.0, 5.0, 8.0, 16.0, 32.0])
       == "completely: local damage in [2, 0]\n"
+  })
+}
+
+fn explained_integers(was: [Int], now: [Int]) -> Text {
+  scenarios.write_file("a.npy", int64_array(was))
+  scenarios.write_file("b.npy", int64_array(now))
+  run_command("a.npy b.npy").stdout.cut_text("explained   ").1 else ""
+}
+
+test "integers that a float64 can't hold are explained exactly" with scenarios {
+  times = List.filled_by(8, i => 1_700_000_000_000_000_001 + 123_456_789_012 * i * i)
+  with_files([], () => {
+    // Times in nanoseconds that have been through a float64, and ones that are an hour late.
+    expect explained_integers(times, times.map(time => (time + 128) / 256 * 256)) == "no\n"
+    expect explained_integers(times, times.map(time => time + 3_600_000_000_000))
+      == "completely: a constant offset, new = old + 3600000000000\n"
+    expect explained_integers(times, times.map(_ => Int.min_value()))
+      == "completely: overwritten with a constant, new = -9223372036854775808\n"
   })
 }
