@@ -1,0 +1,51 @@
+// These tests take a report at its word, as a user would, and use no model of how it's made.
+import sim
+import system { FakeDisk }
+import ./explain { compare_and_explain }
+import ./fixtures { int64_array, pairing_of }
+
+with Fs, Disk, FileInfo, FileControl = FakeDisk.new()
+
+fn report_on(was: [u8], now: [u8], tolerance: Tolerance) -> Entry {
+  pairing = pairing_of(was, now, tolerance)
+  (found, outcome) = compare_and_explain(pairing)
+  compared(pairing, found, outcome)
+}
+
+fn Entry.detail(self, label: Str) -> Text? { @details.first_where(line => line.0 == label)?.1 }
+
+// The count that a line begins with, or 0 if there's no such line.
+fn Entry.count(self, label: Str) -> Int {
+  line = @detail(label) else return 0
+  line.cut(' ').0.replace(",", "").to_int() else panic("the line begins with a count")
+}
+
+// The factor and the offset of a formula such as "new = old * 2 - 1", if both are whole numbers.
+fn whole_formula(explained: Str) -> (i128, i128)? {
+  formula = try explained.cut_text("new = ").1
+  (factor, offset): (Text, Text) = match formula.words().list() {
+    [constant] => ("0", constant)
+    ["old", "*", times] => (times, "0")
+    ["old", sign, size] => ("1", "{sign}{size}")
+    ["old", "*", times, sign, size] => (times, "{sign}{size}")
+    else => panic("a formula has one of these forms")
+  }
+
+  (i128.parse(factor), i128.parse(offset.trim_prefix("+"))) catch _ { return none }
+}
+
+test "a formula of whole numbers leaves just the integers that the report says" (_seed: u64) {
+  (factor, offset) = (sim.one_of([1, 1, 0, -1, 3]), sim.one_of([0, 1, -4096, 1 << 40, 1 << 61]))
+  bits = 1 + Sim.below(60)
+  was = List.filled_by(3 + Sim.below(150), _ => Sim.below(2 << bits) - (1 << bits))
+  (is_rounded, rarity) = (Sim.below(2) == 0, sim.one_of([10, 1000]))
+  now = was.map(value => {
+    exact = value * factor + offset + Int(Sim.below(rarity) == 0)
+    if is_rounded { F64(exact).to_int_clamped() } else { exact }
+  })
+
+  entry = report_on(int64_array(was), int64_array(now), Tolerance {})
+  (times, plus) = whole_formula(entry.detail("explained") else return) else return
+  expect entry.count("left over")
+    == List.filled_by(was.size, at => was[at] * times + plus != now[at]).count(is_left => is_left)
+}
