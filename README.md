@@ -77,6 +77,9 @@ that covers every mismatch needs no second comparison, since undoing it would le
 | A damaged boundary, up to 8 cells and a quarter of an axis deep | The old values are put back in those cells. |
 | Local damage, in a box of up to a quarter of the array | The same. |
 
+A factor and an offset that are whole numbers within int64's range are applied to integers exactly.
+Any other rescaling is worked out in float64, as NumPy would.
+
 Guesses come from samples, so `explained no` doesn't show that there's no simple cause.
 
 ## Speed

@@ -114,8 +114,24 @@ pub spec fn became_invalid(kind: Kind, was: u64, now: u64, missing: F64) -> Bool
   is_number(kind, was, missing) and not is_number(kind, now, missing)
 }
 
+spec fn whole_number(value: F64) -> Int? {
+  if value == value.trunc() { value.to_int() } else { none }
+}
+
 // The old value times the factor, plus the offset, rounded to its kind. None if no integer is that.
+// Nothing is rounded if all three are integers.
 pub spec fn rescaled(kind: Kind, bits: u64, rescale: Rescale) -> u64? {
+  if not kind.is_float
+      and whole_number(rescale.factor) is some(factor)
+      and whole_number(rescale.offset) is some(offset) {
+    whole = place_of(kind, bits) * factor + offset
+    if kind is :uint64 {
+      return if 0 <= whole < 1 << 64 { u64(whole) } else { none }
+    }
+
+    return if -(1 << 63) <= whole < 1 << 63 { u64.wrap(whole) } else { none }
+  }
+
   exact = value_of(kind, bits) * rescale.factor + rescale.offset
   half_range = 9_223_372_036_854_775_808.0
   match kind {

@@ -60,6 +60,12 @@ fn is_between(low: [Size], index: [Int], high: [Size]) -> Bool {
   true
 }
 
+fn in_integers(kind: Kind, bits: u64, factor: F64, offset: F64) -> u64? {
+  value = if kind is :int64 { i128(Int.wrap(bits)) } else { i128(bits) }
+  result = value * factor.to_int_clamped() + offset.to_int_clamped()
+  if kind is :int64 { u64.wrap(try Int.of(result)) } else { u64.of(result) }
+}
+
 fn fits(kind: Kind, was: u64, now: u64, given: Tolerance, factor: F64, offset: F64) -> Bool {
   missing = if kind is :float32 { F64(F32(given.missing)) } else { given.missing }
   if [was, now].any(
@@ -71,8 +77,10 @@ fn fits(kind: Kind, was: u64, now: u64, given: Tolerance, factor: F64, offset: F
   exact = value_of(kind, was) * factor + offset
   whole = exact.round_half_even()
   top = (2.0).powi(63)
+  is_exact = [factor, offset].all(term => term == term.floor() and -top <= term < top)
   predicted = match kind {
     :float32 | :float64 => bits_of(kind, exact)
+    :int64 | :uint64 if is_exact => in_integers(kind, was, factor, offset) else return false
     :int64 if -top <= whole < top => bits_of(kind, whole)
     :uint64 if 0.0 <= whole < top => bits_of(kind, whole)
     :uint64 if top <= whole < 2.0 * top => bits_of(kind, whole - top) + (1 << 63)

@@ -76,7 +76,7 @@ fn explanation_lines(pairing: Pairing, best: Outcome?) -> List<(Text, Text)> {
   }
 
   outcome = best else return [("explained", "no")]
-  description = explanation_text(pairing.grid, outcome.explanation)
+  description = explanation_text(pairing.kind, pairing.grid, outcome.explanation)
   if outcome.is_complete() { return [("explained", "completely: {description}")] }
 
   left = outcome.left.mismatches else panic("an incomplete explanation leaves a mismatch")
@@ -93,9 +93,9 @@ fn explanation_lines(pairing: Pairing, best: Outcome?) -> List<(Text, Text)> {
   lines
 }
 
-fn explanation_text(grid: Grid, explanation: Explanation) -> Text {
+fn explanation_text(kind: Kind, grid: Grid, explanation: Explanation) -> Text {
   match explanation {
-    :rescaled(rescale) => rescale_text(rescale)
+    :rescaled(rescale) => rescale_text(kind, rescale)
     :shifted(shift) => {
       sign = if shift.distance > 0 { "+" } else { "" }
       "shifted by {sign}{shift.distance} along axis {grid.user_axis(shift.axis)}, wrapping around"
@@ -105,13 +105,22 @@ fn explanation_text(grid: Grid, explanation: Explanation) -> Text {
   }
 }
 
-fn rescale_text(rescale: Rescale) -> Text {
+fn rescale_text(kind: Kind, rescale: Rescale) -> Text {
   (factor, offset) = (rescale.factor, rescale.offset)
-  plus = if offset < 0.0 { "- {-offset}" } else { "+ {offset}" }
-  if factor == 0.0 { return "overwritten with a constant, new = {offset}" }
-  if offset == 0.0 { return "a constant factor, new = old * {factor}" }
+  times = "* {term_text(kind, factor)}"
+  plus = if offset < 0.0 { "- {term_text(kind, -offset)}" } else { "+ {term_text(kind, offset)}" }
+  if factor == 0.0 {
+    return "overwritten with a constant, new = {term_text(kind, offset)}"
+  }
+
+  if offset == 0.0 { return "a constant factor, new = old {times}" }
   if factor == 1.0 { return "a constant offset, new = old {plus}" }
-  "a factor and an offset, new = old * {factor} {plus}"
+  "a factor and an offset, new = old {times} {plus}"
+}
+
+// Among integers, a whole number needs all of its digits, and not just enough for a float64.
+fn term_text(kind: Kind, value: F64) -> Text {
+  if not kind.is_float and value == value.trunc() { value.to_fixed(0) } else { "{value}" }
 }
 
 fn shape_text(header: Header) -> Text { "({header.shape.map(length => "{length}").join(", ")})" }
@@ -133,8 +142,7 @@ fn number_text(kind: Kind, number: Number) -> Text {
   match kind {
     :float32 => "{F32(number.value)}"
     :float64 => "{number.value}"
-    :int64 => "{number.rank}"
-    :uint64 => "{i128(number.rank) + (1 << 63)}"
+    :int64 | :uint64 => "{kind.integer(number)}"
   }
 }
 

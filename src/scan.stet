@@ -44,6 +44,21 @@ pub data Rescale { factor: F64 = 1.0, offset: F64 = 0.0 }
 
 pub inline fn Rescale.apply(self, value: F64) -> F64 { value * @factor + @offset }
 
+// The factor and the offset, if both are whole numbers that fit in an Int.
+inline fn Rescale.whole(self) -> (Int, Int)? {
+  if @factor != @factor.trunc() or @offset != @offset.trunc() { return none }
+  (try @factor.to_int(), try @offset.to_int())
+}
+
+// Whole numbers are applied to an integer exactly, since a float64 would drop its last digits.
+inline fn Rescale.predict(self, kind: Kind, was: Number) -> Number {
+  if not kind.is_float and @whole() is some((factor, offset)) {
+    return kind.exactly(kind.integer(was) * factor + offset)
+  }
+
+  kind.nearest(@apply(was.value))
+}
+
 // The absolute bound shrinks with the values. Otherwise a tiny factor would fit any tiny garbage.
 pub fn Rescale.tightened(self, tolerance: Tolerance) -> Tolerance {
   claim result.absolute <= tolerance.absolute
@@ -152,7 +167,7 @@ pub inline fn judge(
   are_valid = tolerance.is_valid(was) & tolerance.is_valid(now)
   var expected = was
   if rescale is some(line) {
-    predicted = kind.nearest(line.apply(was.value))
+    predicted = line.predict(kind, was)
     expected = if are_valid { predicted } else { was }
   }
 

@@ -74,9 +74,26 @@ proof fn judges_rescaled(kind: Kind, was: u64, now: u64, tolerance: Tolerance, r
   reads_plainly(kind, was, tolerance)
   reads_plainly(kind, now, tolerance)
   judges_plainly(kind, was, now, tolerance)
+  if rescale is some(line) { predicts_plainly(kind, was, line) }
   if rescale is some(line) and model.rescaled(kind, was, line) is some(predicted) {
-    prove identical(kind.nearest(line.apply(kind.number(was).value)), kind.number(predicted))
+    reads_plainly(kind, predicted, tolerance)
+    judges_plainly(kind, predicted, now, tolerance)
   }
+}
+
+proof fn predicts_plainly(kind: Kind, was: u64, rescale: Rescale) {
+  spec number = rescale.predict(kind, kind.number(was))
+
+  require not kind.is_float
+
+  claim if model.rescaled(kind, was, rescale) is some(predicted) {
+    identical(number, kind.number(predicted))
+  } else {
+    number.value.is_nan()
+  }
+
+  cases kind
+  prove kind.integer(kind.number(was)) == model.place_of(kind, was)
 }
 
 // Whether the loops can take them.
