@@ -1,4 +1,5 @@
 // These tests run the real main on a simulated machine.
+import file_details
 import sim
 import server/scenarios { CommandResult, run_command }
 import ./fixtures { array, encode, int64_array, npy_file }
@@ -312,5 +313,27 @@ test "integers that a float64 can't hold are explained exactly" with scenarios {
       == "completely: a constant offset, new = old + 3600000000000\n"
     expect explained_integers(times, times.map(_ => Int.min_value()))
       == "completely: overwritten with a constant, new = -9223372036854775808\n"
+  })
+}
+
+fn link(path: Path, target: Path) {
+  scenarios.main_host().edit_disk(disk => {
+    with Fs, Disk, FileInfo, FileControl = edit disk { file_details.make_symlink(target, path) }
+  })
+}
+
+test "runs aren't called the same when a link hides a folder of their arrays" with scenarios {
+  (one, other) = (array([1], [1.0]), array([1], [F64.nan()]))
+  files: List<(Str, [u8])> = [
+    ("old/a.npy", one),
+    ("new/a.npy", one),
+    ("scratch/1/t.npy", one),
+    ("scratch/2/t.npy", other),
+  ]
+
+  with_files(files, () => {
+    link("old/ocean", "../scratch/1")
+    link("new/ocean", "../scratch/2")
+    expect run_command("old new").exit_code == 2
   })
 }
