@@ -337,3 +337,57 @@ test "runs aren't called the same when a link hides a folder of their arrays" wi
     expect run_command("old new").exit_code == 2
   })
 }
+
+// How the path RUN/sea/t.npy leads to its file, and whether it stays in the run's folder.
+table Route      | is_inside: Bool {
+  direct         | true
+  file_inside    | true
+  folder_inside  | true
+  file_outside   | false
+  folder_outside | false
+  two_links      | false
+  purged         | false
+}
+
+fn put_behind(route: Route, run: Str, scratch: Path, value: F64) {
+  folder = match route {
+    :direct => "{run}/sea"
+    :file_inside | :folder_inside => "{run}/kept"
+    else => scratch.display()
+  }
+
+  if route is not :purged { scenarios.write_file("{folder}/t.npy", array([1], [value])) }
+  if route is :file_inside | :file_outside { scenarios.write_file("{run}/sea/log", "") }
+  match route {
+    :direct => {}
+    :file_inside => link("./{run}/sea/t.npy", "../kept/t.npy")
+    :folder_inside => link("./{run}/sea", "kept")
+    :file_outside => link("./{run}/sea/t.npy", "{scratch}/t.npy")
+    :folder_outside | :purged => link("./{run}/sea", scratch)
+    :two_links => {
+      link("./{run}/sea", "moved")
+      link("./{run}/moved", scratch)
+    }
+  }
+}
+
+test "however a path in a run leads to an array, it's compared or said not to be" with scenarios {
+  (route, has_changed) = (each(Route.all), each(false, true))
+  (in_old, in_new) = each((true, true), (true, false), (false, true))
+  one = array([1], [1.0])
+  with_files([("old/a.npy", one), ("new/a.npy", one)], () => {
+    if in_old { put_behind(route, "old", "/scratch/1", 1.0) }
+    if in_new {
+      put_behind(route, "new", "/scratch/2", if has_changed { 2.0 } else { 1.0 })
+    }
+
+    is_in_both = in_old and in_new
+    expected = match route {
+      :file_outside if not is_in_both => 1  // Its name is enough to show that one run lacks it.
+      _ if not route.is_inside => 2
+      else => if is_in_both and not has_changed { 0 } else { 1 }
+    }
+
+    expect run_command("old new").exit_code == expected
+  })
+}
