@@ -6,6 +6,9 @@
 - The spec gives no default tolerance. An array without one gets 4 steps between floats, and no
   slack between integers. Should a missing tolerance be an error instead?
 - "Shifted" may mean a constant added to the values, or values moved along an axis. Both are tested.
+- Should links out of a run's folder be followed? The program may only look at what its command line
+  names, so it can't tell a linked input file from a linked folder of results, and exits with 2 for
+  both. Following them would mean widening its limits in package.stet.
 
 ## Rules that must always hold
 1. The count of mismatches, and the position of the first, are exactly what a plain loop over the
@@ -25,9 +28,10 @@
   marker that was rounded to float32 and then saved as float64 counts as a number.
 - Complex, float16, text and record arrays aren't compared, and nor is a file that's longer or
   shorter than its header says. The other arrays still are, and the exit code is 2.
-- A `.npy` link that leads out of its run's folder isn't compared. Anything that isn't named `.npy`,
-  including a link to a folder, is skipped and counted in the last line, and doesn't affect the exit
-  code. Two folders with no arrays at all are an error.
+- A link that leads out of its run's folder, or nowhere, is NOT COMPARED whatever it's named, and the
+  exit code is 2. To compare what's behind it, name the link itself on the command line.
+- Any other file that isn't named `.npy` is skipped and counted in the last line, and doesn't affect
+  the exit code. Two folders with no arrays at all are an error.
 - -0 and +0 are the same. A zero that changed has an infinite relative error.
 - The largest errors leave out pairs with a NaN, an infinity or a missing value.
 - `--missing` also applies to an array whose line has no `missing`. The bounds in options don't.

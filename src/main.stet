@@ -211,11 +211,13 @@ fn compare_batch(was: Run, now: Run, names: [Text], policy: Policy, batch: Batch
   results
 }
 
-// Whether the two files passed, or all the arrays of the two folders did.
+// Whether the two files passed, or all the arrays of the two folders did and none may be hidden.
 spec fn all_passed() -> Bool {
   (any compare_files returned entry { entry.verdict.passes() })
-    or any compare_runs returned verdicts {
-      every verdict in verdicts { verdict.passes() }
+    or any compare_runs(was, now, _) returned verdicts {
+      was.blind_links.is_empty()
+        and now.blind_links.is_empty()
+        and every verdict in verdicts { verdict.passes() }
     }
 }
 
@@ -234,9 +236,14 @@ fn run(options: Options) -> u8 {
   }
 
   (was, now) = runs.list_both(was_path, now_path)
+  links = was.blind_links + now.blind_links
+  for link in links {
+    Console.print(not_compared("a link that leads out of its run or nowhere").text(link))
+  }
+
   verdicts = compare_runs(was, now, policy)
-  Console.print("\n{report.totals(verdicts, was.other_files + now.other_files)}")
-  exit_code_for(verdicts)
+  Console.print("\n{report.totals(verdicts, links.size, was.other_files + now.other_files)}")
+  if links.is_empty() { exit_code_for(verdicts) } else { Verdict.not_compared.exit_code }
 }
 
 fn main() -> u8 {

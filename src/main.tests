@@ -334,7 +334,15 @@ test "runs aren't called the same when a link hides a folder of their arrays" wi
   with_files(files, () => {
     link("old/ocean", "../scratch/1")
     link("new/ocean", "../scratch/2")
-    expect run_command("old new").exit_code == 2
+    expect run_command("old new") == printed(2, """
+      old/ocean: NOT COMPARED, a link that leads out of its run or nowhere
+      new/ocean: NOT COMPARED, a link that leads out of its run or nowhere
+      a: identical, float64 (1)
+
+      1 array: 1 identical
+      2 links couldn't be followed, and may hide arrays
+      """)
+    expect run_command("old/ocean new/ocean").exit_code == 1
   })
 }
 

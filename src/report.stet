@@ -19,14 +19,18 @@ pub fn Entry.text(self, name: Str) -> Text {
   lines.map(line => printf.replace_control_chars(line)).join("\n")
 }
 
-pub fn totals(verdicts: [Verdict], skipped: [Text]) -> Text {
+pub fn totals(verdicts: [Verdict], blind_links: Size, skipped: [Text]) -> Text {
   counts = Verdict.all
     .filter(verdict => verdicts.has(verdict))
     .map(verdict => "{verdicts.count(each => each == verdict)} {verdict.label}")
-  line = "{verdicts.size.with_noun("array", "arrays")}: {counts.join(", ")}"
-  example = printf.replace_control_chars(skipped.first() else return line)
+  var text = "{verdicts.size.with_noun("array", "arrays")}: {counts.join(", ")}"
+  if blind_links > 0 {
+    text.add("\n{blind_links.with_noun("link", "links")} couldn't be followed, and may hide arrays")
+  }
+
+  example = printf.replace_control_chars(skipped.first() else return text)
   files = skipped.size.with_noun("file whose name doesn't", "files whose names don't")
-  "{line}\nSkipped {files} end in .npy, such as {example}"
+  "{text}\nSkipped {files} end in .npy, such as {example}"
 }
 
 pub fn incomparable(reason: Incomparable, was: Header, now: Header) -> Entry {

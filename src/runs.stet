@@ -8,26 +8,30 @@ pub type Run {
   folder: Path,
   pub readonly arrays: Map<Text, Listed>,
   pub readonly other_files: List<Text>,
+  // The paths of links that lead out of the folder or nowhere, so that any arrays behind them are
+  // unknown. What the other links lead to is listed under its own name.
+  pub readonly blind_links: List<Text>,
 }
 
 // What the listing showed of an array's file. The size is only used to plan the work.
 pub data Listed { is_plain_file: Bool, size: Size }
 
 pub fn list(folder: Path) -> Run {
-  var run = Run { folder, arrays: Map(), other_files: [] }
+  var run = Run { folder, arrays: Map(), other_files: [], blind_links: [] }
   for entry in io.walk(folder, enter: _ => true) {
     if entry.stat.kind is :folder { continue }
+    is_plain_file = entry.stat.kind is :file
+    target = if is_plain_file {
+      entry.stat
+    } else {
+      io.stat(entry.path) catch _ { none }
+    }
+
     if entry.name.strip_suffix(".npy") is some(name) {
-      is_plain_file = entry.stat.kind is :file
-
       // A link that can't be followed is reported when its array is compared.
-      target = if is_plain_file {
-        entry.stat
-      } else {
-        io.stat(run.path_of(name)) catch _ { none }
-      }
-
       run.arrays[name] = Listed { is_plain_file, size: Size.of(target?.size else 0) else 0 }
+    } else if target is none {
+      run.blind_links.push(entry.path.display())
     } else {
       run.other_files.push(entry.name)
     }
