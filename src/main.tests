@@ -399,3 +399,15 @@ test "however a path in a run leads to an array, it's compared or said not to be
     expect run_command("old new").exit_code == expected
   })
 }
+
+test "a marker that went through a float32 is still a marker in a float64 file" with scenarios {
+  rounded = F64(F32(-999.9))
+  with_pair(array([2], [1.0, -999.9], :float32), array([2], [1.0, rounded]), () => {
+    expect run_command("a.npy b.npy --missing -999.9")
+      == printed(0, "a: identical, float32 -> float64 (2)")
+
+    scenarios.write_file("a.npy", array([2], [1.0, -999.5]))
+    result = run_command("a.npy b.npy --missing -999.9 --abs 1")
+    expect result.exit_code == 1 and result.stdout.contains("invalid     1 became")
+  })
+}
