@@ -2,7 +2,7 @@
 import sim
 import system { FakeDisk }
 import ./explain { compare_and_explain }
-import ./fixtures { int64_array, pairing_of }
+import ./fixtures { array, int64_array, pairing_of }
 
 with Fs, Disk, FileInfo, FileControl = FakeDisk.new()
 
@@ -48,4 +48,29 @@ test "a formula of whole numbers leaves just the integers that the report says" 
   (times, plus) = whole_formula(entry.detail("explained") else return) else return
   expect entry.count("left over")
     == List.filled_by(was.size, at => was[at] * times + plus != now[at]).count(is_left => is_left)
+}
+
+// The ways that a run may have stored a marker.
+type Marking = single | double | single_then_double
+
+fn Marking.file(self, values: [F64]) -> List<u8> {
+  match self {
+    :single => array([values.size], values, :float32)
+    :double => array([values.size], values)
+    :single_then_double => array([values.size], values.map(value => F64(F32(value))))
+  }
+}
+
+test "however each run stored the marker, it matches itself and no number" (seed: F32) {
+  (was, now) = (sim.one_of(Marking.all), sim.one_of(Marking.all))
+  missing = sim.one_of([1e20, -999.9, 9.96921e36, -9999.0, F64(seed) * (1.0 + 1e-9)])
+  if not F32(missing).is_finite() or F32(missing) == F32(0.5) { return }
+  numbers = List.filled(1 + Sim.below(200), 0.5)
+  var marked = copy numbers
+  marked[Sim.below(marked.size)] = missing
+
+  widest = Tolerance { absolute: F64.max_value(), missing }
+  expect report_on(was.file(marked), now.file(marked), widest).verdict == :unchanged
+  expect report_on(was.file(marked), now.file(numbers), widest).count("mismatches") == 1
+  expect report_on(was.file(numbers), now.file(marked), widest).count("invalid") == 1
 }
