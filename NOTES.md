@@ -24,8 +24,10 @@
   and integer, or between uint64 and a signed type. Their values aren't compared.
 - Other pairs of types are compared in one that holds both. For float32 against float64, `ulps`
   counts float64 values, so such a pair needs `abs` or `rel`.
-- A float32 file holds the `missing` marker rounded, and a float64 file has to hold it exactly. So a
-  marker that was rounded to float32 and then saved as float64 counts as a number.
+- A float32 file holds the `missing` marker rounded. A float64 file may hold it exactly, or rounded to
+  float32 unless that makes it 0. Both are the same missing value, and a report shows the marker.
+- An integer above 2^53 is missing if it rounds to the marker as a float64. It still only matches
+  itself.
 - Complex, float16, text and record arrays aren't compared, and nor is a file that's longer or
   shorter than its header says. The other arrays still are, and the exit code is 2.
 - A link that leads out of its run's folder, or nowhere, is NOT COMPARED whatever it's named, and the

@@ -11,7 +11,7 @@ import ./numbers { Errors, Kind, Number }
 import ./same_bytes { are_same_bytes, changed_blocks, lists_changes }
 import ./scan { Scan, block_size, scan }
 import ./spread { Spread, locate }
-import ./stored { Stored, common_kind, convert, is_native }
+import ./stored { Stored, common_kind, convert, is_native, is_ready }
 import ./tiles { read_tile, reversed_position, runs_of, tiles_of }
 import ./tolerance { Tolerance }
 
@@ -105,9 +105,7 @@ pub fn Pairing.are_identical(self, was: [u8], now: [u8]) -> Bool {
 // Calls `f` with stored values of the two arrays, converted to the kind that they're compared in.
 pub fn Pairing.converted(self, was: [u8], now: [u8], f: fn([u8], [u8]) -> Scan) -> Scan {
   (from, to, missing) = (@was.header.element, @now.header.element, @tolerance.missing)
-  proof stored.native_is_converted(was, from, @kind, missing)
-  proof stored.native_is_converted(now, to, @kind, missing)
-  match (is_native(from, @kind), is_native(to, @kind)) {
+  match (is_ready(was, from, @kind, missing), is_ready(now, to, @kind, missing)) {
     (true, true) => f(was, now)
     (true, false) => f(was, convert(now, to, @kind, missing))
     (false, true) => f(convert(was, from, @kind, missing), now)

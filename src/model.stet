@@ -26,10 +26,20 @@ pub spec fn unsigned(element: Element, bytes: [u8]) -> Int {
   if element.is_big_endian { big_endian(bytes) } else { little_endian(bytes) }
 }
 
-// A wider kind keeps a value as it is, except that a rounded marker becomes the marker again.
+// Whether a float64 is the marker as a float32 would hold it, where that's another number. A zero
+// is never taken for a tiny marker.
+pub spec fn is_rounded_marker(value: F64, missing: F64) -> Bool {
+  value.is_finite() and value == F64(F32(missing)) and value != missing and value != 0.0
+}
+
+// A value stays as it is, except that among float64s a rounded marker becomes the marker again.
 pub spec fn held_as(kind: Kind, element: Element, missing: F64, stored: Int) -> u64 {
   if not (0 <= stored < 1 << 64) { return 0 }
-  if element.width == kind.width { return u64(stored) }
+  if element.width == kind.width {
+    is_marker = kind is :float64 and is_rounded_marker(F64.from_bits(u64(stored)), missing)
+    return if is_marker { missing.bits() } else { u64(stored) }
+  }
+
   match (element.class, element.width) {
     (:float, _) => {
       single = F32.from_bits(u32.wrap(u64(stored)))

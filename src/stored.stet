@@ -124,13 +124,46 @@ pub fn Stored.number_at(self, position: Size, kind: Kind, missing: F64) -> Numbe
   element = @header.element
   var bytes = [u8(0); 8]
   @read_into(position, edit bytes[..element.width])
-  if is_native(element, kind) { return kind.load(bytes, 0) }
+  if is_ready(bytes[..element.width], element, kind, missing) { return kind.load(bytes, 0) }
   kind.load(convert(bytes[..element.width], element, kind, missing), 0)
 }
 
-// Whether values that are stored like this can be compared as they are.
+// Whether values that are stored like this have the width and byte order that they're compared in.
 pub fn is_native(element: Element, kind: Kind) -> Bool {
   element.width == kind.width and not element.is_big_endian
+}
+
+// Whether these stored values can be compared as they are.
+pub fn is_ready(stored: [u8], element: Element, kind: Kind, missing: F64) -> Bool {
+  claim if result and stored.size % element.width == 0 {
+    is_converted(stored, stored, element, kind, missing)
+  }
+
+  proof reads_as_stored(stored, element)
+  is_native(element, kind) and not (kind is :float64 and has_rounded_marker(stored, missing))
+}
+
+// What a float64 file has for the marker if its values were once float32s, where that's another
+// number. A zero is too common to be taken for a tiny marker.
+inline fn rounded_marker(missing: F64) -> F64? {
+  rounded = F64(F32(missing))
+  if rounded.is_finite() and rounded != missing and rounded != 0.0 { rounded } else { none }
+}
+
+simd fn has_rounded_marker(doubles: [u8], missing: F64) -> Bool {
+  claim result == any i in 0..doubles.size / 8 {
+    model.is_rounded_marker(F64.from_bits(doubles.load_le64(8 * i)), missing)
+  }
+
+  rounded = rounded_marker(missing) else return false
+  var is_found = false
+  for i in 0..doubles.size / 8 {
+    invariant is_found == any j in 0..i { F64.from_bits(doubles.load_le64(8 * j)) == rounded }
+
+    is_found |= F64.from_bits(doubles.load_le64(8 * i)) == rounded
+  }
+
+  is_found
 }
 
 pub spec fn fits_in(element: Element, kind: Kind) -> Bool {
@@ -163,7 +196,25 @@ pub fn convert(stored: [u8], element: Element, kind: Kind, missing: F64) -> List
 
   var bytes = copy stored
   if element.is_big_endian { swap_each(edit bytes, element.width) }
-  if element.width == kind.width { bytes } else { widen(bytes, element, missing) }
+  if element.width != kind.width { return widen(bytes, element, missing) }
+  if kind is :float64 and rounded_marker(missing) is some(rounded) {
+    return replace_doubles(bytes, rounded, missing)
+  }
+
+  bytes
+}
+
+simd fn replace_doubles(doubles: [u8], from: F64, to: F64) -> List<u8> {
+  claim result.size == 8 * (doubles.size / 8)
+  claim every i in 0..doubles.size / 8 {
+    bits = doubles.load_le64(8 * i)
+    result.load_le64(8 * i) == if F64.from_bits(bits) == from { to.bits() } else { bits }
+  }
+
+  words(doubles.size / 8, i => {
+    bits = doubles.load_le64(8 * i)
+    if F64.from_bits(bits) == from { to.bits() } else { bits }
+  })
 }
 
 simd fn swap_each(edit bytes: [u8], width: Size) {

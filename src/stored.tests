@@ -61,3 +61,11 @@ test "two types are only compared in a kind that holds both" {
   expect common_kind(Element { class: :unsigned, width: 4 }, signed) == :int64
   expect common_kind(Element { class: :unsigned, width: 8 }, signed) is none
 }
+
+test "a float64 is the marker if it's the marker's float32, unless that's zero or infinite" {
+  (rounded, infinity) = (F64(F32(1e20)), F64.infinity())
+  values = [0.0, rounded, rounded.nextafter(0.0), infinity]
+  expect read_all(array([4], values), :float64, 1e20)
+    == encode(:float64, [0.0, 1e20, rounded.nextafter(0.0), infinity])
+  expect read_all(array([4], values), :float64, each(1e-300, 1e300)) == encode(:float64, values)
+}

@@ -43,9 +43,3 @@ proof fn reads_as_stored(bytes: [u8], element: Element) {
     loads_value(bytes, width, at)
   }
 }
-
-pub proof fn native_is_converted(bytes: [u8], element: Element, kind: Kind, missing: F64) {
-  claim if is_native(element, kind) and bytes.size % element.width == 0 {
-    is_converted(bytes, bytes, element, kind, missing)
-  }
-}
