@@ -168,3 +168,11 @@ test "a hunch's outcome doesn't stand in for another guess's" {
   expect tested?.is_complete() == true
   expect explain(pairing, found, tested)?.explanation == :rescaled(Rescale { factor: 1000.0 })
 }
+
+test "a guess isn't shown just for beating a poor one" {
+  // Two spikes were cut down to their neighbors. A shift fits both, but breaks four other cells.
+  var was = List.filled(800, 7.0)
+  for at in [52, 470] { (was[at], was[at + 1]) = (9.0, 1e9) }
+  now = was.map(value => min(value, 9.0))
+  expect diagnose(was, now) is not some((:shifted(_), _))
+}
