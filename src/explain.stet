@@ -47,6 +47,9 @@ fn explain(pairing: Pairing, found: Findings, tested: Outcome? = none) -> Outcom
     found.mismatches is some(change) and outcome.is_founded(pairing.grid, change)
   }
 
+  // What's shown is better than no explanation, whichever guesses came before it.
+  claim if succeeds and result is some(outcome) { helps(outcome.left, found) }
+
   change = try found.mismatches
   samples = read_samples(pairing, found)
   var best: Outcome? = none, tried = List<Explanation>()
@@ -70,6 +73,11 @@ fn explain(pairing: Pairing, found: Findings, tested: Outcome? = none) -> Outcom
   }
 
   best
+}
+
+spec fn helps(left: Findings, found: Findings) -> Bool {
+  2 * left.mismatch_count() <= found.mismatch_count()
+    or left.largest.absolute * 1000.0 < found.largest.absolute
 }
 
 fn guesses(
