@@ -54,7 +54,9 @@ fn explain(pairing: Pairing, found: Findings, tested: Outcome? = none) -> Outcom
   samples = read_samples(pairing, found)
   var best: Outcome? = none, tried = List<Explanation>()
   for family in Family.all {
-    invariant if best is some(outcome) { outcome.is_founded(pairing.grid, change) }
+    invariant if best is some(outcome) {
+      outcome.is_founded(pairing.grid, change) and helps(outcome.left, found)
+    }
 
     for guess in guesses(family, pairing, change, samples) {
       if tried.has(guess) { continue }
@@ -66,7 +68,8 @@ fn explain(pairing: Pairing, found: Findings, tested: Outcome? = none) -> Outcom
         test_explanation(pairing, change, guess, rival)
       }
 
-      outcome = better else continue
+      // The best so far may have won on errors and lose on counts, so beating it isn't enough.
+      outcome = better?.against(Rival.of(found)) else continue
       if outcome.is_complete() { return outcome }
       best = outcome
     }
