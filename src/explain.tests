@@ -176,3 +176,15 @@ test "a guess isn't shown just for beating a poor one" {
   now = was.map(value => min(value, 9.0))
   expect diagnose(was, now) is not some((:shifted(_), _))
 }
+
+// What a program that works in float32 gets by adding a constant.
+fn added_in_float32(values: [F64], constant: F64) -> List<F64> {
+  values.map(value => F64(F32(value) + F32(constant)))
+}
+
+test "kelvins that became degrees Celsius in float32 are explained, even near zero" {
+  var kelvins = field().map(value => value + 270.0)
+  kelvins[each(0, 401)] = 273.1501
+  expect diagnose(kelvins, added_in_float32(kelvins, -273.15), :float32)
+    == (:rescaled(Rescale { offset: F64(F32(-273.15)) }), 0)
+}
