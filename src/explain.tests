@@ -1,3 +1,4 @@
+import sim
 import system { FakeDisk }
 import ./explanation { Explanation, Shift }
 import ./fixtures { array, pairing_of }
@@ -187,4 +188,14 @@ test "kelvins that became degrees Celsius in float32 are explained, even near ze
   kelvins[each(0, 401)] = 273.1501
   expect diagnose(kelvins, added_in_float32(kelvins, -273.15), :float32)
     == (:rescaled(Rescale { offset: F64(F32(-273.15)) }), 0)
+}
+
+test "any constant that was added in float32 is a complete explanation" (digits: u32) {
+  constant = (F64(digits % 10_000_000) + 1.0) * sim.one_of([1e-7, -1e-7, 1e-4, -1e-2])
+  spread = constant * sim.one_of([0.001, 0.03])
+
+  // One value all but cancels the constant, and so shows any error in it.
+  var was = field().map(value => value * spread - constant)
+  was[Sim.below(was.size)] = -constant * 1.000001
+  expect diagnose(was, added_in_float32(was, constant), :float32) is some((:rescaled(_), 0))
 }
