@@ -35,10 +35,19 @@ pub fn guess_rescales(
   for form in Form.all {
     if form.free_numbers != free_numbers { continue }
     (roundest, best) = fitter.fit(form) else continue
-    fits.push((fitter.score(best).residual, [roundest, best]))
+    var guesses: List<Rescale> = [roundest, best]
+    if kind is :float32 and in_float32(best) is some(single) { guesses.push(single) }
+    fits.push((fitter.score(best).residual, guesses))
   }
 
-  fits.sorted_by(((residual, _)) => residual).flat_map(((_, pair)) => pair)
+  fits.sorted_by(((residual, _)) => residual).flat_map(((_, guesses)) => guesses)
+}
+
+// A program that works in float32 has float32 constants. Samples seldom show their last digits, but
+// those matter wherever a result is close to zero.
+fn in_float32(guess: Rescale) -> Rescale? {
+  (factor, offset) = (F64(F32(guess.factor)), F64(F32(guess.offset)))
+  if factor.is_finite() and offset.is_finite() { Rescale { factor, offset } } else { none }
 }
 
 // A real cause tends to have a round number, such as 1000 or 273.15, which rounding errors blur. So
