@@ -411,3 +411,9 @@ test "a marker that went through a float32 is still a marker in a float64 file" 
     expect result.exit_code == 1 and result.stdout.contains("invalid     1 became")
   })
 }
+
+test "bools are called bools, and true is true however a compiler stores it" with scenarios {
+  with_pair(npy_file("|b1", [3], [1, 0, 1]), npy_file("|b1", [3], [255, 0, 255]), () => {
+    expect run_command("a.npy b.npy") == printed(0, "a: identical, bool (3)")
+  })
+}
