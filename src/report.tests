@@ -2,7 +2,7 @@
 import sim
 import system { FakeDisk }
 import ./explain { compare_and_explain }
-import ./fixtures { array, int64_array, pairing_of }
+import ./fixtures { array, int64_array, npy_file, pairing_of }
 
 with Fs, Disk, FileInfo, FileControl = FakeDisk.new()
 
@@ -73,4 +73,14 @@ test "however each run stored the marker, it matches itself and no number" (seed
   expect report_on(was.file(marked), now.file(marked), widest).verdict == :unchanged
   expect report_on(was.file(marked), now.file(numbers), widest).count("mismatches") == 1
   expect report_on(was.file(numbers), now.file(marked), widest).count("invalid") == 1
+}
+
+test "two bools differ just when one is false and the other isn't" (_seed: u64) {
+  bytes: List<u8> = [0, 0, 1, 255, u8(Sim.below(256))]
+  (size, rarity) = (Sim.below(400), sim.one_of([1, 200]))
+  was = List.filled_by(size, _ => sim.one_of(bytes))
+  now = was.map(byte => if Sim.below(rarity) == 0 { sim.one_of(bytes) } else { byte })
+  entry = report_on(npy_file("|b1", [size], was), npy_file("|b1", [size], now), Tolerance {})
+  flipped = List.filled_by(size, at => (was[at] == 0) != (now[at] == 0)).count(flips => flips)
+  expect (entry.count("differ"), entry.count("mismatches")) == (flipped, flipped)
 }
