@@ -34,6 +34,7 @@
   exit code is 2. To compare what's behind it, name the link itself on the command line.
 - Any other file that isn't named `.npy` is skipped and counted in the last line, and doesn't affect
   the exit code. Two folders with no arrays at all are an error.
+- A bool is compared as the integer 0 or 1, and any byte but 0 is 1.
 - -0 and +0 are the same. A zero that changed has an infinite relative error.
 - The largest errors leave out pairs with a NaN, an infinity or a missing value.
 - `--missing` also applies to an array whose line has no `missing`. The bounds in options don't.

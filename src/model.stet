@@ -53,6 +53,7 @@ pub spec fn held_as(kind: Kind, element: Element, missing: F64, stored: Int) -> 
     (:signed, 2) => u64.wrap(i16.wrap(u64(stored)))
     (:signed, _) => u64.wrap(i32.wrap(u64(stored)))
     (:unsigned, _) => u64(stored)
+    (:boolean, _) => if stored == 0 { 0 } else { 1 }
   }
 }
 

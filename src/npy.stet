@@ -2,11 +2,15 @@
 import scan { Scanner }
 import ./grid { volume, volume_is_zero }
 
-pub type Class = float | signed | unsigned
+pub type Class = float | signed | unsigned | boolean
 
 // How one value is stored.
 pub data Element { class: Class, width: Size, is_big_endian: Bool = false }
-  where width is 4 | 8 or (class != :float and width is 1 | 2)
+  where match class {
+    :float => width is 4 | 8
+    :signed | :unsigned => width is 1 | 2 | 4 | 8
+    :boolean => width == 1
+  }
 
 pub data Header { element: Element, shape: List<Size>, is_fortran_order: Bool }
 
@@ -29,6 +33,7 @@ pub fn Element.name(self) -> Text {
     :float => "float{8 * @width}"
     :signed => "int{8 * @width}"
     :unsigned => "uint{8 * @width}"
+    :boolean => "bool"
   }
 }
 
@@ -141,7 +146,8 @@ fn element_named(name: [u8]) -> Element? {
   (class, width) = match (letter, digit) {
     ('f', '4' | '8') => (Class.float, digit - '0')
     ('i', '1' | '2' | '4' | '8') => (Class.signed, digit - '0')
-    ('u', '1' | '2' | '4' | '8') | ('b', '1') => (Class.unsigned, digit - '0')
+    ('u', '1' | '2' | '4' | '8') => (Class.unsigned, digit - '0')
+    ('b', '1') => (Class.boolean, digit - '0')
     else => return none
   }
 

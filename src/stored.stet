@@ -78,10 +78,10 @@ pub fn common_kind(a: Element, b: Element) -> Kind? {
   match (a.class, b.class) {
     (:float, :float) => if width == 4 { :float32 } else { :float64 }
     (:float, _) | (_, :float) => none
-    (:unsigned, :unsigned) => :uint64
+    (:unsigned | :boolean, :unsigned | :boolean) => :uint64
     (:signed, :signed) => :int64
-    (:unsigned, :signed) => if a.width < 8 { :int64 } else { none }
-    (:signed, :unsigned) => if b.width < 8 { :int64 } else { none }
+    (:unsigned | :boolean, :signed) => if a.width < 8 { :int64 } else { none }
+    (:signed, :unsigned | :boolean) => if b.width < 8 { :int64 } else { none }
   }
 }
 
@@ -252,6 +252,7 @@ simd fn widen(bytes: [u8], element: Element, missing: F64) -> List<u8> {
     (:unsigned, 1) => words(bytes.size, i => u64(bytes[i]))
     (:unsigned, 2) => words(bytes.size / 2, i => u64(bytes.load_le16(2 * i)))
     (:unsigned, 4) => words(bytes.size / 4, i => u64(bytes.load_le32(4 * i)))
+    (:boolean, _) => words(bytes.size, i => u64(bytes[i] != 0))
     else => panic("the values already have 64 bits")
   }
 }
