@@ -417,3 +417,18 @@ test "bools are called bools, and true is true however a compiler stores it" wit
     expect run_command("a.npy b.npy") == printed(0, "a: identical, bool (3)")
   })
 }
+
+fn with_marked_runs(scene: fn()) {
+  with_files(
+    [("old/air/t.npy", array([1], [-998.5])), ("new/air/t.npy", array([1], [-999.0]))],
+    scene,
+  )
+}
+
+test "two files get a warning if no line of the tolerances is for them" with scenarios {
+  with_marked_runs(() => {
+    scenarios.write_file("lines", "air/t abs=1 missing=-999\n")
+    expect run_command("old/air/t.npy new/air/t.npy -t lines --abs 1").stderr
+      == "rundiff: no line of the tolerances applies to t\n"
+  })
+}
