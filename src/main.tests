@@ -432,3 +432,13 @@ test "two files get a warning if no line of the tolerances is for them" with sce
       == "rundiff: no line of the tolerances applies to t\n"
   })
 }
+
+test "however the runs are named, a lone line of tolerances applies or gets a warning"
+    with scenarios {
+  with_marked_runs(() => {
+    scenarios.write_file("lines", "{each("air/t", "t", "t.npy", "air/*", "*")} missing=-999 abs=1")
+    below = each("", "/air", "/air/t.npy")
+    result = run_command("old{below} new{below} -t lines --abs 1")
+    expect (result.exit_code, result.stderr.is_empty()) is (1, true) | (0, false)
+  })
+}
