@@ -38,7 +38,8 @@
 - -0 and +0 are the same. A zero that changed has an infinite relative error.
 - The largest errors leave out pairs with a NaN, an infinity or a missing value.
 - `--missing` also applies to an array whose line has no `missing`. The bounds in options don't.
-- A line of the tolerances that applies to no array of the two folders gets a warning.
+- A line of the tolerances that applies to no array of the two folders gets a warning. Two
+  single files get one if no line applies to them.
 - Damage that holds NaNs can be explained completely, since undoing it restores those cells. They're
   still reported as invalid, and the array as changed. No factor or offset explains them.
 - A partial explanation is shown only if it halves the mismatches, or makes the largest absolute

@@ -44,9 +44,10 @@ and 2 if anything couldn't be compared.
 
 ## Runs
 A run is a folder of NumPy `.npy` files, and an array's name is its path there without `.npy`. You
-can also give two single files. Arrays may hold float32, float64, integers or bools, in either byte
-order, and in C or Fortran order. Positions are NumPy indexes, from 0. "First" is in the order that
-the old file stores its values.
+can also give two single files, and then the array has the old file's name, without its folder.
+Arrays may hold float32, float64, integers or bools, in either byte order, and in C or Fortran
+order. Positions are NumPy indexes, from 0. "First" is in the order that the old file stores its
+values.
 
 ## Tolerances
 A line of the file has a name, in which `*` and `?` are wildcards, and settings. The first line that

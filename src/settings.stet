@@ -119,6 +119,8 @@ fn Policy.rule_for(self, name: Str) -> Size? {
   named
 }
 
+pub fn Policy.has_rule_for(self, name: Str) -> Bool { @rule_for(name) is not none }
+
 // A rule's bounds stand alone, but the marker from the options holds unless the rule has its own.
 pub fn Policy.tolerance_for(self, name: Str) -> Tolerance {
   settings = @rules[@rule_for(name) else return @options.tolerance()].settings
