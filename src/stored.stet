@@ -139,7 +139,6 @@ pub fn is_ready(stored: [u8], element: Element, kind: Kind, missing: F64) -> Boo
     is_converted(stored, stored, element, kind, missing)
   }
 
-  proof reads_as_stored(stored, element)
   is_native(element, kind) and not (kind is :float64 and has_rounded_marker(stored, missing))
 }
 

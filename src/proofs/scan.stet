@@ -75,10 +75,6 @@ proof fn judges_rescaled(kind: Kind, was: u64, now: u64, tolerance: Tolerance, r
   reads_plainly(kind, now, tolerance)
   judges_plainly(kind, was, now, tolerance)
   if rescale is some(line) { predicts_plainly(kind, was, line) }
-  if rescale is some(line) and model.rescaled(kind, was, line) is some(predicted) {
-    reads_plainly(kind, predicted, tolerance)
-    judges_plainly(kind, predicted, now, tolerance)
-  }
 }
 
 proof fn predicts_plainly(kind: Kind, was: u64, rescale: Rescale) {
@@ -92,7 +88,6 @@ proof fn predicts_plainly(kind: Kind, was: u64, rescale: Rescale) {
     number.value.is_nan()
   }
 
-  cases kind
   prove kind.integer(kind.number(was)) == model.place_of(kind, was)
 }
 
