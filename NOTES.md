@@ -9,6 +9,13 @@
 - Should links out of a run's folder be followed? The program may only look at what its command line
   names, so it can't tell a linked input file from a linked folder of results, and exits with 2 for
   both. Following them would mean widening its limits in package.stet.
+- Should a skipped file that may hold arrays, such as `fields.npz` or `out.nc`, make the exit code
+  2? Today it's 0 if the `.npy` files pass, even if that file changed. The last line counts it.
+- Are runs compared while a simulation still writes them through a memory map, as `numpy.memmap`
+  does? Such a write may change neither size nor time, so an array can pass on the values that it
+  had a moment before. Reading everything twice would catch more of these, at twice the time.
+- Should a partial explanation be hidden if it leaves more mismatches than there were? Today it's
+  shown if it makes the largest error a thousand times smaller, as a true factor under noise can.
 
 ## Rules that must always hold
 1. The count of mismatches, and the position of the first, are exactly what a plain loop over the
@@ -24,14 +31,14 @@
   and integer, or between uint64 and a signed type. Their values aren't compared.
 - Other pairs of types are compared in one that holds both. For float32 against float64, `ulps`
   counts float64 values, so such a pair needs `abs` or `rel`.
-- A float32 file holds the `missing` marker rounded. A float64 file may hold it exactly, or rounded to
-  float32 unless that makes it 0. Both are the same missing value, and a report shows the marker.
+- A float32 file holds the `missing` marker rounded. A float64 file may hold it exactly, or rounded
+  to float32 unless that makes it 0. Both are the same missing value, and a report shows the marker.
 - An integer above 2^53 is missing if it rounds to the marker as a float64. It still only matches
   itself.
 - Complex, float16, text and record arrays aren't compared, and nor is a file that's longer or
   shorter than its header says. The other arrays still are, and the exit code is 2.
-- A link that leads out of its run's folder, or nowhere, is NOT COMPARED whatever it's named, and the
-  exit code is 2. To compare what's behind it, name the link itself on the command line.
+- A link that leads out of its run's folder, or nowhere, is NOT COMPARED whatever it's named, and
+  the exit code is 2. To compare what's behind it, name the link itself on the command line.
 - Any other file that isn't named `.npy` is skipped and counted in the last line, and doesn't affect
   the exit code. Two folders with no arrays at all are an error.
 - A bool is compared as the integer 0 or 1, and any byte but 0 is 1.

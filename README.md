@@ -40,7 +40,7 @@ wind_u: CHANGED, float64 (6, 90, 180)
 ```
 
 It exits with 0 if every array is identical or within tolerance, 1 if any changed, explained or not,
-and 2 if anything couldn't be compared.
+and 2 if anything couldn't be compared, which includes a link that leads out of a run's folder.
 
 ## Runs
 A run is a folder of NumPy `.npy` files, and an array's name is its path there without `.npy`. You
@@ -113,19 +113,21 @@ Proved:
   bytes. Joining two parts' findings adds the counts and keeps the earlier first positions,
   whichever part came first. The parts, tiles and chunks leave out no position of the array.
 - **Invalid numbers.** A number that became NaN, infinite or missing leaves its chunk's findings
-  with a mismatch, whatever the bounds are. That includes a float32 file's rounded marker. No factor
-  or offset excuses such a number.
+  with a mismatch, whatever the bounds are. That includes a marker that was rounded to float32. No
+  factor or offset excuses such a number.
 - **Complete explanations.** Applying an explanation to a chunk leaves no mismatch just when the
   plain version leaves none, and shrinking `abs` for a factor passes nothing more. A shift's source
   for each cell has the index that `numpy.roll` gives it. Damage skips its second comparison only if
   every mismatch that was found is inside it. Any other explanation that's shown was applied to as
   many values as the array has, and a hunch that one part gave up stays given up. The report says
-  `completely` just when no mismatch was left.
+  `completely` just when no mismatch was left. A partial explanation is shown only if what it was
+  found to leave is half the mismatches or fewer, or a largest error a thousand times smaller.
 - **Never the same by default.** Apart from the replies of the option parser, such as `--help`, the
-  exit code is 0 only if the two files passed, or every name that was listed in either folder did. A
-  name passes only if both runs have it, its comparison ended with no mismatch, and both files were
-  then found unchanged. An explanation doesn't alter that. A file is only taken for an array if its
-  size is just what its header says, and a short read is an error.
+  exit code is 0 only if the two files passed, or every name that was listed in either folder did
+  and neither listing had a link that couldn't be followed. A name passes only if both runs have it,
+  its comparison ended with no mismatch, and both files were then found unchanged. An explanation
+  doesn't alter that. A file is only taken for an array if its size is just what its header says,
+  and a short read is an error.
 
 Where the proofs stop, and only tests go on:
 - That a chunk's bytes are the file's at that position. That covers opening the right two files,
@@ -142,13 +144,14 @@ Where the proofs stop, and only tests go on:
 - That a hunch, or ending a hopeless test early, changes no result.
 - That good runs do pass, and that a folder's report doesn't depend on how the cores share its
   arrays (test/folder.py).
-- Listing folders, parsing headers and tolerances, choosing the type to compare in, guessing
-  explanations, and the rest of the report's text.
+- That each array is compared with the tolerance that was given for it.
+- Listing folders and their links, parsing headers and tolerances, choosing the type to compare in,
+  guessing explanations, and the rest of the report's text, including an explanation's formula.
 
 Checked as it runs:
 - The number of values compared has to equal the array's size, and the number of results the number
   of names, or the program stops with code 101. So nothing is counted twice.
 - A file whose size or time changes while it's compared is reported as not compared. A write that
-  changes neither isn't noticed.
+  changes neither, as one through a memory map may, isn't noticed.
 - The program can only read, and only what its command line names. The compiler also checks that it
   has no code that writes a file.
