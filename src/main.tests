@@ -442,3 +442,58 @@ test "however the runs are named, a lone line of tolerances applies or gets a wa
     expect (result.exit_code, result.stderr.is_empty()) is (1, true) | (0, false)
   })
 }
+
+test "runs aren't called the same when results in another format weren't read" with scenarios {
+  grid = array([1], [1.0])
+  files: List<(Str, [u8])> = [
+    ("old/grid.npy", grid),
+    ("new/grid.npy", grid),
+    ("old/fields.npz", "PK, and a number"),
+    ("new/fields.npz", "PK, and a NaN"),
+  ]
+
+  with_files(files, () => {
+    expect run_command("old new") == printed(2, """
+      old/fields.npz: NOT COMPARED, only .npy files can be read
+      new/fields.npz: NOT COMPARED, only .npy files can be read
+      grid: identical, float64 (1)
+
+      1 array: 1 identical
+      2 files may hold arrays that weren't compared
+      """)
+  })
+}
+
+// For files that are only listed, and never read.
+fn with_names(paths: [Str], scene: fn()) {
+  with_files([], () => {
+    for path in paths { scenarios.write_file(path, "x") }
+    scene()
+  })
+}
+
+test "a file in another format outranks a change" with scenarios {
+  with_names(["old/t.npy", "old/fields.npz", "new/fields.npz"], () => {
+    expect run_command("old new") == printed(2, """
+      old/fields.npz: NOT COMPARED, only .npy files can be read
+      new/fields.npz: NOT COMPARED, only .npy files can be read
+      t: CHANGED, it's only in the old run
+
+      1 array: 1 CHANGED
+      2 files may hold arrays that weren't compared
+      """)
+  })
+}
+
+test "another format is known by the very end of its name, in either case" with scenarios {
+  with_names(["old/t.npy", "new/sea/OUT.NC", "new/out.nc.log"], () => {
+    expect run_command("old new") == printed(2, """
+      new/sea/OUT.NC: NOT COMPARED, only .npy files can be read
+      t: CHANGED, it's only in the old run
+
+      1 array: 1 CHANGED
+      1 file may hold arrays that weren't compared
+      Skipped 1 file whose name doesn't end in .npy, such as out.nc.log
+      """)
+  })
+}
