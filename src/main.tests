@@ -497,3 +497,95 @@ test "another format is known by the very end of its name, in either case" with 
       """)
   })
 }
+
+// Something in a run beside its arrays.
+data Extra { run: Text, name: Text, is_other_format: Bool, form: Form }
+
+type Form = file | link_inside | link_outside | link_to_nowhere
+
+fn Extra.is_blind(self) -> Bool { @form is :link_outside | :link_to_nowhere }
+
+// Returns the old run's first, and each run's in order of path.
+fn any_extras() -> List<Extra> {
+  formats: List<Text> = ["npz", "nc", "nc4", "h5", "hdf5", "grb", "grb2", "grib", "grib2"]
+  others: List<Text> = ["", "nc", ".n", ".nc3", ".nc.log", ".npy.bak", ".NPY", ".TBL"]
+  stems: List<Text> = ["a", "a-b", "sea/", "sea/a", "sea", "dir.nc/z", "t.npy."]
+  var extras = List<Extra>()
+  for run in ["old", "new"] {
+    for stem in stems {
+      if Sim.below(5) != 0 { continue }
+      is_other_format = Sim.below(2) == 0
+      ending = if is_other_format { any_case(".{sim.one_of(formats)}") } else { sim.one_of(others) }
+      name = if is_other_format { stem + ending } else { "{stem}x{ending}" }
+      extras.push(Extra { run, name, is_other_format, form: sim.one_of(Form.all) })
+    }
+  }
+
+  extras.sorted_by(extra => (extra.run == "new", extra.name[..]))
+}
+
+fn any_case(text: Str) -> Text {
+  text.chars.map(letter => sim.one_of(["{letter}", "{letter}".upper_ascii()])).join("")
+}
+
+// Both runs also hold the same array.
+fn with_extras(extras: [Extra], scene: fn()) {
+  one = array([1], [1.0])
+  files: List<(Str, [u8])> = [("old/t.npy", one), ("new/t.npy", one), ("/inputs/table", "x")]
+  with_files(files, () => {
+    for extra in extras {
+      path = system.any_path("{extra.run}/{extra.name}")
+      up = "../".repeat(extra.name.count("/"))
+
+      // Writing a file makes its folders, which a link needs too.
+      scenarios.write_file(path.display(), "x")
+      if extra.form is not :file { scenarios.remove_file(path.display()) }
+      match extra.form {
+        :file => {}
+        :link_inside => link(path, system.any_path("{up}t.npy"))
+        :link_outside => link(path, "/inputs/table")
+        :link_to_nowhere => link(path, "purged")
+      }
+    }
+
+    scene()
+  })
+}
+
+// What the README says is printed for them.
+fn report_for(extras: [Extra]) -> (Int, Text) {
+  links = extras.filter(extra => extra.is_blind())
+  unread = extras.filter(extra => not extra.is_blind() and extra.is_other_format)
+  skipped = extras.filter(extra => not extra.is_blind() and not extra.is_other_format)
+  var lines = links.map(
+    extra => "{extra.run}/{extra.name}: NOT COMPARED, a link that leads out of its run or nowhere"
+  )
+  for extra in unread {
+    lines.push("{extra.run}/{extra.name}: NOT COMPARED, only .npy files can be read")
+  }
+
+  lines.push("t: identical, float64 (1)\n\n1 array: 1 identical")
+  if links.size > 0 {
+    lines.push("{links.size.with_noun("link", "links")} couldn't be followed, and may hide arrays")
+  }
+
+  if unread.size > 0 {
+    lines.push("{unread.size.with_noun("file", "files")} may hold arrays that weren't compared")
+  }
+
+  if skipped.first() is some(first) {
+    files = skipped.size.with_noun("file whose name doesn't", "files whose names don't")
+    lines.push("Skipped {files} end in .npy, such as {first.name}")
+  }
+
+  (if skipped.size == extras.size { 0 } else { 2 }, "{lines.join("\n")}\n")
+}
+
+test "whatever else two runs hold, they pass only if none of it may hide results" (_seed: u64)
+    with scenarios {
+  extras = any_extras()
+  with_extras(extras, () => {
+    result = run_command("old new")
+    expect (result.exit_code, result.stdout) == report_for(extras)
+  })
+}
