@@ -1,21 +1,7 @@
 # Notes
 
 ## Open questions
-- The spec names no file format. A run is taken to be a folder of NumPy `.npy` files, since every
-  simulation language can write them and NetCDF and HDF5 convert to them. Is that what users have?
-- The spec gives no default tolerance. An array without one gets 4 steps between floats, and no
-  slack between integers. Should a missing tolerance be an error instead?
-- "Shifted" may mean a constant added to the values, or values moved along an axis. Both are tested.
-- Should links out of a run's folder be followed? The program may only look at what its command line
-  names, so it can't tell a linked input file from a linked folder of results, and exits with 2 for
-  both. Following them would mean widening its limits in package.stet.
-- Should a skipped file that may hold arrays, such as `fields.npz` or `out.nc`, make the exit code
-  2? Today it's 0 if the `.npy` files pass, even if that file changed. The last line counts it.
-- Are runs compared while a simulation still writes them through a memory map, as `numpy.memmap`
-  does? Such a write may change neither size nor time, so an array can pass on the values that it
-  had a moment before. Reading everything twice would catch more of these, at twice the time.
-- Should a partial explanation be hidden if it leaves more mismatches than there were? Today it's
-  shown if it makes the largest error a thousand times smaller, as a true factor under noise can.
+None.
 
 ## Rules that must always hold
 1. The count of mismatches, and the position of the first, are exactly what a plain loop over the
@@ -25,6 +11,8 @@
 4. I'm never told that my results are the same when an array is absent, unreadable or cut short,
    or when a change has merely been explained.
 5. My files are only read.
+6. I never get exit code 0 while a run holds a file in another array format, or a link that wasn't
+   followed.
 
 ## Other rules that a user would notice
 - An array that only one run has, or whose shape changed, is a change. So is a change between float
@@ -39,8 +27,11 @@
   shorter than its header says. The other arrays still are, and the exit code is 2.
 - A link that leads out of its run's folder, or nowhere, is NOT COMPARED whatever it's named, and
   the exit code is 2. To compare what's behind it, name the link itself on the command line.
-- Any other file that isn't named `.npy` is skipped and counted in the last line, and doesn't affect
-  the exit code. Two folders with no arrays at all are an error.
+- The lines for links come first, and then those for files in another format: the old run's first,
+  and each run's in order of path. A link that can't be followed is reported only as that. One that
+  stays in its run counts as a file under its own name, but a link to a folder is just skipped.
+- Two folders with no arrays at all are an error. Their links and unread files still get their lines.
+- Two single files are read as `.npy` files, whatever they're named.
 - A bool is compared as the integer 0 or 1, and any byte but 0 is 1.
 - -0 and +0 are the same. A zero that changed has an infinite relative error.
 - The largest errors leave out pairs with a NaN, an infinity or a missing value.
@@ -50,6 +41,6 @@
 - Damage that holds NaNs can be explained completely, since undoing it restores those cells. They're
   still reported as invalid, and the array as changed. No factor or offset explains them.
 - A partial explanation is shown only if it halves the mismatches, or makes the largest absolute
-  error a thousand times smaller. Explanations aren't combined.
+  error a thousand times smaller, even if it then leaves more of them. Explanations aren't combined.
 - A box is called local damage only if at least a tenth of its cells are mismatches.
 - A folder's results are printed in the order of their names, in batches of about 8 GB of one run.

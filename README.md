@@ -40,7 +40,8 @@ wind_u: CHANGED, float64 (6, 90, 180)
 ```
 
 It exits with 0 if every array is identical or within tolerance, 1 if any changed, explained or not,
-and 2 if anything couldn't be compared, which includes a link that leads out of a run's folder.
+and 2 if anything couldn't be compared, which includes a link that leads out of a run's folder and a
+file in another array format.
 
 ## Runs
 A run is a folder of NumPy `.npy` files, and an array's name is its path there without `.npy`. You
@@ -48,6 +49,11 @@ can also give two single files, and then the array has the old file's name, with
 Arrays may hold float32, float64, integers or bools, in either byte order, and in C or Fortran
 order. Positions are NumPy indexes, from 0. "First" is in the order that the old file stores its
 values.
+
+Only `.npy` files can be read. A file in a run whose name ends in `.npz`, `.nc`, `.nc4`, `.h5`,
+`.hdf5`, `.grb`, `.grb2`, `.grib` or `.grib2`, in either case, is NOT COMPARED, and so is a link that
+leads out of its run or nowhere. Any other file is skipped, and only counted in the last line. So
+results under another ending, such as `.dat` or `.nc.gz`, can change while the exit code is 0.
 
 ## Tolerances
 A line of the file has a name, in which `*` and `?` are wildcards, and settings. The first line that

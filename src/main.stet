@@ -217,6 +217,8 @@ spec fn all_passed() -> Bool {
     or any compare_runs(was, now, _) returned verdicts {
       was.blind_links.is_empty()
         and now.blind_links.is_empty()
+        and was.unread_files.is_empty()
+        and now.unread_files.is_empty()
         and every verdict in verdicts { verdict.passes() }
     }
 }
@@ -245,9 +247,16 @@ fn run(options: Options) -> u8 {
     Console.print(not_compared("a link that leads out of its run or nowhere").text(link))
   }
 
+  unread = was.unread_files + now.unread_files
+  for file in unread {
+    Console.print(not_compared("only .npy files can be read").text(file))
+  }
+
   verdicts = compare_runs(was, now, policy)
-  Console.print("\n{report.totals(verdicts, links.size, was.other_files + now.other_files)}")
-  if links.is_empty() { exit_code_for(verdicts) } else { Verdict.not_compared.exit_code }
+  skipped = was.other_files + now.other_files
+  Console.print("\n{report.totals(verdicts, links.size, unread.size, skipped)}")
+  may_hide_arrays = not links.is_empty() or not unread.is_empty()
+  if may_hide_arrays { Verdict.not_compared.exit_code } else { exit_code_for(verdicts) }
 }
 
 fn main() -> u8 {

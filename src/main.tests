@@ -210,7 +210,15 @@ fn refused(message: Str) -> CommandResult {
 
 test "having nothing to compare isn't success" with scenarios {
   with_files([("old/out.nc", "CDF"), ("new/out.nc", "CDF")], () => {
-    expect run_command("old new") == refused("neither folder has a .npy file")
+    expect run_command("old new") == CommandResult {
+      ..refused("neither folder has a .npy file"),
+      stdout: """
+        old/out.nc: NOT COMPARED, only .npy files can be read
+        new/out.nc: NOT COMPARED, only .npy files can be read
+
+        """,
+    }
+
     expect run_command("old new/out.nc") == refused("OLD and NEW must be two folders or two files")
     expect run_command("old nowhere") == refused(`"nowhere": no such file or folder`)
   })
@@ -495,6 +503,14 @@ test "another format is known by the very end of its name, in either case" with 
       1 file may hold arrays that weren't compared
       Skipped 1 file whose name doesn't end in .npy, such as out.nc.log
       """)
+  })
+}
+
+test "a folder isn't in another format, whatever it or a link to it is named" with scenarios {
+  one = array([1], [1.0])
+  with_files([("old/out.nc/t.npy", one), ("new/out.nc/t.npy", one)], () => {
+    link("new/latest.nc", "out.nc")
+    expect run_command("old new").exit_code == 0
   })
 }
 

@@ -19,13 +19,17 @@ pub fn Entry.text(self, name: Str) -> Text {
   lines.map(line => printf.replace_control_chars(line)).join("\n")
 }
 
-pub fn totals(verdicts: [Verdict], blind_links: Size, skipped: [Text]) -> Text {
+pub fn totals(verdicts: [Verdict], blind_links: Size, unread_files: Size, skipped: [Text]) -> Text {
   counts = Verdict.all
     .filter(verdict => verdicts.has(verdict))
     .map(verdict => "{verdicts.count(each => each == verdict)} {verdict.label}")
   var text = "{verdicts.size.with_noun("array", "arrays")}: {counts.join(", ")}"
   if blind_links > 0 {
     text.add("\n{blind_links.with_noun("link", "links")} couldn't be followed, and may hide arrays")
+  }
+
+  if unread_files > 0 {
+    text.add("\n{unread_files.with_noun("file", "files")} may hold arrays that weren't compared")
   }
 
   example = printf.replace_control_chars(skipped.first() else return text)

@@ -11,13 +11,24 @@ pub type Run {
   // The paths of links that lead out of the folder or nowhere, so that any arrays behind them are
   // unknown. What the other links lead to is listed under its own name.
   pub readonly blind_links: List<Text>,
+  // The paths of files that may hold arrays, in a format that can't be read.
+  pub readonly unread_files: List<Text>,
 }
 
 // What the listing showed of an array's file. The size is only used to plan the work.
 pub data Listed { is_plain_file: Bool, size: Size }
 
+const other_formats: List<Text> = [
+  ".npz", ".nc", ".nc4", ".h5", ".hdf5", ".grb", ".grb2", ".grib", ".grib2",
+]
+
+fn is_in_other_format(name: Str) -> Bool {
+  lower = name.lower_ascii()
+  other_formats.any(ending => lower.ends_with(ending))
+}
+
 pub fn list(folder: Path) -> Run {
-  var run = Run { folder, arrays: Map(), other_files: [], blind_links: [] }
+  var run = Run { folder, arrays: Map(), other_files: [], blind_links: [], unread_files: [] }
   for entry in io.walk(folder, enter: _ => true) {
     if entry.stat.kind is :folder { continue }
     is_plain_file = entry.stat.kind is :file
@@ -32,6 +43,8 @@ pub fn list(folder: Path) -> Run {
       run.arrays[name] = Listed { is_plain_file, size: Size.of(target?.size else 0) else 0 }
     } else if target is none {
       run.blind_links.push(entry.path.display())
+    } else if target?.kind != :folder and is_in_other_format(entry.name) {
+      run.unread_files.push(entry.path.display())
     } else {
       run.other_files.push(entry.name)
     }
