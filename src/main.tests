@@ -605,3 +605,65 @@ test "whatever else two runs hold, they pass only if none of it may hide results
     expect (result.exit_code, result.stdout) == report_for(extras)
   })
 }
+
+test "runs that link to their input files pass once those are skipped" with scenarios {
+  one = array([1], [1.0])
+  with_files([("old/t.npy", one), ("new/t.npy", one), ("/inputs/LANDUSE.TBL", "USGS")], () => {
+    link("old/LANDUSE.TBL", "/inputs/LANDUSE.TBL")
+    link("new/LANDUSE.TBL", "/inputs/LANDUSE.TBL")
+    expect run_command("old new --skip *.TBL") == printed(0, """
+      t: identical, float64 (1)
+
+      1 array: 1 identical
+      Skipped 2 files whose names don't end in .npy, such as LANDUSE.TBL
+      """)
+    expect run_command("old new").exit_code == 2
+    expect run_command("old/t.npy new/t.npy --skip *") == printed(0, "t: identical, float64 (1)")
+  })
+}
+
+test "a file in another format can be skipped" with scenarios {
+  with_names(["old/t.npy", "old/fields.npz", "new/fields.npz"], () => {
+    expect run_command("old new --skip *.npz") == printed(1, """
+      t: CHANGED, it's only in the old run
+
+      1 array: 1 CHANGED
+      Skipped 2 files whose names don't end in .npy, such as fields.npz
+      """)
+  })
+}
+
+test "each pattern is matched against the whole path within a run" with scenarios {
+  paths: List<Str> = [
+    "old/t.npy", "old/z.grib2", "old/b.h5", "old/input/grid.nc", "new/a.h5", "new/sea/a.h5",
+  ]
+  with_names(paths, () => {
+    expect run_command("old new --skip input/* --skip a.h5 --skip absent") == printed(2, """
+      old/b.h5: NOT COMPARED, only .npy files can be read
+      old/z.grib2: NOT COMPARED, only .npy files can be read
+      new/sea/a.h5: NOT COMPARED, only .npy files can be read
+      t: CHANGED, it's only in the old run
+
+      1 array: 1 CHANGED
+      3 files may hold arrays that weren't compared
+      Skipped 2 files whose names don't end in .npy, such as input/grid.nc
+      """)
+  })
+}
+
+test "no pattern skips an array" with scenarios {
+  with_names(["old/t.npy", "new/out.nc"], () => {
+    expect run_command("old new --skip *") == printed(1, """
+      t: CHANGED, it's only in the old run
+
+      1 array: 1 CHANGED
+      Skipped 1 file whose name doesn't end in .npy, such as out.nc
+      """)
+  })
+}
+
+test "skipping all that the runs hold isn't success" with scenarios {
+  with_names(["old/out.nc", "new/out.nc"], () => {
+    expect run_command("old new --skip *.nc") == refused("neither folder has a .npy file")
+  })
+}
