@@ -1,5 +1,6 @@
 // These tests run the real main on a simulated machine.
 import file_details
+import glob
 import sim
 import server/scenarios { CommandResult, run_command }
 import ./fixtures { array, encode, int64_array, npy_file }
@@ -521,6 +522,10 @@ type Form = file | link_inside | link_outside | link_to_nowhere
 
 fn Extra.is_blind(self) -> Bool { @form is :link_outside | :link_to_nowhere }
 
+fn Extra.matches(self, patterns: [Text]) -> Bool {
+  patterns.any(pattern => glob.matches_wildcard(pattern, @name))
+}
+
 // Returns the old run's first, and each run's in order of path.
 fn any_extras() -> List<Extra> {
   formats: List<Text> = ["npz", "nc", "nc4", "h5", "hdf5", "grb", "grb2", "grib", "grib2"]
@@ -569,10 +574,11 @@ fn with_extras(extras: [Extra], scene: fn()) {
 }
 
 // What the README says is printed for them.
-fn report_for(extras: [Extra]) -> (Int, Text) {
-  links = extras.filter(extra => extra.is_blind())
-  unread = extras.filter(extra => not extra.is_blind() and extra.is_other_format)
-  skipped = extras.filter(extra => not extra.is_blind() and not extra.is_other_format)
+fn report_for(extras: [Extra], patterns: [Text]) -> (Int, Text) {
+  kept = extras.filter(extra => not extra.matches(patterns))
+  links = kept.filter(extra => extra.is_blind())
+  unread = kept.filter(extra => not extra.is_blind() and extra.is_other_format)
+  skipped = extras.filter(extra => not links.has(extra) and not unread.has(extra))
   var lines = links.map(
     extra => "{extra.run}/{extra.name}: NOT COMPARED, a link that leads out of its run or nowhere"
   )
@@ -602,7 +608,21 @@ test "whatever else two runs hold, they pass only if none of it may hide results
   extras = any_extras()
   with_extras(extras, () => {
     result = run_command("old new")
-    expect (result.exit_code, result.stdout) == report_for(extras)
+    expect (result.exit_code, result.stdout) == report_for(extras, [])
+  })
+}
+
+test "just what matches a pattern is skipped, and in silence" (_seed: u64) with scenarios {
+  extras = any_extras()
+  wide: List<Text> = ["*", "*.npy", "t", "sea", "sea/*", "*.nc", "*.???", "a*", "old/*", "*x*"]
+  choices = wide + extras.map(extra => extra.name)
+  patterns = List.filled_by(1 + Sim.below(4), _ => sim.one_of(choices))
+  with_extras(extras, () => {
+    result = run_command("old new {patterns.map(pattern => "--skip {pattern}").join(" ")}")
+    expect (result.exit_code, result.stdout) == report_for(extras, patterns)
+    if extras.all(extra => extra.matches(patterns) or not extra.is_blind()) {
+      expect result.stderr == ""
+    }
   })
 }
 

@@ -1,0 +1,37 @@
+#!/usr/bin/env python3
+"""Checks --skip against real links, and under the limits that the built program runs with."""
+import os
+import subprocess
+
+import npy
+
+
+def run(*options):
+    return subprocess.run([os.environ["PROGRAM"], "old", "new", *options], capture_output=True, text=True)
+
+
+def array_lines(result):
+    return [line for line in result.stdout.splitlines() if line.startswith(("t:", "far:", "near:"))]
+
+
+os.mkdir("scratch")
+npy.save("scratch/far.npy", "<f8", (1,), [1])
+for folder in ["old", "new"]:
+    os.mkdir(folder)
+    npy.save(f"{folder}/t.npy", "<f8", (1,), [1])
+    os.symlink("../scratch/far.npy", f"{folder}/LANDUSE.TBL")
+
+result = run("--skip", "*.TBL")
+assert (result.returncode, result.stderr) == (0, ""), result
+
+# No pattern changes an array's report, even one that spells a path to where its link leads.
+for folder in ["old", "new"]:
+    npy.save(f"{folder}/kept.bin", "<f8", (1,), [1])
+    os.symlink("kept.bin", f"{folder}/near.npy")
+    os.symlink("../scratch/far.npy", f"{folder}/far.npy")
+
+expected = array_lines(run())
+assert [line.split(",")[0] for line in expected] == ["far: NOT COMPARED", "near: identical", "t: identical"]
+for pattern in ["", "*", "*.npy", "*.bin", "t", ".", "..", "/", os.getcwd(), "scratch", "old/far.npy"]:
+    result = run("--skip", pattern)
+    assert (result.returncode, array_lines(result)) == (2, expected), (pattern, result)
