@@ -12,7 +12,8 @@ None.
    or when a change has merely been explained.
 5. My files are only read.
 6. I never get exit code 0 while a run holds a file in another array format, or a link that wasn't
-   followed.
+   followed, unless I skipped it.
+7. `--skip` never changes a `.npy` array's report.
 
 ## Other rules that a user would notice
 - An array that only one run has, or whose shape changed, is a change. So is a change between float
@@ -25,8 +26,10 @@ None.
   itself.
 - Complex, float16, text and record arrays aren't compared, and nor is a file that's longer or
   shorter than its header says. The other arrays still are, and the exit code is 2.
-- A link that leads out of its run's folder, or nowhere, is NOT COMPARED whatever it's named, and
-  the exit code is 2. To compare what's behind it, name the link itself on the command line.
+- A link that leads out of its run's folder, or nowhere, is NOT COMPARED whatever it's named,
+  unless it's skipped. To compare what's behind it, name the link itself on the command line.
+- A `--skip` pattern is case-sensitive, its `*` also matches slashes, and it needn't match anything.
+  It doesn't apply to a folder, so `input` skips nothing in that folder and `input/*` does.
 - The lines for links come first, and then those for files in another format: the old run's first,
   and each run's in order of path. A link that can't be followed is reported only as that. One that
   stays in its run counts as a file under its own name, but a link to a folder is just skipped.

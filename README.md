@@ -55,6 +55,12 @@ Only `.npy` files can be read. A file in a run whose name ends in `.npz`, `.nc`,
 leads out of its run or nowhere. Any other file is skipped, and only counted in the last line. So
 results under another ending, such as `.dat` or `.nc.gz`, can change while the exit code is 0.
 
+`--skip PATTERN` skips the links and files that you know aren't results, and may be repeated. It's
+matched against a path within either run, ending included, with the wildcards of the tolerances. It
+never leaves out a name that ends in `.npy`, and two single files ignore it.
+
+    rundiff old new --skip '*.TBL' --skip 'input/*'
+
 ## Tolerances
 A line of the file has a name, in which `*` and `?` are wildcards, and settings. The first line that
 matches applies. `--abs`, `--rel`, `--ulps` and `--missing` apply to arrays that have no line.
@@ -159,5 +165,5 @@ Checked as it runs:
   of names, or the program stops with code 101. So nothing is counted twice.
 - A file whose size or time changes while it's compared is reported as not compared. A write that
   changes neither, as one through a memory map may, isn't noticed.
-- The program can only read, and only what its command line names. The compiler also checks that it
-  has no code that writes a file.
+- The program can only read, and only the two runs and the file of tolerances. The compiler also
+  checks that it has no code that writes a file.

@@ -27,6 +27,7 @@ data Options {
   rel: Bound?,            // pass an error up to this fraction of the old value
   ulps: u64?,             // pass floats up to N representable values apart (4 if no bound is given)
   missing: F64?,          // the value that marks missing data
+  skip: List<Text>,       // leave out the links and files that match, such as "*.TBL", but no .npy
 }
 
 Options is cli.Cli {
@@ -36,7 +37,8 @@ Options is cli.Cli {
   abs as "--abs X",
   rel as "--rel X",
   ulps as "--ulps N",
-  missing as "--missing X"
+  missing as "--missing X",
+  skip as "--skip PATTERN"
 }
 
 fn read_policy(options: Options) -> Policy {
@@ -241,7 +243,7 @@ fn run(options: Options) -> u8 {
     return entry.verdict.exit_code
   }
 
-  (was, now) = runs.list_both(was_path, now_path)
+  (was, now) = runs.list_both(was_path, now_path, options.skip)
   links = was.blind_links + now.blind_links
   for link in links {
     Console.print(not_compared("a link that leads out of its run or nowhere").text(link))

@@ -1,5 +1,6 @@
 // Finds the arrays of a run.
 import cores
+import glob
 import io
 import ./stored { Stored }
 
@@ -27,10 +28,22 @@ fn is_in_other_format(name: Str) -> Bool {
   other_formats.any(ending => lower.ends_with(ending))
 }
 
-pub fn list(folder: Path) -> Run {
+// Whether the user asked to leave out the file or link with this path in its run.
+fn is_skipped(name: Str, skip: [Text]) -> Bool {
+  not name.ends_with(".npy") and skip.any(pattern => glob.matches_wildcard(pattern, name))
+}
+
+pub fn list(folder: Path, skip: [Text]) -> Run {
   var run = Run { folder, arrays: Map(), other_files: [], blind_links: [], unread_files: [] }
   for entry in io.walk(folder, enter: _ => true) {
     if entry.stat.kind is :folder { continue }
+
+    // This comes before a link is looked through, since the runtime logs one that it denies.
+    if is_skipped(entry.name, skip) {
+      run.other_files.push(entry.name)
+      continue
+    }
+
     is_plain_file = entry.stat.kind is :file
     target = if is_plain_file {
       entry.stat
@@ -56,9 +69,9 @@ pub fn list(folder: Path) -> Run {
 type Listing = listed(Run) | failed(io.Error)
 
 // Lists two runs at once. If both fail, the failure is always the first one's.
-pub fn list_both(was: Path, now: Path) -> (Run, Run) {
+pub fn list_both(was: Path, now: Path, skip: [Text]) -> (Run, Run) {
   var listings =
-    cores.map([was, now], folder => Listing.listed(list(folder)) catch e { :failed(e) })
+    cores.map([was, now], folder => Listing.listed(list(folder, skip)) catch e { :failed(e) })
   second = listings.swap_remove(1)
   (listings.swap_remove(0).into_run(), second.into_run())
 }
