@@ -136,10 +136,13 @@ Proved:
   found to leave is half the mismatches or fewer, or a largest error a thousand times smaller.
 - **Never the same by default.** Apart from the replies of the option parser, such as `--help`, the
   exit code is 0 only if the two files passed, or every name that was listed in either folder did
-  and neither listing had a link that couldn't be followed. A name passes only if both runs have it,
-  its comparison ended with no mismatch, and both files were then found unchanged. An explanation
-  doesn't alter that. A file is only taken for an array if its size is just what its header says,
-  and a short read is an error.
+  and neither listing had an unread file or a link that couldn't be followed. A name passes only if
+  both runs have it, its comparison ended with no mismatch, and both files were then found
+  unchanged. An explanation doesn't alter that. A file is only taken for an array if its size is
+  just what its header says, and a short read is an error.
+- **Skipping.** Of what's found in a folder, every `.npy` file is listed, whatever the patterns are.
+  A file in another format, or a link that couldn't be followed, leaves the listing unable to pass,
+  unless a pattern matches it.
 
 Where the proofs stop, and only tests go on:
 - That a chunk's bytes are the file's at that position. That covers opening the right two files,
@@ -157,8 +160,10 @@ Where the proofs stop, and only tests go on:
 - That good runs do pass, and that a folder's report doesn't depend on how the cores share its
   arrays (test/folder.py).
 - That each array is compared with the tolerance that was given for it.
-- Listing folders and their links, parsing headers and tolerances, choosing the type to compare in,
-  guessing explanations, and the rest of the report's text, including an explanation's formula.
+- Finding what's in the two folders, which endings mean another format, that `--skip` gets its
+  patterns to the listing, and that what they match is left out in silence (also test/skip.py).
+- Parsing headers and tolerances, choosing the type to compare in, guessing explanations, and the
+  rest of the report's text, including an explanation's formula.
 
 Checked as it runs:
 - The number of values compared has to equal the array's size, and the number of results the number

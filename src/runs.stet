@@ -33,9 +33,45 @@ fn is_skipped(name: Str, skip: [Text]) -> Bool {
   not name.ends_with(".npy") and skip.any(pattern => glob.matches_wildcard(pattern, name))
 }
 
+// Whether the listing has what it must for this entry of its folder.
+spec fn Run.accounts_for(self, entry: io.WalkEntry, skip: [Text]) -> Bool {
+  if entry.stat.kind is :folder {
+    true
+  } else if entry.name.strip_suffix(".npy") is some(name) {
+    @arrays.has(name)  // An array is listed whatever the patterns are.
+  } else {
+    // Only a pattern excuses a file in another format, or a link whose target wasn't seen.
+    (any pattern in skip { glob.matches_wildcard(pattern, entry.name) })
+      or @accounts_for_file(entry)
+  }
+}
+
+spec fn Run.accounts_for_file(self, entry: io.WalkEntry) -> Bool {
+  if entry.stat.kind is :file {
+    @accounts_for_target(entry.name, entry.stat)
+  } else {
+    @blind_links.size > 0 or any io.stat(path) returned some(target) {
+      identical(path, entry.path) and @accounts_for_target(entry.name, target)
+    }
+  }
+}
+
+spec fn Run.accounts_for_target(self, name: Str, target: io.Stat) -> Bool {
+  target.kind is :folder or not is_in_other_format(name) or @unread_files.size > 0
+}
+
 pub fn list(folder: Path, skip: [Text]) -> Run {
+  claim if succeeds {
+    any io.walk(_, _, _) returned entries {
+      every entry in entries { result.accounts_for(entry, skip) }
+    }
+  }
+
   var run = Run { folder, arrays: Map(), other_files: [], blind_links: [], unread_files: [] }
-  for entry in io.walk(folder, enter: _ => true) {
+  entries = io.walk(folder, enter: _ => true)
+  for done, entry in entries {
+    invariant every earlier in entries[..done] { run.accounts_for(earlier, skip) }
+
     if entry.stat.kind is :folder { continue }
 
     // This comes before a link is looked through, since the runtime logs one that it denies.
