@@ -687,3 +687,26 @@ test "skipping all that the runs hold isn't success" with scenarios {
     expect run_command("old new --skip *.nc") == refused("neither folder has a .npy file")
   })
 }
+
+test "two files get the line that their folders would give them" with scenarios {
+  files: List<(Str, [u8])> = [
+    ("old/air/t.npy", array([2], [1.0, 2.0])),
+    ("new/air/t.npy", array([2], [1.0, 2.5])),
+    ("lines", "air/t abs=0.001\n* abs=1\n"),
+  ]
+
+  with_files(files, () => {
+    result = run_command("old/air/t.npy new/air/t.npy -t lines")
+    expect (result.exit_code, result.stderr) == (1, "")
+    expect result.stdout.starts_with("t: CHANGED") and result.stdout.contains("beyond abs=0.001\n")
+  })
+}
+
+test "a folder that only one file's path has isn't part of its name" with scenarios {
+  with_files([("old/air/t.npy", ""), ("new/sea/t.npy", ""), ("lines", "air/t abs=1\n")], () => {
+    expect run_command("old/air/t.npy new/sea/t.npy -t lines") == CommandResult {
+      ..printed(2, `t: NOT COMPARED, "old/air/t.npy": the file is cut short`),
+      stderr: "rundiff: no line of the tolerances applies to t\n",
+    }
+  })
+}
