@@ -710,3 +710,40 @@ test "a folder that only one file's path has isn't part of its name" with scenar
     }
   })
 }
+
+// The number of the line whose bound the report quotes, where line N says abs=N.
+fn line_used(arguments: Str) -> Int? {
+  result = run_command("{arguments} -t lines")
+  expect result.exit_code == 1
+  (try result.stdout.cut_text("beyond abs=").1).cut('\n').0.to_int()
+}
+
+fn any_folders() -> List<Text> {
+  names: List<Text> = ["air", "air", "fair", "sea"]
+  List.filled_by(Sim.below(4), _ => sim.one_of(names))
+}
+
+test "two files get the earliest line that they'd get as part of any two folders" (_seed: u64)
+    with scenarios {
+  patterns: List<Text> = [
+    "t", "air/t", "sea/t", "air/air/t", "sea/air/t", "ir/t", "air/*", "*/t", "*", "old/*", "air",
+  ]
+  lines = List.filled_by(Sim.below(5), at => "{sim.one_of(patterns)} abs={at + 1}\n")
+  common = any_folders()
+  var was = any_folders() + common, now = any_folders() + common
+  was.insert(0, "old")
+  now.insert(0, "new")
+  with_files([("lines", lines.join(""))], () => {
+    (was_file, now_file) = ("{was.join("/")}/t.npy", "{now.join("/")}/t.npy")
+    scenarios.write_file(was_file, array([1], [1.0]))
+    scenarios.write_file(now_file, array([1], [100.0]))
+    var used = List<Int>()
+    loop {
+      if line_used("{was.join("/")} {now.join("/")}") is some(line) { used.push(line) }
+      if was.pop() != now.pop() { break }
+    }
+
+    expect line_used("{was_file} {now_file}") == used.min()
+    expect run_command("{was_file} {now_file} -t lines").stderr.is_empty() == (used.size > 0)
+  })
+}
