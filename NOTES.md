@@ -41,6 +41,8 @@ None.
 - `--missing` also applies to an array whose line has no `missing`. The bounds in options don't.
 - A line of the tolerances that applies to no array of the two folders gets a warning. Two
   single files get one if no line applies to them.
+- In the folders that two single files have in common, a `.` or a doubled slash is passed over, and
+  nothing from a `..` back counts.
 - Damage that holds NaNs can be explained completely, since undoing it restores those cells. They're
   still reported as invalid, and the array as changed. No factor or offset explains them.
 - A partial explanation is shown only if it halves the mismatches, or makes the largest absolute

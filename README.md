@@ -78,6 +78,12 @@ matches applies. `--abs`, `--rel`, `--ulps` and `--missing` apply to arrays that
 Meeting any one bound is enough. With none given, it's `ulps=4`, so integers must be equal. A NaN,
 an infinity or a missing value only matches itself, and all NaNs count as the same.
 
+Two single files get the first line that matches the array's name, either alone or with one or more
+of the folders just before it that both paths have in common. For `old/air/t.npy new/air/t.npy`,
+that's `t` or `air/t`. Only the paths as you typed them count. So from inside `old/air`, or if the
+new file is in a folder of another name, a line for `air/t` doesn't apply, and a later `*` line takes
+its place with no warning. An earlier line for `t` wins too, though it wouldn't for `old new`.
+
 ## Explanations
 A guess is applied to the whole array, which is then compared again. It explains the change
 `completely` only if no mismatch is left. Otherwise the report says what's left, and where. Damage

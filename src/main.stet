@@ -234,11 +234,12 @@ fn run(options: Options) -> u8 {
   if is_folder != runs.is_folder(now_path) { fail Refusal.file_and_folder }
   if not is_folder {
     name = runs.name_of_file(was_path)
-    if options.tolerances is not none and not policy.has_rule_for(name) {
+    matched = policy.first_matched(runs.names_of_files(was_path, now_path))
+    if options.tolerances is not none and matched is none {
       io.print_error("rundiff: no line of the tolerances applies to {name}")
     }
 
-    entry = compare_files(was_path, now_path, policy.tolerance_for(name))
+    entry = compare_files(was_path, now_path, policy.tolerance_for(matched else name))
     Console.print(entry.text(name))
     return entry.verdict.exit_code
   }

@@ -436,7 +436,7 @@ fn with_marked_runs(scene: fn()) {
 
 test "two files get a warning if no line of the tolerances is for them" with scenarios {
   with_marked_runs(() => {
-    scenarios.write_file("lines", "air/t abs=1 missing=-999\n")
+    scenarios.write_file("lines", "sea/t abs=1 missing=-999\n")
     expect run_command("old/air/t.npy new/air/t.npy -t lines --abs 1").stderr
       == "rundiff: no line of the tolerances applies to t\n"
   })
@@ -696,7 +696,7 @@ test "two files get the line that their folders would give them" with scenarios 
   ]
 
   with_files(files, () => {
-    result = run_command("old/air/t.npy new/air/t.npy -t lines")
+    result = run_command("old/air/t.npy {each("new/air/t.npy", "./new//air/./t.npy")} -t lines")
     expect (result.exit_code, result.stderr) == (1, "")
     expect result.stdout.starts_with("t: CHANGED") and result.stdout.contains("beyond abs=0.001\n")
   })

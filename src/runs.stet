@@ -139,4 +139,23 @@ pub fn name_of_file(path: Path) -> Text {
   "{file_name}".trim_suffix(".npy")
 }
 
+// The names that two single files' array would have in folders above them, such as t and air/t.
+pub fn names_of_files(was: Path, now: Path) -> List<Text> {
+  var names: List<Text> = [name_of_file(was)]
+  var was_folders = folders_of(was)
+  var now_folders = folders_of(now)
+  while was_folders.pop() is some(folder) and folder != ".." and now_folders.pop() == folder {
+    names.push("{folder}/{names[names.size - 1]}")
+  }
+
+  names
+}
+
+// The folders in a file's path as it was typed. A "." or a doubled slash doesn't add one.
+fn folders_of(file: Path) -> List<Text> {
+  typed = file.display()
+  (folders, some(_)) = typed.cut_last('/') else return []
+  folders.split('/').filter(name => name != "" and name != ".").map(name => copy name)
+}
+
 pub fn Run.size_of(self, name: Str) -> Size { @arrays.get(name)?.size else 0 }

@@ -119,7 +119,11 @@ fn Policy.rule_for(self, name: Str) -> Size? {
   named
 }
 
-pub fn Policy.has_rule_for(self, name: Str) -> Bool { @rule_for(name) is not none }
+// Of the names that one array may go by, returns one that the earliest rule matches.
+pub fn Policy.first_matched(self, names: [Text]) -> Text? {
+  earliest = try names.filter_map(name => @rule_for(name)).min()
+  names.first_where(name => @rule_for(name) == earliest)
+}
 
 // A rule's bounds stand alone, but the marker from the options holds unless the rule has its own.
 pub fn Policy.tolerance_for(self, name: Str) -> Tolerance {
