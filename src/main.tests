@@ -747,3 +747,13 @@ test "two files get the earliest line that they'd get as part of any two folders
     expect run_command("{was_file} {now_file} -t lines").stderr.is_empty() == (used.size > 0)
   })
 }
+
+test "a marker that's too tiny for a float32 doesn't make its zeros missing" with scenarios {
+  with_pair(array([3], [0.0, 1.0, 2.0], :float32), array([3], [0.0, 1.0, 2.0]), () => {
+    expect run_command("a.npy b.npy --missing 1e-60")
+      == printed(0, "a: identical, float32 -> float64 (3)")
+
+    scenarios.write_file("b.npy", array([3], [0.5, 1.0, 2.0], :float32))
+    expect run_command("a.npy b.npy --missing 1e-60 --abs 1").exit_code == 0
+  })
+}
