@@ -71,7 +71,8 @@ fn file_of(
 // A float32's bits as a float64's. A rounded marker is still the marker.
 fn widened(bits: u64, missing: F64) -> u64 {
   value = plain.value_of(:float32, bits)
-  if value.is_finite() and value == F64(F32(missing)) { missing.bits() } else { value.bits() }
+  is_marker = value.is_finite() and value == plain.marker_in(:float32, missing)
+  if is_marker { missing.bits() } else { value.bits() }
 }
 
 test "floats of any two widths, byte orders and storage orders give the plain version's findings" (

@@ -32,6 +32,11 @@ pub spec fn is_rounded_marker(value: F64, missing: F64) -> Bool {
   value.is_finite() and value == F64(F32(missing)) and value != missing and value != 0.0
 }
 
+// A float32 file holds its marker rounded. One that only rounds to 0 marks nothing there.
+spec fn is_single_marker(single: F32, missing: F64) -> Bool {
+  single == F32(missing) and (single != F32(0) or missing == 0.0)
+}
+
 // A value stays as it is, except that among float64s a rounded marker becomes the marker again.
 pub spec fn held_as(kind: Kind, element: Element, missing: F64, stored: Int) -> u64 {
   if not (0 <= stored < 1 << 64) { return 0 }
@@ -43,7 +48,7 @@ pub spec fn held_as(kind: Kind, element: Element, missing: F64, stored: Int) -> 
   match (element.class, element.width) {
     (:float, _) => {
       single = F32.from_bits(u32.wrap(u64(stored)))
-      if single.is_finite() and single == F32(missing) {
+      if single.is_finite() and is_single_marker(single, missing) {
         missing.bits()
       } else {
         F64(single).bits()
@@ -66,11 +71,11 @@ pub spec fn value_of(kind: Kind, bits: u64) -> F64 {
   }
 }
 
-// Whether it's neither NaN, infinite nor missing. A float32 file holds its marker rounded.
+// Whether it's neither NaN, infinite nor missing.
 pub spec fn is_number(kind: Kind, bits: u64, missing: F64) -> Bool {
   if kind is :float32 {
     single = F32.from_bits(u32.wrap(bits))
-    return single.is_finite() and single != F32(missing)
+    return single.is_finite() and not is_single_marker(single, missing)
   }
 
   value_of(kind, bits).is_finite() and value_of(kind, bits) != missing
@@ -221,6 +226,15 @@ pub proof fn invalid_is_never_passed(kind: Kind, was: u64, now: u64, tolerance: 
 pub proof fn widening_keeps_invalid(bits: u32, missing: F64) {
   spec widened = held_as(:float64, Element { class: :float, width: 4 }, missing, bits)
   claim if not is_number(:float32, bits, missing) { not is_number(:float64, widened, missing) }
+}
+
+// A zero is a number unless the marker is 0 itself, and widening a float32's leaves it a zero.
+pub proof fn zero_is_a_number(kind: Kind, bits: u64, missing: F64) {
+  spec single = Element { class: :float, width: 4 }
+  claim if value_of(kind, bits) == 0.0 and missing != 0.0 { is_number(kind, bits, missing) }
+  claim if value_of(:float32, bits) == 0.0 {
+    value_of(:float64, held_as(:float64, single, missing, bits)) == 0.0
+  }
 }
 
 // A value that kept its bits is neither.

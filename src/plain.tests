@@ -28,9 +28,15 @@ fn steps_between(kind: Kind, a: u64, b: u64) -> u64 {
   if a / sign == b / sign { max(a, b) - min(a, b) } else { a % sign + b % sign }
 }
 
+// A float32 file holds its marker rounded. One that only rounds to 0 marks nothing there.
+pub fn marker_in(kind: Kind, missing: F64) -> F64 {
+  if kind is not :float32 or missing == 0.0 { return missing }
+  if F64(F32(missing)) == 0.0 { F64.nan() } else { F64(F32(missing)) }
+}
+
 pub fn compare(kind: Kind, was: [u64], now: [u64], tolerance: Tolerance) -> Comparison {
   is_float = kind is :float32 | :float64
-  missing = if kind is :float32 { F64(F32(tolerance.missing)) } else { tolerance.missing }
+  missing = marker_in(kind, tolerance.missing)
   var found = Comparison {}
   for at in 0..was.size {
     (a, b) = (value_of(kind, was[at]), value_of(kind, now[at]))
@@ -126,6 +132,6 @@ pub fn any_tolerance() -> Tolerance {
     absolute: sim.one_of([0.0, 0.0, 0.5, 1.0, F64.max_value()]),
     relative: sim.one_of([0.0, 0.0, 1e-15, 0.25, 2.0, F64.max_value()]),
     steps: sim.one_of([u64(0), 1, 4, 1 << 63, u64.max_value()]),
-    missing: sim.one_of([F64.nan(), -9999.0, 1e20, 0.0]),
+    missing: sim.one_of([F64.nan(), -9999.0, 1e20, 0.0, -1e-60]),
   }
 }

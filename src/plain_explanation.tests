@@ -67,7 +67,7 @@ fn in_integers(kind: Kind, bits: u64, factor: F64, offset: F64) -> u64? {
 }
 
 fn fits(kind: Kind, was: u64, now: u64, given: Tolerance, factor: F64, offset: F64) -> Bool {
-  missing = if kind is :float32 { F64(F32(given.missing)) } else { given.missing }
+  missing = plain.marker_in(kind, given.missing)
   if [was, now].any(
     bits => not value_of(kind, bits).is_finite() or value_of(kind, bits) == missing
   ) {

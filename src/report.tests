@@ -75,6 +75,20 @@ test "however each run stored the marker, it matches itself and no number" (seed
   expect report_on(was.file(numbers), now.file(marked), widest).count("invalid") == 1
 }
 
+test "however each run stored a zero, it's missing just when the marker is 0" (_seed: u64) {
+  (was, now) = (sim.one_of(Marking.all), sim.one_of(Marking.all))
+  missing =
+    sim.one_of([0.0, 1.0, -1.0, 1.0, -1.0]) * (2.0).powi(sim.one_of([-1000, -200, -150, -149, 200]))
+  numbers = List.filled(1 + Sim.below(200), 0.5)
+  var with_zero = copy numbers
+  with_zero[Sim.below(numbers.size)] = sim.one_of([0.0, -0.0])
+
+  (wide, lost) = (Tolerance { absolute: 1.0, missing }, Int(missing == 0.0))
+  expect report_on(was.file(with_zero), now.file(with_zero), wide).verdict == :unchanged
+  expect report_on(was.file(with_zero), now.file(numbers), wide).count("mismatches") == lost
+  expect report_on(was.file(numbers), now.file(with_zero), wide).count("invalid") == lost
+}
+
 test "two bools differ just when one is false and the other isn't" (_seed: u64) {
   bytes: List<u8> = [0, 0, 1, 255, u8(Sim.below(256))]
   (size, rarity) = (Sim.below(400), sim.one_of([1, 200]))
