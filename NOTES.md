@@ -21,7 +21,8 @@ None.
 - Other pairs of types are compared in one that holds both. For float32 against float64, `ulps`
   counts float64 values, so such a pair needs `abs` or `rel`.
 - A float32 file holds the `missing` marker rounded. A float64 file may hold it exactly, or rounded
-  to float32 unless that makes it 0. Both are the same missing value, and a report shows the marker.
+  to float32. Both are the same missing value, and a report shows the marker. But a zero is only
+  missing if the marker is 0, so one as tiny as 1e-60 marks nothing in a float32 file.
 - An integer above 2^53 is missing if it rounds to the marker as a float64. It still only matches
   itself.
 - Complex, float16, text and record arrays aren't compared, and nor is a file that's longer or

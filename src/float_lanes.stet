@@ -9,7 +9,7 @@ import ./model { Pairs }
 import ./numbers { Errors, Kind, Number }
 import ./same_bytes { are_same_rows, has_any_bit }
 import ./scan { Rescale, Scan, adds_row, are_ready, block_size, has_invalid, in_blocks }
-import ./tolerance { Tolerance, is_same }
+import ./tolerance { Tolerance, float32_marker, is_same }
 
 const magnitude32: u32 = 0x7fff_ffff
 const magnitude64: u64 = 0x7fff_ffff_ffff_ffff
@@ -365,7 +365,7 @@ simd fn measure32(
   claim marks_far_up_to(has_unmeasured.size, found.mismatches.words, pairs)
 
   blocks = was.size / 256
-  missing = F32(tolerance.missing)
+  missing = float32_marker(tolerance.missing)
   allowed_steps = u32(min(tolerance.steps, u32.max_value()))  // No two floats are further apart.
   var largest = Largest {}, steps = [u32(0); 16], differing = [u32(0); 16]
 
@@ -482,7 +482,7 @@ pub simd fn predict_floats(
 
   simd512.enable()
   if kind is :float32 {
-    marker = F32(missing)
+    marker = float32_marker(missing)
     for i in 0..was.size / 4 {
       invariant every j in 0..i {
         predicted.load_le32(4 * j)

@@ -7,6 +7,7 @@ import ./grid { Grid }
 import ./model
 import ./npy { Element, Header }
 import ./numbers { Kind, Number }
+import ./tolerance { float32_marker }
 
 pub type Stored {
   pub readonly header: Header,
@@ -143,10 +144,10 @@ pub fn is_ready(stored: [u8], element: Element, kind: Kind, missing: F64) -> Boo
 }
 
 // What a float64 file has for the marker if its values were once float32s, where that's another
-// number. A zero is too common to be taken for a tiny marker.
+// number.
 inline fn rounded_marker(missing: F64) -> F64? {
-  rounded = F64(F32(missing))
-  if rounded.is_finite() and rounded != missing and rounded != 0.0 { rounded } else { none }
+  rounded = F64(float32_marker(missing))
+  if rounded.is_finite() and rounded != missing { rounded } else { none }
 }
 
 simd fn has_rounded_marker(doubles: [u8], missing: F64) -> Bool {
@@ -258,7 +259,7 @@ simd fn widen(bytes: [u8], element: Element, missing: F64) -> List<u8> {
 
 // A marker such as 1e20 was rounded when it was stored, and has to be a marker still.
 inline fn widen_float(value: F32, missing: F64) -> F64 {
-  if value.is_finite() & (value == F32(missing)) { missing } else { F64(value) }
+  if value.is_finite() & (value == float32_marker(missing)) { missing } else { F64(value) }
 }
 
 inline fn words(count: Size, word: fn(Size) -> u64) -> List<u8> {

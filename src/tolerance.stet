@@ -12,10 +12,16 @@ pub data Tolerance {
   missing: F64 = F64.nan(),
 }
 
-// Steps allow for rounding, and integers aren't rounded. A float32 file holds its marker rounded.
+// A float32 file holds its marker rounded. A zero is too common to be taken for a tiny marker, so
+// that becomes NaN, which marks nothing.
+pub inline fn float32_marker(missing: F64) -> F32 {
+  if F32(missing) == F32(0) and missing != 0.0 { F32.nan() } else { F32(missing) }
+}
+
+// Steps allow for rounding, and integers aren't rounded.
 pub fn Tolerance.for_kind(self, kind: Kind) -> Tolerance {
   match kind {
-    :float32 => Tolerance { ..self, missing: F64(F32(@missing)) }
+    :float32 => Tolerance { ..self, missing: F64(float32_marker(@missing)) }
     :float64 => self
     :int64 | :uint64 => Tolerance { ..self, steps: 0 }
   }

@@ -105,12 +105,12 @@ spec fn unmeasured64(pairs: Pairs, at: Int) -> u64 {
 // What `measure32` keeps of one, in `measured` and in `unmeasured`.
 spec fn value32(pairs: Pairs, at: Int) -> F32 {
   (a, b) = (u32.wrap(pairs.was_at(at)), u32.wrap(pairs.now_at(at)))
-  F32.from_bits(if is_measured32(a, b, F32(pairs.tolerance.missing)) { b } else { a })
+  F32.from_bits(if is_measured32(a, b, float32_marker(pairs.tolerance.missing)) { b } else { a })
 }
 
 spec fn unmeasured32(pairs: Pairs, at: Int) -> u32 {
   (a, b) = (u32.wrap(pairs.was_at(at)), u32.wrap(pairs.now_at(at)))
-  if is_measured32(a, b, F32(pairs.tolerance.missing)) { 0 } else { a ^ b }
+  if is_measured32(a, b, float32_marker(pairs.tolerance.missing)) { 0 } else { a ^ b }
 }
 
 spec fn has_errors(errors: [F64; block_size], pairs: Pairs, start: Int, count: Int) -> Bool {
