@@ -1,7 +1,8 @@
 test "positions are shown as NumPy indexes, in either storage order" {
   expect Grid.of([2, 3, 4], false).position_text(17) == "[1, 1, 1]"
   expect Grid.of([2, 3, 4], true).position_text(17) == "[1, 2, 2]"
-  expect Grid.of([], false).position_text(0) == "[0]"
+  expect Grid.of([], false).position_text(0) == "[()]"
+  expect Grid.of([1], false).position_text(0) == "[0]"
 }
 
 test "regions are shown as NumPy slices" {

@@ -59,8 +59,8 @@ test "integers are compared and shown exactly" with scenarios {
       a: CHANGED, uint64 ()
         differ      1 of 1
         mismatches  1 beyond an exact match
-        first       at [0]: 18446744073709551615 -> 18446744073709551614
-        all within  [0]
+        first       at [()]: 18446744073709551615 -> 18446744073709551614
+        all within  [()]
         largest     abs 1, rel 5.42e-20, ulps 1
         explained   no
       """)
@@ -755,5 +755,19 @@ test "a marker that's too tiny for a float32 doesn't make its zeros missing" wit
 
     scenarios.write_file("b.npy", array([3], [0.5, 1.0, 2.0], :float32))
     expect run_command("a.npy b.npy --missing 1e-60 --abs 1").exit_code == 0
+  })
+}
+
+test "a scalar's position is an index that NumPy takes" with scenarios {
+  with_pair(array([], [1.0]), array([], [2.0]), () => {
+    expect run_command("a.npy b.npy") == printed(1, """
+      a: CHANGED, float64 ()
+        differ      1 of 1
+        mismatches  1 beyond ulps=4
+        first       at [()]: 1 -> 2
+        all within  [()]
+        largest     abs 1, rel 1, ulps 4.5e+15
+        explained   no
+      """)
   })
 }
