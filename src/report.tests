@@ -2,7 +2,7 @@
 import sim
 import system { FakeDisk }
 import ./explain { compare_and_explain }
-import ./fixtures { array, int64_array, npy_file, pairing_of }
+import ./fixtures { array, encode, in_fortran_order, int64_array, npy_file, pairing_of }
 
 with Fs, Disk, FileInfo, FileControl = FakeDisk.new()
 
@@ -97,4 +97,37 @@ test "two bools differ just when one is false and the other isn't" (_seed: u64) 
   entry = report_on(npy_file("|b1", [size], was), npy_file("|b1", [size], now), Tolerance {})
   flipped = List.filled_by(size, at => (was[at] == 0) != (now[at] == 0)).count(flips => flips)
   expect (entry.count("differ"), entry.count("mismatches")) == (flipped, flipped)
+}
+
+// The position in C order of the one value that NumPy gives for an index such as "1, 2" or "()".
+fn position_for(index: Str, shape: [Int]) -> Int? {
+  parts: List<Str> = if index == "()" { [] } else { index.split(',').list() }
+  if parts.size != shape.size { return none }
+  var position = 0
+  for axis, length in shape {
+    at = try parts[axis].trim().to_int()
+    if not (0 <= at < length) { return none }
+    position = position * length + at
+  }
+
+  position
+}
+
+test "whatever the shape, each index in a report picks out the value that changed" (_seed: u64) {
+  shape = List.filled_by(Sim.below(4), _ => 1 + Sim.below(3))
+  var size = 1
+  for length in shape { size *= length }
+  (was, changed) = (List.filled(size, 1.0), Sim.below(size))
+  var now = copy was
+  now[changed] = F64.nan()
+  files = [was, now].map(values => {
+    is_fortran_order = Sim.below(2) == 0
+    in_file = if is_fortran_order { in_fortran_order(values, shape) } else { values }
+    npy_file("<f8", shape, encode(:float64, in_file), is_fortran_order)
+  })
+
+  entry = report_on(files[0], files[1], Tolerance {})
+  indexes = entry.details.filter_map(line => (try line.1.cut('[').1).cut(']').0)
+  expect indexes.size >= 3
+  for index in indexes { expect position_for(index, shape) == changed }
 }
