@@ -47,8 +47,8 @@ file in another array format.
 A run is a folder of NumPy `.npy` files, and an array's name is its path there without `.npy`. You
 can also give two single files, and then the array has the old file's name, without its folder.
 Arrays may hold float32, float64, integers or bools, in either byte order, and in C or Fortran
-order. Positions are NumPy indexes, from 0. "First" is in the order that the old file stores its
-values.
+order. Positions are NumPy indexes, from 0, and a scalar's is `[()]`. "First" is in the order that
+the old file stores its values.
 
 Only `.npy` files can be read. A file in a run whose name ends in `.npz`, `.nc`, `.nc4`, `.h5`,
 `.hdf5`, `.grb`, `.grb2`, `.grib` or `.grib2`, in either case, is NOT COMPARED, and so is a link that

@@ -2,7 +2,8 @@
 // them, with the fastest last. A Fortran-order array's are reversed again for the user.
 part proofs/grid
 
-pub data Grid { lengths: List<Size>, is_reversed: Bool = false } where lengths.size > 0
+pub data Grid { lengths: List<Size>, is_reversed: Bool = false, is_scalar: Bool = false }
+  where lengths.size > 0
 
 // The cells from `low` up to, but not including, `high` on each axis.
 pub data Region { low: List<Size>, high: List<Size> } where low.size == high.size
@@ -33,12 +34,12 @@ pub spec fn Grid.is_in_box(self, position: Int, low: [Size], high: [Size]) -> Bo
     and every axis in 0..low.size { low[axis] <= @coordinate(position, axis) < high[axis] }
 }
 
-// A single number, whose shape is (), is treated as a list of one.
+// A single number, whose shape is (), is treated as a list of one, except in an index for the user.
 pub fn Grid.of(shape: [Size], is_fortran_order: Bool) -> Grid {
   claim result.cells() == volume(shape, 0, shape.size)
 
   proof volume_of_reversed(shape, shape.size)
-  if shape.is_empty() { return Grid { lengths: [1] } }
+  if shape.is_empty() { return Grid { lengths: [1], is_scalar: true } }
   Grid {
     lengths: if is_fortran_order { shape.reversed() } else { shape },
     is_reversed: is_fortran_order,
@@ -158,6 +159,7 @@ pub fn Grid.user_axis(self, axis: Size) -> Size {
 }
 
 fn Grid.listed(self, parts: [Text]) -> Text {
+  if @is_scalar { return "()" }
   if @is_reversed { parts.reversed().join(", ") } else { parts.join(", ") }
 }
 
