@@ -14,6 +14,7 @@ None.
 6. I never get exit code 0 while a run holds a file in another array format, or a link that wasn't
    followed, unless I skipped it.
 7. `--skip` never changes a `.npy` array's report.
+8. An array gets the tolerance that I gave it, whatever its size.
 
 ## Other rules that a user would notice
 - An array that only one run has, or whose shape changed, is a change. So is a change between float

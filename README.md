@@ -149,6 +149,8 @@ Proved:
 - **Skipping.** Of what's found in a folder, every `.npy` file is listed, whatever the patterns are.
   A file in another format, or a link that couldn't be followed, leaves the listing unable to pass,
   unless a pattern matches it.
+- **Each array's own tolerance.** In two folders, an array of any size is paired with the bounds and
+  the marker that are looked up under its name, in the lines and options that were read.
 
 Where the proofs stop, and only tests go on:
 - That a chunk's bytes are the file's at that position. That covers opening the right two files,
@@ -165,7 +167,8 @@ Where the proofs stop, and only tests go on:
 - That a hunch, or ending a hopeless test early, changes no result.
 - That good runs do pass, and that a folder's report doesn't depend on how the cores share its
   arrays (test/folder.py).
-- That each array is compared with the tolerance that was given for it.
+- That looking up a name finds the right line or options, and which name two single files go by.
+  test/tolerances.py tries each setting on the built program, with small arrays and shared ones.
 - Finding what's in the two folders, which endings mean another format, that `--skip` gets its
   patterns to the listing, and that what they match is left out in silence (also test/skip.py).
 - Parsing headers and tolerances, choosing the type to compare in, guessing explanations, and the

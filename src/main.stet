@@ -108,6 +108,7 @@ spec fn arrays_passed() -> Bool {
 
 fn compare_files(was: Path, now: Path, tolerance: Tolerance) -> Entry {
   claim if result.verdict.passes() { arrays_passed() }
+  claim before compare_paired(pairing) { identical(pairing.tolerance, tolerance) }
 
   compare_arrays(stored.open(was), stored.open(now), tolerance, cores.count()) catch e {
     not_compared("{e}")
@@ -119,6 +120,9 @@ fn compare_named(was: Run, now: Run, name: Str, policy: Policy, core_count: Size
   claim if result.verdict.passes() {
     was.arrays.has(name) and now.arrays.has(name) and arrays_passed()
   }
+
+  // It's compared with the tolerance for its name, however many cores it gets.
+  claim before compare_paired(pairing) { identical(pairing.tolerance, policy.tolerance_for(name)) }
 
   if not now.arrays.has(name) {
     return Entry { verdict: :changed, summary: "it's only in the old run" }
@@ -227,6 +231,11 @@ spec fn all_passed() -> Bool {
 
 fn run(options: Options) -> u8 {
   claim if succeeds and result == 0 { all_passed() }
+
+  // Every array's tolerance comes from the user's lines and options, whatever its size.
+  claim before compare_named(_, _, _, policy, _) {
+    any read_policy(from) returned given { identical(from, options) and identical(given, policy) }
+  }
 
   (was_path, now_path) = (options.was.path(), options.now.path())
   policy = read_policy(options)
