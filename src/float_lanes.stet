@@ -170,6 +170,7 @@ inline fn flaws_in_block(
   now_block = now[block * block_bytes..][..block_bytes]
   var mismatches: u64 = 0, became_invalid: u64 = 0
   for row in 0..block_size / 8 {
+    // The word has the flaws of the rows so far.
     invariant has_flaws(mismatches, pairs, block_size * block, 8 * row)
 
     spec start = block_size * block + 8 * row
@@ -372,8 +373,11 @@ simd fn measure32(
   // The new values, except that a pair that isn't measured has its old one.
   var measured = [F32(0); blocks_per_group * block_size]
   for first in 0..blocks by blocks_per_group {
+    // The groups before this one are finished.
     invariant found.has_room_for(pairs.size()),
       flags_flaws(has_unmeasured[..min(first, blocks)], pairs)
+
+    // Their words mark just the numbers that are too far apart.
     invariant marks_far_up_to(min(first, blocks), found.mismatches.words, pairs)
 
     spec end = min(first + blocks_per_group, blocks)

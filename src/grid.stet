@@ -124,7 +124,6 @@ inline fn Grid.next_row(self, edit index: [Size], position: ProofOnly<Int>) {
 
   last = @last_axis()
   index[last] = 0
-  proof starts_next_row(self, position)
   for axis in reverse 0..last {
     // One step is still to be carried into the axes that are left.
     invariant @steps_to(next, axis - 1) == @steps_to(position, axis - 1) + 1

@@ -58,6 +58,8 @@ pub fn locate(grid: Grid, start: Size, count: Size, mismatches: Mask) -> Spread?
   var by_depth = [0; max_boundary + 1]
   grid.each_row(start, count, (index, from, to) => {
     invariant by_depth.sum() == mismatches.among(0, from)
+
+    // The box holds every mismatch so far.
     invariant are_in_box(grid, start, mismatches, 0, from, low, high)
 
     // No mismatch so far is at a depth whose count is 0.
@@ -131,9 +133,6 @@ inline fn add_depths(
     left = mismatches.eight_in(origin, from, to) & u8((1 << layers) - 1)
     right = mismatches.eight_in(origin + length - 8, from, to) & ~u8(255 >> layers)
     at_ends = left.count_ones() + right.count_ones()
-    prove every k in 0..8 {
-      has_bit(left, k) == (k < layers and row.has(mismatches, origin + k))
-    }
 
     proof if is_right { counts_ends(mismatches, row, layers, left, right) }
     add_ends(edit by_depth, left, right)

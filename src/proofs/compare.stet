@@ -54,9 +54,6 @@ proof fn packing_keeps_findings(pairs: Pairs, packed: Pairs, blocks: [Size]) {
   claim packed.was.size == packed.now.size == packed.size() * width
   claim has_findings_of(packed, pairs, blocks)
 
-  prove packed.was.size == packed.size() * width
-    and packed.size().ceil_div(block_size) == blocks.size
-
   prove every at in 0..pairs.size() {
     blocks.has(at / block_size) or not (pairs.is_mismatch(at) or pairs.became_invalid(at))
   } by {

@@ -28,16 +28,6 @@ proof fn carries(grid: Grid, position: Int, next: Int, axis: Int) {
   if steps % length + 1 < length { agree_up_to(grid, position, next, axis - 1) }
 }
 
-proof fn starts_next_row(grid: Grid, position: Int) {
-  spec last = grid.lengths.size - 1
-  spec next = position + grid.lengths[last] - grid.coordinate(position, last)
-
-  require position >= 0, grid.lengths[last] > 0
-
-  claim grid.coordinate(next, last) == 0,
-    grid.steps_to(next, last - 1) == grid.steps_to(position, last - 1) + 1
-}
-
 // Along a row, only the last coordinate changes.
 pub proof fn stays_in_row(grid: Grid, index: [Size], position: Int, other: Int) {
   spec last = grid.lengths.size - 1
