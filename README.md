@@ -131,8 +131,8 @@ Proved:
   bytes. Joining two parts' findings adds the counts and keeps the earlier first positions,
   whichever part came first. The parts, tiles and chunks leave out no position of the array.
 - **Invalid numbers.** A number that became NaN, infinite or missing leaves its chunk's findings
-  with a mismatch, whatever the bounds are. That includes a marker that was rounded to float32. No
-  factor or offset excuses such a number.
+  with a mismatch, whatever the bounds are. That includes a marker that was rounded to float32, but
+  a zero is only missing if the marker is 0. No factor or offset excuses such a number.
 - **Complete explanations.** Applying an explanation to a chunk leaves no mismatch just when the
   plain version leaves none, and shrinking `abs` for a factor passes nothing more. A shift's source
   for each cell has the index that `numpy.roll` gives it. Damage skips its second comparison only if
