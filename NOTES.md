@@ -35,7 +35,7 @@ None.
 - The lines for links come first, and then those for files in another format: the old run's first,
   and each run's in order of path. A link that can't be followed is reported only as that. One that
   stays in its run counts as a file under its own name, but a link to a folder is just skipped.
-- Two folders with no arrays at all are an error. Their links and unread files still get their lines.
+- Two folders with no arrays at all are an error. Their links and unread files still get a line.
 - Two single files are read as `.npy` files, whatever they're named.
 - A bool is compared as the integer 0 or 1, and any byte but 0 is 1.
 - -0 and +0 are the same. A zero that changed has an infinite relative error.

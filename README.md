@@ -51,9 +51,9 @@ order. Positions are NumPy indexes, from 0, and a scalar's is `[()]`. "First" is
 the old file stores its values.
 
 Only `.npy` files can be read. A file in a run whose name ends in `.npz`, `.nc`, `.nc4`, `.h5`,
-`.hdf5`, `.grb`, `.grb2`, `.grib` or `.grib2`, in either case, is NOT COMPARED, and so is a link that
-leads out of its run or nowhere. Any other file is skipped, and only counted in the last line. So
-results under another ending, such as `.dat` or `.nc.gz`, can change while the exit code is 0.
+`.hdf5`, `.grb`, `.grb2`, `.grib` or `.grib2`, in either case, is NOT COMPARED, and so is a link
+that leads out of its run or nowhere. Any other file is skipped, and only counted in the last line.
+So results under another ending, such as `.dat` or `.nc.gz`, can change while the exit code is 0.
 
 `--skip PATTERN` skips the links and files that you know aren't results, and may be repeated. It's
 matched against a path within either run, ending included, with the wildcards of the tolerances. It
@@ -81,8 +81,8 @@ an infinity or a missing value only matches itself, and all NaNs count as the sa
 Two single files get the first line that matches the array's name, either alone or with one or more
 of the folders just before it that both paths have in common. For `old/air/t.npy new/air/t.npy`,
 that's `t` or `air/t`. Only the paths as you typed them count. So from inside `old/air`, or if the
-new file is in a folder of another name, a line for `air/t` doesn't apply, and a later `*` line takes
-its place with no warning. An earlier line for `t` wins too, though it wouldn't for `old new`.
+new file is in a folder of another name, a line for `air/t` doesn't apply, and a later `*` line
+takes its place with no warning. An earlier line for `t` wins too, though it wouldn't for `old new`.
 
 ## Explanations
 A guess is applied to the whole array, which is then compared again. It explains the change
