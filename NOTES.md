@@ -15,6 +15,10 @@ None.
    followed, unless I skipped it.
 7. `--skip` never changes a `.npy` array's report.
 8. An array gets the tolerance that I gave it, whatever its size.
+9. An array is called only rounding just when no mismatch is real, and the printed bounds then do
+   pass it. A number that became invalid is never rounding.
+10. The count of real mismatches, and the first, are exactly a plain loop's.
+11. `--trace` only adds lines: no verdict or exit code changes.
 
 ## Other rules that a user would notice
 - An array that only one run has, or whose shape changed, is a change. So is a change between float
@@ -51,3 +55,12 @@ None.
   error a thousand times smaller, even if it then leaves more of them. Explanations aren't combined.
 - A box is called local damage only if at least a tenth of its cells are mismatches.
 - A folder's results are printed in the order of their names, in batches of about 8 GB of one run.
+- `time` is written in digits, with or without a sign, so `1.0` is refused. A number of any size is
+  taken, and just names no axis. A scalar has no axis, so not even `0` or `-1` names one.
+- `time=none` in a line overrides `--time`. A line with only `time` has the default bounds.
+- Damage that fits both a box and a boundary is called a boundary if it could cover half of a face.
+  The first and last steps aren't faces. A shift along the time axis is still an explanation.
+- Step 0 has no earlier step, so it jumps whenever its error is above its noise.
+- The `abs` that passes an array covers its mismatches, and not the pairs that pass already.
+- A file that's written to, or can't be read, while it's traced is NOT COMPARED, as at any other
+  time. An array that's NOT COMPARED is in neither count of the CHANGED.
