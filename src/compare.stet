@@ -54,7 +54,7 @@ pub fn pair(take was: Stored, take now: Stored, tolerance: Tolerance, sizes: Siz
   kind = common_kind(was.header.element, now.header.element) else fail Incomparable.element
 
   // With only one axis longer than 1, the two storage orders are the same.
-  grid = was.grid()
+  grid = was.grid().with_time(tolerance.time)
   is_transposed = was.header.is_fortran_order != now.header.is_fortran_order
     and was.header.shape.count(length => length > 1) > 1
     and grid.size() > 0

@@ -199,3 +199,17 @@ test "any constant that was added in float32 is a complete explanation" (digits:
   was[Sim.below(was.size)] = -constant * 1.000001
   expect diagnose(was, added_in_float32(was, constant), :float32) is some((:rescaled(_), 0))
 }
+
+test "a boundary lies along the axes other than time" {
+  (down, across) = (Tolerance { time: 0 }, Tolerance { time: -1 })
+  last_row = damaged((y, _) => y == 19)
+  expect diagnose(field(), last_row, tolerance: down)
+    == (:patch(Region { low: [19, 0], high: [20, 40] }), 0)
+  expect diagnose(field(), last_row, tolerance: across) == (:boundary(1), 0)
+
+  // These cells are half of a column, but with time across, the only faces are rows.
+  part_of_row = damaged((y, x) => y == 0 and 15 <= x < 25)
+  expect diagnose(field(), part_of_row) == (:boundary(1), 0)
+  expect diagnose(field(), part_of_row, tolerance: across)
+    == (:patch(Region { low: [0, 15], high: [1, 25] }), 0)
+}

@@ -320,11 +320,14 @@ fn scan_outside_patch(pairing: Pairing, region: Region, chunk: Chunk) -> Scan {
 pub fn interior(grid: Grid, width: Size) -> Region {
   claim result.low.size == grid.lengths.size
   claim every axis, length in grid.lengths {
-    result.low[axis] == min(width, thickest_boundary(length))
+    result.low[axis] == min(width, thickest_boundary(length, grid.time_axis == axis))
       and result.high[axis] == length - result.low[axis]
   }
 
-  low: List<Size> = grid.lengths.map(length => min(width, thickest_boundary(length)))
+  low: List<Size> = List.filled_by(
+    grid.lengths.size,
+    axis => min(width, thickest_boundary(grid.lengths[axis], grid.time_axis == axis)),
+  )
   Region { low, high: List.filled_by(low.size, axis => Size(grid.lengths[axis] - low[axis])) }
 }
 

@@ -53,7 +53,7 @@ test "what an explanation leaves is what the plain version leaves" (kind: Kind, 
   }
 
   now = plain.any_change(kind, fitting, sim.one_of([1, 20, 1000]))
-  tolerance = plain.any_tolerance()
+  tolerance = Tolerance { ..plain.any_tolerance(), time: Sim.below(7) - 2 }
   is_fortran_order = Sim.below(3) == 0
   in_file = if is_fortran_order { in_fortran_order(now, shape) } else { now }
   pairing = pairing_of(

@@ -2,8 +2,12 @@
 // them, with the fastest last. A Fortran-order array's are reversed again for the user.
 part proofs/grid
 
-pub data Grid { lengths: List<Size>, is_reversed: Bool = false, is_scalar: Bool = false }
-  where lengths.size > 0
+pub data Grid {
+  lengths: List<Size>,
+  is_reversed: Bool = false,
+  is_scalar: Bool = false,
+  time_axis: Size? = none,
+} where lengths.size > 0
 
 // The cells from `low` up to, but not including, `high` on each axis.
 pub data Region { low: List<Size>, high: List<Size> } where low.size == high.size
@@ -44,6 +48,18 @@ pub fn Grid.of(shape: [Size], is_fortran_order: Bool) -> Grid {
     lengths: if is_fortran_order { shape.reversed() } else { shape },
     is_reversed: is_fortran_order,
   }
+}
+
+// `time` is counted as NumPy does. A grid without that axis has no time axis.
+pub fn Grid.with_time(self, time: Int?) -> Grid {
+  claim result.lengths == @lengths
+
+  axes = if @is_scalar { 0 } else { @lengths.size }
+  if time is some(axis) and -axes <= axis < axes {
+    return Grid { ..self, time_axis: @user_axis(axis.floor_mod(axes)) }
+  }
+
+  Grid { ..self, time_axis: none }
 }
 
 // The product of the lengths on the axes `from..to`.

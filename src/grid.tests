@@ -23,3 +23,12 @@ test "a Fortran array's axes are numbered from the other end" {
   expect Grid.of([2, 3, 4], false).user_axis(0) == 0
   expect Grid.of([2, 3, 4], true).user_axis(0) == 2
 }
+
+test "the time axis is counted as NumPy does, in either storage order" {
+  times: List<Int?> = [none, -4, -3, -1, 0, 2, 3, Int.min_value()]
+  expect times.map(time => Grid.of([2, 3, 4], false).with_time(time).time_axis)
+    == [none, none, 0, 2, 0, 2, none, none]
+  expect times.map(time => Grid.of([2, 3, 4], true).with_time(time).time_axis)
+    == [none, none, 2, 0, 2, 0, none, none]
+  expect times.all(time => Grid.of([], false).with_time(time).time_axis is none)
+}

@@ -1,7 +1,7 @@
 // Guesses a damaged boundary or patch from where the mismatches sit.
 import ./explanation { Explanation, interior }
 import ./grid { Grid }
-import ./spread { Spread, max_boundary, thickest_boundary }
+import ./spread { Spread, max_boundary }
 
 // Returns the likelier guess first. Damage that touches an edge may fit both, and is called a
 // boundary if it could cover half of a face.
@@ -9,12 +9,18 @@ pub fn guess_damage(grid: Grid, spread: Spread) -> List<Explanation> {
   var guesses = List<Explanation>()
   if is_patch(grid, spread) { guesses.push(:patch(spread.region)) }
   if boundary_width(grid, spread) is some(width) {
-    longest = grid.lengths.max() else panic("a grid has an axis")
-    is_likelier = 2 * spread.by_depth[0] >= grid.size() / longest
+    is_likelier = 2 * spread.by_depth[0] >= smallest_face(grid)
     guesses.insert(if is_likelier { 0 } else { guesses.size }, :boundary(width))
   }
 
   guesses
+}
+
+// The first and last steps aren't faces.
+fn smallest_face(grid: Grid) -> Size {
+  var lengths = copy grid.lengths
+  if grid.time_axis is some(axis) { _ = lengths.remove(axis) }
+  grid.size() / (lengths.max() else panic("a boundary lies along some axis"))
 }
 
 // Any mismatches fit in some box, so it only explains them if it's small and fairly full.

@@ -10,7 +10,7 @@ import ./explain { compare_and_explain }
 import ./report { Entry }
 import ./runs { Run }
 import ./schedule { Batch, plan }
-import ./settings { Policy, Settings, parse_rules }
+import ./settings { Policy, Settings, Time, parse_rules }
 import ./stored { Stored }
 import ./tolerance { Bound, Tolerance }
 import ./verdict { Verdict, exit_code_for }
@@ -27,6 +27,7 @@ data Options {
   rel: Bound?,            // pass an error up to this fraction of the old value
   ulps: u64?,             // pass floats up to N representable values apart (4 if no bound is given)
   missing: F64?,          // the value that marks missing data
+  time: Time?,            // the time axis, such as 0, or -1 for the last, or none
   skip: List<Text>,       // leave out the links and files that match, such as "*.TBL", but no .npy
 }
 
@@ -38,13 +39,14 @@ Options is cli.Cli {
   rel as "--rel X",
   ulps as "--ulps N",
   missing as "--missing X",
+  time as "--time N",
   skip as "--skip PATTERN"
 }
 
 fn read_policy(options: Options) -> Policy {
   rules = if options.tolerances is some(file) { parse_rules(io.read_text(file.path())) } else { [] }
-  Options { abs, rel, ulps, missing, .. } = options
-  Policy(rules, Settings { abs, rel, ulps, missing })
+  Options { abs, rel, ulps, missing, time, .. } = options
+  Policy(rules, Settings { abs, rel, ulps, missing, time })
 }
 
 table Refusal     | message: Str {

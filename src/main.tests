@@ -771,3 +771,38 @@ test "a scalar's position is an index that NumPy takes" with scenarios {
       """)
   })
 }
+
+test "damage in the last steps isn't a boundary" with scenarios {
+  now = List.filled_by(512, at => if at >= 6 * 64 { F64.nan() } else { 1.0 })
+  with_pair(array([8, 8, 8], List.filled(512, 1.0)), array([8, 8, 8], now), () => {
+    untimed = run_command("a.npy b.npy")
+    expect untimed.stdout.ends_with("completely: a damaged boundary, 2 cells deep\n")
+    expect run_command("a.npy b.npy --time {each("none", "-1", "3")}") == untimed
+    expect run_command("a.npy b.npy --time {each(0, -3)}") == CommandResult {
+      exit_code: 1,
+      stdout: untimed.stdout.replace(
+        "a damaged boundary, 2 cells deep",
+        "local damage in [6:8, :, :]",
+      ),
+    }
+  })
+}
+
+test "a time axis is a whole number or none" with scenarios {
+  with_names(["old/t.npy", "new/job.log"], () => {
+    scenarios.write_file("lines", "t time=-2 missing=1e20\n")
+    expect run_command("old new --time none -t lines") == printed(1, """
+      t: CHANGED, it's only in the old run
+
+      1 array: 1 CHANGED
+      Skipped 1 file whose name doesn't end in .npy, such as job.log
+      """)
+
+    result = run_command("old new --time={each("1.5", "1.0", "last", "")}")
+    expect (result.exit_code, result.stdout) == (2, "")
+    expect result.stderr.contains("must be a whole number or none")
+    scenarios.write_file("lines", "t time=0\nu time=1.5\n")
+    expect run_command("old new -t lines")
+      == refused(`line 2 of the tolerances: "time=1.5" needs a whole number or none`)
+  })
+}

@@ -37,14 +37,15 @@ pub fn left_by(
     :shifted(shift) =>
       plain.compare(kind, rolled(was, shape, shift.axis, shift.distance), now, tolerance).mismatches
     :boundary(width) =>
-      mismatches.filter(at => not is_in_boundary(shape, index_of(shape, at), width))
+      mismatches.filter(at => not is_in_boundary(shape, index_of(shape, at), width, tolerance.time))
     :patch(region) =>
       mismatches.filter(at => not is_between(region.low, index_of(shape, at), region.high))
   }
 }
 
-fn is_in_boundary(shape: [Int], index: [Int], width: Int) -> Bool {
+fn is_in_boundary(shape: [Int], index: [Int], width: Int, time: Int?) -> Bool {
   for axis, length in shape {
+    if time == axis or time == axis - shape.size { continue }
     thickness = min(width, length / 4)
     if index[axis] < thickness or index[axis] >= length - thickness { return true }
   }

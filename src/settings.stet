@@ -5,11 +5,33 @@ import ./tolerance { Bound, Tolerance }
 // Enough for a reordered sum of a few terms, or another library's sine.
 const default_steps = 4
 
+// The value of `time`: an axis as NumPy counts them, or "none".
+pub data Time { axis: Int? }
+
+pub Time is Shown {
+  fn text(self) -> Text { "{@axis else return "none"}" }
+}
+
+pub Time is FromText {
+  misfit = "must be a whole number or none"
+
+  fn read(text: Str) -> Time? {
+    if text == "none" { return Time { axis: none } }
+    axis = text.parse_int() catch problem {
+      // No array has an axis whose number is too large for an Int.
+      return if problem is :malformed { none } else { Time { axis: none } }
+    }
+
+    Time { axis }
+  }
+}
+
 pub data Settings {
   abs: Bound? = none,
   rel: Bound? = none,
   ulps: u64? = none,
   missing: F64? = none,
+  time: Time? = none,
 }
 
 // Giving any bound replaces the default, so `abs=0` asks for an exact match.
@@ -20,6 +42,7 @@ pub fn Settings.tolerance(self) -> Tolerance {
     relative: @rel else 0.0,
     steps: @ulps else if has_bound { 0 } else { default_steps },
     missing: @missing else F64.nan(),
+    time: @time?.axis,
   }
 }
 
@@ -29,11 +52,12 @@ pub data Rule { line_number: Int, pattern: Text, settings: Settings }
 pub data BadLine { line_number: Int, word: Text, problem: Problem }
 
 pub table Problem | message: Str {
-  unknown         | "isn't abs=X, rel=X, ulps=N or missing=X"
+  unknown         | "isn't abs=X, rel=X, ulps=N, missing=X or time=N"
   repeated        | "repeats a setting"
   bad_bound       | "needs a finite number, 0 or more"
   bad_count       | "needs a whole number, 0 or more"
   bad_marker      | "needs a finite number"
+  bad_axis        | "needs a whole number or none"
   no_name         | "needs an array's name before it"
 }
 
@@ -49,7 +73,7 @@ pub fn parse_rules(text: Str) -> List<Rule> {
     line_number = index + 1
     words = line.cut('#').0.words().list()
     pattern = words.first() else continue
-    if pattern.cut('=') is ("abs" | "rel" | "ulps" | "missing", some(_)) {
+    if pattern.cut('=') is ("abs" | "rel" | "ulps" | "missing" | "time", some(_)) {
       fail BadLine { line_number, word: pattern, problem: :no_name }
     }
 
@@ -71,6 +95,7 @@ fn Settings.add(edit self, word: Str) {
     "rel" => set_once(edit @rel, parse_bound(value))
     "ulps" => set_once(edit @ulps, value.to_u64() else fail Problem.bad_count)
     "missing" => set_once(edit @missing, value.to_float() else fail Problem.bad_marker)
+    "time" => set_once(edit @time, Time.read(value) else fail Problem.bad_axis)
     else => fail Problem.unknown
   }
 }
@@ -125,10 +150,14 @@ pub fn Policy.first_matched(self, names: [Text]) -> Text? {
   names.first_where(name => @rule_for(name) == earliest)
 }
 
-// A rule's bounds stand alone, but the marker from the options holds unless the rule has its own.
+// A rule's bounds stand alone, but the options' marker and time axis hold unless it has its own.
 pub fn Policy.tolerance_for(self, name: Str) -> Tolerance {
   settings = @rules[@rule_for(name) else return @options.tolerance()].settings
-  Settings { ..settings, missing: settings.missing else @options.missing }.tolerance()
+  Settings {
+    ..settings,
+    missing: settings.missing else @options.missing,
+    time: settings.time else @options.time,
+  }.tolerance()
 }
 
 // A rule that applies to no array is likely to be misspelled, or to come after a wider one.

@@ -33,20 +33,36 @@ test "looking a name up finds the line that trying each in turn would" (lines: u
   }
 }
 
+test "the option's time axis holds unless an array's line has its own" {
+  rules = parse_rules("a time=-1\nb time=none\nc abs=1")
+  names: List<Text> = ["a", "b", "c", "d"]
+  policy = Policy(rules, Settings { time: Time { axis: 2 } })
+  expect names.map(name => policy.tolerance_for(name).time) == [-1, none, 2, 2]
+  expect names.map(name => Policy(rules, Settings {}).tolerance_for(name).time)
+    == [-1, none, none, none]
+}
+
 fn problem_in(line: Str) -> Problem? {
   _ = parse_rules(line) catch e { return e.problem }
   none
 }
 
 test problem_in {
-  "t abs=1 rel=0" => none
-  "t 1e-6"        => :unknown
-  "t atol=1"      => :unknown
-  "t abs=1 abs=2" => :repeated
-  "t abs=-1"      => :bad_bound
-  "t rel=nan"     => :bad_bound
-  "t abs=1e999"   => :bad_bound
-  "t ulps=1.5"    => :bad_count
-  "t missing="    => :bad_marker
-  "abs=1 rel=2"   => :no_name
+  "t abs=1 rel=0"                => none
+  "t 1e-6"                       => :unknown
+  "t atol=1"                     => :unknown
+  "t abs=1 abs=2"                => :repeated
+  "t abs=-1"                     => :bad_bound
+  "t rel=nan"                    => :bad_bound
+  "t abs=1e999"                  => :bad_bound
+  "t ulps=1.5"                   => :bad_count
+  "t missing="                   => :bad_marker
+  "abs=1 rel=2"                  => :no_name
+  "t time=-1"                    => none
+  "t time=99999999999999999999"  => none
+  "t time=1.5"                   => :bad_axis
+  "t time="                      => :bad_axis
+  "t time=99999999999999999999x" => :bad_axis
+  "t time=none time=0"           => :repeated
+  "time=0"                       => :no_name
 }

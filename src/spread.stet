@@ -14,12 +14,14 @@ pub data Spread { first: Size, region: Region, by_depth: [Size; max_boundary + 1
 pub fn Spread.count(self) -> Int { @by_depth.sum(count => Int(count)) }
 
 // A boundary takes at most a quarter of an axis at each end. So a short axis, such as x, y and z in
-// a list of particles, has none.
-pub fn thickest_boundary(length: Size) -> Size { min(length / 4, max_boundary) }
+// a list of particles, has none. Nor does the time axis.
+pub fn thickest_boundary(length: Size, is_time: Bool) -> Size {
+  if is_time { 0 } else { min(length / 4, max_boundary) }
+}
 
-fn depth_along(at: Size, length: Size) -> Int {
+fn depth_along(at: Size, length: Size, is_time: Bool) -> Int {
   depth = min(at, length - 1 - at)
-  if depth < thickest_boundary(length) { depth } else { max_boundary }
+  if depth < thickest_boundary(length, is_time) { depth } else { max_boundary }
 }
 
 // How many cells a position is from the nearest edge of the first `axes` axes, or `max_boundary`
@@ -29,12 +31,12 @@ pub spec fn depth_of(grid: Grid, position: Int, axes: Int) -> Int {
 
   if axes <= 0 or axes > grid.lengths.size { return max_boundary }
   (at, length) = (grid.coordinate(position, axes - 1), grid.lengths[axes - 1])
-  min(depth_of(grid, position, axes - 1), plain_depth(at, length))
+  min(depth_of(grid, position, axes - 1), plain_depth(at, length, grid.time_axis == axes - 1))
 }
 
-spec fn plain_depth(at: Int, length: Int) -> Int {
+spec fn plain_depth(at: Int, length: Int, is_time: Bool) -> Int {
   depth = max(min(at, length - 1 - at), 0)
-  if 4 * (depth + 1) <= length { min(depth, max_boundary) } else { max_boundary }
+  if not is_time and 4 * (depth + 1) <= length { min(depth, max_boundary) } else { max_boundary }
 }
 
 // Whether it takes account of a mismatch at this position, both in its region and by its depth.
@@ -71,7 +73,14 @@ pub fn locate(grid: Grid, start: Size, count: Size, mismatches: Mask) -> Spread?
 
     spec (low_before, high_before, counts_before) = (low, high, by_depth)
     last = grid.last_axis()
-    row = Row { origin: from - index[last], length: grid.lengths[last], from, to }
+    row = Row {
+      origin: from - index[last],
+      length: grid.lengths[last],
+      from,
+      to,
+      is_time: grid.time_axis == last,
+    }
+
     widen_columns(edit low[last], edit high[last], mismatches, row)
 
     var row_depth = max_boundary
@@ -80,7 +89,8 @@ pub fn locate(grid: Grid, start: Size, count: Size, mismatches: Mask) -> Spread?
 
       low[axis] = min(low[axis], index[axis])
       high[axis] = max(high[axis], index[axis] + 1)
-      row_depth = min(row_depth, depth_along(index[axis], grid.lengths[axis]))
+      row_depth =
+        min(row_depth, depth_along(index[axis], grid.lengths[axis], grid.time_axis == axis))
     }
 
     add_depths(edit by_depth, mismatches, row, row_depth, in_row)
@@ -94,7 +104,7 @@ pub fn locate(grid: Grid, start: Size, count: Size, mismatches: Mask) -> Spread?
 }
 
 // The part `from..to` of a row. `origin` is where its first column is, or would be.
-data Row { origin: Int, length: Size, from: Size, to: Size }
+data Row { origin: Int, length: Size, from: Size, to: Size, is_time: Bool }
 
 // Only a mismatch outside the columns that have one already can widen the region.
 inline fn widen_columns(edit low: Size, edit high: Size, mismatches: Mask, row: Row) {
@@ -126,8 +136,8 @@ inline fn add_depths(
   }
 
   // These cells are nearer to an end of the row than the row is to any other edge.
-  Row { origin, length, from, to } = row
-  layers = min(row_depth, thickest_boundary(length))
+  Row { origin, length, from, to, is_time } = row
+  layers = min(row_depth, thickest_boundary(length, is_time))
   var at_ends = 0
   if layers > 0 {
     left = mismatches.eight_in(origin, from, to) & u8((1 << layers) - 1)

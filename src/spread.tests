@@ -11,7 +11,7 @@ fn plain_spread(grid: Grid, positions: [Size]) -> Spread? {
       low[axis] = min(low[axis], at)
       high[axis] = max(high[axis], at + 1)
       for distance in [at, length - 1 - at] {
-        if 4 * (distance + 1) <= length { depth = min(depth, distance) }
+        if axis != grid.time_axis and 4 * (distance + 1) <= length { depth = min(depth, distance) }
       }
     }
 
@@ -23,7 +23,7 @@ fn plain_spread(grid: Grid, positions: [Size]) -> Spread? {
 
 test "mismatches are located as they are one by one, wherever the chunks are cut" (_seed: u64) {
   shapes: List<List<Size>> = [[1], [300], [5, 150], [37, 38], [40, 3], [9, 1, 12], [4, 5, 8, 9]]
-  grid = Grid { lengths: sim.one_of(shapes) }
+  grid = Grid { lengths: sim.one_of(shapes) }.with_time(Sim.below(7) - 2)
   rarity = sim.one_of([1, 3, 200])
   positions = List.filled_by(grid.size(), at => Size(at)).filter(_ => Sim.below(rarity) == 0)
 

@@ -54,7 +54,7 @@ proof fn interior_is_deeper(grid: Grid, width: Int, position: Int, axes: Int) {
   require 0 <= axes <= grid.lengths.size, width >= 0, every length in grid.lengths { length > 0 }
   claim (spread.depth_of(grid, position, axes) >= min(width, max_boundary))
     == every axis in 0..axes {
-      thickness = min(width, thickest_boundary(grid.lengths[axis]))
+      thickness = min(width, thickest_boundary(grid.lengths[axis], grid.time_axis == axis))
       thickness <= grid.coordinate(position, axis) < grid.lengths[axis] - thickness
     }
 

@@ -132,7 +132,8 @@ spec fn are_counted_in_row(
   by_depth: [Int; max_boundary + 1],
 ) -> Bool {
   row_depth >= 0 and every at in row.from..row.to {
-    not mismatches.has(at) or by_depth[min(row_depth, plain_depth(at - row.origin, row.length))] > 0
+    not mismatches.has(at)
+      or by_depth[min(row_depth, plain_depth(at - row.origin, row.length, row.is_time))] > 0
   }
 }
 
@@ -143,6 +144,7 @@ spec fn is_row_of(grid: Grid, start: Int, index: [Size], row: Row) -> Bool {
     and row.is_whole()
     and row.origin == row.from - index[last]
     and row.length == grid.lengths[last]
+    and row.is_time == (grid.time_axis == last)
 }
 
 proof fn boxes_row(
@@ -192,7 +194,8 @@ proof fn counts_row(
   claim are_counted(grid, start, mismatches, 0, row.to, by_depth)
 
   prove every at in row.from..row.to {
-    depth_of(grid, start + at, last + 1) == min(row_depth, plain_depth(at - row.origin, row.length))
+    depth_of(grid, start + at, last + 1)
+      == min(row_depth, plain_depth(at - row.origin, row.length, row.is_time))
   } by {
     stays_in_row(grid, index, start + row.from, start + at)
     same_cells_are_as_deep(grid, start + row.from, start + at, last)
