@@ -1,0 +1,107 @@
+// Measures how much each step of an array changed, and how much of that rounding could explain.
+import ./compare { Chunk, Pairing }
+import ./float_lanes { larger }
+import ./grid { Grid }
+import ./numbers { Kind }
+import ./scan { judge }
+import ./tolerance { Tolerance }
+
+// Where the steps are in the old file. Each has `stride` values in a row, and after the last of
+// `length` steps, the first comes round again.
+pub data Timeline { stride: Size, length: Size } where stride > 0 and length > 0
+
+// A grid without a time axis is one step. The grid mustn't be empty.
+pub fn Timeline.of(grid: Grid) -> Timeline {
+  axis = grid.time_axis else return Timeline { stride: grid.size(), length: 1 }
+  Timeline { stride: grid.stride(axis), length: grid.lengths[axis] }
+}
+
+pub fn Timeline.step_at(self, position: Size) -> Size { position / @stride % @length }
+
+// Passes on each of `count` values from position `start`, counted from there, with its step. It
+// saves dividing for each one.
+pub inline fn Timeline.each_value(self, start: Size, count: Size, visit: fn(Size, Size)) {
+  var step = @step_at(start), next_step_at = @stride - start % @stride
+  for at in 0..count {
+    if at == next_step_at {
+      step = if step + 1 == @length { 0 } else { step + 1 }
+      next_step_at += @stride
+    }
+
+    visit(at, step)
+  }
+}
+
+// The largest values are among the step's pairs of valid numbers that differ.
+pub data Step {
+  error: F64 = 0.0,           // the largest absolute error
+  magnitude: F64 = 0.0,       // the largest absolute old value
+  has_invalid: Bool = false,  // it has a mismatch with a NaN, an infinity or a missing value
+}
+
+// The share of a value that rounding could explain.
+pub fn precision_of(pairing: Pairing) -> F64 {
+  if not pairing.kind.is_float { return 0.0 }
+  is_single = min(pairing.was.header.element.width, pairing.now.header.element.width) == 4
+  if is_single { 1e-5 } else { 1e-12 }
+}
+
+pub inline fn Step.noise(self, precision: F64) -> F64 { @magnitude * precision }
+
+pub fn measure_steps(pairing: Pairing, timeline: Timeline) -> List<Step> {
+  pairing.survey(
+    List.filled(timeline.length, Step {}),
+    (edit steps, chunk, edit _) => measure_chunk(edit steps, pairing, timeline, chunk),
+    (edit steps, take more) => join_steps(edit steps, more),
+  )
+}
+
+fn join_steps(edit steps: [Step], more: [Step]) {
+  for number, other in more {
+    edit step = steps[number]
+    step.error = larger(step.error, other.error)
+    step.magnitude = larger(step.magnitude, other.magnitude)
+    step.has_invalid |= other.has_invalid
+  }
+}
+
+fn measure_chunk(edit steps: [Step], pairing: Pairing, timeline: Timeline, chunk: Chunk) {
+  if pairing.are_identical(chunk.was, chunk.now) { return }
+
+  // Each arm passes a literal, and so gets a loop that's compiled for that kind alone.
+  (tolerance, start) = (pairing.tolerance.for_kind(pairing.kind), chunk.start)
+  pairing.converted(chunk.was, chunk.now, (was, now) => match pairing.kind {
+    :float32 => measure_as(edit steps, :float32, was, now, tolerance, timeline, start)
+    :float64 => measure_as(edit steps, :float64, was, now, tolerance, timeline, start)
+    :int64 => measure_as(edit steps, :int64, was, now, tolerance, timeline, start)
+    :uint64 => measure_as(edit steps, :uint64, was, now, tolerance, timeline, start)
+  })
+}
+
+inline fn measure_as(
+  edit steps: [Step],
+  kind: Kind,
+  was: [u8],
+  now: [u8],
+  tolerance: Tolerance,
+  timeline: Timeline,
+  start: Size,
+) {
+  timeline.each_value(start, was.size / kind.width, (at, number) => {
+    (from, to) = (kind.load(was, at), kind.load(now, at))
+    pair = judge(kind, from, to, tolerance, none)
+    are_valid = tolerance.is_valid(from) & tolerance.is_valid(to)
+
+    // These branches are seldom taken, whichever pairs differ.
+    edit step = steps[number]
+    if pair.differs & are_valid & (pair.errors.absolute > step.error) {
+      step.error = pair.errors.absolute
+    }
+
+    if pair.differs & are_valid & (from.value.abs() > step.magnitude) {
+      step.magnitude = from.value.abs()
+    }
+
+    if pair.differs & (not are_valid) { step.has_invalid = true }
+  })
+}
