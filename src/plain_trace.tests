@@ -43,6 +43,36 @@ pub fn Case.steps(self) -> List<Step> {
   steps
 }
 
+fn Case.noise(self, step: Step) -> F64 {
+  match @kind {
+    :float32 => step.magnitude * 1e-5
+    :float64 => step.magnitude * 1e-12
+    :int64 | :uint64 => 0.0
+  }
+}
+
+// The positions of the real mismatches, by step, and within a step in the file's order.
+pub fn Case.real(self) -> List<Int> {
+  steps = @steps()
+  plain.compare(@kind, @was, @now, @tolerance).mismatches
+    .filter(at => {
+      pair = @pair_at(at)
+      not is_measured(pair) or pair.largest.absolute > @noise(steps[@step_of(at)])
+    })
+    .sorted_by(at => @step_of(at))
+}
+
+// The largest absolute error of the other mismatches.
+pub fn Case.rounding_error(self) -> F64 {
+  real = Set.of(@real())
+  var largest = 0.0
+  for at in plain.compare(@kind, @was, @now, @tolerance).mismatches {
+    if not real.has(at) { largest = max(largest, @pair_at(at).largest.absolute) }
+  }
+
+  largest
+}
+
 // Has either the values at which a comparison could go wrong, or errors on both sides of the noise.
 pub fn any_case(kind: Kind) -> Case {
   shapes: List<List<Int>> = [[1], [90], [2, 70], [45, 3], [5, 4, 9], [3, 17, 1], [2, 3, 11, 2]]
