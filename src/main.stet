@@ -13,6 +13,7 @@ import ./schedule { Batch, plan }
 import ./settings { Policy, Settings, Time, parse_rules }
 import ./stored { Stored }
 import ./tolerance { Bound, Tolerance }
+import ./trace { trace_change }
 import ./verdict { Verdict, exit_code_for }
 
 // The user's files are only read.
@@ -28,6 +29,7 @@ data Options {
   ulps: u64?,             // pass floats up to N representable values apart (4 if no bound is given)
   missing: F64?,          // the value that marks missing data
   time: Time?,            // the time axis, such as 0, or -1 for the last, or none
+  trace: Bool,            // tell rounding from real mismatches, and say where those begin
   skip: List<Text>,       // leave out the links and files that match, such as "*.TBL", but no .npy
 }
 
@@ -63,6 +65,7 @@ fn compare_arrays(
   take now: Stored,
   tolerance: Tolerance,
   core_count: Size,
+  is_tracing: Bool,
 ) -> Entry {
   claim if succeeds and result.verdict.passes() {
     any compare_paired returned entry { entry.verdict.passes() }
@@ -73,10 +76,10 @@ fn compare_arrays(
     return report.incomparable(reason, was_header, now_header)
   }
 
-  compare_paired(pairing)
+  compare_paired(pairing, is_tracing)
 }
 
-fn compare_paired(pairing: Pairing) -> Entry {
+fn compare_paired(pairing: Pairing, is_tracing: Bool) -> Entry {
   // An array only passes if all of it was compared, and no mismatch was found.
   claim if succeeds and result.verdict.passes() {
     any compare_and_explain returned both {
@@ -91,7 +94,8 @@ fn compare_paired(pairing: Pairing) -> Entry {
   }
 
   (found, outcome) = compare_and_explain(pairing)
-  entry = report.compared(pairing, found, outcome)
+  var entry = report.compared(pairing, found, outcome)
+  if is_tracing and found.mismatches is not none { entry.add_trace(pairing, trace_change(pairing)) }
   pairing.was.check_unchanged()
   pairing.now.check_unchanged()
   entry
@@ -108,23 +112,32 @@ spec fn arrays_passed() -> Bool {
   any compare_arrays returned entry { entry.verdict.passes() }
 }
 
-fn compare_files(was: Path, now: Path, tolerance: Tolerance) -> Entry {
+fn compare_files(was: Path, now: Path, tolerance: Tolerance, is_tracing: Bool) -> Entry {
   claim if result.verdict.passes() { arrays_passed() }
-  claim before compare_paired(pairing) { identical(pairing.tolerance, tolerance) }
+  claim before compare_paired(pairing, _) { identical(pairing.tolerance, tolerance) }
 
-  compare_arrays(stored.open(was), stored.open(now), tolerance, cores.count()) catch e {
+  compare_arrays(stored.open(was), stored.open(now), tolerance, cores.count(), is_tracing) catch e {
     not_compared("{e}")
   }
 }
 
-fn compare_named(was: Run, now: Run, name: Str, policy: Policy, core_count: Size) -> Entry {
+fn compare_named(
+  was: Run,
+  now: Run,
+  name: Str,
+  policy: Policy,
+  core_count: Size,
+  is_tracing: Bool,
+) -> Entry {
   // An array that's absent or can't be read never passes.
   claim if result.verdict.passes() {
     was.arrays.has(name) and now.arrays.has(name) and arrays_passed()
   }
 
   // It's compared with the tolerance for its name, however many cores it gets.
-  claim before compare_paired(pairing) { identical(pairing.tolerance, policy.tolerance_for(name)) }
+  claim before compare_paired(pairing, _) {
+    identical(pairing.tolerance, policy.tolerance_for(name))
+  }
 
   if not now.arrays.has(name) {
     return Entry { verdict: :changed, summary: "it's only in the old run" }
@@ -134,7 +147,8 @@ fn compare_named(was: Run, now: Run, name: Str, policy: Policy, core_count: Size
     return Entry { verdict: :changed, summary: "it's only in the new run" }
   }
 
-  compare_arrays(was.open(name), now.open(name), policy.tolerance_for(name), core_count) catch e {
+  tolerance = policy.tolerance_for(name)
+  compare_arrays(was.open(name), now.open(name), tolerance, core_count, is_tracing) catch e {
     not_compared("{e}")
   }
 }
@@ -161,10 +175,12 @@ fn names_in(was: Run, now: Run) -> List<Text> {
 }
 
 spec fn has_passed(name: Str) -> Bool {
-  any compare_named(_, _, named, _, _) returned entry { named == name and entry.verdict.passes() }
+  any compare_named(_, _, named, _, _, _) returned entry {
+    named == name and entry.verdict.passes()
+  }
 }
 
-fn compare_runs(was: Run, now: Run, policy: Policy) -> List<Verdict> {
+fn compare_runs(was: Run, now: Run, policy: Policy, is_tracing: Bool) -> List<Verdict> {
   // All of the verdicts pass only if there are arrays, and each name in either run has passed.
   claim if succeeds and every verdict in result { verdict.passes() } {
     result.size > 0
@@ -186,7 +202,7 @@ fn compare_runs(was: Run, now: Run, policy: Policy) -> List<Verdict> {
   for batch in plan(sizes, cores.count()) {
     invariant every at, verdict in verdicts { not verdict.passes() or has_passed(names[at]) }
 
-    results = compare_batch(was, now, names, policy, batch)
+    results = compare_batch(was, now, names, policy, batch, is_tracing)
     for result in results {
       Console.print(result.text)
       verdicts[result.number] = result.verdict
@@ -200,18 +216,27 @@ fn compare_runs(was: Run, now: Run, policy: Policy) -> List<Verdict> {
 }
 
 // The results are in the order of their names.
-fn compare_batch(was: Run, now: Run, names: [Text], policy: Policy, batch: Batch) -> List<Result> {
+fn compare_batch(
+  was: Run,
+  now: Run,
+  names: [Text],
+  policy: Policy,
+  batch: Batch,
+  is_tracing: Bool,
+) -> List<Result> {
   claim every each in result {
     each.number < names.size and (not each.verdict.passes() or has_passed(names[each.number]))
   }
 
-  var results = batch.shared.map(
-    at => Result.of(at, names[at], compare_named(was, now, names[at], policy, cores.count()))
-  )
+  var results = batch.shared.map(at => {
+    entry = compare_named(was, now, names[at], policy, cores.count(), is_tracing)
+    Result.of(at, names[at], entry)
+  })
+
   results.append(
     cores.map(
       batch.alone,
-      at => Result.of(at, names[at], compare_named(was, now, names[at], policy, 1)),
+      at => Result.of(at, names[at], compare_named(was, now, names[at], policy, 1, is_tracing)),
     )
   )
 
@@ -222,7 +247,7 @@ fn compare_batch(was: Run, now: Run, names: [Text], policy: Policy, batch: Batch
 // Whether the two files passed, or all the arrays of the two folders did and none may be hidden.
 spec fn all_passed() -> Bool {
   (any compare_files returned entry { entry.verdict.passes() })
-    or any compare_runs(was, now, _) returned verdicts {
+    or any compare_runs(was, now, _, _) returned verdicts {
       was.blind_links.is_empty()
         and now.blind_links.is_empty()
         and was.unread_files.is_empty()
@@ -235,7 +260,7 @@ fn run(options: Options) -> u8 {
   claim if succeeds and result == 0 { all_passed() }
 
   // Every array's tolerance comes from the user's lines and options, whatever its size.
-  claim before compare_named(_, _, _, policy, _) {
+  claim before compare_named(_, _, _, policy, _, _) {
     any read_policy(from) returned given { identical(from, options) and identical(given, policy) }
   }
 
@@ -250,7 +275,8 @@ fn run(options: Options) -> u8 {
       io.print_error("rundiff: no line of the tolerances applies to {name}")
     }
 
-    entry = compare_files(was_path, now_path, policy.tolerance_for(matched else name))
+    entry =
+      compare_files(was_path, now_path, policy.tolerance_for(matched else name), options.trace)
     Console.print(entry.text(name))
     return entry.verdict.exit_code
   }
@@ -266,7 +292,7 @@ fn run(options: Options) -> u8 {
     Console.print(not_compared("only .npy files can be read").text(file))
   }
 
-  verdicts = compare_runs(was, now, policy)
+  verdicts = compare_runs(was, now, policy, options.trace)
   skipped = was.other_files + now.other_files
   Console.print("\n{report.totals(verdicts, links.size, unread.size, skipped)}")
   may_hide_arrays = not links.is_empty() or not unread.is_empty()

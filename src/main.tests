@@ -806,3 +806,96 @@ test "a time axis is a whole number or none" with scenarios {
       == refused(`line 2 of the tolerances: "time=1.5" needs a whole number or none`)
   })
 }
+
+// The lines that `--trace` adds for a.npy and b.npy, which have to come after all the others.
+fn traced(options: Str) -> Text {
+  (without, result) =
+    (run_command("a.npy b.npy {options}"), run_command("a.npy b.npy {options} --trace"))
+  expect (result.exit_code, result.stderr) == (without.exit_code, without.stderr)
+  result.stdout.strip_prefix(without.stdout) else panic("tracing changed a line")
+}
+
+fn rows_of_1000() -> List<u8> { array([3, 2], [1000.0, 0.0, 1000.0, 0.0, 1000.0, 0.0]) }
+
+fn rounded_rows(last: F64) -> List<u8> {
+  array([3, 2], [1000.0, 0.0, 1000.00000000005, 1e-11, 1000.0, last])
+}
+
+test "the first real mismatch comes after those that are rounding" with scenarios {
+  with_pair(rows_of_1000(), rounded_rows(0.5), () => {
+    expect run_command("a.npy b.npy --trace --time 0").stdout
+      .contains("mismatches  3 beyond ulps=4\n  first       at [1, 0]: ")
+    expect traced("--time 0") == """
+        real        1 beyond rounding, all within [2, 1]
+        first real  at [2, 1]: 0 -> 0.5
+
+      """
+  })
+}
+
+test "an array with only rounding is still a change, and gets bounds that pass it" with scenarios {
+  with_pair(rows_of_1000(), rounded_rows(0.0), () => {
+    expect run_command("a.npy b.npy --trace --time 0").exit_code == 1
+    expect traced("--time 0") == "  real        none, passes with abs=1e-10 ulps=4\n"
+    expect traced("--abs 1e-20") == "  real        none, passes with abs=1e-10\n"
+    expect traced("--abs 1e-10 --ulps 4") == ""
+
+    // The larger error passes already.
+    expect traced("--rel 1e-13") == "  real        none, passes with abs=1e-11 rel=1e-13\n"
+
+    // Along the other axis, the zero's step has no larger value.
+    expect traced("--time 1").contains("first real  at [1, 1]: 0 -> 1e-11\n")
+  })
+}
+
+test "only an array whose values were compared is traced" with scenarios {
+  with_pair(
+    array([0], []),
+    each(array([0], []), array([1, 0], []), array([0], [], :int64), [0]),
+    () => { expect traced("--time 0") == "" },
+  )
+}
+
+test "a scalar is one step, and integers have no noise" with scenarios {
+  was = npy_file("<u8", [], u64.max_value().le_bytes())
+  now = npy_file("<u8", [], (u64.max_value() - 1).le_bytes())
+  with_pair(was, now, () => {
+    expect traced("--time 0") == """
+        real        1 beyond rounding, all within [()]
+        first real  at [()]: 18446744073709551615 -> 18446744073709551614
+
+      """
+  })
+}
+
+test "a Fortran array's time axis is its user's, and a step is in the old file's order"
+    with scenarios {
+  was = npy_file("<f8", [2, 2, 2], encode(:float64, List.filled(8, 1.0)), is_fortran_order: true)
+  with_pair(was, array([2, 2, 2], [1.0, 2.0, 3.0, 1.0, 4.0, 1.0, 1.0, 1.0]), () => {
+    expect traced("--time 0").contains("first real  at [0, 1, 0]: 1 -> 3\n")
+    expect traced("--time none").contains("first real  at [1, 0, 0]: 1 -> 4\n")
+  })
+}
+
+test "a file that's written while it's traced isn't compared" with scenarios {
+  (one, other) = (array([2], [1.0, 2.0]), array([2], [1.0, F64.nan()]))
+  with_pair(one, other, () => {
+    var codes = List<Int>(), operation = 1
+    loop {
+      scenarios.write_file("b.npy", other)
+      (result, written) = sim.pause_at_file_operation(
+        operation,
+        1m,
+        () => run_command("a.npy b.npy --trace --time 0"),
+        _ => scenarios.write_file("b.npy", one),
+      )
+
+      codes.push(result.exit_code)
+      if written is none { break }
+      operation += 1
+    }
+
+    codes.dedup()
+    expect codes == [0, 2, 1]
+  })
+}

@@ -7,6 +7,7 @@ import ./npy { Header }
 import ./numbers { Errors, Kind, Number }
 import ./scan { Rescale }
 import ./tolerance { Tolerance }
+import ./trace { Sorted }
 import ./verdict { Verdict, verdict_for }
 
 // `summary` goes on the array's own line, and `details` are labeled lines below it.
@@ -99,6 +100,20 @@ fn explanation_lines(pairing: Pairing, best: Outcome?) -> List<(Text, Text)> {
   }
 
   lines
+}
+
+// Adds the lines for `--trace`.
+pub fn Entry.add_trace(edit self, pairing: Pairing, sorted: Sorted) {
+  real = sorted.real else {
+    enough = pairing.tolerance.covering(sorted.rounding_error).for_kind(pairing.kind)
+    @details.push(("real", "none, passes with {tolerance_text(enough)}"))
+    return
+  }
+
+  first = sorted.first_real else panic("a real mismatch has a place")
+  region = pairing.grid.region_text(real.region)
+  @details.push(("real", "{real.count().with_commas()} beyond rounding, all within {region}"))
+  @details.push(("first real", change_text(pairing, first.position)))
 }
 
 fn explanation_text(kind: Kind, grid: Grid, explanation: Explanation) -> Text {

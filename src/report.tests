@@ -1,8 +1,11 @@
-// These tests take a report at its word, as a user would, and use no model of how it's made.
+// These tests take a report at its word, as a user would, and use no model of how it's worded.
 import sim
 import system { FakeDisk }
 import ./explain { compare_and_explain }
 import ./fixtures { array, encode, in_fortran_order, int64_array, npy_file, pairing_of }
+import ./plain
+import ./plain_trace { any_case }
+import ./settings { parse_rules }
 
 with Fs, Disk, FileInfo, FileControl = FakeDisk.new()
 
@@ -130,4 +133,28 @@ test "whatever the shape, each index in a report picks out the value that change
   indexes = entry.details.filter_map(line => (try line.1.cut('[').1).cut(']').0)
   expect indexes.size >= 3
   for index in indexes { expect position_for(index, shape) == changed }
+}
+
+test "an array is only rounding just when nothing is real, and then the printed bounds pass it" (
+  kind: Kind,
+  _seed: u64,
+) {
+  case = any_case(kind)
+  pairing = case.any_pairing()
+  var entry = compared(pairing, pairing.compare(), none)
+  if entry.verdict is not :changed { return }
+  entry.add_trace(pairing, trace.trace_change(pairing))
+  bounds = (entry.detail("real") else "").strip_prefix("none, passes with ") else {
+    expect entry.count("real") == case.real().size > 0
+    expect entry.count("real") >= entry.count("invalid")
+    return
+  }
+
+  expect case.real().is_empty() and entry.count("invalid") == 0
+  typed = Tolerance {
+    ..parse_rules("t {bounds}")[0].settings.tolerance(),
+    missing: case.tolerance.missing,
+  }
+
+  expect plain.compare(kind, case.was, case.now, typed).mismatches.is_empty()
 }

@@ -53,3 +53,13 @@ pub inline fn Tolerance.passes(self, was: Number, now: Number, errors: Errors) -
 }
 
 spec fn is_real(value: F64, missing: F64) -> Bool { value.is_finite() and value != missing }
+
+// All that a float64 can hold, in order. They're parsed, so each is just what a user's `abs` gives.
+const powers_of_ten: List<Bound> =
+  List.filled_by(632, at => Bound("1e{at - 323}".to_float() else panic("it's a number")))
+
+// Raises `abs` to the smallest power of ten that covers an error that's rounding.
+pub fn Tolerance.covering(self, error: F64) -> Tolerance {
+  power = powers_of_ten.first_where(each => error <= each) else panic("noise is far below 1e308")
+  Tolerance { ..self, absolute: max(@absolute, power) }
+}

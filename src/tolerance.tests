@@ -31,3 +31,15 @@ test "the widest tolerance passes no change to or from an invalid value" {
     for j, now in values { expect passes(widest, kind, was, now) == (i == j) }
   }
 }
+
+fn raised_for(error: F64) -> F64 { Tolerance {}.covering(error).absolute }
+
+test "abs is raised to the smallest power of ten that covers an error" {
+  expect raised_for(5e-324) == 1e-323
+  expect raised_for(4e-15) == 1e-14
+  expect raised_for(1e-14) == 1e-14
+  expect raised_for(1.0000000000000002e-14) == 1e-13
+  expect raised_for(1.0) == 1.0
+  expect raised_for(1e23) == 1e23
+  expect raised_for(F64.max_value() * 1e-5) == 1e304
+}
