@@ -828,6 +828,7 @@ test "the first real mismatch comes after those that are rounding" with scenario
     expect traced("--time 0") == """
         real        1 beyond rounding, all within [2, 1]
         first real  at [2, 1]: 0 -> 0.5
+        growth      a jump at step 2
 
       """
   })
@@ -897,5 +898,43 @@ test "a file that's written while it's traced isn't compared" with scenarios {
 
     codes.dedup()
     expect codes == [0, 2, 1]
+  })
+}
+
+fn creeping() -> List<u8> {
+  array([4], [1.0, 1.0000000000001, 1.000000000005, 1.0000000002])
+}
+
+test "errors that grow out of rounding are gradual" with scenarios {
+  with_pair(array([4], List.filled(4, 1.0)), creeping(), () => {
+    real = """
+        real        2 beyond rounding, all within [2:4]
+        first real  at [2]: 1 -> 1.000000000005
+
+      """
+    expect traced("--time 0") == "{real}  growth      gradual, from rounding at step 1\n"
+    expect traced(each("", "--time none", "--time 1", "--time -2")) == real
+  })
+}
+
+// Step 0 has a rounding error of 1, and each later one goes from 0 to one of these errors.
+fn growth_after_rounding(errors: [F64], options: Str = "") -> Text {
+  (was, now): (List<F64>, List<F64>) = ([1e15], [1e15 + 1.0])
+  scenarios.write_file("a.npy", array([1 + errors.size], was + errors.map(_ => 0.0)))
+  scenarios.write_file("b.npy", array([1 + errors.size], now + errors.list()))
+  (traced("--time 0 {options}").cut_text("growth      ").1 else "").trim()
+}
+
+test "a jump is the first error that's over 100 times every earlier one" with scenarios {
+  with_files([], () => {
+    gradual = "gradual, from rounding at step 0"
+    expect growth_after_rounding([100.0, 10_000.0]) == gradual
+    expect growth_after_rounding([100.5, 1e9]) == "a jump at step 1"
+    expect growth_after_rounding([50.0, 0.0, 1.0, 5000.0]) == gradual
+
+    // It may come after the first real mismatch, or be within tolerance.
+    expect growth_after_rounding([50.0, 5001.0]) == "a jump at step 2"
+    expect growth_after_rounding([2.0, F64.nan()]) == "a jump at step 2"
+    expect growth_after_rounding([101.0, 300.0], "--abs 200") == "a jump at step 1"
   })
 }

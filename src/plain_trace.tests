@@ -73,6 +73,24 @@ pub fn Case.rounding_error(self) -> F64 {
   largest
 }
 
+pub fn Case.first_jump(self) -> Int? {
+  steps = @steps()
+  for number, step in steps {
+    is_far_above = steps[..number].all(earlier => step.error > 100.0 * earlier.error)
+    if step.has_invalid or (step.error > @noise(step) and is_far_above) { return number }
+  }
+
+  none
+}
+
+pub fn Case.first_change(self) -> Int? {
+  List
+    .filled_by(@was.size, at => at)
+    .filter(at => @pair_at(at).differing > 0)
+    .map(at => @step_of(at))
+    .min()
+}
+
 // Has either the values at which a comparison could go wrong, or errors on both sides of the noise.
 pub fn any_case(kind: Kind) -> Case {
   shapes: List<List<Int>> = [[1], [90], [2, 70], [45, 3], [5, 4, 9], [3, 17, 1], [2, 3, 11, 2]]

@@ -7,7 +7,7 @@ import ./npy { Header }
 import ./numbers { Errors, Kind, Number }
 import ./scan { Rescale }
 import ./tolerance { Tolerance }
-import ./trace { Sorted }
+import ./trace { Trace }
 import ./verdict { Verdict, verdict_for }
 
 // `summary` goes on the array's own line, and `details` are labeled lines below it.
@@ -103,7 +103,8 @@ fn explanation_lines(pairing: Pairing, best: Outcome?) -> List<(Text, Text)> {
 }
 
 // Adds the lines for `--trace`.
-pub fn Entry.add_trace(edit self, pairing: Pairing, sorted: Sorted) {
+pub fn Entry.add_trace(edit self, pairing: Pairing, traced: Trace) {
+  Trace { sorted, growth } = traced
   real = sorted.real else {
     enough = pairing.tolerance.covering(sorted.rounding_error).for_kind(pairing.kind)
     @details.push(("real", "none, passes with {tolerance_text(enough)}"))
@@ -114,6 +115,12 @@ pub fn Entry.add_trace(edit self, pairing: Pairing, sorted: Sorted) {
   region = pairing.grid.region_text(real.region)
   @details.push(("real", "{real.count().with_commas()} beyond rounding, all within {region}"))
   @details.push(("first real", change_text(pairing, first.position)))
+  if pairing.grid.time_axis is none { return }
+  if growth.first_jump is some(step) {
+    @details.push(("growth", "a jump at step {step}"))
+  } else if growth.first_change is some(step) {
+    @details.push(("growth", "gradual, from rounding at step {step}"))
+  }
 }
 
 fn explanation_text(kind: Kind, grid: Grid, explanation: Explanation) -> Text {

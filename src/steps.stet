@@ -48,6 +48,23 @@ pub fn precision_of(pairing: Pairing) -> F64 {
 
 pub inline fn Step.noise(self, precision: F64) -> F64 { @magnitude * precision }
 
+// How the error grew over the steps so far.
+pub data Growth {
+  steps: Size = 0,
+  largest_error: F64 = 0.0,
+  first_change: Size? = none,
+  first_jump: Size? = none,
+}
+
+// Takes in the next step.
+pub inline fn Growth.add(edit self, step: Step, precision: F64) {
+  is_sudden = step.error > step.noise(precision) and step.error > 100.0 * @largest_error
+  if @first_jump is none and (step.has_invalid or is_sudden) { @first_jump = @steps }
+  if @first_change is none and (step.has_invalid or step.error > 0.0) { @first_change = @steps }
+  @largest_error = larger(@largest_error, step.error)
+  @steps += 1
+}
+
 pub fn measure_steps(pairing: Pairing, timeline: Timeline) -> List<Step> {
   pairing.survey(
     List.filled(timeline.length, Step {}),

@@ -6,7 +6,7 @@ import ./mask { Mask }
 import ./numbers { Kind }
 import ./scan { judge }
 import ./spread { Spread, locate }
-import ./steps { Step, Timeline, measure_steps, precision_of }
+import ./steps { Growth, Timeline, measure_steps, precision_of }
 import ./tolerance { Tolerance }
 
 pub data Place { step: Size, position: Size }
@@ -32,15 +32,22 @@ fn Sorted.append(edit self, take later: Sorted) {
   }
 }
 
+pub data Trace { sorted: Sorted, growth: Growth }
+
 // The array mustn't be empty.
-pub fn trace_change(pairing: Pairing) -> Sorted {
+pub fn trace_change(pairing: Pairing) -> Trace {
   (timeline, precision) = (Timeline.of(pairing.grid), precision_of(pairing))
-  noises = measure_steps(pairing, timeline).map(step => step.noise(precision))
-  pairing.survey(
+  steps = measure_steps(pairing, timeline)
+  var growth = Growth {}
+  for step in steps { growth.add(step, precision) }
+
+  noises = steps.map(step => step.noise(precision))
+  sorted = pairing.survey(
     Sorted {},
     (edit total, chunk, edit _) => total.append(sort_chunk(pairing, timeline, noises, chunk)),
     Sorted.append,
   )
+  Trace { sorted, growth }
 }
 
 fn sort_chunk(pairing: Pairing, timeline: Timeline, noises: [F64], chunk: Chunk) -> Sorted {

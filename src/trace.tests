@@ -10,10 +10,11 @@ test "the real mismatches are the plain version's, whichever axis is time" (
   _seed: u64,
 ) {
   case = any_case(kind)
-  (found, real) = (trace_change(case.any_pairing()), case.real())
+  (Trace { sorted: found, growth }, real) = (trace_change(case.any_pairing()), case.real())
   expect (found.real?.count() else 0) == real.size
   expect found.first_real == real.first().map(at => Place { step: case.step_of(at), position: at })
   expect found.rounding_error == case.rounding_error()
+  expect (growth.first_jump, growth.first_change) == (case.first_jump(), case.first_change())
 
   region = found.real?.region else return
   for axis in 0..case.shape.size {
@@ -24,7 +25,7 @@ test "the real mismatches are the plain version's, whichever axis is time" (
 
 fn real_count(was: [F64], now: [F64], missing: F64 = F64.nan()) -> Int {
   pairing = pairing_of(array([was.size], was), array([now.size], now), Tolerance { missing })
-  trace_change(pairing).real?.count() else 0
+  trace_change(pairing).sorted.real?.count() else 0
 }
 
 test "an error that equals the noise is rounding, and the next one up is real" {
@@ -49,6 +50,6 @@ test "the first real mismatch doesn't depend on which core finishes first" {
   was = array([10, 4], List.filled(40, 1.0))
   pairing = pairing_of(was, array([10, 4], now), Tolerance { time: -1 }, chunk_size: 5)
   simulate(only: [], () => {
-    expect trace_change(pairing).first_real == Place { step: 1, position: 21 }
+    expect trace_change(pairing).sorted.first_real == Place { step: 1, position: 21 }
   })
 }
