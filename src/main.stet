@@ -7,7 +7,7 @@ import io
 import system
 import ./compare { Incomparable, Pairing, Sizes, pair }
 import ./explain { compare_and_explain }
-import ./report { Entry }
+import ./report { Cause, Causes, Entry }
 import ./runs { Run }
 import ./schedule { Batch, plan }
 import ./settings { Policy, Settings, Time, parse_rules }
@@ -154,10 +154,10 @@ fn compare_named(
 }
 
 // What's printed for the array with this number in the order of names.
-data Result { number: Size, verdict: Verdict, text: Text }
+data Result { number: Size, verdict: Verdict, cause: Cause, text: Text }
 
 fn Result.of(number: Size, name: Str, entry: Entry) -> Result {
-  Result { number, verdict: entry.verdict, text: entry.text(name) }
+  Result { number, verdict: entry.verdict, cause: entry.cause, text: entry.text(name) }
 }
 
 // The names of the arrays that are in either run, in order.
@@ -180,10 +180,10 @@ spec fn has_passed(name: Str) -> Bool {
   }
 }
 
-fn compare_runs(was: Run, now: Run, policy: Policy, is_tracing: Bool) -> List<Verdict> {
+fn compare_runs(was: Run, now: Run, policy: Policy, is_tracing: Bool) -> (List<Verdict>, Causes) {
   // All of the verdicts pass only if there are arrays, and each name in either run has passed.
-  claim if succeeds and every verdict in result { verdict.passes() } {
-    result.size > 0
+  claim if succeeds and every verdict in result.0 { verdict.passes() } {
+    result.0.size > 0
       and (every name, _ in was.arrays { has_passed(name) })
       and every name, _ in now.arrays { has_passed(name) }
   }
@@ -198,7 +198,7 @@ fn compare_runs(was: Run, now: Run, policy: Policy, is_tracing: Bool) -> List<Ve
 
   // Results are printed a batch at a time, since a large run takes a while.
   sizes: List<Size> = names.map(name => min(was.size_of(name), now.size_of(name)))
-  var verdicts = List.filled(names.size, Verdict.not_compared), printed = 0
+  var verdicts = List.filled(names.size, Verdict.not_compared), causes = Causes {}, printed = 0
   for batch in plan(sizes, cores.count()) {
     invariant every at, verdict in verdicts { not verdict.passes() or has_passed(names[at]) }
 
@@ -206,13 +206,14 @@ fn compare_runs(was: Run, now: Run, policy: Policy, is_tracing: Bool) -> List<Ve
     for result in results {
       Console.print(result.text)
       verdicts[result.number] = result.verdict
+      if result.verdict is :changed { causes.add(names[result.number], result.cause) }
     }
 
     printed += results.size
   }
 
   if printed != names.size { panic("the plan has every array once") }
-  verdicts
+  (verdicts, causes)
 }
 
 // The results are in the order of their names.
@@ -247,12 +248,12 @@ fn compare_batch(
 // Whether the two files passed, or all the arrays of the two folders did and none may be hidden.
 spec fn all_passed() -> Bool {
   (any compare_files returned entry { entry.verdict.passes() })
-    or any compare_runs(was, now, _, _) returned verdicts {
+    or any compare_runs(was, now, _, _) returned compared {
       was.blind_links.is_empty()
         and now.blind_links.is_empty()
         and was.unread_files.is_empty()
         and now.unread_files.is_empty()
-        and every verdict in verdicts { verdict.passes() }
+        and every verdict in compared.0 { verdict.passes() }
     }
 }
 
@@ -292,9 +293,10 @@ fn run(options: Options) -> u8 {
     Console.print(not_compared("only .npy files can be read").text(file))
   }
 
-  verdicts = compare_runs(was, now, policy, options.trace)
+  (verdicts, causes) = compare_runs(was, now, policy, options.trace)
   skipped = was.other_files + now.other_files
-  Console.print("\n{report.totals(verdicts, links.size, unread.size, skipped)}")
+  traced = if options.trace { some(causes) } else { none }
+  Console.print("\n{report.totals(verdicts, traced, links.size, unread.size, skipped)}")
   may_hide_arrays = not links.is_empty() or not unread.is_empty()
   if may_hide_arrays { Verdict.not_compared.exit_code } else { exit_code_for(verdicts) }
 }

@@ -938,3 +938,109 @@ test "a jump is the first error that's over 100 times every earlier one" with sc
     expect growth_after_rounding([101.0, 300.0], "--abs 200") == "a jump at step 1"
   })
 }
+
+fn write_both(name: Str, was: [u8], now: [u8]) {
+  scenarios.write_file("old/{name}.npy", was)
+  scenarios.write_file("new/{name}.npy", now)
+}
+
+test "folders say how many changes are real, and which came first" with scenarios {
+  with_files([("lines", "c time=-1\n")], () => {
+    write_both("r", rows_of_1000(), rounded_rows(0.0))
+    write_both("t", rows_of_1000(), rounded_rows(0.5))
+    write_both("w", array([4], List.filled(4, 1.0)), creeping())
+    write_both(
+      "c",
+      array([2, 3], List.filled(6, 1.0), :float32),
+      array([2, 3], [1.0, 1.0, 2.0, 1.0, F64.nan(), 1.0], :float32),
+    )
+
+    result = run_command("old new --trace --time 0 -t lines")
+    expect result.exit_code == 1
+    expect result.stdout.starts_with("""
+      c: CHANGED, float32 (2, 3)
+        differ      2 of 6
+        mismatches  2 beyond ulps=4
+        first       at [0, 2]: 1 -> 2
+
+      """)
+    expect result.stdout.contains("""
+        real        2 beyond rounding, all within [:, 1:3]
+        first real  at [1, 1]: 1 -> NaN
+        growth      a jump at step 1
+      r: CHANGED
+      """)
+    expect result.stdout.ends_with("""
+      4 arrays: 4 CHANGED
+      Of the CHANGED: 1 only rounding, 3 real
+      Earliest at step 1: c
+
+      """)
+
+    expect run_command("old new --time 0 -t lines").stdout.ends_with("\n4 arrays: 4 CHANGED\n")
+    expect run_command("old new --trace").stdout
+      .ends_with("4 CHANGED\nOf the CHANGED: 1 only rounding, 3 real\n")
+    expect run_command("old old --trace --time 0") == run_command("old old")
+  })
+}
+
+test "up to five of the arrays that went wrong first are named, in order" with scenarios {
+  with_files([("lines", "untimed time=none\n")], () => {
+    ones = array([3], [1.0, 1.0, 1.0])
+    for name in ["a", "z"] { write_both(name, ones, array([3], [1.0, 1.0, 2.0])) }
+    write_both("untimed", ones, array([3], [2.0, 1.0, 1.0]))
+    write_both("reshaped", ones, array([1], [2.0]))
+    write_both("retyped", ones, int64_array([2, 1, 1]))
+    write_both("unreadable", ones, "x")
+    names: List<Text> = ["v", "u", "q", "p", "air/t", "w", "x"]
+    (count, listed) = each(
+      (2, "u, v"),
+      (5, "air/t, p, q, u, v"),
+      (6, "air/t, p, q, u, v and 1 more"),
+      (7, "air/t, p, q, u, v and 2 more"),
+    )
+    for name in names[..count] { write_both(name, ones, array([3], [1.0, 2.0, 1.0])) }
+    command = "old new --trace --time 0 -t lines"
+    expect run_command(command).stdout.ends_with("""
+      {count + 5} CHANGED, 1 NOT COMPARED
+      Of the CHANGED: 0 only rounding, {count + 5} real
+      Earliest at step 1: {listed}
+
+      """)
+
+    // A name can't add a line.
+    write_both("x\ny", ones, array([3], [2.0, 1.0, 1.0]))
+    expect run_command(command).stdout.ends_with("\nEarliest at step 0: x�y\n")
+  })
+}
+
+test "an array that one run lacks is a real change, with no step" with scenarios {
+  with_names(["old/t.npy", "new/u.npy"], () => {
+    expect run_command("old new --trace --time 0") == printed(1, """
+      t: CHANGED, it's only in the old run
+      u: CHANGED, it's only in the new run
+
+      2 arrays: 2 CHANGED
+      Of the CHANGED: 0 only rounding, 2 real
+      """)
+
+    scenarios.write_file("lines", "t time=0\nu time=1.5\n")
+    expect run_command("old new --trace -t lines")
+      == refused(`line 2 of the tolerances: "time=1.5" needs a whole number or none`)
+  })
+}
+
+test "the counts of causes come straight after the totals" with scenarios {
+  with_names(["old/t.npy", "new/out.nc", "new/job.log"], () => {
+    scenarios.write_file("lines", "t abs=1 time=none\n")
+    expect run_command("old new --trace --time -1 -t lines") == printed(2, """
+      new/out.nc: NOT COMPARED, only .npy files can be read
+      t: CHANGED, it's only in the old run
+
+      1 array: 1 CHANGED
+      Of the CHANGED: 0 only rounding, 1 real
+      1 file may hold arrays that weren't compared
+      Skipped 1 file whose name doesn't end in .npy, such as job.log
+      """)
+  })
+}

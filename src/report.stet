@@ -10,8 +10,17 @@ import ./tolerance { Tolerance }
 import ./trace { Trace }
 import ./verdict { Verdict, verdict_for }
 
+// Why an array changed. It's real unless tracing shows otherwise, and only has a first step if it
+// was traced along a time axis.
+pub type Cause = rounding | real(first_step: Size?)
+
 // `summary` goes on the array's own line, and `details` are labeled lines below it.
-pub data Entry { verdict: Verdict, summary: Text, details: List<(Text, Text)> = [] }
+pub data Entry {
+  verdict: Verdict,
+  summary: Text,
+  details: List<(Text, Text)> = [],
+  cause: Cause = :real(none),
+}
 
 // Names and messages can quote a file, which mustn't be able to add a line or move the cursor.
 pub fn Entry.text(self, name: Str) -> Text {
@@ -20,11 +29,55 @@ pub fn Entry.text(self, name: Str) -> Text {
   lines.map(line => printf.replace_control_chars(line)).join("\n")
 }
 
-pub fn totals(verdicts: [Verdict], blind_links: Size, unread_files: Size, skipped: [Text]) -> Text {
+// The causes of a folder's changed arrays.
+pub data Causes {
+  rounding: Size = 0,
+  real: Size = 0,
+  earliest_step: Size? = none,
+  earliest_names: List<Text> = [],
+}
+
+// Arrays have to come in order of name.
+pub fn Causes.add(edit self, name: Str, cause: Cause) {
+  :real(first_step) = cause else {
+    @rounding += 1
+    return
+  }
+
+  @real += 1
+  step = first_step else return
+  if @earliest_step is not some(known) or step < known {
+    @earliest_step = step
+    @earliest_names.clear()
+  }
+
+  if @earliest_step == step { @earliest_names.push(name) }
+}
+
+const max_earliest_names = 5
+
+fn Causes.text(self) -> Text {
+  counts = "Of the CHANGED: {@rounding} only rounding, {@real} real"
+  step = @earliest_step else return counts
+  names = printf.replace_control_chars(@earliest_names.first_items(max_earliest_names).join(", "))
+  others = @earliest_names.size - max_earliest_names
+  more = if others > 0 { " and {others} more" } else { "" }
+  "{counts}\nEarliest at step {step}: {names}{more}"
+}
+
+// `causes` is none unless the arrays were traced.
+pub fn totals(
+  verdicts: [Verdict],
+  causes: Causes?,
+  blind_links: Size,
+  unread_files: Size,
+  skipped: [Text],
+) -> Text {
   counts = Verdict.all
     .filter(verdict => verdicts.has(verdict))
     .map(verdict => "{verdicts.count(each => each == verdict)} {verdict.label}")
   var text = "{verdicts.size.with_noun("array", "arrays")}: {counts.join(", ")}"
+  if causes is some(known) and verdicts.has(:changed) { text.add("\n{known.text()}") }
   if blind_links > 0 {
     text.add("\n{blind_links.with_noun("link", "links")} couldn't be followed, and may hide arrays")
   }
@@ -108,6 +161,7 @@ pub fn Entry.add_trace(edit self, pairing: Pairing, traced: Trace) {
   real = sorted.real else {
     enough = pairing.tolerance.covering(sorted.rounding_error).for_kind(pairing.kind)
     @details.push(("real", "none, passes with {tolerance_text(enough)}"))
+    @cause = :rounding
     return
   }
 
@@ -116,6 +170,8 @@ pub fn Entry.add_trace(edit self, pairing: Pairing, traced: Trace) {
   @details.push(("real", "{real.count().with_commas()} beyond rounding, all within {region}"))
   @details.push(("first real", change_text(pairing, first.position)))
   if pairing.grid.time_axis is none { return }
+
+  @cause = :real(first.step)
   if growth.first_jump is some(step) {
     @details.push(("growth", "a jump at step {step}"))
   } else if growth.first_change is some(step) {
