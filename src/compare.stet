@@ -12,7 +12,7 @@ import ./same_bytes { are_same_bytes, changed_blocks, lists_changes }
 import ./scan { Scan, block_size, scan }
 import ./spread { Spread, locate }
 import ./stored { Stored, common_kind, convert, is_native, is_ready }
-import ./tiles { read_tile, reversed_position, runs_of, tiles_of }
+import ./tiles { read_tile, reversed_position, runs_of, tiles_in, tiles_of }
 import ./tolerance { Tolerance }
 
 // How the work is cut up. Tests use small sizes, to reach every case with small arrays.
@@ -27,6 +27,8 @@ pub data Sizes {
   max_chunks_per_part: Size = 32,
   // Larger tiles need fewer reads, but fall out of the cache.
   max_tile_bytes: Size = 1 << 23,
+  // Tracing measures at most this many steps at a time, since there may be one for every value.
+  max_window_steps: Size = 1 << 14,
 }
 
 // How many mismatches are enough to guess an explanation from.
@@ -40,7 +42,7 @@ pub type Pairing {
   pub readonly grid: Grid,
   pub readonly tolerance: Tolerance,
   is_transposed: Bool,  // the new file stores its axes in the reverse of the grid's order
-  sizes: Sizes,
+  pub readonly sizes: Sizes,
 }
   claim stored.fits_in(@was.header.element, @kind), stored.fits_in(@now.header.element, @kind)
   // The two have one shape, and the grid has a cell for each of their values.
@@ -336,7 +338,7 @@ fn Pairing.parts(self) -> List<Part> {
 
   wanted = if @sizes.cores > 1 { 4 * @sizes.cores } else { 1 }
   if @is_transposed {
-    all = tiles_of(@grid, @sizes.max_tile_bytes / @now.header.element.width)
+    all = tiles_of(@grid, @max_tile_cells())
     share = all.size.ceil_div(wanted)
     parts = List.filled_by(all.size.ceil_div(share), i => Part.tiles(all.chunk_up_to(i, share)))
     prove every position in 0..@grid.cells() {
@@ -379,6 +381,28 @@ pub inline fn Pairing.survey<T: Copy + Owned, E: Copy>(
     (edit total, take later) => join(edit total, later),
   )
 }
+
+// Like `survey`, for the cells in a box. Unless that's the whole array, it takes just one core.
+pub inline fn Pairing.survey_box<T: Copy + Owned, E: Copy>(
+  self,
+  box: Region,
+  empty: T,
+  visit: concurrent fn(edit T, Chunk, edit List<u8>) fails E | io.Error,
+  join: concurrent fn(edit T, take T),
+) -> T fails E | io.Error {
+  if box.size() == @grid.size() { return @survey(empty, visit, join) }
+  var total = empty
+  for part in @parts_in(box) { total = @survey_part(part, total, visit) }
+  total
+}
+
+fn Pairing.parts_in(self, box: Region) -> List<Part> {
+  if @is_transposed { return [:tiles(tiles_in(box, @max_tile_cells()))] }
+  (size, starts) = runs_of(@grid, box)
+  starts.map(start => Part.stretch(start, start + size))
+}
+
+fn Pairing.max_tile_cells(self) -> Size { @sizes.max_tile_bytes / @now.header.element.width }
 
 fn Pairing.survey_part<T: Copy + Owned, E>(
   self,

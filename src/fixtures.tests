@@ -57,6 +57,7 @@ pub fn pairing_of(
   tolerance: Tolerance,
   chunk_size: Size = 100,
   cores: Size = 2,
+  max_window_steps: Size = 8,
 ) -> Pairing {
   io.save("was.npy", was)
   io.save("now.npy", now)
@@ -66,6 +67,7 @@ pub fn pairing_of(
     max_held_bytes: 2 * chunk_size,
     max_chunks_per_part: 3,
     max_tile_bytes: 24 * chunk_size,
+    max_window_steps,
   }
 
   pair(stored.open("was.npy"), stored.open("now.npy"), tolerance, sizes)

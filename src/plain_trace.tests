@@ -129,5 +129,6 @@ pub fn Case.any_pairing(self) -> Pairing {
     @tolerance,
     chunk_size: sim.one_of([3, 13, 70, 1000]),
     cores: sim.one_of([1, 4]),
+    max_window_steps: sim.one_of([1, 4, 30, 1000]),
   )
 }

@@ -1,36 +1,10 @@
 // Measures how much each step of an array changed, and how much of that rounding could explain.
 import ./compare { Chunk, Pairing }
 import ./float_lanes { larger }
-import ./grid { Grid }
 import ./numbers { Kind }
 import ./scan { judge }
 import ./tolerance { Tolerance }
-
-// Where the steps are in the old file. Each has `stride` values in a row, and after the last of
-// `length` steps, the first comes round again.
-pub data Timeline { stride: Size, length: Size } where stride > 0 and length > 0
-
-// A grid without a time axis is one step. The grid mustn't be empty.
-pub fn Timeline.of(grid: Grid) -> Timeline {
-  axis = grid.time_axis else return Timeline { stride: grid.size(), length: 1 }
-  Timeline { stride: grid.stride(axis), length: grid.lengths[axis] }
-}
-
-pub fn Timeline.step_at(self, position: Size) -> Size { position / @stride % @length }
-
-// Passes on each of `count` values from position `start`, counted from there, with its step. It
-// saves dividing for each one.
-pub inline fn Timeline.each_value(self, start: Size, count: Size, visit: fn(Size, Size)) {
-  var step = @step_at(start), next_step_at = @stride - start % @stride
-  for at in 0..count {
-    if at == next_step_at {
-      step = if step + 1 == @length { 0 } else { step + 1 }
-      next_step_at += @stride
-    }
-
-    visit(at, step)
-  }
-}
+import ./window { Window }
 
 // The largest values are among the step's pairs of valid numbers that differ.
 pub data Step {
@@ -65,10 +39,11 @@ pub inline fn Growth.add(edit self, step: Step, precision: F64) {
   @steps += 1
 }
 
-pub fn measure_steps(pairing: Pairing, timeline: Timeline) -> List<Step> {
-  pairing.survey(
-    List.filled(timeline.length, Step {}),
-    (edit steps, chunk, edit _) => measure_chunk(edit steps, pairing, timeline, chunk),
+pub fn measure_steps(pairing: Pairing, window: Window) -> List<Step> {
+  pairing.survey_box(
+    window.box(pairing.grid),
+    List.filled(window.size, Step {}),
+    (edit steps, chunk, edit _) => measure_chunk(edit steps, pairing, window, chunk),
     (edit steps, take more) => join_steps(edit steps, more),
   )
 }
@@ -82,16 +57,16 @@ fn join_steps(edit steps: [Step], more: [Step]) {
   }
 }
 
-fn measure_chunk(edit steps: [Step], pairing: Pairing, timeline: Timeline, chunk: Chunk) {
+fn measure_chunk(edit steps: [Step], pairing: Pairing, window: Window, chunk: Chunk) {
   if pairing.are_identical(chunk.was, chunk.now) { return }
 
   // Each arm passes a literal, and so gets a loop that's compiled for that kind alone.
   (tolerance, start) = (pairing.tolerance.for_kind(pairing.kind), chunk.start)
   pairing.converted(chunk.was, chunk.now, (was, now) => match pairing.kind {
-    :float32 => measure_as(edit steps, :float32, was, now, tolerance, timeline, start)
-    :float64 => measure_as(edit steps, :float64, was, now, tolerance, timeline, start)
-    :int64 => measure_as(edit steps, :int64, was, now, tolerance, timeline, start)
-    :uint64 => measure_as(edit steps, :uint64, was, now, tolerance, timeline, start)
+    :float32 => measure_as(edit steps, :float32, was, now, tolerance, window, start)
+    :float64 => measure_as(edit steps, :float64, was, now, tolerance, window, start)
+    :int64 => measure_as(edit steps, :int64, was, now, tolerance, window, start)
+    :uint64 => measure_as(edit steps, :uint64, was, now, tolerance, window, start)
   })
 }
 
@@ -101,16 +76,16 @@ inline fn measure_as(
   was: [u8],
   now: [u8],
   tolerance: Tolerance,
-  timeline: Timeline,
+  window: Window,
   start: Size,
 ) {
-  timeline.each_value(start, was.size / kind.width, (at, number) => {
+  window.each_value(start, was.size / kind.width, (at, slot) => {
     (from, to) = (kind.load(was, at), kind.load(now, at))
     pair = judge(kind, from, to, tolerance, none)
     are_valid = tolerance.is_valid(from) & tolerance.is_valid(to)
 
     // These branches are seldom taken, whichever pairs differ.
-    edit step = steps[number]
+    edit step = steps[slot]
     if pair.differs & are_valid & (pair.errors.absolute > step.error) {
       step.error = pair.errors.absolute
     }

@@ -1,6 +1,7 @@
 import system { FakeDisk }
 import ./fixtures { array, pairing_of }
 import ./plain_trace { any_case }
+import ./window { windows_of }
 
 with Fs, Disk, FileInfo, FileControl = FakeDisk.new()
 
@@ -10,7 +11,9 @@ test "each step's measures are the plain version's, whichever axis is time" (
 ) {
   case = any_case(kind)
   pairing = case.any_pairing()
-  expect measure_steps(pairing, Timeline.of(pairing.grid)) == case.steps()
+  windows = windows_of(pairing.grid, pairing.sizes.max_window_steps, pairing.sizes.cores)
+  expect windows.all(each => each.size <= pairing.sizes.max_window_steps)
+  expect windows.flat_map(each => measure_steps(pairing, each)) == case.steps()
 }
 
 test "the less precise file sets the noise, and integers have none" {

@@ -41,6 +41,14 @@ pub fn tiles_of(grid: Grid, max_cells: Size) -> List<Region> {
   cut_into(grid, tile_shape(grid.lengths, cells))
 }
 
+// The same, for a box within a grid.
+pub fn tiles_in(box: Region, max_cells: Size) -> List<Region> {
+  tiles_of(Grid { lengths: shape_of(box) }, max_cells).map(tile => Region {
+    low: List.filled_by(box.low.size, axis => Size(box.low[axis] + tile.low[axis])),
+    high: List.filled_by(box.low.size, axis => Size(box.low[axis] + tile.high[axis])),
+  })
+}
+
 // Tiles of this shape, or smaller where the grid ends.
 fn cut_into(grid: Grid, shape: [Size]) -> List<Region> {
   require shape.size == grid.lengths.size, every side in shape { side > 0 }

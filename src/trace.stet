@@ -1,13 +1,15 @@
 // Tells a changed array's real mismatches from rounding. That depends on each step's noise, so the
 // files are read once to measure the steps, and again to sort the mismatches.
+import cores
 import ./compare { Chunk, Pairing }
 import ./float_lanes { larger }
 import ./mask { Mask }
 import ./numbers { Kind }
 import ./scan { judge }
 import ./spread { Spread, locate }
-import ./steps { Growth, Timeline, measure_steps, precision_of }
+import ./steps { Growth, Step, measure_steps, precision_of }
 import ./tolerance { Tolerance }
+import ./window { Window, windows_of }
 
 pub data Place { step: Size, position: Size }
 
@@ -19,12 +21,14 @@ inline fn Place.is_before(self, other: Place?) -> Bool {
 
 // The mismatches of some part of an array, sorted into real ones and rounding.
 pub data Sorted {
+  values: Int = 0,  // how many that part has
   real: Spread? = none,
   first_real: Place? = none,
   rounding_error: F64 = 0.0,  // the largest absolute error of a mismatch that's rounding
 }
 
 fn Sorted.append(edit self, take later: Sorted) {
+  @values += later.values
   @rounding_error = larger(@rounding_error, later.rounding_error)
   if later.first_real is some(place) and place.is_before(@first_real) { @first_real = place }
   if later.real is some(more) {
@@ -32,37 +36,62 @@ fn Sorted.append(edit self, take later: Sorted) {
   }
 }
 
-pub data Trace { sorted: Sorted, growth: Growth }
+pub data Trace { sorted: Sorted = Sorted {}, growth: Growth = Growth {} }
 
 // The array mustn't be empty.
 pub fn trace_change(pairing: Pairing) -> Trace {
-  (timeline, precision) = (Timeline.of(pairing.grid), precision_of(pairing))
-  steps = measure_steps(pairing, timeline)
-  var growth = Growth {}
-  for step in steps { growth.add(step, precision) }
+  (sizes, precision) = (pairing.sizes, precision_of(pairing))
+  windows = windows_of(pairing.grid, sizes.max_window_steps, sizes.cores)
+  var traced = Trace {}
+  if windows.size == 1 or sizes.cores == 1 {
+    for window in windows { traced.add(trace_window(pairing, window), precision) }
+  } else {
+    traced = cores.fold(
+      windows,
+      :in_order,
+      Trace {},
+      window => trace_window(pairing, window),
+      (edit total, take next) => total.add(next, precision),
+    )
+  }
 
-  noises = steps.map(step => step.noise(precision))
-  sorted = pairing.survey(
-    Sorted {},
-    (edit total, chunk, edit _) => total.append(sort_chunk(pairing, timeline, noises, chunk)),
-    Sorted.append,
-  )
-  Trace { sorted, growth }
+  if traced.sorted.values != pairing.grid.size() { panic("each value is traced once") }
+  traced
 }
 
-fn sort_chunk(pairing: Pairing, timeline: Timeline, noises: [F64], chunk: Chunk) -> Sorted {
-  if pairing.are_identical(chunk.was, chunk.now) { return Sorted {} }
+data TracedWindow { steps: List<Step>, sorted: Sorted }
+
+fn Trace.add(edit self, next: TracedWindow, precision: F64) {
+  @sorted.append(next.sorted)
+  for step in next.steps { @growth.add(step, precision) }
+}
+
+fn trace_window(pairing: Pairing, window: Window) -> TracedWindow {
+  (steps, precision) = (measure_steps(pairing, window), precision_of(pairing))
+  noises = steps.map(step => step.noise(precision))
+  sorted = pairing.survey_box(
+    window.box(pairing.grid),
+    Sorted {},
+    (edit total, chunk, edit _) => total.append(sort_chunk(pairing, window, noises, chunk)),
+    Sorted.append,
+  )
+  TracedWindow { steps, sorted }
+}
+
+fn sort_chunk(pairing: Pairing, window: Window, noises: [F64], chunk: Chunk) -> Sorted {
+  if pairing.are_identical(chunk.was, chunk.now) { return Sorted { values: chunk.count } }
 
   // Each arm passes a literal, and so gets a loop that's compiled for that kind alone.
   (tolerance, start) = (pairing.tolerance.for_kind(pairing.kind), chunk.start)
   marks = pairing.converted(chunk.was, chunk.now, (was, now) => match pairing.kind {
-    :float32 => mark_as(:float32, was, now, tolerance, timeline, noises, start)
-    :float64 => mark_as(:float64, was, now, tolerance, timeline, noises, start)
-    :int64 => mark_as(:int64, was, now, tolerance, timeline, noises, start)
-    :uint64 => mark_as(:uint64, was, now, tolerance, timeline, noises, start)
+    :float32 => mark_as(:float32, was, now, tolerance, window, noises, start)
+    :float64 => mark_as(:float64, was, now, tolerance, window, noises, start)
+    :int64 => mark_as(:int64, was, now, tolerance, window, noises, start)
+    :uint64 => mark_as(:uint64, was, now, tolerance, window, noises, start)
   })
 
   Sorted {
+    values: chunk.count,
     real: locate(pairing.grid, start, chunk.count, marks.real),
     first_real: marks.first_real,
     rounding_error: marks.rounding_error,
@@ -76,21 +105,21 @@ inline fn mark_as(
   was: [u8],
   now: [u8],
   tolerance: Tolerance,
-  timeline: Timeline,
+  window: Window,
   noises: [F64],
   start: Size,
 ) -> Marks {
   count = was.size / kind.width
   var marks = Marks { real: Mask.none_of(count) }
-  timeline.each_value(start, count, (at, step) => {
+  window.each_value(start, count, (at, slot) => {
     (from, to) = (kind.load(was, at), kind.load(now, at))
     pair = judge(kind, from, to, tolerance, none)
     error = pair.errors.absolute
-    is_noise = tolerance.is_valid(from) & tolerance.is_valid(to) & (error <= noises[step])
+    is_noise = tolerance.is_valid(from) & tolerance.is_valid(to) & (error <= noises[slot])
     if pair.is_mismatch & is_noise & (error > marks.rounding_error) { marks.rounding_error = error }
     if pair.is_mismatch & (not is_noise) {
       marks.real.add(at)
-      place = Place { step, position: start + at }
+      place = Place { step: window.first + slot, position: start + at }
       if place.is_before(marks.first_real) { marks.first_real = place }
     }
   })

@@ -48,8 +48,16 @@ test "a number that became missing is real, however near the marker it was" {
 test "the first real mismatch doesn't depend on which core finishes first" {
   now = List.filled_by(40, at => if at is 3 | 21 | 37 { 2.0 } else { 1.0 })
   was = array([10, 4], List.filled(40, 1.0))
-  pairing = pairing_of(was, array([10, 4], now), Tolerance { time: -1 }, chunk_size: 5)
+  pairing = pairing_of(
+    was,
+    array([10, 4], now),
+    Tolerance { time: -1 },
+    chunk_size: 5,
+    max_window_steps: each(1, 4),
+  )
   simulate(only: [], () => {
-    expect trace_change(pairing).sorted.first_real == Place { step: 1, position: 21 }
+    traced = trace_change(pairing)
+    expect traced.sorted.first_real == Place { step: 1, position: 21 }
+    expect traced.growth.first_jump == 1
   })
 }

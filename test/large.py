@@ -12,10 +12,10 @@ rng = random.Random(1)
 plane = [rng.gauss(0, 9) for _ in range(SHAPE[1] * SHAPE[2])]
 
 
-def save(path, values, last_value=None):
+def save(path, values, last_value=None, shape=SHAPE):
     encoded = npy.encode("<f8", values)
     with open(path, "wb") as file:
-        file.write(npy.header("<f8", SHAPE))
+        file.write(npy.header("<f8", shape))
         for _ in range(SHAPE[0]):
             file.write(encoded)
         if last_value is not None:
@@ -23,8 +23,8 @@ def save(path, values, last_value=None):
             file.write(npy.encode("<f8", [last_value]))
 
 
-def expect(exit_code, *lines):
-    run = subprocess.run([os.environ["PROGRAM"], "was.npy", "now.npy"], capture_output=True, text=True)
+def expect(exit_code, *lines, options=""):
+    run = subprocess.run([os.environ["PROGRAM"], "was.npy", "now.npy", *options.split()], capture_output=True, text=True)
     assert run.returncode == exit_code and all(line in run.stdout for line in lines), run
 
 
@@ -45,6 +45,15 @@ expect(1, "partly: a constant factor", "left over   1 beyond tolerance, all with
 
 save("now.npy", plane[512:] + plane[:512])
 expect(1, "completely: shifted by -1 along axis 1")
+
+# Tracing, with few steps, and with nearly as many as there are values.
+for shape, times in [(SHAPE, [0, -1]), ((2**25,), [0]), ((2, 2**24), [1])]:
+    save("was.npy", plane, shape=shape)
+    save("now.npy", rounded, last_value=500, shape=shape)
+    last = [length - 1 for length in shape]
+    for time in times:
+        lines = "mismatches  33,554,432 beyond", f"1 beyond rounding, all within {last}", f"a jump at step {last[time]}\n"
+        expect(1, *lines, options=f"--ulps 0 --trace --time {time}")
 
 os.remove("now.npy")
 os.mkfifo("now.npy")

@@ -1,0 +1,44 @@
+// Cuts the time axis into windows of steps, which are traced separately. A long series has about as
+// many steps as values, so their measures couldn't all be kept.
+import ./grid { Grid, Region }
+
+// The `size` steps from step `first`. In the old file, each step has `stride` values in a row, and
+// after the last of the array's `length` steps, step 0 comes round again.
+pub data Window { first: Size, size: Size, stride: Size, length: Size }
+  where stride > 0 and length > 0
+
+// The windows of a grid that isn't empty, in order. If it needs several, they're cut so that the
+// cores get equal shares. A grid without a time axis is one step.
+pub fn windows_of(grid: Grid, max_steps: Size, cores: Size) -> List<Window> {
+  axis = grid.time_axis else return [Window { first: 0, size: 1, stride: grid.size(), length: 1 }]
+  (length, stride) = (grid.lengths[axis], grid.stride(axis))
+  wanted = if length <= max_steps { 1 } else { length.ceil_div(max_steps).round_up(cores) }
+  size = length.ceil_div(wanted)
+  List.filled_by(length.ceil_div(size), i => Window {
+    first: i * size,
+    size: min(size, length - i * size),
+    stride,
+    length,
+  })
+}
+
+// The cells of its steps.
+pub fn Window.box(self, grid: Grid) -> Region {
+  var box = Region { low: grid.lengths.map(_ => Size(0)), high: grid.lengths }
+  if grid.time_axis is some(axis) { (box.low[axis], box.high[axis]) = (@first, @first + @size) }
+  box
+}
+
+// Passes on each of `count` values from position `start`, counted from there, with its step,
+// counted from the window's first. It saves dividing for each value.
+pub inline fn Window.each_value(self, start: Size, count: Size, visit: fn(Size, Int)) {
+  var step = start / @stride % @length, next_step_at = @stride - start % @stride
+  for at in 0..count {
+    if at == next_step_at {
+      step = if step + 1 == @length { 0 } else { step + 1 }
+      next_step_at += @stride
+    }
+
+    visit(at, step - @first)
+  }
+}
