@@ -19,6 +19,12 @@ pub fn Mask.none_of(size: Size) -> Mask {
   Mask { words: List.filled(size.ceil_div(64), u64(0)) }
 }
 
+pub inline fn Mask.is_set(self, at: Size) -> Bool {
+  claim result == @has(at)
+
+  (@words[at / 64] >> (at % 64)) & 1 == 1
+}
+
 pub fn Mask.add(edit self, at: Size) {
   claim @words.size == old @words.size
   claim every other in 0..64 * @words.size { @has(other) == (other == at or (old self).has(other)) }

@@ -1,9 +1,7 @@
 // Measures how much each step of an array changed, and how much of that rounding could explain.
 import ./compare { Chunk, Pairing }
 import ./float_lanes { larger }
-import ./numbers { Kind }
-import ./scan { judge }
-import ./tolerance { Tolerance }
+import ./gaps { Gaps, gaps_in }
 import ./window { Window }
 
 // The largest values are among the step's pairs of valid numbers that differ.
@@ -59,41 +57,12 @@ fn join_steps(edit steps: [Step], more: [Step]) {
 
 fn measure_chunk(edit steps: [Step], pairing: Pairing, window: Window, chunk: Chunk) {
   if pairing.are_identical(chunk.was, chunk.now) { return }
-
-  // Each arm passes a literal, and so gets a loop that's compiled for that kind alone.
-  (tolerance, start) = (pairing.tolerance.for_kind(pairing.kind), chunk.start)
-  pairing.converted(chunk.was, chunk.now, (was, now) => match pairing.kind {
-    :float32 => measure_as(edit steps, :float32, was, now, tolerance, window, start)
-    :float64 => measure_as(edit steps, :float64, was, now, tolerance, window, start)
-    :int64 => measure_as(edit steps, :int64, was, now, tolerance, window, start)
-    :uint64 => measure_as(edit steps, :uint64, was, now, tolerance, window, start)
-  })
-}
-
-inline fn measure_as(
-  edit steps: [Step],
-  kind: Kind,
-  was: [u8],
-  now: [u8],
-  tolerance: Tolerance,
-  window: Window,
-  start: Size,
-) {
-  window.each_value(start, was.size / kind.width, (at, slot) => {
-    (from, to) = (kind.load(was, at), kind.load(now, at))
-    pair = judge(kind, from, to, tolerance, none)
-    are_valid = tolerance.is_valid(from) & tolerance.is_valid(to)
-
-    // These branches are seldom taken, whichever pairs differ.
+  Gaps { errors, magnitudes } = gaps_in(pairing, chunk)
+  window.each_value(chunk.start, chunk.count, (at, slot) => {
+    // These branches are seldom taken, so the next value needn't wait for a store.
     edit step = steps[slot]
-    if pair.differs & are_valid & (pair.errors.absolute > step.error) {
-      step.error = pair.errors.absolute
-    }
-
-    if pair.differs & are_valid & (from.value.abs() > step.magnitude) {
-      step.magnitude = from.value.abs()
-    }
-
-    if pair.differs & (not are_valid) { step.has_invalid = true }
+    if errors[at] > step.error { step.error = errors[at] }
+    if magnitudes[at] > step.magnitude { step.magnitude = magnitudes[at] }
+    if errors[at].is_nan() { step.has_invalid = true }
   })
 }

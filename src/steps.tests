@@ -2,11 +2,13 @@ import system { FakeDisk }
 import ./fixtures { array, pairing_of }
 import ./plain_trace { any_case }
 import ./window { windows_of }
+import ./numbers
+import ./tolerance
 
 with Fs, Disk, FileInfo, FileControl = FakeDisk.new()
 
 test "each step's measures are the plain version's, whichever axis is time" (
-  kind: Kind,
+  kind: numbers.Kind,
   _seed: u64,
 ) {
   case = any_case(kind)
@@ -17,13 +19,14 @@ test "each step's measures are the plain version's, whichever axis is time" (
 }
 
 test "the less precise file sets the noise, and integers have none" {
-  (was, now, precision): (Kind, Kind, F64) = each(
+  (was, now, precision): (numbers.Kind, numbers.Kind, F64) = each(
     (:float64, :float64, 1e-12),
     (:float32, :float64, 1e-5),
     (:float64, :float32, 1e-5),
     (:float32, :float32, 1e-5),
     (:int64, :int64, 0.0),
   )
-  expect precision_of(pairing_of(array([1], [1.0], was), array([1], [1.0], now), Tolerance {}))
-    == precision
+  expect precision_of(
+    pairing_of(array([1], [1.0], was), array([1], [1.0], now), tolerance.Tolerance {})
+  ) == precision
 }

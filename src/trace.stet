@@ -3,12 +3,10 @@
 import cores
 import ./compare { Chunk, Pairing }
 import ./float_lanes { larger }
+import ./gaps { gaps_in }
 import ./mask { Mask }
-import ./numbers { Kind }
-import ./scan { judge }
 import ./spread { Spread, locate }
 import ./steps { Growth, Step, measure_steps, precision_of }
-import ./tolerance { Tolerance }
 import ./window { Window, windows_of }
 
 pub data Place { step: Size, position: Size }
@@ -79,50 +77,24 @@ fn trace_window(pairing: Pairing, window: Window) -> TracedWindow {
 }
 
 fn sort_chunk(pairing: Pairing, window: Window, noises: [F64], chunk: Chunk) -> Sorted {
-  if pairing.are_identical(chunk.was, chunk.now) { return Sorted { values: chunk.count } }
+  var sorted = Sorted { values: chunk.count }
+  scanned = pairing.scan(chunk.was, chunk.now) else return sorted
+  if scanned.mismatches.first() is none { return sorted }
 
-  // Each arm passes a literal, and so gets a loop that's compiled for that kind alone.
-  (tolerance, start) = (pairing.tolerance.for_kind(pairing.kind), chunk.start)
-  marks = pairing.converted(chunk.was, chunk.now, (was, now) => match pairing.kind {
-    :float32 => mark_as(:float32, was, now, tolerance, window, noises, start)
-    :float64 => mark_as(:float64, was, now, tolerance, window, noises, start)
-    :int64 => mark_as(:int64, was, now, tolerance, window, noises, start)
-    :uint64 => mark_as(:uint64, was, now, tolerance, window, noises, start)
-  })
-
-  Sorted {
-    values: chunk.count,
-    real: locate(pairing.grid, start, chunk.count, marks.real),
-    first_real: marks.first_real,
-    rounding_error: marks.rounding_error,
-  }
-}
-
-data Marks { real: Mask, first_real: Place? = none, rounding_error: F64 = 0.0 }
-
-inline fn mark_as(
-  kind: Kind,
-  was: [u8],
-  now: [u8],
-  tolerance: Tolerance,
-  window: Window,
-  noises: [F64],
-  start: Size,
-) -> Marks {
-  count = was.size / kind.width
-  var marks = Marks { real: Mask.none_of(count) }
-  window.each_value(start, count, (at, slot) => {
-    (from, to) = (kind.load(was, at), kind.load(now, at))
-    pair = judge(kind, from, to, tolerance, none)
-    error = pair.errors.absolute
-    is_noise = tolerance.is_valid(from) & tolerance.is_valid(to) & (error <= noises[slot])
-    if pair.is_mismatch & is_noise & (error > marks.rounding_error) { marks.rounding_error = error }
-    if pair.is_mismatch & (not is_noise) {
-      marks.real.add(at)
-      place = Place { step: window.first + slot, position: start + at }
-      if place.is_before(marks.first_real) { marks.first_real = place }
+  errors = gaps_in(pairing, chunk).errors
+  var real = Mask.none_of(chunk.count)
+  window.each_value(chunk.start, chunk.count, (at, slot) => {
+    if not scanned.mismatches.is_set(at) { return }
+    if errors[at] <= noises[slot] {
+      sorted.rounding_error = larger(sorted.rounding_error, errors[at])
+      return
     }
+
+    real.add(at)
+    place = Place { step: window.first + slot, position: chunk.start + at }
+    if place.is_before(sorted.first_real) { sorted.first_real = place }
   })
 
-  marks
+  sorted.real = locate(pairing.grid, chunk.start, chunk.count, real)
+  sorted
 }

@@ -2,11 +2,13 @@ import system { FakeDisk }
 import ./fixtures { array, pairing_of }
 import ./plain_explanation { index_of }
 import ./plain_trace { any_case }
+import ./numbers
+import ./tolerance
 
 with Fs, Disk, FileInfo, FileControl = FakeDisk.new()
 
 test "the real mismatches are the plain version's, whichever axis is time" (
-  kind: Kind,
+  kind: numbers.Kind,
   _seed: u64,
 ) {
   case = any_case(kind)
@@ -24,7 +26,8 @@ test "the real mismatches are the plain version's, whichever axis is time" (
 }
 
 fn real_count(was: [F64], now: [F64], missing: F64 = F64.nan()) -> Int {
-  pairing = pairing_of(array([was.size], was), array([now.size], now), Tolerance { missing })
+  pairing =
+    pairing_of(array([was.size], was), array([now.size], now), tolerance.Tolerance { missing })
   trace_change(pairing).sorted.real?.count() else 0
 }
 
@@ -51,7 +54,7 @@ test "the first real mismatch doesn't depend on which core finishes first" {
   pairing = pairing_of(
     was,
     array([10, 4], now),
-    Tolerance { time: -1 },
+    tolerance.Tolerance { time: -1 },
     chunk_size: 5,
     max_window_steps: each(1, 4),
   )
