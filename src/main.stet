@@ -93,6 +93,18 @@ fn compare_paired(pairing: Pairing, is_tracing: Bool) -> Entry {
     compare_and_explain returned _ and report.compared returned _
   }
 
+  claim before trace_change(_) { Stored.check_unchanged never called }
+  claim before Entry.add_trace(_, _, _) { Stored.check_unchanged never called }
+
+  // Tracing only adds lines.
+  claim if succeeds {
+    any report.compared returned untraced {
+      result.verdict == untraced.verdict
+        and result.summary == untraced.summary
+        and untraced.details.is_prefix_of(result.details)
+    }
+  }
+
   (found, outcome) = compare_and_explain(pairing)
   var entry = report.compared(pairing, found, outcome)
   if is_tracing and found.mismatches is not none { entry.add_trace(pairing, trace_change(pairing)) }

@@ -215,6 +215,35 @@ pub spec fn Pairs.mismatches(self) -> Int { range_list(0, @size()).count(at => @
 
 pub spec fn Pairs.invalid(self) -> Int { range_list(0, @size()).count(at => @became_invalid(at)) }
 
+pub spec fn absolute_error(kind: Kind, was: u64, now: u64) -> F64 {
+  if kind.is_float {
+    (value_of(kind, now) - value_of(kind, was)).abs()
+  } else {
+    F64(steps_between(kind, was, now))
+  }
+}
+
+pub spec fn Pairs.error_at(self, at: Int) -> F64 { absolute_error(@kind, @was_at(at), @now_at(at)) }
+
+pub spec fn Pairs.magnitude_at(self, at: Int) -> F64 { value_of(@kind, @was_at(at)).abs() }
+
+pub spec fn Pairs.differ(self, at: Int) -> Bool {
+  not is_unchanged(@kind, @was_at(at), @now_at(at))
+}
+
+// Whether the pair differs, and neither value is NaN, infinite or missing.
+pub spec fn Pairs.is_measured(self, at: Int) -> Bool {
+  @differ(at) and are_numbers(@kind, @was_at(at), @now_at(at), @tolerance.missing)
+}
+
+pub spec fn Pairs.is_rounding(self, at: Int, noise: F64) -> Bool {
+  @is_mismatch(at) and @is_measured(at) and @error_at(at) <= noise
+}
+
+pub spec fn Pairs.is_real(self, at: Int, noise: F64) -> Bool {
+  @is_mismatch(at) and not @is_rounding(at, noise)
+}
+
 // A number that became NaN, infinite or missing is a mismatch, whatever the bounds are.
 pub proof fn invalid_is_never_passed(kind: Kind, was: u64, now: u64, tolerance: Tolerance) {
   claim if became_invalid(kind, was, now, tolerance.missing) {

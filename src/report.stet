@@ -157,6 +157,13 @@ fn explanation_lines(pairing: Pairing, best: Outcome?) -> List<(Text, Text)> {
 
 // Adds the lines for `--trace`.
 pub fn Entry.add_trace(edit self, pairing: Pairing, traced: Trace) {
+  claim @verdict == old @verdict, @summary == old @summary, (old @details).is_prefix_of(@details)
+
+  // It's called rounding just when no mismatch was found to be real.
+  claim if succeeds and old @cause is not :rounding {
+    (@cause is :rounding) == (traced.sorted.real is none)
+  }
+
   Trace { sorted, growth } = traced
   real = sorted.real else {
     enough = pairing.tolerance.covering(sorted.rounding_error).for_kind(pairing.kind)

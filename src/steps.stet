@@ -2,13 +2,16 @@
 import ./compare { Chunk, Pairing }
 import ./float_lanes { larger }
 import ./gaps { Gaps, gaps_in }
+import ./model { Pairs }
 import ./window { Window }
+
+pub type Magnitude = F64 where it >= 0.0
 
 // The largest values are among the step's pairs of valid numbers that differ.
 pub data Step {
-  error: F64 = 0.0,           // the largest absolute error
-  magnitude: F64 = 0.0,       // the largest absolute old value
-  has_invalid: Bool = false,  // it has a mismatch with a NaN, an infinity or a missing value
+  error: Magnitude = 0.0,      // the largest absolute error
+  magnitude: Magnitude = 0.0,  // the largest absolute old value
+  has_invalid: Bool = false,   // it has a mismatch with a NaN, an infinity or a missing value
 }
 
 // The share of a value that rounding could explain.
@@ -47,6 +50,15 @@ pub fn measure_steps(pairing: Pairing, window: Window) -> List<Step> {
 }
 
 fn join_steps(edit steps: [Step], more: [Step]) {
+  require steps.size == more.size
+
+  claim every slot, step in steps {
+    (one, other) = ((old steps)[slot], more[slot])
+    step.error == max(one.error, other.error)
+      and step.magnitude == max(one.magnitude, other.magnitude)
+      and step.has_invalid == (one.has_invalid or other.has_invalid)
+  }
+
   for number, other in more {
     edit step = steps[number]
     step.error = larger(step.error, other.error)
@@ -55,14 +67,70 @@ fn join_steps(edit steps: [Step], more: [Step]) {
   }
 }
 
+// Whether `largest` is the largest of `known` and the values of the chosen ones of `count` pairs.
+spec fn is_largest(
+  largest: F64,
+  known: F64,
+  count: Int,
+  is_chosen: fn(Int) -> Bool,
+  value: fn(Int) -> F64,
+) -> Bool {
+  known <= largest
+    and (every at in 0..count { not (is_chosen(at) and value(at) > largest) })
+    and (largest == known or any at in 0..count { is_chosen(at) and value(at) == largest })
+}
+
+// Whether it's `before`, with the plain version's measures of those of `count` pairs that it has.
+spec fn Step.takes_in(self, before: Step, pairs: Pairs, count: Int, has: fn(Int) -> Bool) -> Bool {
+  is_largest(
+    @error,
+    before.error,
+    count,
+    at => has(at) and pairs.is_measured(at),
+    at => pairs.error_at(at),
+  )
+    and is_largest(
+      @magnitude,
+      before.magnitude,
+      count,
+      at => has(at) and pairs.is_measured(at),
+      at => pairs.magnitude_at(at),
+    )
+    and @has_invalid
+      == (before.has_invalid
+        or any at in 0..count { has(at) and pairs.differ(at) and not pairs.is_measured(at) })
+}
+
 fn measure_chunk(edit steps: [Step], pairing: Pairing, window: Window, chunk: Chunk) {
+  require pairing.have_values(chunk.was, chunk.now, chunk.count)
+
+  spec pairs = pairing.pairs(chunk.was, chunk.now)
+  claim every slot, step in steps {
+    step.takes_in(
+      (old steps)[slot],
+      pairs,
+      chunk.count,
+      at => window.slot_of(chunk.start + at) == slot,
+    )
+  }
+
+  prove pairs.size() == chunk.count
   if pairing.are_identical(chunk.was, chunk.now) { return }
   Gaps { errors, magnitudes } = gaps_in(pairing, chunk)
   window.each_value(chunk.start, chunk.count, (at, slot) => {
+    invariant every each, step in steps {
+      step.takes_in(
+        (old steps)[each],
+        pairs,
+        at,
+        done => window.slot_of(chunk.start + done) == each,
+      )
+    }
+
     // These branches are seldom taken, so the next value needn't wait for a store.
     edit step = steps[slot]
     if errors[at] > step.error { step.error = errors[at] }
     if magnitudes[at] > step.magnitude { step.magnitude = magnitudes[at] }
-    if errors[at].is_nan() { step.has_invalid = true }
+    if magnitudes[at].is_nan() { step.has_invalid = true }
   })
 }

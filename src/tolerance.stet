@@ -1,4 +1,5 @@
 // The rule for whether a pair of values counts as the same result.
+import ./model
 import ./numbers { Errors, Kind, Number }
 
 pub type Bound = F64 where 0.0 <= it <= F64.max_value(), "must be a finite number, 0 or more"
@@ -60,6 +61,19 @@ const powers_of_ten: List<Bound> =
 
 // Raises `abs` to the smallest power of ten that covers an error that's rounding.
 pub fn Tolerance.covering(self, error: F64) -> Tolerance {
+  // It passes all that passed before, and any two numbers that are no further apart than `error`.
+  claim every kind: Kind {
+    every was: u64 {
+      every now: u64 {
+        is_covered = model.are_numbers(kind, was, now, @missing)
+          and model.absolute_error(kind, was, now) <= error
+        if is_covered or not model.is_mismatch(kind, was, now, self) {
+          not model.is_mismatch(kind, was, now, result)
+        }
+      }
+    }
+  }
+
   power = powers_of_ten.first_where(each => error <= each) else panic("noise is far below 1e308")
   Tolerance { ..self, absolute: max(@absolute, power) }
 }

@@ -5,8 +5,9 @@ import ./compare { Chunk, Pairing }
 import ./float_lanes { larger }
 import ./gaps { gaps_in }
 import ./mask { Mask }
+import ./model { Pairs }
 import ./spread { Spread, locate }
-import ./steps { Growth, Step, measure_steps, precision_of }
+import ./steps { Growth, Magnitude, Step, measure_steps, precision_of }
 import ./window { Window, windows_of }
 
 pub data Place { step: Size, position: Size }
@@ -17,15 +18,34 @@ inline fn Place.is_before(self, other: Place?) -> Bool {
   @step < known.step or (@step == known.step and @position < known.position)
 }
 
-// The mismatches of some part of an array, sorted into real ones and rounding.
-pub data Sorted {
-  values: Int = 0,  // how many that part has
-  real: Spread? = none,
-  first_real: Place? = none,
-  rounding_error: F64 = 0.0,  // the largest absolute error of a mismatch that's rounding
+// Whether there's a first place, and it's in an earlier step than this, or no later in the same
+// one.
+spec fn is_by(first: Place?, step: Int, position: Int) -> Bool {
+  first is some(place)
+    and (place.step < step or (place.step == step and place.position <= position))
 }
 
+// The mismatches of some part of an array, sorted into real ones and rounding.
+pub data Sorted {
+  values: Int = 0,       // how many that part has
+  real: Spread? = none,  // its own `first` goes by position alone
+  first_real: Place? = none,
+  rounding_error: Magnitude = 0.0,  // the largest absolute error of a mismatch that's rounding
+}
+
+spec fn Sorted.real_count(self) -> Int { @real?.count() else 0 }
+
 fn Sorted.append(edit self, take later: Sorted) {
+  // Nothing that either part found is lost, and the first is the same whichever part came first.
+  spec one = old self
+  spec other = old later
+  claim @values == one.values + other.values, @real_count() == one.real_count() + other.real_count()
+  claim (@real is none) == (one.real is none and other.real is none)
+  claim @rounding_error == max(one.rounding_error, other.rounding_error)
+  claim @first_real == one.first_real or @first_real == other.first_real
+  claim if one.first_real is some(place) { is_by(@first_real, place.step, place.position) }
+  claim if other.first_real is some(place) { is_by(@first_real, place.step, place.position) }
+
   @values += later.values
   @rounding_error = larger(@rounding_error, later.rounding_error)
   if later.first_real is some(place) and place.is_before(@first_real) { @first_real = place }
@@ -76,7 +96,53 @@ fn trace_window(pairing: Pairing, window: Window) -> TracedWindow {
   TracedWindow { steps, sorted }
 }
 
+// Whether the plain version finds a real mismatch at this one of the pairs from position `start`.
+spec fn is_real(pairs: Pairs, window: Window, noises: [F64], start: Int, at: Int) -> Bool {
+  pairs.is_real(at, noises.get(window.slot_of(start + at)) else 0.0)
+}
+
+// Whether it has the first real mismatch among `count` pairs, and an error that covers the others.
+spec fn Sorted.sums_up(
+  self,
+  pairs: Pairs,
+  window: Window,
+  noises: [F64],
+  start: Int,
+  count: Int,
+) -> Bool {
+  (every at in 0..count {
+    if is_real(pairs, window, noises, start, at) {
+      is_by(@first_real, window.first + window.slot_of(start + at), start + at)
+    } else {
+      not pairs.is_mismatch(at) or (pairs.is_measured(at) and pairs.error_at(at) <= @rounding_error)
+    }
+  })
+    and if @first_real is some(place) {
+      is_real(pairs, window, noises, start, place.position - start)
+        and place.step == window.first + window.slot_of(place.position)
+    }
+}
+
 fn sort_chunk(pairing: Pairing, window: Window, noises: [F64], chunk: Chunk) -> Sorted {
+  require pairing.have_values(chunk.was, chunk.now, chunk.count)
+
+  // The count of real mismatches, and the first, are the plain version's.
+  spec pairs = pairing.pairs(chunk.was, chunk.now)
+  spec start = chunk.start
+  claim result.values == chunk.count
+  claim result.real_count()
+    == range_list(0, chunk.count).count(at => is_real(pairs, window, noises, start, at))
+  claim (result.real is none)
+    == every at in 0..chunk.count { not is_real(pairs, window, noises, start, at) }
+  claim result.sums_up(pairs, window, noises, start, chunk.count)
+
+  // A number that became invalid is never rounding, whatever the noise is.
+  claim every at in 0..chunk.count {
+    if pairs.became_invalid(at) { result.real is not none }
+  }
+
+  prove pairs.size() == chunk.count
+  proof compare.invalid_is_mismatch(pairs)
   var sorted = Sorted { values: chunk.count }
   scanned = pairing.scan(chunk.was, chunk.now) else return sorted
   if scanned.mismatches.first() is none { return sorted }
@@ -84,6 +150,12 @@ fn sort_chunk(pairing: Pairing, window: Window, noises: [F64], chunk: Chunk) -> 
   errors = gaps_in(pairing, chunk).errors
   var real = Mask.none_of(chunk.count)
   window.each_value(chunk.start, chunk.count, (at, slot) => {
+    invariant sorted.values == chunk.count, sorted.sums_up(pairs, window, noises, start, at)
+    invariant real.words.size == chunk.count.ceil_div(64)
+    invariant every done in 0..64 * real.words.size {
+      real.has(done) == (done < at and is_real(pairs, window, noises, start, done))
+    }
+
     if not scanned.mismatches.is_set(at) { return }
     if errors[at] <= noises[slot] {
       sorted.rounding_error = larger(sorted.rounding_error, errors[at])

@@ -108,7 +108,7 @@ proof fn unpacking_is_plain(
   }
 }
 
-proof fn invalid_is_mismatch(pairs: Pairs) {
+pub proof fn invalid_is_mismatch(pairs: Pairs) {
   require pairs.rescale is none
   claim every at in 0..pairs.size() { not pairs.became_invalid(at) or pairs.is_mismatch(at) }
 }
