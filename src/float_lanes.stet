@@ -385,6 +385,8 @@ simd fn measure32(
     for slot in 0..min(blocks - first, blocks_per_group) {
       invariant found.has_room_for(pairs.size()), flags_flaws(has_unmeasured[..first + slot], pairs)
       invariant is_under_way(first, first + slot, changed_blocks, found.mismatches.words, pairs)
+
+      // The next loop finds the values of each changed block in `measured`.
       invariant has_values(measured, pairs, first, changed_blocks)
 
       block = first + slot

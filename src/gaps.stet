@@ -61,7 +61,6 @@ inline fn measure_as(kind: Kind, was: [u8], now: [u8], tolerance: Tolerance) -> 
   count = was.size / kind.width
   var errors = List.filled(count, 0.0), magnitudes = List.filled(count, 0.0)
   for at in 0..count {
-    invariant errors.size == magnitudes.size == count
     invariant every done in 0..at { Gaps { errors, magnitudes }.is_plain_at(pairs, done) }
 
     proof scan.reads_plainly(kind, pairs.was_at(at), tolerance)

@@ -151,7 +151,6 @@ fn sort_chunk(pairing: Pairing, window: Window, noises: [F64], chunk: Chunk) -> 
   var real = Mask.none_of(chunk.count)
   window.each_value(chunk.start, chunk.count, (at, slot) => {
     invariant sorted.values == chunk.count, sorted.sums_up(pairs, window, noises, start, at)
-    invariant real.words.size == chunk.count.ceil_div(64)
     invariant every done in 0..64 * real.words.size {
       real.has(done) == (done < at and is_real(pairs, window, noises, start, done))
     }

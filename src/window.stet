@@ -61,6 +61,7 @@ pub inline fn Window.each_value(self, start: Size, count: Size, visit: fn(Int, I
       next_step_at += @stride
     }
 
+    // This is what the claims of the callers' loops rely on.
     prove step - @first == @slot_of(start + at)
     visit(at, step - @first)
   }
