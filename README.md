@@ -64,6 +64,7 @@ never leaves out a name that ends in `.npy`, and two single files ignore it.
 ## Tolerances
 A line of the file has a name, in which `*` and `?` are wildcards, and settings. The first line that
 matches applies. `--abs`, `--rel`, `--ulps` and `--missing` apply to arrays that have no line.
+`--time` does too, and also to an array whose line has no `time`.
 
     salinity  abs=1e-4 missing=1e20   # a comment
     wind_*    abs=1e-12 rel=1e-9
@@ -74,6 +75,7 @@ matches applies. `--abs`, `--rel`, `--ulps` and `--missing` apply to arrays that
 | `rel=X` | It passes if it differs by at most X times the old value's size. |
 | `ulps=N` | Two floats pass if they're at most N representable values apart. Neighbors are 1 apart. |
 | `missing=X` | X marks missing data, and isn't a number to be compared. |
+| `time=N` | Axis N is time, counted as NumPy does, so -1 is the last. `none` means no time axis. |
 
 Meeting any one bound is enough. With none given, it's `ulps=4`, so integers must be equal. A NaN,
 an infinity or a missing value only matches itself, and all NaNs count as the same.
@@ -93,13 +95,53 @@ that covers every mismatch needs no second comparison, since undoing it would le
 |-|-|
 | A constant factor, an offset, both, or one constant everywhere | Each valid old value is rescaled, and rounded to the array's type. A factor smaller than 1 shrinks `abs` with it. |
 | A shift along one axis, by up to 16 cells or half the axis | The old array is rolled, as by `numpy.roll`. |
-| A damaged boundary, up to 8 cells and a quarter of an axis deep | The old values are put back in those cells. |
+| A damaged boundary, up to 8 cells and a quarter of an axis deep, along any axis but time | The old values are put back in those cells. |
 | Local damage, in a box of up to a quarter of the array | The same. |
 
 A factor and an offset that are whole numbers within int64's range are applied to integers exactly.
 Any other rescaling is worked out in float64, as NumPy would.
 
 Guesses come from samples, so `explained no` doesn't show that there's no simple cause.
+
+## Rounding, and the first real divergence
+`--trace` adds lines to each CHANGED array whose values were compared. They tell the mismatches that
+rounding could explain from the real ones. It changes no verdict or exit code.
+
+    rundiff old new --trace --time 0
+
+A *step* is one index along the time axis, and an array without that axis is one step. Take a step's
+pairs that differ, and in which neither value is NaN, infinite or missing. Its *error* is their
+largest absolute error. Its *noise* is their largest absolute old value times 1e-12, or times 1e-5
+if either file is float32. Integers have no noise. A mismatch is *rounding* if it's such a pair and
+its absolute error is at most its step's noise. Every other mismatch is *real*.
+
+If none is real, you get the array's bounds, with `abs` raised to the smallest power of ten that
+covers every mismatch:
+
+      real        none, passes with abs=1e-14 ulps=4
+
+Otherwise `first real` is in the earliest step that has one, and first there in the old file's order:
+
+      real        7,657 beyond rounding, all within [12:20, 1:47, 1:41]
+      first real  at [12, 24, 10]: 0.0409 -> 0.0419
+      growth      a jump at step 12
+
+Only an array with a time axis gets `growth`. It names the first step that has a mismatch with a
+NaN, an infinity or a missing value, or whose error is above its noise and over 100 times every
+earlier step's. That step may be within tolerance, or after the first real mismatch. If no step
+jumps, it says `gradual, from rounding at step 1`, with the first step that has any difference.
+
+Two folders with a CHANGED array get these after the totals. An array that's absent, reshaped or of
+an incomparable type counts as real. The second line is about the arrays that have a time axis and a
+`first real`, and is left out if there are none.
+
+    Of the CHANGED: 2 only rounding, 9 real
+    Earliest at step 12: air/t, p, q, u, v and 2 more
+
+Tracing has these limits:
+- A true change that's smaller than the noise is called rounding.
+- Chaos that's saved rarely looks like a jump.
+- "Earliest" compares step numbers, so it assumes that arrays are saved equally often.
 
 ## Speed
 On four cores of a recent x86-64 server, with the files in the page cache:
@@ -118,6 +160,11 @@ About two thirds of the first row's time is the kernel's, copying from the page 
 
 Files are read in small chunks. Two files in different orders take up to 8 MB more on each core, and
 up to two bits for each value if they have mismatches.
+
+`--trace` reads each changed array twice more, and makes the first row's load take three times as
+long. It keeps the measures of at most 16,384 steps together, so it only adds a few MB for each
+core, whichever axis is time. On a slower machine, two arrays of 3.7 GB took 2 to 6 s and under
+30 MB, even with a step for each value.
 
 ## What's proved, and what's tested
 Arrays are compared a chunk at a time. The proofs start from a chunk's bytes, and compare the
@@ -151,6 +198,13 @@ Proved:
   unless a pattern matches it.
 - **Each array's own tolerance.** In two folders, an array of any size is paired with the bounds and
   the marker that are looked up under its name, in the lines and options that were read.
+- **Rounding and real mismatches.** A chunk adds just what the plain version does to each step's
+  error and largest old value. Given each step's noise, its count of real mismatches, and the first,
+  are the plain version's, and a number that became invalid is real whatever the noise is. Joining
+  two parts adds the counts, and keeps the larger measures and the earlier first. The error that's
+  kept for rounding covers every other mismatch of the chunk. Bounds that are raised to cover an
+  error pass any two numbers that are that near, and all that passed before. Tracing an array keeps
+  its verdict and the lines that it had, unless a file then changes or can't be read.
 
 Where the proofs stop, and only tests go on:
 - That a chunk's bytes are the file's at that position. That covers opening the right two files,
@@ -164,6 +218,10 @@ Where the proofs stop, and only tests go on:
 - The count of values that differ, and so "identical" as against "within tolerance". The largest
   errors, how many mismatches a partial explanation leaves, and that a box is no larger than it
   needs to be.
+- Tracing a whole array: which axis is time, cutting it into windows, working out each step's noise
+  from its measures, `growth`, the box, that the power of ten is the smallest, the printed lines and
+  a folder's counts. Whole arrays are tested against a plain version (src/plain_trace.tests), and
+  the built program against another (test/tracing.py). The printed bounds are read back and tried.
 - That a hunch, or ending a hopeless test early, changes no result.
 - That good runs do pass, and that a folder's report doesn't depend on how the cores share its
   arrays (test/folder.py).
@@ -176,7 +234,8 @@ Where the proofs stop, and only tests go on:
 
 Checked as it runs:
 - The number of values compared has to equal the array's size, and the number of results the number
-  of names, or the program stops with code 101. So nothing is counted twice.
+  of names, or the program stops with code 101. So nothing is counted twice. The number of values
+  that tracing sorts has to equal the size too.
 - A file whose size or time changes while it's compared is reported as not compared. A write that
   changes neither, as one through a memory map may, isn't noticed.
 - The program can only read, and only the two runs and the file of tolerances. The compiler also
