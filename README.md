@@ -120,7 +120,8 @@ covers every mismatch:
 
       real        none, passes with abs=1e-14 ulps=4
 
-Otherwise `first real` is in the earliest step that has one, and first there in the old file's order:
+Otherwise `first real` is in the earliest step that has one, and within that step is first in the
+old file's order:
 
       real        7,657 beyond rounding, all within [12:20, 1:47, 1:41]
       first real  at [12, 24, 10]: 0.0409 -> 0.0419
@@ -162,9 +163,9 @@ Files are read in small chunks. Two files in different orders take up to 8 MB mo
 up to two bits for each value if they have mismatches.
 
 `--trace` reads each changed array twice more, and makes the first row's load take three times as
-long. It keeps the measures of at most 16,384 steps together, so it only adds a few MB for each
-core, whichever axis is time. On a slower machine, two arrays of 3.7 GB took 2 to 6 s and under
-30 MB, even with a step for each value.
+long. It works through a long time axis in windows of steps, so it only adds a few MB for each core,
+whichever axis is time. On a slower machine, two arrays of 3.7 GB in the same order took 2 to 6 s
+and under 30 MB, even with a step for each value.
 
 ## What's proved, and what's tested
 Arrays are compared a chunk at a time. The proofs start from a chunk's bytes, and compare the
