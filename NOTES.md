@@ -1,12 +1,17 @@
 # Notes
 
 ## Open questions
-None.
+- Should a horizon also pass a number that became NaN, infinite or missing? Its ticket passes every
+  difference from step N on, "however large", but rule 2 never passes that one, and the ticket
+  doesn't name the rule. So the rule is kept, and a run that blows up after its horizon is CHANGED.
+- Should a NaN, an infinity or a missing value in the *old* run have to stay as it is after the
+  horizon? Rule 2 doesn't cover that, so the ticket holds, and it's free to become anything.
 
 ## Rules that must always hold
 1. The count of mismatches, and the position of the first, are exactly what a plain loop over the
    values gives.
-2. A number that became NaN, infinite or missing is never passed, however wide my tolerance is.
+2. A number that became NaN, infinite or missing is never passed, however wide my tolerance is, and
+   even after the horizon.
 3. An explanation is called complete only if applying it brings every value within tolerance.
 4. I'm never told that my results are the same when an array is absent, unreadable or cut short,
    or when a change has merely been explained.
@@ -19,6 +24,7 @@ None.
    pass it. A number that became invalid is never rounding.
 10. The count of real mismatches, and the first, are exactly a plain loop's.
 11. `--trace` only adds lines: no verdict or exit code changes.
+12. Before the horizon, a pair is a mismatch just when it would be without one.
 
 ## Other rules that a user would notice
 - An array that only one run has, or whose shape changed, is a change. So is a change between float
@@ -64,3 +70,11 @@ None.
 - The `abs` that passes an array covers its mismatches, and not the pairs that pass already.
 - A file that's written to, or can't be read, while it's traced is NOT COMPARED, as at any other
   time. An array that's NOT COMPARED is in neither count of the CHANGED.
+- `horizon` is written in digits, like `time`, so `700.0` and `1e3` are refused. A number of any
+  size is taken. `horizon=none` in a line overrides `--horizon`.
+- A line with only `horizon` has the default bounds.
+- `error left` takes in every step, as `largest` does, so drift after the horizon counts in both when
+  a partial explanation is judged by its largest error.
+- After the horizon, a shift leaves a mismatch where it brings a number to a cell that's now invalid.
+- `growth` is the same with a horizon as without, so a jump may be at a step that's free to drift.
+- The bounds that `--trace` prints pass an array as long as it keeps its horizon.
