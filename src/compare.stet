@@ -5,6 +5,7 @@ import cores
 import io
 import random
 import ./grid { Grid, Region, volume }
+import ./horizon { horizon_of }
 import ./mask { Mask }
 import ./model { Pairs }
 import ./numbers { Errors, Kind, Number }
@@ -89,6 +90,11 @@ pub spec fn Pairing.pairs(self, was: [u8], now: [u8]) -> Pairs {
   }
 }
 
+// The same for a chunk, whose place in the array says which of its pairs are free to drift.
+pub spec fn Pairing.pairs_in(self, chunk: Chunk) -> Pairs {
+  Pairs { ..@pairs(chunk.was, chunk.now), placed: (@grid, chunk.start) }
+}
+
 // Whether each has `count` whole values.
 pub fn Pairing.have_values(self, was: [u8], now: [u8], count: Int) -> Bool {
   was.size == count * @was.header.element.width and now.size == count * @now.header.element.width
@@ -115,7 +121,24 @@ pub fn Pairing.converted<R: Owned>(self, was: [u8], now: [u8], f: fn([u8], [u8])
   }
 }
 
-// Compares stored values. Returns none if their bytes are the same.
+// Like `scan`, but drift after the horizon is no mismatch.
+pub fn Pairing.scan_chunk(self, chunk: Chunk) -> Scan? {
+  spec pairs = @pairs_in(chunk)
+  proved require @have_values(chunk.was, chunk.now, chunk.count)
+  claim if result is some(found) { found.is_plain(pairs) }
+  claim if result is none { pairs.are_all_within() }
+
+  var found = try @scan(chunk.was, chunk.now)
+  @allow_drift(edit found, chunk)
+  found
+}
+
+pub fn Pairing.allow_drift(self, edit found: Scan, chunk: Chunk) {
+  horizon = horizon_of(@grid, @tolerance) else return
+  horizon.allow_drift(edit found, chunk.start, chunk.count)
+}
+
+// Compares stored values by the bounds alone. Returns none if their bytes are the same.
 pub fn Pairing.scan(self, was: [u8], now: [u8]) -> Scan? {
   spec pairs = @pairs(was, now)
   proved require @have_values(was, now, pairs.size())
@@ -267,7 +290,7 @@ pub fn Pairing.compare_chunk(self, edit total: Findings, chunk: Chunk) {
   require @have_values(chunk.was, chunk.now, chunk.count)
 
   // The counts and the first positions are the plain version's, whatever order chunks come in.
-  spec pairs = @pairs(chunk.was, chunk.now)
+  spec pairs = @pairs_in(chunk)
   claim total.adds_mismatches(old total, pairs, chunk.start)
   claim total.adds_invalid(old total, pairs, chunk.start)
   claim total.compared == old total.compared + chunk.count
@@ -287,7 +310,7 @@ pub fn Pairing.compare_chunk(self, edit total: Findings, chunk: Chunk) {
   prove pairs.size() == chunk.count
   proof invalid_is_mismatch(pairs)
   total.compared += chunk.count
-  scanned = @scan(chunk.was, chunk.now) else return
+  scanned = @scan_chunk(chunk) else return
   proof counts_agree(scanned, pairs)
   total.add(@grid, chunk, scanned)
 

@@ -71,6 +71,13 @@ inline fn Mask.word_in(self, index: Int, from: Size, to: Size) -> u64 {
   @words[index] & (u64.max_value() <<% below) & (u64.max_value() >> above)
 }
 
+// Takes another mask's bits in `from..to`, in place of its own.
+pub inline fn Mask.copy_in(edit self, other: Mask, from: Size, to: Size) {
+  for index in from / 64..to.ceil_div(64) {
+    @words[index] ^= @word_in(index, from, to) ^ other.word_in(index, from, to)
+  }
+}
+
 pub inline fn Mask.count_in(self, from: Size, to: Size) -> Size {
   claim result == @among(from, to)
 

@@ -15,6 +15,14 @@ test "a mask agrees with a list of positions" (positions: List<u8>, a: u8, b: u8
   expect mask.last_in(from, to) == inside.last()
   expect mask.select(from, List.filled_by(inside.size, i => Size(i))).map(at => Int(at)) == inside
 
+  var cleared = copy mask, copied = Mask.none_of(256)
+  cleared.copy_in(copied, from, to)
+  copied.copy_in(mask, from, to)
+  for at in 0..256 {
+    expect has_bit(copied, at) == inside.has(at)
+    expect has_bit(cleared, at) == (has_bit(mask, at) and not inside.has(at))
+  }
+
   var moved = Mask.none_of(from + 256)
   moved.add_all(from, mask)
   for at in 0..from + 256 {

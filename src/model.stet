@@ -1,5 +1,6 @@
 // The plain version of the comparison, for claims. It's written from the README, takes one pair at
 // a time, and shares types with the program but no code. Values are given by their bits.
+import ./grid { Grid }
 import ./npy { Element }
 import ./numbers { Kind }
 import ./scan { Rescale }
@@ -175,6 +176,13 @@ pub spec fn is_mismatch_after(
   is_mismatch(kind, was, now, tolerance)
 }
 
+// Whether the value at this position is in the horizon's step, or a later one.
+pub spec fn is_drifting(grid: Grid, position: Int, tolerance: Tolerance) -> Bool {
+  tolerance.horizon is some(step)
+    and grid.time_axis is some(axis)
+    and grid.coordinate(position, axis) >= step
+}
+
 // Old and new values side by side.
 pub data Pairs {
   kind: Kind,
@@ -183,6 +191,7 @@ pub data Pairs {
   tolerance: Tolerance,
   rescale: Rescale? = none,
   stored_as: (Element, Element)? = none,  // none if both are in little-endian `kind` already
+  placed: (Grid, Size)? = none,  // their array, and their start in it, or none to ignore a horizon
 }
 
 pub spec fn Pairs.size(self) -> Int {
@@ -199,7 +208,12 @@ pub spec fn Pairs.now_at(self, at: Int) -> u64 {
   stored_at(to, @kind, @tolerance.missing, @now, at)
 }
 
+pub spec fn Pairs.is_drifting(self, at: Int) -> Bool {
+  @placed is some((grid, start)) and is_drifting(grid, start + at, @tolerance)
+}
+
 pub spec fn Pairs.is_mismatch(self, at: Int) -> Bool {
+  if @is_drifting(at) { return @became_invalid(at) }
   0 <= at < @size() and is_mismatch_after(@kind, @was_at(at), @now_at(at), @tolerance, @rescale)
 }
 

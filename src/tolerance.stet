@@ -3,15 +3,18 @@ import ./model
 import ./numbers { Errors, Kind, Number }
 
 pub type Bound = F64 where 0.0 <= it <= F64.max_value(), "must be a finite number, 0 or more"
+pub type StepCount = Int where it >= 1
 
 // A pair passes if it meets any one of the three bounds. `missing` is the value that marks absent
 // data, and is NaN if the array has no such marker. `time` is the time axis, as NumPy counts axes.
+// The bounds only hold for the first `horizon` steps along it.
 pub data Tolerance {
   absolute: Bound = 0.0,
   relative: Bound = 0.0,
   steps: u64 = 0,
   missing: F64 = F64.nan(),
   time: Int? = none,
+  horizon: StepCount? = none,
 }
 
 // A float32 file holds its marker rounded. A zero is too common to be taken for a tiny marker, so

@@ -1,0 +1,38 @@
+// The step from which two runs are free to drift apart.
+import ./grid { Grid }
+import ./model
+import ./scan { Scan }
+import ./tolerance { Tolerance }
+
+// In the old file, the steps come round again every `period` values, and the first `held` of those
+// come before the horizon's `step`.
+pub data Horizon { step: Size, held: Size, period: Size } where 0 < held < period
+
+// Returns none unless the array has a step that's free to drift.
+pub fn horizon_of(grid: Grid, tolerance: Tolerance) -> Horizon? {
+  require grid.size() > 0
+
+  claim every position: Size {
+    model.is_drifting(grid, position, tolerance)
+      == (result is some(horizon) and horizon.is_past(position))
+  }
+
+  (step, axis) = (try tolerance.horizon, try grid.time_axis)
+  (length, stride) = (grid.lengths[axis], grid.stride(axis))
+  if length <= step { return none }
+  Horizon { step, held: step * stride, period: length * stride }
+}
+
+pub fn Horizon.is_past(self, position: Size) -> Bool { position % @period >= @held }
+
+// Takes the drift out of the mismatches among `count` values from position `start`. A number that
+// became invalid isn't drift, so that's the only mismatch that's left after the horizon.
+pub fn Horizon.allow_drift(self, edit found: Scan, start: Size, count: Size) {
+  if found.mismatches.first() is none { return }
+  var origin = -(start % @period)
+  while origin + @held < count {
+    (from, to) = (max(origin + @held, 0), min(origin + @period, count))
+    found.mismatches.copy_in(found.became_invalid, from, to)
+    origin += @period
+  }
+}
