@@ -213,3 +213,29 @@ test "a boundary lies along the axes other than time" {
   expect diagnose(field(), part_of_row, tolerance: across)
     == (:patch(Region { low: [0, 15], high: [1, 25] }), 0)
 }
+
+// Values that no explanation fits, from row `first` on.
+fn drifted(values: [F64], first: Int) -> List<F64> {
+  List.filled_by(800, at => if at / 40 >= first { F64(at * at % 17) } else { values[at] })
+}
+
+test "an explanation only has to fit the steps before the horizon" {
+  (now, cause) = each(
+    (rescaled(1000.0, 0.0), Explanation.rescaled(Rescale { factor: 1000.0 })),
+    (rolled(field(), shape, 1, 3), Explanation.shifted(Shift { axis: 1, distance: 3 })),
+    (damaged((_, x) => x is 0 | 39), Explanation.boundary(1)),
+    (
+      damaged((y, x) => y == 2 and 20 <= x < 25),
+      Explanation.patch(Region { low: [2, 20], high: [3, 25] }),
+    ),
+  )
+  tolerance = Tolerance { steps: 4, time: 0, horizon: 12 }
+  expect diagnose(field(), drifted(now, 12), tolerance: tolerance) == (cause, 0)
+}
+
+test "a factor leaves a number that became invalid after the horizon" {
+  var now = drifted(rescaled(2.0, 0.0), 12)
+  now[each(480, 799)] = each(F64.nan(), F64.infinity())
+  expect diagnose(field(), now, tolerance: Tolerance { time: 0, horizon: 12 })
+    == (:rescaled(Rescale { factor: 2.0 }), 1)
+}

@@ -204,7 +204,8 @@ fn add_applying(
   }
 
   left.compared += chunk.count
-  scanned = scan_applying(pairing, explanation, chunk, edit scratch) else return
+  var scanned = scan_applying(pairing, explanation, chunk, edit scratch) else return
+  pairing.allow_drift(edit scanned, chunk)
   left.add(pairing.grid, chunk, scanned)
 }
 

@@ -4,6 +4,7 @@ import ./fixtures { array, descr_of, in_fortran_order, npy_file, pairing_of }
 import ./numbers { Kind }
 import ./plain
 import ./plain_explanation { left_by, rolled }
+import ./plain_horizon { any_horizon }
 import ./tolerance { Tolerance }
 
 with Fs, Disk, FileInfo, FileControl = FakeDisk.new()
@@ -42,6 +43,15 @@ fn full_outcome(pairing: Pairing, explanation: Explanation) -> Outcome {
 }
 
 test "what an explanation leaves is what the plain version leaves" (kind: Kind, _seed: u64) {
+  check_what_is_left(kind, Tolerance { ..plain.any_tolerance(), time: Sim.below(7) - 2 })
+}
+
+test "so is what it leaves with a horizon" (kind: Kind, _seed: u64) {
+  time = Sim.below(4) - 2
+  check_what_is_left(kind, Tolerance { ..plain.any_tolerance(), time, horizon: any_horizon() })
+}
+
+fn check_what_is_left(kind: Kind, tolerance: Tolerance) {
   shapes: List<List<Int>> = [[1], [150], [3, 70], [12, 13], [50, 3], [5, 4, 9]]
   shape = sim.one_of(shapes)
   explanation = any_explanation(shape)
@@ -53,7 +63,6 @@ test "what an explanation leaves is what the plain version leaves" (kind: Kind, 
   }
 
   now = plain.any_change(kind, fitting, sim.one_of([1, 20, 1000]))
-  tolerance = Tolerance { ..plain.any_tolerance(), time: Sim.below(7) - 2 }
   is_fortran_order = Sim.below(3) == 0
   in_file = if is_fortran_order { in_fortran_order(now, shape) } else { now }
   pairing = pairing_of(

@@ -3,6 +3,7 @@
 import ./explanation { Explanation }
 import ./numbers { Kind }
 import ./plain { bits_of, value_of }
+import ./plain_horizon { is_drifting, mismatches_of }
 import ./tolerance { Tolerance }
 
 pub fn index_of(shape: [Int], position: Int) -> List<Int> {
@@ -29,13 +30,17 @@ pub fn left_by(
   now: [u64],
   tolerance: Tolerance,
 ) -> List<Int> {
-  mismatches = plain.compare(kind, was, now, tolerance).mismatches
+  mismatches = mismatches_of(kind, shape, was, now, tolerance)
   match explanation {
     :rescaled(line) => List
       .filled_by(was.size, at => at)
-      .filter(at => not fits(kind, was[at], now[at], tolerance, line.factor, line.offset))
+      .filter(at => if is_drifting(shape, at, tolerance) {
+        mismatches.has(at)
+      } else {
+        not fits(kind, was[at], now[at], tolerance, line.factor, line.offset)
+      })
     :shifted(shift) =>
-      plain.compare(kind, rolled(was, shape, shift.axis, shift.distance), now, tolerance).mismatches
+      mismatches_of(kind, shape, rolled(was, shape, shift.axis, shift.distance), now, tolerance)
     :boundary(width) =>
       mismatches.filter(at => not is_in_boundary(shape, index_of(shape, at), width, tolerance.time))
     :patch(region) =>
