@@ -239,3 +239,15 @@ test "a factor leaves a number that became invalid after the horizon" {
   expect diagnose(field(), now, tolerance: Tolerance { time: 0, horizon: 12 })
     == (:rescaled(Rescale { factor: 2.0 }), 1)
 }
+
+test "a factor is found in a long run, however early its horizon is" {
+  (lengths, time): (List<Int>, Int) = each(([800], 0), ([200, 4], 0), ([1, 800], 1))
+  (was, now) = (array(lengths, field()), array(lengths, drifted(rescaled(1000.0, 0.0), 1)))
+  pairing = pairing_of(was, now, Tolerance { time, horizon: 4 }, chunk_size: 4)
+  expect compare_and_explain(pairing).1?.explanation == :rescaled(Rescale { factor: 1000.0 })
+}
+
+test "drift gives no hunch" {
+  (was, now) = (array(shape, field()), array(shape, rescaled(1000.0, 0.0)))
+  expect hunch_for(pairing_of(was, now, Tolerance { time: 0, horizon: 1 })) is none
+}

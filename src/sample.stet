@@ -1,6 +1,7 @@
 // A few of an array's mismatches, on which a guess is cheap to try before it gets a whole pass.
 import random
 import ./compare { Findings, Pairing, wanted_samples }
+import ./horizon { horizon_of }
 import ./numbers { Number }
 import ./scan { Pair, judge }
 
@@ -23,12 +24,15 @@ const probes = 32
 const probed_values = 1 << 20
 
 // The mismatches among a few values of an array that isn't empty, or none unless they're common.
+// Values after the horizon don't count.
 pub fn probe(pairing: Pairing) -> List<Sample>? {
   (kind, size) = (pairing.kind, min(pairing.grid.size(), probed_values))
   tolerance = pairing.tolerance.for_kind(kind)
+  horizon = horizon_of(pairing.grid, tolerance)
   var rng = random.new(0)
   samples = List
     .filled_by(probes, i => read_sample(pairing, (i * size + rng.below(size)) / probes))
+    .filter(sample => horizon?.is_past(sample.position) != true)
     .filter(sample => judge(kind, sample.was, sample.now, tolerance, none).is_mismatch)
   if 4 * samples.size >= probes { samples } else { none }
 }
