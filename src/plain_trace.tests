@@ -6,6 +6,7 @@ import ./fixtures { descr_of, in_fortran_order, npy_file, pairing_of }
 import ./numbers { Kind }
 import ./plain
 import ./plain_explanation { index_of }
+import ./plain_horizon { mismatches_of }
 import ./steps { Step }
 import ./tolerance { Tolerance }
 
@@ -54,7 +55,7 @@ fn Case.noise(self, step: Step) -> F64 {
 // The positions of the real mismatches, by step, and within a step in the file's order.
 pub fn Case.real(self) -> List<Int> {
   steps = @steps()
-  plain.compare(@kind, @was, @now, @tolerance).mismatches
+  mismatches_of(@kind, @shape, @was, @now, @tolerance)
     .filter(at => {
       pair = @pair_at(at)
       not is_measured(pair) or pair.largest.absolute > @noise(steps[@step_of(at)])
@@ -66,7 +67,7 @@ pub fn Case.real(self) -> List<Int> {
 pub fn Case.rounding_error(self) -> F64 {
   real = Set.of(@real())
   var largest = 0.0
-  for at in plain.compare(@kind, @was, @now, @tolerance).mismatches {
+  for at in mismatches_of(@kind, @shape, @was, @now, @tolerance) {
     if not real.has(at) { largest = max(largest, @pair_at(at).largest.absolute) }
   }
 

@@ -11,7 +11,7 @@ pub type Magnitude = F64 where it >= 0.0
 pub data Step {
   error: Magnitude = 0.0,      // the largest absolute error
   magnitude: Magnitude = 0.0,  // the largest absolute old value
-  has_invalid: Bool = false,   // it has a mismatch with a NaN, an infinity or a missing value
+  has_invalid: Bool = false,   // a pair differs that has a NaN, an infinity or a missing value
 }
 
 // The share of a value that rounding could explain.

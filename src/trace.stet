@@ -127,7 +127,7 @@ fn sort_chunk(pairing: Pairing, window: Window, noises: [F64], chunk: Chunk) -> 
   require pairing.have_values(chunk.was, chunk.now, chunk.count)
 
   // The count of real mismatches, and the first, are the plain version's.
-  spec pairs = pairing.pairs(chunk.was, chunk.now)
+  spec pairs = pairing.pairs_in(chunk)
   spec start = chunk.start
   claim result.values == chunk.count
   claim result.real_count()
@@ -144,7 +144,7 @@ fn sort_chunk(pairing: Pairing, window: Window, noises: [F64], chunk: Chunk) -> 
   prove pairs.size() == chunk.count
   proof compare.invalid_is_mismatch(pairs)
   var sorted = Sorted { values: chunk.count }
-  scanned = pairing.scan(chunk.was, chunk.now) else return sorted
+  scanned = pairing.scan_chunk(chunk) else return sorted
   if scanned.mismatches.first() is none { return sorted }
 
   errors = gaps_in(pairing, chunk).errors

@@ -1,7 +1,8 @@
 import system { FakeDisk }
 import ./fixtures { array, pairing_of }
 import ./plain_explanation { index_of }
-import ./plain_trace { any_case }
+import ./plain_horizon { any_horizon }
+import ./plain_trace { Case, any_case }
 import ./numbers
 import ./tolerance
 
@@ -11,7 +12,16 @@ test "the real mismatches are the plain version's, whichever axis is time" (
   kind: numbers.Kind,
   _seed: u64,
 ) {
-  case = any_case(kind)
+  check_trace(any_case(kind))
+}
+
+test "so they are with a horizon, and growth takes in every step" (kind: numbers.Kind, _seed: u64) {
+  var case = any_case(kind)
+  case.tolerance.horizon = any_horizon()
+  check_trace(case)
+}
+
+fn check_trace(case: Case) {
   (Trace { sorted: found, growth }, real) = (trace_change(case.any_pairing()), case.real())
   expect (found.real?.count() else 0) == real.size
   expect found.first_real == real.first().map(at => Place { step: case.step_of(at), position: at })
