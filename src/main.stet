@@ -10,7 +10,7 @@ import ./explain { compare_and_explain }
 import ./report { Cause, Causes, Entry }
 import ./runs { Run }
 import ./schedule { Batch, plan }
-import ./settings { Policy, Settings, Time, parse_rules }
+import ./settings { Horizon, Policy, Settings, Time, parse_rules }
 import ./stored { Stored }
 import ./tolerance { Bound, Tolerance }
 import ./trace { trace_change }
@@ -29,6 +29,7 @@ data Options {
   ulps: u64?,             // pass floats up to N representable values apart (4 if no bound is given)
   missing: F64?,          // the value that marks missing data
   time: Time?,            // the time axis, such as 0, or -1 for the last, or none
+  horizon: Horizon?,      // let values drift from step N on, but not become invalid, or none
   trace: Bool,            // tell rounding from real mismatches, and say where those begin
   skip: List<Text>,       // leave out the links and files that match, such as "*.TBL", but no .npy
 }
@@ -42,13 +43,14 @@ Options is cli.Cli {
   ulps as "--ulps N",
   missing as "--missing X",
   time as "--time N",
+  horizon as "--horizon N",
   skip as "--skip PATTERN"
 }
 
 fn read_policy(options: Options) -> Policy {
   rules = if options.tolerances is some(file) { parse_rules(io.read_text(file.path())) } else { [] }
-  Options { abs, rel, ulps, missing, time, .. } = options
-  Policy(rules, Settings { abs, rel, ulps, missing, time })
+  Options { abs, rel, ulps, missing, time, horizon, .. } = options
+  Policy(rules, Settings { abs, rel, ulps, missing, time, horizon })
 }
 
 table Refusal     | message: Str {

@@ -3,6 +3,7 @@ import printf
 import ./compare { Findings, Incomparable, Pairing }
 import ./explanation { Explanation, Outcome }
 import ./grid { Grid }
+import ./horizon { horizon_of }
 import ./npy { Header }
 import ./numbers { Errors, Kind, Number }
 import ./scan { Rescale }
@@ -112,6 +113,10 @@ pub fn compared(pairing: Pairing, found: Findings, outcome: Outcome?) -> Entry {
   grid = pairing.grid
   total = grid.size().with_commas()
   entry.details.push(("differ", "{found.differing.with_commas()} of {total}"))
+  if horizon_of(grid, pairing.tolerance) is some(horizon) {
+    entry.details.push(("horizon", "drift is allowed from step {horizon.step}"))
+  }
+
   if found.mismatches is some(spread) {
     allowed = tolerance_text(pairing.tolerance.for_kind(pairing.kind))
     entry.details.push(("mismatches", "{spread.count().with_commas()} beyond {allowed}"))

@@ -1,6 +1,6 @@
 // The tolerances that a user gives, as options or in a file.
 import glob
-import ./tolerance { Bound, Tolerance }
+import ./tolerance { Bound, StepCount, Tolerance }
 
 // Enough for a reordered sum of a few terms, or another library's sine.
 const default_steps = 4
@@ -26,12 +26,35 @@ pub Time is FromText {
   }
 }
 
+// The value of `horizon`: the first step that's free to drift, or "none".
+pub data Horizon { step: StepCount? }
+
+pub Horizon is Shown {
+  fn text(self) -> Text { "{@step else return "none"}" }
+}
+
+pub Horizon is FromText {
+  misfit = "must be a whole number, 1 or more, or none"
+
+  fn read(text: Str) -> Horizon? {
+    if text == "none" { return Horizon { step: none } }
+    step = text.parse_int() catch problem {
+      // No array has more steps than an Int can count.
+      is_huge = problem is not :malformed and not text.starts_with("-")
+      return if is_huge { Horizon { step: none } } else { none }
+    }
+
+    Horizon { step: try StepCount.of(step) }
+  }
+}
+
 pub data Settings {
   abs: Bound? = none,
   rel: Bound? = none,
   ulps: u64? = none,
   missing: F64? = none,
   time: Time? = none,
+  horizon: Horizon? = none,
 }
 
 // Giving any bound replaces the default, so `abs=0` asks for an exact match.
@@ -43,6 +66,7 @@ pub fn Settings.tolerance(self) -> Tolerance {
     steps: @ulps else if has_bound { 0 } else { default_steps },
     missing: @missing else F64.nan(),
     time: @time?.axis,
+    horizon: @horizon?.step,
   }
 }
 
@@ -52,12 +76,13 @@ pub data Rule { line_number: Int, pattern: Text, settings: Settings }
 pub data BadLine { line_number: Int, word: Text, problem: Problem }
 
 pub table Problem | message: Str {
-  unknown         | "isn't abs=X, rel=X, ulps=N, missing=X or time=N"
+  unknown         | "isn't abs=X, rel=X, ulps=N, missing=X, time=N or horizon=N"
   repeated        | "repeats a setting"
   bad_bound       | "needs a finite number, 0 or more"
   bad_count       | "needs a whole number, 0 or more"
   bad_marker      | "needs a finite number"
   bad_axis        | "needs a whole number or none"
+  bad_horizon     | "needs a whole number, 1 or more, or none"
   no_name         | "needs an array's name before it"
 }
 
@@ -73,7 +98,7 @@ pub fn parse_rules(text: Str) -> List<Rule> {
     line_number = index + 1
     words = line.cut('#').0.words().list()
     pattern = words.first() else continue
-    if pattern.cut('=') is ("abs" | "rel" | "ulps" | "missing" | "time", some(_)) {
+    if pattern.cut('=') is ("abs" | "rel" | "ulps" | "missing" | "time" | "horizon", some(_)) {
       fail BadLine { line_number, word: pattern, problem: :no_name }
     }
 
@@ -96,6 +121,7 @@ fn Settings.add(edit self, word: Str) {
     "ulps" => set_once(edit @ulps, value.to_u64() else fail Problem.bad_count)
     "missing" => set_once(edit @missing, value.to_float() else fail Problem.bad_marker)
     "time" => set_once(edit @time, Time.read(value) else fail Problem.bad_axis)
+    "horizon" => set_once(edit @horizon, Horizon.read(value) else fail Problem.bad_horizon)
     else => fail Problem.unknown
   }
 }
@@ -150,13 +176,14 @@ pub fn Policy.first_matched(self, names: [Text]) -> Text? {
   names.first_where(name => @rule_for(name) == earliest)
 }
 
-// A rule's bounds stand alone, but the options' marker and time axis hold unless it has its own.
+// A rule's bounds stand alone, but the options' other settings hold unless it has its own.
 pub fn Policy.tolerance_for(self, name: Str) -> Tolerance {
   settings = @rules[@rule_for(name) else return @options.tolerance()].settings
   Settings {
     ..settings,
     missing: settings.missing else @options.missing,
     time: settings.time else @options.time,
+    horizon: settings.horizon else @options.horizon,
   }.tolerance()
 }
 

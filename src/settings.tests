@@ -42,27 +42,45 @@ test "the option's time axis holds unless an array's line has its own" {
     == [-1, none, none, none]
 }
 
+test "so does its horizon, and a line with only a horizon has the default bounds" {
+  rules = parse_rules("a horizon=7\nb horizon=none\nc abs=1\nd horizon=99999999999999999999")
+  names: List<Text> = ["a", "b", "c", "d", "e"]
+  policy = Policy(rules, Settings { abs: 0.5, horizon: Horizon { step: 2 } })
+  expect names.map(name => policy.tolerance_for(name).horizon) == [7, none, 2, none, 2]
+  expect names.map(name => Policy(rules, Settings {}).tolerance_for(name).horizon)
+    == [7, none, none, none, none]
+  expect bounds(policy, "a") == (0.0, 0.0, 4)
+}
+
 fn problem_in(line: Str) -> Problem? {
   _ = parse_rules(line) catch e { return e.problem }
   none
 }
 
 test problem_in {
-  "t abs=1 rel=0"                => none
-  "t 1e-6"                       => :unknown
-  "t atol=1"                     => :unknown
-  "t abs=1 abs=2"                => :repeated
-  "t abs=-1"                     => :bad_bound
-  "t rel=nan"                    => :bad_bound
-  "t abs=1e999"                  => :bad_bound
-  "t ulps=1.5"                   => :bad_count
-  "t missing="                   => :bad_marker
-  "abs=1 rel=2"                  => :no_name
-  "t time=-1"                    => none
-  "t time=99999999999999999999"  => none
-  "t time=1.5"                   => :bad_axis
-  "t time="                      => :bad_axis
-  "t time=99999999999999999999x" => :bad_axis
-  "t time=none time=0"           => :repeated
-  "time=0"                       => :no_name
+  "t abs=1 rel=0"                   => none
+  "t 1e-6"                          => :unknown
+  "t atol=1"                        => :unknown
+  "t abs=1 abs=2"                   => :repeated
+  "t abs=-1"                        => :bad_bound
+  "t rel=nan"                       => :bad_bound
+  "t abs=1e999"                     => :bad_bound
+  "t ulps=1.5"                      => :bad_count
+  "t missing="                      => :bad_marker
+  "abs=1 rel=2"                     => :no_name
+  "t time=-1"                       => none
+  "t time=99999999999999999999"     => none
+  "t time=1.5"                      => :bad_axis
+  "t time="                         => :bad_axis
+  "t time=99999999999999999999x"    => :bad_axis
+  "t time=none time=0"              => :repeated
+  "time=0"                          => :no_name
+  "t horizon=1"                     => none
+  "t horizon=0"                     => :bad_horizon
+  "t horizon=-1"                    => :bad_horizon
+  "t horizon=1e3"                   => :bad_horizon
+  "t horizon="                      => :bad_horizon
+  "t horizon=-99999999999999999999" => :bad_horizon
+  "t horizon=none horizon=1"        => :repeated
+  "horizon=1"                       => :no_name
 }
