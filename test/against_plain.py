@@ -65,7 +65,20 @@ def compare(now_file, options):
     return subprocess.run([os.environ["PROGRAM"], "was.npy", now_file, *options], capture_output=True, text=True)
 
 
-rng = random.Random(1)
+def check(options, bad, invalid, context):
+    run = compare("now.npy", options)
+    context = (context, run)
+    assert compare("fortran.npy", options).stdout == run.stdout, context
+    assert run.returncode == (1 if bad else 0), context
+    assert re.findall(r"mismatches +(\S+) beyond.*\n +first +at (\[.*?\])", run.stdout) == [
+        (f"{len(bad):,}", index_of(at)) for at in bad[:1]
+    ], context
+    assert re.findall(r"invalid +(\S+) became.*?(\[.*?\])", run.stdout) == [
+        (f"{len(invalid):,}", index_of(at)) for at in invalid[:1]
+    ], context
+
+
+rng, horizons = random.Random(1), random.Random(2)
 for descr in ["<f8", "<f4", ">f8", "<i8", "<i4"]:
     for share in [1, 0.001]:
         was, now = make_values(descr, rng, share)
@@ -74,15 +87,10 @@ for descr in ["<f8", "<f4", ">f8", "<i8", "<i4"]:
         npy.save("fortran.npy", descr, SHAPE, in_fortran_order(now), fortran_order=True)
         for bounds in [(0, 0, 4), (1, 0, 0), (0, 1e-4, 1), (1e308, 1e308, 2**64 - 1)]:
             options = "--abs {} --rel {} --ulps {} --missing -9999".format(*bounds).split()
-            run = compare("now.npy", options)
-            context = (descr, share, bounds, run)
-            assert compare("fortran.npy", options).stdout == run.stdout, context
             bad = [at for at in range(len(was)) if not passes(descr, was[at], now[at], *bounds)]
             invalid = [at for at in bad if is_valid(was[at]) and not is_valid(now[at])]
-            assert run.returncode == (1 if bad else 0), context
-            assert re.findall(r"mismatches +(\S+) beyond.*\n +first +at (\[.*?\])", run.stdout) == [
-                (f"{len(bad):,}", index_of(at)) for at in bad[:1]
-            ], context
-            assert re.findall(r"invalid +(\S+) became.*?(\[.*?\])", run.stdout) == [
-                (f"{len(invalid):,}", index_of(at)) for at in invalid[:1]
-            ], context
+            check(options, bad, invalid, (descr, share))
+            for time, length in enumerate(SHAPE):
+                horizon, stride = horizons.randint(1, length), math.prod(SHAPE[time + 1 :])
+                held = sorted({at for at in bad if at // stride % length < horizon}.union(invalid))
+                check(options + f"--time {time} --horizon {horizon}".split(), held, invalid, (descr, share))

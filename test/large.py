@@ -39,6 +39,7 @@ expect(1, "mismatches  1 beyond", "1 became NaN, infinite or missing, first at [
 scaled = [value * 1000 for value in plane]
 save("now.npy", scaled)
 expect(1, "mismatches  33,554,432 beyond", "completely: a constant factor, new = old * 1000\n")
+expect(1, "mismatches  65,536 beyond", "completely: a constant factor", options="--time -1 --horizon 1")
 
 save("now.npy", scaled, last_value=5)
 expect(1, "partly: a constant factor", "left over   1 beyond tolerance, all within [255, 255, 511]")
@@ -54,6 +55,8 @@ for shape, times in [(SHAPE, [0, -1]), ((2**25,), [0]), ((2, 2**24), [1])]:
     for time in times:
         lines = "mismatches  33,554,432 beyond", f"1 beyond rounding, all within {last}", f"a jump at step {last[time]}\n"
         expect(1, *lines, options=f"--ulps 0 --trace --time {time}")
+        expect(0, f"drift is allowed from step {last[time]}\n", options=f"--time {time} --horizon {last[time]}")
+        expect(1, "real        none", options=f"--ulps 0 --trace --time {time} --horizon {last[time]}")
 
 os.remove("now.npy")
 os.mkfifo("now.npy")

@@ -23,6 +23,10 @@ CASES = [
     ("a abs=1", "--abs 0.25 --rel 0.125 --ulps 9", "1 beyond abs=0.25 rel=0.125 ulps=9\n"),
     ("a abs=1", "--abs 1 --missing 1.5", INVALID),
     ("a abs=1", "", "1 beyond ulps=4\n"),
+    ("t time=0 horizon=1", "", PASSED),
+    ("t abs=0.25", "--time 0 --horizon 1", PASSED),
+    ("t horizon=none", "--time 0 --horizon 1", "1 beyond ulps=4\n"),
+    ("a abs=1", "--time 0 --horizon 1 --missing 1.5", INVALID),
 ]
 
 for folder in ["old", "new"]:
