@@ -134,6 +134,8 @@ pub fn Pairing.scan_chunk(self, chunk: Chunk) -> Scan? {
 }
 
 pub fn Pairing.allow_drift(self, edit found: Scan, chunk: Chunk) {
+  claim found.has_drifted(old found, at => at < chunk.count and @pairs_in(chunk).is_drifting(at))
+
   horizon = horizon_of(@grid, @tolerance) else return
   horizon.allow_drift(edit found, chunk.start, chunk.count)
 }
@@ -295,9 +297,16 @@ pub fn Pairing.compare_chunk(self, edit total: Findings, chunk: Chunk) {
   claim total.adds_invalid(old total, pairs, chunk.start)
   claim total.compared == old total.compared + chunk.count
 
-  // No number that became invalid goes unreported.
+  // No number that became invalid goes unreported, even after the horizon.
   claim every at in 0..chunk.count {
     if pairs.became_invalid(at) { total.mismatches is not none }
+  }
+
+  // A horizon hides nothing that comes before it.
+  claim every at in 0..chunk.count {
+    if @pairs(chunk.was, chunk.now).is_mismatch(at) and not pairs.is_drifting(at) {
+      total.mismatches is some(spread) and spread.first <= chunk.start + at
+    }
   }
 
   // Damage that covers what it reports covers every mismatch.

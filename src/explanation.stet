@@ -28,8 +28,23 @@ pub spec fn undoes(explanation: Explanation, grid: Grid, position: Int) -> Bool 
   }
 }
 
-// Whether a chunk's value is beyond the tolerance once the explanation has been applied. `moved`
-// has the old values that a shift brings to the chunk.
+// The pairs that an explanation makes of a chunk's. `moved` has the old values that a shift brings
+// to the chunk.
+spec fn pairs_after(
+  explanation: Explanation,
+  pairing: Pairing,
+  chunk: Chunk,
+  moved: [u8],
+) -> Pairs {
+  pairs = pairing.pairs(chunk.was, chunk.now)
+  match explanation {
+    :rescaled(rescale) => Pairs { ..pairs, tolerance: rescale.tightened(pairs.tolerance), rescale }
+    :shifted(_) => pairing.pairs(moved[..min(chunk.was.size, moved.size)], chunk.now)
+    :boundary(_) | :patch(_) => pairs
+  }
+}
+
+// Whether a chunk's value is beyond the tolerance once the explanation has been applied.
 spec fn leaves(
   explanation: Explanation,
   pairing: Pairing,
@@ -37,15 +52,12 @@ spec fn leaves(
   moved: [u8],
   at: Int,
 ) -> Bool {
-  pairs = pairing.pairs(chunk.was, chunk.now)
-  match explanation {
-    :rescaled(rescale) =>
-      Pairs { ..pairs, tolerance: rescale.tightened(pairs.tolerance), rescale }.is_mismatch(at)
-    :shifted(_) =>
-      pairing.pairs(moved[..min(chunk.was.size, moved.size)], chunk.now).is_mismatch(at)
-    :boundary(_) | :patch(_) =>
-      pairs.is_mismatch(at) and not undoes(explanation, pairing.grid, chunk.start + at)
+  pairs = Pairs {
+    ..pairs_after(explanation, pairing, chunk, moved),
+    placed: (pairing.grid, chunk.start),
   }
+
+  pairs.is_mismatch(at) and not undoes(explanation, pairing.grid, chunk.start + at)
 }
 
 // What passes once a factor has shrunk `abs` is within the tolerance that was given.
@@ -206,6 +218,10 @@ fn add_applying(
   left.compared += chunk.count
   var scanned = scan_applying(pairing, explanation, chunk, edit scratch) else return
   pairing.allow_drift(edit scanned, chunk)
+  prove every at in 0..64 * scanned.mismatches.words.size {
+    scanned.mismatches.has(at) == leaves(explanation, pairing, chunk, scratch, at)
+  }
+
   left.add(pairing.grid, chunk, scanned)
 }
 
@@ -239,7 +255,7 @@ fn count_inside(change: Spread, width: Size) -> Int {
 }
 
 // A rescaling or a shift is applied to the old values. Damage is undone, by putting the old values
-// back in its cells. Returns none if that plainly leaves no difference.
+// back in its cells. It goes by the bounds alone, and returns none if plainly nothing is left.
 fn scan_applying(
   pairing: Pairing,
   explanation: Explanation,
@@ -285,8 +301,13 @@ fn scan_inside_boundary(pairing: Pairing, width: Size, chunk: Chunk) -> Scan {
     inside = interior(grid, width)
     copy_region(edit repaired, now, kind.width, grid, inside, chunk.start)
     prove every at in 0..chunk.count {
-      Pairs { kind, was, now: repaired, tolerance: pairing.tolerance }.is_mismatch(at)
-        == leaves(:boundary(width), pairing, chunk, [], at)
+      is_repaired_at(
+        Pairs { kind, was, now: repaired, tolerance: pairing.tolerance },
+        :boundary(width),
+        pairing,
+        chunk,
+        at,
+      )
     } by {
       copies_value(kind, repaired, was, now, grid, inside, chunk.start, at)
       interior_is_deeper(grid, width, chunk.start + at, grid.lengths.size)
@@ -306,8 +327,13 @@ fn scan_outside_patch(pairing: Pairing, region: Region, chunk: Chunk) -> Scan {
     var repaired = copy now
     copy_region(edit repaired, was, kind.width, grid, region, chunk.start)
     prove every at in 0..chunk.count {
-      Pairs { kind, was, now: repaired, tolerance: pairing.tolerance }.is_mismatch(at)
-        == leaves(:patch(region), pairing, chunk, [], at)
+      is_repaired_at(
+        Pairs { kind, was, now: repaired, tolerance: pairing.tolerance },
+        :patch(region),
+        pairing,
+        chunk,
+        at,
+      )
     } by {
       copies_value(kind, repaired, now, was, grid, region, chunk.start, at)
       model.same_bits_pass(kind, model.bits_at(kind, was, at), pairing.tolerance)

@@ -1,5 +1,5 @@
 // The step from which two runs are free to drift apart.
-import ./grid { Grid }
+import ./grid { Grid, orders_by_coordinate }
 import ./model
 import ./scan { Scan }
 import ./tolerance { Tolerance }
@@ -12,25 +12,45 @@ pub data Horizon { step: Size, held: Size, period: Size } where 0 < held < perio
 pub fn horizon_of(grid: Grid, tolerance: Tolerance) -> Horizon? {
   require grid.size() > 0
 
-  claim every position: Size {
-    model.is_drifting(grid, position, tolerance)
-      == (result is some(horizon) and horizon.is_past(position))
+  claim every position: Int {
+    position < 0
+      or model.is_drifting(grid, position, tolerance)
+        == (result is some(horizon) and horizon.is_past_at(position))
   }
 
   (step, axis) = (try tolerance.horizon, try grid.time_axis)
   (length, stride) = (grid.lengths[axis], grid.stride(axis))
+  prove every position: Int {
+    if position >= 0 {
+      length * stride > 0
+        and (position % (length * stride) < step * stride)
+          == (grid.coordinate(position, axis) < step)
+    }
+  } by {
+    orders_by_coordinate(grid, position, axis, step)
+  }
+
   if length <= step { return none }
   Horizon { step, held: step * stride, period: length * stride }
 }
 
 pub fn Horizon.is_past(self, position: Size) -> Bool { position % @period >= @held }
 
+pub spec fn Horizon.is_past_at(self, position: Int) -> Bool { position % @period >= @held }
+
 // Takes the drift out of the mismatches among `count` values from position `start`. A number that
 // became invalid isn't drift, so that's the only mismatch that's left after the horizon.
 pub fn Horizon.allow_drift(self, edit found: Scan, start: Size, count: Size) {
-  if found.mismatches.first() is none { return }
+  claim found.has_drifted(old found, at => at < count and @is_past_at(start + at))
+
   var origin = -(start % @period)
   while origin + @held < count {
+    invariant (start + origin) % @period == 0, origin > -@period
+    invariant found.has_drifted(
+      old found,
+      at => at < min(origin, count) and @is_past_at(start + at),
+    )
+
     (from, to) = (max(origin + @held, 0), min(origin + @period, count))
     found.mismatches.copy_in(found.became_invalid, from, to)
     origin += @period

@@ -73,7 +73,16 @@ inline fn Mask.word_in(self, index: Int, from: Size, to: Size) -> u64 {
 
 // Takes another mask's bits in `from..to`, in place of its own.
 pub inline fn Mask.copy_in(edit self, other: Mask, from: Size, to: Size) {
+  claim @words.size == old @words.size
+  claim every at in 0..64 * @words.size {
+    @has(at) == if from <= at < to { other.has(at) } else { (old self).has(at) }
+  }
+
   for index in from / 64..to.ceil_div(64) {
+    invariant every at in 0..64 * @words.size {
+      @has(at) == if from <= at < min(to, 64 * index) { other.has(at) } else { (old self).has(at) }
+    }
+
     @words[index] ^= @word_in(index, from, to) ^ other.word_in(index, from, to)
   }
 }

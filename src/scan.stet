@@ -32,10 +32,15 @@ pub spec fn Scan.is_plain_up_to(self, done: Int, pairs: Pairs) -> Bool {
 
 pub spec fn Scan.is_plain(self, pairs: Pairs) -> Bool { @is_plain_up_to(pairs.size(), pairs) }
 
-pub spec fn Scan.has_mismatches_of(self, pairs: Pairs) -> Bool {
-  @has_room_for(pairs.size()) and every at in 0..block_size * @mismatches.words.size {
-    @mismatches.has(at) == pairs.is_mismatch(at)
-  }
+// Whether it's `before`, except that a pair that's drifting is a mismatch just if it became
+// invalid.
+pub spec fn Scan.has_drifted(self, before: Scan, is_drifting: fn(Int) -> Bool) -> Bool {
+  identical(self, Scan { ..before, mismatches: @mismatches })
+    and @mismatches.words.size == before.mismatches.words.size
+    and every at in 0..block_size * @mismatches.words.size {
+      @mismatches.has(at)
+        == if is_drifting(at) { before.became_invalid.has(at) } else { before.mismatches.has(at) }
+    }
 }
 
 // Says that each new value is the old one times `factor`, plus `offset`.
@@ -101,13 +106,7 @@ pub fn scan_rescaled(
 ) -> Scan {
   require was.size == now.size, was.size % kind.width == 0
 
-  claim result.has_mismatches_of(Pairs {
-    kind,
-    was,
-    now,
-    tolerance: rescale.tightened(given),
-    rescale,
-  })
+  claim result.is_plain(Pairs { kind, was, now, tolerance: rescale.tightened(given), rescale })
 
   proof for_kind_changes_no_rule(kind, rescale.tightened(given))
   tolerance = rescale.tightened(given.for_kind(kind))

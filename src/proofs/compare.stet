@@ -1,7 +1,10 @@
 part of compare
 
 spec fn are_stored_alike(pairs: Pairs) -> Bool {
-  pairs.rescale is none and pairs.stored_as is some((from, to)) and from == to
+  pairs.rescale is none
+    and pairs.placed is none
+    and pairs.stored_as is some((from, to))
+    and from == to
 }
 
 spec fn width_of(pairs: Pairs) -> Int {
@@ -115,7 +118,7 @@ pub proof fn invalid_is_mismatch(pairs: Pairs) {
 
 pub proof fn counts_agree(found: Scan, pairs: Pairs) {
   spec end = 64 * found.became_invalid.words.size
-  claim if found.has_mismatches_of(pairs) {
+  claim if found.is_plain(pairs) {
     found.mismatches.among(0, pairs.size()) == pairs.mismatches()
   }
 

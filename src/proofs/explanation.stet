@@ -1,5 +1,6 @@
 part of explanation
 
+// Whether its masks have what the explanation leaves, before any drift is allowed.
 spec fn marks_what_is_left(
   found: Scan,
   explanation: Explanation,
@@ -7,9 +8,26 @@ spec fn marks_what_is_left(
   chunk: Chunk,
   moved: [u8],
 ) -> Bool {
+  pairs = pairs_after(explanation, pairing, chunk, moved)
   found.has_room_for(chunk.count) and every at in 0..64 * found.mismatches.words.size {
-    found.mismatches.has(at) == leaves(explanation, pairing, chunk, moved, at)
+    is_kept = not undoes(explanation, pairing.grid, chunk.start + at)
+    found.mismatches.has(at) == (is_kept and pairs.is_mismatch(at))
+      and found.became_invalid.has(at) == (is_kept and pairs.became_invalid(at))
   }
+}
+
+// Whether a repaired pair has the findings of the chunk's, unless the damage is undone there.
+spec fn is_repaired_at(
+  repaired: Pairs,
+  damage: Explanation,
+  pairing: Pairing,
+  chunk: Chunk,
+  at: Int,
+) -> Bool {
+  pairs = pairing.pairs(chunk.was, chunk.now)
+  is_kept = not undoes(damage, pairing.grid, chunk.start + at)
+  repaired.is_mismatch(at) == (is_kept and pairs.is_mismatch(at))
+    and repaired.became_invalid(at) == (is_kept and pairs.became_invalid(at))
 }
 
 // Whether those of the first `done` values that are in the region are the source's, and the rest

@@ -8,7 +8,9 @@ spec fn is_flaw(pairs: Pairs, at: Int) -> Bool {
   pairs.is_mismatch(at) and not are_numbers(pairs, at)
 }
 
-spec fn is_direct(pairs: Pairs) -> Bool { pairs.rescale is none and pairs.stored_as is none }
+spec fn is_direct(pairs: Pairs) -> Bool {
+  pairs.rescale is none and pairs.stored_as is none and pairs.placed is none
+}
 
 spec fn are_numbers(pairs: Pairs, at: Int) -> Bool {
   model.are_numbers(pairs.kind, pairs.was_at(at), pairs.now_at(at), pairs.tolerance.missing)

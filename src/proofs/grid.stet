@@ -169,7 +169,7 @@ pub proof fn moves_along(grid: Grid, position: Int, axis: Int, distance: Int) {
 pub proof fn orders_by_coordinate(grid: Grid, position: Int, axis: Int, limit: Int) {
   spec stride = volume(grid.lengths, axis + 1, grid.lengths.size)
 
-  require 0 <= axis < grid.lengths.size, 0 <= position < grid.cells()
+  require 0 <= axis < grid.lengths.size, position >= 0, grid.cells() > 0
 
   claim grid.lengths[axis] * stride > 0
   claim (position % (grid.lengths[axis] * stride) < limit * stride)

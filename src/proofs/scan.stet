@@ -95,6 +95,7 @@ proof fn predicts_plainly(kind: Kind, was: u64, rescale: Rescale) {
 pub spec fn are_ready(pairs: Pairs) -> Bool {
   pairs.was.size == pairs.now.size
     and pairs.stored_as is none
+    and pairs.placed is none
     and is_for_kind(pairs.tolerance, pairs.kind)
     and (pairs.rescale is none or not pairs.kind.is_float)
 }
