@@ -146,7 +146,6 @@ simd fn add_flaws(
       flaws_in_block(:float64, was, now, tolerance, block)
     }
 
-    proof adds_row(found.mismatches.words[block], mismatches, 0)
     found.differing += mismatches.count_ones()
     found.mismatches.words[block] |= mismatches
     found.became_invalid.words[block] = became_invalid
