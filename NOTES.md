@@ -21,7 +21,7 @@
 7. `--skip` never changes a `.npy` array's report.
 8. An array gets the tolerance that I gave it, whatever its size.
 9. An array is called only rounding just when no mismatch is real, and the printed bounds then do
-   pass it. A number that became invalid is never rounding.
+   pass it, with the horizon that it had. A number that became invalid is never rounding.
 10. The count of real mismatches, and the first, are exactly a plain loop's.
 11. `--trace` only adds lines: no verdict or exit code changes.
 12. Before the horizon, a pair is a mismatch just when it would be without one.
@@ -73,8 +73,6 @@
 - `horizon` is written in digits, like `time`, so `700.0` and `1e3` are refused. A number of any
   size is taken. `horizon=none` in a line overrides `--horizon`.
 - A line with only `horizon` has the default bounds.
-- `error left` takes in every step, as `largest` does, so drift after the horizon counts in both when
-  a partial explanation is judged by its largest error.
+- When a partial explanation is judged by its largest error, drift after the horizon counts.
 - After the horizon, a shift leaves a mismatch where it brings a number to a cell that's now invalid.
 - `growth` is the same with a horizon as without, so a jump may be at a step that's free to drift.
-- The bounds that `--trace` prints pass an array as long as it keeps its horizon.

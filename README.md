@@ -64,7 +64,7 @@ never leaves out a name that ends in `.npy`, and two single files ignore it.
 ## Tolerances
 A line of the file has a name, in which `*` and `?` are wildcards, and settings. The first line that
 matches applies. `--abs`, `--rel`, `--ulps` and `--missing` apply to arrays that have no line.
-`--time` does too, and also to an array whose line has no `time`.
+`--time` and `--horizon` do too, and also to an array whose line doesn't have that setting.
 
     salinity  abs=1e-4 missing=1e20   # a comment
     wind_*    abs=1e-12 rel=1e-9
@@ -76,6 +76,7 @@ matches applies. `--abs`, `--rel`, `--ulps` and `--missing` apply to arrays that
 | `ulps=N` | Two floats pass if they're at most N representable values apart. Neighbors are 1 apart. |
 | `missing=X` | X marks missing data, and isn't a number to be compared. |
 | `time=N` | Axis N is time, counted as NumPy does, so -1 is the last. `none` means no time axis. |
+| `horizon=N` | From step N on, the runs are free to drift. N is 1 or more, or `none` for no horizon. |
 
 Meeting any one bound is enough. With none given, it's `ulps=4`, so integers must be equal. A NaN,
 an infinity or a missing value only matches itself, and all NaNs count as the same.
@@ -85,6 +86,31 @@ of the folders just before it that both paths have in common. For `old/air/t.npy
 that's `t` or `air/t`. Only the paths as you typed them count. So from inside `old/air`, or if the
 new file is in a folder of another name, a line for `air/t` doesn't apply, and a later `*` line
 takes its place with no warning. An earlier line for `t` wins too, though it wouldn't for `old new`.
+
+## Chaotic runs
+Two runs of a chaotic model agree for a while and then drift apart, however small the cause was. A
+horizon says how many steps along the time axis they have to agree for.
+
+    lorenz  time=0 rel=1e-9 horizon=700
+
+Steps 0 to 699 are held to the bounds. From step 700 on, a difference is within tolerance however
+large it is, for integers too. **The one exception is a number that became NaN, infinite or
+missing,** which is a mismatch at any step, so a run that blows up late is still CHANGED. A value
+that was already NaN, infinite or missing in the old run is free to become anything there.
+
+    x: within tolerance, float64 (4, 2)
+      differ      3 of 8
+      horizon     drift is allowed from step 2
+      largest     abs 8, rel 8, ulps 1.41e+16
+
+The verdict, the mismatches, those that an explanation leaves and the real ones of `--trace` all go
+by the horizon. `differ`, `largest`, `error left` and `growth` take in every step, so an array that
+drifted is never called identical. Bounds are printed without the horizon, so keep it in the line
+when you use the ones from `--trace`. Local damage is still measured against the whole array, so
+with an early horizon, its box may be all of the steps before that.
+
+A horizon doesn't apply to an array with no time axis, or with N steps or fewer. Such an array is
+held to its bounds throughout, and has no `horizon` line.
 
 ## Explanations
 A guess is applied to the whole array, which is then compared again. It explains the change
@@ -127,8 +153,8 @@ old file's order:
       first real  at [12, 24, 10]: 0.0409 -> 0.0419
       growth      a jump at step 12
 
-Only an array with a time axis gets `growth`. It names the first step that has a mismatch with a
-NaN, an infinity or a missing value, or whose error is above its noise and over 100 times every
+Only an array with a time axis gets `growth`. It names the first step that has a change to or from
+a NaN, an infinity or a missing value, or whose error is above its noise and over 100 times every
 earlier step's. That step may be within tolerance, or after the first real mismatch. If no step
 jumps, it says `gradual, from rounding at step 1`, with the first step that has any difference.
 
@@ -179,8 +205,13 @@ Proved:
   bytes. Joining two parts' findings adds the counts and keeps the earlier first positions,
   whichever part came first. The parts, tiles and chunks leave out no position of the array.
 - **Invalid numbers.** A number that became NaN, infinite or missing leaves its chunk's findings
-  with a mismatch, whatever the bounds are. That includes a marker that was rounded to float32, but
-  a zero is only missing if the marker is 0. No factor or offset excuses such a number.
+  with a mismatch, whatever the bounds and the horizon are. That includes a marker that was rounded
+  to float32, but a zero is only missing if the marker is 0. No factor or offset excuses such a
+  number.
+- **Horizons.** Given the time axis, a chunk's pair before the horizon is a mismatch just when it is
+  without one, and a later pair just when a number became invalid. The chunk's counts and first
+  positions, whether an explanation leaves a mismatch in it, and its real mismatches all go by that.
+  Allowing drift changes neither its count of values that differ nor its largest errors.
 - **Complete explanations.** Applying an explanation to a chunk leaves no mismatch just when the
   plain version leaves none, and shrinking `abs` for a factor passes nothing more. A shift's source
   for each cell has the index that `numpy.roll` gives it. Damage skips its second comparison only if
@@ -197,8 +228,8 @@ Proved:
 - **Skipping.** Of what's found in a folder, every `.npy` file is listed, whatever the patterns are.
   A file in another format, or a link that couldn't be followed, leaves the listing unable to pass,
   unless a pattern matches it.
-- **Each array's own tolerance.** In two folders, an array of any size is paired with the bounds and
-  the marker that are looked up under its name, in the lines and options that were read.
+- **Each array's own tolerance.** In two folders, an array of any size is paired with the bounds, the
+  marker and the horizon that are looked up under its name, in the lines and options that were read.
 - **Rounding and real mismatches.** A chunk adds just what the plain version does to each step's
   error and largest old value. Given each step's noise, its count of real mismatches, and the first,
   are the plain version's, and a number that became invalid is real whatever the noise is. Joining
@@ -223,6 +254,9 @@ Where the proofs stop, and only tests go on:
   from its measures, `growth`, the box, that the power of ten is the smallest, the printed lines and
   a folder's counts. Whole arrays are tested against a plain version (src/plain_trace.tests), and
   the built program against another (test/tracing.py). The printed bounds are read back and tried.
+- A horizon on a whole array: which axis is time, and when the `horizon` line is printed. Whole
+  arrays, explanations and traces are tested against a plain version (src/plain_horizon.tests), and
+  the built program in test/against_plain.py.
 - That a hunch, or ending a hopeless test early, changes no result.
 - That good runs do pass, and that a folder's report doesn't depend on how the cores share its
   arrays (test/folder.py).
