@@ -120,9 +120,8 @@ pub proof fn counts_agree(found: Scan, pairs: Pairs) {
   spec end = 64 * found.became_invalid.words.size
   claim if found.is_plain(pairs) {
     found.mismatches.among(0, pairs.size()) == pairs.mismatches()
+      and found.became_invalid.among(0, end) == pairs.invalid()
   }
-
-  claim if found.is_plain(pairs) { found.became_invalid.among(0, end) == pairs.invalid() }
 
   if found.is_plain(pairs) {
     mask.counts_add_up(found.became_invalid, 0, pairs.size(), end)
