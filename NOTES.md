@@ -74,5 +74,5 @@
   size is taken. `horizon=none` in a line overrides `--horizon`.
 - A line with only `horizon` has the default bounds.
 - When a partial explanation is judged by its largest error, drift after the horizon counts.
-- After the horizon, a shift leaves a mismatch where it brings a number to a cell that's now invalid.
+- After the horizon, a shift leaves a mismatch where it brings a number to a now invalid cell.
 - `growth` is the same with a horizon as without, so a jump may be at a step that's free to drift.

@@ -228,8 +228,8 @@ Proved:
 - **Skipping.** Of what's found in a folder, every `.npy` file is listed, whatever the patterns are.
   A file in another format, or a link that couldn't be followed, leaves the listing unable to pass,
   unless a pattern matches it.
-- **Each array's own tolerance.** In two folders, an array of any size is paired with the bounds, the
-  marker and the horizon that are looked up under its name, in the lines and options that were read.
+- **Each array's own tolerance.** In two folders, an array of any size is paired with the bounds,
+  marker and horizon that are looked up under its name, in the lines and options that were read.
 - **Rounding and real mismatches.** A chunk adds just what the plain version does to each step's
   error and largest old value. Given each step's noise, its count of real mismatches, and the first,
   are the plain version's, and a number that became invalid is real whatever the noise is. Joining
