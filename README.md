@@ -194,84 +194,76 @@ whichever axis is time. On a slower machine, two arrays of 3.7 GB in the same or
 and under 30 MB, even with a step for each value.
 
 ## What's proved, and what's tested
-Arrays are compared a chunk at a time. The proofs start from a chunk's bytes, and compare the
-program with a plain version that takes one pair at a time (src/model.stet). They're about calls
-that return, so they don't rule out a crash.
+An array is split among the cores, and compared a piece, or *chunk*, at a time. The proofs hold
+each chunk's results to those of a *plain version*, which takes one pair of values at a time
+(src/model.stet).
+
+**The rules about values are proved for a chunk, and only tested for a whole file.** Reading the
+right bytes into each chunk, putting all the chunks' results together, and printing the counts and
+indexes are tested. The proofs don't rule out a crash.
 
 Proved:
-- **Counts and first positions.** For each chunk, the count and the first position of the
-  mismatches, and of the numbers that became invalid, are the plain version's. That holds for every
-  tolerance, type and byte order, and takes in the vector loops and the shortcuts for unchanged
-  bytes. Joining two parts' findings adds the counts and keeps the earlier first positions,
-  whichever part came first. The parts, tiles and chunks leave out no position of the array.
-- **Invalid numbers.** A number that became NaN, infinite or missing leaves its chunk's findings
-  with a mismatch, whatever the bounds and the horizon are. That includes a marker that was rounded
-  to float32, but a zero is only missing if the marker is 0. No factor or offset excuses such a
-  number.
-- **Horizons.** Given the time axis, a chunk's pair before the horizon is a mismatch just when it is
-  without one, and a later pair just when a number became invalid. The chunk's counts and first
-  positions, whether an explanation leaves a mismatch in it, and its real mismatches all go by that.
-  Allowing drift changes neither its count of values that differ nor its largest errors.
-- **Complete explanations.** Applying an explanation to a chunk leaves no mismatch just when the
-  plain version leaves none, and shrinking `abs` for a factor passes nothing more. A shift's source
-  for each cell has the index that `numpy.roll` gives it. Damage skips its second comparison only if
-  every mismatch that was found is inside it. Any other explanation that's shown was applied to as
-  many values as the array has, and a hunch that one part gave up stays given up. The report says
-  `completely` just when no mismatch was left. A partial explanation is shown only if what it was
-  found to leave is half the mismatches or fewer, or a largest error a thousand times smaller.
-- **Never the same by default.** Apart from the replies of the option parser, such as `--help`, the
-  exit code is 0 only if the two files passed, or every name that was listed in either folder did
-  and neither listing had an unread file or a link that couldn't be followed. A name passes only if
-  both runs have it, its comparison ended with no mismatch, and both files were then found
-  unchanged. An explanation doesn't alter that. A file is only taken for an array if its size is
-  just what its header says, and a short read is an error.
-- **Skipping.** Of what's found in a folder, every `.npy` file is listed, whatever the patterns are.
-  A file in another format, or a link that couldn't be followed, leaves the listing unable to pass,
-  unless a pattern matches it.
-- **Each array's own tolerance.** In two folders, an array of any size is paired with the bounds,
-  marker and horizon that are looked up under its name, in the lines and options that were read.
-- **Rounding and real mismatches.** A chunk adds just what the plain version does to each step's
-  error and largest old value. Given each step's noise, its count of real mismatches, and the first,
-  are the plain version's, and a number that became invalid is real whatever the noise is. Joining
-  two parts adds the counts, and keeps the larger measures and the earlier first. The error that's
-  kept for rounding covers every other mismatch of the chunk. Bounds that are raised to cover an
-  error pass any two numbers that are that near, and all that passed before. Tracing an array keeps
-  its verdict and the lines that it had, unless a file then changes or can't be read.
+- **Counts and first positions.** A chunk's count of mismatches, and the position of the first, are
+  the plain version's, for every tolerance, type and byte order. So are those of the numbers that
+  became invalid. The chunks leave out no value. Joining two results adds their counts and keeps the
+  earlier first position.
+- **Invalid numbers.** A number that became NaN, infinite or missing is a mismatch, whatever the
+  bounds and the horizon are, and no factor or offset excuses it. A marker that was rounded to
+  float32 is still missing, but a zero is only missing if the marker is 0.
+- **Horizons.** Before the horizon, a pair is a mismatch just when it would be without one. From
+  there on, it's one just when a number became invalid. Whether an explanation is complete, and the
+  real mismatches of `--trace`, go by the same rule. Allowing drift changes neither the count of
+  values that differ nor the largest errors.
+- **Complete explanations.** The report says `completely` just when no mismatch was found to be
+  left, and a chunk has none left just when the plain version has none. Shrinking `abs` for a factor
+  passes nothing more. Damage goes without a second comparison only if it covers every mismatch that
+  was found. A shift works out the same indexes as `numpy.roll`, but fetching the values at them is
+  only tested.
+- **Partial explanations.** One is shown only if it was found to halve the mismatches, or to make
+  the largest error a thousand times smaller. Those measurements are only tested.
+- **Exit code 0.** Apart from `--help` and the like, you only get it if each array that was found is
+  in both runs, and was compared with no mismatch. An explanation doesn't make a change pass. Nor
+  does an array pass if either file's size isn't what its header says, or has changed by the end.
+- **Unread files and `--skip`.** No pattern leaves out a `.npy` file. A file that was found to be in
+  another format, or a link whose target couldn't be seen, rules out exit code 0 unless a pattern
+  matches it. That doesn't cover a link to a folder in the same run. Such a link is skipped, so it
+  can lead to different folders in the two runs while the exit code is 0.
+- **Tolerances.** In two folders, an array of any size gets the tolerance that was looked up under
+  its name. That the lookup finds the right line is only tested.
+- **Rounding and real mismatches.** A chunk gives each step the plain version's error and largest
+  old value. Given each step's noise, the count of real mismatches, and the first, are the plain
+  version's. A number that became invalid is real whatever the noise is. Joining two results adds
+  the counts, and keeps the larger errors and the earlier first.
+- **The bounds from `--trace`.** The error that they're raised to covers each mismatch of a chunk
+  that's rounding. They pass any two numbers that are that near, and all that passed before.
+- **`--trace` only adds lines.** An array keeps its verdict and its other lines, unless a file
+  changes or can't be read while it's traced.
 
-Where the proofs stop, and only tests go on:
-- That a chunk's bytes are the file's at that position. That covers opening the right two files,
-  reading them, transposing a tile, and fetching the old values for a shift.
-- The loop that hands parts to the cores and joins their findings. Each step is proved, but no one
-  claim is about a whole array's count. So whole arrays are tested against a second plain version
-  (src/plain.tests), in chunks of several sizes, and with mixed widths, byte orders and storage
-  orders. So is what an explanation leaves (src/plain_explanation.tests). test/against_plain.py
-  checks counts and first positions again on the built program, with its real vector instructions
-  and threads.
+Only tested:
+- Whole arrays. They're tested against a second plain version, in chunks of several sizes, and with
+  mixed widths, byte orders and storage orders (src/plain.tests). So are explanations, horizons and
+  traces (src/plain_*.tests). test/against_plain.py and test/tracing.py check the built program,
+  with its real vector instructions and threads.
 - The count of values that differ, and so "identical" as against "within tolerance". The largest
-  errors, how many mismatches a partial explanation leaves, and that a box is no larger than it
-  needs to be.
-- Tracing a whole array: which axis is time, cutting it into windows, working out each step's noise
-  from its measures, `growth`, the box, that the power of ten is the smallest, the printed lines and
-  a folder's counts. Whole arrays are tested against a plain version (src/plain_trace.tests), and
-  the built program against another (test/tracing.py). The printed bounds are read back and tried.
-- A horizon on a whole array: which axis is time, and when the `horizon` line is printed. Whole
-  arrays, explanations and traces are tested against a plain version (src/plain_horizon.tests), and
-  the built program in test/against_plain.py.
-- That a hunch, or ending a hopeless test early, changes no result.
+  errors, and that a box is no larger than it needs to be.
+- Which axis is time, and when the `horizon` line is printed.
+- The rest of `--trace`: each step's noise, `growth`, the box, a folder's counts, and that the power
+  of ten is the smallest. The printed bounds are read back and tried.
 - That good runs do pass, and that a folder's report doesn't depend on how the cores share its
   arrays (test/folder.py).
-- That looking up a name finds the right line or options, and which name two single files go by.
-  test/tolerances.py tries each setting on the built program, with small arrays and shared ones.
-- Finding what's in the two folders, which endings mean another format, that `--skip` gets its
-  patterns to the listing, and that what they match is left out in silence (also test/skip.py).
-- Parsing headers and tolerances, choosing the type to compare in, guessing explanations, and the
-  rest of the report's text, including an explanation's formula.
+- Reading the tolerances, and which name two single files go by (also test/tolerances.py).
+- Finding what's in the two folders, opening the right files, which endings mean another format, and
+  that `--skip` gets your patterns and leaves out what they match (also test/skip.py).
+- Parsing headers, choosing the type to compare in, guessing explanations, and the report's text,
+  including an explanation's formula.
+- That trying a likely explanation early, or giving up on a hopeless one, changes no result.
 
 Checked as it runs:
-- The number of values compared has to equal the array's size, and the number of results the number
-  of names, or the program stops with code 101. So nothing is counted twice. The number of values
-  that tracing sorts has to equal the size too.
-- A file whose size or time changes while it's compared is reported as not compared. A write that
-  changes neither, as one through a memory map may, isn't noticed.
+- The number of values that were compared, or traced, has to equal the array's size. So does the
+  number that an explanation was applied to, and there have to be as many results as names.
+  Otherwise the program stops with code 101.
+- A file whose size or time changes while it's compared is NOT COMPARED. A write that changes
+  neither, as one through a memory map may, isn't noticed. Nor is another file being renamed into
+  its place: the report is about the one that was opened.
 - The program can only read, and only the two runs and the file of tolerances. The compiler also
   checks that it has no code that writes a file.
