@@ -355,6 +355,42 @@ test "runs aren't called the same when a link hides a folder of their arrays" wi
   })
 }
 
+test "runs aren't called the same when a link leads to one of their own folders" with scenarios {
+  with_files([], () => {
+    write_both("a/u", array([1], [1.0]), array([1], [1.0]))
+    write_both("b/u", array([1], [2.0]), array([1], [2.0]))
+    link("old/latest", "a")
+    link("new/latest", if each(true, false) { "b" } else { "a" })
+    arrays = """
+      a/u: identical, float64 (1)
+      b/u: identical, float64 (1)
+
+      2 arrays: 2 identical
+      """
+    expect run_command("old new") == printed(2, """
+      old/latest: NOT COMPARED, a link to a folder
+      new/latest: NOT COMPARED, a link to a folder
+      {arrays}
+      2 links couldn't be followed, and may hide arrays
+      """)
+    expect run_command("old new --skip latest")
+      == printed(0, "{arrays}\nSkipped 2 files whose names don't end in .npy, such as latest")
+  })
+}
+
+test "a link that leads nowhere isn't an array that only one run has" with scenarios {
+  with_files([], () => {
+    write_both("t", array([1], [1.0]), array([1], [1.0]))
+    link("new/y.npy", "nowhere")
+    expect run_command(each("old new", "old new --skip *")) == printed(2, """
+      t: identical, float64 (1)
+      y: NOT COMPARED, "new/y.npy": no such file or folder
+
+      2 arrays: 1 identical, 1 NOT COMPARED
+      """)
+  })
+}
+
 // How the path RUN/sea/t.npy leads to its file, and whether it stays in the run's folder.
 table Route      | is_inside: Bool {
   direct         | true
