@@ -391,11 +391,11 @@ test "a link that leads nowhere isn't an array that only one run has" with scena
   })
 }
 
-// How the path RUN/sea/t.npy leads to its file, and whether it stays in the run's folder.
-table Route      | is_inside: Bool {
+// How the path RUN/sea/t.npy leads to its file, and whether its links are followed.
+table Route      | is_followed: Bool {
   direct         | true
   file_inside    | true
-  folder_inside  | true
+  folder_inside  | false
   file_outside   | false
   folder_outside | false
   two_links      | false
@@ -434,14 +434,24 @@ test "however a path in a run leads to an array, it's compared or said not to be
       put_behind(route, "new", "/scratch/2", if has_changed { 2.0 } else { 1.0 })
     }
 
-    is_in_both = in_old and in_new
-    expected = match route {
-      :file_outside if not is_in_both => 1  // Its name is enough to show that one run lacks it.
-      _ if not route.is_inside => 2
-      else => if is_in_both and not has_changed { 0 } else { 1 }
-    }
-
+    is_same = in_old and in_new and not has_changed
+    expected = if not route.is_followed { 2 } else if is_same { 0 } else { 1 }
     expect run_command("old new").exit_code == expected
+  })
+}
+
+test "a link that isn't followed is reported the same whether one run has it or both"
+    with scenarios {
+  target = each("nowhere", "/inputs/y.npy", "/inputs", "sea", ".", "y.npy")
+  (run, other) = each(("old", "new"), ("new", "old"))
+  one = array([1], [1.0])
+  with_files([("/inputs/y.npy", one)], () => {
+    write_both("sea/t", one, one)
+    link("./{run}/y.npy", system.any_path(target))
+    alone = run_command("old new --trace")
+    expect alone.exit_code == 2 and alone.stdout.contains("y: NOT COMPARED, \"{run}/y.npy\": ")
+    scenarios.write_file("{other}/y.npy", one)
+    expect run_command("old new --trace").stdout == alone.stdout
   })
 }
 
@@ -546,17 +556,24 @@ test "another format is known by the very end of its name, in either case" with 
 test "a folder isn't in another format, whatever it or a link to it is named" with scenarios {
   one = array([1], [1.0])
   with_files([("old/out.nc/t.npy", one), ("new/out.nc/t.npy", one)], () => {
-    link("new/latest.nc", "out.nc")
     expect run_command("old new").exit_code == 0
+    link("new/latest.nc", "out.nc")
+    expect run_command("old new") == printed(2, """
+      new/latest.nc: NOT COMPARED, a link to a folder
+      out.nc/t: identical, float64 (1)
+
+      1 array: 1 identical
+      1 link couldn't be followed, and may hide arrays
+      """)
   })
 }
 
 // Something in a run beside its arrays.
 data Extra { run: Text, name: Text, is_other_format: Bool, form: Form }
 
-type Form = file | link_inside | link_outside | link_to_nowhere
+type Form = file | link_inside | link_to_folder | link_outside | link_to_nowhere
 
-fn Extra.is_blind(self) -> Bool { @form is :link_outside | :link_to_nowhere }
+fn Extra.is_blind(self) -> Bool { @form is :link_to_folder | :link_outside | :link_to_nowhere }
 
 fn Extra.matches(self, patterns: [Text]) -> Bool {
   patterns.any(pattern => glob.matches_wildcard(pattern, @name))
@@ -600,6 +617,7 @@ fn with_extras(extras: [Extra], scene: fn()) {
       match extra.form {
         :file => {}
         :link_inside => link(path, system.any_path("{up}t.npy"))
+        :link_to_folder => link(path, system.any_path("{up}."))
         :link_outside => link(path, "/inputs/table")
         :link_to_nowhere => link(path, "purged")
       }
@@ -615,9 +633,12 @@ fn report_for(extras: [Extra], patterns: [Text]) -> (Int, Text) {
   links = kept.filter(extra => extra.is_blind())
   unread = kept.filter(extra => not extra.is_blind() and extra.is_other_format)
   skipped = extras.filter(extra => not links.has(extra) and not unread.has(extra))
-  var lines = links.map(
-    extra => "{extra.run}/{extra.name}: NOT COMPARED, a link that leads out of its run or nowhere"
-  )
+  var lines = links.map(extra => {
+    is_to_folder = extra.form is :link_to_folder
+    leads = if is_to_folder { "to a folder" } else { "that leads out of its run or nowhere" }
+    "{extra.run}/{extra.name}: NOT COMPARED, a link {leads}"
+  })
+
   for extra in unread {
     lines.push("{extra.run}/{extra.name}: NOT COMPARED, only .npy files can be read")
   }

@@ -40,7 +40,7 @@ spec fn Run.accounts_for(self, entry: io.WalkEntry, skip: [Text]) -> Bool {
   } else if entry.name.strip_suffix(".npy") is some(name) {
     @arrays.has(name)  // An array is listed whatever the patterns are.
   } else {
-    // Only a pattern excuses a file in another format, or a link whose target wasn't seen.
+    // Only a pattern excuses a file in another format, or a link that wasn't followed to a file.
     (any pattern in skip { glob.matches_wildcard(pattern, entry.name) })
       or @accounts_for_file(entry)
   }
@@ -57,7 +57,7 @@ spec fn Run.accounts_for_file(self, entry: io.WalkEntry) -> Bool {
 }
 
 spec fn Run.accounts_for_target(self, name: Str, target: io.Stat) -> Bool {
-  target.kind is :folder or not is_in_other_format(name) or @unread_files.size > 0
+  target.kind is not :folder and (not is_in_other_format(name) or @unread_files.size > 0)
 }
 
 pub fn list(folder: Path, skip: [Text]) -> Run {
