@@ -17,7 +17,7 @@
    or when a change has merely been explained.
 5. My files are only read.
 6. I never get exit code 0 while a run holds a file in another array format, or a link that wasn't
-   followed, unless I skipped it.
+   followed, of any kind, unless I skipped it.
 7. `--skip` never changes a `.npy` array's report.
 8. An array gets the tolerance that I gave it, whatever its size.
 9. An array is called only rounding just when no mismatch is real, and the printed bounds then do
@@ -38,13 +38,12 @@
   itself.
 - Complex, float16, text and record arrays aren't compared, and nor is a file that's longer or
   shorter than its header says. The other arrays still are, and the exit code is 2.
-- A link that leads out of its run's folder, or nowhere, is NOT COMPARED whatever it's named,
-  unless it's skipped. To compare what's behind it, name the link itself on the command line.
+- To compare what's behind a link that isn't followed, name the link itself on the command line.
 - A `--skip` pattern is case-sensitive, its `*` also matches slashes, and it needn't match anything.
   It doesn't apply to a folder, so `input` skips nothing in that folder and `input/*` does.
 - The lines for links come first, and then those for files in another format: the old run's first,
   and each run's in order of path. A link that can't be followed is reported only as that. One that
-  stays in its run counts as a file under its own name, but a link to a folder is just skipped.
+  leads to a file in its run counts as a file under its own name.
 - Two folders with no arrays at all are an error. Their links and unread files still get a line.
 - Two single files are read as `.npy` files, whatever they're named.
 - A bool is compared as the integer 0 or 1, and any byte but 0 is 1.

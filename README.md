@@ -40,8 +40,8 @@ wind_u: CHANGED, float64 (6, 90, 180)
 ```
 
 It exits with 0 if every array is identical or within tolerance, 1 if any changed, explained or not,
-and 2 if anything couldn't be compared, which includes a link that leads out of a run's folder and a
-file in another array format.
+and 2 if anything couldn't be compared, which includes a link that isn't followed and a file in
+another array format.
 
 ## Runs
 A run is a folder of NumPy `.npy` files, and an array's name is its path there without `.npy`. You
@@ -51,9 +51,12 @@ order. Positions are NumPy indexes, from 0, and a scalar's is `[()]`. "First" is
 the old file stores its values.
 
 Only `.npy` files can be read. A file in a run whose name ends in `.npz`, `.nc`, `.nc4`, `.h5`,
-`.hdf5`, `.grb`, `.grb2`, `.grib` or `.grib2`, in either case, is NOT COMPARED, and so is a link
-that leads out of its run or nowhere. Any other file is skipped, and only counted in the last line.
-So results under another ending, such as `.dat` or `.nc.gz`, can change while the exit code is 0.
+`.hdf5`, `.grb`, `.grb2`, `.grib` or `.grib2`, in either case, is NOT COMPARED. Any other file is
+skipped, and only counted in the last line. So results under another ending, such as `.dat` or
+`.nc.gz`, can change while the exit code is 0.
+
+A link is only followed to a file in its own run. One that leads to a folder, out of its run or
+nowhere is NOT COMPARED, whatever it's named, and even if only one run has it.
 
 `--skip PATTERN` skips the links and files that you know aren't results, and may be repeated. It's
 matched against a path within either run, ending included, with the wildcards of the tolerances. It
@@ -225,9 +228,8 @@ Proved:
   in both runs, and was compared with no mismatch. An explanation doesn't make a change pass. Nor
   does an array pass if either file's size isn't what its header says, or has changed by the end.
 - **Unread files and `--skip`.** No pattern leaves out a `.npy` file. A file that was found to be in
-  another format, or a link whose target couldn't be seen, rules out exit code 0 unless a pattern
-  matches it. That doesn't cover a link to a folder in the same run. Such a link is skipped, so it
-  can lead to different folders in the two runs while the exit code is 0.
+  another format, or a link that wasn't seen to lead to a file, rules out exit code 0 unless a
+  pattern matches it. A link that's named `.npy` counts as an array, so it has to be compared.
 - **Tolerances.** In two folders, an array of any size gets the tolerance that was looked up under
   its name. That the lookup finds the right line is only tested.
 - **Rounding and real mismatches.** A chunk gives each step the plain version's error and largest

@@ -153,18 +153,22 @@ fn compare_named(
     identical(pairing.tolerance, policy.tolerance_for(name))
   }
 
-  if not now.arrays.has(name) {
-    return Entry { verdict: :changed, summary: "it's only in the old run" }
-  }
-
-  if not was.arrays.has(name) {
-    return Entry { verdict: :changed, summary: "it's only in the new run" }
-  }
+  if not now.arrays.has(name) { return only_in(was, "old", name) }
+  if not was.arrays.has(name) { return only_in(now, "new", name) }
 
   tolerance = policy.tolerance_for(name)
   compare_arrays(was.open(name), now.open(name), tolerance, core_count, is_tracing) catch e {
     not_compared("{e}")
   }
+}
+
+fn only_in(run: Run, which: Str, name: Str) -> Entry {
+  // A link that isn't followed doesn't show that there's an array, and opening it says why.
+  if run.arrays.get(name)?.is_blind_link == true {
+    _ = run.open(name) catch e { return not_compared("{e}") }
+  }
+
+  Entry { verdict: :changed, summary: "it's only in the {which} run" }
 }
 
 // What's printed for the array with this number in the order of names.
@@ -299,7 +303,8 @@ fn run(options: Options) -> u8 {
   (was, now) = runs.list_both(was_path, now_path, options.skip)
   links = was.blind_links + now.blind_links
   for link in links {
-    Console.print(not_compared("a link that leads out of its run or nowhere").text(link))
+    leads = if link.is_to_folder { "to a folder" } else { "that leads out of its run or nowhere" }
+    Console.print(not_compared("a link {leads}").text(link.path))
   }
 
   unread = was.unread_files + now.unread_files

@@ -9,15 +9,18 @@ pub type Run {
   folder: Path,
   pub readonly arrays: Map<Text, Listed>,
   pub readonly other_files: List<Text>,
-  // The paths of links that lead out of the folder or nowhere, so that any arrays behind them are
-  // unknown. What the other links lead to is listed under its own name.
-  pub readonly blind_links: List<Text>,
+  // The links that aren't followed, so that any arrays behind them are unknown. Each of the others
+  // leads to a file, which is listed under the link's name.
+  pub readonly blind_links: List<BlindLink>,
   // The paths of files that may hold arrays, in a format that can't be read.
   pub readonly unread_files: List<Text>,
 }
 
+// Unless it leads to a folder in its run, it leads out of that or nowhere.
+pub data BlindLink { path: Text, is_to_folder: Bool }
+
 // What the listing showed of an array's file. The size is only used to plan the work.
-pub data Listed { is_plain_file: Bool, size: Size }
+pub data Listed { is_plain_file: Bool, is_blind_link: Bool, size: Size }
 
 const other_formats: List<Text> = [
   ".npz", ".nc", ".nc4", ".h5", ".hdf5", ".grb", ".grb2", ".grib", ".grib2",
@@ -87,12 +90,15 @@ pub fn list(folder: Path, skip: [Text]) -> Run {
       io.stat(entry.path) catch _ { none }
     }
 
+    is_to_folder = target?.kind == :folder
+    is_blind_link = target is none or is_to_folder
     if entry.name.strip_suffix(".npy") is some(name) {
       // A link that can't be followed is reported when its array is compared.
-      run.arrays[name] = Listed { is_plain_file, size: Size.of(target?.size else 0) else 0 }
-    } else if target is none {
-      run.blind_links.push(entry.path.display())
-    } else if target?.kind != :folder and is_in_other_format(entry.name) {
+      size = Size.of(target?.size else 0) else 0
+      run.arrays[name] = Listed { is_plain_file, is_blind_link, size }
+    } else if is_blind_link {
+      run.blind_links.push(BlindLink { path: entry.path.display(), is_to_folder })
+    } else if is_in_other_format(entry.name) {
       run.unread_files.push(entry.path.display())
     } else {
       run.other_files.push(entry.name)

@@ -24,6 +24,12 @@ for folder in ["old", "new"]:
 result = run("--skip", "*.TBL")
 assert (result.returncode, result.stderr) == (0, ""), result
 
+# A link to a folder isn't followed, even in its own run.
+os.symlink(".", "new/latest")
+result = run("--skip", "*.TBL")
+assert result.returncode == 2 and "new/latest: NOT COMPARED, a link to a folder\n" in result.stdout, result
+assert run("--skip", "*.TBL", "--skip", "latest").returncode == 0
+
 # No pattern changes an array's report, even one that spells a path to where its link leads.
 for folder in ["old", "new"]:
     npy.save(f"{folder}/kept.bin", "<f8", (1,), [1])
