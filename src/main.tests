@@ -249,6 +249,34 @@ test "each array gets its own tolerance from a file" with scenarios {
   })
 }
 
+test "a second file of tolerances is refused" with scenarios {
+  with_files([("strict", "t abs=0\n"), ("site", "* abs=1\n")], () => {
+    write_both("t", array([1], [2.0]), array([1], [2.5]))
+    result = run_command(
+      each(
+        "old new -t strict -t site",
+        "--tolerances site old new -t site",
+        "old/t.npy new/t.npy -t strict --tolerances site",
+        "old new -tstrict --tolerances=site -t absent",
+      )
+    )
+    expect (result.exit_code, result.stdout) == (2, "") and result.stderr.contains("--tolerances")
+  })
+}
+
+test "one file of tolerances goes with several patterns to skip" with scenarios {
+  with_names(["old/t.npy", "new/u.npy", "old/a.nc", "new/b.h5"], () => {
+    scenarios.write_file("site", "* abs=1\n")
+    expect run_command("old new --skip *.nc -t site --skip *.h5") == printed(1, """
+      t: CHANGED, it's only in the old run
+      u: CHANGED, it's only in the new run
+
+      2 arrays: 2 CHANGED
+      Skipped 2 files whose names don't end in .npy, such as a.nc
+      """)
+  })
+}
+
 test "a damaged boundary is explained, and is still a change" with scenarios {
   was = List.filled(64, 1.0)
   var now = List.filled_by(64, at => if at % 8 == 7 { F64.nan() } else { 1.0 })
