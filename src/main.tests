@@ -264,6 +264,34 @@ test "a second file of tolerances is refused" with scenarios {
   })
 }
 
+test "however files of tolerances are named, each one is used or the command is refused" (
+  _seed: u64,
+) with scenarios {
+  spellings: List<Text> = ["-t ", "-t", "--tolerances ", "--tolerances="]
+  others: List<Text> = ["--time -1", "--trace", "--skip=-t", "--skip a", "--abs 0.25"]
+  names: List<Text> = ["strict", "site"]
+  given = List.filled_by(Sim.below(4), _ => sim.one_of(names))
+  var words: List<Text> = ["old", "new"]
+  for name in given {
+    words.insert(Sim.below(words.size + 1), sim.one_of(spellings) + name)
+  }
+
+  for _ in 0..Sim.below(4) { words.insert(Sim.below(words.size + 1), sim.one_of(others)) }
+  with_files([("strict", "t abs=0\n"), ("site", "* abs=1\n")], () => {
+    write_both("t", array([1], [2.0]), array([1], [2.5]))
+    expected = if given.size > 1 { 2 } else if given.has("site") { 0 } else { 1 }
+    expect run_command(words.join(" ")).exit_code == expected
+  })
+}
+
+test "a name or a pattern isn't taken for a second file of tolerances" with scenarios {
+  one = array([1], [1.0])
+  with_files([("-t.npy", one), ("-t", "* abs=1\n")], () => {
+    expect run_command("--tolerances=-t --time 0 --trace --skip=-t -- -t.npy -t.npy")
+      == printed(0, "-t: identical, float64 (1)")
+  })
+}
+
 test "one file of tolerances goes with several patterns to skip" with scenarios {
   with_names(["old/t.npy", "new/u.npy", "old/a.nc", "new/b.h5"], () => {
     scenarios.write_file("site", "* abs=1\n")
