@@ -49,6 +49,7 @@
 - A bool is compared as the integer 0 or 1, and any byte but 0 is 1.
 - -0 and +0 are the same. A zero that changed has an infinite relative error.
 - The largest errors leave out pairs with a NaN, an infinity or a missing value.
+- If `--abs`, `--rel`, `--ulps`, `--missing`, `--time` or `--horizon` is repeated, the last one holds.
 - `--missing` also applies to an array whose line has no `missing`. The bounds in options don't.
 - A line of the tolerances that applies to no array of the two folders gets a warning. Two
   single files get one if no line applies to them.

@@ -68,6 +68,7 @@ never leaves out a name that ends in `.npy`, and two single files ignore it.
 A line of the file has a name, in which `*` and `?` are wildcards, and settings. The first line that
 matches applies. `--abs`, `--rel`, `--ulps` and `--missing` apply to arrays that have no line.
 `--time` and `--horizon` do too, and also to an array whose line doesn't have that setting.
+There can only be one file: a second `-t` or `--tolerances` is refused, with exit code 2.
 
     salinity  abs=1e-4 missing=1e20   # a comment
     wind_*    abs=1e-12 rel=1e-9

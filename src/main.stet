@@ -47,6 +47,14 @@ Options is cli.Cli {
   skip as "--skip PATTERN"
 }
 
+// The parser keeps an option's last value, and can only refuse repeats of every option at once. It
+// takes no separate value that starts like an option, so each of these words is one.
+fn repeats_tolerances() -> Bool {
+  words = Env.args()
+  before_operands = words[..(words.find_where(word => word == "--") else words.size)]
+  before_operands.count(word => word.starts_with("-t") or word.starts_with("--tolerances")) > 1
+}
+
 fn read_policy(options: Options) -> Policy {
   rules = if options.tolerances is some(file) { parse_rules(io.read_text(file.path())) } else { [] }
   Options { abs, rel, ulps, missing, time, horizon, .. } = options
@@ -324,5 +332,9 @@ fn main() -> u8 {
   claim if result == 0 { run returned 0 or cli.report called }
 
   options = cli.read<Options>("rundiff") catch e { return cli.report(e) }
+  if repeats_tolerances() {
+    return cli.report(cli.invalid("rundiff", "--tolerances was given twice"))
+  }
+
   run(options) catch e { io.report(2, "rundiff: {system.unquoted_line("{e}")}") }
 }
