@@ -1221,6 +1221,25 @@ test "a run that blows up after its horizon has changed" with scenarios {
   })
 }
 
+test "a land mask that changes after the horizon is a real change" with scenarios {
+  was = array([6], [1.0, 1.0, 1.0, 1e20, F64.nan(), F64.nan()])
+  with_pair(was, array([6], [1.0, 1.0, 7.0, F64.nan(), 5.0, F64.nan()]), () => {
+    expect run_command("a.npy b.npy --time 0 --horizon 2 --missing 1e20 --trace") == printed(1, """
+      a: CHANGED, float64 (6)
+        differ      3 of 6
+        horizon     drift is allowed from step 2
+        mismatches  2 beyond ulps=4
+        first       at [3]: 100000000000000000000 -> NaN
+        all within  [3:5]
+        largest     abs 6, rel 6, ulps 1.24e+16
+        explained   no
+        real        2 beyond rounding, all within [3:5]
+        first real  at [3]: 100000000000000000000 -> NaN
+        growth      a jump at step 2
+      """)
+  })
+}
+
 fn int32_rows(values: [u32]) -> List<u8> {
   npy_file("<i4", [2, 3], values.flat_map(value => value.le_bytes().list()))
 }
