@@ -302,6 +302,11 @@ pub fn Pairing.compare_chunk(self, edit total: Findings, chunk: Chunk) {
     if pairs.became_invalid(at) { total.mismatches is not none }
   }
 
+  // Only two numbers can differ without that being reported, at any step.
+  claim every at in 0..chunk.count {
+    if pairs.differ(at) and total.mismatches is none { pairs.is_measured(at) }
+  }
+
   // A horizon hides nothing that comes before it.
   claim every at in 0..chunk.count {
     if @pairs(chunk.was, chunk.now).is_mismatch(at) and not pairs.is_drifting(at) {

@@ -240,6 +240,25 @@ test "a factor leaves a number that became invalid after the horizon" {
     == (:rescaled(Rescale { factor: 2.0 }), 1)
 }
 
+test "a factor leaves a value that was invalid and changed after the horizon" {
+  var was = field(), now = drifted(rescaled(2.0, 0.0), 12)
+  at = each(480, 799)
+  (was[at], now[at]) = (each(F64.nan(), -9999.0), each(5.0, F64.infinity()))
+  expect diagnose(was, now, tolerance: Tolerance { missing: -9999.0, time: 0, horizon: 12 })
+    == (:rescaled(Rescale { factor: 2.0 }), 1)
+}
+
+test "a shift that moved the land is found, however the sea drifts after an early horizon" (
+  _seed: u64,
+) {
+  coast = Sim.below(20)
+  was = List.filled_by(800, at => if 0 <= at % 40 - coast < 12 { F64.nan() } else { F64(at * at) })
+  shift = Shift { axis: 1, distance: sim.one_of([-3, 1, 5]) }
+  var now = rolled(was, shape, shift.axis, shift.distance)
+  for at in 40..800 { now[at] += 0.5 + F64(Sim.below(1_000_000)) }
+  expect diagnose(was, now, tolerance: Tolerance { time: 0, horizon: 1 }) == (:shifted(shift), 0)
+}
+
 test "a factor is found in a long run, however early its horizon is" {
   (lengths, time): (List<Int>, Int) = each(([800], 0), ([200, 4], 0), ([1, 800], 1))
   (was, now) = (array(lengths, field()), array(lengths, drifted(rescaled(1000.0, 0.0), 1)))

@@ -49,9 +49,10 @@ fn passes_after_horizon(was: F64, now: F64) -> Bool {
   pairing_of(array([2], [1.0, was]), array([2], [1.0, now]), tolerance).compare().mismatches is none
 }
 
-test "after the horizon, only a number that became invalid is a mismatch" {
+test "after the horizon, a NaN, an infinity or a missing value still only matches itself" {
   invalid = each(F64.nan(), F64.infinity(), -F64.infinity(), -9999.0)
+  other = each(1.0, F64.nan(), F64.infinity(), -9999.0)
   expect not passes_after_horizon(1.0, invalid)
-  expect passes_after_horizon(invalid, each(1.0, F64.nan(), F64.infinity(), -9999.0))
+  expect passes_after_horizon(invalid, other) == (invalid.bits() == other.bits())
   expect passes_after_horizon(F64.max_value(), -F64.max_value())
 }

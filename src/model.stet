@@ -131,6 +131,11 @@ pub spec fn became_invalid(kind: Kind, was: u64, now: u64, missing: F64) -> Bool
   is_number(kind, was, missing) and not is_number(kind, now, missing)
 }
 
+// A flaw is a change to or from a NaN, an infinity or a missing value.
+pub spec fn is_flaw(kind: Kind, was: u64, now: u64, missing: F64) -> Bool {
+  not is_unchanged(kind, was, now) and not are_numbers(kind, was, now, missing)
+}
+
 spec fn whole_number(value: F64) -> Int? {
   if value == value.trunc() { value.to_int() } else { none }
 }
@@ -176,6 +181,16 @@ pub spec fn is_mismatch_after(
   is_mismatch(kind, was, now, tolerance)
 }
 
+// The same for a flaw. An integer that's taken out of range is none of the three.
+pub spec fn is_flaw_after(kind: Kind, was: u64, now: u64, missing: F64, rescale: Rescale?) -> Bool {
+  if rescale is some(line) and are_numbers(kind, was, now, missing) {
+    predicted = rescaled(kind, was, line) else return false
+    return is_flaw(kind, predicted, now, missing)
+  }
+
+  is_flaw(kind, was, now, missing)
+}
+
 // Whether the value at this position is in the horizon's step, or a later one.
 pub spec fn is_drifting(grid: Grid, position: Int, tolerance: Tolerance) -> Bool {
   tolerance.horizon is some(step)
@@ -213,8 +228,12 @@ pub spec fn Pairs.is_drifting(self, at: Int) -> Bool {
 }
 
 pub spec fn Pairs.is_mismatch(self, at: Int) -> Bool {
-  if @is_drifting(at) { return @became_invalid(at) }
+  if @is_drifting(at) { return @is_flaw(at) }
   0 <= at < @size() and is_mismatch_after(@kind, @was_at(at), @now_at(at), @tolerance, @rescale)
+}
+
+pub spec fn Pairs.is_flaw(self, at: Int) -> Bool {
+  0 <= at < @size() and is_flaw_after(@kind, @was_at(at), @now_at(at), @tolerance.missing, @rescale)
 }
 
 pub spec fn Pairs.became_invalid(self, at: Int) -> Bool {

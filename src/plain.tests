@@ -34,6 +34,11 @@ pub fn marker_in(kind: Kind, missing: F64) -> F64 {
   if F64(F32(missing)) == 0.0 { F64.nan() } else { F64(F32(missing)) }
 }
 
+// Whether it's neither NaN, infinite nor missing.
+pub fn is_number(kind: Kind, bits: u64, missing: F64) -> Bool {
+  value_of(kind, bits).is_finite() and value_of(kind, bits) != marker_in(kind, missing)
+}
+
 pub fn compare(kind: Kind, was: [u64], now: [u64], tolerance: Tolerance) -> Comparison {
   is_float = kind is :float32 | :float64
   missing = marker_in(kind, tolerance.missing)

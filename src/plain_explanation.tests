@@ -4,6 +4,7 @@ import ./explanation { Explanation }
 import ./numbers { Kind }
 import ./plain { bits_of, value_of }
 import ./plain_horizon { is_drifting, mismatches_of }
+import ./scan { Rescale }
 import ./tolerance { Tolerance }
 
 pub fn index_of(shape: [Int], position: Int) -> List<Int> {
@@ -34,11 +35,9 @@ pub fn left_by(
   match explanation {
     :rescaled(line) => List
       .filled_by(was.size, at => at)
-      .filter(at => if is_drifting(shape, at, tolerance) {
-        mismatches.has(at)
-      } else {
-        not fits(kind, was[at], now[at], tolerance, line.factor, line.offset)
-      })
+      .filter(
+        at => not fits(kind, was[at], now[at], tolerance, line, is_drifting(shape, at, tolerance))
+      )
     :shifted(shift) =>
       mismatches_of(kind, shape, rolled(was, shape, shift.axis, shift.distance), now, tolerance)
     :boundary(width) =>
@@ -72,27 +71,26 @@ fn in_integers(kind: Kind, bits: u64, factor: F64, offset: F64) -> u64? {
   if kind is :int64 { u64.wrap(try Int.of(result)) } else { u64.of(result) }
 }
 
-fn fits(kind: Kind, was: u64, now: u64, given: Tolerance, factor: F64, offset: F64) -> Bool {
-  missing = plain.marker_in(kind, given.missing)
-  if [was, now].any(
-    bits => not value_of(kind, bits).is_finite() or value_of(kind, bits) == missing
-  ) {
+fn fits(kind: Kind, was: u64, now: u64, given: Tolerance, line: Rescale, may_drift: Bool) -> Bool {
+  if not [was, now].all(bits => plain.is_number(kind, bits, given.missing)) {
     return plain.compare(kind, [was], [now], given).mismatches.is_empty()
   }
 
+  (factor, offset) = (line.factor, line.offset)
   exact = value_of(kind, was) * factor + offset
   whole = exact.round_half_even()
   top = (2.0).powi(63)
   is_exact = [factor, offset].all(term => term == term.floor() and -top <= term < top)
   predicted = match kind {
     :float32 | :float64 => bits_of(kind, exact)
-    :int64 | :uint64 if is_exact => in_integers(kind, was, factor, offset) else return false
+    :int64 | :uint64 if is_exact => in_integers(kind, was, factor, offset) else return may_drift
     :int64 if -top <= whole < top => bits_of(kind, whole)
     :uint64 if 0.0 <= whole < top => bits_of(kind, whole)
     :uint64 if top <= whole < 2.0 * top => bits_of(kind, whole - top) + (1 << 63)
-    else => return false
+    else => return may_drift
   }
 
+  if may_drift { return plain.is_number(kind, predicted, given.missing) }
   tolerance = if factor.abs() < 1.0 {
     Tolerance { ..given, absolute: given.absolute * factor.abs() }
   } else {

@@ -1,5 +1,5 @@
-// The plain version of a horizon, written from the ticket and rule 2 of NOTES.md. It takes one pair
-// at a time, and shares types with the program but no code.
+// The plain version of a horizon, written from the README. It takes one pair at a time, and shares
+// types with the program but no code.
 import sim
 import ./numbers { Kind }
 import ./plain
@@ -24,10 +24,10 @@ pub fn mismatches_of(
   now: [u64],
   tolerance: Tolerance,
 ) -> List<Int> {
-  found = plain.compare(kind, was, now, tolerance)
-  found.mismatches.filter(
-    at => not is_drifting(shape, at, tolerance) or found.became_invalid.has(at)
-  )
+  plain.compare(kind, was, now, tolerance).mismatches.filter(at => {
+    are_numbers = [was[at], now[at]].all(bits => plain.is_number(kind, bits, tolerance.missing))
+    not (are_numbers and is_drifting(shape, at, tolerance))
+  })
 }
 
 // Some of these are at the end of an axis of the tests' arrays, or just before it.

@@ -141,6 +141,11 @@ fn sort_chunk(pairing: Pairing, window: Window, noises: [F64], chunk: Chunk) -> 
     if pairs.became_invalid(at) { result.real is not none }
   }
 
+  // Only two numbers can differ without that being real, at any step.
+  claim every at in 0..chunk.count {
+    if pairs.differ(at) and result.real is none { pairs.is_measured(at) }
+  }
+
   prove pairs.size() == chunk.count
   proof compare.invalid_is_mismatch(pairs)
   var sorted = Sorted { values: chunk.count }

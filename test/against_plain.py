@@ -92,5 +92,5 @@ for descr in ["<f8", "<f4", ">f8", "<i8", "<i4"]:
             check(options, bad, invalid, (descr, share))
             for time, length in enumerate(SHAPE):
                 horizon, stride = horizons.randint(1, length), math.prod(SHAPE[time + 1 :])
-                held = sorted({at for at in bad if at // stride % length < horizon}.union(invalid))
+                held = [at for at in bad if at // stride % length < horizon or not (is_valid(was[at]) and is_valid(now[at]))]
                 check(options + f"--time {time} --horizon {horizon}".split(), held, invalid, (descr, share))
