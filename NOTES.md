@@ -1,17 +1,15 @@
 # Notes
 
 ## Open questions
-- Should a horizon also pass a number that became NaN, infinite or missing? Its ticket passes every
-  difference from step N on, "however large", but rule 2 never passes that one, and the ticket
-  doesn't name the rule. So the rule is kept, and a run that blows up after its horizon is CHANGED.
-- Should a NaN, an infinity or a missing value in the *old* run have to stay as it is after the
-  horizon? Rule 2 doesn't cover that, so the ticket holds, and it's free to become anything.
+- Should a link to a *file* in its own run rule out exit code 0 too? Rule 6 says "of any kind", but
+  such a link is followed, and counts as a file under its own name. So with `old/latest` leading to
+  `a/u.npy` and `new/latest` to `b/u.npy`, both are skipped, as copies by that name would be.
 
 ## Rules that must always hold
 1. The count of mismatches, and the position of the first, are exactly what a plain loop over the
    values gives.
-2. A number that became NaN, infinite or missing is never passed, however wide my tolerance is, and
-   even after the horizon.
+2. A NaN, an infinity or a missing value only matches itself, at every step. So a number that became
+   one is never passed, however wide my tolerance is.
 3. An explanation is called complete only if applying it brings every value within tolerance.
 4. I'm never told that my results are the same when an array is absent, unreadable or cut short,
    or when a change has merely been explained.
@@ -21,7 +19,7 @@
 7. `--skip` never changes a `.npy` array's report.
 8. An array gets the tolerance that I gave it, whatever its size.
 9. An array is called only rounding just when no mismatch is real, and the printed bounds then do
-   pass it, with the horizon that it had. A number that became invalid is never rounding.
+   pass it, with the horizon that it had. A change to or from an invalid value is never rounding.
 10. The count of real mismatches, and the first, are exactly a plain loop's.
 11. `--trace` only adds lines: no verdict or exit code changes.
 12. Before the horizon, a pair is a mismatch just when it would be without one.
@@ -74,5 +72,7 @@
   size is taken. `horizon=none` in a line overrides `--horizon`.
 - A line with only `horizon` has the default bounds.
 - When a partial explanation is judged by its largest error, drift after the horizon counts.
-- After the horizon, a shift leaves a mismatch where it brings a number to a now invalid cell.
+- After the horizon, an explanation leaves a mismatch where the shifted or rescaled old value differs
+  from the new one, and either is invalid. That includes a number that's rescaled to an infinity or
+  to the marker, but not an integer that's taken out of range.
 - `growth` is the same with a horizon as without, so a jump may be at a step that's free to drift.

@@ -98,9 +98,9 @@ horizon says how many steps along the time axis they have to agree for.
     lorenz  time=0 rel=1e-9 horizon=700
 
 Steps 0 to 699 are held to the bounds. From step 700 on, a difference is within tolerance however
-large it is, for integers too. **The one exception is a number that became NaN, infinite or
-missing,** which is a mismatch at any step, so a run that blows up late is still CHANGED. A value
-that was already NaN, infinite or missing in the old run is free to become anything there.
+large it is, for integers too. **But only two numbers can drift.** At every step, a NaN, an
+infinity or a missing value matches only itself, so a run that blows up late, or whose land mask
+changes, is still CHANGED. The `invalid` line only counts the numbers that became invalid.
 
     x: within tolerance, float64 (4, 2)
       differ      3 of 8
@@ -215,9 +215,9 @@ Proved:
   bounds and the horizon are, and no factor or offset excuses it. A marker that was rounded to
   float32 is still missing, but a zero is only missing if the marker is 0.
 - **Horizons.** Before the horizon, a pair is a mismatch just when it would be without one. From
-  there on, it's one just when a number became invalid. Whether an explanation is complete, and the
-  real mismatches of `--trace`, go by the same rule. Allowing drift changes neither the count of
-  values that differ nor the largest errors.
+  there on, it's one just when it differs and either value is NaN, infinite or missing. Whether an
+  explanation is complete, and the real mismatches of `--trace`, go by the same rule. Allowing drift
+  changes neither the count of values that differ nor the largest errors.
 - **Complete explanations.** The report says `completely` just when no mismatch was found to be
   left, and a chunk has none left just when the plain version has none. Shrinking `abs` for a factor
   passes nothing more. Damage goes without a second comparison only if it covers every mismatch that
@@ -235,8 +235,8 @@ Proved:
   its name. That the lookup finds the right line is only tested.
 - **Rounding and real mismatches.** A chunk gives each step the plain version's error and largest
   old value. Given each step's noise, the count of real mismatches, and the first, are the plain
-  version's. A number that became invalid is real whatever the noise is. Joining two results adds
-  the counts, and keeps the larger errors and the earlier first.
+  version's. A change to or from an invalid value is real whatever the noise is. Joining two results
+  adds the counts, and keeps the larger errors and the earlier first.
 - **The bounds from `--trace`.** The error that they're raised to covers each mismatch of a chunk
   that's rounding. They pass any two numbers that are that near, and all that passed before.
 - **`--trace` only adds lines.** An array keeps its verdict and its other lines, unless a file

@@ -196,9 +196,11 @@ fn Pairing.scan_blocks(self, was: [u8], now: [u8], blocks: [Size]) -> Scan {
 
   for i, block in blocks {
     invariant is_unpacked(found.mismatches, packed.mismatches, blocks[..i])
+    invariant is_unpacked(found.flaws, packed.flaws, blocks[..i])
     invariant is_unpacked(found.became_invalid, packed.became_invalid, blocks[..i])
 
     found.mismatches.words[block] = packed.mismatches.words[i]
+    found.flaws.words[block] = packed.flaws.words[i]
     found.became_invalid.words[block] = packed.became_invalid.words[i]
   }
 

@@ -251,12 +251,20 @@ test "a factor leaves a value that was invalid and changed after the horizon" {
 test "a shift that moved the land is found, however the sea drifts after an early horizon" (
   _seed: u64,
 ) {
-  coast = Sim.below(20)
-  was = List.filled_by(800, at => if 0 <= at % 40 - coast < 12 { F64.nan() } else { F64(at * at) })
-  shift = Shift { axis: 1, distance: sim.one_of([-3, 1, 5]) }
-  var now = rolled(was, shape, shift.axis, shift.distance)
-  for at in 40..800 { now[at] += 0.5 + F64(Sim.below(1_000_000)) }
-  expect diagnose(was, now, tolerance: Tolerance { time: 0, horizon: 1 }) == (:shifted(shift), 0)
+  (lengths, coast) = ([200, 20], Sim.below(12))
+  was = List.filled_by(4000, at => if 0 <= at % 20 - coast < 8 { F64.nan() } else { F64(at * at) })
+  shift = Shift { axis: 1, distance: sim.one_of([-1, 1]) }
+  var now = rolled(was, lengths, shift.axis, shift.distance)
+  for at in 20..now.size { now[at] += 0.5 + F64(Sim.below(1_000_000)) }
+  pairing = pairing_of(
+    array(lengths, was),
+    array(lengths, now),
+    Tolerance { time: 0, horizon: 1 },
+    chunk_size: 4000,
+  )
+  expect compare_and_explain(pairing).1 is some(outcome)
+    and outcome.is_complete()
+    and outcome.explanation == :shifted(shift)
 }
 
 test "a factor is found in a long run, however early its horizon is" {

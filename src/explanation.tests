@@ -111,6 +111,12 @@ test "a factor doesn't explain an overflow, even one that it predicts" {
   expect not explains(2.0, [1.0, 1e308], [2.0, F64.max_value()], Tolerance { steps: 4 })
 }
 
+test "after the horizon, a factor has to leave a number a number" {
+  tolerance = Tolerance { missing: -8.0, time: 0, horizon: 1 }
+  expect explains(2.0, [1.0, 3.0], [2.0, 5.0], tolerance)
+  expect not explains(2.0, [1.0, each(1e308, -4.0)], [2.0, 5.0], tolerance)
+}
+
 test "a factor leaves missing values as they are" {
   expect explains(2.0, [1.0, -9999.0, F64.nan()], [2.0, -9999.0, F64.nan()], Tolerance {
     missing: -9999.0,

@@ -8,7 +8,7 @@ import cpu/simd512
 import ./model { Pairs }
 import ./numbers { Errors, Kind, Number }
 import ./same_bytes { are_same_rows, has_any_bit }
-import ./scan { Rescale, Scan, adds_row, are_ready, block_size, has_invalid, in_blocks }
+import ./scan { Rescale, Scan, adds_row, are_ready, block_size, has_flaws, has_invalid, in_blocks }
 import ./tolerance { Tolerance, float32_marker, is_same }
 
 const magnitude32: u32 = 0x7fff_ffff
@@ -128,6 +128,7 @@ simd fn add_flaws(
 ) {
   spec pairs = Pairs { kind, was, now, tolerance }
   proved require kind.is_float, are_ready(pairs), found.has_room_for(pairs.size())
+  proved require every word in found.flaws.words { word == 0 }
   proved require every word in found.became_invalid.words { word == 0 }
   proved require has_unmeasured.size == pairs.size() / block_size,
     flags_flaws(has_unmeasured, pairs)
@@ -140,14 +141,15 @@ simd fn add_flaws(
     invariant has_added_flaws(found, old found, pairs, block_size * block)
 
     if not has_unmeasured[block] { continue }
-    (mismatches, became_invalid) = if kind is :float32 {
+    (flaws, became_invalid) = if kind is :float32 {
       flaws_in_block(:float32, was, now, tolerance, block)
     } else {
       flaws_in_block(:float64, was, now, tolerance, block)
     }
 
-    found.differing += mismatches.count_ones()
-    found.mismatches.words[block] |= mismatches
+    found.differing += flaws.count_ones()
+    found.mismatches.words[block] |= flaws
+    found.flaws.words[block] = flaws
     found.became_invalid.words[block] = became_invalid
   }
 }
@@ -277,7 +279,9 @@ simd fn measure64(
 
   spec pairs = Pairs { kind: :float64, was, now, tolerance }
   proved require is_blank(found, has_unmeasured, pairs)
-  claim found.has_room_for(pairs.size()), identical(found.became_invalid, old found.became_invalid)
+  claim found.has_room_for(pairs.size())
+  claim identical(found.flaws, old found.flaws),
+    identical(found.became_invalid, old found.became_invalid)
   claim flags_flaws(has_unmeasured, pairs)
   claim if found.largest.absolute.is_finite() {
     marks_far_up_to(has_unmeasured.size, found.mismatches.words, pairs)
@@ -360,7 +364,9 @@ simd fn measure32(
 
   spec pairs = Pairs { kind: :float32, was, now, tolerance }
   proved require is_blank(found, has_unmeasured, pairs)
-  claim found.has_room_for(pairs.size()), identical(found.became_invalid, old found.became_invalid)
+  claim found.has_room_for(pairs.size())
+  claim identical(found.flaws, old found.flaws),
+    identical(found.became_invalid, old found.became_invalid)
   claim flags_flaws(has_unmeasured, pairs)
   claim marks_far_up_to(has_unmeasured.size, found.mismatches.words, pairs)
 

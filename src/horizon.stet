@@ -38,8 +38,8 @@ pub fn Horizon.is_past(self, position: Size) -> Bool { position % @period >= @he
 
 pub spec fn Horizon.is_past_at(self, position: Int) -> Bool { position % @period >= @held }
 
-// Takes the drift out of the mismatches among `count` values from position `start`. A number that
-// became invalid isn't drift, so that's the only mismatch that's left after the horizon.
+// Takes the drift out of the mismatches among `count` values from position `start`. Only two
+// numbers can drift, so the flaws are the mismatches that are left after the horizon.
 pub fn Horizon.allow_drift(self, edit found: Scan, start: Size, count: Size) {
   claim found.has_drifted(old found, at => at < count and @is_past_at(start + at))
 
@@ -52,7 +52,7 @@ pub fn Horizon.allow_drift(self, edit found: Scan, start: Size, count: Size) {
     )
 
     (from, to) = (max(origin + @held, 0), min(origin + @period, count))
-    found.mismatches.copy_in(found.became_invalid, from, to)
+    found.mismatches.copy_in(found.flaws, from, to)
     origin += @period
   }
 }

@@ -29,7 +29,7 @@ data Options {
   ulps: u64?,             // pass floats up to N representable values apart (4 if no bound is given)
   missing: F64?,          // the value that marks missing data
   time: Time?,            // the time axis, such as 0, or -1 for the last, or none
-  horizon: Horizon?,      // allow drift from step N on, or none; a number must still stay valid
+  horizon: Horizon?,      // allow drift from step N on, or none; only two numbers can drift
   trace: Bool,            // tell rounding from real mismatches, and say where those begin
   skip: List<Text>,       // leave out the links and files that match, such as "*.TBL", but no .npy
 }

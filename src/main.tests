@@ -1224,7 +1224,8 @@ test "a run that blows up after its horizon has changed" with scenarios {
 test "a land mask that changes after the horizon is a real change" with scenarios {
   was = array([6], [1.0, 1.0, 1.0, 1e20, F64.nan(), F64.nan()])
   with_pair(was, array([6], [1.0, 1.0, 7.0, F64.nan(), 5.0, F64.nan()]), () => {
-    expect run_command("a.npy b.npy --time 0 --horizon 2 --missing 1e20 --trace") == printed(1, """
+    result = run_command("a.npy b.npy --time 0 --horizon 2 --missing 1e20")
+    expect result.exit_code == 1 and result.stdout.starts_with("""
       a: CHANGED, float64 (6)
         differ      3 of 6
         horizon     drift is allowed from step 2
@@ -1232,11 +1233,13 @@ test "a land mask that changes after the horizon is a real change" with scenario
         first       at [3]: 100000000000000000000 -> NaN
         all within  [3:5]
         largest     abs 6, rel 6, ulps 1.24e+16
-        explained   no
+      """)
+    expect traced("--time 0 --horizon 2 --missing 1e20") == """
         real        2 beyond rounding, all within [3:5]
         first real  at [3]: 100000000000000000000 -> NaN
         growth      a jump at step 2
-      """)
+
+      """
   })
 }
 

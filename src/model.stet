@@ -133,6 +133,8 @@ pub spec fn became_invalid(kind: Kind, was: u64, now: u64, missing: F64) -> Bool
 
 // A flaw is a change to or from a NaN, an infinity or a missing value.
 pub spec fn is_flaw(kind: Kind, was: u64, now: u64, missing: F64) -> Bool {
+  opaque
+
   not is_unchanged(kind, was, now) and not are_numbers(kind, was, now, missing)
 }
 
@@ -302,4 +304,5 @@ pub proof fn zero_is_a_number(kind: Kind, bits: u64, missing: F64) {
 // A value that kept its bits is neither.
 pub proof fn same_bits_pass(kind: Kind, bits: u64, tolerance: Tolerance) {
   claim not is_mismatch(kind, bits, bits, tolerance)
+  claim not is_flaw(kind, bits, bits, tolerance.missing)
 }

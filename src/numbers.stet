@@ -62,35 +62,30 @@ pub inline fn Kind.load(self, bytes: [u8], index: Size) -> Number {
   }
 }
 
-const unrepresentable = Number { value: F64.nan(), rank: 0 }
-
 // The exact value of a number of an integer kind.
 pub inline fn Kind.integer(self, number: Number) -> i128 {
   i128(number.rank) + if self is :uint64 { 1 << 63 } else { 0 }
 }
 
-// The number of an integer kind that has this value, or a NaN if it doesn't fit.
-pub inline fn Kind.exactly(self, value: i128) -> Number {
+// The number of an integer kind that has this value, if it fits.
+pub inline fn Kind.exactly(self, value: i128) -> Number? {
   if self is :uint64 {
-    u64.of(value).map(n => from_uint64(n)) else unrepresentable
+    u64.of(value).map(n => from_uint64(n))
   } else {
-    Int.of(value).map(n => from_int64(u64.wrap(n))) else unrepresentable
+    Int.of(value).map(n => from_int64(u64.wrap(n)))
   }
 }
 
-// Rounds to this kind. What doesn't fit comes out as an infinity or a NaN, even for an integer
-// kind.
-pub inline fn Kind.nearest(self, value: F64) -> Number {
+// Rounds to this kind. What doesn't fit comes out as an infinity, or as none for an integer kind.
+pub inline fn Kind.nearest(self, value: F64) -> Number? {
   match self {
     :float32 => from_float32(F32(value).bits())
     :float64 => from_float64(value.bits())
-    :int64 =>
-      value.round_half_even().to_int().map(n => from_int64(u64.wrap(n))) else unrepresentable
+    :int64 => value.round_half_even().to_int().map(n => from_int64(u64.wrap(n)))
     :uint64 => if value < two_to_63 {
-      value.round_half_even().to_int(low: 0).map(n => from_uint64(u64(n))) else unrepresentable
+      value.round_half_even().to_int(low: 0).map(n => from_uint64(u64(n)))
     } else {
       (value - two_to_63).to_int(low: 0).map(n => from_uint64(u64(n) | sign_bit))
-        else unrepresentable
     }
   }
 }

@@ -1,5 +1,6 @@
 fn between(kind: Kind, was: F64, now: F64) -> Errors {
-  kind.errors(kind.nearest(was), kind.nearest(now))
+  (some(a), some(b)) = (kind.nearest(was), kind.nearest(now)) else panic("both fit")
+  kind.errors(a, b)
 }
 
 test "neighbors are one step apart" (value: F64) {
@@ -32,6 +33,6 @@ test "large integers are told apart" {
 test "rounding to an integer kind" {
   expect Kind.int64.nearest(-2.6) == from_int64(u64.wrap(-3))
   expect Kind.uint64.nearest(1e19) == from_uint64(10_000_000_000_000_000_000)
-  expect Kind.int64.nearest(each(1e19, F64.nan())).value.is_nan()
-  expect Kind.uint64.nearest(each(-1.0, 2e19, F64.nan())).value.is_nan()
+  expect Kind.int64.nearest(each(1e19, F64.nan())) is none
+  expect Kind.uint64.nearest(each(-1.0, 2e19, F64.nan())) is none
 }

@@ -11,12 +11,14 @@ pub data Scan {
   differing: Int = 0,           // pairs that aren't the same, whether or not they pass
   largest: Errors = Errors {},  // among pairs of valid numbers
   mismatches: Mask,
+  flaws: Mask,  // the changes to or from a NaN, an infinity or a missing value
   became_invalid: Mask,
 }
 
 // Whether each mask has a word for each block of `size` values.
 pub spec fn Scan.has_room_for(self, size: Int) -> Bool {
   @mismatches.words.size == size.ceil_div(block_size)
+    and @flaws.words.size == size.ceil_div(block_size)
     and @became_invalid.words.size == size.ceil_div(block_size)
 }
 
@@ -25,6 +27,7 @@ pub spec fn Scan.is_plain_up_to(self, done: Int, pairs: Pairs) -> Bool {
   end = block_size * @mismatches.words.size
   @has_room_for(pairs.size())
     and (every at in 0..end { @mismatches.has(at) == (at < done and pairs.is_mismatch(at)) })
+    and (every at in 0..end { @flaws.has(at) == (at < done and pairs.is_flaw(at)) })
     and (every at in 0..end {
       @became_invalid.has(at) == (at < done and pairs.became_invalid(at))
     })
@@ -32,14 +35,13 @@ pub spec fn Scan.is_plain_up_to(self, done: Int, pairs: Pairs) -> Bool {
 
 pub spec fn Scan.is_plain(self, pairs: Pairs) -> Bool { @is_plain_up_to(pairs.size(), pairs) }
 
-// Whether it's `before`, except that a pair that's drifting is a mismatch just if it became
-// invalid.
+// Whether it's `before`, except that a pair that's drifting is a mismatch just if it's a flaw.
 pub spec fn Scan.has_drifted(self, before: Scan, is_drifting: fn(Int) -> Bool) -> Bool {
   identical(self, Scan { ..before, mismatches: @mismatches })
     and @mismatches.words.size == before.mismatches.words.size
     and every at in 0..block_size * @mismatches.words.size {
       @mismatches.has(at)
-        == if is_drifting(at) { before.became_invalid.has(at) } else { before.mismatches.has(at) }
+        == if is_drifting(at) { before.flaws.has(at) } else { before.mismatches.has(at) }
     }
 }
 
@@ -56,7 +58,7 @@ inline fn Rescale.whole(self) -> (Int, Int)? {
 }
 
 // Whole numbers are applied to an integer exactly, since a float64 would drop its last digits.
-inline fn Rescale.predict(self, kind: Kind, was: Number) -> Number {
+inline fn Rescale.predict(self, kind: Kind, was: Number) -> Number? {
   if not kind.is_float and @whole() is some((factor, offset)) {
     return kind.exactly(kind.integer(was) * factor + offset)
   }
@@ -119,9 +121,14 @@ pub fn scan_rescaled(
 pub fn Scan.clean(size: Size) -> Scan {
   claim result.has_room_for(size)
   claim every word in result.mismatches.words { word == 0 }
+  claim every word in result.flaws.words { word == 0 }
   claim every word in result.became_invalid.words { word == 0 }
 
-  Scan { mismatches: Mask.none_of(size), became_invalid: Mask.none_of(size) }
+  Scan {
+    mismatches: Mask.none_of(size),
+    flaws: Mask.none_of(size),
+    became_invalid: Mask.none_of(size),
+  }
 }
 
 // Each arm passes literals, and so gets a loop that's compiled for that case alone.
@@ -146,7 +153,16 @@ simd fn scan_vectors(
   }
 }
 
-pub data Pair { differs: Bool, is_mismatch: Bool, became_invalid: Bool, errors: Errors }
+pub data Pair {
+  differs: Bool,
+  is_mismatch: Bool,
+  is_flaw: Bool,
+  became_invalid: Bool,
+  errors: Errors,
+}
+
+// Stands for an integer that was rescaled out of range. It matches nothing, but is free to drift.
+const unrepresentable = Number { value: F64.nan(), rank: 0 }
 
 // Judges one pair, in a vector lane or alone. `tolerance` has been through `for_kind`.
 pub inline fn judge(
@@ -164,18 +180,21 @@ pub inline fn judge(
   }
 
   are_valid = tolerance.is_valid(was) & tolerance.is_valid(now)
-  var expected = was
+  var expected = was, is_out_of_range = false
   if rescale is some(line) {
     predicted = line.predict(kind, was)
-    expected = if are_valid { predicted } else { was }
+    expected = if are_valid { predicted else unrepresentable } else { was }
+    is_out_of_range = are_valid & (predicted is none)
   }
 
-  errors = kind.errors(expected, now)
+  is_measured = tolerance.is_valid(expected) & tolerance.is_valid(now)
+  (differs, errors) = (not is_same(expected, now), kind.errors(expected, now))
   Pair {
-    differs: not is_same(expected, now),
+    differs,
     is_mismatch: not tolerance.passes(expected, now, errors),
+    is_flaw: differs & (not (is_measured | is_out_of_range)),
     became_invalid: tolerance.is_valid(was) & (not tolerance.is_valid(now)),
-    errors: if tolerance.is_valid(expected) & tolerance.is_valid(now) { errors } else { Errors {} },
+    errors: if is_measured { errors } else { Errors {} },
   }
 }
 
@@ -202,15 +221,17 @@ inline fn scan_as(
 
     was_block = was[block * block_bytes..][..block_bytes]
     now_block = now[block * block_bytes..][..block_bytes]
-    var mismatches: u64 = 0, became_invalid: u64 = 0
+    var mismatches: u64 = 0, flaws: u64 = 0, became_invalid: u64 = 0
     for row in 0..block_size / lanes {
       invariant has_mismatches(mismatches, pairs, block_size * block, row * lanes)
+      invariant has_flaws(flaws, pairs, block_size * block, row * lanes)
       invariant has_invalid(became_invalid, pairs, block_size * block, row * lanes)
 
       spec start = block_size * block + row * lanes
-      var row_mismatches: u64 = 0, row_invalid: u64 = 0
+      var row_mismatches: u64 = 0, row_flaws: u64 = 0, row_invalid: u64 = 0
       for k in 0..lanes {
         invariant has_mismatches(row_mismatches, pairs, start, k)
+        invariant has_flaws(row_flaws, pairs, start, k)
         invariant has_invalid(row_invalid, pairs, start, k)
 
         at = row * lanes + k
@@ -225,6 +246,7 @@ inline fn scan_as(
         )
         proof set_bit_if(row_mismatches, k, pair.is_mismatch)
         row_mismatches |= if pair.is_mismatch { u64(1) << k } else { 0 }
+        row_flaws |= if pair.is_flaw { u64(1) << k } else { 0 }
         row_invalid |= if pair.became_invalid { u64(1) << k } else { 0 }
         absolute[k] = larger(absolute[k], pair.errors.absolute)
         relative[k] = larger(relative[k], pair.errors.relative)
@@ -234,10 +256,12 @@ inline fn scan_as(
 
       proof adds_row(mismatches, row_mismatches, row * lanes)
       mismatches |= row_mismatches <<% (row * lanes)
+      flaws |= row_flaws <<% (row * lanes)
       became_invalid |= row_invalid <<% (row * lanes)
     }
 
     found.mismatches.words[block] = mismatches
+    found.flaws.words[block] = flaws
     found.became_invalid.words[block] = became_invalid
   }
 
@@ -277,5 +301,6 @@ fn Scan.add(edit self, at: Size, pair: Pair) {
   @differing += Int(pair.differs)
   @largest = @largest.worst(pair.errors)
   if pair.is_mismatch { @mismatches.add(at) }
+  if pair.is_flaw { @flaws.add(at) }
   if pair.became_invalid { @became_invalid.add(at) }
 }

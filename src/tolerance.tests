@@ -1,5 +1,5 @@
 fn passes(given: Tolerance, kind: Kind, was: F64, now: F64) -> Bool {
-  (a, b) = (kind.nearest(was), kind.nearest(now))
+  (some(a), some(b)) = (kind.nearest(was), kind.nearest(now)) else panic("both fit")
   given.for_kind(kind).passes(a, b, kind.errors(a, b))
 }
 

@@ -35,12 +35,14 @@ spec fn has_findings_of(packed: Pairs, pairs: Pairs, blocks: [Size]) -> Bool {
     and (every i, block in blocks {
       every j in 0..block_size {
         packed.is_mismatch(block_size * i + j) == pairs.is_mismatch(block_size * block + j)
+          and packed.is_flaw(block_size * i + j) == pairs.is_flaw(block_size * block + j)
           and packed.became_invalid(block_size * i + j)
             == pairs.became_invalid(block_size * block + j)
       }
     })
     and every at in 0..pairs.size() {
-      blocks.has(at / block_size) or not (pairs.is_mismatch(at) or pairs.became_invalid(at))
+      blocks.has(at / block_size)
+        or not (pairs.is_mismatch(at) or pairs.is_flaw(at) or pairs.became_invalid(at))
     }
 }
 
@@ -58,7 +60,8 @@ proof fn packing_keeps_findings(pairs: Pairs, packed: Pairs, blocks: [Size]) {
   claim has_findings_of(packed, pairs, blocks)
 
   prove every at in 0..pairs.size() {
-    blocks.has(at / block_size) or not (pairs.is_mismatch(at) or pairs.became_invalid(at))
+    blocks.has(at / block_size)
+      or not (pairs.is_mismatch(at) or pairs.is_flaw(at) or pairs.became_invalid(at))
   } by {
     unlisted_is_same(pairs.was, pairs.now, blocks, width, at)
   }
@@ -66,6 +69,7 @@ proof fn packing_keeps_findings(pairs: Pairs, packed: Pairs, blocks: [Size]) {
   prove every i, block in blocks {
     every j in 0..block_size {
       packed.is_mismatch(block_size * i + j) == pairs.is_mismatch(block_size * block + j)
+        and packed.is_flaw(block_size * i + j) == pairs.is_flaw(block_size * block + j)
         and packed.became_invalid(block_size * i + j)
           == pairs.became_invalid(block_size * block + j)
     }
@@ -97,11 +101,13 @@ proof fn unpacking_is_plain(
     scanned.is_plain(packed),
     found.has_room_for(pairs.size())
   require is_unpacked(found.mismatches, scanned.mismatches, blocks)
+  require is_unpacked(found.flaws, scanned.flaws, blocks)
   require is_unpacked(found.became_invalid, scanned.became_invalid, blocks)
   claim found.is_plain(pairs)
 
   prove every at in 0..block_size * found.mismatches.words.size {
     found.mismatches.has(at) == pairs.is_mismatch(at)
+      and found.flaws.has(at) == pairs.is_flaw(at)
       and found.became_invalid.has(at) == pairs.became_invalid(at)
   } by {
     if blocks.find(at / block_size) is some(i) {

@@ -12,6 +12,7 @@ spec fn marks_what_is_left(
   found.has_room_for(chunk.count) and every at in 0..64 * found.mismatches.words.size {
     is_kept = not undoes(explanation, pairing.grid, chunk.start + at)
     found.mismatches.has(at) == (is_kept and pairs.is_mismatch(at))
+      and found.flaws.has(at) == (is_kept and pairs.is_flaw(at))
       and found.became_invalid.has(at) == (is_kept and pairs.became_invalid(at))
   }
 }
@@ -27,6 +28,7 @@ spec fn is_repaired_at(
   pairs = pairing.pairs(chunk.was, chunk.now)
   is_kept = not undoes(damage, pairing.grid, chunk.start + at)
   repaired.is_mismatch(at) == (is_kept and pairs.is_mismatch(at))
+    and repaired.is_flaw(at) == (is_kept and pairs.is_flaw(at))
     and repaired.became_invalid(at) == (is_kept and pairs.became_invalid(at))
 }
 

@@ -4,10 +4,6 @@ part of float_lanes
 // flaw, which `add_flaws` does.
 spec fn is_far(pairs: Pairs, at: Int) -> Bool { pairs.is_mismatch(at) and are_numbers(pairs, at) }
 
-spec fn is_flaw(pairs: Pairs, at: Int) -> Bool {
-  pairs.is_mismatch(at) and not are_numbers(pairs, at)
-}
-
 spec fn is_direct(pairs: Pairs) -> Bool {
   pairs.rescale is none and pairs.stored_as is none and pairs.placed is none
 }
@@ -28,22 +24,16 @@ spec fn flags_flaws(flags: [Bool], pairs: Pairs) -> Bool {
 }
 
 spec fn has_no_flaw(pairs: Pairs, block: Int) -> Bool {
-  every at in block_size * block..block_size * (block + 1) { not is_flaw(pairs, at) }
-}
-
-// Whether a word has the flaws among `count` values from `start`, and no other bits.
-spec fn has_flaws(word: u64, pairs: Pairs, start: Int, count: Int) -> Bool {
-  every j in 0..64 {
-    has_bit(word, j) == (j < count and is_flaw(pairs, start + j))
-  }
+  every at in block_size * block..block_size * (block + 1) { not pairs.is_flaw(at) }
 }
 
 spec fn has_added_flaws(found: Scan, before: Scan, pairs: Pairs, done: Int) -> Bool {
   end = block_size * found.mismatches.words.size
   found.has_room_for(pairs.size())
     and (every at in 0..end {
-      found.mismatches.has(at) == (before.mismatches.has(at) or (at < done and is_flaw(pairs, at)))
+      found.mismatches.has(at) == (before.mismatches.has(at) or (at < done and pairs.is_flaw(at)))
     })
+    and (every at in 0..end { found.flaws.has(at) == (at < done and pairs.is_flaw(at)) })
     and (every at in 0..end {
       found.became_invalid.has(at) == (at < done and pairs.became_invalid(at))
     })
@@ -146,11 +136,11 @@ spec fn has_filled(
 
 // If there's a flaw among `count` values from `start`, some lane isn't 0.
 spec fn shows_flaws64(lanes: [u64; 8], pairs: Pairs, start: Int, count: Int) -> Bool {
-  (any k in 0..8 { lanes[k] != 0 }) or every at in start..start + count { not is_flaw(pairs, at) }
+  (any k in 0..8 { lanes[k] != 0 }) or every at in start..start + count { not pairs.is_flaw(at) }
 }
 
 spec fn shows_flaws32(lanes: [u32; 16], pairs: Pairs, start: Int, count: Int) -> Bool {
-  (any k in 0..16 { lanes[k] != 0 }) or every at in start..start + count { not is_flaw(pairs, at) }
+  (any k in 0..16 { lanes[k] != 0 }) or every at in start..start + count { not pairs.is_flaw(at) }
 }
 
 proof fn shows_next_flaw64(lanes: [u64; 8], pairs: Pairs, start: Int, at: Int) {
@@ -158,9 +148,9 @@ proof fn shows_next_flaw64(lanes: [u64; 8], pairs: Pairs, start: Int, at: Int) {
 
   require pairs.kind is :float64, is_direct(pairs), at >= 0
 
-  claim if lanes[at % 8] != 0 or is_flaw(pairs, start + at) { lane != 0 }
+  claim if lanes[at % 8] != 0 or pairs.is_flaw(start + at) { lane != 0 }
 
-  prove if is_flaw(pairs, start + at) { unmeasured64(pairs, start + at) != 0 } by {
+  prove if pairs.is_flaw(start + at) { unmeasured64(pairs, start + at) != 0 } by {
     model.same_bits_pass(:float64, pairs.was_at(start + at), pairs.tolerance)
   }
 }
@@ -170,9 +160,9 @@ proof fn shows_next_flaw32(lanes: [u32; 16], pairs: Pairs, start: Int, at: Int) 
 
   require pairs.kind is :float32, is_direct(pairs), at >= 0
 
-  claim if lanes[at % 16] != 0 or is_flaw(pairs, start + at) { lane != 0 }
+  claim if lanes[at % 16] != 0 or pairs.is_flaw(start + at) { lane != 0 }
 
-  prove if is_flaw(pairs, start + at) { unmeasured32(pairs, start + at) != 0 } by {
+  prove if pairs.is_flaw(start + at) { unmeasured32(pairs, start + at) != 0 } by {
     model.same_bits_pass(:float32, pairs.was_at(start + at), pairs.tolerance)
   }
 }
@@ -208,7 +198,7 @@ proof fn finds_flaw(pairs: Pairs, at: Int) {
 
   require are_ready(pairs), is_direct(pairs), 0 <= at < pairs.size()
 
-  claim flaw.is_mismatch == is_flaw(pairs, at), flaw.became_invalid == pairs.became_invalid(at)
+  claim flaw.is_mismatch == pairs.is_flaw(at), flaw.became_invalid == pairs.became_invalid(at)
 
   scan.reads_plainly(kind, was, pairs.tolerance)
   scan.reads_plainly(kind, now, pairs.tolerance)

@@ -27,6 +27,8 @@ pub proof fn for_kind_changes_no_rule(kind: Kind, given: Tolerance) {
   claim every was: u64 {
     every now: u64 {
       model.is_mismatch(kind, was, now, tolerance) == model.is_mismatch(kind, was, now, given)
+        and model.is_flaw(kind, was, now, tolerance.missing)
+          == model.is_flaw(kind, was, now, given.missing)
     }
   }
 
@@ -41,6 +43,8 @@ pub proof fn judges_plainly(kind: Kind, was: u64, now: u64, tolerance: Tolerance
 
   claim judge(kind, a, b, tolerance, none).is_mismatch
     == model.is_mismatch(kind, was, now, tolerance)
+  claim judge(kind, a, b, tolerance, none).is_flaw
+    == model.is_flaw(kind, was, now, tolerance.missing)
 
   reads_plainly(kind, was, tolerance)
   reads_plainly(kind, now, tolerance)
@@ -69,12 +73,18 @@ proof fn judges_rescaled(kind: Kind, was: u64, now: u64, tolerance: Tolerance, r
   require is_for_kind(tolerance, kind), rescale is none or not kind.is_float
 
   claim pair.is_mismatch == model.is_mismatch_after(kind, was, now, tolerance, rescale)
+  claim pair.is_flaw == model.is_flaw_after(kind, was, now, tolerance.missing, rescale)
   claim pair.became_invalid == model.became_invalid(kind, was, now, tolerance.missing)
 
   reads_plainly(kind, was, tolerance)
   reads_plainly(kind, now, tolerance)
   judges_plainly(kind, was, now, tolerance)
-  if rescale is some(line) { predicts_plainly(kind, was, line) }
+  if rescale is some(line) {
+    predicts_plainly(kind, was, line)
+    if model.rescaled(kind, was, line) is some(predicted) {
+      judges_plainly(kind, predicted, now, tolerance)
+    }
+  }
 }
 
 proof fn predicts_plainly(kind: Kind, was: u64, rescale: Rescale) {
@@ -83,9 +93,9 @@ proof fn predicts_plainly(kind: Kind, was: u64, rescale: Rescale) {
   require not kind.is_float
 
   claim if model.rescaled(kind, was, rescale) is some(predicted) {
-    identical(number, kind.number(predicted))
+    number is some(found) and identical(found, kind.number(predicted))
   } else {
-    number.value.is_nan()
+    number is none
   }
 
   prove kind.integer(kind.number(was)) == model.place_of(kind, was)
@@ -108,6 +118,10 @@ spec fn has_mismatches(word: u64, pairs: Pairs, start: Int, count: Int) -> Bool 
   every j in 0..64 {
     has_bit(word, j) == (j < count and pairs.is_mismatch(start + j))
   }
+}
+
+pub spec fn has_flaws(word: u64, pairs: Pairs, start: Int, count: Int) -> Bool {
+  every j in 0..64 { has_bit(word, j) == (j < count and pairs.is_flaw(start + j)) }
 }
 
 pub spec fn has_invalid(word: u64, pairs: Pairs, start: Int, count: Int) -> Bool {
