@@ -1309,3 +1309,55 @@ test "a horizon is a whole number, 1 or more, or none" with scenarios {
       == refused(`line 1 of the tolerances: "horizon=4" repeats a setting`)
   })
 }
+
+// The explanation, and the count that it leaves.
+fn explanation_for(shape: [Int], was: [F64], now: [F64], options: Str = "") -> Text {
+  scenarios.write_file("a.npy", array(shape, was))
+  scenarios.write_file("b.npy", array(shape, now))
+  lines = run_command("a.npy b.npy {options}").stdout.cut_text("explained   ").1 else ""
+  lines.cut_text(" beyond").0.trim()
+}
+
+// Every `gap`th value of a cube of ones gets some noise, and then its first face may be set.
+fn explanation_of_cube(gap: Int, face: F64?) -> Text {
+  now = List.filled_by(64 * 64 * 64, at => {
+    noisy = if at % gap == 0 { 1.00000000000001 } else { 1.0 }
+    if at < 64 * 64 { face else noisy } else { noisy }
+  })
+
+  explanation_for([64, 64, 64], List.filled(now.size, 1.0), now)
+}
+
+test "noise that's spread evenly isn't a damaged boundary, and doesn't hide one" with scenarios {
+  boundary = "partly: a damaged boundary, 1 cell deep\n  left over   "
+  with_files([], () => {
+    expect explanation_of_cube(19, none) == "no"
+    expect explanation_of_cube(19, 2.0) == "{boundary}12,542"
+    expect explanation_of_cube(997, 1.00000000000001) == "{boundary}239"
+  })
+}
+
+test "unrelated runs aren't local damage, however early their horizon is" with scenarios {
+  was = List.filled_by(3000, at => F64(at * at).sin())
+  now = List.filled_by(3000, at => F64(at * at * at).cos())
+  with_files([], () => {
+    expect explanation_for([1000, 3], was, now, "--time 0 --horizon 200") == "no"
+  })
+}
+
+test "a box of local damage is measured by its cells before the horizon" with scenarios {
+  was = List.filled_by(16, at => F64(at + 1))
+  start = [90.0, 31.0, 77.0, 42.0].list() + was[4..].list()
+  second = was.map(value => if value == 2.0 { 31.0 } else { value })
+  end = was.map(value => if value > 12.0 { F64.nan() } else { value })
+  (now, horizon, expected) = each(
+    (start, "4", "no"),
+    (start, "15", "no"),
+    (start, "none", "completely: local damage in [0:4]"),
+    (second, "4", "completely: local damage in [1]"),
+    (end, "4", "completely: local damage in [12:16]"),
+  )
+  with_files([], () => {
+    expect explanation_for([16], was, now, "--time 0 --horizon {horizon}") == expected
+  })
+}
