@@ -4,7 +4,8 @@ import ./explanation { Explanation, Shift }
 import ./fixtures { array, pairing_of }
 import ./grid { Region }
 import ./numbers { Kind }
-import ./plain_explanation { rolled }
+import ./plain_explanation { index_of, is_between, is_in_boundary, rolled }
+import ./plain_horizon { is_drifting }
 import ./scan { Rescale }
 import ./tolerance { Tolerance }
 
@@ -277,4 +278,69 @@ test "a factor is found in a long run, however early its horizon is" {
 test "drift gives no hunch" {
   (was, now) = (array(shape, field()), array(shape, rescaled(1000.0, 0.0)))
   expect hunch_for(pairing_of(was, now, Tolerance { time: 0, horizon: 1 })) is none
+}
+
+// Changes to an array of zeros.
+data Damage { lengths: List<Int>, errors: List<F64>, tolerance: Tolerance }
+
+// Each cell is hit by chance, which may be greater near the edges, or in a box.
+fn any_damage() -> Damage {
+  shapes: List<List<Int>> = [[16], [40, 3], [16, 16], [8, 8, 8], [5, 12, 12]]
+  lengths = sim.one_of(shapes)
+  time: Int? = sim.one_of([none, some(0), some(-1)])
+  tolerance = Tolerance { time, horizon: 1 + Sim.below(16) }
+  low = lengths.map(length => Size(Sim.below(2) * Sim.below(length)))
+  high = List.filled_by(low.size, axis => Size(low[axis] + 1 + Sim.below(lengths[axis])))
+  (is_box, width, size) = (Sim.below(2) == 0, 1 + Sim.below(3), sim.one_of([1.0, 1.0, 1e6]))
+  (inside, outside) = (sim.one_of([10, 30, 100]), sim.one_of([0, 0, 5, 10, 25]))
+  errors = List.filled_by(grid.product(lengths.map(length => Size(length))), at => {
+    index = index_of(lengths, at)
+    is_inside = if is_box {
+      is_between(low, index, high)
+    } else {
+      is_in_boundary(lengths, index, width, time)
+    }
+
+    (percent, scale) = if is_inside { (inside, size) } else { (outside, 1.0) }
+    if Sim.below(100) < percent { scale * (1.0 + F64(Sim.below(1 << 30)) / 1e9) } else { 0.0 }
+  })
+
+  Damage { lengths, errors, tolerance }
+}
+
+// Whether the README lets this damage be named, going by one cell at a time.
+fn Damage.is_named_by(self, explanation: Explanation) -> Bool {
+  cells = List.filled_by(@errors.size, at => at)
+  held = cells.filter(at => not is_drifting(@lengths, at, @tolerance))
+  mismatches = held.filter(at => @errors[at] > 0.0)
+  is_damaged = cells.map(at => match explanation {
+    :boundary(width) => is_in_boundary(@lengths, index_of(@lengths, at), width, @tolerance.time)
+    :patch(region) => is_between(region.low, index_of(@lengths, at), region.high)
+    else => panic("nothing else fits these changes")
+  })
+
+  (size, hits) = (is_damaged.count(each => each), mismatches.count(at => is_damaged[at]))
+  left = mismatches.size - hits
+  if explanation is :patch(_) {
+    is_small = 4 * size <= cells.size and 4 * held.count(at => is_damaged[at]) <= held.size
+    return left == 0 and is_small and 10 * hits >= size
+  }
+
+  error_left = cells.map(at => if is_damaged[at] { 0.0 } else { @errors[at] }).max() else 0.0
+  stands_out = hits * (cells.size - size) >= 4 * left * size
+  (left <= hits and stands_out) or @errors.any(error => 1000.0 * error_left < error)
+}
+
+test "damage is named just where the mismatches stand out from the rest" (_seed: u64) {
+  damage = any_damage()
+  Damage { lengths, errors, tolerance } = damage
+  pairing = pairing_of(array(lengths, errors.map(_ => 0.0)), array(lengths, errors), tolerance)
+  (found, best) = compare_and_explain(pairing)
+  if best is some(outcome) {
+    if outcome.explanation is :rescaled(_) { return }  // A constant fits one of two mismatches.
+    expect damage.is_named_by(outcome.explanation)
+  } else if found.mismatches is some(change) {
+    candidates = guess_damage(pairing.grid, change) + [:patch(change.region)]
+    expect not candidates.any(candidate => damage.is_named_by(candidate))
+  }
 }

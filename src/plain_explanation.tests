@@ -47,7 +47,7 @@ pub fn left_by(
   }
 }
 
-fn is_in_boundary(shape: [Int], index: [Int], width: Int, time: Int?) -> Bool {
+pub fn is_in_boundary(shape: [Int], index: [Int], width: Int, time: Int?) -> Bool {
   for axis, length in shape {
     if time == axis or time == axis - shape.size { continue }
     thickness = min(width, length / 4)
@@ -57,7 +57,7 @@ fn is_in_boundary(shape: [Int], index: [Int], width: Int, time: Int?) -> Bool {
   false
 }
 
-fn is_between(low: [Size], index: [Int], high: [Size]) -> Bool {
+pub fn is_between(low: [Size], index: [Int], high: [Size]) -> Bool {
   for axis, at in index {
     if at < low[axis] or at >= high[axis] { return false }
   }
