@@ -57,7 +57,8 @@
   still reported as invalid, and the array as changed. No factor or offset explains them.
 - A partial explanation is shown only if it halves the mismatches, or makes the largest absolute
   error a thousand times smaller, even if it then leaves more of them. Explanations aren't combined.
-- A box is called local damage only if at least a tenth of its cells are mismatches.
+- A box is called local damage only if at least a tenth of its cells are mismatches. Its
+  cells after the horizon count for that, but not towards its quarter of the cells before it.
 - A folder's results are printed in the order of their names, in batches of about 8 GB of one run.
 - `time` is written in digits, with or without a sign, so `1.0` is refused. A number of any size is
   taken, and just names no axis. A scalar has no axis, so not even `0` or `-1` names one.

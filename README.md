@@ -110,8 +110,7 @@ changes, is still CHANGED. The `invalid` line only counts the numbers that becam
 The verdict, the mismatches, those that an explanation leaves and the real ones of `--trace` all go
 by the horizon. `differ`, `largest`, `error left` and `growth` take in every step, so an array that
 drifted is never called identical. Bounds are printed without the horizon, so keep it in the line
-when you use the ones from `--trace`. Local damage is still measured against the whole array, so
-with an early horizon, its box may be all of the steps before that.
+when you use the ones from `--trace`.
 
 A horizon doesn't apply to an array with no time axis, or with N steps or fewer. Such an array is
 held to its bounds throughout, and has no `horizon` line.
@@ -126,7 +125,12 @@ that covers every mismatch needs no second comparison, since undoing it would le
 | A constant factor, an offset, both, or one constant everywhere | Each valid old value is rescaled, and rounded to the array's type. A factor smaller than 1 shrinks `abs` with it. |
 | A shift along one axis, by up to 16 cells or half the axis | The old array is rolled, as by `numpy.roll`. |
 | A damaged boundary, up to 8 cells and a quarter of an axis deep, along any axis but time | The old values are put back in those cells. |
-| Local damage, in a box of up to a quarter of the array | The same. |
+| Local damage, in a box of up to a quarter of the array, and of the cells before any horizon | The same. |
+
+A boundary that leaves mismatches is only shown if it makes the largest error a thousand times
+smaller, or else halves them and stands out: the share of its cells that are mismatches has to be at
+least four times that of the other cells. A few scattered mismatches can still fall in a boundary by
+chance.
 
 A factor and an offset that are whole numbers within int64's range are applied to integers exactly.
 Any other rescaling is worked out in float64, as NumPy would.
@@ -257,8 +261,8 @@ Only tested:
 - Reading the tolerances, and which name two single files go by (also test/tolerances.py).
 - Finding what's in the two folders, opening the right files, which endings mean another format, and
   that `--skip` gets your patterns and leaves out what they match (also test/skip.py).
-- Parsing headers, choosing the type to compare in, guessing explanations, and the report's text,
-  including an explanation's formula.
+- Parsing headers, choosing the type to compare in, guessing explanations, whether damage stands out
+  enough to be named, and the report's text, including an explanation's formula.
 - That trying a likely explanation early, or giving up on a hopeless one, changes no result.
 
 Checked as it runs:

@@ -1,9 +1,10 @@
 // Looks for the explanation of a changed array.
 import ./compare { Findings, Pairing }
 import ./explanation { Explanation, Outcome, Rival, compare_testing, test_explanation }
-import ./guess_damage { guess_damage }
+import ./guess_damage { guess_damage, stands_out }
 import ./guess_rescale { guess_rescales }
 import ./guess_shift { guess_shifts }
+import ./horizon { horizon_of }
 import ./sample { Sample, probe, read_samples }
 import ./spread { Spread }
 
@@ -68,8 +69,14 @@ fn explain(pairing: Pairing, found: Findings, tested: Outcome? = none) -> Outcom
         test_explanation(pairing, change, guess, rival)
       }
 
+      // A boundary halves any even change if it has half of the cells, so that may not count.
+      var unexplained = Rival.of(found)
+      if guess is :boundary(width) and not stands_out(pairing.grid, width, change) {
+        unexplained.mismatches = 0
+      }
+
       // The best so far may have won on errors and lose on counts, so beating it isn't enough.
-      outcome = better?.against(Rival.of(found)) else continue
+      outcome = better?.against(unexplained) else continue
       if outcome.is_complete() { return outcome }
       best = outcome
     }
@@ -96,7 +103,8 @@ fn guesses(
         .map(rescale => Explanation.rescaled(rescale))
     }
     :shift => guess_shifts(pairing, samples).map(shift => Explanation.shifted(shift))
-    :damage => guess_damage(pairing.grid, change else return [])
+    :damage =>
+      guess_damage(pairing.grid, horizon_of(pairing.grid, pairing.tolerance), change else return [])
   }
 }
 

@@ -340,7 +340,7 @@ test "damage is named just where the mismatches stand out from the rest" (_seed:
     if outcome.explanation is :rescaled(_) { return }  // A constant fits one of two mismatches.
     expect damage.is_named_by(outcome.explanation)
   } else if found.mismatches is some(change) {
-    candidates = guess_damage(pairing.grid, change) + [:patch(change.region)]
+    candidates = guesses(:damage, pairing, change, []) + [:patch(change.region)]
     expect not candidates.any(candidate => damage.is_named_by(candidate))
   }
 }

@@ -1,13 +1,14 @@
 // Guesses a damaged boundary or patch from where the mismatches sit.
 import ./explanation { Explanation, interior }
-import ./grid { Grid }
+import ./grid { Grid, Region }
+import ./horizon { Horizon }
 import ./spread { Spread, max_boundary }
 
 // Returns the likelier guess first. Damage that touches an edge may fit both, and is called a
 // boundary if it could cover half of a face.
-pub fn guess_damage(grid: Grid, spread: Spread) -> List<Explanation> {
+pub fn guess_damage(grid: Grid, horizon: Horizon?, spread: Spread) -> List<Explanation> {
   var guesses = List<Explanation>()
-  if is_patch(grid, spread) { guesses.push(:patch(spread.region)) }
+  if is_patch(grid, horizon, spread) { guesses.push(:patch(spread.region)) }
   if boundary_width(grid, spread) is some(width) {
     is_likelier = 2 * spread.by_depth[0] >= smallest_face(grid)
     guesses.insert(if is_likelier { 0 } else { guesses.size }, :boundary(width))
@@ -24,9 +25,25 @@ fn smallest_face(grid: Grid) -> Size {
 }
 
 // Any mismatches fit in some box, so it only explains them if it's small and fairly full.
-fn is_patch(grid: Grid, spread: Spread) -> Bool {
-  cells = spread.region.size()
-  4 * cells <= grid.size() and 10 * spread.count() >= cells
+fn is_patch(grid: Grid, horizon: Horizon?, spread: Spread) -> Bool {
+  (box, whole) = (spread.region, interior(grid, 0))
+  4 * box.size() <= grid.size()
+    and 4 * held_cells(grid, horizon, box) <= held_cells(grid, horizon, whole)
+    and 10 * spread.count() >= box.size()
+}
+
+// How many of a box's cells come before the horizon.
+fn held_cells(grid: Grid, horizon: Horizon?, box: Region) -> Size {
+  (some(step), some(axis)) = (horizon?.step, grid.time_axis) else return box.size()
+  var held = copy box
+  (held.low[axis], held.high[axis]) = (min(box.low[axis], step), min(box.high[axis], step))
+  held.size()
+}
+
+// Whether a boundary's share of mismatches is at least four times that of the cells inside it.
+pub fn stands_out(grid: Grid, width: Size, spread: Spread) -> Bool {
+  (inside, hits) = (interior(grid, width).size(), spread.by_depth[..width].sum())
+  i128(hits) * inside >= 4 * i128(spread.count() - hits) * (grid.size() - inside)
 }
 
 // A boundary starts at the edge and has no clean layer, and what's inside it is mostly clean.
