@@ -381,6 +381,32 @@ test "integers that a float64 can't hold are explained exactly" with scenarios {
   })
 }
 
+test "timestamps that all moved by one amount get that offset, with every digit" with scenarios {
+  seconds = List.filled_by(1440, i => 1_800_000_000 + 60 * i)
+  nanoseconds = List.filled_by(1000, i => 1_700_000_000_000_000_000 + 1_000_000_000 * i)
+  (times, offset) = each((seconds, 3600), (nanoseconds, 1), (nanoseconds, 123_456_789))
+  with_files([], () => {
+    expect explained_integers(times, times.map(time => time + offset))
+      == "completely: a constant offset, new = old + {offset}\n"
+  })
+}
+
+fn int32_array(values: [u32]) -> List<u8> {
+  npy_file("<i4", [values.size], values.flat_map(value => value.le_bytes().list()))
+}
+
+test "an offset of integers comes ahead of a factor, unless they were all equal" with scenarios {
+  years = List.filled_by(38, i => u32(1990 + i))
+  (was, now, cause): (List<u32>, List<u32>, Text) = each(
+    (years, years.map(year => year + 1), "a constant offset, new = old + 1"),
+    ([1, 2, 3, 9], [2, 4, 6, 18], "a constant factor, new = old * 2"),
+    (List.filled(8, u32(5)), List.filled(8, u32(10)), "overwritten with a constant, new = 10"),
+  )
+  with_pair(int32_array(was), int32_array(now), () => {
+    expect run_command("a.npy b.npy").stdout.ends_with("explained   completely: {cause}\n")
+  })
+}
+
 fn link(path: Path, target: Path) {
   scenarios.main_host().edit_disk(disk => {
     with Fs, Disk, FileInfo, FileControl = edit disk { file_details.make_symlink(target, path) }
