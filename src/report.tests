@@ -2,7 +2,7 @@
 import sim
 import system { FakeDisk }
 import ./explain { compare_and_explain }
-import ./fixtures { array, encode, in_fortran_order, int64_array, npy_file, pairing_of }
+import ./fixtures { array, descr_of, encode, in_fortran_order, int64_array, npy_file, pairing_of }
 import ./plain
 import ./plain_trace { any_case }
 import ./settings { parse_rules }
@@ -51,6 +51,49 @@ test "a formula of whole numbers leaves just the integers that the report says" 
   (times, plus) = whole_formula(entry.detail("explained") else return) else return
   expect entry.count("left over")
     == List.filled_by(was.size, at => was[at] * times + plus != now[at]).count(is_left => is_left)
+}
+
+// A whole number of any length up to `bits`, from 0.
+fn any_whole(bits: Int) -> i128 {
+  ((i128(Sim.below(1 << 32)) << 32) + Sim.below(1 << 32)) >> (64 - Sim.below(bits + 1))
+}
+
+fn integer_array(kind: Kind, values: [i128]) -> List<u8> {
+  bits = values.map(value => u64(value.floor_mod(i128(1) << 64)))
+  npy_file(descr_of(kind), [values.size], plain.bytes_of(kind, bits))
+}
+
+test "integers that all moved by one amount are explained by just that, whatever else fits" (
+  _seed: u64,
+) {
+  kind = sim.one_of([Kind.int64, Kind.uint64])
+  size = sim.one_of([any_whole(63), any_whole(12), 1 << 63, (1 << 63) - 1])
+  is_down = size == 1 << 63 or Sim.below(2) == 0
+  lowest: i128 = if kind is :int64 { -(1 << 63) } else { 0 }
+  base = max(sim.one_of([lowest, -size / 2]), lowest) + any_whole(61)
+
+  // They may be all but equal, so that the samples don't show it.
+  (bits, rarity) = (Sim.below(61), sim.one_of([1, 1000]))
+  var low = List.filled_by(
+    2 + Sim.below(900),
+    _ => base + if Sim.below(rarity) == 0 { any_whole(bits) } else { 0 },
+  )
+  low[Sim.below(low.size)] += 1
+  high = low.map(value => value + size)
+  if low.min() == low.max() or high.any(value => value >= lowest + (1 << 64)) { return }
+
+  // A bound may leave as few as one mismatch.
+  (was, now) = if is_down { (high, low) } else { (low, high) }
+  tolerance = Tolerance {
+    relative: sim.one_of([0.0, 0.0, 1e-9, 0.01]),
+    time: 0,
+    horizon: sim.one_of([1, 2, 1000, 1000]),
+  }
+
+  entry = report_on(integer_array(kind, was), integer_array(kind, now), tolerance)
+  if entry.verdict is not :changed { return }
+  expect entry.detail("explained")
+    == "completely: a constant offset, new = old {if is_down { "-" } else { "+" }} {size}"
 }
 
 // The ways that a run may have stored a marker.
