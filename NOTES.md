@@ -59,6 +59,8 @@
   error a thousand times smaller, even if it then leaves more of them. Explanations aren't combined.
 - A box is called local damage only if at least a tenth of its cells are mismatches. Its
   cells after the horizon count for that, but not towards its quarter of the cells before it.
+- Whether integers all moved by one amount goes by the pairs in which neither is missing. It's enough
+  if those before a horizon did. If even one moved by another amount, the cause is guessed in float64.
 - A folder's results are printed in the order of their names, in batches of about 8 GB of one run.
 - `time` is written in digits, with or without a sign, so `1.0` is refused. A number of any size is
   taken, and just names no axis. A scalar has no axis, so not even `0` or `-1` names one.

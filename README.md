@@ -135,6 +135,9 @@ chance.
 A factor and an offset that are whole numbers within int64's range are applied to integers exactly.
 Any other rescaling is worked out in float64, as NumPy would.
 
+If an integer array's old numbers aren't all equal, and they all moved by one amount within int64's
+range, that offset is reported with every digit, ahead of any factor.
+
 Guesses come from samples, so `explained no` doesn't show that there's no simple cause.
 
 ## Rounding, and the first real divergence

@@ -2,6 +2,7 @@
 import ./compare { Findings, Pairing }
 import ./explanation { Explanation, Outcome, Rival, compare_testing, test_explanation }
 import ./guess_damage { guess_damage, stands_out }
+import ./guess_offset { common_offset, likely_offset }
 import ./guess_rescale { guess_rescales }
 import ./guess_shift { guess_shifts }
 import ./horizon { horizon_of }
@@ -9,7 +10,7 @@ import ./sample { Sample, probe, read_samples }
 import ./spread { Spread }
 
 // A cause for the whole array comes before damage, which only says where the mismatches are.
-type Family = one_number | two_numbers | shift | damage
+type Family = integer_offset | one_number | two_numbers | shift | damage
 
 // Compares the arrays and explains the change. A large array's likely cause is tested in the same
 // pass, to save reading it twice. That hunch only counts if `explain` comes to the same guess.
@@ -90,6 +91,7 @@ spec fn helps(left: Findings, found: Findings) -> Bool {
     or left.largest.absolute * 1000.0 < found.largest.absolute
 }
 
+// `change` is none for a hunch, which comes before the arrays are compared.
 fn guesses(
   family: Family,
   pairing: Pairing,
@@ -97,6 +99,15 @@ fn guesses(
   samples: [Sample],
 ) -> List<Explanation> {
   match family {
+    :integer_offset => {
+      offset = if change is none {
+        likely_offset(pairing, samples)
+      } else {
+        common_offset(pairing, samples)
+      }
+
+      [:rescaled(offset else return [])]
+    }
     :one_number | :two_numbers => {
       free_numbers = if family is :one_number { 1 } else { 2 }
       guess_rescales(pairing.kind, pairing.tolerance, samples, free_numbers)

@@ -1,7 +1,7 @@
 import sim
 import system { FakeDisk }
 import ./explanation { Explanation, Shift }
-import ./fixtures { array, pairing_of }
+import ./fixtures { array, int64_array, pairing_of }
 import ./grid { Region }
 import ./numbers { Kind }
 import ./plain_explanation { index_of, is_between, is_in_boundary, rolled }
@@ -343,4 +343,48 @@ test "damage is named just where the mismatches stand out from the rest" (_seed:
     candidates = guesses(:damage, pairing, change, []) + [:patch(change.region)]
     expect not candidates.any(candidate => damage.is_named_by(candidate))
   }
+}
+
+// Nanoseconds, whose offset has more digits than a float64 holds.
+fn times() -> List<Int> {
+  List.filled_by(800, at => 1_700_000_000_000_000_001 + 60 * at)
+}
+
+const long_offset = 100_000_000_000_000_003
+
+fn diagnose_integers(was: [Int], now: [Int], tolerance: Tolerance) -> (Explanation, Int)? {
+  pairing = pairing_of(int64_array(was), int64_array(now), tolerance, cores: each(1, 4))
+  (found, best) = compare_and_explain(pairing)
+  expect best == explain(pairing, found)
+  outcome = try best
+  (outcome.explanation, outcome.left.mismatch_count())
+}
+
+test "an offset of integers leaves out missing values and drift, but not a changed mask" {
+  var was = times(), now = times().map(time => time + long_offset)
+  (was[0], now[0], now[700]) = (-1, -1, 5)
+  tolerance = Tolerance { missing: -1.0, time: 0, horizon: 700 }
+  cause = Explanation.rescaled(Rescale.moved_by(long_offset))
+  expect diagnose_integers(was, now, tolerance) == (cause, 0)
+  was[each(1, 799)] = -1
+  expect diagnose_integers(was, now, tolerance) == (cause, 1)
+}
+
+test "an offset that only the mismatches moved by doesn't come ahead of a factor" {
+  was = List.filled_by(800, at => 200 + at)
+  now = was.map(value => (F64(value) * 1.01).round_half_even().to_int_clamped())
+  expect diagnose_integers(was, now, Tolerance { absolute: 9.0 }) is some((:rescaled(found), 0))
+    and found.offset == 0.0
+}
+
+test "an offset that's beyond int64's range isn't taken for the one that it wraps to" {
+  was = List.filled_by(800, at => Int.min_value() + at)
+  now = List.filled_by(800, at => Int.max_value() - 1000 + at)
+  expect diagnose_integers(was, now, Tolerance {}) is not some((_, 0))
+}
+
+test "a large array's offset of integers is tested as it's compared" {
+  now = int64_array(times().map(time => time + long_offset))
+  expect hunch_for(pairing_of(int64_array(times()), now, Tolerance {}))
+    == :rescaled(Rescale.moved_by(long_offset))
 }

@@ -11,6 +11,7 @@ with Fs, Disk, FileInfo, FileControl = FakeDisk.new()
 
 fn any_explanation(shape: [Int]) -> Explanation {
   match Sim.below(4) {
+    0 if Sim.below(5) == 0 => :rescaled(Rescale.moved_by(sim.one_of([1, -1]) * ((1 << 60) + 1)))
     0 => :rescaled(Rescale {
       factor: sim.one_of([1.0, -1.0, 0.0, 0.25, 1.25, 1e300]),
       offset: sim.one_of([0.0, 0.0, 1.0, -1e4]),

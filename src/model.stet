@@ -147,7 +147,7 @@ spec fn whole_number(value: F64) -> Int? {
 pub spec fn rescaled(kind: Kind, bits: u64, rescale: Rescale) -> u64? {
   if not kind.is_float
       and whole_number(rescale.factor) is some(factor)
-      and whole_number(rescale.offset) is some(offset) {
+      and (rescale.exact_offset else whole_number(rescale.offset)) is some(offset) {
     whole = place_of(kind, bits) * factor + offset
     if kind is :uint64 {
       return if 0 <= whole < 1 << 64 { u64(whole) } else { none }

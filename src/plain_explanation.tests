@@ -65,9 +65,10 @@ pub fn is_between(low: [Size], index: [Int], high: [Size]) -> Bool {
   true
 }
 
-fn in_integers(kind: Kind, bits: u64, factor: F64, offset: F64) -> u64? {
+fn in_integers(kind: Kind, bits: u64, line: Rescale) -> u64? {
   value = if kind is :int64 { i128(Int.wrap(bits)) } else { i128(bits) }
-  result = value * factor.to_int_clamped() + offset.to_int_clamped()
+  result =
+    value * line.factor.to_int_clamped() + (line.exact_offset else line.offset.to_int_clamped())
   if kind is :int64 { u64.wrap(try Int.of(result)) } else { u64.of(result) }
 }
 
@@ -83,7 +84,7 @@ fn fits(kind: Kind, was: u64, now: u64, given: Tolerance, line: Rescale, may_dri
   is_exact = [factor, offset].all(term => term == term.floor() and -top <= term < top)
   predicted = match kind {
     :float32 | :float64 => bits_of(kind, exact)
-    :int64 | :uint64 if is_exact => in_integers(kind, was, factor, offset) else return may_drift
+    :int64 | :uint64 if is_exact => in_integers(kind, was, line) else return may_drift
     :int64 if -top <= whole < top => bits_of(kind, whole)
     :uint64 if 0.0 <= whole < top => bits_of(kind, whole)
     :uint64 if top <= whole < 2.0 * top => bits_of(kind, whole - top) + (1 << 63)

@@ -206,7 +206,8 @@ fn explanation_text(kind: Kind, grid: Grid, explanation: Explanation) -> Text {
 fn rescale_text(kind: Kind, rescale: Rescale) -> Text {
   (factor, offset) = (rescale.factor, rescale.offset)
   times = "* {term_text(kind, factor)}"
-  plus = if offset < 0.0 { "- {term_text(kind, -offset)}" } else { "+ {term_text(kind, offset)}" }
+  size = rescale.exact_offset.map(exact => "{i128(exact).abs()}") else term_text(kind, offset.abs())
+  plus = if offset < 0.0 { "- {size}" } else { "+ {size}" }
   if factor == 0.0 {
     return "overwritten with a constant, new = {term_text(kind, offset)}"
   }

@@ -45,15 +45,23 @@ pub spec fn Scan.has_drifted(self, before: Scan, is_drifting: fn(Int) -> Bool) -
     }
 }
 
-// Says that each new value is the old one times `factor`, plus `offset`.
-pub data Rescale { factor: F64 = 1.0, offset: F64 = 0.0 }
+// Says that each new value is the old one times `factor`, plus `offset`. If that's an integer
+// with more digits than a float64 holds, `exact_offset` has them all.
+pub data Rescale { factor: F64 = 1.0, offset: F64 = 0.0, exact_offset: Int? = none }
   where factor.is_finite() and offset.is_finite()
+
+pub fn Rescale.moved_by(amount: Int) -> Rescale {
+  offset = F64(amount)
+  Rescale { offset, exact_offset: if offset.to_int() == amount { none } else { amount } }
+}
 
 pub inline fn Rescale.apply(self, value: F64) -> F64 { value * @factor + @offset }
 
 // The factor and the offset, if both are whole numbers that fit in an Int.
 inline fn Rescale.whole(self) -> (Int, Int)? {
-  if @factor != @factor.trunc() or @offset != @offset.trunc() { return none }
+  if @factor != @factor.trunc() { return none }
+  if @exact_offset is some(offset) { return (try @factor.to_int(), offset) }
+  if @offset != @offset.trunc() { return none }
   (try @factor.to_int(), try @offset.to_int())
 }
 

@@ -12,15 +12,15 @@ rng = random.Random(1)
 plane = [rng.gauss(0, 9) for _ in range(SHAPE[1] * SHAPE[2])]
 
 
-def save(path, values, last_value=None, shape=SHAPE):
-    encoded = npy.encode("<f8", values)
+def save(path, values, last_value=None, shape=SHAPE, descr="<f8"):
+    encoded = npy.encode(descr, values)
     with open(path, "wb") as file:
-        file.write(npy.header("<f8", shape))
+        file.write(npy.header(descr, shape))
         for _ in range(SHAPE[0]):
             file.write(encoded)
         if last_value is not None:
             file.seek(-8, os.SEEK_END)
-            file.write(npy.encode("<f8", [last_value]))
+            file.write(npy.encode(descr, [last_value]))
 
 
 def expect(exit_code, *lines, options=""):
@@ -46,6 +46,11 @@ expect(1, "partly: a constant factor", "left over   1 beyond tolerance, all with
 
 save("now.npy", plane[512:] + plane[:512])
 expect(1, "completely: shifted by -1 along axis 1")
+
+# Integers that all moved by one amount, where only the last shows that they weren't all equal.
+for path, start in [("was.npy", 1_700_000_000_000_000_001), ("now.npy", 1_800_000_000_000_000_004)]:
+    save(path, [start] * len(plane), last_value=start + 1, descr="<i8")
+expect(1, "completely: a constant offset, new = old + 100000000000000003\n")
 
 # Tracing, with few steps, and with nearly as many as there are values.
 for shape, times in [(SHAPE, [0, -1]), ((2**25,), [0]), ((2, 2**24), [1])]:

@@ -1,0 +1,77 @@
+// Finds the one amount that all of an integer array's numbers moved by. A factor or a constant may
+// fit them just as well, and a float64 may not hold it, so this is worked out exactly.
+import ./compare { Chunk, Pairing }
+import ./horizon { Horizon, horizon_of }
+import ./sample { Sample }
+import ./scan { Rescale }
+
+// The amount that the sampled numbers all moved by, one of their old values, and whether they had
+// any other.
+type Move { amount: Int, was: i128, is_varied: Bool }
+
+fn move_of(pairing: Pairing, samples: [Sample]) -> Move? {
+  (kind, tolerance) = (pairing.kind, pairing.tolerance)
+  if kind.is_float { return none }
+  pairs = samples
+    .filter(sample => tolerance.is_valid(sample.was) and tolerance.is_valid(sample.now))
+    .map(sample => (kind.integer(sample.was), kind.integer(sample.now)))
+  (was, now) = try pairs.first()
+  if pairs.any(((from, to)) => to - from != now - was) { return none }
+  Move { amount: try Int.of(now - was), was, is_varied: pairs.any(((from, _)) => from != was) }
+}
+
+// Goes by the samples alone, which will do for a hunch.
+pub fn likely_offset(pairing: Pairing, samples: [Sample]) -> Rescale? {
+  move = try move_of(pairing, samples)
+  if move.is_varied { Rescale.moved_by(move.amount) } else { none }
+}
+
+// Returns none unless the old numbers aren't all equal, and all moved by one amount. That may hold
+// for just the steps before a horizon, or only for the array as a whole.
+pub fn common_offset(pairing: Pairing, samples: [Sample]) -> Rescale? {
+  move = try move_of(pairing, samples)
+  horizon = horizon_of(pairing.grid, pairing.tolerance)
+  is_common =
+    move.is_common(pairing, horizon) or (horizon is not none and move.is_common(pairing, none))
+  if is_common { Rescale.moved_by(move.amount) } else { none }
+}
+
+type Stray {}
+
+// Whether every number before the horizon moved by this amount, and not all from the same value.
+fn Move.is_common(self, pairing: Pairing, horizon: Horizon?) -> Bool {
+  pairing.survey(
+    false,
+    (edit is_varied, chunk, edit _) => {
+      is_varied = @check_chunk(pairing, horizon, chunk, is_varied) else fail Stray {}
+    },
+    (edit is_varied, take later) => { is_varied |= later },
+  ) catch Stray(_) {
+    false
+  }
+}
+
+// Returns none if a number moved by another amount, or else whether the old ones vary by now.
+fn Move.check_chunk(
+  self,
+  pairing: Pairing,
+  horizon: Horizon?,
+  chunk: Chunk,
+  has_varied: Bool,
+) -> Bool? {
+  (kind, tolerance) = (pairing.kind, pairing.tolerance)
+  pairing.converted(chunk.was, chunk.now, (was, now) => {
+    var is_varied = has_varied
+    for at in 0..chunk.count {
+      (from, to) = (kind.load(was, at), kind.load(now, at))
+      is_stray = kind.integer(to) - kind.integer(from) != @amount
+      if not is_stray and (is_varied or kind.integer(from) == @was) { continue }
+      if not (tolerance.is_valid(from) and tolerance.is_valid(to)) { continue }
+      if horizon?.is_past(chunk.start + at) == true { continue }
+      if is_stray { return none }
+      is_varied = true
+    }
+
+    some(is_varied)
+  })
+}
