@@ -162,11 +162,11 @@ simd fn scan_vectors(
 }
 
 pub data Pair {
-  differs: Bool,
-  is_mismatch: Bool,
-  is_flaw: Bool,
-  became_invalid: Bool,
-  errors: Errors,
+  differs: Bool = false,
+  is_mismatch: Bool = false,
+  is_flaw: Bool = false,
+  became_invalid: Bool = false,
+  errors: Errors = Errors {},
 }
 
 // Stands for an integer that was rescaled out of range. It matches nothing, but is free to drift.
@@ -193,6 +193,9 @@ pub inline fn judge(
     predicted = line.predict(kind, was)
     expected = if are_valid { predicted else unrepresentable } else { was }
     is_out_of_range = are_valid & (predicted is none)
+
+    // Integers are rescaled one at a time, and a right guess predicts nearly all of them.
+    if are_valid and is_same(expected, now) { return Pair {} }
   }
 
   is_measured = tolerance.is_valid(expected) & tolerance.is_valid(now)
