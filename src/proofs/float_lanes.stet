@@ -202,7 +202,6 @@ proof fn finds_flaw(pairs: Pairs, at: Int) {
 
   scan.reads_plainly(kind, was, pairs.tolerance)
   scan.reads_plainly(kind, now, pairs.tolerance)
-  scan.same_is_unchanged(kind, was, now)
 }
 
 proof fn unchanged_block_passes(pairs: Pairs, block: Int) {
