@@ -47,7 +47,7 @@
 - A bool is compared as the integer 0 or 1, and any byte but 0 is 1.
 - -0 and +0 are the same. A zero that changed has an infinite relative error.
 - The largest errors leave out pairs with a NaN, an infinity or a missing value.
-- If `--abs`, `--rel`, `--ulps`, `--missing`, `--time` or `--horizon` is repeated, the last one holds.
+- Of a repeated `--abs`, `--rel`, `--ulps`, `--missing`, `--time` or `--horizon`, the last holds.
 - `--missing` also applies to an array whose line has no `missing`. The bounds in options don't.
 - A line of the tolerances that applies to no array of the two folders gets a warning. Two
   single files get one if no line applies to them.
@@ -57,10 +57,11 @@
   still reported as invalid, and the array as changed. No factor or offset explains them.
 - A partial explanation is shown only if it halves the mismatches, or makes the largest absolute
   error a thousand times smaller, even if it then leaves more of them. Explanations aren't combined.
-- A box is called local damage only if at least a tenth of its cells are mismatches. Its
-  cells after the horizon count for that, but not towards its quarter of the cells before it.
-- Whether integers all moved by one amount goes by the pairs in which neither is missing. It's enough
-  if those before a horizon did. If even one moved by another amount, the cause is guessed in float64.
+- A box is called local damage only if at least a tenth of its cells are mismatches. Its cells after
+  the horizon count for that, but not towards its quarter of the cells before the horizon.
+- Whether integers all moved by one amount goes by the pairs in which neither is missing. It's
+  enough if those before a horizon did. If even one of those moved by another amount, the cause is
+  guessed in float64, where a factor may come first and an offset may lose digits.
 - A folder's results are printed in the order of their names, in batches of about 8 GB of one run.
 - `time` is written in digits, with or without a sign, so `1.0` is refused. A number of any size is
   taken, and just names no axis. A scalar has no axis, so not even `0` or `-1` names one.
@@ -75,7 +76,7 @@
   size is taken. `horizon=none` in a line overrides `--horizon`.
 - A line with only `horizon` has the default bounds.
 - When a partial explanation is judged by its largest error, drift after the horizon counts.
-- After the horizon, an explanation leaves a mismatch where the shifted or rescaled old value differs
-  from the new one, and either is invalid. That includes a number that's rescaled to an infinity or
-  to the marker, but not an integer that's taken out of range.
+- After the horizon, an explanation leaves a mismatch where the shifted or rescaled old value
+  differs from the new one, and either is invalid. That includes a number that's rescaled to an
+  infinity or to the marker, but not an integer that's taken out of range.
 - `growth` is the same with a horizon as without, so a jump may be at a step that's free to drift.

@@ -261,11 +261,13 @@ Only tested:
   of ten is the smallest. The printed bounds are read back and tried.
 - That good runs do pass, and that a folder's report doesn't depend on how the cores share its
   arrays (test/folder.py).
-- Reading the tolerances, and which name two single files go by (also test/tolerances.py).
+- Reading the tolerances, refusing a second file of them, and which name two single files go by
+  (also test/tolerances.py).
 - Finding what's in the two folders, opening the right files, which endings mean another format, and
   that `--skip` gets your patterns and leaves out what they match (also test/skip.py).
 - Parsing headers, choosing the type to compare in, guessing explanations, whether damage stands out
-  enough to be named, and the report's text, including an explanation's formula.
+  enough to be named, that an offset of integers comes first, and the report's text, including an
+  explanation's formula.
 - That trying a likely explanation early, or giving up on a hopeless one, changes no result.
 
 Checked as it runs:
