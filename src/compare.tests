@@ -1,7 +1,7 @@
 import io
 import sim
 import system { FakeDisk }
-import ./fixtures { array, descr_of, encode, in_fortran_order, npy_file, pairing_of }
+import ./fixtures { array, encode, file_of, in_fortran_order, npy_file, pairing_of }
 import ./plain
 
 with Fs, Disk, FileInfo, FileControl = FakeDisk.new()
@@ -15,8 +15,8 @@ test "counts and first positions are the plain version's, however the file is cu
   now = plain.any_change(kind, was, sim.one_of([1, 10, 200]))
   tolerance = plain.any_tolerance()
   found = pairing_of(
-    npy_file(descr_of(kind), shape, plain.bytes_of(kind, was)),
-    npy_file(descr_of(kind), shape, plain.bytes_of(kind, now)),
+    file_of(kind, shape, was),
+    file_of(kind, shape, now),
     tolerance,
     chunk_size: sim.one_of([13, 64, 150, 1000]),
     cores: sim.one_of([1, 4]),
@@ -52,22 +52,6 @@ test "a few changes among narrow integers are the plain version's" (_seed: u64) 
   expect found.first_invalid == expected.became_invalid.first()
 }
 
-fn file_of(
-  kind: Kind,
-  shape: [Int],
-  values: [u64],
-  is_big_endian: Bool,
-  is_fortran_order: Bool,
-) -> List<u8> {
-  in_file = if is_fortran_order { in_fortran_order(values, shape) } else { values }
-  var bytes = plain.bytes_of(kind, in_file)
-  if is_big_endian {
-    bytes = bytes.chunks(kind.width).list().flat_map(value => value.reversed())
-  }
-
-  npy_file("{if is_big_endian { ">" } else { "<" }}f{kind.width}", shape, bytes, is_fortran_order)
-}
-
 // A float32's bits as a float64's. A rounded marker is still the marker.
 fn widened(bits: u64, missing: F64) -> u64 {
   value = plain.value_of(:float32, bits)
@@ -90,9 +74,9 @@ test "floats of any two widths, byte orders and storage orders give the plain ve
   is_old_fortran = Sim.below(2) == 0
   pairing = pairing_of(
     if is_old_single {
-      file_of(:float32, shape, before, Sim.below(2) == 0, is_old_fortran)
+      file_of(:float32, shape, before, is_old_fortran, Sim.below(2) == 0)
     } else {
-      file_of(:float64, shape, was, Sim.below(2) == 0, is_old_fortran)
+      file_of(:float64, shape, was, is_old_fortran, Sim.below(2) == 0)
     },
     if is_new_single {
       file_of(:float32, shape, after, Sim.below(2) == 0, Sim.below(2) == 0)
@@ -124,7 +108,7 @@ test "floats of any two widths, byte orders and storage orders give the plain ve
 test "the first position is found when a later tile has it" {
   // A tile has parts of several rows, so the first tile has the later of these two.
   now = List.filled_by(144, at => if at is 11 | 12 { F64.nan() } else { 1.0 })
-  by_columns = npy_file("<f8", [12, 12], encode(:float64, in_fortran_order(now, [12, 12])), true)
+  by_columns = array([12, 12], now, is_fortran_order: true)
   pairing =
     pairing_of(array([12, 12], List.filled(144, 1.0)), by_columns, Tolerance {}, 6, each(1, 4))
   simulate(only: [], () => {
@@ -168,12 +152,11 @@ test "the new file's order changes no finding, and no sample" (kind: Kind, _seed
   was = List.filled_by(shape[0] * shape[1] * shape[2], _ => plain.any_value(kind))
   now = plain.any_change(kind, was, sim.one_of([1, 10, 200]))
   (tolerance, chunk_size) = (plain.any_tolerance(), sim.one_of([5, 13, 64, 150]))
-  old_file = npy_file(descr_of(kind), shape, plain.bytes_of(kind, was))
-  by_rows = npy_file(descr_of(kind), shape, plain.bytes_of(kind, now))
+  old_file = file_of(kind, shape, was)
+  by_rows = file_of(kind, shape, now)
   expected = pairing_of(old_file, by_rows, tolerance, chunk_size).compare()
 
-  moved = plain.bytes_of(kind, in_fortran_order(now, shape))
-  by_columns = npy_file(descr_of(kind), shape, moved, is_fortran_order: true)
+  by_columns = file_of(kind, shape, now, is_fortran_order: true)
   pairing = pairing_of(old_file, by_columns, tolerance, chunk_size, sim.one_of([1, 4]))
   expect pairing.compare() == expected
   for at in expected.samples {

@@ -19,19 +19,25 @@ fn field() -> List<F64> {
 }
 
 // The explanation that's found, and how many mismatches it leaves.
-fn diagnose(
-  was: [F64],
-  now: [F64],
-  kind: Kind = :float64,
-  tolerance: Tolerance = Tolerance { steps: 4 },
-) -> (Explanation, Int)? {
-  pairing = pairing_of(array(shape, was, kind), array(shape, now, kind), tolerance, chunk_size: 300)
+fn diagnosis_of(pairing: Pairing) -> (Explanation, Int)? {
   (found, best) = compare_and_explain(pairing)
 
   // A hunch changes nothing.
   expect found == pairing.compare() and best == explain(pairing, found)
   outcome = try best
   (outcome.explanation, outcome.left.mismatch_count())
+}
+
+// The same, for two versions of a field.
+fn diagnose(
+  was: [F64],
+  now: [F64],
+  kind: Kind = :float64,
+  tolerance: Tolerance = Tolerance { steps: 4 },
+) -> (Explanation, Int)? {
+  diagnosis_of(
+    pairing_of(array(shape, was, kind), array(shape, now, kind), tolerance, chunk_size: 300)
+  )
 }
 
 fn damaged(is_hit: fn(Int, Int) -> Bool) -> List<F64> {
@@ -352,12 +358,8 @@ fn times() -> List<Int> {
 
 const long_offset = 100_000_000_000_000_003
 
-fn diagnose_integers(was: [Int], now: [Int], tolerance: Tolerance) -> (Explanation, Int)? {
-  pairing = pairing_of(int64_array(was), int64_array(now), tolerance, cores: each(1, 4))
-  (found, best) = compare_and_explain(pairing)
-  expect best == explain(pairing, found)
-  outcome = try best
-  (outcome.explanation, outcome.left.mismatch_count())
+fn pair_integers(was: [Int], now: [Int], tolerance: Tolerance) -> Pairing {
+  pairing_of(int64_array(was), int64_array(now), tolerance, cores: each(1, 4))
 }
 
 test "an offset of integers leaves out missing values and drift, but not a changed mask" {
@@ -365,22 +367,23 @@ test "an offset of integers leaves out missing values and drift, but not a chang
   (was[0], now[0], now[700]) = (-1, -1, 5)
   tolerance = Tolerance { missing: -1.0, time: 0, horizon: 700 }
   cause = Explanation.rescaled(Rescale.moved_by(long_offset))
-  expect diagnose_integers(was, now, tolerance) == (cause, 0)
+  expect diagnosis_of(pair_integers(was, now, tolerance)) == (cause, 0)
   was[each(1, 799)] = -1
-  expect diagnose_integers(was, now, tolerance) == (cause, 1)
+  expect diagnosis_of(pair_integers(was, now, tolerance)) == (cause, 1)
 }
 
 test "an offset that only the mismatches moved by doesn't come ahead of a factor" {
   was = List.filled_by(800, at => 200 + at)
   now = was.map(value => (F64(value) * 1.01).round_half_even().to_int_clamped())
-  expect diagnose_integers(was, now, Tolerance { absolute: 9.0 }) is some((:rescaled(found), 0))
+  expect diagnosis_of(pair_integers(was, now, Tolerance { absolute: 9.0 }))
+      is some((:rescaled(found), 0))
     and found.offset == 0.0
 }
 
 test "an offset that's beyond int64's range isn't taken for the one that it wraps to" {
   was = List.filled_by(800, at => Int.min_value() + at)
   now = List.filled_by(800, at => Int.max_value() - 1000 + at)
-  expect diagnose_integers(was, now, Tolerance {}) is not some((_, 0))
+  expect diagnosis_of(pair_integers(was, now, Tolerance {})) is not some((_, 0))
 }
 
 test "a large array's offset of integers is tested as it's compared" {

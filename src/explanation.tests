@@ -1,6 +1,6 @@
 import sim
 import system { FakeDisk }
-import ./fixtures { array, descr_of, in_fortran_order, npy_file, pairing_of }
+import ./fixtures { array, file_of, pairing_of }
 import ./numbers { Kind }
 import ./plain
 import ./plain_explanation { left_by, rolled }
@@ -65,10 +65,9 @@ fn check_what_is_left(kind: Kind, tolerance: Tolerance) {
 
   now = plain.any_change(kind, fitting, sim.one_of([1, 20, 1000]))
   is_fortran_order = Sim.below(3) == 0
-  in_file = if is_fortran_order { in_fortran_order(now, shape) } else { now }
   pairing = pairing_of(
-    npy_file(descr_of(kind), shape, plain.bytes_of(kind, was)),
-    npy_file(descr_of(kind), shape, plain.bytes_of(kind, in_file), is_fortran_order),
+    file_of(kind, shape, was),
+    file_of(kind, shape, now, is_fortran_order),
     tolerance,
     chunk_size: sim.one_of([13, 70, 1000]),
     cores: sim.one_of([1, 4]),
@@ -138,8 +137,7 @@ test "a hunch isn't complete if one value resists it, in whichever part or tile 
         for at in odd_one / 4 * 4..odd_one / 4 * 4 + 4 { now[at] = was[at] }
       }
 
-      in_file = if is_fortran_order { in_fortran_order(now, [6, 8]) } else { now }
-      now_file = npy_file("<f8", [6, 8], fixtures.encode(:float64, in_file), is_fortran_order)
+      now_file = array([6, 8], now, :float64, is_fortran_order)
       pairing = pairing_of(array([6, 8], was), now_file, Tolerance {}, chunk_size: 4, cores: cores)
       (found, tested) = compare_testing(pairing, :rescaled(Rescale { factor: 2.0 }))
       expect found == pairing.compare()

@@ -19,23 +19,50 @@ pub fn npy_file(
   concat([[0x93], "NUMPY", [1, 0], u16(header.size).le_bytes(), header, values])
 }
 
-pub table descr_of(kind: Kind) -> Str {
-  :float32 => "<f4"
-  :float64 => "<f8"
-  :int64   => "<i8"
-  :uint64  => "<u8"
+table type_code(kind: Kind) -> Str {
+  :float32 => "f4"
+  :float64 => "f8"
+  :int64   => "i8"
+  :uint64  => "u8"
 }
 
 pub fn encode(kind: Kind, values: [F64]) -> List<u8> {
   plain.bytes_of(kind, values.map(value => plain.bits_of(kind, value)))
 }
 
-pub fn array(shape: [Int], values: [F64], kind: Kind = :float64) -> List<u8> {
-  npy_file(descr_of(kind), shape, encode(kind, values))
+// The values are given by their bits, and in C order, whichever order the file has.
+pub fn file_of(
+  kind: Kind,
+  shape: [Int],
+  values: [u64],
+  is_fortran_order: Bool = false,
+  is_big_endian: Bool = false,
+) -> List<u8> {
+  in_file = if is_fortran_order { in_fortran_order(values, shape) } else { values }
+  bytes = plain.bytes_of(kind, in_file)
+  if not is_big_endian {
+    return npy_file("<{type_code(kind)}", shape, bytes, is_fortran_order)
+  }
+
+  swapped = bytes.chunks(kind.width).list().flat_map(value => value.reversed())
+  npy_file(">{type_code(kind)}", shape, swapped, is_fortran_order)
+}
+
+pub fn array(
+  shape: [Int],
+  values: [F64],
+  kind: Kind = :float64,
+  is_fortran_order: Bool = false,
+) -> List<u8> {
+  file_of(kind, shape, values.map(value => plain.bits_of(kind, value)), is_fortran_order)
+}
+
+pub fn int32_array(shape: [Int], values: [u32]) -> List<u8> {
+  npy_file("<i4", shape, values.flat_map(value => value.le_bytes().list()))
 }
 
 pub fn int64_array(values: [Int]) -> List<u8> {
-  npy_file("<i8", [values.size], plain.bytes_of(:int64, values.map(value => u64.wrap(value))))
+  file_of(:int64, [values.size], values.map(value => u64.wrap(value)))
 }
 
 // The values of a C-order array, as a Fortran-order file holds them.

@@ -1,16 +1,11 @@
 import sim
 import system { FakeDisk }
-import ./fixtures { array, descr_of, in_fortran_order, npy_file, pairing_of }
+import ./fixtures { array, file_of, in_fortran_order, pairing_of }
 import ./numbers { Kind }
 import ./plain
 import ./plain_horizon { any_horizon, mismatches_of }
 
 with Fs, Disk, FileInfo, FileControl = FakeDisk.new()
-
-fn file_of(kind: Kind, shape: [Int], values: [u64], is_fortran_order: Bool) -> List<u8> {
-  in_file = if is_fortran_order { in_fortran_order(values, shape) } else { values }
-  npy_file(descr_of(kind), shape, plain.bytes_of(kind, in_file), is_fortran_order)
-}
 
 test "the mismatches are the plain version's, whichever axis is time" (kind: Kind, _seed: u64) {
   shapes: List<List<Int>> = [[1], [200], [3, 70], [70, 3], [5, 4, 9], [2, 9, 1, 17]]

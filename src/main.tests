@@ -3,7 +3,7 @@ import file_details
 import glob
 import sim
 import server/scenarios { CommandResult, run_command }
-import ./fixtures { array, encode, int64_array, npy_file }
+import ./fixtures { array, encode, int32_array, int64_array, npy_file }
 
 fn with_files(files: [(Str, [u8])], scene: fn()) {
   scenarios.run(main, autostart: false, files: files, scene)
@@ -331,52 +331,49 @@ test "a damaged boundary is explained, and is still a change" with scenarios {
   })
 }
 
-fn explained(was: [F64], now: [F64]) -> Text {
-  scenarios.write_file(
-    "a.npy",
-    npy_file("<f8", [3, 2], encode(:float64, was), is_fortran_order: true),
-  )
-  scenarios.write_file(
-    "b.npy",
-    npy_file("<f8", [3, 2], encode(:float64, now), is_fortran_order: true),
-  )
-  result = run_command("a.npy b.npy")
+// What the report of a change says after "explained".
+fn explained(was: [u8], now: [u8], options: Str = "") -> Text {
+  scenarios.write_file("a.npy", was)
+  scenarios.write_file("b.npy", now)
+  result = run_command("a.npy b.npy {options}")
   expect result.exit_code == 1
   result.stdout.cut_text("explained   ").1 else ""
 }
 
+// The values are in the file's order.
+fn two_columns(values: [F64]) -> List<u8> {
+  npy_file("<f8", [3, 2], encode(:float64, values), is_fortran_order: true)
+}
+
 test "each cause is put in words, with the axes of a Fortran array as its user numbers them"
     with scenarios {
-  was = [1.0, 2.0, 4.0, 8.0, 16.0, 32.0]
+  values = [1.0, 2.0, 4.0, 8.0, 16.0, 32.0]
+  was = two_columns(values)
   with_files([], () => {
-    expect explained(was, was.map(x => x * 1000.0))
+    expect explained(was, two_columns(values.map(x => x * 1000.0)))
       == "completely: a constant factor, new = old * 1000\n"
-    expect explained(was, was.map(x => x - 273.15))
+    expect explained(was, two_columns(values.map(x => x - 273.15)))
       == "completely: a constant offset, new = old - 273.15\n"
-    expect explained(was, was.map(x => x * 1.8 + 32.0))
+    expect explained(was, two_columns(values.map(x => x * 1.8 + 32.0)))
       == "completely: a factor and an offset, new = old * 1.8 + 32\n"
-    expect explained(was, was.map(_ => 0.0)) == "completely: overwritten with a constant, new = 0\n"
-    expect explained(was, [4.0, 1.0, 2.0, 32.0, 8.0, 16.0])
+    expect explained(was, two_columns(values.map(_ => 0.0)))
+      == "completely: overwritten with a constant, new = 0\n"
+    expect explained(was, two_columns([4.0, 1.0, 2.0, 32.0, 8.0, 16.0]))
       == "completely: shifted by +1 along axis 0, wrapping around\n"
-    expect explained(was, [1.0, 2.0, 5.0, 8.0, 16.0, 32.0])
+    expect explained(was, two_columns([1.0, 2.0, 5.0, 8.0, 16.0, 32.0]))
       == "completely: local damage in [2, 0]\n"
   })
 }
 
-fn explained_integers(was: [Int], now: [Int]) -> Text {
-  scenarios.write_file("a.npy", int64_array(was))
-  scenarios.write_file("b.npy", int64_array(now))
-  run_command("a.npy b.npy").stdout.cut_text("explained   ").1 else ""
-}
-
 test "integers that a float64 can't hold are explained exactly" with scenarios {
   times = List.filled_by(8, i => 1_700_000_000_000_000_001 + 123_456_789_012 * i * i)
+  was = int64_array(times)
   with_files([], () => {
     // Times in nanoseconds that have been through a float64, and ones that are an hour late.
-    expect explained_integers(times, times.map(time => (time + 128) / 256 * 256)) == "no\n"
-    expect explained_integers(times, times.map(time => time + 3_600_000_000_000))
+    expect explained(was, int64_array(times.map(time => (time + 128) / 256 * 256))) == "no\n"
+    expect explained(was, int64_array(times.map(time => time + 3_600_000_000_000)))
       == "completely: a constant offset, new = old + 3600000000000\n"
-    expect explained_integers(times, times.map(_ => Int.min_value()))
+    expect explained(was, int64_array(times.map(_ => Int.min_value())))
       == "completely: overwritten with a constant, new = -9223372036854775808\n"
   })
 }
@@ -386,13 +383,9 @@ test "timestamps that all moved by one amount get that offset, with every digit"
   nanoseconds = List.filled_by(1000, i => 1_700_000_000_000_000_000 + 1_000_000_000 * i)
   (times, offset) = each((seconds, 3600), (nanoseconds, 1), (nanoseconds, 123_456_789))
   with_files([], () => {
-    expect explained_integers(times, times.map(time => time + offset))
+    expect explained(int64_array(times), int64_array(times.map(time => time + offset)))
       == "completely: a constant offset, new = old + {offset}\n"
   })
-}
-
-fn int32_array(values: [u32]) -> List<u8> {
-  npy_file("<i4", [values.size], values.flat_map(value => value.le_bytes().list()))
 }
 
 test "an offset of integers comes ahead of a factor, unless they were all equal" with scenarios {
@@ -402,8 +395,9 @@ test "an offset of integers comes ahead of a factor, unless they were all equal"
     ([1, 2, 3, 9], [2, 4, 6, 18], "a constant factor, new = old * 2"),
     (List.filled(8, u32(5)), List.filled(8, u32(10)), "overwritten with a constant, new = 10"),
   )
-  with_pair(int32_array(was), int32_array(now), () => {
-    expect run_command("a.npy b.npy").stdout.ends_with("explained   completely: {cause}\n")
+  with_files([], () => {
+    expect explained(int32_array([was.size], was), int32_array([now.size], now))
+      == "completely: {cause}\n"
   })
 }
 
@@ -1269,13 +1263,13 @@ test "a land mask that changes after the horizon is a real change" with scenario
   })
 }
 
-fn int32_rows(values: [u32]) -> List<u8> {
-  npy_file("<i4", [2, 3], values.flat_map(value => value.le_bytes().list()))
-}
-
 test "integers drift too, and a line's horizon comes before the option's" with scenarios {
   with_files([], () => {
-    write_both("n", int32_rows([1, 2, 3, 4, 5, 6]), int32_rows([1, 2, 30, 4, 6, 60]))
+    write_both(
+      "n",
+      int32_array([2, 3], [1, 2, 3, 4, 5, 6]),
+      int32_array([2, 3], [1, 2, 30, 4, 6, 60]),
+    )
     (line, options, exit_code, expected) = each(
       (
         "horizon=2",
@@ -1336,14 +1330,6 @@ test "a horizon is a whole number, 1 or more, or none" with scenarios {
   })
 }
 
-// The explanation, and the count that it leaves.
-fn explanation_for(shape: [Int], was: [F64], now: [F64], options: Str = "") -> Text {
-  scenarios.write_file("a.npy", array(shape, was))
-  scenarios.write_file("b.npy", array(shape, now))
-  lines = run_command("a.npy b.npy {options}").stdout.cut_text("explained   ").1 else ""
-  lines.cut_text(" beyond").0.trim()
-}
-
 // Every `gap`th value of a cube of ones gets some noise, and then its first face may be set.
 fn explanation_of_cube(gap: Int, face: F64?) -> Text {
   now = List.filled_by(64 * 64 * 64, at => {
@@ -1351,15 +1337,15 @@ fn explanation_of_cube(gap: Int, face: F64?) -> Text {
     if at < 64 * 64 { face else noisy } else { noisy }
   })
 
-  explanation_for([64, 64, 64], List.filled(now.size, 1.0), now)
+  explained(array([64, 64, 64], List.filled(now.size, 1.0)), array([64, 64, 64], now))
 }
 
 test "noise that's spread evenly isn't a damaged boundary, and doesn't hide one" with scenarios {
   boundary = "partly: a damaged boundary, 1 cell deep\n  left over   "
   with_files([], () => {
-    expect explanation_of_cube(19, none) == "no"
-    expect explanation_of_cube(19, 2.0) == "{boundary}12,542"
-    expect explanation_of_cube(997, 1.00000000000001) == "{boundary}239"
+    expect explanation_of_cube(19, none) == "no\n"
+    expect explanation_of_cube(19, 2.0).starts_with("{boundary}12,542 beyond")
+    expect explanation_of_cube(997, 1.00000000000001).starts_with("{boundary}239 beyond")
   })
 }
 
@@ -1367,7 +1353,8 @@ test "unrelated runs aren't local damage, however early their horizon is" with s
   was = List.filled_by(3000, at => F64(at * at).sin())
   now = List.filled_by(3000, at => F64(at * at * at).cos())
   with_files([], () => {
-    expect explanation_for([1000, 3], was, now, "--time 0 --horizon 200") == "no"
+    expect explained(array([1000, 3], was), array([1000, 3], now), "--time 0 --horizon 200")
+      == "no\n"
   })
 }
 
@@ -1384,6 +1371,7 @@ test "a box of local damage is measured by its cells before the horizon" with sc
     (end, "4", "completely: local damage in [12:16]"),
   )
   with_files([], () => {
-    expect explanation_for([16], was, now, "--time 0 --horizon {horizon}") == expected
+    expect explained(array([16], was), array([16], now), "--time 0 --horizon {horizon}")
+      == "{expected}\n"
   })
 }

@@ -2,7 +2,7 @@
 // time, and shares types with the program but no code.
 import sim
 import ./compare { Pairing }
-import ./fixtures { descr_of, in_fortran_order, npy_file, pairing_of }
+import ./fixtures { file_of, pairing_of }
 import ./numbers { Kind }
 import ./plain
 import ./plain_explanation { index_of }
@@ -123,10 +123,9 @@ pub fn any_case(kind: Kind) -> Case {
 // Saves it on the test's disk, and has the work cut up in any way.
 pub fn Case.any_pairing(self) -> Pairing {
   is_fortran_order = Sim.below(3) == 0
-  in_file = if is_fortran_order { in_fortran_order(@now, @shape) } else { @now }
   pairing_of(
-    npy_file(descr_of(@kind), @shape, plain.bytes_of(@kind, @was)),
-    npy_file(descr_of(@kind), @shape, plain.bytes_of(@kind, in_file), is_fortran_order),
+    file_of(@kind, @shape, @was),
+    file_of(@kind, @shape, @now, is_fortran_order),
     @tolerance,
     chunk_size: sim.one_of([3, 13, 70, 1000]),
     cores: sim.one_of([1, 4]),

@@ -2,7 +2,7 @@
 import sim
 import system { FakeDisk }
 import ./explain { compare_and_explain }
-import ./fixtures { array, descr_of, encode, in_fortran_order, int64_array, npy_file, pairing_of }
+import ./fixtures { array, file_of, int64_array, npy_file, pairing_of }
 import ./plain
 import ./plain_trace { any_case }
 import ./settings { parse_rules }
@@ -60,7 +60,7 @@ fn any_whole(bits: Int) -> i128 {
 
 fn integer_array(kind: Kind, values: [i128]) -> List<u8> {
   bits = values.map(value => u64(value.floor_mod(i128(1) << 64)))
-  npy_file(descr_of(kind), [values.size], plain.bytes_of(kind, bits))
+  file_of(kind, [values.size], bits)
 }
 
 test "integers that all moved by one amount are explained by just that, whatever else fits" (
@@ -166,12 +166,7 @@ test "whatever the shape, each index in a report picks out the value that change
   (was, changed) = (List.filled(size, 1.0), Sim.below(size))
   var now = copy was
   now[changed] = F64.nan()
-  files = [was, now].map(values => {
-    is_fortran_order = Sim.below(2) == 0
-    in_file = if is_fortran_order { in_fortran_order(values, shape) } else { values }
-    npy_file("<f8", shape, encode(:float64, in_file), is_fortran_order)
-  })
-
+  files = [was, now].map(values => array(shape, values, is_fortran_order: Sim.below(2) == 0))
   entry = report_on(files[0], files[1], Tolerance {})
   indexes = entry.details.filter_map(line => (try line.1.cut('[').1).cut(']').0)
   expect indexes.size >= 3
