@@ -47,7 +47,10 @@ test "what an explanation leaves is what the plain version leaves" (kind: Kind, 
   check_what_is_left(kind, Tolerance { ..plain.any_tolerance(), time: Sim.below(7) - 2 })
 }
 
-test "so is what it leaves with a horizon" (kind: Kind, _seed: u64) {
+test "with a horizon, an explanation leaves what the plain version leaves" (
+  kind: Kind,
+  _seed: u64,
+) {
   time = Sim.below(4) - 2
   check_what_is_left(kind, Tolerance { ..plain.any_tolerance(), time, horizon: any_horizon() })
 }

@@ -7,7 +7,10 @@ import ./plain_horizon { any_horizon, mismatches_of }
 
 with Fs, Disk, FileInfo, FileControl = FakeDisk.new()
 
-test "the mismatches are the plain version's, whichever axis is time" (kind: Kind, _seed: u64) {
+test "with a horizon, the mismatches are the plain version's, whichever axis is time" (
+  kind: Kind,
+  _seed: u64,
+) {
   shapes: List<List<Int>> = [[1], [200], [3, 70], [70, 3], [5, 4, 9], [2, 9, 1, 17]]
   shape = sim.one_of(shapes)
   size = Grid.of(shape.map(length => Size(length)), false).size()

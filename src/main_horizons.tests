@@ -88,7 +88,7 @@ test "a land mask that changes after the horizon is a real change" with scenario
   })
 }
 
-test "integers drift too, and a line's horizon comes before the option's" with scenarios {
+test "integers are free to drift, and a line's horizon comes before the option's" with scenarios {
   with_files([], () => {
     write_both(
       "n",

@@ -2,7 +2,7 @@ fn with_type(descr: Str) -> Header {
   parse_header("\{'descr': {descr}, 'fortran_order': False, 'shape': (3,), }")
 }
 
-test "headers as NumPy and other writers spell them" {
+test "a header is read as NumPy and other writers spell it" {
   expect parse_header(`{'descr': '<f8', 'fortran_order': False, 'shape': (2, 3), }   ` + "\n")
     == Header {
       element: Element { class: :float, width: 8 },
@@ -19,7 +19,7 @@ test "headers as NumPy and other writers spell them" {
   expect parse_header(`{'descr': '|b1', 'fortran_order': False, 'shape': ()}`).shape.is_empty()
 }
 
-test "damaged headers" {
+test "a damaged header is refused" {
   expect parse_header(
     each(
       "",
@@ -34,20 +34,20 @@ test "damaged headers" {
   ) fails :bad_header
 }
 
-test "types that aren't compared" {
+test "a header with a type that isn't compared is refused" {
   expect with_type(
     each("'<c16'", "'<f2'", "'|O'", "'=f8'", "'|f8'", "[('x', '<f8')]")
   ) fails :unsupported_type(_)
 }
 
-test "where the header is, in each version" {
+test "the header is found in each version of the format" {
   expect locate_header(concat([[0x93], "NUMPY", [1, 0, 118, 0], "\{'"])) == (10, 128)
   expect locate_header(concat([[0x93], "NUMPY", [2, 0, 0, 0, 1, 0]])) == (12, 65_548)
   expect locate_header(concat([[0x93], "NUMPY", [4, 0, 0, 0, 1, 0]])) fails :bad_header
   expect locate_header("CDF and more") fails :not_npy
 }
 
-test "the size has to be exact" {
+test "a file has to be just the size that its header says" {
   header = with_type("'<f4'")
   expect header.check_size(12) succeeds
   expect header.check_size(11) fails :cut_short

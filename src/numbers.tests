@@ -30,7 +30,7 @@ test "large integers are told apart" {
   expect Kind.uint64.errors(from_uint64(0), from_uint64(u64.max_value())).steps == u64.max_value()
 }
 
-test "rounding to an integer kind" {
+test "a value is rounded to an integer kind, unless it doesn't fit" {
   expect Kind.int64.nearest(-2.6) == from_int64(u64.wrap(-3))
   expect Kind.uint64.nearest(1e19) == from_uint64(10_000_000_000_000_000_000)
   expect Kind.int64.nearest(each(1e19, F64.nan())) is none

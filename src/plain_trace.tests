@@ -1,4 +1,4 @@
-// The plain version of tracing, written from the ticket. It holds whole arrays, takes one pair at a
+// The plain version of tracing, written from the README. It holds whole arrays, takes one pair at a
 // time, and shares types with the program but no code.
 import sim
 import ./compare { Pairing }

@@ -15,7 +15,10 @@ test "the real mismatches are the plain version's, whichever axis is time" (
   check_trace(any_case(kind))
 }
 
-test "so they are with a horizon, and growth takes in every step" (kind: numbers.Kind, _seed: u64) {
+test "with a horizon, the real mismatches are the plain version's, and growth takes in every step" (
+  kind: numbers.Kind,
+  _seed: u64,
+) {
   var case = any_case(kind)
   case.tolerance.horizon = any_horizon()
   check_trace(case)
