@@ -4,7 +4,7 @@ import sim
 import system
 import server/scenarios { CommandResult, run_command }
 import ./fixtures { array }
-import ./main { link, printed, refused, with_files, with_names }
+import ./main { link, printed, refused, with_files, with_names, write_both }
 
 test "folders are matched by name, and one bad file doesn't hide the rest" with scenarios {
   (one, other) = (array([1], [1.0]), array([1], [1.0 + F64.epsilon()]))
@@ -37,6 +37,41 @@ test "folders are matched by name, and one bad file doesn't hide the rest" with 
     expect run_command("old new").exit_code == 1
     expect run_command("old/air new/air").exit_code == 0
     expect run_command("old/air/t.npy new/same.npy") == printed(0, "t: identical, float64 (1)")
+  })
+}
+
+test "arrays come in the order of their names' bytes" with scenarios {
+  with_names(["old/sea/t.npy", "old/b.npy", "new/Z.npy", "new/sea-ice.npy", "new/a.b.npy"], () => {
+    expect run_command("old new") == printed(1, """
+      Z: CHANGED, it's only in the new run
+      a.b: CHANGED, it's only in the new run
+      b: CHANGED, it's only in the old run
+      sea-ice: CHANGED, it's only in the new run
+      sea/t: CHANGED, it's only in the old run
+
+      5 arrays: 5 CHANGED
+      """)
+  })
+}
+
+test "the old file's fault is the one reported, and a file that one run lacks isn't read"
+    with scenarios {
+  with_names(["new/c.npy"], () => {
+    write_both("a", "plain text, and not an array", "plain text, and not an array")
+    write_both("b", "", "")
+    expect run_command("old new") == printed(2, """
+      a: NOT COMPARED, "old/a.npy": not a .npy file
+      b: NOT COMPARED, "old/b.npy": the file is cut short
+      c: CHANGED, it's only in the new run
+
+      3 arrays: 1 CHANGED, 2 NOT COMPARED
+      """)
+  })
+}
+
+test "a folder isn't compared with an array's file" with scenarios {
+  with_names(["old/t.npy", "new/t.npy"], () => {
+    expect run_command("old new/t.npy") == refused("OLD and NEW must be two folders or two files")
   })
 }
 
@@ -193,6 +228,15 @@ test "no pattern skips an array" with scenarios {
       1 array: 1 CHANGED
       Skipped 1 file whose name doesn't end in .npy, such as out.nc
       """)
+  })
+}
+
+test "two single files are read as .npy files, whatever their names and the patterns are"
+    with scenarios {
+  text = "plain text, and not an array"
+  with_files([("old/out.nc", text), ("new/out.nc", text)], () => {
+    expect run_command("old/out.nc new/out.nc --skip *.nc")
+      == printed(2, `out.nc: NOT COMPARED, "old/out.nc": not a .npy file`)
   })
 }
 

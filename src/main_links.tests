@@ -64,6 +64,37 @@ test "a link that leads nowhere isn't an array that only one run has" with scena
   })
 }
 
+test "a link that's named .npy and isn't followed says why" with scenarios {
+  (target, reason) = each(
+    ("sea", "it's a pipe, a socket or a device that can't be used here"),
+    ("sea/t.npy/below", "it isn't a folder"),
+    ("y.npy", "the path or the operation is invalid"),
+    ("/inputs/y.npy", "access is denied"),
+  )
+  one = array([1], [1.0])
+  with_files([("/inputs/y.npy", one)], () => {
+    write_both("sea/t", one, one)
+    link("new/y.npy", system.any_path(target))
+    expect run_command("old new").stdout.contains("y: NOT COMPARED, \"new/y.npy\": {reason}\n")
+  })
+}
+
+test "a link to a file in its own run counts as a file under the link's name" with scenarios {
+  with_files([], () => {
+    write_both("a/u", array([1], [1.0]), array([1], [1.0]))
+    write_both("b/u", array([1], [2.0]), array([1], [2.0]))
+    link("old/latest", "a/u.npy")
+    link("new/latest", "b/u.npy")
+    skipped = run_command("old new")
+    expect skipped.exit_code == 0 and skipped.stdout.ends_with("such as latest\n")
+
+    link("old/latest.npy", "a/u.npy")
+    link("new/latest.npy", "b/u.npy")
+    compared = run_command("old new")
+    expect compared.exit_code == 1 and compared.stdout.contains("latest: CHANGED, float64 (1)\n")
+  })
+}
+
 test "a link that isn't followed is reported the same whether one run has it or both"
     with scenarios {
   target = each("nowhere", "/inputs/y.npy", "/inputs", "sea", ".", "y.npy")

@@ -28,6 +28,42 @@ test "each array gets its own tolerance from a file" with scenarios {
   })
 }
 
+const unmatched_arrays = """
+  t: CHANGED, it's only in the old run
+  u: CHANGED, it's only in the new run
+
+  2 arrays: 2 CHANGED
+  """
+
+test "a line after a wider one gets a warning, whose number counts comments and blank lines"
+    with scenarios {
+  with_names(["old/t.npy", "new/u.npy"], () => {
+    scenarios.write_file("lines", "# Site defaults\n\n* abs=1  # all of them\nt abs=0\n")
+    expect run_command("old new -t lines") == CommandResult {
+      ..printed(1, unmatched_arrays),
+      stderr: "rundiff: line 4 of the tolerances, t, applies to no array\n",
+    }
+  })
+}
+
+test "a line of settings with no name is refused" with scenarios {
+  with_names(["old/t.npy", "new/u.npy"], () => {
+    scenarios.write_file("lines", "t abs=1\nrel=1e-9\n")
+    expect run_command("old new -t lines")
+      == refused(`line 2 of the tolerances: "rel=1e-9" needs an array's name before it`)
+  })
+}
+
+test "a setting's option may be repeated, and the last one holds" with scenarios {
+  with_names(["old/t.npy", "new/u.npy"], () => {
+    expect run_command("old new --abs 1 --abs 0 --time 0 --time none")
+      == printed(1, unmatched_arrays)
+    write_both("t", array([1], [2.0]), array([1], [2.5]))
+    expect run_command("old/t.npy new/t.npy --abs 1 --abs 0").exit_code == 1
+    expect run_command("old/t.npy new/t.npy --abs 0 --abs 1").exit_code == 0
+  })
+}
+
 test "a bound that would pass everything or nothing is refused" with scenarios {
   with_pair(array([1], [1.0]), array([1], [1.0]), () => {
     result = run_command("a.npy b.npy {each("--abs -1", "--rel nan", "--abs inf", "--ulps -1")}")
