@@ -1,13 +1,12 @@
 #!/usr/bin/env python3
 """Checks the built program, with its real vector instructions and threads, against a plain loop."""
 import math
-import os
 import random
 import re
 import struct
-import subprocess
 
 import npy
+import rundiff
 
 SHAPE = (7, 113, 131)  # Several chunks, and a last one that ends inside a block.
 SPECIAL = [0.0, -0.0, math.nan, math.inf, -math.inf, -9999.0, 1e-45, 3.4028234663852886e38]
@@ -61,14 +60,10 @@ def in_fortran_order(values):
     return [values[(i * SHAPE[1] + j) * SHAPE[2] + k] for k in range(SHAPE[2]) for j in range(SHAPE[1]) for i in range(SHAPE[0])]
 
 
-def compare(now_file, options):
-    return subprocess.run([os.environ["PROGRAM"], "was.npy", now_file, *options], capture_output=True, text=True)
-
-
 def check(options, bad, invalid, context):
-    run = compare("now.npy", options)
+    run = rundiff.run("was.npy", "now.npy", *options)
     context = (context, run)
-    assert compare("fortran.npy", options).stdout == run.stdout, context
+    assert rundiff.run("was.npy", "fortran.npy", *options).stdout == run.stdout, context
     assert run.returncode == (1 if bad else 0), context
     assert re.findall(r"mismatches +(\S+) beyond.*\n +first +at (\[.*?\])", run.stdout) == [
         (f"{len(bad):,}", index_of(at)) for at in bad[:1]
@@ -92,5 +87,5 @@ for descr in ["<f8", "<f4", ">f8", "<i8", "<i4"]:
             check(options, bad, invalid, (descr, share))
             for time, length in enumerate(SHAPE):
                 horizon, stride = horizons.randint(1, length), math.prod(SHAPE[time + 1 :])
-                held = [at for at in bad if at // stride % length < horizon or not (is_valid(was[at]) and is_valid(now[at]))]
-                check(options + f"--time {time} --horizon {horizon}".split(), held, invalid, (descr, share))
+                left = [at for at in bad if at // stride % length < horizon or not (is_valid(was[at]) and is_valid(now[at]))]
+                check(options + f"--time {time} --horizon {horizon}".split(), left, invalid, (descr, share))

@@ -3,9 +3,9 @@
 import math
 import os
 import random
-import subprocess
 
 import npy
+import rundiff
 
 SHAPE = (256, 256, 512)
 rng = random.Random(1)
@@ -24,7 +24,7 @@ def save(path, values, last_value=None, shape=SHAPE, descr="<f8"):
 
 
 def expect(exit_code, *lines, options=""):
-    run = subprocess.run([os.environ["PROGRAM"], "was.npy", "now.npy", *options.split()], capture_output=True, text=True)
+    run = rundiff.run("was.npy", "now.npy", *options.split())
     assert run.returncode == exit_code and all(line in run.stdout for line in lines), run
 
 

@@ -1,9 +1,9 @@
 #!/usr/bin/env python3
 """Checks that an array gets its own tolerance, whether it has one core or is shared among them."""
 import os
-import subprocess
 
 import npy
+import rundiff
 
 # The last value goes from 1 to 1.5, which is 2^51 representable values away. Each case has the
 # lines, the options, and what's then said of the array.
@@ -40,9 +40,7 @@ for size in [2, 1_000_000]:
         with open("lines", "w") as file:
             file.write(lines)
         for runs in ["old new", "old/t.npy new/t.npy"]:
-            for cores in ["1", "4"]:
-                command = [os.environ["PROGRAM"], *f"{runs} -t lines {options}".split()]
-                env = os.environ | {"STET_CORES": cores}
-                result = subprocess.run(command, capture_output=True, text=True, env=env)
+            for cores in [1, 4]:
+                result = rundiff.run(*f"{runs} -t lines {options}".split(), cores=cores)
                 exit_code = 0 if expected == PASSED else 1
                 assert result.returncode == exit_code and expected in result.stdout, (size, cores, lines, result)

@@ -3,13 +3,12 @@
 import collections
 import itertools
 import math
-import os
 import random
 import re
 import struct
-import subprocess
 
 import npy
+import rundiff
 
 MISSING = -9999
 
@@ -49,10 +48,8 @@ def plain_lines(shape, time, was, now, bound, precision):
 
 
 def traced_lines(now_file, time, bound, cores):
-    command = [os.environ["PROGRAM"], "was.npy", now_file, *f"--abs {bound} --missing {MISSING}".split()]
-    command += ["--time", str(time).lower()]
-    env = os.environ | {"STET_CORES": str(cores)}
-    without, run = (subprocess.run(command + more, capture_output=True, text=True, env=env) for more in [[], ["--trace"]])
+    arguments = f"was.npy {now_file} --abs {bound} --missing {MISSING} --time {str(time).lower()}".split()
+    without, run = (rundiff.run(*arguments, *more, cores=cores) for more in [[], ["--trace"]])
     assert without.returncode == run.returncode == 1 and run.stdout.startswith(without.stdout), (without, run)
     lines = [re.sub(": .*", "", line[14:]) for line in run.stdout[len(without.stdout) :].splitlines()]
     return [float(line.split("=")[1]) if line.startswith("none") else line for line in lines]
