@@ -394,10 +394,12 @@ fn Pairing.parts(self) -> List<Part> {
 
   (size, chunk_size) = (@grid.size(), @sizes.values_per_chunk)
   if wanted == 1 { return [:stretch(0, size)] }
-  step = chunk_size * (size.ceil_div(chunk_size) / wanted).clamp(1, @sizes.max_chunks_per_part)
-  parts =
-    List.filled_by(size.ceil_div(step), i => Part.stretch(i * step, min((i + 1) * step, size)))
-  prove every position in 0..size { parts[position / step].has(@grid, position) }
+  part_size = chunk_size * (size.ceil_div(chunk_size) / wanted).clamp(1, @sizes.max_chunks_per_part)
+  parts = List.filled_by(
+    size.ceil_div(part_size),
+    i => Part.stretch(i * part_size, min((i + 1) * part_size, size)),
+  )
+  prove every position in 0..size { parts[position / part_size].has(@grid, position) }
 
   parts
 }
@@ -538,7 +540,7 @@ pub fn Findings.add(edit self, grid: Grid, chunk: Chunk, found: Scan) {
 }
 
 // Samples the chunk at `start`, from a mask that begins at position `origin`. Takes one at random
-// from each equal share of the mismatches, since fixed steps could fall in the same column of every
+// from each equal share of the mismatches, since fixed gaps could fall in the same column of every
 // row. The seed is fixed, so the same files always give the same report.
 fn Pairing.pick_samples(self, mismatches: Mask, origin: Size, start: Size) -> List<Size> {
   (size, chunk_size) = (@grid.size(), @sizes.values_per_chunk)

@@ -49,7 +49,7 @@ fn diagnose(
   was: [F64],
   now: [F64],
   kind: Kind = :float64,
-  tolerance: Tolerance = Tolerance { steps: 4 },
+  tolerance: Tolerance = Tolerance { ulps: 4 },
 ) -> (Explanation, Int)? {
   diagnosis_of(
     pairing_of(array(shape, was, kind), array(shape, now, kind), tolerance, chunk_size: 300)
@@ -325,7 +325,7 @@ test "an explanation only has to fit the steps before the horizon" {
       Explanation.patch(Region { low: [2, 20], high: [3, 25] }),
     ),
   )
-  tolerance = Tolerance { steps: 4, time: 0, horizon: 12 }
+  tolerance = Tolerance { ulps: 4, time: 0, horizon: 12 }
   expect diagnose(field(), drifted(now, 12), tolerance: tolerance) == (cause, 0)
 }
 

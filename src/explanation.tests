@@ -111,7 +111,7 @@ fn explains(factor: F64, was: [F64], now: [F64], tolerance: Tolerance) -> Bool {
 test "a factor doesn't explain an overflow, even one that it predicts" {
   expect explains(2.0, [1.0, 1e307], [2.0, 2e307], Tolerance {})
   expect not explains(2.0, [1.0, 1e308], [2.0, F64.infinity()], Tolerance {})
-  expect not explains(2.0, [1.0, 1e308], [2.0, F64.max_value()], Tolerance { steps: 4 })
+  expect not explains(2.0, [1.0, 1e308], [2.0, F64.max_value()], Tolerance { ulps: 4 })
 }
 
 test "after the horizon, a factor has to leave a number a number" {

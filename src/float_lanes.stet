@@ -57,15 +57,15 @@ inline fn is_measured64(was: u64, now: u64, missing: F64) -> Bool {
   are_valid64(was, now, missing) & (F64.from_bits(was) != F64.from_bits(now))
 }
 
-inline fn steps32(was: u32, now: u32) -> u32 {
-  claim result == model.steps_between(:float32, was, now)
+inline fn ulps32(was: u32, now: u32) -> u32 {
+  claim result == model.ulps_between(:float32, was, now)
 
   (a, b) = (was & magnitude32, now & magnitude32)
   if i32.wrap(was ^ now) < 0 { a + b } else { max(a, b) - min(a, b) }
 }
 
-inline fn steps64(was: u64, now: u64) -> u64 {
-  claim result == model.steps_between(:float64, was, now)
+inline fn ulps64(was: u64, now: u64) -> u64 {
+  claim result == model.ulps_between(:float64, was, now)
 
   (a, b) = (was & magnitude64, now & magnitude64)
   if Int.wrap(was ^ now) < 0 { a + b } else { max(a, b) - min(a, b) }
@@ -254,10 +254,10 @@ inline fn Largest.add_block(
   large
 }
 
-inline fn Largest.with_steps(self, steps: u64) -> Errors {
+inline fn Largest.with_ulps(self, ulps: u64) -> Errors {
   claim if @has_overflowed() { result.absolute > F64.max_value() }
 
-  var errors = Errors { steps }
+  var errors = Errors { ulps }
   for k in 0..8 {
     invariant errors.absolute >= 0.0, every j in 0..k { errors.absolute >= @absolute[j] }
 
@@ -288,7 +288,7 @@ simd fn measure64(
   }
 
   // Each lane keeps totals of its own, which are joined after the loop.
-  var largest = Largest {}, steps = [u64(0); 8], differing = [0; 8]
+  var largest = Largest {}, ulps = [u64(0); 8], differing = [0; 8]
   for block in 0..was.size / 512 {
     // Every change to or from an invalid value is in a block that `add_flaws` will look at.
     invariant flags_flaws(has_unmeasured[..block], pairs)
@@ -299,34 +299,34 @@ simd fn measure64(
     if are_same_rows(was_block, now_block) { continue }
 
     spec start = block_size * block
-    var many_steps: u64 = 0, unmeasured = [u64(0); 8], errors = [0.0; block_size]
+    var many_ulps: u64 = 0, unmeasured = [u64(0); 8], errors = [0.0; block_size]
     for row in 0..block_size / 8 {
-      invariant has_many_steps(many_steps, pairs, start, 8 * row)
+      invariant has_many_ulps(many_ulps, pairs, start, 8 * row)
       invariant has_errors(errors, pairs, start, 8 * row),
         shows_flaws64(unmeasured, pairs, start, 8 * row)
 
       var in_row: u64 = 0
       for k in 0..8 {
-        invariant has_many_steps(in_row, pairs, start + 8 * row, k)
+        invariant has_many_ulps(in_row, pairs, start + 8 * row, k)
         invariant shows_flaws64(unmeasured, pairs, start, 8 * row + k)
 
         at = 8 * row + k
         (a, b) = (was_block.load_le64(8 * at), now_block.load_le64(8 * at))
         is_measured = is_measured64(a, b, tolerance.missing)
         errors[at] = if is_measured { (F64.from_bits(b) - F64.from_bits(a)).abs() } else { 0.0 }
-        distance = steps64(a, b)
+        distance = ulps64(a, b)
         proof shows_next_flaw64(unmeasured, pairs, start, at)
-        in_row |= if distance > tolerance.steps { u64(1) << k } else { 0 }
+        in_row |= if distance > tolerance.ulps { u64(1) << k } else { 0 }
         unmeasured[k] |= if is_measured { 0 } else { a ^ b }
-        steps[k] = if is_measured { max(steps[k], distance) } else { steps[k] }
+        ulps[k] = if is_measured { max(ulps[k], distance) } else { ulps[k] }
         differing[k] = differing[k] +% Int(is_measured)  // It can't wrap, as it counts values.
       }
 
-      many_steps |= in_row <<% (8 * row)
+      many_ulps |= in_row <<% (8 * row)
     }
 
     has_unmeasured[block] = has_any_bit(unmeasured)
-    found.mismatches.words[block] = many_steps & largest.add_block(
+    found.mismatches.words[block] = many_ulps & largest.add_block(
       tolerance,
       at => F64.from_bits(was_block.load_le64(8 * at)),
       at => errors[at],
@@ -340,13 +340,13 @@ simd fn measure64(
     }
   }
 
-  var most_steps: u64 = 0
+  var most_ulps: u64 = 0
   for k in 0..8 {
     found.differing += differing[k]
-    most_steps = max(most_steps, steps[k])
+    most_ulps = max(most_ulps, ulps[k])
   }
 
-  found.largest = largest.with_steps(most_steps)
+  found.largest = largest.with_ulps(most_ulps)
 }
 
 const blocks_per_group = 16
@@ -372,8 +372,8 @@ simd fn measure32(
 
   blocks = was.size / 256
   missing = float32_marker(tolerance.missing)
-  allowed_steps = u32(min(tolerance.steps, u32.max_value()))  // No two floats are further apart.
-  var largest = Largest {}, steps = [u32(0); 16], differing = [u32(0); 16]
+  allowed_ulps = u32(min(tolerance.ulps, u32.max_value()))  // No two floats are further apart.
+  var largest = Largest {}, ulps = [u32(0); 16], differing = [u32(0); 16]
 
   // The new values, except that a pair that isn't measured has its old one.
   var measured = [F32(0); blocks_per_group * block_size]
@@ -400,34 +400,34 @@ simd fn measure32(
       if are_same_rows(was_block, now_block) { continue }
 
       spec (start, before) = (block_size * block, measured)
-      var many_steps: u64 = 0, unmeasured = [u32(0); 16]
+      var many_ulps: u64 = 0, unmeasured = [u32(0); 16]
       for row in 0..block_size / 16 {
-        invariant has_many_steps(many_steps, pairs, start, 16 * row)
+        invariant has_many_ulps(many_ulps, pairs, start, 16 * row)
         invariant has_filled(measured, before, pairs, first, slot, 16 * row)
         invariant shows_flaws32(unmeasured, pairs, start, 16 * row)
 
         var in_row: u64 = 0
         for k in 0..16 {
-          invariant has_many_steps(in_row, pairs, start + 16 * row, k)
+          invariant has_many_ulps(in_row, pairs, start + 16 * row, k)
           invariant shows_flaws32(unmeasured, pairs, start, 16 * row + k)
 
           at = 16 * row + k
           (a, b) = (was_block.load_le32(4 * at), now_block.load_le32(4 * at))
           is_measured = is_measured32(a, b, missing)
           measured[slot * block_size + at] = F32.from_bits(if is_measured { b } else { a })
-          distance = steps32(a, b)
+          distance = ulps32(a, b)
           proof shows_next_flaw32(unmeasured, pairs, start, at)
-          in_row |= if distance > allowed_steps { u64(1) << k } else { 0 }
+          in_row |= if distance > allowed_ulps { u64(1) << k } else { 0 }
           unmeasured[k] |= if is_measured { 0 } else { a ^ b }
-          steps[k] = if is_measured { max(steps[k], distance) } else { steps[k] }
+          ulps[k] = if is_measured { max(ulps[k], distance) } else { ulps[k] }
           differing[k] = differing[k] +% u32(is_measured)  // It can't wrap, as it counts values.
         }
 
-        many_steps |= in_row <<% (16 * row)
+        many_ulps |= in_row <<% (16 * row)
       }
 
       has_unmeasured[block] = masks.bitmask_x16(k => unmeasured[k] != 0) != 0
-      found.mismatches.words[block] = many_steps
+      found.mismatches.words[block] = many_ulps
       changed_blocks |= u64(1) << slot
     }
 
@@ -439,8 +439,8 @@ simd fn measure32(
       changed_blocks = masks.clear_first_set_bit(changed_blocks)
       was_block = was[256 * (first + slot)..][..256]
       values = measured[slot * block_size..][..block_size]
-      spec (start, many_steps) = (block_size * (first + slot), found.mismatches.words[first + slot])
-      prove has_many_steps(many_steps, pairs, start, block_size)
+      spec (start, many_ulps) = (block_size * (first + slot), found.mismatches.words[first + slot])
+      prove has_many_ulps(many_ulps, pairs, start, block_size)
       prove every j in 0..64 { identical(values[j], value32(pairs, start + j)) }
       found.mismatches.words[first + slot] &= largest.add_block(
         tolerance,
@@ -458,13 +458,13 @@ simd fn measure32(
     }
   }
 
-  var most_steps: u32 = 0
+  var most_ulps: u32 = 0
   for k in 0..16 {
     found.differing += differing[k]
-    most_steps = max(most_steps, steps[k])
+    most_ulps = max(most_ulps, ulps[k])
   }
 
-  found.largest = largest.with_steps(most_steps)
+  found.largest = largest.with_ulps(most_ulps)
 }
 
 inline fn widened(bytes: [u8], at: Int) -> F64 { F64(F32.from_bits(bytes.load_le32(4 * at))) }

@@ -83,6 +83,6 @@ proof fn error_is_plain(kind: Kind, was: u64, now: u64) {
   spec errors = kind.errors(kind.number(was), kind.number(now))
   claim identical(errors.absolute, model.absolute_error(kind, was, now))
 
-  prove errors.steps == model.steps_between(kind, was, now)
+  prove errors.ulps == model.ulps_between(kind, was, now)
   cases kind
 }

@@ -12,18 +12,18 @@ pub data Grid {
 // The cells from `low` up to, but not including, `high` on each axis.
 pub data Region { low: List<Size>, high: List<Size> } where low.size == high.size
 
-// The number of steps along this axis, and round it, that lead to a position.
-pub spec fn Grid.steps_to(self, position: Int, axis: Int) -> Int {
+// How many of this axis's strides, along it and round it, lead to a position.
+pub spec fn Grid.strides_to(self, position: Int, axis: Int) -> Int {
   claim result >= 0
   decreases @lengths.size - axis
 
   if axis < -1 or axis + 1 >= @lengths.size { return max(position, 0) }
-  @steps_to(position, axis + 1) / max(@lengths[axis + 1], 1)
+  @strides_to(position, axis + 1) / max(@lengths[axis + 1], 1)
 }
 
 // A position's index on one axis.
 pub spec fn Grid.coordinate(self, position: Int, axis: Int) -> Int {
-  if 0 <= axis < @lengths.size { @steps_to(position, axis) % max(@lengths[axis], 1) } else { 0 }
+  if 0 <= axis < @lengths.size { @strides_to(position, axis) % max(@lengths[axis], 1) } else { 0 }
 }
 
 pub spec fn Grid.is_index_of(self, index: [Size], position: Int) -> Bool {
@@ -109,7 +109,7 @@ pub fn Grid.index_of(self, position: Size) -> List<Size> {
 
   var index = copy @lengths, rest = position
   for axis in reverse 0..@lengths.size {
-    invariant index.size == @lengths.size, rest == @steps_to(position, axis - 1)
+    invariant index.size == @lengths.size, rest == @strides_to(position, axis - 1)
 
     (index[axis], rest) = (rest % @lengths[axis], rest / @lengths[axis])
   }
@@ -141,8 +141,8 @@ inline fn Grid.next_row(self, edit index: [Size], position: ProofOnly<Int>) {
   last = @last_axis()
   index[last] = 0
   for axis in reverse 0..last {
-    // One step is still to be carried into the axes that are left.
-    invariant @steps_to(next, axis - 1) == @steps_to(position, axis - 1) + 1
+    // One stride is still to be carried into the axes that are left.
+    invariant @strides_to(next, axis - 1) == @strides_to(position, axis - 1) + 1
 
     proof carries(self, position, next, axis)
     index[axis] += 1

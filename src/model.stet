@@ -96,24 +96,24 @@ pub spec fn place_of(kind: Kind, bits: u64) -> Int {
   }
 }
 
-pub spec fn steps_between(kind: Kind, was: u64, now: u64) -> u64 {
+pub spec fn ulps_between(kind: Kind, was: u64, now: u64) -> u64 {
   u64((place_of(kind, was) - place_of(kind, now)).abs())
 }
 
 pub spec fn is_unchanged(kind: Kind, was: u64, now: u64) -> Bool {
-  steps_between(kind, was, now) == 0
+  ulps_between(kind, was, now) == 0
     or (value_of(kind, was).is_nan() and value_of(kind, now).is_nan())
 }
 
 // Whether two numbers meet one of the bounds.
 pub spec fn is_near(kind: Kind, was: u64, now: u64, tolerance: Tolerance) -> Bool {
-  (a, b, steps) = (value_of(kind, was), value_of(kind, now), steps_between(kind, was, now))
-  absolute = if kind.is_float { (b - a).abs() } else { F64(steps) }
+  (a, b, ulps) = (value_of(kind, was), value_of(kind, now), ulps_between(kind, was, now))
+  absolute = if kind.is_float { (b - a).abs() } else { F64(ulps) }
   overflows = kind is :float64 and absolute > F64.max_value()
   relative = if overflows { b.abs() / a.abs() + 1.0 } else { absolute / a.abs() }
   absolute <= tolerance.absolute
     or relative <= tolerance.relative
-    or (kind.is_float and steps <= tolerance.steps)
+    or (kind.is_float and ulps <= tolerance.ulps)
 }
 
 pub spec fn are_numbers(kind: Kind, was: u64, now: u64, missing: F64) -> Bool {
@@ -254,7 +254,7 @@ pub spec fn absolute_error(kind: Kind, was: u64, now: u64) -> F64 {
   if kind.is_float {
     (value_of(kind, now) - value_of(kind, was)).abs()
   } else {
-    F64(steps_between(kind, was, now))
+    F64(ulps_between(kind, was, now))
   }
 }
 

@@ -12,8 +12,8 @@ pub table Kind | width: Size | is_float: Bool {
 // by 1, and both zeros have the same rank. For an integer above 2^53, only the rank is exact.
 pub data Number { value: F64, rank: Int }
 
-// `steps` is how many representable values one has to move to get from one number to the other.
-pub data Errors { absolute: F64 = 0.0, relative: F64 = 0.0, steps: u64 = 0 }
+// `ulps` is how many representable values one has to move to get from one number to the other.
+pub data Errors { absolute: F64 = 0.0, relative: F64 = 0.0, ulps: u64 = 0 }
 
 const sign_bit: u64 = 1 << 63
 const two_to_63 = 9_223_372_036_854_775_808.0
@@ -94,20 +94,20 @@ pub inline fn Kind.nearest(self, value: F64) -> Number? {
 // errors only mean something if both numbers are finite.
 pub inline fn Kind.errors(self, was: Number, now: Number) -> Errors {
   // Ranks can be further apart than an Int holds, but never further than a u64 does.
-  steps = u64.wrap(max(was.rank, now.rank) -% min(was.rank, now.rank))
-  absolute = if @is_float { (now.value - was.value).abs() } else { F64(steps) }
+  ulps = u64.wrap(max(was.rank, now.rank) -% min(was.rank, now.rank))
+  absolute = if @is_float { (now.value - was.value).abs() } else { F64(ulps) }
 
   // Two huge doubles of opposite sign have a difference that overflows, and a ratio that doesn't.
   overflowed = (self == :float64) & (absolute > F64.max_value())
   ratio = (if overflowed { now.value.abs() } else { absolute }) / was.value.abs()
-  relative = if steps == 0 { 0.0 } else if overflowed { ratio + 1.0 } else { ratio }
-  Errors { absolute, relative, steps }
+  relative = if ulps == 0 { 0.0 } else if overflowed { ratio + 1.0 } else { ratio }
+  Errors { absolute, relative, ulps }
 }
 
 pub fn Errors.worst(self, other: Errors) -> Errors {
   Errors {
     absolute: max(@absolute, other.absolute),
     relative: max(@relative, other.relative),
-    steps: max(@steps, other.steps),
+    ulps: max(@ulps, other.ulps),
   }
 }

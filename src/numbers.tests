@@ -3,15 +3,15 @@ fn between(kind: Kind, was: F64, now: F64) -> Errors {
   kind.errors(a, b)
 }
 
-test "neighbors are one step apart" (value: F64) {
+test "neighbors are one ulp apart" (value: F64) {
   next = value.nextafter(F64.infinity())
-  if value.is_finite() and next.is_finite() { expect between(:float64, value, next).steps == 1 }
+  if value.is_finite() and next.is_finite() { expect between(:float64, value, next).ulps == 1 }
 }
 
-test "steps are counted in the array's own format, and across zero" {
-  expect between(:float32, 1.0, 2.0).steps == 1 << 23
-  expect between(:float64, 1.0, 2.0).steps == 1 << 52
-  expect between(:float64, -5e-324, 5e-324).steps == 2
+test "ulps are counted in the array's own format, and across zero" {
+  expect between(:float32, 1.0, 2.0).ulps == 1 << 23
+  expect between(:float64, 1.0, 2.0).ulps == 1 << 52
+  expect between(:float64, -5e-324, 5e-324).ulps == 2
   expect between(:float64, -0.0, 0.0) == Errors {}
 }
 
@@ -22,12 +22,12 @@ test "the error is relative to the old value" {
 
 test "a difference that overflows still has a relative error" {
   expect between(:float64, F64.max_value(), F64.min_value())
-    == Errors { absolute: F64.infinity(), relative: 2.0, steps: 0xffdf_ffff_ffff_fffe }
+    == Errors { absolute: F64.infinity(), relative: 2.0, ulps: 0xffdf_ffff_ffff_fffe }
 }
 
 test "large integers are told apart" {
   expect Kind.int64.errors(from_int64(1 << 62), from_int64((1 << 62) + 1)).absolute == 1.0
-  expect Kind.uint64.errors(from_uint64(0), from_uint64(u64.max_value())).steps == u64.max_value()
+  expect Kind.uint64.errors(from_uint64(0), from_uint64(u64.max_value())).ulps == u64.max_value()
 }
 
 test "a value is rounded to an integer kind, unless it doesn't fit" {

@@ -21,7 +21,7 @@ pub fn value_of(kind: Kind, bits: u64) -> F64 {
   }
 }
 
-fn steps_between(kind: Kind, a: u64, b: u64) -> u64 {
+fn ulps_between(kind: Kind, a: u64, b: u64) -> u64 {
   if kind is :int64 { return u64((i128(Int.wrap(a)) - i128(Int.wrap(b))).abs()) }
   if kind is :uint64 { return max(a, b) - min(a, b) }
   sign: u64 = if kind is :float32 { 1 << 31 } else { 1 << 63 }
@@ -45,8 +45,8 @@ pub fn compare(kind: Kind, was: [u64], now: [u64], tolerance: Tolerance) -> Comp
   var found = Comparison {}
   for at in 0..was.size {
     (a, b) = (value_of(kind, was[at]), value_of(kind, now[at]))
-    steps = steps_between(kind, was[at], now[at])
-    if steps == 0 or (a.is_nan() and b.is_nan()) { continue }
+    ulps = ulps_between(kind, was[at], now[at])
+    if ulps == 0 or (a.is_nan() and b.is_nan()) { continue }
     found.differing += 1
 
     if not a.is_finite() or a == missing {
@@ -60,14 +60,14 @@ pub fn compare(kind: Kind, was: [u64], now: [u64], tolerance: Tolerance) -> Comp
       continue
     }
 
-    absolute = if is_float { (a - b).abs() } else { F64(steps) }
+    absolute = if is_float { (a - b).abs() } else { F64(ulps) }
     relative = if absolute.is_finite() { absolute / a.abs() } else { 1.0 - b / a }
     if absolute > found.largest.absolute { found.largest.absolute = absolute }
     if relative > found.largest.relative { found.largest.relative = relative }
-    if steps > found.largest.steps { found.largest.steps = steps }
+    if ulps > found.largest.ulps { found.largest.ulps = ulps }
 
     if absolute <= tolerance.absolute or relative <= tolerance.relative { continue }
-    if is_float and steps <= tolerance.steps { continue }
+    if is_float and ulps <= tolerance.ulps { continue }
     found.mismatches.push(at)
   }
 
@@ -136,7 +136,7 @@ pub fn any_tolerance() -> Tolerance {
   Tolerance {
     absolute: sim.one_of([0.0, 0.0, 0.5, 1.0, F64.max_value()]),
     relative: sim.one_of([0.0, 0.0, 1e-15, 0.25, 2.0, F64.max_value()]),
-    steps: sim.one_of([u64(0), 1, 4, 1 << 63, u64.max_value()]),
+    ulps: sim.one_of([u64(0), 1, 4, 1 << 63, u64.max_value()]),
     missing: sim.one_of([F64.nan(), -9999.0, 1e20, 0.0, -1e-60]),
   }
 }

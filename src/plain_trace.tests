@@ -26,7 +26,7 @@ fn Case.pair_at(self, at: Int) -> plain.Comparison {
 }
 
 // A pair of numbers that differ is at least one representable value apart.
-fn is_measured(pair: plain.Comparison) -> Bool { pair.largest.steps > 0 }
+fn is_measured(pair: plain.Comparison) -> Bool { pair.largest.ulps > 0 }
 
 pub fn Case.steps(self) -> List<Step> {
   var steps = List.filled(if @time_axis() is some(axis) { @shape[axis] } else { 1 }, Step {})
@@ -116,7 +116,7 @@ pub fn any_case(kind: Kind) -> Case {
     shape,
     was: values.map(value => plain.bits_of(kind, value)),
     now: changed.map(value => plain.bits_of(kind, value)),
-    tolerance: Tolerance { relative: sim.one_of([0.0, 0.0, noise]), steps: 1, time },
+    tolerance: Tolerance { relative: sim.one_of([0.0, 0.0, noise]), ulps: 1, time },
   }
 }
 

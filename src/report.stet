@@ -130,7 +130,7 @@ pub fn compared(pairing: Pairing, found: Findings, outcome: Outcome?) -> Entry {
     entry.details.push(("invalid", "{count} became NaN, infinite or missing, first {first}"))
   }
 
-  if found.largest.steps > 0 { entry.details.push(("largest", errors_text(found.largest))) }
+  if found.largest.ulps > 0 { entry.details.push(("largest", errors_text(found.largest))) }
   if found.mismatches is not none { entry.details.append(explanation_lines(pairing, outcome)) }
   entry
 }
@@ -153,7 +153,7 @@ fn explanation_lines(pairing: Pairing, best: Outcome?) -> List<(Text, Text)> {
     ("left over", "{count} beyond tolerance, all within {pairing.grid.region_text(left.region)}"),
     ("first left", change_text(pairing, left.first)),
   ]
-  if outcome.left.largest.steps > 0 {
+  if outcome.left.largest.ulps > 0 {
     lines.push(("error left", errors_text(outcome.left.largest)))
   }
 
@@ -246,8 +246,8 @@ fn number_text(kind: Kind, number: Number) -> Text {
 }
 
 fn errors_text(errors: Errors) -> Text {
-  steps = if errors.steps < 1_000_000 { "{errors.steps}" } else { rough(F64(errors.steps)) }
-  "abs {rough(errors.absolute)}, rel {rough(errors.relative)}, ulps {steps}"
+  ulps = if errors.ulps < 1_000_000 { "{errors.ulps}" } else { rough(F64(errors.ulps)) }
+  "abs {rough(errors.absolute)}, rel {rough(errors.relative)}, ulps {ulps}"
 }
 
 fn rough(value: F64) -> Text { printf.format_double(value, 'g', 3) }
@@ -256,6 +256,6 @@ fn tolerance_text(tolerance: Tolerance) -> Text {
   var bounds = List<Text>()
   if tolerance.absolute > 0.0 { bounds.push("abs={tolerance.absolute}") }
   if tolerance.relative > 0.0 { bounds.push("rel={tolerance.relative}") }
-  if tolerance.steps > 0 { bounds.push("ulps={tolerance.steps}") }
+  if tolerance.ulps > 0 { bounds.push("ulps={tolerance.ulps}") }
   if bounds.is_empty() { "an exact match" } else { bounds.join(" ") }
 }

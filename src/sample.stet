@@ -63,7 +63,7 @@ pub fn score<E>(samples: [Sample], apply: fn(Sample) -> Pair fails E) -> Score {
 
 // A mismatch that has no error involves an invalid value.
 inline fn residual_of(pair: Pair) -> F64 {
-  if pair.is_mismatch & (pair.errors.steps == 0) { F64.infinity() } else { pair.errors.absolute }
+  if pair.is_mismatch & (pair.errors.ulps == 0) { F64.infinity() } else { pair.errors.absolute }
 }
 
 // `pair` is the sample with a guess applied to it.

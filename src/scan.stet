@@ -225,7 +225,7 @@ inline fn scan_as(
   var found = Scan.clean(size)
 
   // Each lane keeps totals of its own, which are joined after the loop.
-  var absolute = [0.0; lanes], relative = [0.0; lanes], steps = [u64(0); lanes]
+  var absolute = [0.0; lanes], relative = [0.0; lanes], ulps = [u64(0); lanes]
   var differing = [0; lanes]
   for block in 0..size / block_size {
     invariant found.is_plain_up_to(block_size * block, pairs)
@@ -261,7 +261,7 @@ inline fn scan_as(
         row_invalid |= if pair.became_invalid { u64(1) << k } else { 0 }
         absolute[k] = larger(absolute[k], pair.errors.absolute)
         relative[k] = larger(relative[k], pair.errors.relative)
-        steps[k] = max(steps[k], pair.errors.steps)
+        ulps[k] = max(ulps[k], pair.errors.ulps)
         differing[k] = differing[k] +% Int(pair.differs)  // It can't wrap, as it's at most `size`.
       }
 
@@ -279,7 +279,7 @@ inline fn scan_as(
   for k in 0..lanes {
     found.differing += differing[k]
     found.largest =
-      found.largest.worst(Errors { absolute: absolute[k], relative: relative[k], steps: steps[k] })
+      found.largest.worst(Errors { absolute: absolute[k], relative: relative[k], ulps: ulps[k] })
   }
 
   found.add_last(kind, was, now, tolerance, rescale)

@@ -29,7 +29,7 @@ test "one invalid value is found in every lane, and after the last whole block" 
   for at in 0..was.size {
     var now = copy was
     now[at] = plain.bits_of(kind, F64.infinity())
-    tolerance = Tolerance { steps: u64.max_value() }
+    tolerance = Tolerance { ulps: u64.max_value() }
     expect scan(kind, plain.bytes_of(kind, was), plain.bytes_of(kind, now), tolerance).listed()
       == plain.Comparison { differing: 1, mismatches: [at], became_invalid: [at] }
   }

@@ -3,7 +3,7 @@ import glob
 import ./tolerance { Bound, StepCount, Tolerance }
 
 // Enough for a reordered sum of a few terms, or another library's sine.
-const default_steps = 4
+const default_ulps = 4
 
 // The value of `time`: an axis as NumPy counts them, or "none".
 pub data Time { axis: Int? }
@@ -63,7 +63,7 @@ pub fn Settings.tolerance(self) -> Tolerance {
   Tolerance {
     absolute: @abs else 0.0,
     relative: @rel else 0.0,
-    steps: @ulps else if has_bound { 0 } else { default_steps },
+    ulps: @ulps else if has_bound { 0 } else { default_ulps },
     missing: @missing else F64.nan(),
     time: @time?.axis,
     horizon: @horizon?.step,

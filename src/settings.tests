@@ -2,7 +2,7 @@ import sim
 
 fn bounds(policy: Policy, name: Str) -> (F64, F64, u64) {
   tolerance = policy.tolerance_for(name)
-  (tolerance.absolute, tolerance.relative, tolerance.steps)
+  (tolerance.absolute, tolerance.relative, tolerance.ulps)
 }
 
 test "the first line that matches gives an array its tolerance" {

@@ -4,7 +4,7 @@
 part proofs/tiles
 
 import ./grid {
-  Grid, Region, has_cell, position_of, product, steps_are_strides, volume, volume_is_zero,
+  Grid, Region, has_cell, position_of, product, divides_by_stride, volume, volume_is_zero,
 }
 import ./stored { Stored }
 
@@ -217,10 +217,10 @@ pub fn read_tile(source: Stored, grid: Grid, tile: Region, edit into: [u8]) {
   }
 
   run_bytes = rows.size * width
-  step = if rows.size < long_run { short_runs_per_strip } else { runs_per_strip }
-  var strip = List.filled(min(columns.size, step) * run_bytes, u8(0))
-  for first in 0..columns.size by step {
-    starts = columns[first..min(first + step, columns.size)]
+  per_strip = if rows.size < long_run { short_runs_per_strip } else { runs_per_strip }
+  var strip = List.filled(min(columns.size, per_strip) * run_bytes, u8(0))
+  for first in 0..columns.size by per_strip {
+    starts = columns[first..min(first + per_strip, columns.size)]
     edit runs = strip[..starts.size * run_bytes]
     read_runs(source, starts, rows.size, edit runs)
     transpose(runs, width, rows, edit into[first * width..])

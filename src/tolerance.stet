@@ -11,7 +11,7 @@ pub type StepCount = Int where it >= 1
 pub data Tolerance {
   absolute: Bound = 0.0,
   relative: Bound = 0.0,
-  steps: u64 = 0,
+  ulps: u64 = 0,
   missing: F64 = F64.nan(),
   time: Int? = none,
   horizon: StepCount? = none,
@@ -23,12 +23,12 @@ pub inline fn float32_marker(missing: F64) -> F32 {
   if F32(missing) == F32(0) and missing != 0.0 { F32.nan() } else { F32(missing) }
 }
 
-// Steps allow for rounding, and integers aren't rounded.
+// `ulps` allows for rounding, and integers aren't rounded.
 pub fn Tolerance.for_kind(self, kind: Kind) -> Tolerance {
   match kind {
     :float32 => Tolerance { ..self, missing: F64(float32_marker(@missing)) }
     :float64 => self
-    :int64 | :uint64 => Tolerance { ..self, steps: 0 }
+    :int64 | :uint64 => Tolerance { ..self, ulps: 0 }
   }
 }
 
@@ -51,8 +51,7 @@ pub inline fn Tolerance.passes(self, was: Number, now: Number, errors: Errors) -
   // A value that didn't change always passes.
   claim if identical(was, now) { result }
 
-  is_near =
-    (errors.absolute <= @absolute) | (errors.relative <= @relative) | (errors.steps <= @steps)
+  is_near = (errors.absolute <= @absolute) | (errors.relative <= @relative) | (errors.ulps <= @ulps)
   is_same(was, now) | (@is_valid(was) & @is_valid(now) & is_near)
 }
 

@@ -8,12 +8,12 @@ test "any one bound is enough, and a pair exactly on it passes" {
   expect not passes(Tolerance { absolute: 0.5 }, :float64, 4.0, 4.500001)
   expect passes(Tolerance { relative: 0.25 }, :float64, 4.0, 5.0)
   expect not passes(Tolerance { relative: 0.25 }, :float64, 3.0, 4.0)
-  expect passes(Tolerance { steps: 2 }, :float32, 16_777_216.0, 16_777_220.0)
-  expect not passes(Tolerance { steps: 2 }, :float32, 16_777_216.0, 16_777_222.0)
+  expect passes(Tolerance { ulps: 2 }, :float32, 16_777_216.0, 16_777_220.0)
+  expect not passes(Tolerance { ulps: 2 }, :float32, 16_777_216.0, 16_777_222.0)
 }
 
-test "steps don't excuse an integer" {
-  expect not passes(Tolerance { steps: 4 }, :int64, 7.0, 8.0)
+test "ulps don't excuse an integer" {
+  expect not passes(Tolerance { ulps: 4 }, :int64, 7.0, 8.0)
   expect passes(Tolerance { absolute: 1.0 }, :int64, 7.0, 8.0)
 }
 
@@ -21,7 +21,7 @@ test "the widest tolerance passes no change to or from an invalid value" {
   widest = Tolerance {
     absolute: F64.max_value(),
     relative: F64.max_value(),
-    steps: u64.max_value(),
+    ulps: u64.max_value(),
     missing: 1e20,
   }
 

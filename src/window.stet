@@ -1,6 +1,6 @@
 // Cuts the time axis into windows of steps, which are traced separately. A long series has about as
 // many steps as values, so their measures couldn't all be kept.
-import ./grid { Grid, Region, steps_are_strides }
+import ./grid { Grid, Region, divides_by_stride }
 
 // The `size` steps from step `first`. In the old file, each step has `stride` values in a row, and
 // after the last of the array's `length` steps, step 0 comes round again.
@@ -26,7 +26,7 @@ pub fn windows_of(grid: Grid, max_steps: Size, cores: Size) -> List<Window> {
   prove every position in 0..grid.cells() {
     grid.coordinate(position, axis) == position / stride % length
   } by {
-    steps_are_strides(grid, position, axis)
+    divides_by_stride(grid, position, axis)
   }
 
   wanted = if length <= max_steps { 1 } else { length.ceil_div(max_steps).round_up(cores) }

@@ -58,20 +58,20 @@ spec fn is_under_way(first: Int, done: Int, waiting: u64, words: [u64], pairs: P
       if block >= done {
         words[block] == 0
       } else if has_bit(waiting, block - first) {
-        has_many_steps(words[block], pairs, block_size * block, block_size)
+        has_many_ulps(words[block], pairs, block_size * block, block_size)
       } else {
         marks_far(words[block], pairs, block)
       }
     }
 }
 
-spec fn is_many_steps(pairs: Pairs, at: Int) -> Bool {
-  model.steps_between(pairs.kind, pairs.was_at(at), pairs.now_at(at)) > pairs.tolerance.steps
+spec fn is_many_ulps(pairs: Pairs, at: Int) -> Bool {
+  model.ulps_between(pairs.kind, pairs.was_at(at), pairs.now_at(at)) > pairs.tolerance.ulps
 }
 
-spec fn has_many_steps(word: u64, pairs: Pairs, start: Int, count: Int) -> Bool {
+spec fn has_many_ulps(word: u64, pairs: Pairs, start: Int, count: Int) -> Bool {
   every j in 0..64 {
-    has_bit(word, j) == (j < count and is_many_steps(pairs, start + j))
+    has_bit(word, j) == (j < count and is_many_ulps(pairs, start + j))
   }
 }
 
@@ -174,7 +174,7 @@ proof fn measures64(pairs: Pairs, at: Int) {
 
   claim error > F64.max_value()
     or is_far(pairs, at)
-      == (is_many_steps(pairs, at)
+      == (is_many_ulps(pairs, at)
         and exceeds(error, F64.from_bits(pairs.was_at(at)), pairs.tolerance))
 
   unfold model.is_mismatch(:float64, pairs.was_at(at), pairs.now_at(at), pairs.tolerance)
@@ -187,7 +187,7 @@ proof fn measures32(pairs: Pairs, at: Int) {
   require pairs.kind is :float32, is_direct(pairs), 0 <= at < pairs.size()
 
   claim is_far(pairs, at)
-    == (is_many_steps(pairs, at) and exceeds(error, old_value, pairs.tolerance))
+    == (is_many_ulps(pairs, at) and exceeds(error, old_value, pairs.tolerance))
 
   unfold model.is_mismatch(:float32, pairs.was_at(at), pairs.now_at(at), pairs.tolerance)
 }

@@ -1,20 +1,20 @@
 part of grid
 
-// Two positions that take the same steps along an axis agree on it, and on all before it.
+// Two positions that take the same strides along an axis agree on it, and on all before it.
 proof fn agree_up_to(grid: Grid, a: Int, b: Int, axis: Int) {
-  require -1 <= axis < grid.lengths.size, grid.steps_to(a, axis) == grid.steps_to(b, axis)
+  require -1 <= axis < grid.lengths.size, grid.strides_to(a, axis) == grid.strides_to(b, axis)
   decreases axis + 1
   claim every earlier in 0..axis + 1 { grid.coordinate(a, earlier) == grid.coordinate(b, earlier) }
 
   if axis >= 0 { agree_up_to(grid, a, b, axis - 1) }
 }
 
-// One more step along an axis either stays on it, or wraps round and is a step on the one before.
+// One more stride along an axis either stays on it, or wraps round and is one on the axis before.
 proof fn carries(grid: Grid, position: Int, next: Int, axis: Int) {
   require 0 <= axis < grid.lengths.size, grid.lengths[axis] > 0
-  require grid.steps_to(next, axis) == grid.steps_to(position, axis) + 1
+  require grid.strides_to(next, axis) == grid.strides_to(position, axis) + 1
 
-  spec (length, steps) = (grid.lengths[axis], grid.steps_to(position, axis))
+  spec (length, taken) = (grid.lengths[axis], grid.strides_to(position, axis))
   claim if grid.coordinate(position, axis) + 1 < length {
     grid.coordinate(next, axis) == grid.coordinate(position, axis) + 1
       and every earlier in 0..axis {
@@ -22,10 +22,10 @@ proof fn carries(grid: Grid, position: Int, next: Int, axis: Int) {
       }
   } else {
     grid.coordinate(next, axis) == 0
-      and grid.steps_to(next, axis - 1) == grid.steps_to(position, axis - 1) + 1
+      and grid.strides_to(next, axis - 1) == grid.strides_to(position, axis - 1) + 1
   }
 
-  if steps % length + 1 < length { agree_up_to(grid, position, next, axis - 1) }
+  if taken % length + 1 < length { agree_up_to(grid, position, next, axis - 1) }
 }
 
 // Along a row, only the last coordinate changes.
@@ -65,19 +65,19 @@ proof fn volume_from_front(lengths: [Size], from: Int, to: Int) {
   if from + 1 < to { volume_from_front(lengths, from, to - 1) }
 }
 
-// A step along an axis is as long as its stride.
-pub proof fn steps_are_strides(grid: Grid, position: Int, axis: Int) {
+// A position's strides along an axis are its quotient by that axis's stride.
+pub proof fn divides_by_stride(grid: Grid, position: Int, axis: Int) {
   spec axes = grid.lengths.size
   spec stride = volume(grid.lengths, axis + 1, axes)
 
   require position >= 0, -1 <= axis < axes, grid.cells() > 0
   decreases axes - axis
 
-  claim stride > 0 and grid.steps_to(position, axis) == position / stride
+  claim stride > 0 and grid.strides_to(position, axis) == position / stride
 
   volume_is_zero(grid.lengths, 0, axes)
   if axis + 1 < axes {
-    steps_are_strides(grid, position, axis + 1)
+    divides_by_stride(grid, position, axis + 1)
     volume_from_front(grid.lengths, axis + 1, axes)
     divides_twice(position, volume(grid.lengths, axis + 2, axes), grid.lengths[axis + 1])
   }
@@ -119,7 +119,7 @@ proof fn position_is_inside(lengths: [Size], index: [Int], axes: Int) {
 proof fn has_coordinates(grid: Grid, index: [Int], position: Int, axes: Int) {
   require index.size == grid.lengths.size, 0 <= axes <= index.size
   require every axis in 0..index.size { 0 <= index[axis] < grid.lengths[axis] }
-  require grid.steps_to(position, axes - 1) == position_of(grid.lengths, index, axes)
+  require grid.strides_to(position, axes - 1) == position_of(grid.lengths, index, axes)
   claim every axis in 0..axes { grid.coordinate(position, axis) == index[axis] }
 
   if axes > 0 { has_coordinates(grid, index, position, axes - 1) }
@@ -133,14 +133,14 @@ proof fn moves_by_strides(grid: Grid, position: Int, moved: Int, axis: Int, stri
   require moved == position + strides * volume(grid.lengths, axis + 1, axes)
   decreases axes - axis
 
-  claim grid.steps_to(moved, axis) == grid.steps_to(position, axis) + strides
+  claim grid.strides_to(moved, axis) == grid.strides_to(position, axis) + strides
   claim every later in axis + 1..axes {
     grid.coordinate(moved, later) == grid.coordinate(position, later)
   }
 
   volume_is_zero(grid.lengths, 0, axes)
   if axis + 1 < axes {
-    spec (length, steps) = (grid.lengths[axis + 1], grid.steps_to(position, axis + 1))
+    spec (length, taken) = (grid.lengths[axis + 1], grid.strides_to(position, axis + 1))
     volume_from_front(grid.lengths, axis + 1, axes)
     moves_by_strides(grid, position, moved, axis + 1, strides * length)
   }
@@ -160,7 +160,7 @@ pub proof fn moves_along(grid: Grid, position: Int, axis: Int, distance: Int) {
       == grid.coordinate(position, each) + if each == axis { distance } else { 0 }
   }
 
-  steps_are_strides(grid, position, axis)
+  divides_by_stride(grid, position, axis)
   moves_by_strides(grid, position, moved, axis, distance)
   agree_up_to(grid, position, moved, axis - 1)
 }
@@ -177,7 +177,7 @@ pub proof fn orders_by_coordinate(grid: Grid, position: Int, axis: Int, limit: I
 
   spec (length, at) = (grid.lengths[axis], grid.coordinate(position, axis))
   volume_is_zero(grid.lengths, 0, grid.lengths.size)
-  steps_are_strides(grid, position, axis)
+  divides_by_stride(grid, position, axis)
   division_is_unique(
     position,
     length * stride,

@@ -6,7 +6,7 @@ pub spec fn is_for_kind(tolerance: Tolerance, kind: Kind) -> Bool {
     :float32 => identical(tolerance.missing, F64(F32(tolerance.missing)))
       or tolerance.missing == F64(F32(tolerance.missing))
     :float64 => true
-    :int64 | :uint64 => tolerance.steps == 0
+    :int64 | :uint64 => tolerance.ulps == 0
   }
 }
 

@@ -42,7 +42,7 @@ spec fn has_rows(rows: [Size], grid: Grid, tile: Region, axes: Int) -> Bool {
   if axes == 0 { return has_number(rows, 0) }
   every position in 0..grid.cells() {
     not grid.is_in_box(position, tile.low, tile.high)
-      or has_number(rows, grid.steps_to(position, axes - 1))
+      or has_number(rows, grid.strides_to(position, axes - 1))
   }
 }
 
@@ -50,14 +50,14 @@ proof fn has_its_row(rows: [Size], grid: Grid, tile: Region, axis: Int, position
   require 0 <= axis < grid.lengths.size, has_rows(rows, grid, tile, axis)
   require 0 <= position < grid.cells(), grid.is_in_box(position, tile.low, tile.high)
 
-  spec row = grid.steps_to(position, axis - 1)
+  spec row = grid.strides_to(position, axis - 1)
   claim has_number(rows, row)
   claim row * grid.lengths[axis] + tile.low[axis]
-    <= grid.steps_to(position, axis)
+    <= grid.strides_to(position, axis)
     < row * grid.lengths[axis] + tile.high[axis]
 
   volume_is_zero(grid.lengths, 0, grid.lengths.size)
-  steps_are_strides(grid, position, -1)
+  divides_by_stride(grid, position, -1)
 }
 
 proof fn adds_axis(before: [Size], rows: [Size], grid: Grid, tile: Region, axis: Int) {
@@ -73,7 +73,7 @@ proof fn adds_axis(before: [Size], rows: [Size], grid: Grid, tile: Region, axis:
 
   prove every position in 0..grid.cells() {
     if grid.is_in_box(position, tile.low, tile.high) {
-      has_number(rows, grid.steps_to(position, axis))
+      has_number(rows, grid.strides_to(position, axis))
     }
   } by {
     has_its_row(before, grid, tile, axis, position)
@@ -99,5 +99,5 @@ proof fn is_in_its_run(
   claim is_in_runs(position, (tile.high[edge] - tile.low[edge]) * stride, starts)
 
   has_its_row(rows, grid, tile, edge, position)
-  steps_are_strides(grid, position, edge)
+  divides_by_stride(grid, position, edge)
 }
