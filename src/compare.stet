@@ -545,7 +545,7 @@ pub fn Findings.add(edit self, grid: Grid, chunk: Chunk, found: Scan) {
 fn Pairing.pick_samples(self, mismatches: Mask, origin: Size, start: Size) -> List<Size> {
   (size, chunk_size) = (@grid.size(), @sizes.values_per_chunk)
   total = mismatches.count_in(start - origin, min(start + chunk_size, size) - origin)
-  shares = min(total, wanted_samples.ceil_div(@held_chunks()))
+  shares = min(total, wanted_samples.ceil_div(@chunks_before_horizon()))
   var rng = random.new(u64(start))
   ranks = List.filled_by(shares, share => {
     (low, high) = (share * total / shares, (share + 1) * total / shares)
@@ -555,12 +555,12 @@ fn Pairing.pick_samples(self, mismatches: Mask, origin: Size, start: Size) -> Li
   mismatches.select(start - origin, ranks).map(at => Size(origin + at))
 }
 
-// About how many chunks have values that are held to the bounds, and so are likely to give samples.
-fn Pairing.held_chunks(self) -> Size {
+// About how many chunks have values before the horizon, and so are likely to give samples.
+fn Pairing.chunks_before_horizon(self) -> Size {
   (size, chunk_size) = (@grid.size(), @sizes.values_per_chunk)
   all = size.ceil_div(chunk_size)
   horizon = horizon_of(@grid, @tolerance) else return all
-  min(all, size / horizon.period * horizon.held.ceil_div(chunk_size))
+  min(all, size / horizon.period * horizon.before.ceil_div(chunk_size))
 }
 
 pub fn Findings.append(edit self, take later: Findings) {

@@ -279,8 +279,8 @@ fn any_damage() -> Damage {
 // Whether the README lets this damage be named, going by one cell at a time.
 fn Damage.is_named_by(self, explanation: Explanation) -> Bool {
   cells = List.filled_by(@errors.size, at => at)
-  held = cells.filter(at => not is_drifting(@lengths, at, @tolerance))
-  mismatches = held.filter(at => @errors[at] > 0.0)
+  early = cells.filter(at => not is_drifting(@lengths, at, @tolerance))
+  mismatches = early.filter(at => @errors[at] > 0.0)
   is_damaged = cells.map(at => match explanation {
     :boundary(width) => is_in_boundary(@lengths, index_of(@lengths, at), width, @tolerance.time)
     :patch(region) => is_between(region.low, index_of(@lengths, at), region.high)
@@ -290,7 +290,7 @@ fn Damage.is_named_by(self, explanation: Explanation) -> Bool {
   (size, hits) = (is_damaged.count(each => each), mismatches.count(at => is_damaged[at]))
   left = mismatches.size - hits
   if explanation is :patch(_) {
-    is_small = 4 * size <= cells.size and 4 * held.count(at => is_damaged[at]) <= held.size
+    is_small = 4 * size <= cells.size and 4 * early.count(at => is_damaged[at]) <= early.size
     return left == 0 and is_small and 10 * hits >= size
   }
 

@@ -21,23 +21,23 @@ pub inline fn larger(a: F64, b: F64) -> F64 {
   if b > a { b } else { a }
 }
 
-spec fn is_real32(bits: u32, missing: F32) -> Bool {
+spec fn is_number32(bits: u32, missing: F32) -> Bool {
   F32.from_bits(bits).is_finite() and F32.from_bits(bits) != missing
 }
 
-spec fn is_real64(bits: u64, missing: F64) -> Bool {
+spec fn is_number64(bits: u64, missing: F64) -> Bool {
   F64.from_bits(bits).is_finite() and F64.from_bits(bits) != missing
 }
 
 inline fn are_valid32(was: u32, now: u32, missing: F32) -> Bool {
-  claim result == (is_real32(was, missing) and is_real32(now, missing))
+  claim result == (is_number32(was, missing) and is_number32(now, missing))
 
   are_finite = max(was & magnitude32, now & magnitude32) < infinity32
   are_finite & (F32.from_bits(was) != missing) & (F32.from_bits(now) != missing)
 }
 
 inline fn are_valid64(was: u64, now: u64, missing: F64) -> Bool {
-  claim result == (is_real64(was, missing) and is_real64(now, missing))
+  claim result == (is_number64(was, missing) and is_number64(now, missing))
 
   are_finite = max(was & magnitude64, now & magnitude64) < infinity64
   are_finite & (F64.from_bits(was) != missing) & (F64.from_bits(now) != missing)
@@ -46,13 +46,13 @@ inline fn are_valid64(was: u64, now: u64, missing: F64) -> Bool {
 // Whether both are valid numbers, and not the same one.
 inline fn is_measured32(was: u32, now: u32, missing: F32) -> Bool {
   // A number that became invalid never meets the bounds. It's left to `flaw_in`.
-  claim if not is_real32(now, missing) { not result }
+  claim if not is_number32(now, missing) { not result }
 
   are_valid32(was, now, missing) & (F32.from_bits(was) != F32.from_bits(now))
 }
 
 inline fn is_measured64(was: u64, now: u64, missing: F64) -> Bool {
-  claim if not is_real64(now, missing) { not result }
+  claim if not is_number64(now, missing) { not result }
 
   are_valid64(was, now, missing) & (F64.from_bits(was) != F64.from_bits(now))
 }
@@ -71,27 +71,27 @@ inline fn ulps64(was: u64, now: u64) -> u64 {
   if Int.wrap(was ^ now) < 0 { a + b } else { max(a, b) - min(a, b) }
 }
 
-data Flaw { is_mismatch: Bool, became_invalid: Bool }
+data Unmeasured { is_flaw: Bool, became_invalid: Bool }
 
 // Judges a pair as far as that can be done without measuring it.
-inline fn flaw_in(was: Number, now: Number, tolerance: Tolerance) -> Flaw {
+inline fn flaw_in(was: Number, now: Number, tolerance: Tolerance) -> Unmeasured {
   // A number that became NaN, infinite or missing is a mismatch, whatever the bounds are.
   claim if was.value.is_finite() and was.value != tolerance.missing {
     if not now.value.is_finite() or now.value == tolerance.missing {
-      result.is_mismatch and result.became_invalid
+      result.is_flaw and result.became_invalid
     }
   }
 
   // So is a number that took the place of an invalid value.
   claim if not was.value.is_finite() or was.value == tolerance.missing {
-    if now.value.is_finite() and now.value != tolerance.missing { result.is_mismatch }
+    if now.value.is_finite() and now.value != tolerance.missing { result.is_flaw }
   }
 
-  claim if identical(was, now) { not result.is_mismatch }
+  claim if identical(was, now) { not result.is_flaw }
 
   (was_valid, is_valid) = (tolerance.is_valid(was), tolerance.is_valid(now))
-  Flaw {
-    is_mismatch: (not (was_valid & is_valid)) & (not is_same(was, now)),
+  Unmeasured {
+    is_flaw: (not (was_valid & is_valid)) & (not is_same(was, now)),
     became_invalid: was_valid & (not is_valid),
   }
 }
@@ -169,30 +169,29 @@ inline fn flaws_in_block(
   block_bytes = block_size * kind.width
   was_block = was[block * block_bytes..][..block_bytes]
   now_block = now[block * block_bytes..][..block_bytes]
-  var mismatches: u64 = 0, became_invalid: u64 = 0
+  var flaws: u64 = 0, became_invalid: u64 = 0
   for row in 0..block_size / 8 {
     // The word has the flaws of the rows so far.
-    invariant has_flaws(mismatches, pairs, block_size * block, 8 * row)
+    invariant has_flaws(flaws, pairs, block_size * block, 8 * row)
 
     spec start = block_size * block + 8 * row
-    var row_mismatches: u64 = 0, row_invalid: u64 = 0
+    var row_flaws: u64 = 0, row_invalid: u64 = 0
     for k in 0..8 {
-      invariant has_flaws(row_mismatches, pairs, start, k),
-        has_invalid(row_invalid, pairs, start, k)
+      invariant has_flaws(row_flaws, pairs, start, k), has_invalid(row_invalid, pairs, start, k)
 
       at = 8 * row + k
-      flaw = flaw_in(kind.load(was_block, at), kind.load(now_block, at), tolerance)
+      pair = flaw_in(kind.load(was_block, at), kind.load(now_block, at), tolerance)
       proof scan.loads_from_block(pairs, block, at)
       proof finds_flaw(pairs, start + k)
-      row_mismatches |= if flaw.is_mismatch { u64(1) << k } else { 0 }
-      row_invalid |= if flaw.became_invalid { u64(1) << k } else { 0 }
+      row_flaws |= if pair.is_flaw { u64(1) << k } else { 0 }
+      row_invalid |= if pair.became_invalid { u64(1) << k } else { 0 }
     }
 
-    mismatches |= row_mismatches <<% (8 * row)
+    flaws |= row_flaws <<% (8 * row)
     became_invalid |= row_invalid <<% (8 * row)
   }
 
-  (mismatches, became_invalid)
+  (flaws, became_invalid)
 }
 
 // The largest absolute and relative errors that each lane has seen.
@@ -522,14 +521,14 @@ pub simd fn predict_floats(
 
 inline fn predict32(was: u32, now: u32, missing: F32, rescale: Rescale) -> u32 {
   // Rescaling can't excuse a number that became invalid, even by predicting an overflow.
-  claim if not is_real32(now, missing) { result == was }
+  claim if not is_number32(now, missing) { result == was }
 
   rescaled = F32(rescale.apply(F64(F32.from_bits(was)))).bits()
   if are_valid32(was, now, missing) { rescaled } else { was }
 }
 
 inline fn predict64(was: u64, now: u64, missing: F64, rescale: Rescale) -> u64 {
-  claim if not is_real64(now, missing) { result == was }
+  claim if not is_number64(now, missing) { result == was }
 
   rescaled = rescale.apply(F64.from_bits(was)).bits()
   if are_valid64(was, now, missing) { rescaled } else { was }

@@ -28,16 +28,16 @@ fn smallest_face(grid: Grid) -> Size {
 fn is_patch(grid: Grid, horizon: Horizon?, spread: Spread) -> Bool {
   (box, whole) = (spread.region, interior(grid, 0))
   4 * box.size() <= grid.size()
-    and 4 * held_cells(grid, horizon, box) <= held_cells(grid, horizon, whole)
+    and 4 * cells_before_horizon(grid, horizon, box) <= cells_before_horizon(grid, horizon, whole)
     and 10 * spread.count() >= box.size()
 }
 
 // How many of a box's cells come before the horizon.
-fn held_cells(grid: Grid, horizon: Horizon?, box: Region) -> Size {
+fn cells_before_horizon(grid: Grid, horizon: Horizon?, box: Region) -> Size {
   (some(step), some(axis)) = (horizon?.step, grid.time_axis) else return box.size()
-  var held = copy box
-  (held.low[axis], held.high[axis]) = (min(box.low[axis], step), min(box.high[axis], step))
-  held.size()
+  var early = copy box
+  (early.low[axis], early.high[axis]) = (min(box.low[axis], step), min(box.high[axis], step))
+  early.size()
 }
 
 // Whether a boundary's share of mismatches is at least four times that of the cells inside it.

@@ -4,9 +4,9 @@ import ./model
 import ./scan { Scan }
 import ./tolerance { Tolerance }
 
-// In the old file, the steps come round again every `period` values, and the first `held` of those
-// come before the horizon's `step`.
-pub data Horizon { step: Size, held: Size, period: Size } where 0 < held < period
+// In the old file, the steps come round again every `period` values, and the first `before` of
+// those are in steps before the horizon's `step`.
+pub data Horizon { step: Size, before: Size, period: Size } where 0 < before < period
 
 // Returns none unless the array has a step that's free to drift.
 pub fn horizon_of(grid: Grid, tolerance: Tolerance) -> Horizon? {
@@ -31,12 +31,12 @@ pub fn horizon_of(grid: Grid, tolerance: Tolerance) -> Horizon? {
   }
 
   if length <= step { return none }
-  Horizon { step, held: step * stride, period: length * stride }
+  Horizon { step, before: step * stride, period: length * stride }
 }
 
-pub fn Horizon.is_past(self, position: Size) -> Bool { position % @period >= @held }
+pub fn Horizon.is_past(self, position: Size) -> Bool { position % @period >= @before }
 
-pub spec fn Horizon.is_past_at(self, position: Int) -> Bool { position % @period >= @held }
+pub spec fn Horizon.is_past_at(self, position: Int) -> Bool { position % @period >= @before }
 
 // Takes the drift out of the mismatches among `count` values from position `start`. Only two
 // numbers can drift, so the flaws are the mismatches that are left after the horizon.
@@ -44,14 +44,14 @@ pub fn Horizon.allow_drift(self, edit found: Scan, start: Size, count: Size) {
   claim found.has_drifted(old found, at => at < count and @is_past_at(start + at))
 
   var origin = -(start % @period)
-  while origin + @held < count {
+  while origin + @before < count {
     invariant (start + origin) % @period == 0, origin > -@period
     invariant found.has_drifted(
       old found,
       at => at < min(origin, count) and @is_past_at(start + at),
     )
 
-    (from, to) = (max(origin + @held, 0), min(origin + @period, count))
+    (from, to) = (max(origin + @before, 0), min(origin + @period, count))
     found.mismatches.copy_in(found.flaws, from, to)
     origin += @period
   }

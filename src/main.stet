@@ -10,7 +10,7 @@ import ./explain { compare_and_explain }
 import ./report { Cause, Causes, Entry }
 import ./runs { Run }
 import ./schedule { Batch, plan }
-import ./settings { Horizon, Policy, Settings, Time, parse_rules }
+import ./settings { HorizonSetting, Policy, Settings, TimeSetting, parse_rules }
 import ./stored { Stored }
 import ./tolerance { Bound, Tolerance }
 import ./trace { trace_change }
@@ -21,17 +21,17 @@ claim never uses files except [files.read]
 
 // Compares two simulation runs value by value.
 data Options {
-  was: cli.File,          // the run to trust: a folder of .npy files, or one such file
-  now: cli.File,          // the run to check
+  was: cli.File,  // the run to trust: a folder of .npy files, or one such file
+  now: cli.File,  // the run to check
   tolerances: cli.File?,  // a file with a line for each array, such as "wind_* abs=1e-9 rel=1e-6"
-  abs: Bound?,            // pass an absolute error up to this
-  rel: Bound?,            // pass an error up to this fraction of the old value
-  ulps: u64?,             // pass floats up to N representable values apart (4 if no bound is given)
-  missing: F64?,          // the value that marks missing data
-  time: Time?,            // the time axis, such as 0, or -1 for the last, or none
-  horizon: Horizon?,      // allow drift from step N on, or none; only two numbers can drift
-  trace: Bool,            // tell rounding from real mismatches, and say where those begin
-  skip: List<Text>,       // leave out the links and files that match, such as "*.TBL", but no .npy
+  abs: Bound?,  // pass an absolute error up to this
+  rel: Bound?,  // pass an error up to this fraction of the old value
+  ulps: u64?,  // pass floats up to N representable values apart (4 if no bound is given)
+  missing: F64?,  // the value that marks missing data
+  time: TimeSetting?,  // the time axis, such as 0, or -1 for the last, or none
+  horizon: HorizonSetting?,  // allow drift from step N on, or none; only two numbers can drift
+  trace: Bool,  // tell rounding from real mismatches, and say where those begin
+  skip: List<Text>,  // leave out the links and files that match, such as "*.TBL", but no .npy
 }
 
 Options is cli.Cli {

@@ -20,7 +20,7 @@ pub spec fn bytes_at(bytes: [u8], width: Int, at: Int) -> [u8] {
 
 // The value with this index in a file's bytes, as `kind` holds it.
 pub spec fn stored_at(element: Element, kind: Kind, missing: F64, bytes: [u8], at: Int) -> u64 {
-  held_as(kind, element, missing, unsigned(element, bytes_at(bytes, element.width, at)))
+  bits_as(kind, element, missing, unsigned(element, bytes_at(bytes, element.width, at)))
 }
 
 pub spec fn unsigned(element: Element, bytes: [u8]) -> Int {
@@ -39,7 +39,7 @@ spec fn is_single_marker(single: F32, missing: F64) -> Bool {
 }
 
 // A value stays as it is, except that among float64s a rounded marker becomes the marker again.
-pub spec fn held_as(kind: Kind, element: Element, missing: F64, stored: Int) -> u64 {
+pub spec fn bits_as(kind: Kind, element: Element, missing: F64, stored: Int) -> u64 {
   if not (0 <= stored < 1 << 64) { return 0 }
   if element.width == kind.width {
     is_marker = kind is :float64 and is_rounded_marker(F64.from_bits(u64(stored)), missing)
@@ -288,7 +288,7 @@ pub proof fn invalid_is_never_passed(kind: Kind, was: u64, now: u64, tolerance: 
 
 // Comparing a float32 with a float64 doesn't turn its NaN, infinity or marker into a number.
 pub proof fn widening_keeps_invalid(bits: u32, missing: F64) {
-  spec widened = held_as(:float64, Element { class: :float, width: 4 }, missing, bits)
+  spec widened = bits_as(:float64, Element { class: :float, width: 4 }, missing, bits)
   claim if not is_number(:float32, bits, missing) { not is_number(:float64, widened, missing) }
 }
 
@@ -297,7 +297,7 @@ pub proof fn zero_is_a_number(kind: Kind, bits: u64, missing: F64) {
   spec single = Element { class: :float, width: 4 }
   claim if value_of(kind, bits) == 0.0 and missing != 0.0 { is_number(kind, bits, missing) }
   claim if value_of(:float32, bits) == 0.0 {
-    value_of(:float64, held_as(:float64, single, missing, bits)) == 0.0
+    value_of(:float64, bits_as(:float64, single, missing, bits)) == 0.0
   }
 }
 

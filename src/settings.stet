@@ -6,45 +6,45 @@ import ./tolerance { Bound, StepCount, Tolerance }
 const default_ulps = 4
 
 // The value of `time`: an axis as NumPy counts them, or "none".
-pub data Time { axis: Int? }
+pub data TimeSetting { axis: Int? }
 
-pub Time is Shown {
+pub TimeSetting is Shown {
   fn text(self) -> Text { "{@axis else return "none"}" }
 }
 
-pub Time is FromText {
+pub TimeSetting is FromText {
   misfit = "must be a whole number or none"
 
-  fn read(text: Str) -> Time? {
-    if text == "none" { return Time { axis: none } }
+  fn read(text: Str) -> TimeSetting? {
+    if text == "none" { return TimeSetting { axis: none } }
     axis = text.parse_int() catch problem {
       // No array has an axis whose number is too large for an Int.
-      return if problem is :malformed { none } else { Time { axis: none } }
+      return if problem is :malformed { none } else { TimeSetting { axis: none } }
     }
 
-    Time { axis }
+    TimeSetting { axis }
   }
 }
 
 // The value of `horizon`: the first step that's free to drift, or "none".
-pub data Horizon { step: StepCount? }
+pub data HorizonSetting { step: StepCount? }
 
-pub Horizon is Shown {
+pub HorizonSetting is Shown {
   fn text(self) -> Text { "{@step else return "none"}" }
 }
 
-pub Horizon is FromText {
+pub HorizonSetting is FromText {
   misfit = "must be a whole number, 1 or more, or none"
 
-  fn read(text: Str) -> Horizon? {
-    if text == "none" { return Horizon { step: none } }
+  fn read(text: Str) -> HorizonSetting? {
+    if text == "none" { return HorizonSetting { step: none } }
     step = text.parse_int() catch problem {
       // No array has more steps than an Int can count.
       is_huge = problem is not :malformed and not text.starts_with("-")
-      return if is_huge { Horizon { step: none } } else { none }
+      return if is_huge { HorizonSetting { step: none } } else { none }
     }
 
-    Horizon { step: try StepCount.of(step) }
+    HorizonSetting { step: try StepCount.of(step) }
   }
 }
 
@@ -53,8 +53,8 @@ pub data Settings {
   rel: Bound? = none,
   ulps: u64? = none,
   missing: F64? = none,
-  time: Time? = none,
-  horizon: Horizon? = none,
+  time: TimeSetting? = none,
+  horizon: HorizonSetting? = none,
 }
 
 // Giving any bound replaces the default, so `abs=0` asks for an exact match.
@@ -120,8 +120,8 @@ fn Settings.add(edit self, word: Str) {
     "rel" => set_once(edit @rel, parse_bound(value))
     "ulps" => set_once(edit @ulps, value.to_u64() else fail Problem.bad_count)
     "missing" => set_once(edit @missing, value.to_float() else fail Problem.bad_marker)
-    "time" => set_once(edit @time, Time.read(value) else fail Problem.bad_axis)
-    "horizon" => set_once(edit @horizon, Horizon.read(value) else fail Problem.bad_horizon)
+    "time" => set_once(edit @time, TimeSetting.read(value) else fail Problem.bad_axis)
+    "horizon" => set_once(edit @horizon, HorizonSetting.read(value) else fail Problem.bad_horizon)
     else => fail Problem.unknown
   }
 }

@@ -36,7 +36,7 @@ test "looking a name up finds the line that trying each in turn would" (lines: u
 test "the option's time axis holds unless an array's line has its own" {
   rules = parse_rules("a time=-1\nb time=none\nc abs=1")
   names: List<Text> = ["a", "b", "c", "d"]
-  policy = Policy(rules, Settings { time: Time { axis: 2 } })
+  policy = Policy(rules, Settings { time: TimeSetting { axis: 2 } })
   expect names.map(name => policy.tolerance_for(name).time) == [-1, none, 2, 2]
   expect names.map(name => Policy(rules, Settings {}).tolerance_for(name).time)
     == [-1, none, none, none]
@@ -45,14 +45,15 @@ test "the option's time axis holds unless an array's line has its own" {
 test "the option's horizon holds unless an array's line has its own" {
   rules = parse_rules("a horizon=7\nb horizon=none\nc abs=1\nd horizon=99999999999999999999")
   names: List<Text> = ["a", "b", "c", "d", "e"]
-  policy = Policy(rules, Settings { abs: 0.5, horizon: Horizon { step: 2 } })
+  policy = Policy(rules, Settings { abs: 0.5, horizon: HorizonSetting { step: 2 } })
   expect names.map(name => policy.tolerance_for(name).horizon) == [7, none, 2, none, 2]
   expect names.map(name => Policy(rules, Settings {}).tolerance_for(name).horizon)
     == [7, none, none, none, none]
 }
 
 test "a line with only a horizon has the default bounds" {
-  policy = Policy(parse_rules("a horizon=7"), Settings { abs: 0.5, horizon: Horizon { step: 2 } })
+  policy =
+    Policy(parse_rules("a horizon=7"), Settings { abs: 0.5, horizon: HorizonSetting { step: 2 } })
   expect bounds(policy, "a") == (0.0, 0.0, 4)
 }
 

@@ -240,7 +240,7 @@ simd fn widen(bytes: [u8], element: Element, missing: F64) -> List<u8> {
   claim result.size == 8 * (bytes.size / element.width)
   claim every i in 0..bytes.size / element.width {
     result.load_le64(8 * i)
-      == model.held_as(:float64, element, missing, little_at(bytes, element.width, i))
+      == model.bits_as(:float64, element, missing, little_at(bytes, element.width, i))
   }
 
   match (element.class, element.width) {

@@ -43,10 +43,10 @@ pub inline fn is_same(was: Number, now: Number) -> Bool {
 
 pub inline fn Tolerance.passes(self, was: Number, now: Number, errors: Errors) -> Bool {
   // A number that became NaN, infinite or missing never passes, whatever the bounds and errors are.
-  claim if is_real(was.value, @missing) and not is_real(now.value, @missing) { not result }
+  claim if is_number(was.value, @missing) and not is_number(now.value, @missing) { not result }
 
   // Nor does a number that took the place of an invalid value.
-  claim if not is_real(was.value, @missing) and is_real(now.value, @missing) { not result }
+  claim if not is_number(was.value, @missing) and is_number(now.value, @missing) { not result }
 
   // A value that didn't change always passes.
   claim if identical(was, now) { result }
@@ -55,7 +55,7 @@ pub inline fn Tolerance.passes(self, was: Number, now: Number, errors: Errors) -
   is_same(was, now) | (@is_valid(was) & @is_valid(now) & is_near)
 }
 
-spec fn is_real(value: F64, missing: F64) -> Bool { value.is_finite() and value != missing }
+spec fn is_number(value: F64, missing: F64) -> Bool { value.is_finite() and value != missing }
 
 // All that a float64 can hold, in order. They're parsed, so each is just what a user's `abs` gives.
 const powers_of_ten: List<Bound> =

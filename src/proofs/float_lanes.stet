@@ -198,7 +198,7 @@ proof fn finds_flaw(pairs: Pairs, at: Int) {
 
   require are_ready(pairs), is_direct(pairs), 0 <= at < pairs.size()
 
-  claim flaw.is_mismatch == pairs.is_flaw(at), flaw.became_invalid == pairs.became_invalid(at)
+  claim flaw.is_flaw == pairs.is_flaw(at), flaw.became_invalid == pairs.became_invalid(at)
 
   scan.reads_plainly(kind, was, pairs.tolerance)
   scan.reads_plainly(kind, now, pairs.tolerance)
