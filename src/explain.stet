@@ -1,6 +1,7 @@
 // Looks for the explanation of a changed array.
-import ./compare { Findings, Pairing }
+import ./compare { Pairing }
 import ./explanation { Explanation, Outcome, Rival, compare_testing, test_explanation }
+import ./findings { Findings }
 import ./guess_damage { guess_damage, stands_out }
 import ./guess_offset { common_offset, likely_offset }
 import ./guess_rescale { guess_rescales }

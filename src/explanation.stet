@@ -2,7 +2,8 @@
 // come from any guess, since it's judged only by what it would leave of the whole array's change.
 part proofs/explanation
 
-import ./compare { Chunk, Findings, Pairing, earliest }
+import ./compare { Chunk, Pairing }
+import ./findings { Findings, earliest }
 import ./grid {
   Grid, Region, moves_along, orders_by_coordinate, stays_in_row, volume, volume_is_zero,
 }

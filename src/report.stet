@@ -1,7 +1,8 @@
 // Words the result for each array.
 import printf
-import ./compare { Findings, Incomparable, Pairing }
+import ./compare { Incomparable, Pairing }
 import ./explanation { Explanation, Outcome }
+import ./findings { Findings }
 import ./grid { Grid }
 import ./horizon { horizon_of }
 import ./npy { Header }

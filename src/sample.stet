@@ -1,6 +1,7 @@
 // A few of an array's mismatches, on which a guess is cheap to try before it gets a whole pass.
 import random
-import ./compare { Findings, Pairing, wanted_samples }
+import ./compare { Pairing, wanted_samples }
+import ./findings { Findings }
 import ./horizon { horizon_of }
 import ./numbers { Number }
 import ./scan { Pair, judge }

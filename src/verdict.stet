@@ -1,5 +1,5 @@
 // What became of an array, and what that makes the exit code.
-import ./compare { Findings }
+import ./findings { Findings }
 
 pub table Verdict  | label: Str         | exit_code: u8 {
   unchanged        | "identical"        | 0
