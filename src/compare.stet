@@ -1,11 +1,9 @@
 // Compares two whole arrays, a chunk at a time, on all cores.
 part proofs/compare
 
-import cores
-import io
 import random
 import ./findings { Findings }
-import ./grid { Grid, Region, volume }
+import ./grid { Grid, volume }
 import ./horizon { horizon_of }
 import ./mask { Mask }
 import ./model { Pairs }
@@ -14,7 +12,8 @@ import ./same_bytes { are_same_bytes, changed_blocks, lists_changes }
 import ./scan { Scan, block_size, scan }
 import ./spread { Spread, locate }
 import ./stored { Stored, common_kind, convert, is_native, is_ready }
-import ./tiles { read_tile, reversed_position, runs_of, tiles_in, tiles_of }
+import ./survey { survey }
+import ./tiles { reversed_position }
 import ./tolerance { Tolerance }
 
 // How the work is cut up. Tests use small sizes, to reach every case with small arrays.
@@ -43,7 +42,8 @@ pub type Pairing {
   pub readonly kind: Kind,
   pub readonly grid: Grid,
   pub readonly tolerance: Tolerance,
-  is_transposed: Bool,  // the new file stores its axes in the reverse of the grid's order
+  // the new file stores its axes in the reverse of the grid's order
+  pub readonly is_transposed: Bool,
   pub readonly sizes: Sizes,
 }
   claim stored.fits_in(@was.header.element, @kind), stored.fits_in(@now.header.element, @kind)
@@ -212,7 +212,8 @@ fn Pairing.scan_blocks(self, was: [u8], now: [u8], blocks: [Size]) -> Scan {
 pub fn Pairing.compare(self) -> Findings {
   claim if succeeds { result.compared == @grid.cells() }
 
-  var found = @survey(
+  var found = survey(
+    self,
     Findings {},
     (edit total, chunk, edit _) => @compare_chunk(edit total, chunk),
     Findings.append,
@@ -297,159 +298,6 @@ pub fn Pairing.sample_tiles(self, edit found: Findings) {
   for start in 0..@grid.size() by @sizes.values_per_chunk {
     found.samples.extend(@pick_samples(all, 0, start))
   }
-}
-
-// A share of the array for one core.
-type Part = stretch(start: Size, end: Size) | tiles(List<Region>)
-
-spec fn Part.has(self, grid: Grid, position: Int) -> Bool {
-  match self {
-    :stretch(start, end) => start <= position < end
-    :tiles(some_tiles) => tiles.is_in_some(some_tiles, grid, position)
-  }
-}
-
-fn Pairing.parts(self) -> List<Part> {
-  claim every position in 0..@grid.cells() {
-    any part in result { part.has(@grid, position) }
-  }
-
-  wanted = if @sizes.cores > 1 { 4 * @sizes.cores } else { 1 }
-  if @is_transposed {
-    all = tiles_of(@grid, @max_tile_cells())
-    share = all.size.ceil_div(wanted)
-    parts = List.filled_by(all.size.ceil_div(share), i => Part.tiles(all.chunk_up_to(i, share)))
-    prove every position in 0..@grid.cells() {
-      any part in parts { part.has(@grid, position) }
-    } by {
-      if all.find_where(tile => @grid.is_in_box(position, tile.low, tile.high)) is some(number) {
-        prove parts[number / share] is :tiles(some_tiles)
-          and some_tiles[number % share] == all[number]
-      }
-    }
-
-    return parts
-  }
-
-  (size, chunk_size) = (@grid.size(), @sizes.values_per_chunk)
-  if wanted == 1 { return [:stretch(0, size)] }
-  part_size = chunk_size * (size.ceil_div(chunk_size) / wanted).clamp(1, @sizes.max_chunks_per_part)
-  parts = List.filled_by(
-    size.ceil_div(part_size),
-    i => Part.stretch(i * part_size, min((i + 1) * part_size, size)),
-  )
-  prove every position in 0..size { parts[position / part_size].has(@grid, position) }
-
-  parts
-}
-
-// Has `visit` add every chunk to a total, with a buffer for its own use. Each part has a total of
-// its own, which starts as `empty`, and these are joined in order.
-pub inline fn Pairing.survey<T: Copy + Owned, E: Copy>(
-  self,
-  empty: T,
-  visit: concurrent fn(edit T, Chunk, edit List<u8>) fails E | io.Error,
-  join: concurrent fn(edit T, take T),
-) -> T fails E | io.Error {
-  parts = @parts()
-  if parts is [only] { return @survey_part(only, empty, visit) }
-  cores.fold(
-    parts,
-    :in_order,
-    empty,
-    part => @survey_part(part, empty, visit),
-    (edit total, take later) => join(edit total, later),
-  )
-}
-
-// Like `survey`, for the cells in a box. Unless that's the whole array, it takes just one core.
-pub inline fn Pairing.survey_box<T: Copy + Owned, E: Copy>(
-  self,
-  box: Region,
-  empty: T,
-  visit: concurrent fn(edit T, Chunk, edit List<u8>) fails E | io.Error,
-  join: concurrent fn(edit T, take T),
-) -> T fails E | io.Error {
-  if box.size() == @grid.size() { return @survey(empty, visit, join) }
-  var total = empty
-  for part in @parts_in(box) { total = @survey_part(part, total, visit) }
-  total
-}
-
-fn Pairing.parts_in(self, box: Region) -> List<Part> {
-  if @is_transposed { return [:tiles(tiles_in(box, @max_tile_cells()))] }
-  (size, starts) = runs_of(@grid, box)
-  starts.map(start => Part.stretch(start, start + size))
-}
-
-fn Pairing.max_tile_cells(self) -> Size { @sizes.max_tile_bytes / @now.header.element.width }
-
-fn Pairing.survey_part<T: Copy + Owned, E>(
-  self,
-  part: Part,
-  take total: T,
-  visit: fn(edit T, Chunk, edit List<u8>) fails E | io.Error,
-) -> T fails E | io.Error {
-  var scratch = List<u8>()
-  @each_chunk(part, chunk => visit(edit total, chunk, edit scratch))
-  total
-}
-
-fn Pairing.each_chunk<E>(self, part: Part, visit: fn(Chunk) fails E | io.Error) fails E | io.Error {
-  claim if succeeds {
-    every at in 0..@grid.cells() { not part.has(@grid, at) or was_handed_over(at) }
-  }
-
-  (chunk_size, width) = (@sizes.values_per_chunk, @now.header.element.width)
-  var was = List<u8>(), now = List<u8>()
-  match part {
-    :stretch(first, end) => for start in first..end by chunk_size {
-      count = min(chunk_size, end - start)
-      @was.fetch(start, count, edit was)
-      @now.fetch(start, count, edit now)
-      hand_over(
-        Chunk {
-          start,
-          count,
-          was: @was.fetched(start, count, was),
-          now: @now.fetched(start, count, now),
-        },
-        visit,
-      )
-    }
-    :tiles(some_tiles) => for done, tile in some_tiles {
-      invariant every at in 0..@grid.cells() {
-        not tiles.is_in_some(some_tiles[..done], @grid, at) or was_handed_over(at)
-      }
-
-      now.grow_to(tile.size() * width, 0)
-      read_tile(@now, @grid, tile, edit now)
-      (run_size, run_starts) = runs_of(@grid, tile)
-      for run, first in run_starts {
-        invariant every at in 0..@grid.cells() {
-          not tiles.is_in_runs(at, run_size, run_starts[..run]) or was_handed_over(at)
-        }
-
-        for offset in 0..run_size by chunk_size {
-          invariant every at in first..first + min(offset, run_size) { was_handed_over(at) }
-
-          (start, count) = (first + offset, min(chunk_size, run_size - offset))
-          @was.fetch(start, count, edit was)
-          moved = now[(run * run_size + offset) * width..][..count * width]
-          hand_over(Chunk { start, count, was: @was.fetched(start, count, was), now: moved }, visit)
-        }
-      }
-    }
-  }
-}
-
-// A claim can't name the calls of a closure, so they go through here.
-fn hand_over<E>(chunk: Chunk, visit: fn(Chunk) fails E | io.Error) fails E | io.Error {
-  visit(chunk)
-}
-
-spec fn was_handed_over(position: Int) -> Bool {
-  any hand_over(chunk, _) returned _ { chunk.start <= position < chunk.start + chunk.count }
 }
 
 // Samples the chunk at `start`, from a mask that begins at position `origin`. Takes one at random

@@ -12,6 +12,7 @@ import ./numbers { Kind }
 import ./sample { telling_ratio }
 import ./scan { Rescale, Scan, scan, scan_rescaled }
 import ./spread { Spread, max_boundary, thickest_boundary }
+import ./survey { survey }
 import ./tolerance { Tolerance }
 
 pub type Explanation = rescaled(Rescale) | shifted(Shift) | boundary(width: Size) | patch(Region)
@@ -128,7 +129,7 @@ pub fn test_explanation(
 
   if is_all_undone(explanation, change) { return Outcome { explanation, left: Findings {} } }
   known_left = if explanation is :boundary(width) { count_inside(change, width) } else { 0 }
-  left = pairing.survey(Findings {}, (edit found, chunk, edit scratch) => {
+  left = survey(pairing, Findings {}, (edit found, chunk, edit scratch) => {
     add_applying(edit found, pairing, explanation, chunk, edit scratch)
     if not rival.is_beaten_by(max(found.mismatch_count(), known_left), found.largest.absolute) {
       fail Outdone {}
@@ -186,7 +187,7 @@ pub fn compare_testing(pairing: Pairing, hunch: Explanation) -> (Findings, Outco
     identical(outcome.explanation, hunch) and outcome.left.compared == pairing.grid.cells()
   }
 
-  trial = pairing.survey(Trial {}, (edit so_far, chunk, edit scratch) => {
+  trial = survey(pairing, Trial {}, (edit so_far, chunk, edit scratch) => {
     pairing.compare_chunk(edit so_far.found, chunk)
     edit left = so_far.left else return
     add_applying(edit left, pairing, hunch, chunk, edit scratch)

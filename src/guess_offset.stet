@@ -4,6 +4,7 @@ import ./compare { Chunk, Pairing }
 import ./horizon { Horizon, horizon_of }
 import ./sample { Sample }
 import ./scan { Rescale }
+import ./survey { survey }
 
 // The amount that the sampled numbers all moved by, one of their old values, and whether they had
 // any other.
@@ -40,7 +41,8 @@ type Stray {}
 
 // Whether every number before the horizon moved by this amount, and not all from the same value.
 fn Move.is_common(self, pairing: Pairing, horizon: Horizon?) -> Bool {
-  pairing.survey(
+  survey(
+    pairing,
     false,
     (edit is_varied, chunk, edit _) => {
       is_varied = @check_chunk(pairing, horizon, chunk, is_varied) else fail Stray {}

@@ -3,6 +3,7 @@ import ./compare { Chunk, Pairing }
 import ./float_lanes { larger }
 import ./gaps { Gaps, gaps_in }
 import ./model { Pairs }
+import ./survey { survey_box }
 import ./window { Window }
 
 pub type Magnitude = F64 where it >= 0.0
@@ -41,7 +42,8 @@ pub inline fn Growth.add(edit self, step: Step, precision: F64) {
 }
 
 pub fn measure_steps(pairing: Pairing, window: Window) -> List<Step> {
-  pairing.survey_box(
+  survey_box(
+    pairing,
     window.box(pairing.grid),
     List.filled(window.size, Step {}),
     (edit steps, chunk, edit _) => measure_chunk(edit steps, pairing, window, chunk),

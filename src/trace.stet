@@ -8,6 +8,7 @@ import ./mask { Mask }
 import ./model { Pairs }
 import ./spread { Spread, locate }
 import ./steps { Growth, Magnitude, Step, measure_steps, precision_of }
+import ./survey { survey_box }
 import ./window { Window, windows_of }
 
 pub data Place { step: Size, position: Size }
@@ -87,7 +88,8 @@ fn Trace.add(edit self, next: TracedWindow, precision: F64) {
 fn trace_window(pairing: Pairing, window: Window) -> TracedWindow {
   (steps, precision) = (measure_steps(pairing, window), precision_of(pairing))
   noises = steps.map(step => step.noise(precision))
-  sorted = pairing.survey_box(
+  sorted = survey_box(
+    pairing,
     window.box(pairing.grid),
     Sorted {},
     (edit total, chunk, edit _) => total.append(sort_chunk(pairing, window, noises, chunk)),
