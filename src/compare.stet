@@ -1,7 +1,6 @@
 // Compares two whole arrays, a chunk at a time, on all cores.
 part proofs/compare
 
-import random
 import ./findings { Findings }
 import ./grid { Grid, volume }
 import ./horizon { horizon_of }
@@ -9,6 +8,7 @@ import ./mask { Mask }
 import ./model { Pairs }
 import ./numbers { Errors, Kind, Number }
 import ./same_bytes { are_same_bytes, changed_blocks, lists_changes }
+import ./sample { pick_samples, sample_tiles }
 import ./scan { Scan, block_size, scan }
 import ./spread { Spread, locate }
 import ./stored { Stored, common_kind, convert, is_native, is_ready }
@@ -31,9 +31,6 @@ pub data Sizes {
   // Tracing measures at most this many steps at a time, since there may be one for every value.
   max_window_steps: Size = 1 << 14,
 }
-
-// How many mismatches are enough to guess an explanation from.
-pub const wanted_samples = 128
 
 // The old and new versions of an array, ready to be read side by side.
 pub type Pairing {
@@ -219,7 +216,7 @@ pub fn Pairing.compare(self) -> Findings {
     Findings.append,
   )
   @check_whole(found)
-  @sample_tiles(edit found)
+  sample_tiles(self, edit found)
   found
 }
 
@@ -278,48 +275,8 @@ pub fn Pairing.compare_chunk(self, edit total: Findings, chunk: Chunk) {
 
   if scanned.mismatches.first() is none { return }
   if not @is_transposed {
-    total.samples.extend(@pick_samples(scanned.mismatches, chunk.start, chunk.start))
+    total.samples.extend(pick_samples(self, scanned.mismatches, chunk.start, chunk.start))
   } else {
     total.unsampled.push((chunk.start, scanned.mismatches))
   }
-}
-
-// Picks the samples that there would be if both files had the same order.
-pub fn Pairing.sample_tiles(self, edit found: Findings) {
-  claim identical(found, Findings {
-    ..old found,
-    samples: found.samples,
-    unsampled: found.unsampled,
-  })
-
-  if found.unsampled.is_empty() { return }
-  var all = Mask.none_of(@grid.size())
-  for (start, mismatches) in replace(edit found.unsampled, []) { all.add_all(start, mismatches) }
-  for start in 0..@grid.size() by @sizes.values_per_chunk {
-    found.samples.extend(@pick_samples(all, 0, start))
-  }
-}
-
-// Samples the chunk at `start`, from a mask that begins at position `origin`. Takes one at random
-// from each equal share of the mismatches, since fixed gaps could fall in the same column of every
-// row. The seed is fixed, so the same files always give the same report.
-fn Pairing.pick_samples(self, mismatches: Mask, origin: Size, start: Size) -> List<Size> {
-  (size, chunk_size) = (@grid.size(), @sizes.values_per_chunk)
-  total = mismatches.count_in(start - origin, min(start + chunk_size, size) - origin)
-  shares = min(total, wanted_samples.ceil_div(@chunks_before_horizon()))
-  var rng = random.new(u64(start))
-  ranks = List.filled_by(shares, share => {
-    (low, high) = (share * total / shares, (share + 1) * total / shares)
-    Size(low + rng.below(high - low))
-  })
-
-  mismatches.select(start - origin, ranks).map(at => Size(origin + at))
-}
-
-// About how many chunks have values before the horizon, and so are likely to give samples.
-fn Pairing.chunks_before_horizon(self) -> Size {
-  (size, chunk_size) = (@grid.size(), @sizes.values_per_chunk)
-  all = size.ceil_div(chunk_size)
-  horizon = horizon_of(@grid, @tolerance) else return all
-  min(all, size / horizon.period * horizon.before.ceil_div(chunk_size))
 }

@@ -9,7 +9,7 @@ import ./grid {
 }
 import ./model { Pairs }
 import ./numbers { Kind }
-import ./sample { telling_ratio }
+import ./sample { sample_tiles, telling_ratio }
 import ./scan { Rescale, Scan, scan, scan_rescaled }
 import ./spread { Spread, max_boundary, thickest_boundary }
 import ./survey { survey }
@@ -197,7 +197,7 @@ pub fn compare_testing(pairing: Pairing, hunch: Explanation) -> (Findings, Outco
   Trial { found: compared, left: tested } = take trial
   var found = compared
   pairing.check_whole(found)
-  pairing.sample_tiles(edit found)
+  sample_tiles(pairing, edit found)
   (found, tested.map(left => Outcome { explanation: hunch, left }))
 }
 

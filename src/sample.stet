@@ -1,15 +1,59 @@
 // A few of an array's mismatches, on which a guess is cheap to try before it gets a whole pass.
 import random
-import ./compare { Pairing, wanted_samples }
+import ./compare { Pairing }
 import ./findings { Findings }
 import ./horizon { horizon_of }
+import ./mask { Mask }
 import ./numbers { Number }
 import ./scan { Pair, judge }
+
+// How many mismatches are enough to guess an explanation from.
+const wanted_samples = 128
 
 // A guess that makes an error this many times smaller is onto something, even if noise remains.
 pub const telling_ratio = 1000.0
 
 pub data Sample { position: Size, was: Number, now: Number }
+
+// Samples the chunk at `start`, from a mask that begins at position `origin`. Takes one at random
+// from each equal share of the mismatches, since fixed gaps could fall in the same column of every
+// row. The seed is fixed, so the same files always give the same report.
+pub fn pick_samples(pairing: Pairing, mismatches: Mask, origin: Size, start: Size) -> List<Size> {
+  (size, chunk_size) = (pairing.grid.size(), pairing.sizes.values_per_chunk)
+  total = mismatches.count_in(start - origin, min(start + chunk_size, size) - origin)
+  shares = min(total, wanted_samples.ceil_div(chunks_before_horizon(pairing)))
+  var rng = random.new(u64(start))
+  ranks = List.filled_by(shares, share => {
+    (low, high) = (share * total / shares, (share + 1) * total / shares)
+    Size(low + rng.below(high - low))
+  })
+
+  mismatches.select(start - origin, ranks).map(at => Size(origin + at))
+}
+
+// About how many chunks have values before the horizon, and so are likely to give samples.
+fn chunks_before_horizon(pairing: Pairing) -> Size {
+  (size, chunk_size) = (pairing.grid.size(), pairing.sizes.values_per_chunk)
+  all = size.ceil_div(chunk_size)
+  horizon = horizon_of(pairing.grid, pairing.tolerance) else return all
+  min(all, size / horizon.period * horizon.before.ceil_div(chunk_size))
+}
+
+// Picks the samples that there would be if both files had the same order.
+pub fn sample_tiles(pairing: Pairing, edit found: Findings) {
+  claim identical(found, Findings {
+    ..old found,
+    samples: found.samples,
+    unsampled: found.unsampled,
+  })
+
+  if found.unsampled.is_empty() { return }
+  var all = Mask.none_of(pairing.grid.size())
+  for (start, mismatches) in replace(edit found.unsampled, []) { all.add_all(start, mismatches) }
+  for start in 0..pairing.grid.size() by pairing.sizes.values_per_chunk {
+    found.samples.extend(pick_samples(pairing, all, 0, start))
+  }
+}
 
 fn read_sample(pairing: Pairing, position: Size) -> Sample {
   Sample { position, was: pairing.was_at(position), now: pairing.now_at(position) }
