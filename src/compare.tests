@@ -2,7 +2,9 @@ import io
 import sim
 import system { FakeDisk }
 import ./fixtures { array, encode, file_of, in_fortran_order, npy_file, pairing_of }
+import ./numbers { Kind }
 import ./plain
+import ./tolerance { Tolerance }
 
 with Fs, Disk, FileInfo, FileControl = FakeDisk.new()
 
@@ -14,13 +16,14 @@ test "counts and first positions are the plain version's, however the file is cu
   was = List.filled_by(shape[0] * shape[1], _ => plain.any_value(kind))
   now = plain.any_change(kind, was, sim.one_of([1, 10, 200]))
   tolerance = plain.any_tolerance()
-  found = pairing_of(
+  pairing = pairing_of(
     file_of(kind, shape, was),
     file_of(kind, shape, now),
     tolerance,
     chunk_size: sim.one_of([13, 64, 150, 1000]),
     cores: sim.one_of([1, 4]),
-  ).compare()
+  )
+  found = compare(pairing)
 
   expected = plain.compare(kind, was, now, tolerance)
   expect found.differing == expected.differing
@@ -43,7 +46,8 @@ test "a few changes among narrow integers are the plain version's" (_seed: u64) 
       values.flat_map(value => value.le_bytes()[..width].list()),
     )
   )
-  found = pairing_of(files[0], files[1], tolerance, chunk_size: 500).compare()
+  pairing = pairing_of(files[0], files[1], tolerance, chunk_size: 500)
+  found = compare(pairing)
 
   expected = plain.compare(:uint64, was, now, tolerance)
   expect (found.differing, found.largest) == (expected.differing, expected.largest)
@@ -91,7 +95,7 @@ test "floats of any two widths, byte orders and storage orders give the plain ve
   // "First" is in the order of the old file.
   from = if is_old_fortran { in_fortran_order(was, shape) } else { was }
   to = if is_old_fortran { in_fortran_order(now, shape) } else { now }
-  (found, expected) = (pairing.compare(), plain.compare(:float64, from, to, tolerance))
+  (found, expected) = (compare(pairing), plain.compare(:float64, from, to, tolerance))
   expect (found.differing, found.largest) == (expected.differing, expected.largest)
   expect found.mismatch_count() == expected.mismatches.size
   expect found.mismatches?.first == expected.mismatches.first()
@@ -112,7 +116,7 @@ test "the first position is found when a later tile has it" {
   pairing =
     pairing_of(array([12, 12], List.filled(144, 1.0)), by_columns, Tolerance {}, 6, each(1, 4))
   simulate(only: [], () => {
-    found = pairing.compare()
+    found = compare(pairing)
     expect (found.mismatch_count(), found.mismatches?.first, found.first_invalid) == (2, 11, 11)
   })
 }
@@ -122,7 +126,7 @@ test "a read that falls short anywhere fails the comparison" {
   pairing = pairing_of(values, values, Tolerance {}, chunk_size: 10, cores: each(1, 4))
   path: Path = if each(true, false) { "was.npy" } else { "now.npy" }
   io.open_to_write(path).resize(values.size - 8 * each(1, 15, 40))
-  expect pairing.compare() fails io.Error { reason: :changed, .. }
+  expect compare(pairing) fails io.Error { reason: :changed, .. }
 }
 
 test "the first position doesn't depend on which core finishes first" {
@@ -130,7 +134,7 @@ test "the first position doesn't depend on which core finishes first" {
   now = List.filled_by(40, at => if at % 10 == 7 { F64.nan() } else { 1.0 })
   pairing = pairing_of(array([40], was), array([40], now), Tolerance {}, chunk_size: 5)
   simulate(only: [], () => {
-    found = pairing.compare()
+    found = compare(pairing)
     expect (found.mismatch_count(), found.mismatches?.first, found.first_invalid) == (4, 7, 7)
   })
 }
@@ -143,8 +147,8 @@ test "the same array in the two storage orders is the same" {
     encode(:float32, [1.0, 4.0, 2.0, 5.0, 3.0, 6.0]),
     is_fortran_order: true,
   )
-  expect pairing_of(by_rows, by_columns, Tolerance {}).compare().differing == 0
-  expect pairing_of(by_columns, by_rows, Tolerance {}).compare().differing == 0
+  expect compare(pairing_of(by_rows, by_columns, Tolerance {})).differing == 0
+  expect compare(pairing_of(by_columns, by_rows, Tolerance {})).differing == 0
 }
 
 test "the new file's order changes no finding, and no sample" (kind: Kind, _seed: u64) {
@@ -154,31 +158,17 @@ test "the new file's order changes no finding, and no sample" (kind: Kind, _seed
   (tolerance, chunk_size) = (plain.any_tolerance(), sim.one_of([5, 13, 64, 150]))
   old_file = file_of(kind, shape, was)
   by_rows = file_of(kind, shape, now)
-  expected = pairing_of(old_file, by_rows, tolerance, chunk_size).compare()
+  expected = compare(pairing_of(old_file, by_rows, tolerance, chunk_size))
 
   by_columns = file_of(kind, shape, now, is_fortran_order: true)
   pairing = pairing_of(old_file, by_columns, tolerance, chunk_size, sim.one_of([1, 4]))
-  expect pairing.compare() == expected
+  expect compare(pairing) == expected
   for at in expected.samples {
     expect pairing.now_at(at).rank == kind.load(plain.bytes_of(kind, [now[at]]), 0).rank
   }
 }
 
-test "arrays of different shapes or sorts of number aren't paired" {
-  values = [1.0, 2.0]
-  expect pairing_of(
-    array([2, 1], values),
-    array([1, 2], values),
-    Tolerance {},
-  ) fails Incomparable.shape
-  expect pairing_of(
-    array([2], values),
-    array([2], values, :int64),
-    Tolerance {},
-  ) fails Incomparable.element
-}
-
 test "findings count every value, even where nothing changed" {
   values = array([7, 9], List.filled(63, 1.0))
-  expect pairing_of(values, values, Tolerance {}, chunk_size: each(5, 100)).compare().compared == 63
+  expect compare(pairing_of(values, values, Tolerance {}, chunk_size: each(5, 100))).compared == 63
 }

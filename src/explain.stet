@@ -1,5 +1,5 @@
 // Looks for the explanation of a changed array.
-import ./compare { Pairing }
+import ./compare { compare }
 import ./explanation { Explanation, Outcome, Rival, compare_testing, test_explanation }
 import ./findings { Findings }
 import ./guess_damage { guess_damage, stands_out }
@@ -7,6 +7,7 @@ import ./guess_offset { common_offset, likely_offset }
 import ./guess_rescale { guess_rescales }
 import ./guess_shift { guess_shifts }
 import ./horizon { horizon_of }
+import ./pairing { Pairing }
 import ./sample { Sample, probe, read_samples }
 import ./spread { Spread }
 
@@ -26,7 +27,7 @@ pub fn compare_and_explain(pairing: Pairing) -> (Findings, Outcome?) {
   (found, tested) = if hunch_for(pairing) is some(hunch) {
     compare_testing(pairing, hunch)
   } else {
-    (pairing.compare(), none)
+    (compare(pairing), none)
   }
 
   outcome = explain(pairing, found, tested)

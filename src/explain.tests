@@ -1,5 +1,6 @@
 import sim
 import system { FakeDisk }
+import ./compare { compare }
 import ./explanation { Explanation, Shift }
 import ./fixtures { array, int64_array, pairing_of }
 import ./grid { Region }
@@ -39,7 +40,7 @@ fn diagnosis_of(pairing: Pairing) -> (Explanation, Int)? {
   (found, best) = compare_and_explain(pairing)
 
   // A hunch changes nothing.
-  expect found == pairing.compare() and best == explain(pairing, found)
+  expect found == compare(pairing) and best == explain(pairing, found)
   outcome = try best
   (outcome.explanation, outcome.left.mismatch_count())
 }
@@ -380,7 +381,7 @@ test "a large array's factor or shift is tested as it's compared, and a wrong hu
   pairing = pairing_of(array(shape, field()), array(shape, now), Tolerance {}, cores: each(1, 4))
   expect hunch_for(pairing) == cause
   expect compare_testing(pairing, cause).1?.is_complete() == true
-  expect compare_testing(pairing, :rescaled(Rescale { offset: 1.0 })) == (pairing.compare(), none)
+  expect compare_testing(pairing, :rescaled(Rescale { offset: 1.0 })) == (compare(pairing), none)
 }
 
 test "a large array's offset of integers is tested as it's compared" {

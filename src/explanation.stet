@@ -2,13 +2,14 @@
 // come from any guess, since it's judged only by what it would leave of the whole array's change.
 part proofs/explanation
 
-import ./compare { Chunk, Pairing }
+import ./compare { allow_drift, check_whole, compare_chunk, scan_stored }
 import ./findings { Findings, earliest }
 import ./grid {
   Grid, Region, moves_along, orders_by_coordinate, stays_in_row, volume, volume_is_zero,
 }
 import ./model { Pairs }
 import ./numbers { Kind }
+import ./pairing { Chunk, Pairing }
 import ./sample { sample_tiles, telling_ratio }
 import ./scan { Rescale, Scan, scan, scan_rescaled }
 import ./spread { Spread, max_boundary, thickest_boundary }
@@ -138,7 +139,7 @@ pub fn test_explanation(
     return none
   }
 
-  pairing.check_whole(left)
+  check_whole(pairing, left)
   Outcome { explanation, left }.against(rival)
 }
 
@@ -188,7 +189,7 @@ pub fn compare_testing(pairing: Pairing, hunch: Explanation) -> (Findings, Outco
   }
 
   trial = survey(pairing, Trial {}, (edit so_far, chunk, edit scratch) => {
-    pairing.compare_chunk(edit so_far.found, chunk)
+    compare_chunk(pairing, edit so_far.found, chunk)
     edit left = so_far.left else return
     add_applying(edit left, pairing, hunch, chunk, edit scratch)
     if left.mismatch_count() > so_far.found.mismatch_count() / 2 { so_far.left = none }
@@ -196,7 +197,7 @@ pub fn compare_testing(pairing: Pairing, hunch: Explanation) -> (Findings, Outco
 
   Trial { found: compared, left: tested } = take trial
   var found = compared
-  pairing.check_whole(found)
+  check_whole(pairing, found)
   sample_tiles(pairing, edit found)
   (found, tested.map(left => Outcome { explanation: hunch, left }))
 }
@@ -219,7 +220,7 @@ fn add_applying(
 
   left.compared += chunk.count
   var scanned = scan_applying(pairing, explanation, chunk, edit scratch) else return
-  pairing.allow_drift(edit scanned, chunk)
+  allow_drift(pairing, edit scanned, chunk)
   prove every at in 0..64 * scanned.mismatches.words.size {
     scanned.mismatches.has(at) == leaves(explanation, pairing, chunk, scratch, at)
   }
@@ -285,7 +286,7 @@ fn scan_applying(
     :shifted(shift) => {
       scratch.grow_to(chunk.was.size, 0)
       read_shifted(pairing, shift, chunk, edit scratch[..chunk.was.size])
-      pairing.scan(scratch[..chunk.was.size], chunk.now)
+      scan_stored(pairing, scratch[..chunk.was.size], chunk.now)
     }
     :boundary(_) | :patch(_) if pairing.are_identical(chunk.was, chunk.now) => none
     :boundary(width) => scan_inside_boundary(pairing, width, chunk)

@@ -1,5 +1,6 @@
 import sim
 import system { FakeDisk }
+import ./compare { compare }
 import ./fixtures { array, file_of, pairing_of }
 import ./numbers { Kind }
 import ./plain
@@ -36,7 +37,7 @@ const pushover = Rival { mismatches: Int.max_value(), largest_error: F64.infinit
 
 fn outcome_against(rival: Rival, pairing: Pairing, explanation: Explanation) -> Outcome? {
   nowhere = Spread { first: 0, region: interior(pairing.grid, 0), by_depth: [0; max_boundary + 1] }
-  test_explanation(pairing, pairing.compare().mismatches else nowhere, explanation, rival)
+  test_explanation(pairing, compare(pairing).mismatches else nowhere, explanation, rival)
 }
 
 fn full_outcome(pairing: Pairing, explanation: Explanation) -> Outcome {
@@ -84,7 +85,7 @@ fn check_what_is_left(kind: Kind, tolerance: Tolerance) {
 
   // Testing it during the comparison finds the same, unless it's given up.
   (found, during) = compare_testing(pairing, explanation)
-  expect found == pairing.compare()
+  expect found == compare(pairing)
   if during is some(tested) {
     expect tested.left.mismatches == outcome.left.mismatches
     expect expected.is_empty() or tested.left == outcome.left
@@ -143,7 +144,7 @@ test "a hunch isn't complete if one value resists it, in whichever part or tile 
       now_file = array([6, 8], now, :float64, is_fortran_order)
       pairing = pairing_of(array([6, 8], was), now_file, Tolerance {}, chunk_size: 4, cores: cores)
       (found, tested) = compare_testing(pairing, :rescaled(Rescale { factor: 2.0 }))
-      expect found == pairing.compare()
+      expect found == compare(pairing)
       if tested is some(outcome) {
         expect outcome.left.mismatch_count() == if is_chunk_unchanged { 4 } else { 1 }
       }

@@ -1,9 +1,9 @@
 // Adds up what the chunks of an array were found to hold.
-import ./compare { Chunk }
 import ./grid { Grid }
 import ./mask { Mask }
 import ./model { Pairs }
 import ./numbers { Errors }
+import ./pairing { Chunk }
 import ./scan { Scan }
 import ./spread { Spread, locate }
 

@@ -1,8 +1,8 @@
 // Builds the files that tests read.
 import io
-import ./compare { Pairing, Sizes, pair }
 import ./mask { Mask }
 import ./numbers { Kind }
+import ./pairing { Pairing, Sizes, pair }
 import ./plain
 import ./stored
 import ./tolerance { Tolerance }

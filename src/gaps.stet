@@ -1,8 +1,8 @@
 // The vector loop for tracing, which finds how far apart each pair of a chunk is.
 import cpu/simd512
-import ./compare { Chunk, Pairing }
 import ./model { Pairs }
 import ./numbers { Kind }
+import ./pairing { Chunk, Pairing }
 import ./scan
 import ./tolerance { Tolerance, is_same }
 

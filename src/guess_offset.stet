@@ -1,7 +1,7 @@
 // Finds the one amount that all of an integer array's numbers moved by. A factor or a constant may
 // fit them just as well, and a float64 may not hold it, so this is worked out exactly.
-import ./compare { Chunk, Pairing }
 import ./horizon { Horizon, horizon_of }
+import ./pairing { Chunk, Pairing }
 import ./sample { Sample }
 import ./scan { Rescale }
 import ./survey { survey }

@@ -1,8 +1,8 @@
 // Guesses a shift along one axis from sampled mismatches.
-import ./compare { Pairing }
 import ./explanation { Rotation, Shift }
 import ./horizon { Horizon, horizon_of }
 import ./numbers { Errors }
+import ./pairing { Pairing }
 import ./sample { Sample, Score, evenly, score }
 import ./scan { Pair, judge }
 import ./tolerance { Tolerance }

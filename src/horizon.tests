@@ -1,5 +1,6 @@
 import sim
 import system { FakeDisk }
+import ./compare { compare }
 import ./fixtures { array, file_of, in_fortran_order, pairing_of }
 import ./numbers { Kind }
 import ./plain
@@ -19,13 +20,14 @@ test "with a horizon, the mismatches are the plain version's, whichever axis is 
   time = Sim.below(2 * shape.size + 1) - shape.size
   tolerance = Tolerance { ..plain.any_tolerance(), time, horizon: any_horizon() }
   is_old_fortran = Sim.below(3) == 0
-  found = pairing_of(
+  pairing = pairing_of(
     file_of(kind, shape, was, is_old_fortran),
     file_of(kind, shape, now, Sim.below(3) == 0),
     tolerance,
     chunk_size: sim.one_of([3, 13, 64, 150, 1000]),
     cores: sim.one_of([1, 4]),
-  ).compare()
+  )
+  found = compare(pairing)
 
   // "First" is in the order of the old file.
   positions = List.filled_by(size, at => at)
@@ -44,7 +46,7 @@ test "with a horizon, the mismatches are the plain version's, whichever axis is 
 
 fn passes_after_horizon(was: F64, now: F64) -> Bool {
   tolerance = Tolerance { missing: -9999.0, time: 0, horizon: 1 }
-  pairing_of(array([2], [1.0, was]), array([2], [1.0, now]), tolerance).compare().mismatches is none
+  compare(pairing_of(array([2], [1.0, was]), array([2], [1.0, now]), tolerance)).mismatches is none
 }
 
 test "after the horizon, a NaN, an infinity or a missing value still only matches itself" {

@@ -5,8 +5,8 @@ import cli
 import cores
 import io
 import system
-import ./compare { Incomparable, Pairing, Sizes, pair }
 import ./explain { compare_and_explain }
+import ./pairing { Incomparable, Pairing, Sizes, pair }
 import ./report { Cause, Causes, Entry }
 import ./runs { Run }
 import ./schedule { Batch, plan }

@@ -1,9 +1,9 @@
 // The plain version of tracing, written from the README. It holds whole arrays, takes one pair at a
 // time, and shares types with the program but no code.
 import sim
-import ./compare { Pairing }
 import ./fixtures { file_of, pairing_of }
 import ./numbers { Kind }
+import ./pairing { Pairing }
 import ./plain
 import ./plain_explanation { index_of }
 import ./plain_horizon { mismatches_of }

@@ -1,12 +1,12 @@
 // Words the result for each array.
 import printf
-import ./compare { Incomparable, Pairing }
 import ./explanation { Explanation, Outcome }
 import ./findings { Findings }
 import ./grid { Grid }
 import ./horizon { horizon_of }
 import ./npy { Header }
 import ./numbers { Errors, Kind, Number }
+import ./pairing { Incomparable, Pairing }
 import ./scan { Rescale }
 import ./tolerance { Tolerance }
 import ./trace { Trace }

@@ -1,6 +1,7 @@
 // These tests take a report at its word, as a user would, and use no model of how it's worded.
 import sim
 import system { FakeDisk }
+import ./compare { compare }
 import ./explain { compare_and_explain }
 import ./fixtures { array, file_of, int64_array, npy_file, pairing_of }
 import ./plain
@@ -179,7 +180,7 @@ test "an array is only rounding just when nothing is real, and then the printed 
 ) {
   case = any_case(kind)
   pairing = case.any_pairing()
-  var entry = compared(pairing, pairing.compare(), none)
+  var entry = compared(pairing, compare(pairing), none)
   if entry.verdict is not :changed { return }
   entry.add_trace(pairing, trace.trace_change(pairing))
   bounds = (entry.detail("real") else "").strip_prefix("none, passes with ") else {

@@ -1,10 +1,10 @@
 // A few of an array's mismatches, on which a guess is cheap to try before it gets a whole pass.
 import random
-import ./compare { Pairing }
 import ./findings { Findings }
 import ./horizon { horizon_of }
 import ./mask { Mask }
 import ./numbers { Number }
+import ./pairing { Pairing }
 import ./scan { Pair, judge }
 
 // How many mismatches are enough to guess an explanation from.

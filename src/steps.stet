@@ -1,8 +1,8 @@
 // Measures how much each step of an array changed, and how much of that rounding could explain.
-import ./compare { Chunk, Pairing }
 import ./float_lanes { larger }
 import ./gaps { Gaps, gaps_in }
 import ./model { Pairs }
+import ./pairing { Chunk, Pairing }
 import ./survey { survey_box }
 import ./window { Window }
 

@@ -1,8 +1,8 @@
 // Reads a pairing's two arrays a chunk at a time, and shares those chunks among the cores.
 import cores
 import io
-import ./compare { Chunk, Pairing }
 import ./grid { Grid, Region }
+import ./pairing { Chunk, Pairing }
 import ./tiles { read_tile, runs_of, tiles_in, tiles_of }
 
 // A share of the array for one core.

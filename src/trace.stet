@@ -1,11 +1,12 @@
 // Tells a changed array's real mismatches from rounding. That depends on each step's noise, so the
 // files are read once to measure the steps, and again to sort the mismatches.
 import cores
-import ./compare { Chunk, Pairing }
+import ./compare { scan_chunk }
 import ./float_lanes { larger }
 import ./gaps { gaps_in }
 import ./mask { Mask }
 import ./model { Pairs }
+import ./pairing { Chunk, Pairing }
 import ./spread { Spread, locate }
 import ./steps { Growth, Magnitude, Step, measure_steps, precision_of }
 import ./survey { survey_box }
@@ -151,7 +152,7 @@ fn sort_chunk(pairing: Pairing, window: Window, noises: [F64], chunk: Chunk) -> 
   prove pairs.size() == chunk.count
   proof compare.invalid_is_mismatch(pairs)
   var sorted = Sorted { values: chunk.count }
-  scanned = pairing.scan_chunk(chunk) else return sorted
+  scanned = scan_chunk(pairing, chunk) else return sorted
   if scanned.mismatches.first() is none { return sorted }
 
   errors = gaps_in(pairing, chunk).errors
