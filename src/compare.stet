@@ -2,7 +2,6 @@
 part proofs/compare
 
 import ./findings { Findings }
-import ./horizon { horizon_of }
 import ./mask { Mask }
 import ./model { Pairs }
 import ./pairing { Chunk, Pairing }
@@ -100,12 +99,14 @@ pub fn scan_chunk(pairing: Pairing, chunk: Chunk) -> Scan? {
 }
 
 pub fn allow_drift(pairing: Pairing, edit found: Scan, chunk: Chunk) {
+  require pairing.grid.size() > 0
+
   claim found.has_drifted(
     old found,
     at => at < chunk.count and pairing.pairs_in(chunk).is_drifting(at),
   )
 
-  horizon = horizon_of(pairing.grid, pairing.tolerance) else return
+  horizon = pairing.horizon else return
   horizon.allow_drift(edit found, chunk.start, chunk.count)
 }
 

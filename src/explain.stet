@@ -6,7 +6,6 @@ import ./guess_damage { guess_damage, stands_out }
 import ./guess_offset { common_offset, likely_offset }
 import ./guess_rescale { guess_rescales }
 import ./guess_shift { guess_shifts }
-import ./horizon { horizon_of }
 import ./pairing { Pairing }
 import ./sample { Sample, probe, read_samples }
 import ./spread { Spread }
@@ -116,8 +115,7 @@ fn guesses(
         .map(rescale => Explanation.rescaled(rescale))
     }
     :shift => guess_shifts(pairing, samples).map(shift => Explanation.shifted(shift))
-    :damage =>
-      guess_damage(pairing.grid, horizon_of(pairing.grid, pairing.tolerance), change else return [])
+    :damage => guess_damage(pairing.grid, pairing.horizon, change else return [])
   }
 }
 

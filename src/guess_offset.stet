@@ -1,6 +1,5 @@
 // Finds the one amount that all of an integer array's numbers moved by. A factor or a constant may
 // fit them just as well, and a float64 may not hold it, so this is worked out exactly.
-import ./horizon { Horizon, horizon_of }
 import ./pairing { Chunk, Pairing }
 import ./sample { Sample }
 import ./scan { Rescale }
@@ -31,21 +30,21 @@ pub fn likely_offset(pairing: Pairing, samples: [Sample]) -> Rescale? {
 // for just the steps before a horizon, or only for the array as a whole.
 pub fn common_offset(pairing: Pairing, samples: [Sample]) -> Rescale? {
   move = try move_of(pairing, samples)
-  horizon = horizon_of(pairing.grid, pairing.tolerance)
-  is_common =
-    move.is_common(pairing, horizon) or (horizon is not none and move.is_common(pairing, none))
+  is_common = move.is_common(pairing, :before_horizon)
+    or (pairing.horizon is not none and move.is_common(pairing, :all_steps))
   if is_common { Rescale.moved_by(move.amount) } else { none }
 }
 
+type Scope = before_horizon | all_steps
 type Stray {}
 
-// Whether every number before the horizon moved by this amount, and not all from the same value.
-fn Move.is_common(self, pairing: Pairing, horizon: Horizon?) -> Bool {
+// Whether every number in the scope moved by this amount, and not all from the same value.
+fn Move.is_common(self, pairing: Pairing, scope: Scope) -> Bool {
   survey(
     pairing,
     false,
     (edit is_varied, chunk, edit _) => {
-      is_varied = @check_chunk(pairing, horizon, chunk, is_varied) else fail Stray {}
+      is_varied = @check_chunk(pairing, scope, chunk, is_varied) else fail Stray {}
     },
     (edit is_varied, take later) => { is_varied |= later },
   ) catch Stray(_) {
@@ -54,13 +53,7 @@ fn Move.is_common(self, pairing: Pairing, horizon: Horizon?) -> Bool {
 }
 
 // Returns none if a number moved by another amount, or else whether the old ones vary by now.
-fn Move.check_chunk(
-  self,
-  pairing: Pairing,
-  horizon: Horizon?,
-  chunk: Chunk,
-  has_varied: Bool,
-) -> Bool? {
+fn Move.check_chunk(self, pairing: Pairing, scope: Scope, chunk: Chunk, has_varied: Bool) -> Bool? {
   (kind, tolerance) = (pairing.kind, pairing.tolerance)
   pairing.converted(chunk.was, chunk.now, (was, now) => {
     var is_varied = has_varied
@@ -69,7 +62,7 @@ fn Move.check_chunk(
       is_stray = kind.integer(to) - kind.integer(from) != @amount
       if not is_stray and (is_varied or kind.integer(from) == @was) { continue }
       if not (tolerance.is_valid(from) and tolerance.is_valid(to)) { continue }
-      if horizon?.is_past(chunk.start + at) == true { continue }
+      if scope is :before_horizon and pairing.is_drifting(chunk.start + at) { continue }
       if is_stray { return none }
       is_varied = true
     }

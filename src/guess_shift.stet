@@ -1,6 +1,5 @@
 // Guesses a shift along one axis from sampled mismatches.
 import ./explanation { Rotation, Shift }
-import ./horizon { Horizon, horizon_of }
 import ./numbers { Errors }
 import ./pairing { Pairing }
 import ./sample { Sample, Score, evenly, score }
@@ -20,19 +19,18 @@ pub fn guess_shifts(pairing: Pairing, samples: [Sample]) -> List<Shift> {
 
   few = evenly(samples, screening_samples)
   tolerance = pairing.tolerance.for_kind(pairing.kind)
-  horizon = horizon_of(pairing.grid, tolerance)
   var scored = List<(Shift, Score)>()
   for axis, length in pairing.grid.lengths {
     for distance in distances(length) {
       shift = Shift { axis, distance }
       rotation = shift.rotation(pairing.grid)
       if not few.any(
-        sample => sample.is_helped(judge_moved(pairing, tolerance, horizon, rotation, sample))
+        sample => sample.is_helped(judge_moved(pairing, tolerance, rotation, sample))
       ) {
         continue
       }
 
-      fit = score(samples, sample => judge_moved(pairing, tolerance, horizon, rotation, sample))
+      fit = score(samples, sample => judge_moved(pairing, tolerance, rotation, sample))
       if fit.is_promising(samples) { scored.push((shift, fit)) }
     }
   }
@@ -54,16 +52,10 @@ fn distances(length: Size) -> List<Int> {
   all
 }
 
-fn judge_moved(
-  pairing: Pairing,
-  tolerance: Tolerance,
-  horizon: Horizon?,
-  rotation: Rotation,
-  sample: Sample,
-) -> Pair {
+fn judge_moved(pairing: Pairing, tolerance: Tolerance, rotation: Rotation, sample: Sample) -> Pair {
   moved = pairing.was_at(rotation.source(sample.position))
   pair = judge(pairing.kind, moved, sample.now, tolerance, none)
-  if horizon?.is_past(sample.position) != true { return pair }
+  if not pairing.is_drifting(sample.position) { return pair }
 
   // A shift that brings a number to a number there has done all that it has to.
   Pair { ..pair, is_mismatch: pair.is_flaw, errors: Errors {} }

@@ -8,15 +8,20 @@ import ./tolerance { Tolerance }
 // those are in steps before the horizon's `step`.
 pub data Horizon { step: Size, before: Size, period: Size } where 0 < before < period
 
+// Whether the positions that are past it are just those that the plain version lets drift.
+pub spec fn is_horizon_of(found: Horizon?, grid: Grid, tolerance: Tolerance) -> Bool {
+  every position: Int {
+    position < 0
+      or model.is_drifting(grid, position, tolerance)
+        == (found is some(horizon) and horizon.is_past_at(position))
+  }
+}
+
 // Returns none unless the array has a step that's free to drift.
 pub fn horizon_of(grid: Grid, tolerance: Tolerance) -> Horizon? {
   require grid.size() > 0
 
-  claim every position: Int {
-    position < 0
-      or model.is_drifting(grid, position, tolerance)
-        == (result is some(horizon) and horizon.is_past_at(position))
-  }
+  claim is_horizon_of(result, grid, tolerance)
 
   (step, axis) = (try tolerance.horizon, try grid.time_axis)
   (length, stride) = (grid.lengths[axis], grid.stride(axis))

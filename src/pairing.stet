@@ -1,5 +1,6 @@
 // Pairs the old and new versions of an array, and brings their values to one kind.
 import ./grid { Grid, volume }
+import ./horizon { Horizon, horizon_of, is_horizon_of }
 import ./model { Pairs }
 import ./numbers { Kind, Number }
 import ./same_bytes { are_same_bytes }
@@ -30,6 +31,7 @@ pub type Pairing {
   pub readonly kind: Kind,
   pub readonly grid: Grid,
   pub readonly tolerance: Tolerance,
+  pub readonly horizon: Horizon?,  // none unless some of the values are free to drift
   // the new file stores its axes in the reverse of the grid's order
   pub readonly is_transposed: Bool,
   pub readonly sizes: Sizes,
@@ -38,6 +40,8 @@ pub type Pairing {
   // The two have one shape, and the grid has a cell for each of their values.
   claim @was.header.shape == @now.header.shape
   claim @grid.cells() == volume(@was.header.shape, 0, @was.header.shape.size)
+  // The horizon frees just the values that the tolerance does.
+  claim @grid.cells() == 0 or is_horizon_of(@horizon, @grid, @tolerance)
 
 pub type Incomparable = shape | element
 
@@ -53,7 +57,8 @@ pub fn pair(take was: Stored, take now: Stored, tolerance: Tolerance, sizes: Siz
 
   if was.data_size() <= sizes.max_held_bytes { was.hold() }
   if now.data_size() <= sizes.max_held_bytes { now.hold() }
-  Pairing { was, now, kind, grid, tolerance, is_transposed, sizes }
+  horizon = if grid.size() > 0 { horizon_of(grid, tolerance) } else { none }
+  Pairing { was, now, kind, grid, tolerance, horizon, is_transposed, sizes }
 }
 
 pub fn Pairing.was_at(self, position: Size) -> Number {
@@ -63,6 +68,14 @@ pub fn Pairing.was_at(self, position: Size) -> Number {
 pub fn Pairing.now_at(self, position: Size) -> Number {
   stored_at = if @is_transposed { reversed_position(@grid, position) } else { position }
   @now.number_at(stored_at, @kind, @tolerance.missing)
+}
+
+// Whether the pair at this position is in the horizon's step or a later one, where two numbers are
+// free to drift apart.
+pub inline fn Pairing.is_drifting(self, position: Size) -> Bool {
+  claim if position < @grid.cells() { result == model.is_drifting(@grid, position, @tolerance) }
+
+  @horizon is some(horizon) and horizon.is_past(position)
 }
 
 // The same `count` values of both arrays, from position `start`, as they're stored.

@@ -3,7 +3,6 @@ import printf
 import ./explanation { Explanation, Outcome }
 import ./findings { Findings }
 import ./grid { Grid }
-import ./horizon { horizon_of }
 import ./npy { Header }
 import ./numbers { Errors, Kind, Number }
 import ./pairing { Incomparable, Pairing }
@@ -114,7 +113,7 @@ pub fn compared(pairing: Pairing, found: Findings, outcome: Outcome?) -> Entry {
   grid = pairing.grid
   total = grid.size().with_commas()
   entry.details.push(("differ", "{found.differing.with_commas()} of {total}"))
-  if horizon_of(grid, pairing.tolerance) is some(horizon) {
+  if pairing.horizon is some(horizon) {
     entry.details.push(("horizon", "drift is allowed from step {horizon.step}"))
   }
 

@@ -1,7 +1,6 @@
 // A few of an array's mismatches, on which a guess is cheap to try before it gets a whole pass.
 import random
 import ./findings { Findings }
-import ./horizon { horizon_of }
 import ./mask { Mask }
 import ./numbers { Number }
 import ./pairing { Pairing }
@@ -35,7 +34,7 @@ pub fn pick_samples(pairing: Pairing, mismatches: Mask, origin: Size, start: Siz
 fn chunks_before_horizon(pairing: Pairing) -> Size {
   (size, chunk_size) = (pairing.grid.size(), pairing.sizes.values_per_chunk)
   all = size.ceil_div(chunk_size)
-  horizon = horizon_of(pairing.grid, pairing.tolerance) else return all
+  horizon = pairing.horizon else return all
   min(all, size / horizon.period * horizon.before.ceil_div(chunk_size))
 }
 
@@ -73,11 +72,10 @@ const probed_values = 1 << 20
 pub fn probe(pairing: Pairing) -> List<Sample>? {
   (kind, size) = (pairing.kind, min(pairing.grid.size(), probed_values))
   tolerance = pairing.tolerance.for_kind(kind)
-  horizon = horizon_of(pairing.grid, tolerance)
   var rng = random.new(0)
   samples = List
     .filled_by(probes, i => read_sample(pairing, (i * size + rng.below(size)) / probes))
-    .filter(sample => horizon?.is_past(sample.position) != true)
+    .filter(sample => not pairing.is_drifting(sample.position))
     .filter(sample => judge(kind, sample.was, sample.now, tolerance, none).is_mismatch)
   if 4 * samples.size >= probes { samples } else { none }
 }
