@@ -43,30 +43,25 @@ fn Move.is_common(self, pairing: Pairing, scope: Scope) -> Bool {
   survey(
     pairing,
     false,
-    (edit is_varied, chunk, edit _) => {
-      is_varied = @check_chunk(pairing, scope, chunk, is_varied) else fail Stray {}
-    },
+    (edit is_varied, chunk, edit _) => { @check_chunk(pairing, scope, chunk, edit is_varied) },
     (edit is_varied, take later) => { is_varied |= later },
   ) catch Stray(_) {
     false
   }
 }
 
-// Returns none if a number moved by another amount, or else whether the old ones vary by now.
-fn Move.check_chunk(self, pairing: Pairing, scope: Scope, chunk: Chunk, has_varied: Bool) -> Bool? {
+// Fails if a number moved by another amount. Sets `is_varied` if one moved from another old value.
+fn Move.check_chunk(self, pairing: Pairing, scope: Scope, chunk: Chunk, edit is_varied: Bool) {
   (kind, tolerance) = (pairing.kind, pairing.tolerance)
   pairing.converted(chunk.was, chunk.now, (was, now) => {
-    var is_varied = has_varied
     for at in 0..chunk.count {
       (from, to) = (kind.load(was, at), kind.load(now, at))
       is_stray = kind.integer(to) - kind.integer(from) != @amount
       if not is_stray and (is_varied or kind.integer(from) == @was) { continue }
       if not (tolerance.is_valid(from) and tolerance.is_valid(to)) { continue }
       if scope is :before_horizon and pairing.is_drifting(chunk.start + at) { continue }
-      if is_stray { return none }
+      if is_stray { fail Stray {} }
       is_varied = true
     }
-
-    some(is_varied)
   })
 }

@@ -113,7 +113,12 @@ pub fn Pairing.are_identical(self, was: [u8], now: [u8]) -> Bool {
 }
 
 // Calls `f` with stored values of the two arrays, converted to the kind that they're compared in.
-pub fn Pairing.converted<R: Owned>(self, was: [u8], now: [u8], f: fn([u8], [u8]) -> R) -> R {
+pub fn Pairing.converted<R: Owned, E>(
+  self,
+  was: [u8],
+  now: [u8],
+  f: fn([u8], [u8]) -> R fails E,
+) -> R {
   (from, to, missing) = (@was.header.element, @now.header.element, @tolerance.missing)
   match (is_ready(was, from, @kind, missing), is_ready(now, to, @kind, missing)) {
     (true, true) => f(was, now)
