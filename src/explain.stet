@@ -1,11 +1,12 @@
 // Looks for the explanation of a changed array.
 import ./compare { compare }
-import ./explanation { Explanation, Outcome, Rival, compare_testing, test_explanation }
+import ./explanation { Explanation, Outcome, compare_testing, test_explanation }
 import ./findings { Findings }
-import ./guess_damage { guess_damage, stands_out }
+import ./guess_damage { guess_damage }
 import ./guess_offset { common_offset, likely_offset }
 import ./guess_rescale { guess_rescales }
 import ./guess_shift { guess_shifts }
+import ./merit { Rival, is_worth_showing }
 import ./pairing { Pairing }
 import ./sample { Sample, probe, read_samples }
 import ./spread { Spread }
@@ -71,14 +72,8 @@ fn explain(pairing: Pairing, found: Findings, tested: Outcome? = none) -> Outcom
         test_explanation(pairing, change, guess, rival)
       }
 
-      // A boundary halves any even change if it has half of the cells, so that may not count.
-      var unexplained = Rival.of(found)
-      if guess is :boundary(width) and not stands_out(pairing.grid, width, change) {
-        unexplained.mismatches = 0
-      }
-
-      // The best so far may have won on errors and lose on counts, so beating it isn't enough.
-      outcome = better?.against(unexplained) else continue
+      outcome = better else continue
+      if not is_worth_showing(outcome, pairing.grid, found) { continue }
       if outcome.is_complete() { return outcome }
       best = outcome
     }

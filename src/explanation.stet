@@ -7,10 +7,11 @@ import ./findings { Findings, earliest }
 import ./grid {
   Grid, Region, moves_along, orders_by_coordinate, stays_in_row, volume, volume_is_zero,
 }
+import ./merit { Rival }
 import ./model { Pairs }
 import ./numbers { Kind }
 import ./pairing { Chunk, Pairing }
-import ./sample { sample_tiles, telling_ratio }
+import ./sample { sample_tiles }
 import ./scan { Rescale, Scan, scan, scan_rescaled }
 import ./spread { Spread, max_boundary, thickest_boundary }
 import ./survey { survey }
@@ -98,18 +99,6 @@ pub fn Outcome.is_complete(self) -> Bool { @left.mismatches is none }
 // Whether it was applied to every value, or else is damage that has all of the change inside it.
 pub spec fn Outcome.is_founded(self, grid: Grid, change: Spread) -> Bool {
   @left.compared == grid.cells() or undoes_all(@explanation, grid, change)
-}
-
-// What the best explanation so far leaves, or the whole change if there's none yet.
-pub data Rival { mismatches: Int, largest_error: F64 }
-
-pub fn Rival.of(left: Findings) -> Rival {
-  Rival { mismatches: left.mismatch_count(), largest_error: left.largest.absolute }
-}
-
-// Simpler guesses come first, so a later one has to win by more than luck.
-fn Rival.is_beaten_by(self, mismatches: Int, largest_error: F64) -> Bool {
-  mismatches <= @mismatches / 2 or largest_error * telling_ratio < @largest_error
 }
 
 type Outdone {}

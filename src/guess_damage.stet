@@ -40,12 +40,6 @@ fn cells_before_horizon(grid: Grid, horizon: Horizon?, box: Region) -> Size {
   early.size()
 }
 
-// Whether a boundary's share of mismatches is at least four times that of the cells inside it.
-pub fn stands_out(grid: Grid, width: Size, spread: Spread) -> Bool {
-  (inside, hits) = (interior(grid, width).size(), spread.by_depth[..width].sum())
-  i128(hits) * inside >= 4 * i128(spread.count() - hits) * (grid.size() - inside)
-}
-
 // A boundary starts at the edge and has no clean layer, and what's inside it is mostly clean.
 fn boundary_width(grid: Grid, spread: Spread) -> Size? {
   layers = spread.by_depth[..max_boundary]
