@@ -36,7 +36,7 @@ fn any_explanation(shape: [Int]) -> Explanation {
 const pushover = Rival { mismatches: Int.max_value(), largest_error: F64.infinity() }
 
 fn outcome_against(rival: Rival, pairing: Pairing, explanation: Explanation) -> Outcome? {
-  nowhere = Spread { first: 0, region: interior(pairing.grid, 0), by_depth: [0; max_boundary + 1] }
+  nowhere = Spread { first: 0, region: pairing.grid.whole(), by_depth: [0; max_boundary + 1] }
   test_explanation(pairing, compare(pairing).mismatches else nowhere, explanation, rival)
 }
 

@@ -94,6 +94,8 @@ pub fn Grid.size(self) -> Size {
 
 pub fn Grid.last_axis(self) -> Size { @lengths.size - 1 }
 
+pub fn Grid.whole(self) -> Region { Region { low: @lengths.map(_ => Size(0)), high: @lengths } }
+
 // How far apart in the file two neighbors along this axis are.
 pub fn Grid.stride(self, axis: Size) -> Size {
   require axis < @lengths.size

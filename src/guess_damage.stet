@@ -26,7 +26,7 @@ fn smallest_face(grid: Grid) -> Size {
 
 // Any mismatches fit in some box, so it only explains them if it's small and fairly full.
 fn is_patch(grid: Grid, horizon: Horizon?, spread: Spread) -> Bool {
-  (box, whole) = (spread.region, interior(grid, 0))
+  (box, whole) = (spread.region, grid.whole())
   4 * box.size() <= grid.size()
     and 4 * cells_before_horizon(grid, horizon, box) <= cells_before_horizon(grid, horizon, whole)
     and 10 * spread.count() >= box.size()

@@ -41,7 +41,7 @@ pub fn windows_of(grid: Grid, max_steps: Size, cores: Size) -> List<Window> {
 
 // The cells of its steps.
 pub fn Window.box(self, grid: Grid) -> Region {
-  var box = Region { low: grid.lengths.map(_ => Size(0)), high: grid.lengths }
+  var box = grid.whole()
   if grid.time_axis is some(axis) { (box.low[axis], box.high[axis]) = (@first, @first + @size) }
   box
 }
