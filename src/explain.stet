@@ -116,6 +116,10 @@ fn guesses(
 
 // `==` takes an offset of -0 for one of 0, but a report shows the difference.
 fn identical_guess(a: Explanation, b: Explanation) -> Bool {
-  if (a, b) is (:rescaled(x), :rescaled(y)) and x.offset.bits() != y.offset.bits() { return false }
+  if (a, b) is (:rescaled(x), :rescaled(y))
+      and x.offset.nearest_float().bits() != y.offset.nearest_float().bits() {
+    return false
+  }
+
   a == b
 }

@@ -7,7 +7,7 @@ import ./grid { Region }
 import ./numbers { Kind }
 import ./plain_explanation { index_of, is_between, is_in_boundary, rolled }
 import ./plain_horizon { is_drifting }
-import ./scan { Rescale }
+import ./rescale { Rescale }
 import ./tolerance { Tolerance }
 
 with Fs, Disk, FileInfo, FileControl = FakeDisk.new()
@@ -70,14 +70,15 @@ test "changes of unit and sign are found, with their round numbers" {
     (0.0, 0.0),
     (0.0, 7.5),
   )
-  expect diagnose(field(), rescaled(factor, offset)) == (:rescaled(Rescale { factor, offset }), 0)
+  expect diagnose(field(), rescaled(factor, offset))
+    == (:rescaled(Rescale { factor, offset: :float(offset) }), 0)
 }
 
 test "a factor that isn't round is found" (numerator: u16, kind_is_single: Bool) {
   kind = if kind_is_single { Kind.float32 } else { Kind.float64 }
   factor = (F64(numerator) + 1.0) / 7.3
   expect diagnose(field(), rescaled(factor, 0.0), kind) is some((:rescaled(found), 0))
-    and found.offset == 0.0
+    and found.offset == :float(0.0)
     and (found.factor / factor - 1.0).abs() < 1e-6
 }
 
@@ -86,7 +87,7 @@ test "a float32 factor and an integer offset are found" {
     == (:rescaled(Rescale { factor: 0.01 }), 0)
   whole = field().map(value => value.round())
   expect diagnose(whole, whole.map(value => value + 1.0), :int64)
-    == (:rescaled(Rescale { offset: 1.0 }), 0)
+    == (:rescaled(Rescale { offset: :float(1.0) }), 0)
 }
 
 test "one value that a factor doesn't fit makes it partial, wherever it is" {
@@ -114,11 +115,11 @@ test "where a loose tolerance lets several causes fit, the closest is named" {
   small = field().map(value => value / 1000.0)
   expect diagnose(small, small.map(value => value + 273.15), tolerance: Tolerance {
     relative: 1e-3,
-  }) == (:rescaled(Rescale { offset: 273.15 }), 0)
+  }) == (:rescaled(Rescale { offset: :float(273.15) }), 0)
 
   level = small.map(value => value + 1000.0)
   expect diagnose(level, level.map(value => value + 10.0), tolerance: Tolerance { absolute: 0.1 })
-    == (:rescaled(Rescale { offset: 10.0 }), 0)
+    == (:rescaled(Rescale { offset: :float(10.0) }), 0)
 }
 
 // What a program that works in float32 gets by adding a constant.
@@ -130,7 +131,7 @@ test "kelvins that became degrees Celsius in float32 are explained, even near ze
   var kelvins = field().map(value => value + 270.0)
   kelvins[each(0, 401)] = 273.1501
   expect diagnose(kelvins, added_in_float32(kelvins, -273.15), :float32)
-    == (:rescaled(Rescale { offset: F64(F32(-273.15)) }), 0)
+    == (:rescaled(Rescale { offset: :float(F64(F32(-273.15))) }), 0)
 }
 
 test "any constant that was added in float32 is a complete explanation" (digits: u32) {
@@ -171,7 +172,7 @@ test "an offset that only the mismatches moved by doesn't come ahead of a factor
   now = was.map(value => (F64(value) * 1.01).round_half_even().to_int_clamped())
   expect diagnosis_of(pair_integers(was, now, Tolerance { absolute: 9.0 }))
       is some((:rescaled(found), 0))
-    and found.offset == 0.0
+    and found.offset == :float(0.0)
 }
 
 test "an offset that's beyond int64's range isn't taken for the one that it wraps to" {
@@ -381,7 +382,8 @@ test "a large array's factor or shift is tested as it's compared, and a wrong hu
   pairing = pairing_of(array(shape, field()), array(shape, now), Tolerance {}, cores: each(1, 4))
   expect hunch_for(pairing) == cause
   expect compare_testing(pairing, cause).1?.is_complete() == true
-  expect compare_testing(pairing, :rescaled(Rescale { offset: 1.0 })) == (compare(pairing), none)
+  expect compare_testing(pairing, :rescaled(Rescale { offset: :float(1.0) }))
+    == (compare(pairing), none)
 }
 
 test "a large array's offset of integers is tested as it's compared" {

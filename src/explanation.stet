@@ -11,8 +11,9 @@ import ./merit { Rival }
 import ./model { Pairs }
 import ./numbers { Kind }
 import ./pairing { Chunk, Pairing }
+import ./rescale { Rescale }
 import ./sample { sample_tiles }
-import ./scan { Rescale, Scan, scan, scan_rescaled }
+import ./scan { Scan, scan, scan_rescaled }
 import ./spread { Spread, max_boundary, thickest_boundary }
 import ./survey { survey }
 import ./tolerance { Tolerance }

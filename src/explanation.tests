@@ -15,7 +15,7 @@ fn any_explanation(shape: [Int]) -> Explanation {
     0 if Sim.below(5) == 0 => :rescaled(Rescale.moved_by(sim.one_of([1, -1]) * ((1 << 60) + 1)))
     0 => :rescaled(Rescale {
       factor: sim.one_of([1.0, -1.0, 0.0, 0.25, 1.25, 1e300]),
-      offset: sim.one_of([0.0, 0.0, 1.0, -1e4]),
+      offset: :float(sim.one_of([0.0, 0.0, 1.0, -1e4])),
     })
     1 => :shifted(Shift { axis: Sim.below(shape.size), distance: Sim.below(41) - 20 })
     2 => :boundary(1 + Sim.below(8))

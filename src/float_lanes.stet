@@ -7,8 +7,9 @@ import masks
 import cpu/simd512
 import ./model { Pairs }
 import ./numbers { Errors, Kind, Number }
+import ./rescale { Rescale }
 import ./same_bytes { are_same_rows, has_any_bit }
-import ./scan { Rescale, Scan, adds_row, are_ready, block_size, has_flaws, has_invalid, in_blocks }
+import ./scan { Scan, adds_row, are_ready, block_size, has_flaws, has_invalid, in_blocks }
 import ./tolerance { Tolerance, float32_marker, is_same }
 
 const magnitude32: u32 = 0x7fff_ffff

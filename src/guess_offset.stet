@@ -1,8 +1,8 @@
 // Finds the one amount that all of an integer array's numbers moved by. A factor or a constant may
 // fit them just as well, and a float64 may not hold it, so this is worked out exactly.
 import ./pairing { Chunk, Pairing }
+import ./rescale { Rescale }
 import ./sample { Sample }
-import ./scan { Rescale }
 import ./survey { survey }
 
 // The amount that the sampled numbers all moved by, one of their old values, and whether they had

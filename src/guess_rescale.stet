@@ -1,8 +1,9 @@
 // Guesses a constant, a factor, an offset, or a factor with an offset, from sampled mismatches.
 import printf
 import ./numbers { Kind }
+import ./rescale { Rescale }
 import ./sample { Sample, Score, median, score }
-import ./scan { Rescale, judge }
+import ./scan { judge }
 import ./tolerance { Tolerance }
 
 // A guess has to fit more values than it has free numbers to mean anything.
@@ -46,21 +47,25 @@ pub fn guess_rescales(
 // A program that works in float32 has float32 constants. Samples seldom show their last digits, but
 // those matter wherever a result is close to zero.
 fn in_float32(guess: Rescale) -> Rescale? {
-  (factor, offset) = (F64(F32(guess.factor)), F64(F32(guess.offset)))
-  if factor.is_finite() and offset.is_finite() { Rescale { factor, offset } } else { none }
+  (factor, offset) = (F64(F32(guess.factor)), F64(F32(guess.offset.nearest_float())))
+  if factor.is_finite() and offset.is_finite() {
+    Rescale { factor, offset: :float(offset) }
+  } else {
+    none
+  }
 }
 
 // A real cause tends to have a round number, such as 1000 or 273.15, which rounding errors blur. So
 // this gives the roundest guess that fits about as well as any, and then the one that fits best.
 fn Fitter.fit(self, form: Form) -> (Rescale, Rescale)? {
   factor = try @factor(form)
-  raw = Rescale { factor, offset: try @offset(form, factor) }
+  raw = Rescale { factor, offset: :float(try @offset(form, factor)) }
   if not @score(raw).is_promising(@samples) { return none }
 
   var scored = List<(Rescale, Score)>()
   for rounded_factor in roundings(factor) {
     for offset in roundings(@offset(form, rounded_factor) else continue) {
-      guess = Rescale { factor: rounded_factor, offset }
+      guess = Rescale { factor: rounded_factor, offset: :float(offset) }
       scored.push((guess, @score(guess)))
     }
   }
@@ -70,8 +75,9 @@ fn Fitter.fit(self, form: Form) -> (Rescale, Rescale)? {
   close = scored.filter(
     ((_, fit)) => fit.misses <= top.misses + top.misses / 8 and fit.residual <= 2.0 * top.residual
   )
-  (roundest, _) = close.min_by(((guess, _)) => digits_in(guess.factor) + digits_in(guess.offset))
-    else panic("`best` is among them")
+  (roundest, _) = close.min_by(
+    ((guess, _)) => digits_in(guess.factor) + digits_in(guess.offset.nearest_float())
+  ) else panic("`best` is among them")
   (roundest, best)
 }
 

@@ -3,7 +3,7 @@
 import ./grid { Grid }
 import ./npy { Element }
 import ./numbers { Kind }
-import ./scan { Rescale }
+import ./rescale { Offset, Rescale }
 import ./tolerance { Tolerance }
 
 // The value with this index, in little-endian bytes.
@@ -142,12 +142,26 @@ spec fn whole_number(value: F64) -> Int? {
   if value == value.trunc() { value.to_int() } else { none }
 }
 
+spec fn whole_offset(offset: Offset) -> Int? {
+  match offset {
+    :float(value) => whole_number(value)
+    :long(amount) => amount
+  }
+}
+
+spec fn float_offset(offset: Offset) -> F64 {
+  match offset {
+    :float(value) => value
+    :long(amount) => F64(amount)
+  }
+}
+
 // The old value times the factor, plus the offset, rounded to its kind. None if no integer is that.
 // Nothing is rounded if all three are integers.
 pub spec fn rescaled(kind: Kind, bits: u64, rescale: Rescale) -> u64? {
   if not kind.is_float
       and whole_number(rescale.factor) is some(factor)
-      and (rescale.exact_offset else whole_number(rescale.offset)) is some(offset) {
+      and whole_offset(rescale.offset) is some(offset) {
     whole = place_of(kind, bits) * factor + offset
     if kind is :uint64 {
       return if 0 <= whole < 1 << 64 { u64(whole) } else { none }
@@ -156,7 +170,7 @@ pub spec fn rescaled(kind: Kind, bits: u64, rescale: Rescale) -> u64? {
     return if -(1 << 63) <= whole < 1 << 63 { u64.wrap(whole) } else { none }
   }
 
-  exact = value_of(kind, bits) * rescale.factor + rescale.offset
+  exact = value_of(kind, bits) * rescale.factor + float_offset(rescale.offset)
   half_range = 9_223_372_036_854_775_808.0
   match kind {
     :float32 => u64(F32(exact).bits())

@@ -4,7 +4,7 @@ import ./explanation { Explanation }
 import ./numbers { Kind }
 import ./plain { bits_of, value_of }
 import ./plain_horizon { is_drifting, mismatches_of }
-import ./scan { Rescale }
+import ./rescale { Rescale }
 import ./tolerance { Tolerance }
 
 pub fn index_of(shape: [Int], position: Int) -> List<Int> {
@@ -67,8 +67,12 @@ pub fn is_between(low: [Size], index: [Int], high: [Size]) -> Bool {
 
 fn in_integers(kind: Kind, bits: u64, line: Rescale) -> u64? {
   value = if kind is :int64 { i128(Int.wrap(bits)) } else { i128(bits) }
-  result =
-    value * line.factor.to_int_clamped() + (line.exact_offset else line.offset.to_int_clamped())
+  offset = match line.offset {
+    :float(number) => number.to_int_clamped()
+    :long(amount) => amount
+  }
+
+  result = value * line.factor.to_int_clamped() + offset
   if kind is :int64 { u64.wrap(try Int.of(result)) } else { u64.of(result) }
 }
 
@@ -77,7 +81,12 @@ fn fits(kind: Kind, was: u64, now: u64, given: Tolerance, line: Rescale, may_dri
     return plain.compare(kind, [was], [now], given).mismatches.is_empty()
   }
 
-  (factor, offset) = (line.factor, line.offset)
+  factor = line.factor
+  offset = match line.offset {
+    :float(number) => number
+    :long(amount) => F64(amount)
+  }
+
   exact = value_of(kind, was) * factor + offset
   whole = exact.round_half_even()
   top = (2.0).powi(63)

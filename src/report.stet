@@ -6,7 +6,7 @@ import ./grid { Grid }
 import ./npy { Header }
 import ./numbers { Errors, Kind, Number }
 import ./pairing { Incomparable, Pairing }
-import ./scan { Rescale }
+import ./rescale { Rescale }
 import ./tolerance { Tolerance }
 import ./trace { Trace }
 import ./verdict { Verdict, verdict_for }
@@ -204,16 +204,17 @@ fn explanation_text(kind: Kind, grid: Grid, explanation: Explanation) -> Text {
 }
 
 fn rescale_text(kind: Kind, rescale: Rescale) -> Text {
-  (factor, offset) = (rescale.factor, rescale.offset)
-  times = "* {term_text(kind, factor)}"
-  size = rescale.exact_offset.map(exact => "{i128(exact).abs()}") else term_text(kind, offset.abs())
-  plus = if offset < 0.0 { "- {size}" } else { "+ {size}" }
-  if factor == 0.0 {
-    return "overwritten with a constant, new = {term_text(kind, offset)}"
+  offset = match rescale.offset {
+    :float(value) => term_text(kind, value)
+    :long(amount) => "{amount}"
   }
 
-  if offset == 0.0 { return "a constant factor, new = old {times}" }
-  if factor == 1.0 { return "a constant offset, new = old {plus}" }
+  if rescale.factor == 0.0 { return "overwritten with a constant, new = {offset}" }
+
+  times = "* {term_text(kind, rescale.factor)}"
+  plus = if offset.strip_prefix("-") is some(size) { "- {size}" } else { "+ {offset}" }
+  if rescale.offset == :float(0.0) { return "a constant factor, new = old {times}" }
+  if rescale.factor == 1.0 { return "a constant offset, new = old {plus}" }
   "a factor and an offset, new = old {times} {plus}"
 }
 

@@ -5,6 +5,7 @@ import ./float_lanes { larger, predict_floats, scan_floats }
 import ./mask { Mask }
 import ./model { Pairs }
 import ./numbers { Errors, Kind, Number }
+import ./rescale { Rescale }
 import ./tolerance { Tolerance, is_same }
 
 pub data Scan {
@@ -43,42 +44,6 @@ pub spec fn Scan.has_drifted(self, before: Scan, is_drifting: fn(Int) -> Bool) -
       @mismatches.has(at)
         == if is_drifting(at) { before.flaws.has(at) } else { before.mismatches.has(at) }
     }
-}
-
-// Says that each new value is the old one times `factor`, plus `offset`. If that's an integer
-// with more digits than a float64 holds, `exact_offset` has them all.
-pub data Rescale { factor: F64 = 1.0, offset: F64 = 0.0, exact_offset: Int? = none }
-  where factor.is_finite() and offset.is_finite()
-
-pub fn Rescale.moved_by(amount: Int) -> Rescale {
-  offset = F64(amount)
-  Rescale { offset, exact_offset: if offset.to_int() == amount { none } else { amount } }
-}
-
-pub inline fn Rescale.apply(self, value: F64) -> F64 { value * @factor + @offset }
-
-// The factor and the offset, if both are whole numbers that fit in an Int.
-inline fn Rescale.whole(self) -> (Int, Int)? {
-  if @factor != @factor.trunc() { return none }
-  if @exact_offset is some(offset) { return (try @factor.to_int(), offset) }
-  if @offset != @offset.trunc() { return none }
-  (try @factor.to_int(), try @offset.to_int())
-}
-
-// Whole numbers are applied to an integer exactly, since a float64 would drop its last digits.
-inline fn Rescale.predict(self, kind: Kind, was: Number) -> Number? {
-  if not kind.is_float and @whole() is some((factor, offset)) {
-    return kind.exactly(kind.integer(was) * factor + offset)
-  }
-
-  kind.nearest(@apply(was.value))
-}
-
-// The absolute bound shrinks with the values. Otherwise a tiny factor would fit any tiny garbage.
-pub fn Rescale.tightened(self, tolerance: Tolerance) -> Tolerance {
-  claim result.absolute <= tolerance.absolute
-
-  Tolerance { ..tolerance, absolute: min(tolerance.absolute * @factor.abs(), tolerance.absolute) }
 }
 
 const lanes = 8
