@@ -62,7 +62,8 @@ fn check_what_is_left(kind: Kind, tolerance: Tolerance) {
   explanation = any_explanation(shape)
   was = List.filled_by(Grid.of(shape.map(n => Size(n)), false).size(), _ => plain.any_value(kind))
   fitting = match explanation {
-    :rescaled(line) => was.map(bits => plain.bits_of(kind, line.apply(plain.value_of(kind, bits))))
+    :rescaled(rescale) =>
+      was.map(bits => plain.bits_of(kind, rescale.line().apply(plain.value_of(kind, bits))))
     :shifted(shift) => rolled(was, shape, shift.axis, shift.distance)
     :boundary(_) | :patch(_) => was
   }

@@ -7,7 +7,7 @@ import masks
 import cpu/simd512
 import ./model { Pairs }
 import ./numbers { Errors, Kind, Number }
-import ./rescale { Rescale }
+import ./rescale { Line, Rescale }
 import ./same_bytes { are_same_rows, has_any_bit }
 import ./scan { Scan, adds_row, are_ready, block_size, has_flaws, has_invalid, in_blocks }
 import ./tolerance { Tolerance, float32_marker, is_same }
@@ -492,45 +492,46 @@ pub simd fn predict_floats(
   }
 
   simd512.enable()
+  line = rescale.line()
   if kind is :float32 {
     marker = float32_marker(missing)
     for i in 0..was.size / 4 {
       invariant every j in 0..i {
         predicted.load_le32(4 * j)
-          == predict32(was.load_le32(4 * j), now.load_le32(4 * j), marker, rescale)
+          == predict32(was.load_le32(4 * j), now.load_le32(4 * j), marker, line)
       }
 
       predicted.store_le32(
         4 * i,
-        predict32(was.load_le32(4 * i), now.load_le32(4 * i), marker, rescale),
+        predict32(was.load_le32(4 * i), now.load_le32(4 * i), marker, line),
       )
     }
   } else {
     for i in 0..was.size / 8 {
       invariant every j in 0..i {
         predicted.load_le64(8 * j)
-          == predict64(was.load_le64(8 * j), now.load_le64(8 * j), missing, rescale)
+          == predict64(was.load_le64(8 * j), now.load_le64(8 * j), missing, line)
       }
 
       predicted.store_le64(
         8 * i,
-        predict64(was.load_le64(8 * i), now.load_le64(8 * i), missing, rescale),
+        predict64(was.load_le64(8 * i), now.load_le64(8 * i), missing, line),
       )
     }
   }
 }
 
-inline fn predict32(was: u32, now: u32, missing: F32, rescale: Rescale) -> u32 {
+inline fn predict32(was: u32, now: u32, missing: F32, line: Line) -> u32 {
   // Rescaling can't excuse a number that became invalid, even by predicting an overflow.
   claim if not is_number32(now, missing) { result == was }
 
-  rescaled = F32(rescale.apply(F64(F32.from_bits(was)))).bits()
+  rescaled = F32(line.apply(F64(F32.from_bits(was)))).bits()
   if are_valid32(was, now, missing) { rescaled } else { was }
 }
 
-inline fn predict64(was: u64, now: u64, missing: F64, rescale: Rescale) -> u64 {
+inline fn predict64(was: u64, now: u64, missing: F64, line: Line) -> u64 {
   claim if not is_number64(now, missing) { result == was }
 
-  rescaled = rescale.apply(F64.from_bits(was)).bits()
+  rescaled = line.apply(F64.from_bits(was)).bits()
   if are_valid64(was, now, missing) { rescaled } else { was }
 }

@@ -35,7 +35,14 @@ pub fn Rescale.moved_by(amount: Int) -> Rescale {
   }
 }
 
-pub inline fn Rescale.apply(self, value: F64) -> F64 { value * @factor + @offset.nearest_float() }
+// A rescaling as it's worked out in float64. Unlike an Offset, this can go in vector lanes.
+pub data Line { factor: F64, offset: F64 }
+
+pub inline fn Rescale.line(self) -> Line {
+  Line { factor: @factor, offset: @offset.nearest_float() }
+}
+
+pub inline fn Line.apply(self, value: F64) -> F64 { value * @factor + @offset }
 
 // Whole numbers are applied to an integer exactly, since a float64 would drop its last digits.
 pub inline fn Rescale.predict(self, kind: Kind, was: Number) -> Number? {
@@ -43,7 +50,7 @@ pub inline fn Rescale.predict(self, kind: Kind, was: Number) -> Number? {
     return kind.exactly(kind.integer(was) * factor + offset)
   }
 
-  kind.nearest(@apply(was.value))
+  kind.nearest(@line().apply(was.value))
 }
 
 // The absolute bound shrinks with the values. Otherwise a tiny factor would fit any tiny garbage.
