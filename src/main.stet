@@ -171,11 +171,8 @@ fn compare_named(
 }
 
 fn only_in(run: Run, which: Str, name: Str) -> Entry {
-  // A link that isn't followed doesn't show that there's an array, and opening it says why.
-  if run.arrays.get(name)?.is_blind_link == true {
-    _ = run.open(name) catch e { return not_compared("{e}") }
-  }
-
+  // A link that isn't followed doesn't show that there's an array.
+  if run.arrays.get(name) is some(:blind_link(link)) { return not_compared("{link.error}") }
   Entry { verdict: :changed, summary: "it's only in the {which} run" }
 }
 

@@ -9,18 +9,20 @@ pub type Run {
   folder: Path,
   pub readonly arrays: Map<Text, Listed>,
   pub readonly other_files: List<Text>,
-  // The links that aren't followed, so that any arrays behind them are unknown. Each of the others
-  // leads to a file, which is listed under the link's name.
-  pub readonly blind_links: List<BlindLink>,
+  pub readonly blind_links: List<BlindLink>,  // but for those that are named like an array
   // The paths of files that may hold arrays, in a format that can't be read.
   pub readonly unread_files: List<Text>,
 }
 
-// Unless it leads to a folder in its run, it leads out of that or nowhere.
-pub data BlindLink { path: Text, is_to_folder: Bool }
+// A link that isn't followed, so that any arrays behind it are unknown. Unless it leads to a folder
+// in its run, it leads out of that or nowhere. `error` says why it can't be read as a file.
+pub data BlindLink { path: Text, is_to_folder: Bool, error: io.Error }
 
-// What the listing showed of an array's file. The size is only used to plan the work.
-pub data Listed { is_plain_file: Bool, is_blind_link: Bool, size: Size }
+// What the listing showed at an array's path. The size is only used to plan the work.
+pub type Listed =
+  | plain_file(size: Size)
+  | other(size: Size)  // a link that's followed, a pipe or a device
+  | blind_link(BlindLink)
 
 const other_formats: List<Text> = [
   ".npz", ".nc", ".nc4", ".h5", ".hdf5", ".grb", ".grb2", ".grib", ".grib2",
@@ -83,21 +85,11 @@ pub fn list(folder: Path, skip: [Text]) -> Run {
       continue
     }
 
-    is_plain_file = entry.stat.kind is :file
-    target = if is_plain_file {
-      entry.stat
-    } else {
-      io.stat(entry.path) catch _ { none }
-    }
-
-    is_to_folder = target?.kind == :folder
-    is_blind_link = target is none or is_to_folder
+    listed = look_at(entry)
     if entry.name.strip_suffix(".npy") is some(name) {
-      // A link that can't be followed is reported when its array is compared.
-      size = Size.of(target?.size else 0) else 0
-      run.arrays[name] = Listed { is_plain_file, is_blind_link, size }
-    } else if is_blind_link {
-      run.blind_links.push(BlindLink { path: entry.path.display(), is_to_folder })
+      run.arrays[name] = listed
+    } else if listed is :blind_link(link) {
+      run.blind_links.push(link)
     } else if is_in_other_format(entry.name) {
       run.unread_files.push(entry.path.display())
     } else {
@@ -107,6 +99,28 @@ pub fn list(folder: Path, skip: [Text]) -> Run {
 
   run
 }
+
+// A link to a file in its own run counts as a file under the link's name.
+fn look_at(entry: io.WalkEntry) -> Listed {
+  if entry.stat.kind is :file { return :plain_file(size_in(entry.stat)) }
+  path = entry.path.display()
+  target = target_of(entry.path) catch error {
+    return :blind_link(BlindLink { path, is_to_folder: false, error })
+  }
+
+  if target.kind is not :folder { return :other(size_in(target)) }
+  :blind_link(BlindLink { path, is_to_folder: true, error: io.error(entry.path, :not_file) })
+}
+
+fn target_of(path: Path) -> io.Stat {
+  if io.stat(path) is some(target) { return target }
+
+  // `stat` doesn't tell a missing name from a file that stands where a folder should.
+  _ = io.real_path(path)
+  fail io.error(path, :missing)
+}
+
+fn size_in(stat: io.Stat) -> Size { Size.of(stat.size) else 0 }
 
 type Listing = listed(Run) | failed(io.Error)
 
@@ -126,12 +140,19 @@ fn Listing.into_run(take self) -> Run {
 }
 
 pub fn Run.open(self, name: Str) -> Stored {
-  path = @path_of(name)
-  if @arrays.get(name)?.is_plain_file == true { stored.open_file(path) } else { stored.open(path) }
+  match (@arrays.get(name) else panic("the run has this array")) {
+    :plain_file(_) => stored.open_file(@path_of(name))
+    :other(_) => stored.open(@path_of(name))
+    :blind_link(link) => fail link.error
+  }
 }
 
 fn Run.path_of(self, name: Str) -> Path {
   @folder.inside("{name}.npy") else panic("the name came from a listing")
+}
+
+pub fn Run.size_of(self, name: Str) -> Size {
+  if @arrays.get(name) is some(:plain_file(size) | :other(size)) { size } else { 0 }
 }
 
 pub fn is_folder(path: Path) -> Bool {
@@ -163,5 +184,3 @@ fn folders_of(file: Path) -> List<Text> {
   (folders, some(_)) = typed.cut_last('/') else return []
   folders.split('/').filter(name => name != "" and name != ".").map(name => copy name)
 }
-
-pub fn Run.size_of(self, name: Str) -> Size { @arrays.get(name)?.size else 0 }
