@@ -7,7 +7,7 @@ import io
 import system
 import ./explain { compare_and_explain }
 import ./pairing { Incomparable, Pairing, Sizes, pair }
-import ./report { Cause, Causes, Entry }
+import ./report { Cause, Causes, Entry, not_compared }
 import ./runs { Run }
 import ./schedule { Batch, plan }
 import ./settings { HorizonSetting, Policy, Settings, TimeSetting, parse_rules }
@@ -127,9 +127,6 @@ spec fn was_checked(array: Stored) -> Bool {
   any Stored.check_unchanged(checked) returned _ { identical(checked, array) }
 }
 
-// A file that can't be read doesn't stop the others from being compared.
-fn not_compared(reason: Str) -> Entry { Entry { verdict: :not_compared, summary: reason } }
-
 spec fn arrays_passed() -> Bool {
   any compare_arrays returned entry { entry.verdict.passes() }
 }
@@ -164,6 +161,7 @@ fn compare_named(
   if not now.arrays.has(name) { return only_in(was, "old", name) }
   if not was.arrays.has(name) { return only_in(now, "new", name) }
 
+  // A file that can't be read doesn't stop the others from being compared.
   tolerance = policy.tolerance_for(name)
   compare_arrays(was.open(name), now.open(name), tolerance, core_count, is_tracing) catch e {
     not_compared("{e}")
@@ -272,10 +270,10 @@ fn compare_batch(
 spec fn all_passed() -> Bool {
   (any compare_files returned entry { entry.verdict.passes() })
     or any compare_runs(was, now, _, _) returned compared {
-      was.blind_links.is_empty()
-        and now.blind_links.is_empty()
-        and was.unread_files.is_empty()
-        and now.unread_files.is_empty()
+      was.extras.blind_links.is_empty()
+        and now.extras.blind_links.is_empty()
+        and was.extras.unread_files.is_empty()
+        and now.extras.unread_files.is_empty()
         and every verdict in compared.0 { verdict.passes() }
     }
 }
@@ -288,41 +286,34 @@ fn run(options: Options) -> u8 {
     any read_policy(from) returned given { identical(from, options) and identical(given, policy) }
   }
 
-  (was_path, now_path) = (options.was.path(), options.now.path())
   policy = read_policy(options)
-  is_folder = runs.is_folder(was_path)
-  if is_folder != runs.is_folder(now_path) { fail Refusal.file_and_folder }
-  if not is_folder {
-    name = runs.name_of_file(was_path)
-    matched = policy.first_matched(runs.names_of_files(was_path, now_path))
-    if options.tolerances is not none and matched is none {
-      io.print_error("rundiff: no line of the tolerances applies to {name}")
-    }
+  is_folder = runs.is_folder(options.was.path())
+  if is_folder != runs.is_folder(options.now.path()) { fail Refusal.file_and_folder }
+  if is_folder { run_on_folders(options, policy) } else { run_on_files(options, policy) }
+}
 
-    entry =
-      compare_files(was_path, now_path, policy.tolerance_for(matched else name), options.trace)
-    Console.print(entry.text(name))
-    return entry.verdict.exit_code
+fn run_on_files(options: Options, policy: Policy) -> u8 {
+  (was, now) = (options.was.path(), options.now.path())
+  name = runs.name_of_file(was)
+  matched = policy.first_matched(runs.names_of_files(was, now))
+  if options.tolerances is not none and matched is none {
+    io.print_error("rundiff: no line of the tolerances applies to {name}")
   }
 
-  (was, now) = runs.list_both(was_path, now_path, options.skip)
-  links = was.blind_links + now.blind_links
-  for link in links {
-    leads = if link.is_to_folder { "to a folder" } else { "that leads out of its run or nowhere" }
-    Console.print(not_compared("a link {leads}").text(link.path))
-  }
+  entry = compare_files(was, now, policy.tolerance_for(matched else name), options.trace)
+  Console.print(entry.text(name))
+  entry.verdict.exit_code
+}
 
-  unread = was.unread_files + now.unread_files
-  for file in unread {
-    Console.print(not_compared("only .npy files can be read").text(file))
-  }
+fn run_on_folders(options: Options, policy: Policy) -> u8 {
+  (was, now) = runs.list_both(options.was.path(), options.now.path(), options.skip)
+  extras = was.extras.followed_by(now.extras)
+  for line in report.extra_lines(extras) { Console.print(line) }
 
   (verdicts, causes) = compare_runs(was, now, policy, options.trace)
-  skipped = was.other_files + now.other_files
   traced = if options.trace { some(causes) } else { none }
-  Console.print("\n{report.totals(verdicts, traced, links.size, unread.size, skipped)}")
-  may_hide_arrays = not links.is_empty() or not unread.is_empty()
-  if may_hide_arrays { Verdict.not_compared.exit_code } else { exit_code_for(verdicts) }
+  Console.print("\n{report.totals(verdicts, traced, extras)}")
+  exit_code_for(verdicts, extras)
 }
 
 fn main() -> u8 {

@@ -7,6 +7,7 @@ import ./npy { Header }
 import ./numbers { Errors, Kind, Number }
 import ./pairing { Incomparable, Pairing }
 import ./rescale { Rescale }
+import ./runs { Extras }
 import ./tolerance { Tolerance }
 import ./trace { Trace }
 import ./verdict { Verdict, verdict_for }
@@ -67,13 +68,8 @@ fn Causes.text(self) -> Text {
 }
 
 // `causes` is none unless the arrays were traced.
-pub fn totals(
-  verdicts: [Verdict],
-  causes: Causes?,
-  blind_links: Size,
-  unread_files: Size,
-  skipped: [Text],
-) -> Text {
+pub fn totals(verdicts: [Verdict], causes: Causes?, extras: Extras) -> Text {
+  (blind_links, unread_files) = (extras.blind_links.size, extras.unread_files.size)
   counts = Verdict.all
     .filter(verdict => verdicts.has(verdict))
     .map(verdict => "{verdicts.count(each => each == verdict)} {verdict.label}")
@@ -87,10 +83,22 @@ pub fn totals(
     text.add("\n{unread_files.with_noun("file", "files")} may hold arrays that weren't compared")
   }
 
-  example = printf.replace_control_chars(skipped.first() else return text)
-  files = skipped.size.with_noun("file whose name doesn't", "files whose names don't")
+  example = printf.replace_control_chars(extras.skipped.first() else return text)
+  files = extras.skipped.size.with_noun("file whose name doesn't", "files whose names don't")
   "{text}\nSkipped {files} end in .npy, such as {example}"
 }
+
+// A line for each link or file that may hide arrays.
+pub fn extra_lines(extras: Extras) -> List<Text> {
+  links = extras.blind_links.map(link => {
+    leads = if link.is_to_folder { "to a folder" } else { "that leads out of its run or nowhere" }
+    not_compared("a link {leads}").text(link.path)
+  })
+
+  links + extras.unread_files.map(file => not_compared("only .npy files can be read").text(file))
+}
+
+pub fn not_compared(reason: Str) -> Entry { Entry { verdict: :not_compared, summary: reason } }
 
 pub fn incomparable(reason: Incomparable, was: Header, now: Header) -> Entry {
   summary = match reason {

@@ -5,13 +5,21 @@ import io
 import ./stored { Stored }
 
 // An array's name is its path in the run's folder, without the ".npy".
-pub type Run {
-  folder: Path,
-  pub readonly arrays: Map<Text, Listed>,
-  pub readonly other_files: List<Text>,
-  pub readonly blind_links: List<BlindLink>,  // but for those that are named like an array
-  // The paths of files that may hold arrays, in a format that can't be read.
-  pub readonly unread_files: List<Text>,
+pub type Run { folder: Path, pub readonly arrays: Map<Text, Listed>, pub readonly extras: Extras }
+
+// What's in a run under a name that isn't an array's.
+pub data Extras {
+  blind_links: List<BlindLink> = [],
+  unread_files: List<Text> = [],  // the paths of those in an array format that can't be read
+  skipped: List<Text> = [],
+}
+
+pub fn Extras.followed_by(self, later: Extras) -> Extras {
+  Extras {
+    blind_links: @blind_links + later.blind_links,
+    unread_files: @unread_files + later.unread_files,
+    skipped: @skipped + later.skipped,
+  }
 }
 
 // A link that isn't followed, so that any arrays behind it are unknown. Unless it leads to a folder
@@ -55,14 +63,14 @@ spec fn Run.accounts_for_file(self, entry: io.WalkEntry) -> Bool {
   if entry.stat.kind is :file {
     @accounts_for_target(entry.name, entry.stat)
   } else {
-    @blind_links.size > 0 or any io.stat(path) returned some(target) {
+    @extras.blind_links.size > 0 or any io.stat(path) returned some(target) {
       identical(path, entry.path) and @accounts_for_target(entry.name, target)
     }
   }
 }
 
 spec fn Run.accounts_for_target(self, name: Str, target: io.Stat) -> Bool {
-  target.kind is not :folder and (not is_in_other_format(name) or @unread_files.size > 0)
+  target.kind is not :folder and (not is_in_other_format(name) or @extras.unread_files.size > 0)
 }
 
 pub fn list(folder: Path, skip: [Text]) -> Run {
@@ -72,7 +80,7 @@ pub fn list(folder: Path, skip: [Text]) -> Run {
     }
   }
 
-  var run = Run { folder, arrays: Map(), other_files: [], blind_links: [], unread_files: [] }
+  var run = Run { folder, arrays: Map(), extras: Extras {} }
   entries = io.walk(folder, enter: _ => true)
   for done, entry in entries {
     invariant every earlier in entries[..done] { run.accounts_for(earlier, skip) }
@@ -81,7 +89,7 @@ pub fn list(folder: Path, skip: [Text]) -> Run {
 
     // This comes before a link is looked through, since the runtime logs one that it denies.
     if is_skipped(entry.name, skip) {
-      run.other_files.push(entry.name)
+      run.extras.skipped.push(entry.name)
       continue
     }
 
@@ -89,11 +97,11 @@ pub fn list(folder: Path, skip: [Text]) -> Run {
     if entry.name.strip_suffix(".npy") is some(name) {
       run.arrays[name] = listed
     } else if listed is :blind_link(link) {
-      run.blind_links.push(link)
+      run.extras.blind_links.push(link)
     } else if is_in_other_format(entry.name) {
-      run.unread_files.push(entry.path.display())
+      run.extras.unread_files.push(entry.path.display())
     } else {
-      run.other_files.push(entry.name)
+      run.extras.skipped.push(entry.name)
     }
   }
 

@@ -1,5 +1,6 @@
 // What became of an array, and what that makes the exit code.
 import ./findings { Findings }
+import ./runs { Extras }
 
 pub table Verdict  | label: Str         | exit_code: u8 {
   unchanged        | "identical"        | 0
@@ -17,8 +18,14 @@ pub fn verdict_for(found: Findings) -> Verdict {
   if found.differing > 0 { :within_tolerance } else { :unchanged }
 }
 
-pub fn exit_code_for(verdicts: [Verdict]) -> u8 {
-  claim (result == 0) == every verdict in verdicts { verdict.passes() }
+// The exit code for two folders, which may hide arrays behind links or in files that weren't read.
+pub fn exit_code_for(verdicts: [Verdict], extras: Extras) -> u8 {
+  claim (result == 0)
+    == (extras.blind_links.is_empty()
+      and extras.unread_files.is_empty()
+      and every verdict in verdicts { verdict.passes() })
 
-  if verdicts.has(:not_compared) { 2 } else if verdicts.has(:changed) { 1 } else { 0 }
+  may_hide_arrays = not extras.blind_links.is_empty() or not extras.unread_files.is_empty()
+  if may_hide_arrays or verdicts.has(:not_compared) { return 2 }
+  if verdicts.has(:changed) { 1 } else { 0 }
 }
