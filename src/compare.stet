@@ -94,7 +94,7 @@ pub fn scan_chunk(pairing: Pairing, chunk: Chunk) -> Scan? {
   claim if result is none { pairs.are_all_within() }
 
   var found = try scan_stored(pairing, chunk.was, chunk.now)
-  allow_drift(pairing, edit found, chunk)
+  allow_drift(pairing, edit found, chunk)  // allow(slow-guard): it only loops over the axes
   found
 }
 

@@ -210,7 +210,7 @@ fn add_applying(
 
   left.compared += chunk.count
   var scanned = scan_applying(pairing, explanation, chunk, edit scratch) else return
-  allow_drift(pairing, edit scanned, chunk)
+  allow_drift(pairing, edit scanned, chunk)  // allow(slow-guard): it only loops over the axes
   prove every at in 0..64 * scanned.mismatches.words.size {
     scanned.mismatches.has(at) == leaves(explanation, pairing, chunk, scratch, at)
   }
