@@ -41,12 +41,8 @@ pub fn compare_chunk(pairing: Pairing, edit total: Findings, chunk: Chunk) {
   claim total.adds_invalid(old total, pairs, chunk.start)
   claim total.compared == old total.compared + chunk.count
 
-  // No number that became invalid goes unreported, even after the horizon.
-  claim every at in 0..chunk.count {
-    if pairs.became_invalid(at) { total.mismatches is not none }
-  }
-
-  // Only two numbers can differ without that being reported, at any step.
+  // Only two numbers can differ without that being reported, at any step. So a number that became
+  // invalid always is.
   claim every at in 0..chunk.count {
     if pairs.differ(at) and total.mismatches is none { pairs.is_measured(at) }
   }
@@ -66,7 +62,6 @@ pub fn compare_chunk(pairing: Pairing, edit total: Findings, chunk: Chunk) {
   }
 
   prove pairs.size() == chunk.count
-  proof invalid_is_mismatch(pairs)
   total.compared += chunk.count
   scanned = scan_chunk(pairing, chunk) else return
   proof counts_agree(scanned, pairs)

@@ -300,6 +300,12 @@ pub proof fn invalid_is_never_passed(kind: Kind, was: u64, now: u64, tolerance: 
   }
 }
 
+// It's one after the horizon too.
+pub proof fn invalid_is_mismatch(pairs: Pairs) {
+  require pairs.rescale is none
+  claim every at in 0..pairs.size() { not pairs.became_invalid(at) or pairs.is_mismatch(at) }
+}
+
 // Comparing a float32 with a float64 doesn't turn its NaN, infinity or marker into a number.
 pub proof fn widening_keeps_invalid(bits: u32, missing: F64) {
   spec widened = bits_as(:float64, Element { class: :float, width: 4 }, missing, bits)

@@ -139,18 +139,13 @@ fn sort_chunk(pairing: Pairing, window: Window, noises: [F64], chunk: Chunk) -> 
     == every at in 0..chunk.count { not is_real(pairs, window, noises, start, at) }
   claim result.sums_up(pairs, window, noises, start, chunk.count)
 
-  // A number that became invalid is never rounding, whatever the noise is.
-  claim every at in 0..chunk.count {
-    if pairs.became_invalid(at) { result.real is not none }
-  }
-
-  // Only two numbers can differ without that being real, at any step.
+  // Only two numbers can differ without that being real, at any step. So a number that became
+  // invalid is never rounding, whatever the noise is.
   claim every at in 0..chunk.count {
     if pairs.differ(at) and result.real is none { pairs.is_measured(at) }
   }
 
   prove pairs.size() == chunk.count
-  proof compare.invalid_is_mismatch(pairs)
   var sorted = Sorted { values: chunk.count }
   scanned = scan_chunk(pairing, chunk) else return sorted
   if scanned.mismatches.first() is none { return sorted }

@@ -117,11 +117,6 @@ proof fn unpacking_is_plain(
   }
 }
 
-pub proof fn invalid_is_mismatch(pairs: Pairs) {
-  require pairs.rescale is none
-  claim every at in 0..pairs.size() { not pairs.became_invalid(at) or pairs.is_mismatch(at) }
-}
-
 pub proof fn counts_agree(found: Scan, pairs: Pairs) {
   spec end = 64 * found.became_invalid.words.size
   claim if found.is_plain(pairs) {
