@@ -6,11 +6,11 @@ part proofs/float_lanes
 import masks
 import cpu/simd512
 import ./model { Pairs }
-import ./numbers { Errors, Kind, Number }
+import ./numbers { Errors, Kind }
 import ./rescale { Line, Rescale }
 import ./same_bytes { are_same_rows, has_any_bit }
-import ./scan { Scan, adds_row, are_ready, block_size, has_flaws, has_invalid, in_blocks }
-import ./tolerance { Tolerance, float32_marker, is_same }
+import ./scan { Scan, adds_row, are_ready, block_size, has_flaws, has_invalid, in_blocks, judge }
+import ./tolerance { Tolerance, float32_marker }
 
 const magnitude32: u32 = 0x7fff_ffff
 const magnitude64: u64 = 0x7fff_ffff_ffff_ffff
@@ -46,7 +46,7 @@ inline fn are_valid64(was: u64, now: u64, missing: F64) -> Bool {
 
 // Whether both are valid numbers, and not the same one.
 inline fn is_measured32(was: u32, now: u32, missing: F32) -> Bool {
-  // A number that became invalid never meets the bounds. It's left to `flaw_in`.
+  // A number that became invalid never meets the bounds. It's left to `add_flaws`.
   claim if not is_number32(now, missing) { not result }
 
   are_valid32(was, now, missing) & (F32.from_bits(was) != F32.from_bits(now))
@@ -70,31 +70,6 @@ inline fn ulps64(was: u64, now: u64) -> u64 {
 
   (a, b) = (was & magnitude64, now & magnitude64)
   if Int.wrap(was ^ now) < 0 { a + b } else { max(a, b) - min(a, b) }
-}
-
-data Unmeasured { is_flaw: Bool, became_invalid: Bool }
-
-// Judges a pair as far as that can be done without measuring it.
-inline fn flaw_in(was: Number, now: Number, tolerance: Tolerance) -> Unmeasured {
-  // A number that became NaN, infinite or missing is a mismatch, whatever the bounds are.
-  claim if was.value.is_finite() and was.value != tolerance.missing {
-    if not now.value.is_finite() or now.value == tolerance.missing {
-      result.is_flaw and result.became_invalid
-    }
-  }
-
-  // So is a number that took the place of an invalid value.
-  claim if not was.value.is_finite() or was.value == tolerance.missing {
-    if now.value.is_finite() and now.value != tolerance.missing { result.is_flaw }
-  }
-
-  claim if identical(was, now) { not result.is_flaw }
-
-  (was_valid, is_valid) = (tolerance.is_valid(was), tolerance.is_valid(now))
-  Unmeasured {
-    is_flaw: (not (was_valid & is_valid)) & (not is_same(was, now)),
-    became_invalid: was_valid & (not is_valid),
-  }
 }
 
 // Scans the whole blocks. If a difference overflows, the largest absolute error is infinite, and
@@ -181,9 +156,15 @@ inline fn flaws_in_block(
       invariant has_flaws(row_flaws, pairs, start, k), has_invalid(row_invalid, pairs, start, k)
 
       at = 8 * row + k
-      pair = flaw_in(kind.load(was_block, at), kind.load(now_block, at), tolerance)
+      pair = judge(kind, kind.load(was_block, at), kind.load(now_block, at), tolerance, none)
       proof scan.loads_from_block(pairs, block, at)
-      proof finds_flaw(pairs, start + k)
+      proof scan.judges_rescaled(
+        kind,
+        pairs.was_at(start + k),
+        pairs.now_at(start + k),
+        tolerance,
+        none,
+      )
       row_flaws |= if pair.is_flaw { u64(1) << k } else { 0 }
       row_invalid |= if pair.became_invalid { u64(1) << k } else { 0 }
     }

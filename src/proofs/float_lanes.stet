@@ -192,18 +192,6 @@ proof fn measures32(pairs: Pairs, at: Int) {
   unfold model.is_mismatch(:float32, pairs.was_at(at), pairs.now_at(at), pairs.tolerance)
 }
 
-proof fn finds_flaw(pairs: Pairs, at: Int) {
-  spec (kind, was, now) = (pairs.kind, pairs.was_at(at), pairs.now_at(at))
-  spec flaw = flaw_in(kind.number(was), kind.number(now), pairs.tolerance)
-
-  require are_ready(pairs), is_direct(pairs), 0 <= at < pairs.size()
-
-  claim flaw.is_flaw == pairs.is_flaw(at), flaw.became_invalid == pairs.became_invalid(at)
-
-  scan.reads_plainly(kind, was, pairs.tolerance)
-  scan.reads_plainly(kind, now, pairs.tolerance)
-}
-
 proof fn unchanged_block_passes(pairs: Pairs, block: Int) {
   spec bytes = block_size * pairs.kind.width
   spec is_skipped = pairs.was[block * bytes..][..bytes] == pairs.now[block * bytes..][..bytes]

@@ -67,7 +67,13 @@ pub proof fn reads_plainly(kind: Kind, bits: u64, tolerance: Tolerance) {
   claim tolerance.is_valid(number) == model.is_number(kind, bits, tolerance.missing)
 }
 
-proof fn judges_rescaled(kind: Kind, was: u64, now: u64, tolerance: Tolerance, rescale: Rescale?) {
+pub proof fn judges_rescaled(
+  kind: Kind,
+  was: u64,
+  now: u64,
+  tolerance: Tolerance,
+  rescale: Rescale?,
+) {
   spec pair = judge(kind, kind.number(was), kind.number(now), tolerance, rescale)
 
   require is_for_kind(tolerance, kind), rescale is none or not kind.is_float
