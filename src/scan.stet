@@ -145,7 +145,8 @@ pub inline fn judge(
   tolerance: Tolerance,
   rescale: Rescale?,
 ) -> Pair {
-  // Rescaling can't excuse a number that became invalid, even by predicting an overflow.
+  // Rescaling can't excuse a number that became invalid, even by predicting an overflow. This
+  // also covers the guesses that are tried on floats, which `judges_rescaled` leaves out.
   claim if was.value.is_finite() and was.value != tolerance.missing {
     if not now.value.is_finite() or now.value == tolerance.missing {
       result.is_mismatch and result.became_invalid

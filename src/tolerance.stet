@@ -42,11 +42,9 @@ pub inline fn is_same(was: Number, now: Number) -> Bool {
 }
 
 pub inline fn Tolerance.passes(self, was: Number, now: Number, errors: Errors) -> Bool {
-  // A number that became NaN, infinite or missing never passes, whatever the bounds and errors are.
-  claim if is_number(was.value, @missing) and not is_number(now.value, @missing) { not result }
-
-  // Nor does a number that took the place of an invalid value.
-  claim if not is_number(was.value, @missing) and is_number(now.value, @missing) { not result }
+  // A change between a number and an invalid value never passes, whatever the bounds are. Unlike
+  // `judges_plainly`, these claims also hold whatever errors a caller gives.
+  claim if is_number(was.value, @missing) != is_number(now.value, @missing) { not result }
 
   // A value that didn't change always passes.
   claim if identical(was, now) { result }
