@@ -52,11 +52,10 @@ These are the ones that neither SPEC.md nor README.md gives.
 - The largest errors leave out pairs with a NaN, an infinity or a missing value.
 
 ### Tolerances
-- `missing`, `time` and `horizon` come from an array's line if it has them, even as `time=none` or
-  `horizon=none`, and otherwise from the options. A line with no bound has the default, `ulps=4`.
 - `time` and `horizon` are written in digits, with or without a sign, so `1.0` and `1e3` are
   refused. A number of any size is taken, even if no array has such an axis or step. A scalar has no
-  axis, so not even `0` or `-1` names one.
+  axis, so not even `0` or `-1` names one. `none` in a line overrides the option, and a line with
+  only these settings has the default bounds.
 - Of a repeated `--abs`, `--rel`, `--ulps`, `--missing`, `--time` or `--horizon`, the last holds.
 - A line of the tolerances that applies to no array of the two folders gets a warning. Two single
   files get one if no line applies to them.

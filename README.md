@@ -1,11 +1,21 @@
 # rundiff: did the results really change?
 
-Compares two simulation runs value by value. It tells harmless rounding from results that were
-shifted, rescaled or locally broken, and says where the first real divergence is.
+rundiff is a command that compares two runs of a simulation, value by value. Use it when a new
+machine, compiler or library gives you output that no longer matches. It tells harmless rounding
+from results that were shifted, rescaled or locally broken, and says where the first real divergence
+is. Read [Limits](#limits) before you rely on a pass, and see
+[what's proved and what's only tested](#whats-proved-and-whats-tested).
+
+## Comparing two runs
+Give it the run that you trust, and then the run to check. Each is a folder of NumPy `.npy` files.
+To try it, run these commands in this folder. They build the program, write two small runs of a
+made-up weather model, and compare them. You need `stet` and Python 3.
 
     stet build -o tmp/rundiff
     python3 demo/make_runs.py tmp/demo
     tmp/rundiff tmp/demo/old tmp/demo/new --tolerances tmp/demo/tolerances.txt
+
+The last command prints this report, which has an entry for each array.
 
 ```
 humidity: within tolerance, float64 (6, 90, 180)
@@ -41,7 +51,7 @@ wind_u: CHANGED, float64 (6, 90, 180)
 
 It exits with 0 if every array is identical or within tolerance, 1 if any changed, explained or not,
 and 2 if anything couldn't be compared, which includes a link that isn't followed and a file in
-another array format.
+another array format. `tmp/rundiff --help` lists the options.
 
 ## Runs
 A run is a folder of NumPy `.npy` files, and an array's name is its path there without `.npy`. You
@@ -52,8 +62,7 @@ the old file stores its values.
 
 Only `.npy` files can be read. A file in a run whose name ends in `.npz`, `.nc`, `.nc4`, `.h5`,
 `.hdf5`, `.grb`, `.grb2`, `.grib` or `.grib2`, in either case, is NOT COMPARED. Any other file is
-skipped, and only counted in the last line. So results under another ending, such as `.dat` or
-`.nc.gz`, can change while the exit code is 0.
+skipped, and only counted in the last line.
 
 A link is only followed to a file in its own run. One that leads to a folder, out of its run or
 nowhere is NOT COMPARED, whatever it's named, and even if only one run has it.
@@ -65,10 +74,11 @@ never leaves out a name that ends in `.npy`, and two single files ignore it.
     rundiff old new --skip '*.TBL' --skip 'input/*'
 
 ## Tolerances
-A line of the file has a name, in which `*` and `?` are wildcards, and settings. The first line that
-matches applies. `--abs`, `--rel`, `--ulps` and `--missing` apply to arrays that have no line.
-`--time` and `--horizon` do too, and also to an array whose line doesn't have that setting.
-There can only be one file: a second `-t` or `--tolerances` is refused, with exit code 2.
+`--tolerances FILE`, or `-t FILE`, says how far each array may differ. A line of the file has a
+name, in which `*` and `?` are wildcards, and settings. The first line that matches applies.
+`--abs`, `--rel` and `--ulps` apply to arrays that have no line. `--missing`, `--time` and
+`--horizon` do too, and also to an array whose line doesn't have that setting. There can only be one
+file: a second one is refused, with exit code 2.
 
     salinity  abs=1e-4 missing=1e20   # a comment
     wind_*    abs=1e-12 rel=1e-9
@@ -87,9 +97,7 @@ an infinity or a missing value only matches itself, and all NaNs count as the sa
 
 Two single files get the first line that matches the array's name, either alone or with one or more
 of the folders just before it that both paths have in common. For `old/air/t.npy new/air/t.npy`,
-that's `t` or `air/t`. Only the paths as you typed them count. So from inside `old/air`, or if the
-new file is in a folder of another name, a line for `air/t` doesn't apply, and a later `*` line
-takes its place with no warning. An earlier line for `t` wins too, though it wouldn't for `old new`.
+that's `t` or `air/t`. Only the paths as you typed them count.
 
 ## Chaotic runs
 Two runs of a chaotic model agree for a while and then drift apart, however small the cause was. A
@@ -127,18 +135,15 @@ that covers every mismatch needs no second comparison, since undoing it would le
 | A damaged boundary, up to 8 cells and a quarter of an axis deep, along any axis but time | The old values are put back in those cells. |
 | Local damage, in a box of up to a quarter of the array, and of the cells before any horizon | The same. |
 
-A boundary that leaves mismatches is only shown if it makes the largest error a thousand times
-smaller, or else halves them and stands out: the share of its cells that are mismatches has to be at
-least four times that of the other cells. A few scattered mismatches can still fall in a boundary by
-chance.
+An explanation that leaves mismatches is only shown if it makes the largest error a thousand times
+smaller, or else halves them. A boundary that only halves them also has to stand out: the share of
+its cells that are mismatches has to be at least four times that of the other cells.
 
 A factor and an offset that are whole numbers within int64's range are applied to integers exactly.
 Any other rescaling is worked out in float64, as NumPy would.
 
 If an integer array's old numbers aren't all equal, and they all moved by one amount within int64's
 range, that offset is reported with every digit, ahead of any factor.
-
-Guesses come from samples, so `explained no` doesn't show that there's no simple cause.
 
 ## Rounding, and the first real divergence
 `--trace` adds lines to each CHANGED array whose values were compared. They tell the mismatches that
@@ -176,13 +181,8 @@ an incomparable type counts as real. The second line is about the arrays that ha
     Of the CHANGED: 2 only rounding, 9 real
     Earliest at step 12: air/t, p, q, u, v and 2 more
 
-Tracing has these limits:
-- A true change that's smaller than the noise is called rounding.
-- Chaos that's saved rarely looks like a jump.
-- "Earliest" compares step numbers, so it assumes that arrays are saved equally often.
-
 ## Speed
-On four cores of a recent x86-64 server, with the files in the page cache:
+These were measured on four cores of a recent x86-64 server, with the files in the page cache.
 
 | Input | Time | Memory |
 |-|-|-|
@@ -196,13 +196,65 @@ About two thirds of the first row's time is the kernel's, copying from the page 
     stet build bench/make_load.stet -o tmp/make_load && tmp/make_load tmp/load
     time tmp/rundiff tmp/load/old tmp/load/new -t tmp/load/tolerances.txt
 
-Files are read in small chunks. Two files in different orders take up to 8 MB more on each core, and
-up to two bits for each value if they have mismatches.
+Files are read in small chunks, so an array doesn't have to fit in memory.
 
 `--trace` reads each changed array twice more, and makes the first row's load take three times as
 long. It works through a long time axis in windows of steps, so it only adds a few MB for each core,
 whichever axis is time. On a slower machine, two arrays of 3.7 GB in the same order took 2 to 6 s
 and under 30 MB, even with a step for each value.
+
+## Limits
+### A change can get exit code 0
+- Results under an ending that rundiff doesn't know, or under none, are skipped. That includes
+  `.dat`, `.nc.gz`, `U.NPY`, `wrfout_d01_2026` and a Zarr store, even if only one run has them.
+- A `#` in a line of the tolerances starts a comment, even inside a name. So `t#2 abs=0` is a line
+  for `t`, and the array `t#2` may get a looser line with no warning.
+- `--abs`, `--rel` and `--ulps` don't tighten an array that has a line. If the file has a `*` line,
+  `--abs 0` has no effect at all, and there's no warning.
+- Two single files can get a looser line than their folders would give them, with no warning. From
+  inside `old/air`, or if the new file is in a folder of another name, a line for `air/t` doesn't
+  apply, and a later `*` line takes its place. An earlier line for `t` wins too.
+- For two single files, a wildcard can also match the runs' own folder. A line for `o*` applies to
+  `A/output/t.npy B/output/t.npy`, though not to the `t` of `A/output B/output`.
+- `--time 0 --horizon N` also frees the later rows of an array that has no time, such as terrain
+  height. Give such an array a line with `time=none`.
+- A write during the comparison isn't noticed if it changes neither the file's size nor its time, as
+  one through a memory map may. Nor is another file being renamed into its place: the report is
+  about the one that was opened.
+
+### Some runs can't be compared
+- One folder in a run that can't be read, such as `lost+found`, stops the whole comparison with exit
+  code 2. `--skip` can't get past it.
+- A link that stays in its run is taken for one that leads out if it goes by way of `..` above the
+  run, or is absolute and spells the run's folder differently than you did. If it's named `.npy`,
+  it's NOT COMPARED with "access is denied", and `--skip` can't leave it out.
+- A link that leads out of a run prints advice on standard error, to edit package.stet or use
+  `Path.any_links`. That comes from Stet's runtime, and a user of the command can do neither.
+- A link named `y.npy` that leads to a folder is rightly NOT COMPARED, but is called "a pipe, a
+  socket or a device".
+
+### An explanation can mislead
+- Guesses come from samples, so `explained no` doesn't show that there's no simple cause.
+- For the same reason, a factor or a shift that changes only a small patch of a large array may be
+  called local damage. One such factor is found at the shape (63, 256, 256), and not at
+  (64, 256, 256).
+- A partial explanation can leave more mismatches than there were, if it makes the largest error a
+  thousand times smaller.
+- A few scattered mismatches can fall in a boundary by chance.
+
+### So can `--trace`
+- A true change that's smaller than the noise is called rounding, and one large value raises the
+  noise of its whole step. Float32 `[100000, 0.5]` against `[100000.01, -0.4]` gets `real none`, and
+  a fill value of 1e20 can do the same if you don't give it as `missing`.
+- Chaos that's saved rarely looks like a jump.
+- "Earliest" compares step numbers, so it assumes that arrays are saved equally often.
+
+### Time and memory
+- Two files in different storage orders take more memory, by an amount that depends on their shape.
+  On four cores, two uint8 arrays of shape (2048, 32768, 2) take 195 MB. Mismatches add up to two
+  bits for each value.
+- Each array's name is tried against the lines with wildcards in turn. So 20,000 lines such as
+  `step_00007/*` take two minutes for 200,000 arrays, where plain names take 2 s.
 
 ## What's proved, and what's tested
 An array is split among the cores, and compared a piece, or *chunk*, at a time. The proofs hold
@@ -213,7 +265,7 @@ each chunk's results to those of a *plain version*, which takes one pair of valu
 right bytes into each chunk, putting all the chunks' results together, and printing the counts and
 indexes are tested. The proofs don't rule out a crash.
 
-Proved:
+### What's proved
 - **Counts and first positions.** A chunk's count of mismatches, and the position of the first, are
   the plain version's, for every tolerance, type and byte order. So are those of the numbers that
   became invalid. The chunks leave out no value. Joining two results adds their counts and keeps the
@@ -249,7 +301,7 @@ Proved:
 - **`--trace` only adds lines.** An array keeps its verdict and its other lines, unless a file
   changes or can't be read while it's traced.
 
-Only tested:
+### What's only tested
 - Whole arrays. They're tested against a second plain version, in chunks of several sizes, and with
   mixed widths, byte orders and storage orders (src/plain.tests). So are explanations, horizons and
   traces (src/plain_*.tests). test/against_plain.py and test/tracing.py check the built program,
@@ -270,12 +322,20 @@ Only tested:
   explanation's formula.
 - That trying a likely explanation early, or giving up on a hopeless one, changes no result.
 
-Checked as it runs:
+### What's checked as it runs
 - The number of values that were compared, or traced, has to equal the array's size. So does the
   number that an explanation was applied to, and there have to be as many results as names.
   Otherwise the program stops with code 101.
-- A file whose size or time changes while it's compared is NOT COMPARED. A write that changes
-  neither, as one through a memory map may, isn't noticed. Nor is another file being renamed into
-  its place: the report is about the one that was opened.
+- A file whose size or time changes while it's compared is NOT COMPARED.
 - The program can only read, and only the two runs and the file of tolerances. The compiler also
   checks that it has no code that writes a file.
+
+## Changing the program
+`stet test --fix` checks the code and runs the tests. A change also has to pass
+`stet prove --thorough` and `stet test --thorough --scripts`. NOTES.md has the rules that must always
+hold, and the details that this page leaves out.
+
+src/main.stet reads the command line, and src/job.stet takes each array through pairing.stet,
+compare.stet, explain.stet, trace.stet and report.stet. The tests of the whole command are in
+src/main_*.tests, by topic. src/model.stet, the spec functions and src/plain*.tests look like the
+code on purpose. Keep them apart from the code that they check.
