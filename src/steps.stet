@@ -120,6 +120,7 @@ fn measure_chunk(edit steps: [Step], pairing: Pairing, window: Window, chunk: Ch
   if pairing.are_identical(chunk.was, chunk.now) { return }
   Gaps { errors, magnitudes } = gaps_in(pairing, chunk)
   window.each_value(chunk.start, chunk.count, (at, slot) => {
+    // Each step has taken in its own pairs among those so far.
     invariant every each, step in steps {
       step.takes_in(
         (old steps)[each],
