@@ -332,8 +332,8 @@ indexes are tested. The proofs don't rule out a crash.
 
 ## Changing the program
 `stet test --fix` checks the code and runs the tests. A change also has to pass
-`stet prove --thorough` and `stet test --thorough --scripts`. NOTES.md has the rules that must always
-hold, and the details that this page leaves out.
+`stet prove --thorough` and `stet test --thorough --scripts`. NOTES.md has the rules that must
+always hold, and the details that this page leaves out.
 
 src/main.stet reads the command line, and src/job.stet takes each array through pairing.stet,
 compare.stet, explain.stet, trace.stet and report.stet. The tests of the whole command are in
