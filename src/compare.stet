@@ -62,6 +62,7 @@ pub fn compare_chunk(pairing: Pairing, edit total: Findings, chunk: Chunk) {
   }
 
   prove pairs.size() == chunk.count
+  proof model.invalid_is_mismatch(pairs)  // This keeps the proof of `adds_invalid` quick.
   total.compared += chunk.count
   scanned = scan_chunk(pairing, chunk) else return
   proof counts_agree(scanned, pairs)
